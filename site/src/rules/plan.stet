@@ -1,0 +1,62 @@
+// A plan holds every choice for the day. It's plain data that may break the rules, so that a search
+// can try things out on it. Only a plan that keeps them all can become a Day.
+import json { Json }
+import ./bands { SetIndex, set_count }
+import ./gear { Gear, Source }
+import ./stage { Mix, Socket, Spot, last_socket }
+
+// One thing that one player needs heard. Its lock covers the gear, the socket and the rigging.
+pub data Input {
+  set: SetIndex,
+  spot: Spot,
+  source: Source,
+  gear: Gear,
+  socket: Socket,
+  // Whether its gear is set up backstage while the band before is playing.
+  is_rigged: Bool = false,
+  is_locked: Bool = false,
+}
+
+// A player's lock covers their mix.
+pub data Player {
+  set: SetIndex,
+  spot: Spot,
+  name: Text,
+  mix: Mix,
+  sings: Bool = false,
+  is_locked: Bool = false,
+}
+
+pub type SetCount = Int where 0 <= it <= set_count
+
+pub data Plan {
+  inputs: List<Input> = [],
+  players: List<Player> = [],
+  dead: List<Socket> = [],
+  finished: SetCount = 0,
+}
+
+pub Plan is Json
+
+// An input or a player, by its position in the plan.
+pub type Subject = input(Size) | player(Size)
+
+pub fn Input.uses(self, socket: Int) -> Bool { @socket <= socket <= last_socket(@source, @socket) }
+
+pub fn Player.plays(self, input: Input) -> Bool { @set == input.set and @spot == input.spot }
+
+pub fn Plan.is_finished(self, set: SetIndex) -> Bool { set < @finished }
+
+pub fn Plan.inputs_where(self, is_wanted: fn(Input) -> Bool) -> List<Size> {
+  var positions = List<Size>()
+  for at, input in @inputs {
+    if is_wanted(input) { positions.push(at) }
+  }
+
+  positions
+}
+
+pub fn Plan.player_of(self, input: Input) -> read Player {
+  found = @players.find_where(player => player.plays(input))
+  @players[found else panic("every input has a player")]
+}
