@@ -1,0 +1,106 @@
+// Works out the cards that turn one patch into another, by rehearsing the changeover.
+import ./patch { Card, Feed, Patch, Plug }
+import ./progress { Progress }
+import ./stage { Mix }
+import ./stagehand { after_cards, is_same, picks_up }
+
+pub fn cards_between(from: Patch, to: Patch) -> List<Card> {
+  // Each card can be done when its turn comes, and together they make exactly the next patch.
+  claim after_cards(from.wiring(), result) is some(end) and is_same(end, to.wiring())
+
+  // Nobody is ever sent to pull out a cable that's already right.
+  claim spares(result, to)
+
+  var rehearsal = Progress(from)
+  strike(edit rehearsal, to)
+  place_gear(edit rehearsal, to)
+  turn_wedges(edit rehearsal, to)
+  rehearsal.done
+}
+
+pub fn staying(from: Patch, to: Patch) -> List<Plug> {
+  claim every plug: Plug {
+    result.has(plug) == (from.plugs.has(plug) and to.plugs.has(plug))
+  }
+
+  from.plugs.filter(plug => to.plugs.has(plug)).sorted_by(plug => plug.socket)
+}
+
+spec fn spares(cards: [Card], patch: Patch) -> Bool {
+  every card in cards {
+    every plug in patch.plugs { not picks_up(card, plug) }
+  }
+}
+
+spec fn is_all_wanted(stage: Patch, to: Patch) -> Bool {
+  every plug in stage.plugs { to.plug_for(plug.gear) is not none }
+}
+
+// Unplugs the gear that the next band has no use for.
+fn strike(edit rehearsal: Progress, to: Patch) {
+  proved require spares(rehearsal.done, to)
+  claim rehearsal.start == old rehearsal.start and spares(rehearsal.done, to)
+  claim is_all_wanted(rehearsal.stage, to)
+
+  while next_to_strike(rehearsal.stage, to) is some(unwanted) {
+    invariant rehearsal.start == old rehearsal.start and spares(rehearsal.done, to)
+
+    rehearsal.follow(:unplug(unwanted))
+  }
+}
+
+fn next_to_strike(stage: Patch, to: Patch) -> Plug? {
+  stage.plugs.filter(plug => to.plug_for(plug.gear) is none).min_by(plug => plug.socket)
+}
+
+fn place_gear(edit rehearsal: Progress, to: Patch) {
+  proved require spares(rehearsal.done, to) and is_all_wanted(rehearsal.stage, to)
+  claim rehearsal.start == old rehearsal.start and spares(rehearsal.done, to)
+  claim every plug: Plug { rehearsal.stage.plugs.has(plug) == to.plugs.has(plug) }
+
+  while next_to_place(rehearsal.stage, to) is some(wanted) {
+    invariant rehearsal.start == old rehearsal.start and spares(rehearsal.done, to)
+    invariant is_all_wanted(rehearsal.stage, to)
+
+    rehearsal.follow(card_toward(rehearsal.stage, wanted))
+  }
+}
+
+// Gear that's on the stage already is placed first, starting with any whose new socket is free.
+// That way a cable is only set aside when several are waiting for each other's sockets.
+fn next_to_place(stage: Patch, to: Patch) -> Plug? {
+  missing = to.plugs.filter(plug => not stage.plugs.has(plug))
+  missing.min_by(
+    plug => (stage.plug_for(plug.gear) is none, in_the_way(stage, plug) is not none, plug.socket)
+  )
+}
+
+fn card_toward(stage: Patch, wanted: Plug) -> Card {
+  claim stage.allows(result)
+
+  if in_the_way(stage, wanted) is some(other) { return :unplug(other) }
+  present = stage.plug_for(wanted.gear) else return :plug_in(wanted)
+  :move(present, wanted)
+}
+
+fn in_the_way(stage: Patch, wanted: Plug) -> Plug? {
+  stage.plugs.first_where(plug => plug.gear != wanted.gear and not plug.fits_beside(wanted))
+}
+
+fn turn_wedges(edit rehearsal: Progress, to: Patch) {
+  proved require spares(rehearsal.done, to)
+  claim rehearsal.start == old rehearsal.start and spares(rehearsal.done, to)
+  claim rehearsal.stage.plugs == old rehearsal.stage.plugs
+  claim every feed: Feed { rehearsal.stage.feeds.has(feed) == to.feeds.has(feed) }
+
+  for at, mix in Mix.all {
+    invariant rehearsal.start == old rehearsal.start and spares(rehearsal.done, to)
+    invariant rehearsal.stage.plugs == old rehearsal.stage.plugs
+    invariant every feed: Feed {
+      if Mix.all[..at].has(feed.mix) { rehearsal.stage.feeds.has(feed) == to.feeds.has(feed) }
+    }
+
+    toward = to.spots_of(mix)
+    if rehearsal.stage.spots_of(mix) != toward { rehearsal.follow(:turn(mix, toward)) }
+  }
+}

@@ -1,0 +1,57 @@
+// What it means to follow the cards. None of this runs. The claims about cards are stated in its
+// terms, so it's kept apart from the code that they check.
+import ./patch { Card, Feed, Plug }
+
+pub spec data Wiring { plugs: [Plug], feeds: [Feed] }
+
+spec fn sockets_of(plug: Plug) -> [Int] {
+  if plug.source is :keys | :synth { [plug.socket, plug.socket + 1] } else { [plug.socket] }
+}
+
+spec fn collide(a: Plug, b: Plug) -> Bool {
+  a.gear == b.gear or sockets_of(a).any(socket => sockets_of(b).has(socket))
+}
+
+spec fn unplugged(stage: Wiring, plug: Plug) -> Wiring? {
+  if not stage.plugs.has(plug) { return none }
+  Wiring { ..stage, plugs: stage.plugs.filter(other => other != plug) }
+}
+
+spec fn plugged_in(stage: Wiring, plug: Plug) -> Wiring? {
+  if stage.plugs.any(other => collide(other, plug)) { return none }
+  Wiring { ..stage, plugs: stage.plugs + [plug] }
+}
+
+// This is none if the card asks for something that isn't there, or that's already in use.
+pub spec fn after_card(stage: Wiring, card: Card) -> Wiring? {
+  match card {
+    :unplug(plug) => unplugged(stage, plug)
+    :move(from, to) => if from.gear == to.gear {
+      plugged_in(try unplugged(stage, from), to)
+    } else {
+      none
+    }
+    :plug_in(plug) => plugged_in(stage, plug)
+    :turn(mix, toward) => Wiring {
+      ..stage,
+      feeds: stage.feeds.filter(feed => feed.mix != mix) + toward.map(spot => Feed { mix, spot }),
+    }
+  }
+}
+
+pub spec fn after_cards(stage: Wiring, cards: [Card]) -> Wiring? {
+  last = cards.last() else return stage
+  after_card(try after_cards(stage, cards[..cards.size - 1]), last)
+}
+
+pub spec fn is_same(a: Wiring, b: Wiring) -> Bool {
+  (every plug: Plug { a.plugs.has(plug) == b.plugs.has(plug) })
+    and every feed: Feed { a.feeds.has(feed) == b.feeds.has(feed) }
+}
+
+pub spec fn picks_up(card: Card, plug: Plug) -> Bool {
+  match card {
+    :unplug(picked) | :move(picked, _) => picked == plug
+    :plug_in(_) | :turn(_, _) => false
+  }
+}
