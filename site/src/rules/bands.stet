@@ -5,6 +5,8 @@ pub const set_count = 6
 // A set's place in the running order, from 0.
 pub type SetIndex = Int where 0 <= it < set_count
 
+pub const sets: List<SetIndex> = [0, 1, 2, 3, 4, 5]
+
 // Times are in minutes after midnight.
 pub data Band { name: Text, style: Text, starts: Int, ends: Int }
 

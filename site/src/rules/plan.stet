@@ -47,6 +47,11 @@ pub fn Player.plays(self, input: Input) -> Bool { @set == input.set and @spot ==
 
 pub fn Plan.is_finished(self, set: SetIndex) -> Bool { set < @finished }
 
+// Whether this gear is rigged backstage, ready for this set.
+pub fn Plan.rigs(self, gear: Gear, set: Int) -> Bool {
+  @inputs.any(input => input.set == set and input.gear == gear and input.is_rigged)
+}
+
 pub fn Plan.inputs_where(self, is_wanted: fn(Input) -> Bool) -> List<Size> {
   var positions = List<Size>()
   for at, input in @inputs {

@@ -13,7 +13,7 @@ pub type Progress {
 pub fn Progress.new(start: Patch) -> Progress { Progress { start, done: [], stage: start } }
 
 pub fn Progress.follow(edit self, card: Card) {
-  require @stage.allows(card)
+  proved require @stage.allows(card)
 
   @stage.follow(card)
   @done.push(card)
