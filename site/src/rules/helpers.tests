@@ -1,6 +1,10 @@
 // Ways for tests to name the inputs and players of a plan.
 import ./gear { Source }
+import ./lineup { opening_day }
 import ./plan { Plan }
+import ./show { Show }
+
+pub fn opening_show() -> Show { Show(opening_day()) }
 
 pub fn input_at(plan: Plan, name: Str, source: Source) -> Size {
   found =

@@ -47,6 +47,29 @@ pub fn Player.plays(self, input: Input) -> Bool { @set == input.set and @spot ==
 
 pub fn Plan.is_finished(self, set: SetIndex) -> Bool { set < @finished }
 
+pub fn Plan.set_of(self, subject: Subject) -> SetIndex {
+  match subject {
+    :input(at) => @inputs[at].set
+    :player(at) => @players[at].set
+  }
+}
+
+pub fn Plan.is_locked(self, subject: Subject) -> Bool {
+  match subject {
+    :input(at) => @inputs[at].is_locked
+    :player(at) => @players[at].is_locked
+  }
+}
+
+// A finished set's locks stay as they were, like the rest of it.
+pub fn Plan.set_lock(edit self, subject: Subject, is_locked: Bool) {
+  if @is_finished(@set_of(subject)) { return }
+  match subject {
+    :input(at) => @inputs[at].is_locked = is_locked
+    :player(at) => @players[at].is_locked = is_locked
+  }
+}
+
 // Whether this gear is rigged backstage, ready for this set.
 pub fn Plan.rigs(self, gear: Gear, set: Int) -> Bool {
   @inputs.any(input => input.set == set and input.gear == gear and input.is_rigged)

@@ -18,3 +18,26 @@ pub fn Progress.follow(edit self, card: Card) {
   @stage.follow(card)
   @done.push(card)
 }
+
+pub fn Progress.take_back(edit self) {
+  if @done.is_empty() { return }
+  self = replay(@start, @done[..@done.size - 1]) else panic("these cards were followed before")
+}
+
+fn replay(start: Patch, cards: [Card]) -> Progress? {
+  var progress = Progress(start)
+  for card in cards {
+    if not progress.stage.allows(card) { return none }
+    progress.follow(card)
+  }
+
+  progress
+}
+
+// The stage isn't saved, since loading follows the cards again.
+pub data SavedProgress { start: Patch, done: List<Card> }
+
+pub Progress is StandIn {
+  fn stand_in(self) -> SavedProgress { SavedProgress { start: @start, done: @done } }
+  fn from_stand_in(take saved: SavedProgress) -> Progress? { replay(saved.start, saved.done) }
+}

@@ -1,9 +1,7 @@
 // How long the cards take, for one engineer working at an unhurried pace.
-import ./bands { SetIndex, gap_seconds, sets }
-import ./changeover { cards_between }
-import ./day { Day }
+import ./bands { SetIndex }
 import ./gear { Gear }
-import ./patch { Card, Patch, Plug }
+import ./patch { Card, Plug }
 import ./plan { Plan }
 
 // Getting one band off, getting the next on, and hearing each line once.
@@ -70,28 +68,3 @@ fn move_seconds(from: Plug, to: Plug) -> Int {
 }
 
 pub fn total_seconds(steps: [Step]) -> Int { line_check_seconds + steps.sum(step => step.seconds) }
-
-pub fn patch_before(day: Day, set: SetIndex) -> Patch {
-  if set == 0 { Patch.bare() } else { Patch.of(day, set - 1) }
-}
-
-// The time that the changeover into a set takes, if it all goes as planned.
-pub fn planned_seconds(day: Day, set: SetIndex) -> Int {
-  cards = cards_between(patch_before(day, set), Patch.of(day, set))
-  total_seconds(steps_for(day.plan, set, cards))
-}
-
-// The time taken by the changeovers that are still to come. Running late counts before all else.
-pub data Cost { seconds_late: Int = 0, seconds: Int = 0 }
-pub Cost is Ordered
-
-pub fn cost_of(day: Day) -> Cost {
-  var cost = Cost {}
-  for set in sets[day.plan.finished..] {
-    seconds = planned_seconds(day, set)
-    cost.seconds += seconds
-    cost.seconds_late += max(0, seconds - gap_seconds(set))
-  }
-
-  cost
-}

@@ -1,3 +1,4 @@
+import ./helpers { opening_show }
 import ./lineup { opening_day }
 
 fn vocal(gear: Gear) -> Plug {
@@ -5,17 +6,16 @@ fn vocal(gear: Gear) -> Plug {
 }
 
 test "the first changeover adds up as it does by hand" {
-  day = opening_day()
-  steps = steps_for(day.plan, 1, cards_between(Patch.of(day, 0), Patch.of(day, 1)))
+  steps = opening_show().steps(1)
 
   // Two mics come out. The bass box changes instrument, the guitar's changes socket, and a vocal
   // mic crosses the stage. The keys roll on, two mics leave the case, and three wedges turn.
   expect steps.map(step => step.seconds) == [20, 20, 15, 20, 40, 20, 60, 60, 15, 15, 15]
-  expect planned_seconds(day, 1) == 300 + 180
+  expect total_seconds(steps) == 300 + 180
 }
 
 test "the morning starts from a bare stage" {
-  expect planned_seconds(opening_day(), 0) == 8 * 60 + 4 * 15 + 180
+  expect opening_show().seconds(0) == 8 * 60 + 4 * 15 + 180
 }
 
 test "gear that comes out and goes back in is set aside in between" {
@@ -28,12 +28,4 @@ test "gear goes backstage only if it's rigged for the band after this one" {
   cards = [Card.unplug(vocal(:sm58_b))]
   expect steps_for(opening_day().plan, 4, cards)[0].place == :backstage
   expect steps_for(opening_day().plan, 3, cards)[0].place == :gear_case
-}
-
-test "only the brass band runs late, until its set is finished" {
-  day = opening_day()
-  expect sets.filter(set => planned_seconds(day, set) > gap_seconds(set)) == [3]
-  expect cost_of(day).seconds_late == planned_seconds(day, 3) - 600
-  later = Day.of(Plan { ..day.plan, finished: 5 }) else panic("finishing breaks no rule")
-  expect cost_of(later) == Cost { seconds: planned_seconds(day, 5) }
 }

@@ -1,0 +1,146 @@
+// The whole state of the festival: the day's plan, and how far the present changeover has got.
+import json { Json }
+import ./bands { SetIndex, gap_seconds, sets }
+import ./changeover { cards_between }
+import ./day { Day, is_sound }
+import ./patch { Card, Patch }
+import ./plan { Input, Plan, Player, SetCount, Subject }
+import ./progress { Progress }
+import ./timing { Step, steps_for, total_seconds }
+
+// Other files can't write these fields, so `revised` is the only way to change a choice.
+pub type Show { pub readonly day: Day, pub readonly progress: Progress }
+
+pub Show is Json
+
+pub fn Show.new(day: Day) -> Show {
+  Show { day, progress: Progress(patch_before(day, day.plan.finished)) }
+}
+
+fn patch_before(day: Day, set: SetCount) -> Patch {
+  if set == 0 { Patch.bare() } else { Patch.of(day, set - 1) }
+}
+
+// The set that's being put on the stage or is playing. It's none when the day is over.
+pub fn Show.present_set(self) -> SetIndex? { SetIndex.of(@day.plan.finished) }
+
+// Any changeover but the present one is taken from its start.
+pub fn Show.progress_toward(self, set: SetIndex) -> Progress {
+  if set == @day.plan.finished { @progress } else { Progress(patch_before(@day, set)) }
+}
+
+// These start from the stage as it really is, so they stay right if the plan changes halfway.
+pub fn Show.cards_left(self, set: SetIndex) -> List<Card> {
+  cards_between(@progress_toward(set).stage, Patch.of(@day, set))
+}
+
+// The cards that are done, and then those that are left.
+pub fn Show.steps(self, set: SetIndex) -> List<Step> {
+  steps_for(@day.plan, set, @progress_toward(set).done + @cards_left(set))
+}
+
+pub fn Show.seconds(self, set: SetIndex) -> Int { total_seconds(@steps(set)) }
+
+// The time taken by the changeovers that aren't over yet. Running late counts before all else.
+pub data Cost { seconds_late: Int = 0, seconds: Int = 0 }
+pub Cost is Ordered
+
+pub fn Show.cost(self) -> Cost {
+  var cost = Cost {}
+  for set in sets[@day.plan.finished..] {
+    seconds = @seconds(set)
+    cost.seconds += seconds
+    cost.seconds_late += max(0, seconds - gap_seconds(set))
+  }
+
+  cost
+}
+
+// Does nothing unless this is the next card, so a second tap can't tick one that nobody has read.
+pub fn Show.tick(edit self, card: Card) {
+  claim @day == old @day
+
+  set = @present_set() else return
+  if @cards_left(set).first() == card and @progress.stage.allows(card) { @progress.follow(card) }
+}
+
+pub fn Show.untick(edit self, card: Card) {
+  claim @day == old @day
+
+  if @progress.done.last() == card { @progress.take_back() }
+}
+
+// Any cards that weren't ticked are taken to have been done, since the band has played.
+pub fn Show.finish(edit self, set: SetIndex) {
+  claim @day.plan == Plan { ..old @day.plan, finished: @day.plan.finished }
+
+  if set != @day.plan.finished { return }
+  day = Day.of(Plan { ..@day.plan, finished: set + 1 }) else panic("finishing breaks no rule")
+  self = Show(day)
+}
+
+// Returns false if the set isn't the last one finished, or used a socket that has died since.
+pub fn Show.reopen(edit self, set: SetIndex) -> Bool {
+  claim @day.plan == Plan { ..old @day.plan, finished: @day.plan.finished }
+  claim @progress.stage == old @progress.stage
+
+  if set + 1 != @day.plan.finished { return false }
+  @day = Day.of(Plan { ..@day.plan, finished: set }) else return false
+  @progress = Progress(@progress.stage)
+  true
+}
+
+pub fn Show.set_locks(edit self, subjects: [Subject], is_locked: Bool) {
+  var plan = @day.plan
+  for subject in subjects { plan.set_lock(subject, is_locked) }
+  @day = Day.of(plan) else panic("a lock breaks no rule")
+}
+
+// Every choice, swap and repair has to get through here, so the searches that propose them don't
+// have to be trusted.
+pub fn Show.revised(self, proposal: Plan) -> Show? {
+  spec before = @day.plan
+  claim (result is not none) == (is_sound(proposal) and respects(proposal, before))
+  claim if result is some(show) { show.day.plan == proposal and show.progress == @progress }
+
+  // A locked choice is left alone, and stays locked.
+  claim if result is not none {
+    (every input in before.inputs {
+      if input.is_locked { proposal.inputs.has(input) }
+    })
+      and every player in before.players {
+        if player.is_locked { proposal.players.has(player) }
+      }
+  }
+
+  // A finished set stays finished, and nothing in it is changed, added or removed.
+  claim if result is not none {
+    proposal.finished == before.finished
+      and (every input: Input {
+        if input.set < before.finished { proposal.inputs.has(input) == before.inputs.has(input) }
+      })
+      and every player: Player {
+        if player.set < before.finished {
+          proposal.players.has(player) == before.players.has(player)
+        }
+      }
+  }
+
+  if not respects(proposal, @day.plan) { return none }
+  Show { day: try Day.of(proposal), progress: @progress }
+}
+
+fn respects(proposal: Plan, before: Plan) -> Bool {
+  proposal.finished == before.finished
+    and before.inputs.all(
+      input => not (input.is_locked or before.is_finished(input.set)) or proposal.inputs.has(input)
+    )
+    and before.players.all(
+      player => not (player.is_locked or before.is_finished(player.set))
+        or proposal.players.has(player)
+    )
+    and proposal.inputs.all(input => not before.is_finished(input.set) or before.inputs.has(input))
+    and proposal.players.all(
+      player => not before.is_finished(player.set) or before.players.has(player)
+    )
+}

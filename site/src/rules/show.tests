@@ -1,0 +1,72 @@
+import json
+import ./helpers { input_at, opening_show, player_at }
+
+fn tick_next(edit show: Show, count: Int) {
+  for _ in 0..count { show.tick(copy show.cards_left(1)[0]) }
+}
+
+test "only the brass band runs late, until its set is finished" {
+  var show = opening_show()
+  expect sets.map(set => show.seconds(set)) == [720, 480, 365, 700, 495, 420]
+  expect show.cost() == Cost { seconds_late: 100, seconds: 480 + 365 + 700 + 495 + 420 }
+  for set in sets[1..4] { show.finish(set) }
+  expect show.cost() == Cost { seconds_late: 0, seconds: 495 + 420 }
+}
+
+test "only the next card can be ticked, and only the last can be taken back" {
+  var show = opening_show()
+  cards = show.cards_left(1)
+  for at in [1, 0, 0, 1] { show.tick(cards[at]) }
+  expect show.progress.done == cards[..2] and show.cards_left(1) == cards[2..]
+  for at in [0, 1, 1] { show.untick(cards[at]) }
+  expect show.progress.done == cards[..1] and show.cards_left(1) == cards[1..]
+}
+
+test "a change of plan halfway leaves the done cards, and starts from where the cables are" {
+  var show = opening_show()
+  tick_next(edit show, 11)
+  var plan = copy show.day.plan
+  at = input_at(plan, "Ansel", :vocal)
+  plan.inputs[at].socket = 16
+  changed = show.revised(plan) else panic("socket 16 is free")
+  expect changed.cards_left(1) is [:move(from, to)] and (from.socket, to.socket) == (15, 16)
+  expect changed.seconds(1) == 480 + 20
+}
+
+test "a set is finished once, and reopening it remembers the cables that have been moved" {
+  var show = opening_show()
+  tick_next(edit show, 1)
+  expect not show.reopen(1) and show.reopen(0)
+  expect show.cards_left(0) is [:plug_in(plug)] and plug.source == :banjo
+  show.finish(0)
+  show.finish(0)
+  expect show == opening_show()
+}
+
+test "a proposal is refused if it touches a lock or a finished set" {
+  var show = opening_show()
+  (wren, ansel) =
+    (input_at(show.day.plan, "Wren", :vocal), input_at(show.day.plan, "Ansel", :vocal))
+  pip = player_at(show.day.plan, "Pip")
+  expect accepts(show, plan => plan.inputs[ansel].gear = :sm58_c)
+  expect accepts(show, plan => plan.players[pip].mix = :back_left)
+
+  show.set_locks([:input(ansel), :player(pip)], true)
+  expect not accepts(show, plan => plan.inputs[ansel].gear = :sm58_c)
+  expect not accepts(show, plan => plan.inputs[ansel].is_locked = false)
+  expect not accepts(show, plan => plan.players[pip].mix = :back_left)
+  expect not accepts(show, plan => plan.inputs[wren].gear = :sm58_c)
+  expect not accepts(show, plan => plan.finished = 0)
+}
+
+fn accepts(show: Show, change: fn(edit Plan)) -> Bool {
+  var plan = show.day.plan
+  change(edit plan)
+  show.revised(plan) is not none
+}
+
+test "a show is saved halfway through a changeover" {
+  var show = opening_show()
+  tick_next(edit show, 9)
+  expect json.try_decode<Show>(json.encode(show)) == show
+}
