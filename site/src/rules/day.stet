@@ -50,7 +50,7 @@ fn works(input: Input) -> Bool {
     and not (input.source.is_stereo() and ends_bank(input.socket))
 }
 
-fn can_coexist(a: Input, b: Input) -> Bool {
+pub fn can_coexist(a: Input, b: Input) -> Bool {
   if a.set == b.set {
     return a.gear != b.gear and not a.uses(b.socket) and not b.uses(a.socket)
   }
@@ -61,7 +61,7 @@ fn can_coexist(a: Input, b: Input) -> Bool {
 }
 
 // Players can share a wedge, but each singer needs a mix with their own voice on top.
-fn can_both_hear(a: Player, b: Player) -> Bool {
+pub fn can_both_hear(a: Player, b: Player) -> Bool {
   not (a.set == b.set and a.mix == b.mix and a.sings and b.sings)
 }
 

@@ -10,7 +10,9 @@ pub type Progress {
 }
   claim after_cards(@start.wiring(), @done) == some(@stage.wiring())
 
-pub fn Progress.new(start: Patch) -> Progress { Progress { start, done: [], stage: start } }
+pub fn Progress.new(start: Patch) -> Progress {
+  Progress { start: copy start, done: [], stage: copy start }
+}
 
 pub fn Progress.follow(edit self, card: Card) {
   proved require @stage.allows(card)

@@ -85,7 +85,7 @@ pub fn Show.reopen(edit self, set: SetIndex) -> Bool {
   claim @progress.stage == old @progress.stage
 
   if set + 1 != @day.plan.finished { return false }
-  @day = Day.of(Plan { ..@day.plan, finished: set }) else return false
+  @day = Day.of(Plan { ..copy @day.plan, finished: set }) else return false
   @progress = Progress(@progress.stage)
   true
 }
