@@ -47,6 +47,11 @@ pub fn Player.plays(self, input: Input) -> Bool { @set == input.set and @spot ==
 
 pub fn Plan.is_finished(self, set: SetIndex) -> Bool { set < @finished }
 
+pub fn Plan.subjects(self) -> List<Subject> {
+  List.filled_by(@inputs.size, at => Subject.input(at))
+    + List.filled_by(@players.size, at => Subject.player(at))
+}
+
 pub fn Plan.set_of(self, subject: Subject) -> SetIndex {
   match subject {
     :input(at) => @inputs[at].set
@@ -59,6 +64,11 @@ pub fn Plan.is_locked(self, subject: Subject) -> Bool {
     :input(at) => @inputs[at].is_locked
     :player(at) => @players[at].is_locked
   }
+}
+
+// Whether a repair has to leave this input or player alone.
+pub fn Plan.is_held(self, subject: Subject) -> Bool {
+  @is_locked(subject) or @is_finished(@set_of(subject))
 }
 
 // A finished set's locks stay as they were, like the rest of it.

@@ -1,0 +1,95 @@
+import ./bands { sets }
+import ./day { is_sound }
+import ./helpers { input_at, opening_show, player_at }
+
+fn granted(show: Show, request: Request) -> Show {
+  :ready(repaired) = answer(show, request) else panic("the request was refused")
+  repaired
+}
+
+fn changes(before: Show, after: Show) -> List<Choice> {
+  changed_slots(before.day.plan, after.day.plan).map(slot => slot.chosen_in(after.day.plan))
+}
+
+test "an available choice changes nothing else" {
+  show = opening_show()
+  choice = Choice.socket(input_at(show.day.plan, "Ansel", :acoustic), 5)
+  expect changes(show, granted(show, :choose(choice))) == [choice]
+}
+
+test "a mic that needs power brings a change of socket with it, to the quickest one" {
+  show = opening_show()
+  ansel = input_at(show.day.plan, "Ansel", :vocal)
+
+  // Sockets 5 and 14 are both free, but the mic is still in 14 from the band before.
+  swapped = granted(show, :choose(:gear(ansel, :kms105)))
+  expect changes(show, swapped) == [:gear(ansel, :kms105), :socket(ansel, 14)]
+}
+
+test "gear is freed from backstage by rigging something else for the next band" {
+  show = opening_show()
+  (amp, congas) =
+    (input_at(show.day.plan, "Sol", :guitar_amp), input_at(show.day.plan, "Zuri", :congas))
+  swapped = granted(show, :choose(:gear(amp, :sm57_c)))
+  expect changes(show, swapped).map(choice => choice.slot().subject())
+    == [:input(amp), :input(congas)]
+}
+
+test "a lock that's in the way is named, and other locks aren't" {
+  var show = opening_show()
+  (sol, booker) = (player_at(show.day.plan, "Sol"), player_at(show.day.plan, "Booker"))
+  request = Request.choose(:mix(sol, :back_right))
+  expect changes(show, granted(show, request)) == [:mix(booker, :right), :mix(sol, :back_right)]
+
+  show.set_locks([:player(booker), :input(20)], true)
+  expect answer(show, request) == :locked([:player(booker)])
+}
+
+test "no swap can bridge the banks, or change a finished set" {
+  show = opening_show()
+  expect answer(show, :choose(:socket(input_at(show.day.plan, "Felix", :keys), 8))) == :no_way
+  expect answer(show, :choose(:socket(input_at(show.day.plan, "Josie", :vocal), 16))) == :no_way
+}
+
+// This knows nothing of clashes. It tries every combination of changes, and asks the rules.
+fn can_be_mended(edit plan: Plan, slots: [Slot], changes_left: Int) -> Bool {
+  if is_sound(plan) { return true }
+  if changes_left == 0 { return false }
+  for at, slot in slots {
+    previous = slot.chosen_in(plan)
+    for option in slot.options(plan) {
+      option.apply(edit plan)
+      if can_be_mended(edit plan, slots[at + 1..], changes_left - 1) { return true }
+    }
+
+    previous.apply(edit plan)
+  }
+
+  false
+}
+
+test "no choice for the most crowded band has a smaller swap than the one offered" {
+  set_time_limit(120s)
+  var show = opening_show()
+  for set in sets[1..4] { show.finish(set) }
+  plan = show.day.plan
+  last = plan.inputs_where(input => input.set == 5)
+  own = last.flat_map(at => [Slot.gear(at), :socket(at), :rigging(at)])
+  nearby = own + plan.inputs_where(input => input.set == 4).map(at => Slot.gear(at))
+
+  var sizes = Set<Int>()
+  for choice in own.flat_map(slot => slot.options(plan)) {
+    // Trying every three changes would take too long, so a larger swap is only compared with two.
+    size = match answer(show, :choose(choice)) {
+      :ready(swapped) => min(3, changes(show, swapped).count(change => change != choice))
+      else => 3
+    }
+
+    sizes.add(size)
+    var chosen = choice.applied_to(plan)
+    others = nearby.filter(slot => slot != choice.slot())
+    expect size == 0 or not can_be_mended(edit chosen, others, size - 1)
+  }
+
+  expect sizes == Set.of([0, 1, 2, 3])
+}

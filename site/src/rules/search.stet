@@ -1,0 +1,59 @@
+// Finds the fewest changes that clear a clash. It takes one clash at a time and tries each way out
+// of it, which may cause others, and it only allows one more change once fewer have all failed.
+import ./choice { Choice, Slot }
+import ./clashes { Clash, clashes_of }
+import ./plan { Plan, Subject }
+
+// A longer chain of swaps would be too much to take in between two sets.
+pub const most_changes = 4
+
+// Returns the plans in which `subject` has no clash, and which take the fewest changes from any of
+// `starts`. Pinned slots, locked choices and finished sets are left alone.
+pub fn mend(
+  starts: [Plan],
+  subject: Subject,
+  pinned: [Slot],
+  most: Int = most_changes,
+) -> List<Plan> {
+  for changes in 0..=most {
+    var found = List<Plan>()
+    for plan in starts {
+      var search = Search { plan, watched: [subject], settled: pinned }
+      search.explore(changes, edit found)
+    }
+
+    if not found.is_empty() { return found }
+  }
+
+  []
+}
+
+// `watched` has whatever may have a clash, and `settled` the slots that mustn't change again.
+type Search { plan: Plan, watched: List<Subject>, settled: List<Slot> }
+
+fn Search.explore(edit self, changes_left: Int, edit found: List<Plan>) {
+  clashes = @watched.flat_map(subject => clashes_of(@plan, subject))
+  if clashes.is_empty() { return found.push(copy @plan) }
+  if changes_left == 0 { return }
+
+  // Every clash has to be cleared, so starting with the tightest finds a dead end soonest.
+  tightest = clashes.map(clash => @ways_out(clash)).min_by(ways => ways.size)
+  for choice in tightest else [] {
+    slot = choice.slot()
+    previous = slot.chosen_in(@plan)
+    choice.apply(edit @plan)
+    @watched.push(slot.subject())
+    @settled.push(slot)
+
+    @explore(changes_left - 1, edit found)
+
+    @settled.pop()
+    @watched.pop()
+    previous.apply(edit @plan)
+  }
+}
+
+fn Search.ways_out(self, clash: Clash) -> List<Choice> {
+  free = clash.slots().filter(slot => not @settled.has(slot) and not @plan.is_held(slot.subject()))
+  free.flat_map(slot => slot.options(@plan).filter(option => option != slot.chosen_in(@plan)))
+}
