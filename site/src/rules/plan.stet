@@ -94,6 +94,10 @@ pub fn Plan.inputs_where(self, is_wanted: fn(Input) -> Bool) -> List<Size> {
   positions
 }
 
+pub fn Plan.name_at(self, set: SetIndex, spot: Spot) -> Text? {
+  @players.first_where(player => player.set == set and player.spot == spot)?.name
+}
+
 pub fn Plan.player_of(self, input: Input) -> read Player {
   found = @players.find_where(player => player.plays(input))
   @players[found else panic("every input has a player")]

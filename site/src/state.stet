@@ -1,0 +1,57 @@
+// What the page knows. The show is saved in the browser, and changes only through this file.
+import storage
+import extra/undo
+import ./rules/bands { SetIndex, set_count }
+import ./rules/lineup { opening_day }
+import ./rules/patch { Card }
+import ./rules/show { Show }
+
+live store = storage.slot("show", Show(opening_day()), on.outside_change: @history.clear())
+var history = undo.History<Show>.new(max_steps: 200)
+
+// Until the engineer picks a set to look at, the page follows the present one.
+var picked_set: SetIndex? = none
+
+pub live show = @store.value
+pub live plan = @show.day.plan
+pub live viewed_set: SetIndex = @picked_set else @show.present_set() else (set_count - 1)
+pub live can_undo = @history.can_undo()
+pub live can_redo = @history.can_redo()
+
+fn change(make_change: fn(edit Show)) {
+  var next = copy @store.value
+  @history.change(edit next, it => make_change(edit it))
+  @store.set(next)
+}
+
+pub fn undo_change() {
+  var next = copy @store.value
+  if @history.undo(edit next) { @store.set(next) }
+}
+
+pub fn redo_change() {
+  var next = copy @store.value
+  if @history.redo(edit next) { @store.set(next) }
+}
+
+pub fn view_set(set: SetIndex) { @picked_set = set }
+
+pub fn tick(card: Card) { change(it => it.tick(card)) }
+
+pub fn untick(card: Card) { change(it => it.untick(card)) }
+
+pub fn finish(set: SetIndex) {
+  change(it => it.finish(set))
+  @picked_set = none
+}
+
+pub fn reopen(set: SetIndex) -> Bool {
+  var is_reopened = false
+  change(it => is_reopened = it.reopen(set))
+  is_reopened
+}
+
+pub fn start_over() {
+  change(it => it = Show(opening_day()))
+  @picked_set = none
+}

@@ -1,0 +1,88 @@
+// The cards of a changeover.
+import icons { Icon }
+import ../rules/bands { SetIndex }
+import ../rules/patch { Card, Plug }
+import ../rules/timing { Step }
+import ../state
+import ../words/cards { card_detail, card_title }
+import ../words/names { duration, socket_numbers }
+
+// Only the next card can be ticked, and only the one that was just done can be taken back.
+pub type Standing = done | just_done | next | later
+
+pub view StayingCard(plugs: [Plug]) {
+  <section class="staying" aria-label="Stays plugged in">
+    <h3><Icon name={icons.hand}/>"Stays as it is"</h3>
+    if plugs.is_empty() { <p>"Nothing stays this time."</p> }
+    <ul>
+      for plug in plugs key plug.socket {
+        <li>
+          <SocketBadge plug={plug}/>
+          <span><strong>{plug.gear.label}</strong> " " <small>{plug.source.label}</small></span>
+        </li>
+      }
+    </ul>
+  </section>
+}
+
+pub view StepCard(set: SetIndex, step: Step, standing: Standing) {
+  <li
+    class="step {tone(step.card)} {standing.name}"
+    aria-current={if standing == :next { "step" } else { "false" }}
+  >
+    <div class="where"><Badges card={step.card}/></div>
+    <div class="what">
+      <h3>{card_title(step.card)}</h3>
+      <p>{card_detail(state.plan, set, step)}</p>
+    </div>
+    <div class="act">
+      <span class="time">{duration(step.seconds)}</span>
+      match standing {
+        :next => <button id="next-card" class="primary" on.click={tick(step.card)}>"Done"</button>
+        :just_done => <button on.click={untick(step.card)}>"Not done"</button>
+        :done => <Icon name={icons.check}/>
+        :later => {}
+      }
+    </div>
+  </li>
+}
+
+// The button that was pressed goes away, so the focus is passed to the one that's wanted next.
+fn tick(card: Card) {
+  state.tick(card)
+  Window.focus("next-card")
+}
+
+fn untick(card: Card) {
+  state.untick(card)
+  Window.focus("next-card")
+}
+
+pub table tone(card: Card) -> Literal {
+  :unplug(_)  => "comes-out"
+  :move(_, _) => "moves"
+  :plug_in(_) => "goes-in"
+  :turn(_, _) => "monitor"
+}
+
+view Badges(card: Card) {
+  match card {
+    :unplug(plug) | :plug_in(plug) => <SocketBadge plug={plug}/>
+    :move(from, to) => {
+      if from.socket != to.socket {
+        <SocketBadge plug={from} is_vacated={true}/>
+        <span class="arrow">"→"</span>
+      }
+      <SocketBadge plug={to}/>
+    }
+    :turn(mix, _) => <b class="wedge">{mix.label}</b>
+  }
+}
+
+view SocketBadge(plug: Plug, is_vacated: Bool = false) {
+  live numbers = socket_numbers(plug.source, plug.socket)
+
+  <b class="jack" class.vacated={is_vacated} role="img" aria-label="Socket {@numbers}">
+    {@numbers}
+  </b>
+}

@@ -1,0 +1,93 @@
+// The main screen: how to get from the band before to this one.
+import icons { Icon }
+import widgets/dialog
+import widgets/toasts
+import ./cards { Standing, StayingCard, StepCard }
+import ./time_meter { TimeMeter }
+import ../rules/bands { SetIndex, bands, gap_starts }
+import ../rules/changeover { staying }
+import ../rules/patch { Patch }
+import ../rules/timing { line_check_seconds }
+import ../state
+import ../words/names { clock, duration }
+
+pub view Changeover(set: SetIndex) {
+  live progress = state.show.progress_toward(set)
+  live patch = Patch.of(state.show.day, set)
+  live steps = state.show.steps(set)
+  live is_present = state.show.present_set() == set
+
+  <div class="two-up">
+    <section class="overview">
+      <hgroup>
+        <h2>"{if set == 0 { "Bare stage" } else { bands[set - 1].name }} → {bands[set].name}"</h2>
+        <p>"{clock(gap_starts(set))} to {clock(bands[set].starts)}"</p>
+      </hgroup>
+      <TimeMeter set={set} steps={@steps} done={@progress.done.size}/>
+    </section>
+    <section class="pile" aria-label="Cards">
+      <StayingCard plugs={staying(@progress.start, @patch)}/>
+      <ol class="pile">
+        for at, step in @steps key at {
+          <StepCard
+            set={set}
+            step={step}
+            standing={if @is_present { standing(at, @progress.done.size) } else { :later }}
+          />
+        }
+      </ol>
+      <LastCard set={set} cards_left={@steps.size - @progress.done.size}/>
+    </section>
+  </div>
+}
+
+fn standing(at: Size, done: Size) -> Standing {
+  if at > done { return :later }
+  if at == done { return :next }
+  if at + 1 == done { :just_done } else { :done }
+}
+
+view LastCard(set: SetIndex, cards_left: Int) {
+  live band = bands[set]
+
+  <section class="panel" id={if cards_left == 0 { "next-card" } else { "last-card" }} tabindex="-1">
+    if state.plan.is_finished(set) {
+      <h3>"{@band.name} have played"</h3>
+      <p>"Their patch is history now, and no repair will touch it."</p>
+      if set + 1 == state.plan.finished {
+        <button on.click={reopen(set)}>"Reopen this set"</button>
+      }
+    } else {
+      <h3>"Line check, then music"</h3>
+      <p>
+        "Allow {duration(line_check_seconds)}. {@band.name} play from {clock(@band.starts)} to {clock(@band.ends)}."
+      </p>
+      if state.show.present_set() == set {
+        <button class.primary={cards_left == 0} on.click={finish(set, cards_left)}>
+          <Icon name={icons.flag}/>"Finish this set"
+        </button>
+      } else {
+        <p>"These cards can be ticked once the sets before are finished."</p>
+      }
+    }
+  </section>
+}
+
+action finish(set: SetIndex, cards_left: Int) {
+  skip if running
+
+  if cards_left > 0 {
+    question = "Finish with {cards_left.with_noun("card", "cards")} not ticked?"
+    detail = "The next changeover will start from this band’s whole patch."
+    if not await dialog.confirm(question, detail: detail, accept: "Finish anyway") { return }
+  }
+
+  state.finish(set)
+  Window.scroll_to("top")
+}
+
+fn reopen(set: SetIndex) {
+  if not state.reopen(set) {
+    toasts.show("This set used a socket that’s dead now. Mark it as working first.", kind: :warning)
+  }
+}

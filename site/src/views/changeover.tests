@@ -1,0 +1,93 @@
+import test_tabs { css, open_tab }
+
+with test_tabs
+
+test "the first screen has the cards from the opening band to the second" {
+  tab = open_tab("/")
+  expect tab.texts(css("h2")) == ["Marsh Marigolds → Kite Hospital"]
+  expect tab.texts(css(".staying .jack")) == ["1", "2", "3"]
+  expect tab.texts(css(".staying strong")) == ["Beta 52", "SM57 A", "KM 184 A"]
+  expect tab.texts(css(".step h3")) == [
+    "Unplug KM 184 B", "Unplug KMS 105", "Hand over Active DI A", "Repatch Active DI B",
+    "Carry SM58 A",
+    "Plug in Stereo DI A", "Plug in e609", "Plug in SM58 B",
+    "Mute the left wedge", "Turn the right wedge", "Turn the back right wedge",
+  ]
+  expect tab.texts(css(".step .where b"))
+    == ["6", "14", "4", "5", "6", "13", "9+10", "12", "15", "Mix 1", "Mix 3", "Mix 5"]
+  expect tab.texts(css(".step p")) == [
+    "From the banjo, front left. Put it in the case.",
+    "From the vocal, front center. Put it in the case.",
+    "Don’t unplug it. It stays at back left, for Noor’s bass.",
+    "It stays at front center, for Ansel’s acoustic guitar.",
+    "Don’t unplug it. Take it from front left to front right, for Mika’s vocal.",
+    "For Felix’s keys, back right. It’s rigged and waiting backstage.",
+    "For Mika’s guitar amp, front right. It’s in the case.",
+    "For Ansel’s vocal, front center. It’s in the case.",
+    "Nobody in this band is on it.",
+    "Toward Mika (front right).",
+    "Toward Pip (drum riser) and Felix (back right).",
+  ]
+  expect tab.texts(css(".step .time")).join(", ")
+    == "20 s, 20 s, 15 s, 20 s, 40 s, 20 s, 1 min, 1 min, 15 s, 15 s, 15 s"
+}
+
+test "each estimate is shown against its gap" {
+  tab = open_tab("/")
+  expect tab.texts(css(".fit"))
+    == ["Finished", "8 of 10 min", "7 of 10 min", "12 of 10 min", "9 of 12 min", "7 of 12 min"]
+  expect tab.texts(css(".fit.late")) == ["12 of 10 min"]
+  expect tab.texts(css(".estimate, .verdict")) == ["8 min of the 10 min gap", "2 min to spare"]
+  tab.click(css(".set strong", text: "Tin Roof Parade"))
+  expect tab.texts(css(".estimate, .verdict"))
+    == ["11 min 40 s of the 10 min gap", "1 min 40 s over"]
+  expect not tab.is_visible("Done") and not tab.is_visible("Finish this set")
+}
+
+test "cards are ticked in order, can be taken back, and outlast a reload" {
+  tab = open_tab("/")
+  for _ in 0..3 { tab.click("Done") }
+  expect tab.is_focused("Done")
+  tab.reload()
+  expect tab.texts(css(".next h3")) == ["Repatch Active DI B"]
+  tab.click("Not done")
+  expect tab.texts(css(".next h3")) == ["Hand over Active DI A"]
+  tab.click("Undo")
+  expect tab.texts(css(".next h3")) == ["Repatch Active DI B"] and tab.is_disabled("Undo")
+  tab.click("Redo")
+  expect tab.texts(css(".next h3")) == ["Hand over Active DI A"]
+}
+
+test "a whole day can be worked through, and started over" {
+  tab = open_tab("/")
+  for _ in 0..5 {
+    while tab.is_visible("Done") { tab.click("Done") }
+    tab.click("Finish this set")
+  }
+
+  expect tab.count(css(".set.finished")) == 6 and tab.is_visible("Velvet Antenna have played")
+  tab.click("Start over")
+  tab.click("Erase my changes")
+  expect tab.count(css(".set.finished")) == 1 and tab.texts(css(".next h3")) == ["Unplug KM 184 B"]
+}
+
+test "finishing early asks first, and a finished set can be reopened" {
+  tab = open_tab("/")
+  tab.click("Finish this set")
+  expect tab.is_visible("Finish with 11 cards not ticked?")
+  tab.click("Cancel")
+  expect tab.count(css(".set.finished")) == 1
+  tab.click("Finish this set")
+  tab.click("Finish anyway")
+  expect tab.texts(css("h2")) == ["Kite Hospital → Dolores Tide"]
+  tab.click(css(".set strong", text: "Kite Hospital"))
+  tab.click("Reopen this set")
+  expect tab.count(css(".set.finished")) == 1
+}
+
+test "a second tab follows the first, and can't undo its work" {
+  (first, second) = (open_tab("/"), open_tab("/"))
+  second.click("Done")
+  first.click("Done")
+  expect second.texts(css(".next h3")) == ["Hand over Active DI A"] and second.is_disabled("Undo")
+}

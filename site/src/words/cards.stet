@@ -1,0 +1,57 @@
+// What each card says.
+import ./names { listed }
+import ../rules/bands { SetIndex }
+import ../rules/patch { Card, Plug }
+import ../rules/plan { Plan }
+import ../rules/stage { Spot }
+import ../rules/timing { Place, Step }
+
+pub fn card_title(card: Card) -> Text {
+  match card {
+    :unplug(plug) => "Unplug {plug.gear.label}"
+    :move(from, to) if from.socket != to.socket => "Repatch {to.gear.label}"
+    :move(from, to) if from.spot != to.spot => "Carry {to.gear.label}"
+    :move(_, to) => "Hand over {to.gear.label}"
+    :plug_in(plug) => "Plug in {plug.gear.label}"
+    :turn(mix, toward) if toward.is_empty() => "Mute the {mix.wedge.lower_ascii()}"
+    :turn(mix, _) => "Turn the {mix.wedge.lower_ascii()}"
+  }
+}
+
+pub fn card_detail(plan: Plan, set: SetIndex, step: Step) -> Text {
+  match step.card {
+    :unplug(plug) =>
+      "From the {plug.source.label.lower_ascii()}, {plug.spot.label}. {put_away(step.place)}"
+    :move(from, to) => "{move_detail(from, to)}, for {user_of(plan, set, to)}."
+    :plug_in(plug) => "For {user_of(plan, set, plug)}, {plug.spot.label}. {fetch(step.place)}"
+    :turn(_, toward) if toward.is_empty() => "Nobody in this band is on it."
+    :turn(_, toward) => "Toward {listed(toward.map(spot => listener(plan, set, spot)))}."
+  }
+}
+
+fn move_detail(from: Plug, to: Plug) -> Text {
+  at_box = if from.socket == to.socket { "Don’t unplug it. " } else { "" }
+  if from.spot == to.spot { return "{at_box}It stays at {to.spot.label}" }
+  "{at_box}Take it from {from.spot.label} to {to.spot.label}"
+}
+
+table put_away(place: Place?) -> Str {
+  some(:backstage) => "Send it backstage to be rigged."
+  some(:set_aside) => "Set it aside, as it goes back in soon."
+  else             => "Put it in the case."
+}
+
+table fetch(place: Place?) -> Str {
+  some(:backstage) => "It’s rigged and waiting backstage."
+  some(:set_aside) => "You unplugged it earlier."
+  else             => "It’s in the case."
+}
+
+fn user_of(plan: Plan, set: SetIndex, plug: Plug) -> Text {
+  source = plug.source.label.lower_ascii()
+  if plan.name_at(set, plug.spot) is some(name) { "{name}’s {source}" } else { "the {source}" }
+}
+
+fn listener(plan: Plan, set: SetIndex, spot: Spot) -> Text {
+  if plan.name_at(set, spot) is some(name) { "{name} ({spot.label})" } else { "the {spot.label}" }
+}

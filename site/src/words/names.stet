@@ -1,0 +1,29 @@
+// How times, sockets and inputs are written.
+import ../rules/gear { Source }
+import ../rules/plan { Input, Plan }
+import ../rules/stage { Socket }
+
+pub fn clock(minutes: Int) -> Text { "{minutes / 60}:{(minutes % 60).zero_pad(2)}" }
+
+pub fn duration(seconds: Int) -> Text {
+  (minutes, rest) = (seconds / 60, seconds % 60)
+  if minutes == 0 { return "{rest} s" }
+  if rest == 0 { "{minutes} min" } else { "{minutes} min {rest} s" }
+}
+
+pub fn socket_numbers(source: Source, socket: Socket) -> Text {
+  if source.is_stereo() { "{socket}+{socket + 1}" } else { "{socket}" }
+}
+
+pub fn input_name(plan: Plan, input: Input) -> Text {
+  "{plan.player_of(input).name}’s {input.source.label.lower_ascii()}"
+}
+
+pub fn listed(items: [Text]) -> Text {
+  if items.size <= 2 { return items.join(" and ") }
+  "{items[..items.size - 1].join(", ")} and {items[items.size - 1]}"
+}
+
+expect clock(14 * 60 + 5) == "14:05"
+expect [duration(45), duration(120), duration(365)] == ["45 s", "2 min", "6 min 5 s"]
+expect listed(["a", "b", "c"]) == "a, b and c" and listed(["a"]) == "a"
