@@ -13,8 +13,8 @@
   --sun: #ffd23f;
   --stay: #14703a;
   --stay-wash: #e6f4e4;
-  --out: #bf2419;
-  --move: #a85400;
+  --out: #c4142f;
+  --move: #b06a00;
   --in: #1453c4;
   --monitor: #6b35a8;
 }
@@ -52,6 +52,9 @@ button.icon { min-width: 2.9rem; }
 .overview hgroup { display: flex; flex-wrap: wrap; align-items: baseline; justify-content: space-between; gap: 0 1rem; }
 .overview hgroup p { margin: 0; color: var(--soft-ink); }
 .pile { display: grid; grid-template-columns: minmax(0, 1fr); gap: 0.75rem; margin: 0; padding: 0; }
+
+.legend { display: flex; flex-wrap: wrap; gap: 0 0.8rem; margin: 0; }
+.legend span::before { content: ""; display: inline-block; width: 0.9rem; height: 0.3rem; margin: 0 0.25rem 0.15rem 0; border-radius: 1rem; background: var(--tone); }
 
 .panel { display: grid; justify-items: start; gap: 0.5rem; padding: 1rem; border: 2px solid var(--line); border-radius: var(--radius); background: var(--card); }
 .panel p { margin: 0; }

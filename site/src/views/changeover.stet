@@ -3,8 +3,10 @@ import icons { Icon }
 import widgets/dialog
 import widgets/toasts
 import ./cards { Standing, StayingCard, StepCard }
+import ./stage_drawing { StageDrawing }
 import ./time_meter { TimeMeter }
 import ../rules/bands { SetIndex, bands, gap_starts }
+import ../rules/cables { Fate, cables_at_end, cables_under_way }
 import ../rules/changeover { staying }
 import ../rules/patch { Patch }
 import ../rules/timing { line_check_seconds }
@@ -16,6 +18,13 @@ pub view Changeover(set: SetIndex) {
   live patch = Patch.of(state.show.day, set)
   live steps = state.show.steps(set)
   live is_present = state.show.present_set() == set
+  live cables = if @is_present {
+    cables_under_way(@progress.stage, @patch, @steps.get(@progress.done.size)?.card)
+  } else {
+    cables_at_end(@progress.start, @patch)
+  }
+
+  live feeds = if @is_present { @progress.stage.feeds } else { @patch.feeds }
 
   <div class="two-up">
     <section class="overview">
@@ -24,6 +33,9 @@ pub view Changeover(set: SetIndex) {
         <p>"{clock(gap_starts(set))} to {clock(bands[set].starts)}"</p>
       </hgroup>
       <TimeMeter set={set} steps={@steps} done={@progress.done.size}/>
+      <StageDrawing plan={state.plan} set={set} cables={@cables} feeds={@feeds}>
+        <Legend title={if @is_present { "The stage now" } else { "After the changeover" }}/>
+      </StageDrawing>
     </section>
     <section class="pile" aria-label="Cards">
       <StayingCard plugs={staying(@progress.start, @patch)}/>
@@ -39,6 +51,13 @@ pub view Changeover(set: SetIndex) {
       <LastCard set={set} cards_left={@steps.size - @progress.done.size}/>
     </section>
   </div>
+}
+
+view Legend(title: Str) {
+  <p class="legend">
+    <b>{title}</b>
+    for fate in Fate.all { <span class={fate.tone}>{fate.label}</span> }
+  </p>
 }
 
 fn standing(at: Size, done: Size) -> Standing {

@@ -1,0 +1,119 @@
+// The stage from above, with the stage box at the back and the crowd at the bottom.
+import ./stage_layout { Point, cable_end, emoji, socket_x, socket_y, spot_point, wedge_point }
+import ../rules/bands { SetIndex, bands }
+import ../rules/cables { Cable }
+import ../rules/patch { Feed }
+import ../rules/plan { Plan, Player }
+import ../rules/stage { Mix, Socket, has_power, last_socket, sockets }
+import ../words/names { listed }
+
+pub view StageDrawing(plan: Plan, set: SetIndex, cables: [Cable], feeds: [Feed], children: view()) {
+  <figure>
+    <svg viewBox="0 0 640 430" role="img" aria-label="The stage from above">
+      <Floor/>
+      for mix in Mix.all {
+        <Wedge mix={mix} feeds={feeds.filter(feed => feed.mix == mix)}/>
+      }
+      <rect class="box" x="14" y="2" width="300" height="62" rx="10"/>
+      <rect class="box" x="326" y="2" width="300" height="62" rx="10"/>
+      for cable in cables key (cable.plug.gear, cable.is_ghost) {
+        <Lead cable={cable} end={cable_end(cable, cables)}/>
+      }
+      for cable in cables key (cable.plug.gear, cable.is_ghost) {
+        <Instrument cable={cable} end={cable_end(cable, cables)}/>
+      }
+      for socket in sockets {
+        <BoxSocket
+          socket={socket}
+          cable={cables.first_where(cable => cable.plug.uses(socket))}
+          is_dead={plan.dead.has(socket) and not plan.is_finished(set)}
+        />
+      }
+      for player in plan.players.filter(player => player.set == set) key player.spot {
+        <NameTape player={player}/>
+      }
+    </svg>
+    <figcaption>
+      children()
+      <Backstage plan={plan} set={set}/>
+    </figcaption>
+  </figure>
+}
+
+view Floor() {
+  <rect class="floor" x="1" y="30" width="638" height="399" rx="14"/>
+  for y in 70..430 by 40 { <path class="board" d="M 2 {y} H 638"/> }
+  <rect class="riser" x="205" y="140" width="170" height="98" rx="8"/>
+}
+
+view BoxSocket(socket: Socket, cable: Cable?, is_dead: Bool) {
+  <g
+    class="socket {cable?.fate.tone else "vacant"}"
+    class.awaited={cable?.is_ghost else false}
+    class.next={cable?.is_next else false}
+    class.dead={is_dead}
+    transform="translate({socket_x(socket)} {socket_y})"
+  >
+    if has_power(socket) { <text class="power" y="-26">"48V"</text> }
+    <circle r="15"/>
+    <text class="digits">{socket}</text>
+    if is_dead {
+      <path class="cross" d="M -13 -13 L 13 13 M 13 -13 L -13 13"/>
+    }
+  </g>
+}
+
+view Lead(cable: Cable, end: Point) {
+  (x, y) = end
+  bend = (socket_y + y) / 2
+
+  <g class="lead {cable.fate.tone}" class.awaited={cable.is_ghost} class.next={cable.is_next}>
+    for socket in cable.plug.socket..=last_socket(cable.plug.source, cable.plug.socket) {
+      <path d="M {socket_x(socket)} {socket_y} C {socket_x(socket)} {bend + 30} {x} {bend - 30} {x} {y}"/>
+    }
+  </g>
+}
+
+view Instrument(cable: Cable, end: Point) {
+  <g
+    class="instrument {cable.fate.tone}"
+    class.awaited={cable.is_ghost}
+    class.next={cable.is_next}
+    transform="translate({end.0} {end.1})"
+  >
+    <circle r="20"/>
+    <text>{emoji(cable.plug.source)}</text>
+  </g>
+}
+
+view Wedge(mix: Mix, feeds: [Feed]) {
+  (x, y) = wedge_point(mix)
+
+  <g class="wedge" class.silent={feeds.is_empty()}>
+    for feed in feeds key feed.spot {
+      <path class="sound" d="M {x} {y} L {spot_point(feed.spot).0} {spot_point(feed.spot).1}"/>
+    }
+    <path class="cabinet" d="M {x - 22} {y - 13} h 44 l 8 26 h -60 z"/>
+    <text x={x} y={y}>{mix.label}</text>
+  </g>
+}
+
+view NameTape(player: Player) {
+  (x, y) = spot_point(player.spot)
+
+  <g class="name" transform="translate({x} {y})">
+    <rect x="-40" y="-12" width="80" height="24" rx="3"/>
+    <text>{player.name}</text>
+  </g>
+}
+
+view Backstage(plan: Plan, set: SetIndex) {
+  rigged = plan.inputs.filter(input => input.set == set + 1 and input.is_rigged)
+
+  if rigged.first() is some(first) {
+    <p class="backstage">
+      <b>"Backstage during the set, for {bands[first.set].name}: "</b>
+      {listed(rigged.map(input => "{input.gear.label}"))}
+    </p>
+  }
+}
