@@ -75,7 +75,30 @@ button.icon { min-width: 2.9rem; }
 }
 .jack.vacated { background: transparent; color: var(--tone); }
 
+.volts { padding: 0.05rem 0.25rem; border-radius: 0.25rem; background: var(--ink); color: var(--sun); font-size: 0.7rem; font-weight: 700; }
+
+[role="tab"] { padding-inline: 0.9rem; font-size: 1.1rem; font-weight: 700; }
+
+dialog.roomy, dialog.preview { display: grid; grid-template-columns: minmax(0, 1fr); gap: 0.6rem; max-width: calc(100vw - 1.5rem); padding-bottom: 0; }
+dialog.roomy { width: 60rem; }
+dialog.preview { width: 42rem; }
+:is(dialog.roomy, dialog.preview) > * { margin: 0; color: var(--ink); }
+:is(dialog.roomy, dialog.preview) > footer { position: sticky; bottom: 0; display: flex; flex-wrap: wrap; justify-content: end; gap: 0.5rem; padding: 0.6rem 0 1.1rem; background: inherit; }
+
+/* Tiles are the large buttons in a dialog. Sockets are laid out in their two banks. */
+.tiles { display: grid; grid-template-columns: repeat(auto-fit, minmax(8.5rem, 1fr)); grid-auto-rows: 1fr; gap: 0.5rem; }
+.tiles.banks { grid-template-columns: repeat(8, minmax(0, 1fr)); }
+.tile { display: flex; flex-direction: column; align-items: start; justify-content: start; gap: 0.2rem; min-height: 6rem; padding: 0.55rem; border: 2px solid var(--ink); border-radius: var(--radius); background: var(--card); font-size: 0.85rem; font-weight: 400; line-height: 1.2; text-align: start; white-space: normal; }
+.tile strong { margin-right: 0.35rem; font-size: 1.2rem; font-weight: 800; }
+.tile small { color: var(--soft-ink); font-size: inherit; }
+.tile .effect { margin-top: auto; font-weight: 600; }
+.tile .saves { color: var(--stay); }
+.tile .reason { color: #9c0f25; }
+.tile.unavailable { border-color: var(--line); background: repeating-linear-gradient(135deg, #f1e9d3 0 8px, #fbf8ef 8px 16px); }
+.tile[aria-pressed="true"] { background: var(--sun); }
+
 @media (max-width: 900px) {
+  .tiles.banks { grid-template-columns: repeat(4, minmax(0, 1fr)); }
   .two-up { grid-template-columns: minmax(0, 1fr); }
   .overview { position: static; }
   .top-bar small { display: none; }

@@ -1,11 +1,24 @@
 // Plans the microphones, sockets and monitor mixes for a day of bands on one small stage.
 import icons { Icon }
 import widgets/dialog
+import widgets/tabs
 import widgets/toasts
 import widgets/tooltips
+import ./rules/bands { SetIndex }
 import ./state
 import ./views/changeover { Changeover }
+import ./views/overview { Overview }
+import ./views/patch { PlayerCards }
+import ./views/picker { Picker }
+import ./views/preview { Preview }
 import ./views/running_order { RunningOrder }
+
+table Screen | label: Str {
+  cards      | "Cards"
+  patch      | "Patch"
+}
+
+var screen = Screen.cards
 
 // The page is always light, since it's read in the sun.
 view Page() {
@@ -13,12 +26,36 @@ view Page() {
     <TopBar/>
     <main>
       <RunningOrder/>
-      <Changeover set={state.viewed_set}/>
+      <tabs.Tabs
+        id="screens"
+        aria-label="Screens"
+        items={Screen.all}
+        selected={@screen}
+        on.select={@screen = value}
+      >
+        view label(item) { {item.label} }
+      </tabs.Tabs>
+      <tabs.Panel id="screens"><OpenScreen set={state.viewed_set}/></tabs.Panel>
     </main>
+    if state.picking is some(slot) { <Picker slot={slot}/> }
+    if state.previewing is some(request) { <Preview request={request}/> }
     <dialog.ConfirmDialog/>
     <toasts.ToastList/>
     <tooltips.Tooltips/>
   </div>
+}
+
+view OpenScreen(set: SetIndex) {
+  match @screen {
+    :cards => <div class="two-up">
+      <Overview set={set} follows_cards={state.show.present_set() == set}/>
+      <Changeover set={set}/>
+    </div>
+    :patch => <div class="two-up">
+      <Overview set={set} follows_cards={false}/>
+      <PlayerCards set={set}/>
+    </div>
+  }
 }
 
 view TopBar() {

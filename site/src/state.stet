@@ -2,15 +2,23 @@
 import storage
 import extra/undo
 import ./rules/bands { SetIndex, set_count }
+import ./rules/choice { Choice, Slot }
+import ./rules/clashes { clashes_with }
 import ./rules/lineup { opening_day }
 import ./rules/patch { Card }
+import ./rules/plan { Plan, Subject }
+import ./rules/repairs { Request }
 import ./rules/show { Show }
 
-live store = storage.slot("show", Show(opening_day()), on.outside_change: @history.clear())
+live store = storage.slot("show", Show(opening_day()), on.outside_change: follow_other_tab())
 var history = undo.History<Show>.new(max_steps: 200)
 
 // Until the engineer picks a set to look at, the page follows the present one.
 var picked_set: SetIndex? = none
+
+// The slot whose options are open, and the request whose repair is being previewed.
+pub var picking: Slot? = none
+pub var previewing: Request? = none
 
 pub live show = @store.value
 pub live plan = @show.day.plan
@@ -22,6 +30,12 @@ fn change(make_change: fn(edit Show)) {
   var next = copy @store.value
   @history.change(edit next, it => make_change(edit it))
   @store.set(next)
+}
+
+// Undo would erase the other tab's work, and an open dialog may be about an input that has gone.
+fn follow_other_tab() {
+  @history.clear()
+  close_dialogs()
 }
 
 pub fn undo_change() {
@@ -49,6 +63,37 @@ pub fn reopen(set: SetIndex) -> Bool {
   var is_reopened = false
   change(it => is_reopened = it.reopen(set))
   is_reopened
+}
+
+pub fn set_locks(subjects: [Subject], is_locked: Bool) {
+  change(it => it.set_locks(subjects, is_locked))
+}
+
+// An available choice is made at once, and any other opens a preview of its swap.
+pub fn choose(choice: Choice) {
+  if clashes_with(@plan, choice).is_empty() {
+    accept(choice.applied_to(@plan))
+  } else {
+    preview(:choose(choice))
+  }
+}
+
+pub fn accept(proposal: Plan) {
+  close_dialogs()
+  change(it => it = it.revised(proposal) else panic("only a plan that's allowed is offered"))
+}
+
+pub fn open_picker(slot: Slot) { @picking = slot }
+
+pub fn close_picker() { @picking = none }
+
+pub fn preview(request: Request) { @previewing = request }
+
+pub fn close_preview() { @previewing = none }
+
+fn close_dialogs() {
+  close_preview()
+  close_picker()
 }
 
 pub fn start_over() {

@@ -37,8 +37,8 @@ fn Search.explore(edit self, changes_left: Int, edit found: List<Plan>) {
   if changes_left == 0 { return }
 
   // Every clash has to be cleared, so starting with the tightest finds a dead end soonest.
-  tightest = clashes.map(clash => @ways_out(clash)).min_by(ways => ways.size)
-  for choice in tightest else [] {
+  tightest = clashes.min_by(clash => @ways_out(clash).size) else return
+  for choice in @ways_out(tightest) {
     slot = choice.slot()
     previous = slot.chosen_in(@plan)
     choice.apply(edit @plan)

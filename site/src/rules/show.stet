@@ -127,7 +127,7 @@ pub fn Show.revised(self, proposal: Plan) -> Show? {
   }
 
   if not respects(proposal, @day.plan) { return none }
-  Show { day: try Day.of(proposal), progress: @progress }
+  Show { day: try Day.of(proposal), progress: copy @progress }
 }
 
 fn respects(proposal: Plan, before: Plan) -> Bool {

@@ -3,10 +3,7 @@ import icons { Icon }
 import widgets/dialog
 import widgets/toasts
 import ./cards { Standing, StayingCard, StepCard }
-import ./stage_drawing { StageDrawing }
-import ./time_meter { TimeMeter }
-import ../rules/bands { SetIndex, bands, gap_starts }
-import ../rules/cables { Fate, cables_at_end, cables_under_way }
+import ../rules/bands { SetIndex, bands }
 import ../rules/changeover { staying }
 import ../rules/patch { Patch }
 import ../rules/timing { line_check_seconds }
@@ -18,46 +15,20 @@ pub view Changeover(set: SetIndex) {
   live patch = Patch.of(state.show.day, set)
   live steps = state.show.steps(set)
   live is_present = state.show.present_set() == set
-  live cables = if @is_present {
-    cables_under_way(@progress.stage, @patch, @steps.get(@progress.done.size)?.card)
-  } else {
-    cables_at_end(@progress.start, @patch)
-  }
 
-  live feeds = if @is_present { @progress.stage.feeds } else { @patch.feeds }
-
-  <div class="two-up">
-    <section class="overview">
-      <hgroup>
-        <h2>"{if set == 0 { "Bare stage" } else { bands[set - 1].name }} → {bands[set].name}"</h2>
-        <p>"{clock(gap_starts(set))} to {clock(bands[set].starts)}"</p>
-      </hgroup>
-      <TimeMeter set={set} steps={@steps} done={@progress.done.size}/>
-      <StageDrawing plan={state.plan} set={set} cables={@cables} feeds={@feeds}>
-        <Legend title={if @is_present { "The stage now" } else { "After the changeover" }}/>
-      </StageDrawing>
-    </section>
-    <section class="pile" aria-label="Cards">
-      <StayingCard plugs={staying(@progress.start, @patch)}/>
-      <ol class="pile">
-        for at, step in @steps key at {
-          <StepCard
-            set={set}
-            step={step}
-            standing={if @is_present { standing(at, @progress.done.size) } else { :later }}
-          />
-        }
-      </ol>
-      <LastCard set={set} cards_left={@steps.size - @progress.done.size}/>
-    </section>
-  </div>
-}
-
-view Legend(title: Str) {
-  <p class="legend">
-    <b>{title}</b>
-    for fate in Fate.all { <span class={fate.tone}>{fate.label}</span> }
-  </p>
+  <section class="pile" aria-label="Cards">
+    <StayingCard plugs={staying(@progress.start, @patch)}/>
+    <ol class="pile">
+      for at, step in @steps key at {
+        <StepCard
+          set={set}
+          step={step}
+          standing={if @is_present { standing(at, @progress.done.size) } else { :later }}
+        />
+      }
+    </ol>
+    <LastCard set={set} cards_left={@steps.size - @progress.done.size}/>
+  </section>
 }
 
 fn standing(at: Size, done: Size) -> Standing {

@@ -1,6 +1,7 @@
 // How times, sockets and inputs are written.
+import ../rules/choice { Choice }
 import ../rules/gear { Source }
-import ../rules/plan { Input, Plan }
+import ../rules/plan { Input, Plan, Subject }
 import ../rules/stage { Socket }
 
 pub fn clock(minutes: Int) -> Text { "{minutes / 60}:{(minutes % 60).zero_pad(2)}" }
@@ -17,6 +18,27 @@ pub fn socket_numbers(source: Source, socket: Socket) -> Text {
 
 pub fn input_name(plan: Plan, input: Input) -> Text {
   "{plan.player_of(input).name}’s {input.source.label.lower_ascii()}"
+}
+
+pub fn socket_name(input: Input) -> Text {
+  noun = if input.source.is_stereo() { "sockets" } else { "socket" }
+  "{noun} {socket_numbers(input.source, input.socket)}"
+}
+
+pub fn subject_name(plan: Plan, subject: Subject) -> Text {
+  match subject {
+    :input(at) => input_name(plan, plan.inputs[at])
+    :player(at) => "{plan.players[at].name}’s monitor"
+  }
+}
+
+pub fn choice_name(choice: Choice) -> Text {
+  match choice {
+    :gear(_, gear) => gear.label
+    :socket(_, socket) => "Socket {socket}"
+    :rigging(_, _) => "Rigging"
+    :mix(_, mix) => mix.label
+  }
 }
 
 pub fn listed(items: [Text]) -> Text {

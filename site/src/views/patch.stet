@@ -1,0 +1,96 @@
+// The screen where each player's gear, socket and mix are chosen.
+import icons { Icon }
+import ./stage_layout { emoji }
+import ../rules/bands { SetIndex }
+import ../rules/plan { Input, Player, Subject }
+import ../state
+import ../words/names { input_name, socket_numbers }
+
+pub view PlayerCards(set: SetIndex) {
+  <section class="pile" aria-label="Players">
+    if state.plan.is_finished(set) {
+      <p class="panel">"This set is finished, so its choices can’t change."</p>
+    }
+    for at, player in state.plan.players key (player.set, player.spot) {
+      if player.set == set { <PlayerCard at={at} player={player}/> }
+    }
+  </section>
+}
+
+view PlayerCard(at: Size, player: Player) {
+  <fieldset class="player" aria-label={player.name} disabled={state.plan.is_finished(player.set)}>
+    <div class="line">
+      <h3>"{player.name} " <small>{player.spot.label}</small></h3>
+      <button
+        class="mix"
+        aria-label="{player.name}’s monitor: {player.mix.label}"
+        disabled={player.is_locked}
+        on.click={state.open_picker(:mix(at))}
+      >
+        <Icon name={icons.speaker}/>{player.mix.label}
+      </button>
+      <LockButton
+        subject={:player(at)}
+        name="{player.name}’s monitor"
+        is_locked={player.is_locked}
+      />
+    </div>
+    for input_at, input in state.plan.inputs key (input.set, input.spot, input.source) {
+      if player.plays(input) { <InputRow at={input_at} input={input}/> }
+    }
+  </fieldset>
+}
+
+view InputRow(at: Size, input: Input) {
+  live name = input_name(state.plan, input)
+  live numbers = socket_numbers(input.source, input.socket)
+
+  <div class="line">
+    <div class="source">
+      <span><span aria-hidden="true">"{emoji(input.source)} "</span>{input.source.label}</span>
+      // The house kit never leaves the stage, so its mics can't be rigged behind it.
+      if not input.source.is_drum() {
+        <button
+          class="rig"
+          aria-label="Rig backstage: {@name}"
+          aria-pressed={input.is_rigged}
+          disabled={input.is_locked}
+          on.click={state.choose(:rigging(at, not input.is_rigged))}
+        >
+          <Icon name={if input.is_rigged { icons.square_check } else { icons.square }}/>
+          "Rig backstage"
+        </button>
+      }
+    </div>
+    <button
+      class="gear"
+      aria-label="{@name}: {input.gear.label}"
+      disabled={input.is_locked}
+      on.click={state.open_picker(:gear(at))}
+    >
+      {input.gear.label}
+      if input.gear.needs_power { <span class="volts">"48V"</span> }
+    </button>
+    <button
+      class="sockets"
+      aria-label="{@name}: socket {@numbers}"
+      disabled={input.is_locked}
+      on.click={state.open_picker(:socket(at))}
+    >
+      {@numbers}
+    </button>
+    <LockButton subject={:input(at)} name={@name} is_locked={input.is_locked}/>
+  </div>
+}
+
+view LockButton(subject: Subject, name: Str, is_locked: Bool) {
+  <button
+    class="icon lock"
+    aria-label="Lock {name}"
+    aria-pressed={is_locked}
+    data-tip="No swap or repair changes what’s locked"
+    on.click={state.set_locks([subject], not is_locked)}
+  >
+    <Icon name={if is_locked { icons.lock } else { icons.lock_open }}/>
+  </button>
+}

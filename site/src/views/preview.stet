@@ -1,0 +1,78 @@
+// Shows what a swap or a repair would change, before it changes anything.
+import icons { Icon }
+import widgets/dialog
+import ../rules/bands { SetIndex, bands, gap_seconds, sets }
+import ../rules/plan { Subject }
+import ../rules/repairs { Request, answer }
+import ../rules/show { Show }
+import ../state
+import ../words/differences { differences }
+import ../words/names { duration, listed, subject_name }
+import ../words/requests { wording }
+
+pub view Preview(request: Request) {
+  live words = wording(state.plan, request)
+  live outcome = answer(state.show, request)
+
+  <dialog.Dialog class="preview" aria-label={@words.title} on.close={state.close_preview()}>
+    <h2 tabindex="-1" autofocus>{@words.title}</h2>
+    <p class="explanation">{@words.explanation}</p>
+    match @outcome {
+      :ready(repaired) => {
+        <h3>{@words.heading}</h3>
+        for set in sets { <SetChanges set={set} repaired={repaired}/> }
+      }
+      :locked(subjects) => <LocksInTheWay subjects={subjects}/>
+      :no_way => <p class="refusal">{@words.refusal}</p>
+    }
+    <footer>
+      <button on.click={state.close_preview()}>"Leave it as it is"</button>
+      if @outcome is :ready(repaired) {
+        <button class="primary" on.click={state.accept(repaired.day.plan)}>{@words.accept}</button>
+      }
+    </footer>
+  </dialog.Dialog>
+}
+
+view LocksInTheWay(subjects: [Subject]) {
+  <div class="refusal">
+    <p>
+      "That would change what you’ve locked: {listed(subjects.map(subject => subject_name(state.plan, subject)))}."
+    </p>
+    <button on.click={state.set_locks(subjects, false)}>
+      <Icon name={icons.lock_open}/>"Unlock and look again"
+    </button>
+  </div>
+}
+
+view SetChanges(set: SetIndex, repaired: Show) {
+  live changes = differences(state.plan, repaired.day.plan, set)
+  live seconds_before = state.show.seconds(set)
+  live seconds_after = repaired.seconds(set)
+
+  if not @changes.is_empty() or @seconds_before != @seconds_after {
+    <section class="set-changes">
+      <header>
+        <h4>{bands[set].name}</h4>
+        <span class="timing" class.late={@seconds_after > gap_seconds(set)}>
+          {timing(@seconds_before, @seconds_after, gap_seconds(set))}
+        </span>
+      </header>
+      <ul>
+        for at, change in @changes key at {
+          <li><span>"{change.who}: "</span><span>"{change.from} → " <b>{change.to}</b></span></li>
+        }
+      </ul>
+    </section>
+  }
+}
+
+fn timing(before: Int, after: Int, gap: Int) -> Text {
+  change = if before == after {
+    "Still {duration(after)}"
+  } else {
+    "{duration(before)} → {duration(after)}"
+  }
+
+  "{change}, {if after > gap { "over" } else { "within" }} the {duration(gap)} gap"
+}

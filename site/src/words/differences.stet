@@ -1,0 +1,51 @@
+// What a preview lists: each way in which one plan's choices differ from another's.
+import ./names { input_name, socket_name }
+import ../rules/bands { SetIndex }
+import ../rules/plan { Input, Plan }
+
+pub data Difference { who: Text, from: Text, to: Text }
+
+pub fn differences(before: Plan, after: Plan, set: SetIndex) -> List<Difference> {
+  var found = List<Difference>()
+  for input in after.inputs.filter(input => input.set == set) {
+    who = input_name(after, input)
+    previous = counterpart(before, input) else continue
+    (was, now) = (choices_of(previous), choices_of(input))
+    for at, from in was {
+      if from != now[at] { found.push(Difference { who, from, to: now[at] }) }
+    }
+  }
+
+  found + mix_differences(before, after, set)
+}
+
+fn counterpart(plan: Plan, input: Input) -> Input? {
+  plan.inputs.first_where(
+    other => (other.set, other.spot, other.source) == (input.set, input.spot, input.source)
+  )
+}
+
+fn choices_of(input: Input) -> List<Text> {
+  [
+    input.gear.label,
+    socket_name(input),
+    if input.is_rigged { "rigged backstage" } else { "set up in the gap" },
+  ]
+}
+
+fn mix_differences(before: Plan, after: Plan, set: SetIndex) -> List<Difference> {
+  var found = List<Difference>()
+  for player in after.players.filter(player => player.set == set) {
+    previous = before.players.first_where(other => other.set == set and other.spot == player.spot)
+      else continue
+    if previous.mix != player.mix {
+      found.push(Difference {
+        who: "{player.name}’s monitor",
+        from: previous.mix.label,
+        to: player.mix.label,
+      })
+    }
+  }
+
+  found
+}

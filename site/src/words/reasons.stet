@@ -1,0 +1,43 @@
+// How a clash explains itself: in a few words on a button, or in a sentence.
+import ./names { input_name, socket_name }
+import ../rules/bands { bands }
+import ../rules/clashes { Clash }
+import ../rules/plan { Plan }
+
+pub fn brief_reason(plan: Plan, clash: Clash) -> Text {
+  match clash {
+    :unsuitable(_) => "The wrong kind"
+    :no_neighbor(_) => "No neighbor for stereo"
+    :no_power(at) => "No 48V on {plan.inputs[at].socket}"
+    :dead_socket(_, socket) => "{socket} is dead"
+    :socket_taken(_, other) => input_name(plan, plan.inputs[other])
+    :gear_taken(_, other) => "On {input_name(plan, plan.inputs[other])}"
+    :gear_backstage(_, rigged) => "Backstage for {band_of(plan, rigged)}"
+    :gear_on_stage(_, playing) => "On stage with {band_of(plan, playing)}"
+    :out_of_earshot(_) => "Too far away"
+    :two_singers(_, other) => "{plan.players[other].name} sings on it"
+  }
+}
+
+pub fn full_reason(plan: Plan, clash: Clash) -> Text {
+  (inputs, players) = (plan.inputs[..], plan.players[..])
+  match clash {
+    :unsuitable(at) => "{inputs[at].gear.label} doesn’t suit {input_name(plan, inputs[at])}."
+    :no_neighbor(at) =>
+      "Stereo needs two sockets side by side, and {inputs[at].socket} is the last of its bank."
+    :no_power(at) =>
+      "{inputs[at].gear.label} needs 48V power, which socket {inputs[at].socket} doesn’t supply."
+    :dead_socket(_, socket) => "Socket {socket} is marked dead."
+    :socket_taken(_, other) =>
+      "The cable for {input_name(plan, inputs[other])} is in {socket_name(inputs[other])}."
+    :gear_taken(_, other) =>
+      "{inputs[other].gear.label} is already on {input_name(plan, inputs[other])}."
+    :gear_backstage(_, rigged) => "{inputs[rigged].gear.label} is backstage during this set, being rigged for {input_name(plan, inputs[rigged])} in {band_of(plan, rigged)}."
+    :gear_on_stage(_, playing) => "{inputs[playing].gear.label} can’t be rigged backstage while it’s on {input_name(plan, inputs[playing])} in {band_of(plan, playing)}."
+    :out_of_earshot(at) =>
+      "The {players[at].mix.wedge.lower_ascii()} can’t be heard from the {players[at].spot.label}."
+    :two_singers(_, other) => "{players[other].name} sings on {players[other].mix.label}, and two singers can’t share a mix."
+  }
+}
+
+fn band_of(plan: Plan, at: Size) -> Text { bands[plan.inputs[at].set].name }
