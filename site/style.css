@@ -77,6 +77,9 @@ button.icon { min-width: 2.9rem; }
 
 .volts { padding: 0.05rem 0.25rem; border-radius: 0.25rem; background: var(--ink); color: var(--sun); font-size: 0.7rem; font-weight: 700; }
 
+.toolbar { display: flex; flex-wrap: wrap-reverse; align-items: center; justify-content: space-between; gap: 0.3rem 1rem; }
+.surprises button { border: 2px solid var(--ink); background: var(--card); }
+.surprises button:hover:enabled { background: var(--sun); }
 [role="tab"] { padding-inline: 0.9rem; font-size: 1.1rem; font-weight: 700; }
 
 dialog.roomy, dialog.preview { display: grid; grid-template-columns: minmax(0, 1fr); gap: 0.6rem; max-width: calc(100vw - 1.5rem); padding-bottom: 0; }

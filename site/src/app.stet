@@ -12,6 +12,8 @@ import ./views/patch { PlayerCards }
 import ./views/picker { Picker }
 import ./views/preview { Preview }
 import ./views/running_order { RunningOrder }
+import ./views/socket_check { SocketCheck }
+import ./views/surprises { Surprises }
 
 table Screen | label: Str {
   cards      | "Cards"
@@ -26,18 +28,22 @@ view Page() {
     <TopBar/>
     <main>
       <RunningOrder/>
-      <tabs.Tabs
-        id="screens"
-        aria-label="Screens"
-        items={Screen.all}
-        selected={@screen}
-        on.select={@screen = value}
-      >
-        view label(item) { {item.label} }
-      </tabs.Tabs>
+      <div class="toolbar">
+        <tabs.Tabs
+          id="screens"
+          aria-label="Screens"
+          items={Screen.all}
+          selected={@screen}
+          on.select={@screen = value}
+        >
+          view label(item) { {item.label} }
+        </tabs.Tabs>
+        <Surprises/>
+      </div>
       <tabs.Panel id="screens"><OpenScreen set={state.viewed_set}/></tabs.Panel>
     </main>
     if state.picking is some(slot) { <Picker slot={slot}/> }
+    if state.is_checking_sockets { <SocketCheck/> }
     if state.previewing is some(request) { <Preview request={request}/> }
     <dialog.ConfirmDialog/>
     <toasts.ToastList/>

@@ -19,6 +19,7 @@ var picked_set: SetIndex? = none
 // The slot whose options are open, and the request whose repair is being previewed.
 pub var picking: Slot? = none
 pub var previewing: Request? = none
+pub var is_checking_sockets = false
 
 pub live show = @store.value
 pub live plan = @show.day.plan
@@ -87,6 +88,10 @@ pub fn open_picker(slot: Slot) { @picking = slot }
 
 pub fn close_picker() { @picking = none }
 
+pub fn open_socket_check() { @is_checking_sockets = true }
+
+pub fn close_socket_check() { @is_checking_sockets = false }
+
 pub fn preview(request: Request) { @previewing = request }
 
 pub fn close_preview() { @previewing = none }
@@ -94,6 +99,7 @@ pub fn close_preview() { @previewing = none }
 fn close_dialogs() {
   close_preview()
   close_picker()
+  close_socket_check()
 }
 
 pub fn start_over() {

@@ -94,6 +94,10 @@ pub fn Plan.inputs_where(self, is_wanted: fn(Input) -> Bool) -> List<Size> {
   positions
 }
 
+pub fn Plan.input_on(self, set: SetIndex, socket: Socket) -> Input? {
+  @inputs.first_where(input => input.set == set and input.uses(socket))
+}
+
 pub fn Plan.name_at(self, set: SetIndex, spot: Spot) -> Text? {
   @players.first_where(player => player.set == set and player.spot == spot)?.name
 }

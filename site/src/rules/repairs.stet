@@ -1,10 +1,13 @@
 // Turns what the engineer asks for into a show that she can preview.
-import ./choice { Choice, Slot }
-import ./plan { Plan, Subject }
+import ./choice { Choice }
+import ./dead_sockets { mark_dead, mark_working }
+import ./plan { Input, Plan, Subject }
+import ./ranking { quickest }
 import ./search { mend }
 import ./show { Show }
+import ./stage { Socket }
 
-pub type Request = choose(Choice)
+pub type Request = choose(Choice) | mark_dead(Socket) | mark_working(Socket)
 
 pub type Answer =
   | ready(Show)
@@ -22,29 +25,26 @@ pub fn answer(show: Show, request: Request) -> Answer {
   var unlocked = copy show
   unlocked.set_locks(locks, false)
   repaired = attempt(unlocked, request) else return :no_way
-  moved = changed_slots(plan, repaired.day.plan).map(slot => slot.subject())
-  :locked(locks.filter(subject => moved.has(subject)))
+  :locked(locks.filter(subject => not is_kept(subject, unlocked.day.plan, repaired.day.plan)))
+}
+
+fn is_kept(subject: Subject, before: Plan, after: Plan) -> Bool {
+  match subject {
+    :input(at) =>
+      after.inputs.any(input => Input { ..input, is_locked: false } == before.inputs[at])
+    :player(at) => after.players.has(before.players[at])
+  }
 }
 
 fn attempt(show: Show, request: Request) -> Show? {
   match request {
     :choose(choice) => choose(show, choice)
+    :mark_dead(socket) => mark_dead(show, socket)
+    :mark_working(socket) => mark_working(show, socket)
   }
 }
 
 fn choose(show: Show, choice: Choice) -> Show? {
   slot = choice.slot()
   quickest(show, mend([choice.applied_to(show.day.plan)], slot.subject(), [slot]))
-}
-
-fn quickest(show: Show, plans: [Plan]) -> Show? {
-  plans.filter_map(plan => show.revised(plan)).min_by(revised => revised.cost())
-}
-
-// Only covers the inputs and players that both plans have, which must be in the same positions.
-pub fn changed_slots(before: Plan, after: Plan) -> List<Slot> {
-  var slots = List<Slot>()
-  for at in 0..before.inputs.size { slots.extend([Slot.gear(at), :socket(at), :rigging(at)]) }
-  for at in 0..before.players.size { slots.push(:mix(at)) }
-  slots.filter(slot => slot.chosen_in(before) != slot.chosen_in(after))
 }

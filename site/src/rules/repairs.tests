@@ -1,14 +1,11 @@
 import ./bands { sets }
+import ./choice { Slot }
 import ./day { is_sound }
-import ./helpers { input_at, opening_show, player_at }
+import ./helpers { changes, input_at, opening_show, player_at }
 
 fn granted(show: Show, request: Request) -> Show {
   :ready(repaired) = answer(show, request) else panic("the request was refused")
   repaired
-}
-
-fn changes(before: Show, after: Show) -> List<Choice> {
-  changed_slots(before.day.plan, after.day.plan).map(slot => slot.chosen_in(after.day.plan))
 }
 
 test "an available choice changes nothing else" {

@@ -20,6 +20,9 @@ pub view Preview(request: Request) {
     match @outcome {
       :ready(repaired) => {
         <h3>{@words.heading}</h3>
+        if sets.all(set => differences(state.plan, repaired.day.plan, set).is_empty()) {
+          <p>"Nothing has to move."</p>
+        }
         for set in sets { <SetChanges set={set} repaired={repaired}/> }
       }
       :locked(subjects) => <LocksInTheWay subjects={subjects}/>

@@ -1,10 +1,12 @@
 // The words round a preview.
 import ./names { choice_name, subject_name }
 import ./reasons { full_reason }
+import ../rules/bands { SetIndex, bands, sets }
 import ../rules/clashes { clashes_with }
 import ../rules/plan { Plan }
 import ../rules/repairs { Request }
 import ../rules/search { most_changes }
+import ../rules/stage { sockets }
 import ../rules/choice
 
 pub data Wording {
@@ -13,12 +15,25 @@ pub data Wording {
   heading: Text,
   accept: Text,
   // What's said if there's no way to do it.
-  refusal: Text,
+  refusal: Text = "That can’t be done.",
 }
 
 pub fn wording(plan: Plan, request: Request) -> Wording {
   match request {
     :choose(choice) => swap_wording(plan, choice)
+    :mark_dead(socket) => Wording {
+      title: "Socket {socket} is dead",
+      explanation: "Every set that isn’t finished has to do without it.",
+      heading: "The repair",
+      accept: "Mark it dead",
+      refusal: no_room(plan, sets[plan.finished..]),
+    }
+    :mark_working(socket) => Wording {
+      title: "Socket {socket} works again",
+      explanation: "It can be chosen from now on.",
+      heading: "What changes",
+      accept: "Mark it working",
+    }
   }
 }
 
@@ -31,4 +46,15 @@ fn swap_wording(plan: Plan, choice: choice.Choice) -> Wording {
     accept: "Make the swap",
     refusal: "No swap of up to {most_changes} other choices would free it.",
   }
+}
+
+fn no_room(plan: Plan, affected: [SetIndex]) -> Text {
+  working = sockets.filter(socket => not plan.dead.has(socket))
+  for set in affected {
+    if working.all(socket => plan.input_on(set, socket) is not none) {
+      return "There’s no room. {bands[set].name} already need all {working.size} working sockets."
+    }
+  }
+
+  "No repair was found that gives every input its gear, its sockets and its power."
 }

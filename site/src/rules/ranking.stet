@@ -1,0 +1,24 @@
+// Chooses among plans that take equally few changes, by the time that their changeovers take.
+import ./plan { Plan }
+import ./show { Cost, Show }
+
+// A repair that goes set by set carries this many plans along, so that it can settle on a socket
+// that stays free all day.
+const shortlist_size = 12
+
+pub fn quickest(show: Show, plans: [Plan]) -> Show? {
+  plans.filter_map(plan => show.revised(plan)).min_by(revised => revised.cost())
+}
+
+pub fn shortlist(show: Show, plans: [Plan]) -> List<Plan> {
+  costs = plans.map(plan => cost_so_far(show, plan))
+  var order = List.filled_by(plans.size, at => at)
+  order.sort_by(at => (costs[at] is none, costs[at] else Cost {}))
+  order.truncate(shortlist_size)
+  order.map(at => copy plans[at])
+}
+
+// Later sets may still be on a dead socket, which doesn't stop the plan from being timed.
+fn cost_so_far(show: Show, plan: Plan) -> Cost? {
+  (try show.revised(Plan { ..copy plan, dead: [] })).cost()
+}
