@@ -1,13 +1,15 @@
 // Turns what the engineer asks for into a show that she can preview.
+import ./bands { SetIndex }
 import ./choice { Choice }
 import ./dead_sockets { mark_dead, mark_working }
+import ./drums { lock_drums }
 import ./plan { Input, Plan, Subject }
 import ./ranking { quickest }
 import ./search { mend }
 import ./show { Show }
 import ./stage { Socket }
 
-pub type Request = choose(Choice) | mark_dead(Socket) | mark_working(Socket)
+pub type Request = choose(Choice) | mark_dead(Socket) | mark_working(Socket) | lock_drums(SetIndex)
 
 pub type Answer =
   | ready(Show)
@@ -41,6 +43,7 @@ fn attempt(show: Show, request: Request) -> Show? {
     :choose(choice) => choose(show, choice)
     :mark_dead(socket) => mark_dead(show, socket)
     :mark_working(socket) => mark_working(show, socket)
+    :lock_drums(model) => lock_drums(show, model)
   }
 }
 

@@ -1,9 +1,22 @@
 // The buttons for things that happen during the day.
 import icons { Icon }
+import ../rules/drums { are_drums_locked, drums_to_come }
 import ../state
 
 pub view Surprises() {
+  live set = state.viewed_set
+  live is_finished = state.plan.is_finished(@set)
+
   <div class="row surprises">
+    if are_drums_locked(state.plan) {
+      <button on.click={state.set_locks(drums_to_come(state.plan), false)}>
+        <Icon name={icons.lock}/>"Unlock drums"
+      </button>
+    } else {
+      <button disabled={@is_finished} on.click={state.preview(:lock_drums(@set))}>
+        <Icon name={icons.drum}/>"Lock drums"
+      </button>
+    }
     <button id="socket-check" on.click={state.open_socket_check()}>
       <Icon name={icons.zap_off}/>
       if state.plan.dead.is_empty() {

@@ -54,3 +54,36 @@ test "a finished set keeps its dead socket, and so can't be reopened" {
   tab.click("Patch")
   expect tab.is_disabled("Josie’s banjo: socket 6")
 }
+
+test "locking the drums moves whoever is in their way" {
+  tab = open_tab("/")
+  tab.click("Lock drums")
+  expect tab.texts(css(".set-changes li")) == [
+    "Remy’s kick: D112 → Beta 52",
+    "Remy’s snare: socket 3 → socket 2",
+    "Remy’s overhead: socket 4 → socket 3",
+    "Big Lou’s tuba: Beta 52 → D112",
+    "Big Lou’s tuba: socket 2 → socket 4",
+  ]
+  tab.click("Lock them")
+  expect tab.count(css(".fit.late")) == 0
+  tab.click("Patch")
+  expect tab.is_disabled("Pip’s kick: Beta 52")
+  tab.click("Unlock drums")
+  expect not tab.is_disabled("Pip’s kick: Beta 52")
+}
+
+test "a dead socket doesn't move a locked drum until it's unlocked" {
+  tab = open_tab("/")
+  tab.click("Lock drums")
+  tab.click("Lock them")
+  tap_socket(tab, 1)
+  expect tab.is_visible(
+    "That would change what you’ve locked: Pip’s kick, Cleve’s kick, Remy’s kick, Chela’s kick and Dag’s kick."
+  )
+  expect not tab.is_visible("Mark it dead")
+  tab.click("Unlock and look again")
+  tab.click("Mark it dead")
+  tab.click("Patch")
+  expect tab.is_disabled("Pip’s snare: socket 2") and not tab.is_disabled("Pip’s kick: Beta 52")
+}

@@ -7,7 +7,7 @@ import ../rules/plan { Plan }
 import ../rules/repairs { Request }
 import ../rules/search { most_changes }
 import ../rules/stage { sockets }
-import ../rules/choice
+import ../rules/choice { Choice }
 
 pub data Wording {
   title: Text,
@@ -34,10 +34,17 @@ pub fn wording(plan: Plan, request: Request) -> Wording {
       heading: "What changes",
       accept: "Mark it working",
     }
+    :lock_drums(model) => Wording {
+      title: "Lock the drums for the day",
+      explanation: "Every drummer to come gets the mics and sockets that {bands[model].name} have, and no repair will move them.",
+      heading: "What changes",
+      accept: "Lock them",
+      refusal: "No way was found to fit the other players round this kit.",
+    }
   }
 }
 
-fn swap_wording(plan: Plan, choice: choice.Choice) -> Wording {
+fn swap_wording(plan: Plan, choice: Choice) -> Wording {
   tried = choice.applied_to(plan)
   Wording {
     title: "{choice_name(choice)} for {subject_name(plan, choice.slot().subject())}",

@@ -1,0 +1,15 @@
+import ./helpers { opening_show }
+
+test "once the drums are locked, no later changeover touches them" {
+  // The brass band's kit differs from all the others.
+  for model in [1, 3] {
+    show = lock_drums(opening_show(), model) else panic("either kit fits every band")
+    expect are_drums_locked(show.day.plan) and not are_drums_locked(opening_show().day.plan)
+    expect show.day.plan.input_on(5, 1)?.gear == if model == 1 { :beta52 } else { :d112 }
+    for card in sets[2..].flat_map(set => show.cards_left(set)) {
+      if card is :unplug(plug) | :move(plug, _) | :plug_in(plug) {
+        expect not plug.source.is_drum()
+      }
+    }
+  }
+}
