@@ -3,13 +3,20 @@ import ./bands { SetIndex }
 import ./choice { Choice }
 import ./dead_sockets { mark_dead, mark_working }
 import ./drums { lock_drums }
+import ./fiddler { add_fiddler, remove_fiddler }
 import ./plan { Input, Plan, Subject }
 import ./ranking { quickest }
 import ./search { mend }
 import ./show { Show }
 import ./stage { Socket }
 
-pub type Request = choose(Choice) | mark_dead(Socket) | mark_working(Socket) | lock_drums(SetIndex)
+pub type Request =
+  | choose(Choice)
+  | mark_dead(Socket)
+  | mark_working(Socket)
+  | lock_drums(SetIndex)
+  | add_fiddler(SetIndex)
+  | remove_fiddler(SetIndex)
 
 pub type Answer =
   | ready(Show)
@@ -44,6 +51,8 @@ fn attempt(show: Show, request: Request) -> Show? {
     :mark_dead(socket) => mark_dead(show, socket)
     :mark_working(socket) => mark_working(show, socket)
     :lock_drums(model) => lock_drums(show, model)
+    :add_fiddler(set) => add_fiddler(show, set)
+    :remove_fiddler(set) => remove_fiddler(show, set)
   }
 }
 

@@ -1,11 +1,13 @@
 // The buttons for things that happen during the day.
 import icons { Icon }
 import ../rules/drums { are_drums_locked, drums_to_come }
+import ../rules/fiddler { has_fiddler }
 import ../state
 
 pub view Surprises() {
   live set = state.viewed_set
   live is_finished = state.plan.is_finished(@set)
+  live is_fiddling = has_fiddler(state.plan, @set)
 
   <div class="row surprises">
     if are_drums_locked(state.plan) {
@@ -17,6 +19,15 @@ pub view Surprises() {
         <Icon name={icons.drum}/>"Lock drums"
       </button>
     }
+    <button
+      disabled={@is_finished}
+      on.click={state.preview(
+        if @is_fiddling { :remove_fiddler(@set) } else { :add_fiddler(@set) }
+      )}
+    >
+      <Icon name={if @is_fiddling { icons.user_minus } else { icons.user_plus }}/>
+      if @is_fiddling { "Remove fiddler" } else { "Add fiddler" }
+    </button>
     <button id="socket-check" on.click={state.open_socket_check()}>
       <Icon name={icons.zap_off}/>
       if state.plan.dead.is_empty() {

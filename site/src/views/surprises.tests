@@ -87,3 +87,31 @@ test "a dead socket doesn't move a locked drum until it's unlocked" {
   tab.click("Patch")
   expect tab.is_disabled("Pip’s snare: socket 2") and not tab.is_disabled("Pip’s kick: Beta 52")
 }
+
+test "a fiddler gets a mic, a socket, a mix and cards, and can leave again" {
+  tab = open_tab("/")
+  tab.click("Add fiddler")
+
+  // The banjo's mic is carried over in place of being unplugged, but the guitar needs its socket.
+  expect tab.texts(css(".set-changes li"))
+    == ["Bridie’s fiddle: nothing → KM 184 B in socket 14, on Mix 3"]
+  tab.click("Add her")
+  expect tab.texts(css("g.name")).last() == "Bridie"
+  expect tab.is_visible("Toward Bridie (guest spot) and Mika (front right).")
+  tab.click("Remove fiddler")
+  tab.click("Remove her")
+  expect tab.texts(css(".estimate strong")) == ["8 min"] and tab.count(css("g.name")) == 5
+}
+
+test "a band with no socket to spare is named" {
+  tab = open_tab("/")
+  for socket in [5, 12, 16] {
+    tap_socket(tab, socket)
+    tab.click("Mark it dead")
+  }
+
+  tab.click(css(".set strong", text: "Velvet Antenna"))
+  tab.click("Add fiddler")
+  expect tab.is_visible("There’s no room. Velvet Antenna already need all 13 working sockets.")
+  expect not tab.is_visible("Add her")
+}

@@ -9,14 +9,31 @@ pub fn differences(before: Plan, after: Plan, set: SetIndex) -> List<Difference>
   var found = List<Difference>()
   for input in after.inputs.filter(input => input.set == set) {
     who = input_name(after, input)
-    previous = counterpart(before, input) else continue
+    previous = counterpart(before, input) else {
+      found.push(Difference { who, from: "nothing", to: summary(after, input) })
+      continue
+    }
+
     (was, now) = (choices_of(previous), choices_of(input))
     for at, from in was {
       if from != now[at] { found.push(Difference { who, from, to: now[at] }) }
     }
   }
 
-  found + mix_differences(before, after, set)
+  found + departures(before, after, set) + mix_differences(before, after, set)
+}
+
+fn departures(before: Plan, after: Plan, set: SetIndex) -> List<Difference> {
+  gone = before.inputs.filter(input => input.set == set and counterpart(after, input) is none)
+  gone.map(input => Difference {
+    who: input_name(before, input),
+    from: summary(before, input),
+    to: "nothing",
+  })
+}
+
+fn summary(plan: Plan, input: Input) -> Text {
+  "{input.gear.label} in {socket_name(input)}, on {plan.player_of(input).mix.label}"
 }
 
 fn counterpart(plan: Plan, input: Input) -> Input? {

@@ -3,6 +3,7 @@ import ./names { choice_name, subject_name }
 import ./reasons { full_reason }
 import ../rules/bands { SetIndex, bands, sets }
 import ../rules/clashes { clashes_with }
+import ../rules/fiddler { fiddler_name }
 import ../rules/plan { Plan }
 import ../rules/repairs { Request }
 import ../rules/search { most_changes }
@@ -40,6 +41,19 @@ pub fn wording(plan: Plan, request: Request) -> Wording {
       heading: "What changes",
       accept: "Lock them",
       refusal: "No way was found to fit the other players round this kit.",
+    }
+    :add_fiddler(set) => Wording {
+      title: "A fiddler joins {bands[set].name}",
+      explanation: "{fiddler_name} has turned up with her fiddle, and will stand on the guest spot.",
+      heading: "How she fits in",
+      accept: "Add her",
+      refusal: no_room(plan, [set]),
+    }
+    :remove_fiddler(set) => Wording {
+      title: "The fiddler leaves {bands[set].name}",
+      explanation: "Anyone who moved to make room for {fiddler_name} stays where they are now.",
+      heading: "What changes",
+      accept: "Remove her",
     }
   }
 }
