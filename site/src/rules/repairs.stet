@@ -6,6 +6,7 @@ import ./drums { lock_drums }
 import ./fiddler { add_fiddler, remove_fiddler }
 import ./plan { Input, Plan, Subject }
 import ./ranking { quickest }
+import ./saving_time { save_time }
 import ./search { mend }
 import ./show { Show }
 import ./stage { Socket }
@@ -17,6 +18,7 @@ pub type Request =
   | lock_drums(SetIndex)
   | add_fiddler(SetIndex)
   | remove_fiddler(SetIndex)
+  | save_time(SetIndex)
 
 pub type Answer =
   | ready(Show)
@@ -53,6 +55,7 @@ fn attempt(show: Show, request: Request) -> Show? {
     :lock_drums(model) => lock_drums(show, model)
     :add_fiddler(set) => add_fiddler(show, set)
     :remove_fiddler(set) => remove_fiddler(show, set)
+    :save_time(set) => save_time(show, set)
   }
 }
 

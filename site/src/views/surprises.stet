@@ -10,6 +10,9 @@ pub view Surprises() {
   live is_fiddling = has_fiddler(state.plan, @set)
 
   <div class="row surprises">
+    <button disabled={@is_finished} on.click={state.preview(:save_time(@set))}>
+      <Icon name={icons.timer}/>"Save time"
+    </button>
     if are_drums_locked(state.plan) {
       <button on.click={state.set_locks(drums_to_come(state.plan), false)}>
         <Icon name={icons.lock}/>"Unlock drums"

@@ -115,3 +115,17 @@ test "a band with no socket to spare is named" {
   expect tab.is_visible("There’s no room. Velvet Antenna already need all 13 working sockets.")
   expect not tab.is_visible("Add her")
 }
+
+test "saving time reuses what's plugged in, and says when there's no more to save" {
+  tab = open_tab("/")
+  tab.click("Save time")
+  expect tab.texts(css(".set-changes li")) == [
+    "Ansel’s acoustic guitar: socket 6 → socket 5",
+    "Ansel’s vocal: SM58 B → KMS 105",
+    "Ansel’s vocal: socket 15 → socket 14",
+  ]
+  tab.click("Use this patch")
+  expect tab.texts(css(".estimate strong")) == ["6 min 20 s"]
+  tab.click("Save time")
+  expect tab.is_visible("Nothing quicker was found for this changeover.")
+}

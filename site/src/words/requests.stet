@@ -55,6 +55,13 @@ pub fn wording(plan: Plan, request: Request) -> Wording {
       heading: "What changes",
       accept: "Remove her",
     }
+    :save_time(set) => Wording {
+      title: "Save time before {bands[set].name}",
+      explanation: "This looks for gear that’s plugged in already, and that this band could use as it is.",
+      heading: "A quicker patch",
+      accept: "Use this patch",
+      refusal: "Nothing quicker was found for this changeover.",
+    }
   }
 }
 
