@@ -1,4 +1,5 @@
 // Moves every unfinished set off a socket that has died.
+import ./bands { sets }
 import ./plan { Plan }
 import ./ranking { quickest, shortlist }
 import ./search { mend }
@@ -7,7 +8,12 @@ import ./stage { Socket }
 
 pub fn mark_dead(show: Show, socket: Socket) -> Show? {
   plan = show.day.plan
-  var plans: List<Plan> = [Plan { ..plan, dead: (dead_but(plan, socket) + [socket]).sorted() }]
+  if plan.dead.has(socket) { return show }
+
+  // The search would find this out too, but only after trying every way to shuffle a full box.
+  if sets[plan.finished..].any(set => plan.is_full(set)) { return none }
+
+  var plans: List<Plan> = [Plan { ..plan, dead: (plan.dead + [socket]).sorted() }]
   for at in plan.inputs_where(input => input.uses(socket)) {
     plans = shortlist(show, mend(plans, :input(at), []))
   }
@@ -17,7 +23,6 @@ pub fn mark_dead(show: Show, socket: Socket) -> Show? {
 
 // Nothing moves back, since the plan works as it is.
 pub fn mark_working(show: Show, socket: Socket) -> Show? {
-  show.revised(Plan { ..show.day.plan, dead: dead_but(show.day.plan, socket) })
+  plan = show.day.plan
+  show.revised(Plan { ..plan, dead: plan.dead.filter(dead => dead != socket) })
 }
-
-fn dead_but(plan: Plan, socket: Socket) -> List<Socket> { plan.dead.filter(dead => dead != socket) }

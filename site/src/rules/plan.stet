@@ -3,7 +3,7 @@
 import json { Json }
 import ./bands { SetIndex, set_count }
 import ./gear { Gear, Source }
-import ./stage { Mix, Socket, Spot, last_socket }
+import ./stage { Mix, Socket, Spot, last_socket, sockets }
 
 // One thing that one player needs heard. Its lock covers the gear, the socket and the rigging.
 pub data Input {
@@ -96,6 +96,11 @@ pub fn Plan.inputs_where(self, is_wanted: fn(Input) -> Bool) -> List<Size> {
 
 pub fn Plan.input_on(self, set: SetIndex, socket: Socket) -> Input? {
   @inputs.first_where(input => input.set == set and input.uses(socket))
+}
+
+// Whether a set needs every socket that works.
+pub fn Plan.is_full(self, set: SetIndex) -> Bool {
+  sockets.all(socket => @dead.has(socket) or @input_on(set, socket) is not none)
 }
 
 pub fn Plan.name_at(self, set: SetIndex, spot: Spot) -> Text? {

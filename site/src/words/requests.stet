@@ -77,11 +77,9 @@ fn swap_wording(plan: Plan, choice: Choice) -> Wording {
 }
 
 fn no_room(plan: Plan, affected: [SetIndex]) -> Text {
-  working = sockets.filter(socket => not plan.dead.has(socket))
-  for set in affected {
-    if working.all(socket => plan.input_on(set, socket) is not none) {
-      return "There’s no room. {bands[set].name} already need all {working.size} working sockets."
-    }
+  if affected.first_where(set => plan.is_full(set)) is some(full) {
+    working = sockets.count(socket => not plan.dead.has(socket))
+    return "There’s no room. {bands[full].name} already need all {working} working sockets."
   }
 
   "No repair was found that gives every input its gear, its sockets and its power."
