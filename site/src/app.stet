@@ -12,12 +12,16 @@ import ./views/patch { PlayerCards }
 import ./views/picker { Picker }
 import ./views/preview { Preview }
 import ./views/running_order { RunningOrder }
+import ./views/sheet { Sheet }
 import ./views/socket_check { SocketCheck }
 import ./views/surprises { Surprises }
+import ./words/sheets { gear_cells, gear_rows, socket_cells, socket_rows }
 
 table Screen | label: Str {
   cards      | "Cards"
   patch      | "Patch"
+  sockets    | "Sockets"
+  gear       | "Gear"
 }
 
 var screen = Screen.cards
@@ -61,6 +65,18 @@ view OpenScreen(set: SetIndex) {
       <Overview set={set} follows_cards={false}/>
       <PlayerCards set={set}/>
     </div>
+    :sockets => <Sheet
+      title="What each socket carries"
+      row_label="Socket"
+      rows={socket_rows()}
+      cells={socket_cells(state.show.day)}
+    />
+    :gear => <Sheet
+      title="Where everything is"
+      row_label="Gear"
+      rows={gear_rows()}
+      cells={gear_cells(state.show.day)}
+    />
   }
 }
 

@@ -30,7 +30,8 @@ pub fn cables_at_end(from: Patch, to: Patch) -> List<Cable> {
 
 fn ghost_of(plug: Plug, fate: Fate) -> Cable { Cable { plug, fate, is_next: true, is_ghost: true } }
 
-fn fate_of(plug: Plug, other: Patch, if_missing: Fate) -> Fate {
+// Compares a plug with where its gear is in the patch on the other side of a changeover.
+pub fn fate_of(plug: Plug, other: Patch, if_missing: Fate) -> Fate {
   counterpart = other.plug_for(plug.gear) else return if_missing
   if counterpart == plug { :stays } else { :moves }
 }

@@ -17,7 +17,7 @@ pub fn Show.new(day: Day) -> Show {
   Show { day, progress: Progress(patch_before(day, day.plan.finished)) }
 }
 
-fn patch_before(day: Day, set: SetCount) -> Patch {
+pub fn patch_before(day: Day, set: SetCount) -> Patch {
   if set == 0 { Patch.bare() } else { Patch.of(day, set - 1) }
 }
 

@@ -1,0 +1,40 @@
+import test_tabs { BrowserTab, css, open_tab }
+
+with test_tabs
+
+fn row(tab: BrowserTab, number: Int) -> List<Text> {
+  copy tab.texts(css(".entry"))[(number - 1) * 6..number * 6]
+}
+
+test "the socket sheet says what each socket carries in each set" {
+  tab = open_tab("/")
+  tab.click("Sockets")
+  expect tab.count(css(".entry")) == 16 * 6
+  expect row(tab, 10) == [
+    "Free",
+    "Felix’s keys Stereo DI A",
+    "Booker’s keys Stereo DI A",
+    "Free",
+    "Free",
+    "Lark’s keys Stereo DI A",
+  ]
+  expect tab.texts(css(".entry.stays")).has("Booker’s keys Stereo DI A")
+  expect tab.texts(css(".entry.goes-in")).has("Lark’s keys Stereo DI A")
+
+  tab.click("Dead socket")
+  tab.click(css(".tile strong", text: "6"))
+  tab.click("Mark it dead")
+  expect row(tab, 6) == ["Josie’s banjo KM 184 B", "Dead", "Dead", "Dead", "Dead", "Dead"]
+}
+
+test "the gear sheet gives each thing one place in each set" {
+  tab = open_tab("/")
+  tab.click("Gear")
+  expect tab.count(css(".entry")) == 20 * 6
+
+  // This is Clip-on A.
+  expect row(tab, 14) == [
+    "In the case", "Backstage for Ines’s sax", "Ines’s sax socket 5",
+    "Backstage for Beto’s accordion", "Beto’s accordion socket 5", "In the case",
+  ]
+}
