@@ -3,10 +3,10 @@ import storage
 import extra/undo
 import ./rules/bands { SetIndex, set_count }
 import ./rules/choice { Choice, Slot }
-import ./rules/clashes { clashes_with }
 import ./rules/lineup { opening_day }
 import ./rules/patch { Card }
 import ./rules/plan { Plan, Subject }
+import ./rules/ranking { outcome_of }
 import ./rules/repairs { Request }
 import ./rules/show { Show }
 
@@ -72,8 +72,8 @@ pub fn set_locks(subjects: [Subject], is_locked: Bool) {
 
 // An available choice is made at once, and any other opens a preview of its swap.
 pub fn choose(choice: Choice) {
-  if clashes_with(@plan, choice).is_empty() {
-    accept(choice.applied_to(@plan))
+  if outcome_of(@show, choice.applied_to(@plan)) is some(outcome) {
+    accept(outcome.day.plan)
   } else {
     preview(:choose(choice))
   }

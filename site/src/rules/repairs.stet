@@ -1,6 +1,6 @@
 // Turns what the engineer asks for into a show that she can preview.
 import ./bands { SetIndex }
-import ./choice { Choice }
+import ./choice { Choice, Slot }
 import ./dead_sockets { mark_dead, mark_working }
 import ./drums { lock_drums }
 import ./fiddler { add_fiddler, remove_fiddler }
@@ -60,6 +60,10 @@ fn attempt(show: Show, request: Request) -> Show? {
 }
 
 fn choose(show: Show, choice: Choice) -> Show? {
-  slot = choice.slot()
-  quickest(show, mend([choice.applied_to(show.day.plan)], slot.subject(), [slot]))
+  plan = show.day.plan
+  var pinned: List<Slot> = [choice.slot()]
+
+  // It's too late to offer other gear to rig, once the band before has finished.
+  if choice is :rigging(at, _) and plan.inputs[at].set == plan.finished { pinned.push(:gear(at)) }
+  quickest(show, mend([choice.applied_to(plan)], choice.slot().subject(), pinned))
 }

@@ -1,5 +1,4 @@
 import ./bands { sets }
-import ./choice { Slot }
 import ./day { is_sound }
 import ./helpers { changes, input_at, opening_show, player_at }
 
@@ -46,6 +45,11 @@ test "no swap can bridge the banks, or change a finished set" {
   show = opening_show()
   expect answer(show, :choose(:socket(input_at(show.day.plan, "Felix", :keys), 8))) == :no_way
   expect answer(show, :choose(:socket(input_at(show.day.plan, "Josie", :vocal), 16))) == :no_way
+}
+
+test "gear that a finished band had on stage can't have been rigged" {
+  show = opening_show()
+  expect answer(show, :choose(:rigging(input_at(show.day.plan, "Noor", :bass), true))) == :no_way
 }
 
 // This knows nothing of clashes. It tries every combination of changes, and asks the rules.

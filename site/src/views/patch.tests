@@ -100,3 +100,19 @@ test "a dialog closes if another tab changes the plan under it" {
   open_tab("/").click("Done")
   expect tab.count(css("dialog")) == 0
 }
+
+test "gear that's chosen too late to be rigged is fetched from the case" {
+  tab = open_patch("Kite Hospital")
+  tab.click("Felix’s keys: Stereo DI A")
+  tab.click(css(".tile strong", text: "Stereo DI B"))
+  expect tab.texts(css(".estimate strong")) == ["8 min 40 s"]
+  tab.click("Cards")
+  expect tab.is_visible("For Felix’s keys, back right. It’s in the case.")
+
+  // There's still time to rig something else for the band after.
+  tab.click(css(".set strong", text: "Dolores Tide"))
+  tab.click("Patch")
+  tab.click("Ines’s sax: Clip-on A")
+  tab.click(css(".tile strong", text: "SM57 B"))
+  expect tab.attribute("Rig backstage: Ines’s sax", "aria-pressed") == "true"
+}
