@@ -1,9 +1,9 @@
 // The whole state of the festival: the day's plan, and how far the present changeover has got.
 import json { Json }
 import ./bands { SetIndex, gap_seconds, sets }
-import ./changeover { cards_between }
+import ./changeover { cards_between, staying }
 import ./day { Day, is_sound }
-import ./patch { Card, Patch }
+import ./patch { Card, Patch, Plug }
 import ./plan { Input, Plan, Player, SetCount, Subject }
 import ./progress { Progress }
 import ./timing { Step, steps_for, total_seconds }
@@ -32,6 +32,12 @@ pub fn Show.progress_toward(self, set: SetIndex) -> Progress {
 // These start from the stage as it really is, so they stay right if the plan changes halfway.
 pub fn Show.cards_left(self, set: SetIndex) -> List<Card> {
   cards_between(@progress_toward(set).stage, Patch.of(@day, set))
+}
+
+// A cable that has been pulled out isn't staying, even if a change of plan now wants it back.
+pub fn Show.untouched(self, set: SetIndex) -> List<Plug> {
+  progress = @progress_toward(set)
+  staying(progress.start, Patch.of(@day, set)).filter(plug => progress.stage.plugs.has(plug))
 }
 
 // The cards that are done, and then those that are left.

@@ -4,30 +4,27 @@ import widgets/dialog
 import widgets/toasts
 import ./cards { Standing, StayingCard, StepCard }
 import ../rules/bands { SetIndex, bands }
-import ../rules/changeover { staying }
-import ../rules/patch { Patch }
 import ../rules/timing { line_check_seconds }
 import ../state
 import ../words/names { clock, duration }
 
 pub view Changeover(set: SetIndex) {
-  live progress = state.show.progress_toward(set)
-  live patch = Patch.of(state.show.day, set)
+  live done = state.show.progress_toward(set).done.size
   live steps = state.show.steps(set)
   live is_present = state.show.present_set() == set
 
   <section class="pile" aria-label="Cards">
-    <StayingCard plugs={staying(@progress.start, @patch)}/>
+    <StayingCard plugs={state.show.untouched(set)}/>
     <ol class="pile">
       for at, step in @steps key at {
         <StepCard
           set={set}
           step={step}
-          standing={if @is_present { standing(at, @progress.done.size) } else { :later }}
+          standing={if @is_present { standing(at, @done) } else { :later }}
         />
       }
     </ol>
-    <LastCard set={set} cards_left={@steps.size - @progress.done.size}/>
+    <LastCard set={set} cards_left={@steps.size - @done}/>
   </section>
 }
 

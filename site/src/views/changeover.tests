@@ -91,3 +91,16 @@ test "a second tab follows the first, and can't undo its work" {
   first.click("Done")
   expect second.texts(css(".next h3")) == ["Hand over Active DI A"] and second.is_disabled("Undo")
 }
+
+test "a mic that's wanted back after it was unplugged gets a card, and isn't said to stay" {
+  tab = open_tab("/")
+  for _ in 0..2 { tab.click("Done") }
+  tab.click("Patch")
+  tab.click("Ansel’s vocal: SM58 B")
+  tab.click(css(".tile strong", text: "KMS 105"))
+  tab.click("Make the swap")
+  expect tab.is_visible("Ansel’s vocal: socket 14")
+  tab.click("Cards")
+  expect tab.texts(css(".staying .jack")) == ["1", "2", "3"]
+  expect tab.is_visible("For Ansel’s vocal, front center. You unplugged it earlier.")
+}
