@@ -104,3 +104,13 @@ test "a mic that's wanted back after it was unplugged gets a card, and isn't sai
   expect tab.texts(css(".staying .jack")) == ["1", "2", "3"]
   expect tab.is_visible("For Ansel’s vocal, front center. You unplugged it earlier.")
 }
+
+test "a double tap ticks one card" {
+  tab = open_tab("/")
+  tab.resize(1180, 820)
+
+  // Asking for a position moves the test to a real browser, where the second tap finds a button.
+  _ = tab.bounding_box("Done")
+  tab.double_click("Done")
+  expect tab.texts(css(".next h3")) == ["Unplug KMS 105"]
+}
