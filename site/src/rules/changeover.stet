@@ -10,6 +10,7 @@ pub fn cards_between(from: Patch, to: Patch) -> List<Card> {
 
   // Nobody is ever sent to pull out a cable that's already right.
   claim spares(result, to)
+  claim terminates
 
   var rehearsal = Progress(from)
   strike(edit rehearsal, to)
@@ -43,6 +44,7 @@ fn strike(edit rehearsal: Progress, to: Patch) {
   claim is_all_wanted(rehearsal.stage, to)
 
   while next_to_strike(rehearsal.stage, to) is some(unwanted) {
+    decreases rehearsal.stage.plugs.size
     invariant rehearsal.start == old rehearsal.start and spares(rehearsal.done, to)
 
     rehearsal.follow(:unplug(unwanted))
@@ -59,10 +61,32 @@ fn place_gear(edit rehearsal: Progress, to: Patch) {
   claim every plug: Plug { rehearsal.stage.plugs.has(plug) == to.plugs.has(plug) }
 
   while next_to_place(rehearsal.stage, to) is some(wanted) {
+    decreases (missing_count(rehearsal.stage, to.plugs), rehearsal.stage.plugs.size)
     invariant rehearsal.start == old rehearsal.start and spares(rehearsal.done, to)
     invariant is_all_wanted(rehearsal.stage, to)
 
+    spec before = rehearsal.stage
     rehearsal.follow(card_toward(rehearsal.stage, wanted))
+    proof fewer_missing(before, rehearsal.stage, to.plugs, wanted)
+  }
+}
+
+spec fn missing_count(stage: Patch, plugs: [Plug]) -> Int {
+  plugs.count(plug => not stage.plugs.has(plug))
+}
+
+proof fn fewer_missing(before: Patch, after: Patch, plugs: [Plug], placed: Plug) {
+  require every plug in plugs {
+    if before.plugs.has(plug) { after.plugs.has(plug) }
+  }
+
+  claim missing_count(after, plugs) <= missing_count(before, plugs)
+  claim if plugs.has(placed) and after.plugs.has(placed) and not before.plugs.has(placed) {
+    missing_count(after, plugs) < missing_count(before, plugs)
+  }
+
+  if plugs.size > 0 {
+    fewer_missing(before, after, plugs[..plugs.size - 1], placed)
   }
 }
 

@@ -80,6 +80,18 @@ pub fn Plan.set_lock(edit self, subject: Subject, is_locked: Bool) {
   }
 }
 
+// Whether two plans differ in nothing but their locks.
+pub spec fn Plan.has_same_choices(self, other: Plan) -> Bool {
+  (@dead, @finished) == (other.dead, other.finished)
+    and (@inputs.size, @players.size) == (other.inputs.size, other.players.size)
+    and (every at, input in @inputs {
+      input == Input { ..other.inputs[at], is_locked: input.is_locked }
+    })
+    and every at, player in @players {
+      player == Player { ..other.players[at], is_locked: player.is_locked }
+    }
+}
+
 // Whether this gear is rigged backstage, ready for this set.
 pub fn Plan.rigs(self, gear: Gear, set: Int) -> Bool {
   @inputs.any(input => input.set == set and input.gear == gear and input.is_rigged)

@@ -6,6 +6,7 @@ import ./day { Day, is_sound }
 import ./patch { Card, Patch, Plug }
 import ./plan { Input, Plan, Player, SetCount, Subject }
 import ./progress { Progress }
+import ./stagehand { after_cards, is_same }
 import ./timing { Step, steps_for, total_seconds }
 
 // Other files can't write these fields, so `revised` is the only way to change a choice.
@@ -26,11 +27,16 @@ pub fn Show.present_set(self) -> SetIndex? { SetIndex.of(@day.plan.finished) }
 
 // Any changeover but the present one is taken from its start.
 pub fn Show.progress_toward(self, set: SetIndex) -> Progress {
+  claim if set > 0 and set != @day.plan.finished { result.stage == Patch.of(@day, set - 1) }
+
   if set == @day.plan.finished { @progress } else { Progress(patch_before(@day, set)) }
 }
 
 // These start from the stage as it really is, so they stay right if the plan changes halfway.
 pub fn Show.cards_left(self, set: SetIndex) -> List<Card> {
+  claim after_cards(@progress_toward(set).stage.wiring(), result) is some(end)
+    and is_same(end, Patch.of(@day, set).wiring())
+
   cards_between(@progress_toward(set).stage, Patch.of(@day, set))
 }
 
@@ -80,6 +86,11 @@ pub fn Show.untick(edit self, card: Card) {
 pub fn Show.finish(edit self, set: SetIndex) {
   claim @day.plan == Plan { ..old @day.plan, finished: @day.plan.finished }
 
+  // The next changeover starts from the patch of the band that has just played.
+  claim if set == old @day.plan.finished {
+    @day.plan.finished == set + 1 and @progress.stage == Patch.of(@day, set)
+  }
+
   if set != @day.plan.finished { return }
   day = Day.of(Plan { ..@day.plan, finished: set + 1 }) else panic("finishing breaks no rule")
   self = Show(day)
@@ -97,8 +108,15 @@ pub fn Show.reopen(edit self, set: SetIndex) -> Bool {
 }
 
 pub fn Show.set_locks(edit self, subjects: [Subject], is_locked: Bool) {
+  claim @day.plan.has_same_choices(old @day.plan)
+
   var plan = @day.plan
-  for subject in subjects { plan.set_lock(subject, is_locked) }
+  for subject in subjects {
+    invariant plan.has_same_choices(@day.plan)
+
+    plan.set_lock(subject, is_locked)
+  }
+
   @day = Day.of(plan) else panic("a lock breaks no rule")
 }
 

@@ -25,6 +25,8 @@ pub data Step { card: Card, place: Place?, seconds: Int }
 
 // Fills in the details of all the cards that lead up to a set.
 pub fn steps_for(plan: Plan, set: SetIndex, cards: [Card]) -> List<Step> {
+  claim result.map(step => step.card) == cards
+
   var steps = List<Step>()
   for at, card in cards {
     steps.push(match card {
