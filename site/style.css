@@ -58,6 +58,7 @@ button.icon { min-width: 2.9rem; }
 
 .panel { display: grid; justify-items: start; gap: 0.5rem; padding: 1rem; border: 2px solid var(--line); border-radius: var(--radius); background: var(--card); }
 .panel p { margin: 0; }
+.notice { margin: 0; padding: 0.8rem 1rem; border: 2px solid var(--ink); border-radius: var(--radius); background: var(--card); font-size: 1.2rem; }
 
 /* A socket's number, drawn like the socket itself. */
 .jack {
@@ -80,7 +81,9 @@ button.icon { min-width: 2.9rem; }
 .toolbar { display: flex; flex-wrap: wrap-reverse; align-items: center; justify-content: space-between; gap: 0.3rem 1rem; }
 .surprises button { border: 2px solid var(--ink); background: var(--card); }
 .surprises button:hover:enabled { background: var(--sun); }
-[role="tab"] { padding-inline: 0.9rem; font-size: 1.1rem; font-weight: 700; }
+[role="tablist"] { flex: 1 0 auto; gap: 0; }
+[role="tab"] { padding-inline: 1rem; color: var(--soft-ink); font-size: 1.1rem; font-weight: 700; }
+[role="tab"][aria-selected="true"] { box-shadow: inset 0 -4px var(--ink); color: var(--ink); }
 
 dialog.roomy, dialog.preview { display: grid; grid-template-columns: minmax(0, 1fr); gap: 0.6rem; max-width: calc(100vw - 1.5rem); padding-bottom: 0; }
 dialog.roomy { width: 60rem; }
@@ -105,8 +108,18 @@ dialog.preview { width: 42rem; }
   .two-up { grid-template-columns: minmax(0, 1fr); }
   .overview { position: static; }
   .top-bar small { display: none; }
+  .surprises { display: grid; flex-basis: 100%; grid-template-columns: repeat(auto-fit, minmax(10rem, 1fr)); }
+}
+
+/* An upright tablet is tall enough to keep the stage in view above the cards. */
+@media (max-width: 900px) and (min-height: 1000px) {
+  .overview { position: sticky; top: 0; z-index: 1; margin: -0.5rem; padding: 0.5rem; background: var(--paper); }
+  #next-card { scroll-margin-top: 36rem; }
 }
 
 @media (max-width: 520px) {
   main, .top-bar { padding-inline: 0.75rem; }
+  [role="tab"] { flex: 1; padding-inline: 0.5rem; }
+  .tiles.banks { grid-template-columns: repeat(2, minmax(0, 1fr)); }
+  .tile { min-height: 4rem; }
 }

@@ -1,6 +1,6 @@
 // Plans the microphones, sockets and monitor mixes for a day of bands on one small stage.
-import icons { Icon }
 import widgets/dialog
+import widgets/shortcuts
 import widgets/tabs
 import widgets/toasts
 import widgets/tooltips
@@ -15,6 +15,7 @@ import ./views/running_order { RunningOrder }
 import ./views/sheet { Sheet }
 import ./views/socket_check { SocketCheck }
 import ./views/surprises { Surprises }
+import ./views/top_bar { TopBar }
 import ./words/sheets { gear_cells, gear_rows, socket_cells, socket_rows }
 
 table Screen | label: Str {
@@ -24,13 +25,30 @@ table Screen | label: Str {
   gear       | "Gear"
 }
 
+type Command = undo | redo
+
+const commands = [
+  shortcuts.Command { id: Command.undo, label: "Undo", keys: "mod+z" },
+  shortcuts.Command { id: Command.redo, label: "Redo", keys: "mod+shift+z" },
+]
+
 var screen = Screen.cards
+var listener = shortcuts.Listener()
+
+fn press(event: KeyEvent) {
+  command = @listener.press(event, commands) else return
+  match command {
+    :undo => state.undo_change()
+    :redo => state.redo_change()
+  }
+}
 
 // The page is always light, since it's read in the sun.
 view Page() {
-  <div class="light">
+  <div class="light" on.keydown={press(event)}>
     <TopBar/>
     <main>
+      <Notices/>
       <RunningOrder/>
       <div class="toolbar">
         <tabs.Tabs
@@ -80,45 +98,15 @@ view OpenScreen(set: SetIndex) {
   }
 }
 
-view TopBar() {
-  <header id="top" class="top-bar">
-    <h1><Icon name={icons.cable}/>"Changeover " <small>"Orchard Stage"</small></h1>
-    <div class="row">
-      <button
-        class="icon"
-        aria-label="Undo"
-        data-tip="Undo"
-        disabled={not state.can_undo}
-        on.click={state.undo_change()}
-      >
-        <Icon name={icons.undo_2}/>
-      </button>
-      <button
-        class="icon"
-        aria-label="Redo"
-        data-tip="Redo"
-        disabled={not state.can_redo}
-        on.click={state.redo_change()}
-      >
-        <Icon name={icons.redo_2}/>
-      </button>
-      <button class="icon" aria-label="Start over" data-tip="Start over" on.click={start_over()}>
-        <Icon name={icons.eraser}/>
-      </button>
-    </div>
-  </header>
-}
-
-action start_over() {
-  skip if running
-
-  detail = "Every choice, lock and tick goes back to how it was when you first opened the page."
-  if await dialog.confirm(
-    "Start over?",
-    detail: detail,
-    accept: "Erase my changes",
-    is_destructive: true,
-  ) {
-    state.start_over()
+view Notices() {
+  if state.is_save_unreadable {
+    <p class="notice" role="alert">
+      "The day that was saved here couldn’t be read, so this is a fresh one."
+    </p>
+  }
+  if state.show.present_set() is none {
+    <p class="notice" role="status">
+      <b>"That’s the day. "</b>"Every band has played, and the cables can be coiled."
+    </p>
   }
 }

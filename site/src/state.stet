@@ -24,6 +24,7 @@ pub var is_checking_sockets = false
 pub live show = @store.value
 pub live plan = @show.day.plan
 pub live viewed_set: SetIndex = @picked_set else @show.present_set() else (set_count - 1)
+pub live is_save_unreadable = @store.is_unreadable
 pub live can_undo = @history.can_undo()
 pub live can_redo = @history.can_redo()
 

@@ -66,6 +66,7 @@ test "a whole day can be worked through, and started over" {
   }
 
   expect tab.count(css(".set.finished")) == 6 and tab.is_visible("Velvet Antenna have played")
+  expect tab.is_visible("That’s the day.")
   tab.click("Start over")
   tab.click("Erase my changes")
   expect tab.count(css(".set.finished")) == 1 and tab.texts(css(".next h3")) == ["Unplug KM 184 B"]

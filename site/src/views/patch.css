@@ -12,7 +12,8 @@
 .line { display: flex; align-items: center; gap: 0.4rem; }
 .line + .line { padding-top: 0.4rem; border-top: 1px solid var(--line); }
 h3 { flex: 1; }
-h3 small { color: var(--soft-ink); font-size: 0.9rem; font-weight: 400; }
+.intro p { margin: 0; color: var(--soft-ink); }
+small { color: var(--soft-ink); font-size: 0.9rem; font-weight: 400; }
 .source { display: flex; flex: 1; align-items: center; justify-content: space-between; font-weight: 600; line-height: 1.2; }
 
 .gear, .sockets, .mix { border: 2px solid var(--ink); background: var(--card); color: var(--ink); font-weight: 700; }

@@ -1,16 +1,23 @@
 // The screen where each player's gear, socket and mix are chosen.
 import icons { Icon }
 import ./stage_layout { emoji }
-import ../rules/bands { SetIndex }
+import ../rules/bands { SetIndex, bands }
 import ../rules/plan { Input, Player, Subject }
 import ../state
 import ../words/names { input_name, socket_numbers }
 
 pub view PlayerCards(set: SetIndex) {
   <section class="pile" aria-label="Players">
-    if state.plan.is_finished(set) {
-      <p class="panel">"This set is finished, so its choices can’t change."</p>
-    }
+    <div class="intro">
+      <h2>"{bands[set].name} " <small>{bands[set].style}</small></h2>
+      if state.plan.is_finished(set) {
+        <p>"This set is finished, so its choices can’t change."</p>
+      } else {
+        <p>
+          "Tap a mic, a socket or a mix to change it. Gear that’s rigged backstage goes on sooner, but the band before can’t use it."
+        </p>
+      }
+    </div>
     for at, player in state.plan.players key (player.set, player.spot) {
       if player.set == set { <PlayerCard at={at} player={player}/> }
     }

@@ -30,3 +30,10 @@ nav {
 .now { padding: 0 0.45rem; border-radius: 1rem; background: var(--ink); color: white; }
 .fit { justify-self: start; margin-top: 0.15rem; }
 .fit.late { padding: 0 0.35rem; border-radius: 0.3rem; background: var(--out); color: white; font-weight: 600; }
+
+@media (max-width: 900px) {
+  nav { grid-template-columns: repeat(6, minmax(7.1rem, 1fr)); }
+  .set { padding-inline: 0.4rem; }
+  .fit { gap: 0.15rem; font-size: 0.8rem; }
+  .fit.late { padding-inline: 0.2rem; }
+}

@@ -31,7 +31,7 @@ view SocketTile(socket: Socket) {
       <span class="reason">"Dead. Tap if it works again."</span>
     } else {
       <small>
-        if @users == 0 { "Not needed" } else { "Needed for {@users.with_noun("set", "sets")}" }
+        if @users == 0 { "Spare" } else { "In {@users.with_noun("set", "sets")}" }
       </small>
     }
   </button>

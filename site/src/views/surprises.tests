@@ -17,8 +17,7 @@ test "a dead socket is previewed, repaired, kept clear, and brought back" {
     "Vesper’s acoustic guitar: socket 6 → socket 5",
   ]
   tab.click("Leave it as it is")
-  expect tab.texts(css(".tile small"))[4..7]
-    == ["Needed for 2 sets", "Needed for 3 sets", "Needed for 2 sets"]
+  expect tab.texts(css(".tile small"))[4..7] == ["In 2 sets", "In 3 sets", "In 2 sets"]
   tab.click("Close")
   expect tab.is_disabled("Undo") and tab.count(css(".socket.dead")) == 0
 

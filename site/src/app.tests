@@ -1,0 +1,42 @@
+import test_tabs { css, open_tab }
+
+with test_tabs
+
+test "the keys undo and redo, but not behind a dialog" {
+  tab = open_tab("/")
+  tab.click("Add fiddler")
+  tab.click("Add her")
+  tab.press("ctrl+z")
+  expect tab.is_visible("Add fiddler")
+  tab.press("ctrl+shift+z")
+  tab.click("Patch")
+  tab.click("Bridie’s fiddle: socket 14")
+  tab.press("ctrl+z")
+  expect tab.is_visible("Socket for Bridie’s fiddle")
+}
+
+test "a save that can't be read is reported" {
+  tab = open_tab("/")
+  tab.store(:local, "show", "[1, 2")
+  tab.reload()
+  expect tab.is_visible("The day that was saved here couldn’t be read, so this is a fresh one.")
+  tab.click("Done")
+  expect tab.count(css(".notice")) == 0
+}
+
+test "every screen fits a phone, and a tablet either way up" {
+  set_time_limit(120s)
+  tab = open_tab("/")
+  for width in [390, 768, 1024] {
+    tab.resize(width, 900)
+    for screen in Screen.all {
+      tab.click(screen.label)
+      expect not tab.overflows_horizontally(css("html"))
+    }
+  }
+}
+
+test "random taps never break the page" {
+  set_time_limit(120s)
+  open_tab("/").run_random_steps(150)
+}

@@ -1,0 +1,47 @@
+// The page's name, and the buttons that take changes back.
+import icons { Icon }
+import widgets/dialog
+import ../state
+
+pub view TopBar() {
+  <header id="top" class="top-bar">
+    <h1><Icon name={icons.cable}/>"Changeover " <small>"Orchard Stage"</small></h1>
+    <div class="row">
+      <button
+        class="icon"
+        aria-label="Undo"
+        data-tip="Undo"
+        disabled={not state.can_undo}
+        on.click={state.undo_change()}
+      >
+        <Icon name={icons.undo_2}/>
+      </button>
+      <button
+        class="icon"
+        aria-label="Redo"
+        data-tip="Redo"
+        disabled={not state.can_redo}
+        on.click={state.redo_change()}
+      >
+        <Icon name={icons.redo_2}/>
+      </button>
+      <button class="icon" aria-label="Start over" data-tip="Start over" on.click={start_over()}>
+        <Icon name={icons.eraser}/>
+      </button>
+    </div>
+  </header>
+}
+
+action start_over() {
+  skip if running
+
+  detail = "Every choice, lock and tick goes back to how it was when you first opened the page."
+  if await dialog.confirm(
+    "Start over?",
+    detail: detail,
+    accept: "Erase my changes",
+    is_destructive: true,
+  ) {
+    state.start_over()
+  }
+}
