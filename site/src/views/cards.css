@@ -10,6 +10,7 @@ p { margin: 0.1rem 0 0; color: var(--soft-ink); }
 
 .staying { --tone: var(--stay); border-color: var(--stay); background: var(--stay-wash); }
 .staying h3 { color: var(--stay); }
+
 .staying ul {
   display: grid;
   grid-template-columns: repeat(auto-fill, minmax(9.2rem, 1fr));
@@ -17,6 +18,8 @@ p { margin: 0.1rem 0 0; color: var(--soft-ink); }
   margin: 0.6rem 0 0;
   padding: 0;
 }
+
+.staying ul:empty { display: none; }
 .staying li { display: flex; align-items: center; gap: 0.5rem; margin: 0; line-height: 1.2; }
 .staying small { display: block; color: var(--soft-ink); }
 
@@ -25,7 +28,16 @@ p { margin: 0.1rem 0 0; color: var(--soft-ink); }
 .step.done, .step.just_done { --tone: var(--soft-ink); background: transparent; }
 .step.done h3, .step.just_done h3 { color: var(--soft-ink); text-decoration: line-through; }
 
-.where { display: flex; align-items: center; justify-content: center; gap: 0.2rem; min-width: 4rem; font-size: 1.4rem; flex: none; }
+.where {
+  display: flex;
+  align-items: center;
+  justify-content: center;
+  gap: 0.2rem;
+  min-width: 4rem;
+  font-size: 1.4rem;
+  flex: none;
+}
+
 .what { flex: 1; min-width: 0; }
 .act { display: grid; justify-items: end; gap: 0.2rem; }
 .act button { scroll-margin-block: 12rem; }

@@ -11,27 +11,23 @@ import ../words/names { clock, duration }
 pub view Changeover(set: SetIndex) {
   live done = state.show.progress_toward(set).done.size
   live steps = state.show.steps(set)
-  live is_present = state.show.present_set() == set
+
+  fn standing(at: Size) -> Standing {
+    if state.plan.is_finished(set) { return :done }
+    if state.show.present_set() != set or at > @done { return :later }
+    if at == @done { return :next }
+    if at + 1 == @done { :just_done } else { :done }
+  }
 
   <section class="pile" aria-label="Cards">
     <StayingCard plugs={state.show.untouched(set)}/>
     <ol class="pile">
       for at, step in @steps key at {
-        <StepCard
-          set={set}
-          step={step}
-          standing={if @is_present { standing(at, @done) } else { :later }}
-        />
+        <StepCard set={set} step={step} standing={standing(at)}/>
       }
     </ol>
     <LastCard set={set} cards_left={@steps.size - @done}/>
   </section>
-}
-
-fn standing(at: Size, done: Size) -> Standing {
-  if at > done { return :later }
-  if at == done { return :next }
-  if at + 1 == done { :just_done } else { :done }
 }
 
 view LastCard(set: SetIndex, cards_left: Int) {
@@ -50,6 +46,7 @@ view LastCard(set: SetIndex, cards_left: Int) {
         "Allow {duration(line_check_seconds)}. {@band.name} play from {clock(@band.starts)} to {clock(@band.ends)}."
       </p>
       if state.show.present_set() == set {
+        <p>"When they come off, finish the set to get the next cards."</p>
         <button class.primary={cards_left == 0} on.click={finish(set, cards_left)}>
           <Icon name={icons.flag}/>"Finish this set"
         </button>

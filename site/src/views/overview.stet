@@ -29,7 +29,7 @@ pub view Overview(set: SetIndex, follows_cards: Bool) {
     <StageDrawing plan={state.plan} set={set} cables={@cables} feeds={@feeds}>
       <p class="legend">
         <b>
-          if follows_cards { "The stage now" } else { "After the changeover" }
+          if follows_cards { "The stage now" } else { "As planned" }
         </b>
         for fate in Fate.all { <span class={fate.tone}>{fate.label}</span> }
       </p>

@@ -1,6 +1,5 @@
 // The screen where each player's gear, socket and mix are chosen.
 import icons { Icon }
-import ./stage_layout { emoji }
 import ../rules/bands { SetIndex, bands }
 import ../rules/plan { Input, Player, Subject }
 import ../state
@@ -54,7 +53,7 @@ view InputRow(at: Size, input: Input) {
 
   <div class="line">
     <div class="source">
-      <span><span aria-hidden="true">"{emoji(input.source)} "</span>{input.source.label}</span>
+      <span>{input.source.label}</span>
       // The house kit never leaves the stage, so its mics can't be rigged behind it.
       if not input.source.is_drum() {
         <button

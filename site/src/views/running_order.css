@@ -25,11 +25,25 @@ nav {
 .set.finished { background: transparent; color: var(--soft-ink); }
 .set[aria-pressed="true"] { border-color: var(--ink); background: var(--sun); color: var(--ink); }
 
-.when, .fit { display: flex; align-items: center; gap: 0.3rem; font-size: 0.85rem; white-space: nowrap; }
+.when, .fit {
+  display: flex;
+  align-items: center;
+  gap: 0.3rem;
+  font-size: 0.85rem;
+  white-space: nowrap;
+}
+
 .when { justify-content: space-between; }
 .now { padding: 0 0.45rem; border-radius: 1rem; background: var(--ink); color: white; }
 .fit { justify-self: start; margin-top: 0.15rem; }
-.fit.late { padding: 0 0.35rem; border-radius: 0.3rem; background: var(--out); color: white; font-weight: 600; }
+
+.fit.late {
+  padding: 0 0.35rem;
+  border-radius: 0.3rem;
+  background: var(--out);
+  color: white;
+  font-weight: 600;
+}
 
 @media (max-width: 900px) {
   nav { grid-template-columns: repeat(6, minmax(7.1rem, 1fr)); }

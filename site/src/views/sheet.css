@@ -1,5 +1,21 @@
-.sheet { display: grid; grid-template-columns: minmax(0, 1fr); gap: 0.6rem; padding: 1rem; border: 2px solid var(--line); border-radius: var(--radius); background: var(--card); }
-hgroup { display: flex; flex-wrap: wrap; align-items: baseline; justify-content: space-between; gap: 0 1rem; }
+.sheet {
+  display: grid;
+  grid-template-columns: minmax(0, 1fr);
+  gap: 0.6rem;
+  padding: 1rem;
+  border: 2px solid var(--line);
+  border-radius: var(--radius);
+  background: var(--card);
+}
+
+hgroup {
+  display: flex;
+  flex-wrap: wrap;
+  align-items: baseline;
+  justify-content: space-between;
+  gap: 0 1rem;
+}
+
 .sheet :global(td) { padding: 0.15rem; }
 .sheet :global(th) { color: var(--ink); font-size: 0.9rem; font-weight: 700; }
 
@@ -16,6 +32,7 @@ hgroup { display: flex; flex-wrap: wrap; align-items: baseline; justify-content:
   font-weight: 700;
   line-height: 1.2;
 }
+
 small { font-size: inherit; font-weight: 400; }
 .idle { --tone: white; color: var(--soft-ink); font-weight: 400; }
 .rigging { --tone: var(--soft-ink); }

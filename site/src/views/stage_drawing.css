@@ -1,6 +1,14 @@
 figure { margin: 0; }
 svg { display: block; width: 100%; max-height: max(16rem, 100dvh - 18rem); }
-figcaption { display: grid; gap: 0.2rem; margin-top: 0.4rem; color: var(--soft-ink); font-size: 0.9rem; }
+
+figcaption {
+  display: grid;
+  gap: 0.2rem;
+  margin-top: 0.4rem;
+  color: var(--soft-ink);
+  font-size: 0.9rem;
+}
+
 .backstage { margin: 0; }
 
 text { font-size: 15px; font-weight: 700; text-anchor: middle; dominant-baseline: central; }

@@ -1,4 +1,12 @@
-p { display: flex; flex-wrap: wrap; align-items: baseline; justify-content: space-between; gap: 0 1rem; margin: 0 0 0.3rem; }
+p {
+  display: flex;
+  flex-wrap: wrap;
+  align-items: baseline;
+  justify-content: space-between;
+  gap: 0 1rem;
+  margin: 0 0 0.3rem;
+}
+
 strong { font-size: 1.7rem; line-height: 1.1; }
 .verdict { color: var(--stay); font-size: 1.1rem; }
 .verdict.late { color: var(--out); }
@@ -15,7 +23,15 @@ strong { font-size: 1.7rem; line-height: 1.1; }
 
 i { border-right: 2px solid var(--card); background: var(--tone); }
 .spent { opacity: 0.25; }
-.line-check { --tone: var(--line); padding-left: 0.4rem; font-size: 0.8rem; font-style: normal; line-height: 1.35rem; white-space: nowrap; }
+
+.line-check {
+  --tone: var(--line);
+  padding-left: 0.4rem;
+  font-size: 0.8rem;
+  font-style: normal;
+  line-height: 1.35rem;
+  white-space: nowrap;
+}
 
 .overrun {
   position: absolute;

@@ -25,7 +25,7 @@ pub view TimeMeter(set: SetIndex, steps: [Step], done: Size) {
         ></i>
       }
       <i class="line-check" style.width="{F64(line_check_seconds) * @percent_per_second}%">
-        "line check"
+        if @total <= @gap { "line check" }
       </i>
       if @total > @gap {
         <span class="overrun" style.width="{F64(@total - @gap) * @percent_per_second}%"></span>
