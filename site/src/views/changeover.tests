@@ -1,4 +1,4 @@
-import test_tabs { css, open_tab }
+import test_tabs { BrowserTab, css, open_tab }
 
 with test_tabs
 
@@ -114,4 +114,31 @@ test "a double tap ticks one card" {
   _ = tab.bounding_box("Done")
   tab.double_click("Done")
   expect tab.texts(css(".next h3")) == ["Unplug KMS 105"]
+}
+
+test "the bar is drawn to scale, and fades as cards are done" {
+  tab = open_tab("/")
+  tab.click("Done")
+  expect tab.count(css(".bar .spent")) == 1 and tab.count(css(".overrun")) == 0
+
+  // The line check is 3 minutes of 10, and the brass band's overrun is 100 seconds of 700.
+  expect percent_of_bar(tab, ".line-check") == 30.0
+  tab.click(css(".set strong", text: "Tin Roof Parade"))
+  expect percent_of_bar(tab, ".overrun") == 14.0
+}
+
+fn percent_of_bar(tab: BrowserTab, piece: Str) -> F64 {
+  (100.0 * tab.bounding_box(css(piece)).width / tab.bounding_box(css(".bar")).width).round()
+}
+
+test "an unplugged mic is sent backstage when it's wanted there" {
+  tab = open_tab("/")
+  tab.click(css(".set strong", text: "Tin Roof Parade"))
+  expect tab.is_visible("From the sax, front left. Send it backstage to be rigged.")
+}
+
+test "a finished set's cards are all shown as done" {
+  tab = open_tab("/")
+  tab.click(css(".set strong", text: "Marsh Marigolds"))
+  expect tab.count(css(".step")) == 12 and tab.count(css(".step.done")) == 12
 }

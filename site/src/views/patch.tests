@@ -116,3 +116,12 @@ test "gear that's chosen too late to be rigged is fetched from the case" {
   tab.click(css(".tile strong", text: "SM57 B"))
   expect tab.attribute("Rig backstage: Ines’s sax", "aria-pressed") == "true"
 }
+
+test "a swap lists a change of rigging, and spares gear that has been rigged already" {
+  tab = open_patch("Dolores Tide")
+  tab.click("Rig backstage: Booker’s keys")
+  expect tab.texts(css(".set-changes li")) == [
+    "Booker’s keys: Stereo DI A → Stereo DI B",
+    "Booker’s keys: set up in the gap → rigged backstage",
+  ]
+}

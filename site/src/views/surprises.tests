@@ -16,6 +16,7 @@ test "a dead socket is previewed, repaired, kept clear, and brought back" {
     "Hattie’s trumpet: socket 6 → socket 5",
     "Vesper’s acoustic guitar: socket 6 → socket 5",
   ]
+  expect tab.texts(css(".timing.late")) == ["Still 11 min 40 s, over the 10 min gap"]
   tab.click("Leave it as it is")
   expect tab.texts(css(".tile small"))[4..7] == ["In 2 sets", "In 3 sets", "In 2 sets"]
   tab.click("Close")
@@ -64,6 +65,7 @@ test "locking the drums moves whoever is in their way" {
     "Big Lou’s tuba: Beta 52 → D112",
     "Big Lou’s tuba: socket 2 → socket 4",
   ]
+  expect tab.texts(css(".timing"))[0] == "11 min 40 s → 10 min, within the 10 min gap"
   tab.click("Lock them")
   expect tab.count(css(".fit.late")) == 0
   tab.click("Patch")
@@ -98,6 +100,8 @@ test "a fiddler gets a mic, a socket, a mix and cards, and can leave again" {
   expect tab.texts(css("g.name")).last() == "Bridie"
   expect tab.is_visible("Toward Bridie (guest spot) and Mika (front right).")
   tab.click("Remove fiddler")
+  expect tab.texts(css(".set-changes li"))
+    == ["Bridie’s fiddle: KM 184 B in socket 14, on Mix 3 → nothing"]
   tab.click("Remove her")
   expect tab.texts(css(".estimate strong")) == ["8 min"] and tab.count(css("g.name")) == 5
 }
