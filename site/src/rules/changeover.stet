@@ -118,8 +118,6 @@ fn turn_wedges(edit rehearsal: Progress, to: Patch) {
   claim every feed: Feed { rehearsal.stage.feeds.has(feed) == to.feeds.has(feed) }
 
   for at, mix in Mix.all {
-    invariant rehearsal.start == old rehearsal.start and spares(rehearsal.done, to)
-    invariant rehearsal.stage.plugs == old rehearsal.stage.plugs
     invariant every feed: Feed {
       if Mix.all[..at].has(feed.mix) { rehearsal.stage.feeds.has(feed) == to.feeds.has(feed) }
     }

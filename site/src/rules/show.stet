@@ -111,11 +111,7 @@ pub fn Show.set_locks(edit self, subjects: [Subject], is_locked: Bool) {
   claim @day.plan.has_same_choices(old @day.plan)
 
   var plan = @day.plan
-  for subject in subjects {
-    invariant plan.has_same_choices(@day.plan)
-
-    plan.set_lock(subject, is_locked)
-  }
+  for subject in subjects { plan.set_lock(subject, is_locked) }
 
   @day = Day.of(plan) else panic("a lock breaks no rule")
 }
