@@ -2,11 +2,12 @@
 import ./patch { Card, Feed, Patch, Plug }
 import ./progress { Progress }
 import ./stage { Mix }
-import ./stagehand { after_cards, is_same, picks_up }
+import ./stagehand { after_cards, first_can_be_done, is_same, picks_up }
 
 pub fn cards_between(from: Patch, to: Patch) -> List<Card> {
   // Each card can be done when its turn comes, and together they make exactly the next patch.
   claim after_cards(from.wiring(), result) is some(end) and is_same(end, to.wiring())
+  claim if result.first() is some(first) { from.allows(first) }
 
   // Nobody is ever sent to pull out a cable that's already right.
   claim spares(result, to)
@@ -16,6 +17,7 @@ pub fn cards_between(from: Patch, to: Patch) -> List<Card> {
   strike(edit rehearsal, to)
   place_gear(edit rehearsal, to)
   turn_wedges(edit rehearsal, to)
+  proof first_can_be_done(from.wiring(), rehearsal.done)
   rehearsal.done
 }
 

@@ -77,6 +77,8 @@ pub fn Patch.spots_of(self, mix: Mix) -> List<Spot> {
 // Whether someone on the stage could really do what the card says: what it picks up is there, and
 // the gear and the sockets that it needs are free.
 pub fn Patch.allows(self, card: Card) -> Bool {
+  claim result == (after_card(@wiring(), card) is not none)
+
   match card {
     :unplug(plug) => @plugs.has(plug)
     :move(from, to) => from.gear == to.gear

@@ -14,6 +14,11 @@ pub fn Progress.new(start: Patch) -> Progress {
   Progress { start: copy start, done: [], stage: copy start }
 }
 
+// Whether the stage has this patch, and no card has been ticked yet.
+pub spec fn Progress.is_fresh_from(self, patch: Patch) -> Bool {
+  @start == patch and @stage == patch and @done.is_empty()
+}
+
 pub fn Progress.follow(edit self, card: Card) {
   proved require @stage.allows(card)
 
@@ -22,11 +27,16 @@ pub fn Progress.follow(edit self, card: Card) {
 }
 
 pub fn Progress.take_back(edit self) {
+  claim @start == old @start
+  claim @done == (old @done)[..max(0, old @done.size - 1)]
+
   if @done.is_empty() { return }
   self = replay(@start, @done[..@done.size - 1]) else panic("these cards were followed before")
 }
 
 fn replay(start: Patch, cards: [Card]) -> Progress? {
+  claim if result is some(replayed) { replayed.start == start and replayed.done == cards }
+
   var progress = Progress(start)
   for card in cards {
     if not progress.stage.allows(card) { return none }

@@ -6,7 +6,7 @@ import ./day { Day, is_sound }
 import ./patch { Card, Patch, Plug }
 import ./plan { Input, Plan, Player, SetCount, Subject }
 import ./progress { Progress }
-import ./stagehand { after_cards, is_same }
+import ./stagehand { after_card, after_cards, is_same }
 import ./timing { Step, steps_for, total_seconds }
 
 // Other files can't write these fields, so `revised` is the only way to change a choice.
@@ -70,14 +70,32 @@ pub fn Show.cost(self) -> Cost {
 
 // Does nothing unless this is the next card, so a second tap can't tick one that nobody has read.
 pub fn Show.tick(edit self, card: Card) {
-  claim @day == old @day
+  spec before = old self
+  spec is_next =
+    before.present_set() is some(present) and before.cards_left(present).first() == card
+  claim if not is_next { self == before }
+  claim if is_next {
+    @progress.done == before.progress.done + [card]
+      and after_card(before.progress.stage.wiring(), card) == some(@progress.stage.wiring())
+  }
+
+  claim @day == before.day and @progress.start == before.progress.start
 
   set = @present_set() else return
-  if @cards_left(set).first() == card and @progress.stage.allows(card) { @progress.follow(card) }
+  if @cards_left(set).first() == card { @progress.follow(card) }
 }
 
+// Does nothing unless this is the card that was ticked last.
 pub fn Show.untick(edit self, card: Card) {
-  claim @day == old @day
+  spec before = old self
+  spec is_last = before.progress.done.last() == card
+  claim if not is_last { self == before }
+  claim if is_last {
+    @progress.done + [card] == before.progress.done
+      and after_card(@progress.stage.wiring(), card) == some(before.progress.stage.wiring())
+  }
+
+  claim @day == before.day and @progress.start == before.progress.start
 
   if @progress.done.last() == card { @progress.take_back() }
 }
@@ -85,10 +103,11 @@ pub fn Show.untick(edit self, card: Card) {
 // Any cards that weren't ticked are taken to have been done, since the band has played.
 pub fn Show.finish(edit self, set: SetIndex) {
   claim @day.plan == Plan { ..old @day.plan, finished: @day.plan.finished }
+  claim if set != old @day.plan.finished { self == old self }
 
   // The next changeover starts from the patch of the band that has just played.
   claim if set == old @day.plan.finished {
-    @day.plan.finished == set + 1 and @progress.stage == Patch.of(@day, set)
+    @day.plan.finished == set + 1 and @progress.is_fresh_from(Patch.of(@day, set))
   }
 
   if set != @day.plan.finished { return }
@@ -98,8 +117,18 @@ pub fn Show.finish(edit self, set: SetIndex) {
 
 // Returns false if the set isn't the last one finished, or used a socket that has died since.
 pub fn Show.reopen(edit self, set: SetIndex) -> Bool {
-  claim @day.plan == Plan { ..old @day.plan, finished: @day.plan.finished }
-  claim @progress.stage == old @progress.stage
+  spec before = old @day.plan
+  spec used_dead_socket = any input in before.inputs {
+    input.set == set and any socket in before.dead { input.uses(socket) }
+  }
+
+  claim result == (set + 1 == before.finished and not used_dead_socket)
+  claim if not result { self == old self }
+
+  // Only that set is reopened, and its cards start from wherever the cables are now.
+  claim if result {
+    @day.plan == Plan { ..before, finished: set } and @progress.is_fresh_from(old @progress.stage)
+  }
 
   if set + 1 != @day.plan.finished { return false }
   @day = Day.of(Plan { ..copy @day.plan, finished: set }) else return false
@@ -108,7 +137,19 @@ pub fn Show.reopen(edit self, set: SetIndex) -> Bool {
 }
 
 pub fn Show.set_locks(edit self, subjects: [Subject], is_locked: Bool) {
-  claim @day.plan.has_same_choices(old @day.plan)
+  spec before = old @day.plan
+  claim @day.plan.has_same_choices(before) and @progress == old @progress
+
+  // Just the locks that were named are set, and none in a finished set.
+  claim every at, input in before.inputs {
+    is_set = subjects.has(:input(at)) and input.set >= before.finished
+    @day.plan.inputs[at].is_locked == if is_set { is_locked } else { input.is_locked }
+  }
+
+  claim every at, player in before.players {
+    is_set = subjects.has(:player(at)) and player.set >= before.finished
+    @day.plan.players[at].is_locked == if is_set { is_locked } else { player.is_locked }
+  }
 
   var plan = @day.plan
   for subject in subjects { plan.set_lock(subject, is_locked) }

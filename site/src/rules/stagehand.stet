@@ -44,6 +44,13 @@ pub spec fn after_cards(stage: Wiring, cards: [Card]) -> Wiring? {
   after_card(try after_cards(stage, cards[..cards.size - 1]), last)
 }
 
+pub proof fn first_can_be_done(stage: Wiring, cards: [Card]) {
+  require after_cards(stage, cards) is not none
+  claim if cards.first() is some(first) { after_card(stage, first) is not none }
+
+  if cards.size > 1 { first_can_be_done(stage, cards[..cards.size - 1]) }
+}
+
 pub spec fn is_same(a: Wiring, b: Wiring) -> Bool {
   (every plug: Plug { a.plugs.has(plug) == b.plugs.has(plug) })
     and every feed: Feed { a.feeds.has(feed) == b.feeds.has(feed) }
