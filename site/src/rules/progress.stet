@@ -1,6 +1,6 @@
 // How far a changeover has got.
-import ./patch { Card, Patch }
-import ./stagehand { after_cards }
+import ./patch { Card, Patch, Plug }
+import ./stagehand { after_cards, picks_up, stays_unless_picked_up }
 
 // The stage is always just what the cards that are done have made of it.
 pub type Progress {
@@ -17,6 +17,14 @@ pub fn Progress.new(start: Patch) -> Progress {
 // Whether the stage has this patch, and no card has been ticked yet.
 pub spec fn Progress.is_fresh_from(self, patch: Patch) -> Bool {
   @start == patch and @stage == patch and @done.is_empty()
+}
+
+pub fn Progress.has_picked_up(self, plug: Plug) -> Bool {
+  claim result == any card in @done { picks_up(card, plug) }
+  claim if @start.plugs.has(plug) and not result { @stage.plugs.has(plug) }
+
+  proof stays_unless_picked_up(@start.wiring(), @done, plug)
+  @done.any(card => card is :unplug(picked) | :move(picked, _) and picked == plug)
 }
 
 pub fn Progress.follow(edit self, card: Card) {

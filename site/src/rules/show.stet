@@ -6,7 +6,7 @@ import ./day { Day, is_sound }
 import ./patch { Card, Patch, Plug }
 import ./plan { Input, Plan, Player, SetCount, Subject }
 import ./progress { Progress }
-import ./stagehand { after_card, after_cards, is_same }
+import ./stagehand { after_card, after_cards, is_same, picks_up }
 import ./timing { Step, steps_for, total_seconds }
 
 // Other files can't write these fields, so `revised` is the only way to change a choice.
@@ -42,8 +42,21 @@ pub fn Show.cards_left(self, set: SetIndex) -> List<Card> {
 
 // A cable that has been pulled out isn't staying, even if a change of plan now wants it back.
 pub fn Show.untouched(self, set: SetIndex) -> List<Plug> {
+  // It lists just the cables that both patches have, and that no ticked card has picked up.
+  claim every plug: Plug {
+    result.has(plug) == (@progress_toward(set).start.plugs.has(plug)
+      and Patch.of(@day, set).plugs.has(plug)
+      and every card in @progress_toward(set).done { not picks_up(card, plug) })
+  }
+
+  // Each of them is on the stage now, and no card that's left will touch it.
+  claim every plug in result {
+    @progress_toward(set).stage.plugs.has(plug)
+      and every card in @cards_left(set) { not picks_up(card, plug) }
+  }
+
   progress = @progress_toward(set)
-  staying(progress.start, Patch.of(@day, set)).filter(plug => progress.stage.plugs.has(plug))
+  staying(progress.start, Patch.of(@day, set)).filter(plug => not progress.has_picked_up(plug))
 }
 
 // The cards that are done, and then those that are left.

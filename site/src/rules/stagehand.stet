@@ -62,3 +62,11 @@ pub spec fn picks_up(card: Card, plug: Plug) -> Bool {
     :plug_in(_) | :turn(_, _) => false
   }
 }
+
+pub proof fn stays_unless_picked_up(stage: Wiring, cards: [Card], plug: Plug) {
+  claim if stage.plugs.has(plug) and after_cards(stage, cards) is some(end) {
+    end.plugs.has(plug) or any card in cards { picks_up(card, plug) }
+  }
+
+  if cards.size > 0 { stays_unless_picked_up(stage, cards[..cards.size - 1], plug) }
+}

@@ -104,6 +104,10 @@ test "a mic that's wanted back after it was unplugged gets a card, and isn't sai
   tab.click("Cards")
   expect tab.texts(css(".staying .jack")) == ["1", "2", "3"]
   expect tab.is_visible("For Ansel’s vocal, front center. You unplugged it earlier.")
+
+  // It ends up just where it began, but it didn't stay there.
+  while tab.is_visible("Done") { tab.click("Done") }
+  expect tab.texts(css(".staying .jack")) == ["1", "2", "3"]
 }
 
 test "a double tap ticks one card" {
