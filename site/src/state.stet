@@ -74,15 +74,16 @@ pub fn set_locks(subjects: [Subject], is_locked: Bool) {
 // An available choice is made at once, and any other opens a preview of its swap.
 pub fn choose(choice: Choice) {
   if outcome_of(@show, choice.applied_to(@plan)) is some(outcome) {
-    accept(outcome.day.plan)
+    accept(:choose(choice), outcome.day.plan)
   } else {
     preview(:choose(choice))
   }
 }
 
-pub fn accept(proposal: Plan) {
+pub fn accept(request: Request, proposal: Plan) {
   close_dialogs()
-  change(it => it = it.revised(proposal) else panic("only a plan that's allowed is offered"))
+  news = request.news()
+  change(it => it = it.revised(proposal, news: news) else panic("only allowed plans are offered"))
 }
 
 pub fn open_picker(slot: Slot) { @picking = slot }

@@ -18,11 +18,12 @@ pub fn mark_dead(show: Show, socket: Socket) -> Show? {
     plans = shortlist(show, mend(plans, :input(at), []))
   }
 
-  quickest(show, plans)
+  quickest(show, plans, news: :socket_died(socket))
 }
 
 // Nothing moves back, since the plan works as it is.
 pub fn mark_working(show: Show, socket: Socket) -> Show? {
   plan = show.day.plan
-  show.revised(Plan { ..plan, dead: plan.dead.filter(dead => dead != socket) })
+  dead = plan.dead.filter(other => other != socket)
+  show.revised(Plan { ..plan, dead }, news: :socket_works(socket))
 }

@@ -18,7 +18,7 @@ pub fn add_fiddler(show: Show, set: SetIndex) -> Show? {
   starts = gear_for(:fiddle)
     .flat_map(gear => sockets.map(socket => with_fiddler(copy plan, set, gear, socket)))
   at = plan.inputs.size
-  quickest(show, mend(starts, :input(at), [:gear(at), :socket(at)]))
+  quickest(show, mend(starts, :input(at), [:gear(at), :socket(at)]), news: :guest_came(set))
 }
 
 fn with_fiddler(take plan: Plan, set: SetIndex, gear: Gear, socket: Socket) -> Plan {
@@ -29,8 +29,5 @@ fn with_fiddler(take plan: Plan, set: SetIndex, gear: Gear, socket: Socket) -> P
 }
 
 pub fn remove_fiddler(show: Show, set: SetIndex) -> Show? {
-  var plan = copy show.day.plan
-  plan.players.retain(player => player.set != set or player.spot != :guest)
-  plan.inputs.retain(input => input.set != set or input.spot != :guest)
-  show.revised(plan)
+  show.revised(show.day.plan.without_guest(set), news: :guest_left(set))
 }

@@ -43,6 +43,15 @@ pub type Subject = input(Size) | player(Size)
 
 pub fn Input.uses(self, socket: Int) -> Bool { @socket <= socket <= last_socket(@source, @socket) }
 
+// Whether both are the same player's same instrument, whatever has been chosen for it.
+pub fn Input.is_same_part(self, other: Input) -> Bool {
+  @set == other.set and @spot == other.spot and @source == other.source
+}
+
+pub fn Player.is_same_person(self, other: Player) -> Bool {
+  @set == other.set and @spot == other.spot and @name == other.name and @sings == other.sings
+}
+
 pub fn Player.plays(self, input: Input) -> Bool { @set == input.set and @spot == input.spot }
 
 pub fn Plan.is_finished(self, set: SetIndex) -> Bool { set < @finished }
@@ -90,6 +99,14 @@ pub spec fn Plan.has_same_choices(self, other: Plan) -> Bool {
     and every at, player in @players {
       player == Player { ..other.players[at], is_locked: player.is_locked }
     }
+}
+
+pub fn Plan.without_guest(self, set: SetIndex) -> Plan {
+  Plan {
+    ..self,
+    inputs: @inputs.filter(input => input.set != set or input.spot != :guest),
+    players: @players.filter(player => player.set != set or player.spot != :guest),
+  }
 }
 
 // Whether this gear is rigged backstage, ready for this set.

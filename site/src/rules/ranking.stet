@@ -1,4 +1,5 @@
 // Chooses among plans that take equally few changes, by the time that their changeovers take.
+import ./news { News }
 import ./plan { Plan }
 import ./show { Cost, Show }
 
@@ -8,7 +9,7 @@ const shortlist_size = 12
 
 // Returns the show that a plan would make. Once the band before has finished, it's too late to rig
 // anything else, so an input that's given other gear has to be set up in the gap.
-pub fn outcome_of(show: Show, plan: Plan) -> Show? {
+pub fn outcome_of(show: Show, plan: Plan, news: News = :nothing) -> Show? {
   var honest = copy plan
   for at, before in show.day.plan.inputs {
     if before.set == plan.finished and before.gear != plan.inputs[at].gear {
@@ -16,11 +17,11 @@ pub fn outcome_of(show: Show, plan: Plan) -> Show? {
     }
   }
 
-  show.revised(honest)
+  show.revised(honest, news: news)
 }
 
-pub fn quickest(show: Show, plans: [Plan]) -> Show? {
-  plans.filter_map(plan => outcome_of(show, plan)).min_by(revised => revised.cost())
+pub fn quickest(show: Show, plans: [Plan], news: News = :nothing) -> Show? {
+  plans.filter_map(plan => outcome_of(show, plan, news: news)).min_by(revised => revised.cost())
 }
 
 pub fn shortlist(show: Show, plans: [Plan]) -> List<Plan> {
@@ -31,7 +32,8 @@ pub fn shortlist(show: Show, plans: [Plan]) -> List<Plan> {
   order.map(at => copy plans[at])
 }
 
-// Later sets may still be on a dead socket, which doesn't stop the plan from being timed.
+// Later sets may still be on the socket that has just died, which doesn't stop the plan from being
+// timed.
 fn cost_so_far(show: Show, plan: Plan) -> Cost? {
-  (try outcome_of(show, Plan { ..copy plan, dead: [] })).cost()
+  (try outcome_of(show, Plan { ..copy plan, dead: copy show.day.plan.dead })).cost()
 }

@@ -4,6 +4,7 @@ import ./choice { Choice, Slot }
 import ./dead_sockets { mark_dead, mark_working }
 import ./drums { lock_drums }
 import ./fiddler { add_fiddler, remove_fiddler }
+import ./news { News }
 import ./plan { Input, Plan, Subject }
 import ./ranking { quickest }
 import ./saving_time { save_time }
@@ -19,6 +20,16 @@ pub type Request =
   | add_fiddler(SetIndex)
   | remove_fiddler(SetIndex)
   | save_time(SetIndex)
+
+pub fn Request.news(self) -> News {
+  match self {
+    :mark_dead(socket) => :socket_died(socket)
+    :mark_working(socket) => :socket_works(socket)
+    :add_fiddler(set) => :guest_came(set)
+    :remove_fiddler(set) => :guest_left(set)
+    :choose(_) | :lock_drums(_) | :save_time(_) => :nothing
+  }
+}
 
 pub type Answer =
   | ready(Show)

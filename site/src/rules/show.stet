@@ -3,9 +3,11 @@ import json { Json }
 import ./bands { SetIndex, gap_seconds, sets }
 import ./changeover { cards_between, staying }
 import ./day { Day, is_sound }
+import ./news { News }
 import ./patch { Card, Patch, Plug }
 import ./plan { Input, Plan, Player, SetCount, Subject }
 import ./progress { Progress }
+import ./stage { Socket }
 import ./stagehand { after_card, after_cards, is_same, picks_up }
 import ./timing { Step, steps_for, total_seconds }
 
@@ -44,9 +46,10 @@ pub fn Show.cards_left(self, set: SetIndex) -> List<Card> {
 pub fn Show.untouched(self, set: SetIndex) -> List<Plug> {
   // It lists just the cables that both patches have, and that no ticked card has picked up.
   claim every plug: Plug {
-    result.has(plug) == (@progress_toward(set).start.plugs.has(plug)
-      and Patch.of(@day, set).plugs.has(plug)
-      and every card in @progress_toward(set).done { not picks_up(card, plug) })
+    result.has(plug)
+      == (@progress_toward(set).start.plugs.has(plug)
+        and Patch.of(@day, set).plugs.has(plug)
+        and every card in @progress_toward(set).done { not picks_up(card, plug) })
   }
 
   // Each of them is on the stage now, and no card that's left will touch it.
@@ -172,9 +175,10 @@ pub fn Show.set_locks(edit self, subjects: [Subject], is_locked: Bool) {
 
 // Every choice, swap and repair has to get through here, so the searches that propose them don't
 // have to be trusted.
-pub fn Show.revised(self, proposal: Plan) -> Show? {
+pub fn Show.revised(self, proposal: Plan, news: News = :nothing) -> Show? {
   spec before = @day.plan
-  claim (result is not none) == (is_sound(proposal) and respects(proposal, before))
+  claim (result is not none)
+    == (is_sound(proposal) and respects(proposal, before) and news.explains(before, proposal))
   claim if result is some(show) { show.day.plan == proposal and show.progress == @progress }
 
   // A locked choice is left alone, and stays locked.
@@ -200,8 +204,40 @@ pub fn Show.revised(self, proposal: Plan) -> Show? {
       }
   }
 
-  if not respects(proposal, @day.plan) { return none }
+  // Nobody is dropped or added, and no instrument changes, but for a guest who has come or gone.
+  claim if result is not none {
+    has_everyone(proposal, before, if news is :guest_left(set) { set } else { none })
+      and has_everyone(before, proposal, if news is :guest_came(set) { set } else { none })
+  }
+
+  // A socket is dead from when it's said to have died until it's said to work.
+  claim if result is not none {
+    every socket: Socket {
+      proposal.dead.has(socket)
+        == if before.dead.has(socket) {
+          news != :socket_works(socket)
+        } else {
+          news == :socket_died(socket)
+        }
+    }
+  }
+
+  if not respects(proposal, @day.plan) or not news.explains(@day.plan, proposal) { return none }
   Show { day: try Day.of(proposal), progress: copy @progress }
+}
+
+// Whether `plan` has every player and instrument that `other` has, but for one set's guest.
+spec fn has_everyone(plan: Plan, other: Plan, guest_set: SetIndex?) -> Bool {
+  (every input in other.inputs {
+    (input.spot == :guest and guest_set == input.set) or any kept in plan.inputs {
+      (kept.set, kept.spot, kept.source) == (input.set, input.spot, input.source)
+    }
+  })
+    and every player in other.players {
+      (player.spot == :guest and guest_set == player.set) or any kept in plan.players {
+        Player { ..kept, mix: player.mix, is_locked: player.is_locked } == player
+      }
+    }
 }
 
 fn respects(proposal: Plan, before: Plan) -> Bool {

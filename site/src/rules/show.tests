@@ -59,10 +59,50 @@ test "a proposal is refused if it touches a lock or a finished set" {
   expect not accepts(show, plan => plan.finished = 0)
 }
 
-fn accepts(show: Show, change: fn(edit Plan)) -> Bool {
+test "a proposal is refused if it changes who's playing, or what" {
+  show = opening_show()
+  (amp, sol) = (input_at(show.day.plan, "Sol", :guitar_amp), player_at(show.day.plan, "Sol"))
+  expect not accepts(show, plan => _ = plan.inputs.remove(amp))
+  expect not accepts(show, plan => plan.inputs[amp].source = :trumpet)
+  expect not accepts(show, plan => plan.players[sol].sings = false)
+  expect not accepts(show, plan => plan.players[sol].name = "Saul")
+  for news in [News.nothing, :guest_left(2)] {
+    expect not accepts(show, plan => send_home(edit plan, sol), news: news)
+  }
+}
+
+fn send_home(edit plan: Plan, at: Size) {
+  player = plan.players.remove(at)
+  plan.inputs.retain(input => not player.plays(input))
+}
+
+test "a guest comes or goes only with news of her, for that set" {
+  show = opening_show()
+  var plan = copy show.day.plan
+  plan.players.push(Player { set: 2, spot: :guest, name: "Bridie", mix: :right })
+  plan.inputs.push(Input { set: 2, spot: :guest, source: :fiddle, gear: :passive_di, socket: 16 })
+  joined = show.revised(plan, news: :guest_came(2)) else panic("there's room")
+  expect joined.revised(show.day.plan, news: :guest_left(2)) == show
+  for news in [News.nothing, :guest_came(3), :guest_left(3)] {
+    expect show.revised(plan, news: news) is none
+    expect joined.revised(show.day.plan, news: news) is none
+  }
+}
+
+test "a socket dies or works again only with news of that socket" {
+  show = Show(Day.of(Plan { dead: [7] }) else panic("nobody is playing"))
+  expect not accepts(show, plan => plan.dead = [])
+  expect not accepts(show, plan => plan.dead = [], news: :socket_works(8))
+  expect accepts(show, plan => plan.dead = [], news: :socket_works(7))
+  expect not accepts(show, plan => plan.dead = [7, 8])
+  expect not accepts(show, plan => plan.dead = [8], news: :socket_died(8))
+  expect accepts(show, plan => plan.dead = [7, 8], news: :socket_died(8))
+}
+
+fn accepts(show: Show, change: fn(edit Plan), news: News = :nothing) -> Bool {
   var plan = show.day.plan
   change(edit plan)
-  show.revised(plan) is not none
+  show.revised(plan, news: news) is not none
 }
 
 test "a show is saved halfway through a changeover" {

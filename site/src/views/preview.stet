@@ -31,7 +31,9 @@ pub view Preview(request: Request) {
     <footer>
       <button on.click={state.close_preview()}>"Leave it as it is"</button>
       if @outcome is :ready(repaired) {
-        <button class="primary" on.click={state.accept(repaired.day.plan)}>{@words.accept}</button>
+        <button class="primary" on.click={state.accept(request, repaired.day.plan)}>
+          {@words.accept}
+        </button>
       }
     </footer>
   </dialog.Dialog>

@@ -37,9 +37,7 @@ fn summary(plan: Plan, input: Input) -> Text {
 }
 
 fn counterpart(plan: Plan, input: Input) -> Input? {
-  plan.inputs.first_where(
-    other => (other.set, other.spot, other.source) == (input.set, input.spot, input.source)
-  )
+  plan.inputs.first_where(other => other.is_same_part(input))
 }
 
 fn choices_of(input: Input) -> List<Text> {
