@@ -6,7 +6,6 @@ import ./rules/choice { Choice, Slot }
 import ./rules/lineup { opening_day }
 import ./rules/patch { Card }
 import ./rules/plan { Plan, Subject }
-import ./rules/ranking { outcome_of }
 import ./rules/repairs { Request }
 import ./rules/show { Show }
 
@@ -73,7 +72,7 @@ pub fn set_locks(subjects: [Subject], is_locked: Bool) {
 
 // An available choice is made at once, and any other opens a preview of its swap.
 pub fn choose(choice: Choice) {
-  if outcome_of(@show, choice.applied_to(@plan)) is some(outcome) {
+  if @show.revised(choice.applied_to(@plan)) is some(outcome) {
     accept(:choose(choice), outcome.day.plan)
   } else {
     preview(:choose(choice))

@@ -44,9 +44,21 @@ pub fn Slot.options(self, plan: Plan) -> List<Choice> {
   }
 }
 
+// The choices that would undo any change to this slot.
+pub fn Slot.way_back_to(self, plan: Plan) -> List<Choice> {
+  :gear(at) = self else return [@chosen_in(plan)]
+  [@chosen_in(plan), Slot.rigging(at).chosen_in(plan)]
+}
+
+// Once the band before has finished, it's too late to rig anything else, so an input that's given
+// other gear has to be set up in the gap.
 pub fn Choice.apply(self, edit plan: Plan) {
   match self {
-    :gear(at, gear) => plan.inputs[at].gear = gear
+    :gear(at, gear) => {
+      is_too_late = plan.inputs[at].set == plan.finished and plan.inputs[at].gear != gear
+      if is_too_late { plan.inputs[at].is_rigged = false }
+      plan.inputs[at].gear = gear
+    }
     :socket(at, socket) => plan.inputs[at].socket = socket
     :rigging(at, is_rigged) => plan.inputs[at].is_rigged = is_rigged
     :mix(at, mix) => plan.players[at].mix = mix

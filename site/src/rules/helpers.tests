@@ -1,4 +1,5 @@
 // Ways for tests to name the inputs and players of a plan.
+import ./bands { SetIndex }
 import ./choice { Choice, Slot }
 import ./gear { Source }
 import ./lineup { opening_day }
@@ -6,6 +7,14 @@ import ./plan { Plan }
 import ./show { Show }
 
 pub fn opening_show() -> Show { Show(opening_day()) }
+
+// The opening plan, as the changeover to this set begins.
+pub fn show_before(set: SetIndex) -> Show {
+  var show = opening_show()
+  for played in 1..set { show.finish(played) }
+
+  show
+}
 
 pub fn input_at(plan: Plan, name: Str, source: Source) -> Size {
   found =
@@ -17,14 +26,17 @@ pub fn player_at(plan: Plan, name: Str) -> Size {
   plan.players.find_where(player => player.name == name) else panic("no such player")
 }
 
+pub fn slots_of(plan: Plan) -> List<Slot> {
+  var slots = List<Slot>()
+  for at in 0..plan.inputs.size { slots.extend([Slot.gear(at), :socket(at), :rigging(at)]) }
+  for at in 0..plan.players.size { slots.push(:mix(at)) }
+
+  slots
+}
+
 // The choices that `after` makes differently, for the inputs and players that `before` has.
 pub fn changes(before: Show, after: Show) -> List<Choice> {
-  var slots = List<Slot>()
-  for at in 0..before.day.plan.inputs.size {
-    slots.extend([Slot.gear(at), :socket(at), :rigging(at)])
-  }
-
-  for at in 0..before.day.plan.players.size { slots.push(:mix(at)) }
+  var slots = slots_of(before.day.plan)
   slots.retain(slot => slot.chosen_in(before.day.plan) != slot.chosen_in(after.day.plan))
   slots.map(slot => slot.chosen_in(after.day.plan))
 }

@@ -7,21 +7,8 @@ import ./show { Cost, Show }
 // that stays free all day.
 const shortlist_size = 12
 
-// Returns the show that a plan would make. Once the band before has finished, it's too late to rig
-// anything else, so an input that's given other gear has to be set up in the gap.
-pub fn outcome_of(show: Show, plan: Plan, news: News = :nothing) -> Show? {
-  var honest = copy plan
-  for at, before in show.day.plan.inputs {
-    if before.set == plan.finished and before.gear != plan.inputs[at].gear {
-      honest.inputs[at].is_rigged = false
-    }
-  }
-
-  show.revised(honest, news: news)
-}
-
 pub fn quickest(show: Show, plans: [Plan], news: News = :nothing) -> Show? {
-  plans.filter_map(plan => outcome_of(show, plan, news: news)).min_by(revised => revised.cost())
+  plans.filter_map(plan => show.revised(plan, news: news)).min_by(revised => revised.cost())
 }
 
 pub fn shortlist(show: Show, plans: [Plan]) -> List<Plan> {
@@ -35,5 +22,5 @@ pub fn shortlist(show: Show, plans: [Plan]) -> List<Plan> {
 // Later sets may still be on the socket that has just died, which doesn't stop the plan from being
 // timed.
 fn cost_so_far(show: Show, plan: Plan) -> Cost? {
-  (try outcome_of(show, Plan { ..copy plan, dead: copy show.day.plan.dead })).cost()
+  (try show.revised(Plan { ..copy plan, dead: copy show.day.plan.dead })).cost()
 }

@@ -1,6 +1,6 @@
 import ./bands { sets }
 import ./day { is_sound }
-import ./helpers { changes, input_at, opening_show, player_at }
+import ./helpers { changes, input_at, opening_show, player_at, show_before }
 
 fn granted(show: Show, request: Request) -> Show {
   :ready(repaired) = answer(show, request) else panic("the request was refused")
@@ -31,6 +31,16 @@ test "gear is freed from backstage by rigging something else for the next band" 
     == [:input(amp), :input(congas)]
 }
 
+test "unticking the rigging of gear that's chosen late isn't counted as a change" {
+  show = show_before(3)
+  (snare, congas) =
+    (input_at(show.day.plan, "Remy", :snare), input_at(show.day.plan, "Zuri", :congas))
+
+  // The two just trade mics, though the snare's was on the stage and so can't have been rigged.
+  expect changes(show, granted(show, :choose(:gear(snare, :sm57_c))))
+    == [:gear(snare, :sm57_c), :gear(congas, :sm57_a), :rigging(congas, false)]
+}
+
 test "a lock that's in the way is named, and other locks aren't" {
   var show = opening_show()
   (sol, booker) = (player_at(show.day.plan, "Sol"), player_at(show.day.plan, "Booker"))
@@ -57,13 +67,12 @@ fn can_be_mended(edit plan: Plan, slots: [Slot], changes_left: Int) -> Bool {
   if is_sound(plan) { return true }
   if changes_left == 0 { return false }
   for at, slot in slots {
-    previous = slot.chosen_in(plan)
+    way_back = slot.way_back_to(plan)
     for option in slot.options(plan) {
       option.apply(edit plan)
       if can_be_mended(edit plan, slots[at + 1..], changes_left - 1) { return true }
+      for previous in way_back { previous.apply(edit plan) }
     }
-
-    previous.apply(edit plan)
   }
 
   false

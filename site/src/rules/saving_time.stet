@@ -1,6 +1,6 @@
 // Shortens a changeover by giving the incoming band gear that's plugged in already.
 import ./bands { SetIndex }
-import ./choice { Slot }
+import ./choice { Choice, Slot }
 import ./plan { Plan }
 import ./ranking { quickest }
 import ./search { mend }
@@ -32,8 +32,7 @@ fn reuses(show: Show, at: Size) -> List<Plan> {
   pinned =
     elsewhere.flat_map(other => [Slot.gear(other), :rigging(other)]) + [:gear(at), :socket(at)]
   show.progress_toward(set).stage.plugs.flat_map(plug => {
-    var plan = copy show.day.plan
-    plan.inputs[at].gear = plug.gear
+    var plan = Choice.gear(at, plug.gear).applied_to(show.day.plan)
     plan.inputs[at].socket = plug.socket
     mend([plan], :input(at), pinned, most: 1)
   })

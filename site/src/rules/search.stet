@@ -40,7 +40,7 @@ fn Search.explore(edit self, changes_left: Int, edit found: List<Plan>) {
   tightest = clashes.min_by(clash => @ways_out(clash).size) else return
   for choice in @ways_out(tightest) {
     slot = choice.slot()
-    previous = slot.chosen_in(@plan)
+    way_back = slot.way_back_to(@plan)
     choice.apply(edit @plan)
     @watched.push(slot.subject())
     @settled.push(slot)
@@ -49,7 +49,7 @@ fn Search.explore(edit self, changes_left: Int, edit found: List<Plan>) {
 
     @settled.pop()
     @watched.pop()
-    previous.apply(edit @plan)
+    for previous in way_back { previous.apply(edit @plan) }
   }
 }
 

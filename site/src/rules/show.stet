@@ -210,6 +210,15 @@ pub fn Show.revised(self, proposal: Plan, news: News = :nothing) -> Show? {
       and has_everyone(before, proposal, if news is :guest_came(set) { set } else { none })
   }
 
+  // Once the band before has finished, only the gear that an input had can be called rigged.
+  claim if result is not none {
+    every input in proposal.inputs {
+      if input.is_rigged and input.set == before.finished {
+        any was in before.inputs { was.is_same_part(input) and was.gear == input.gear }
+      }
+    }
+  }
+
   // A socket is dead from when it's said to have died until it's said to work.
   claim if result is not none {
     every socket: Socket {
@@ -253,4 +262,11 @@ fn respects(proposal: Plan, before: Plan) -> Bool {
     and proposal.players.all(
       player => not before.is_finished(player.set) or before.players.has(player)
     )
+    and not proposal.inputs.any(input => is_rigged_too_late(input, before))
+}
+
+fn is_rigged_too_late(input: Input, before: Plan) -> Bool {
+  input.is_rigged
+    and input.set == before.finished
+    and not before.inputs.any(was => was.is_same_part(input) and was.gear == input.gear)
 }

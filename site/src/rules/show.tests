@@ -59,6 +59,13 @@ test "a proposal is refused if it touches a lock or a finished set" {
   expect not accepts(show, plan => plan.finished = 0)
 }
 
+test "a proposal is refused if it calls gear rigged that was chosen too late" {
+  show = opening_show()
+  (keys, sax) = (input_at(show.day.plan, "Felix", :keys), input_at(show.day.plan, "Ines", :sax))
+  expect not accepts(show, plan => plan.inputs[keys].gear = :stereo_di_b)
+  expect accepts(show, plan => plan.inputs[sax].gear = :sm57_b)
+}
+
 test "a proposal is refused if it changes who's playing, or what" {
   show = opening_show()
   (amp, sol) = (input_at(show.day.plan, "Sol", :guitar_amp), player_at(show.day.plan, "Sol"))

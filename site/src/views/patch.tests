@@ -117,6 +117,18 @@ test "gear that's chosen too late to be rigged is fetched from the case" {
   expect tab.attribute("Rig backstage: Ines’s sax", "aria-pressed") == "true"
 }
 
+test "the finished band's gear isn't striped for an input that would lose its rigging" {
+  tab = open_tab("/")
+  tab.click("Finish this set")
+  tab.click("Finish anyway")
+  tab.click("Patch")
+  tab.click("Rig backstage: Dolores’s vocal")
+  tab.click("Sol’s vocal: SM58 A")
+  tab.click(css(".tile strong", text: "SM58 C"))
+  tab.click("Dolores’s vocal: KMS 105")
+  expect tab.texts(css(".tile:not(.unavailable) strong")) == ["SM58 A", "KMS 105"]
+}
+
 test "a swap lists a change of rigging, and spares gear that has been rigged already" {
   tab = open_patch("Dolores Tide")
   tab.click("Rig backstage: Booker’s keys")

@@ -2,7 +2,6 @@
 import widgets/dialog
 import ../rules/choice { Choice, Slot }
 import ../rules/clashes { clashes_with }
-import ../rules/ranking { outcome_of }
 import ../rules/stage { has_power }
 import ../state
 import ../words/names { duration, subject_name }
@@ -47,7 +46,7 @@ view Tile(option: Choice, seconds_now: Int) {
     for at, clash in @clashes key at { <span class="reason">{brief_reason(@tried, clash)}</span> }
     if @is_chosen {
       <span class="effect">"Chosen"</span>
-    } else if outcome_of(state.show, @tried) is some(revised) {
+    } else if state.show.revised(@tried) is some(revised) {
       extra = revised.cost().seconds - seconds_now
       <span class="effect" class.saves={extra < 0}>{effect(extra)}</span>
     }
