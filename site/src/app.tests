@@ -24,6 +24,24 @@ test "a save that can't be read is reported" {
   expect tab.count(css(".notice")) == 0
 }
 
+// One singer follows another, and the first one's mic has been unplugged.
+const first_version_save = [
+  `{"day":{"inputs":[{"set":1,"spot":"guest","source":"vocal","gear":"sm58_b","socket":2,`,
+  `"is_rigged":true}],"players":[{"set":1,"spot":"guest","name":"Bo","mix":"right"}],"finished":1},`,
+  `"progress":{"start":{"plugs":[{"gear":"sm58_a","socket":1,"source":"vocal","spot":"guest"}],`,
+  `"feeds":[]},"done":[{"unplug":{"gear":"sm58_a","socket":1,"source":"vocal","spot":"guest"}}]}}`,
+].join("")
+
+test "a day that the first version saved is picked up where it was left" {
+  tab = open_tab("/")
+  tab.store(:local, "show", first_version_save)
+  tab.reload()
+  expect tab.texts(css(".just_done p, .next p")) == [
+    "From the vocal, guest spot. Put it in the case.",
+    "For Bo’s vocal, guest spot. It’s rigged and waiting backstage.",
+  ]
+}
+
 test "every screen fits a phone, and a tablet either way up" {
   set_time_limit(120s)
   tab = open_tab("/")

@@ -9,15 +9,33 @@ import ./plan { Input, Plan, Player, SetCount, Subject }
 import ./progress { Progress }
 import ./stage { Socket }
 import ./stagehand { after_card, after_cards, is_same, picks_up }
-import ./timing { Step, steps_for, total_seconds }
+import ./timing { total_seconds }
+import ./trail { Step, Trail }
 
 // Other files can't write these fields, so `revised` is the only way to change a choice.
-pub type Show { pub readonly day: Day, pub readonly progress: Progress }
+pub type Show { pub readonly day: Day, pub readonly progress: Progress, pub readonly trail: Trail }
+  claim @trail.cards() == @progress.done
 
-pub Show is Json
+pub Show is Json {
+  is_saved = true
+  version = 2
+
+  // The first version had no trail, so its ticked cards go on saying what they last said.
+  fn upgrade(take old: ShowV1) -> Show {
+    claim never panics
+
+    set = old.day.plan.finished
+    trail = Trail.as_planned(old.day.plan, set).after(old.day.plan, set, old.progress.done)
+    Show { day: old.day, progress: old.progress, trail }
+  }
+}
+
+data ShowV1 { day: Day, progress: Progress }
+pub ShowV1 is Json
 
 pub fn Show.new(day: Day) -> Show {
-  Show { day, progress: Progress(patch_before(day, day.plan.finished)) }
+  set = day.plan.finished
+  Show { progress: Progress(patch_before(day, set)), trail: Trail.as_planned(day.plan, set), day }
 }
 
 pub fn patch_before(day: Day, set: SetCount) -> Patch {
@@ -32,6 +50,10 @@ pub fn Show.progress_toward(self, set: SetIndex) -> Progress {
   claim if set > 0 and set != @day.plan.finished { result.stage == Patch.of(@day, set - 1) }
 
   if set == @day.plan.finished { @progress } else { Progress(patch_before(@day, set)) }
+}
+
+fn Show.trail_toward(self, set: SetIndex) -> Trail {
+  if set == @day.plan.finished { @trail } else { Trail.as_planned(@day.plan, set) }
 }
 
 // These start from the stage as it really is, so they stay right if the plan changes halfway.
@@ -64,7 +86,7 @@ pub fn Show.untouched(self, set: SetIndex) -> List<Plug> {
 
 // The cards that are done, and then those that are left.
 pub fn Show.steps(self, set: SetIndex) -> List<Step> {
-  steps_for(@day.plan, set, @progress_toward(set).done + @cards_left(set))
+  @trail_toward(set).after(@day.plan, set, @cards_left(set)).steps
 }
 
 pub fn Show.seconds(self, set: SetIndex) -> Int { total_seconds(@steps(set)) }
@@ -98,7 +120,9 @@ pub fn Show.tick(edit self, card: Card) {
   claim @day == before.day and @progress.start == before.progress.start
 
   set = @present_set() else return
-  if @cards_left(set).first() == card { @progress.follow(card) }
+  if @cards_left(set).first() != card { return }
+  @progress.follow(card)
+  @trail.follow(@day.plan, set, card)
 }
 
 // Does nothing unless this is the card that was ticked last.
@@ -113,7 +137,9 @@ pub fn Show.untick(edit self, card: Card) {
 
   claim @day == before.day and @progress.start == before.progress.start
 
-  if @progress.done.last() == card { @progress.take_back() }
+  if @progress.done.last() != card { return }
+  @progress.take_back()
+  @trail.steps.pop()
 }
 
 // Any cards that weren't ticked are taken to have been done, since the band has played.
@@ -149,6 +175,7 @@ pub fn Show.reopen(edit self, set: SetIndex) -> Bool {
   if set + 1 != @day.plan.finished { return false }
   @day = Day.of(Plan { ..copy @day.plan, finished: set }) else return false
   @progress = Progress(@progress.stage)
+  @trail = @trail.afresh()
   true
 }
 
@@ -232,7 +259,8 @@ pub fn Show.revised(self, proposal: Plan, news: News = :nothing) -> Show? {
   }
 
   if not respects(proposal, @day.plan) or not news.explains(@day.plan, proposal) { return none }
-  Show { day: try Day.of(proposal), progress: copy @progress }
+  day = try Day.of(proposal)
+  Show { day, progress: copy @progress, trail: (copy @trail).corrected(@day.plan, proposal) }
 }
 
 // Whether `plan` has every player and instrument that `other` has, but for one set's guest.

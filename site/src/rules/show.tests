@@ -1,5 +1,5 @@
 import json
-import ./helpers { input_at, opening_show, player_at }
+import ./helpers { input_at, opening_show, player_at, show_before }
 
 fn tick_next(edit show: Show, count: Int) {
   for _ in 0..count { show.tick(copy show.cards_left(1)[0]) }
@@ -41,6 +41,16 @@ test "a set is finished once, and reopening it remembers the cables that have be
   show.finish(0)
   show.finish(0)
   expect show == opening_show()
+}
+
+test "reopening a set remembers where its gear has been put" {
+  var show = show_before(4)
+  for card in copy show.cards_left(4) { show.tick(card) }
+  expect show.reopen(3)
+
+  // The trumpet's mic had been rigged backstage, but the next band's cards put it in the case.
+  fetch = show.steps(3).first_where(step => step.card is :plug_in(plug) and plug.gear == :clip_b)
+  expect fetch?.place == :gear_case
 }
 
 test "a proposal is refused if it touches a lock or a finished set" {
@@ -116,4 +126,11 @@ test "a show is saved halfway through a changeover" {
   var show = opening_show()
   tick_next(edit show, 9)
   expect json.try_decode<Show>(json.encode(show)) == show
+}
+
+test "a save isn't loaded if its trail is of other cards than those that are done" {
+  var show = opening_show()
+  tick_next(edit show, 1)
+  saved = json.encode(show).replace(json.encode(show.trail), json.encode(opening_show().trail))
+  expect json.try_decode<Show>(saved) is none
 }

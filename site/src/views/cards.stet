@@ -2,7 +2,8 @@
 import icons { Icon }
 import ../rules/bands { SetIndex }
 import ../rules/patch { Card, Plug }
-import ../rules/timing { Step }
+import ../rules/timing { seconds_for }
+import ../rules/trail { Step }
 import ../state
 import ../words/cards { card_detail, card_title }
 import ../words/names { duration, socket_numbers }
@@ -36,7 +37,7 @@ pub view StepCard(set: SetIndex, step: Step, standing: Standing) {
       <p>{card_detail(state.plan, set, step)}</p>
     </div>
     <div class="act">
-      <span class="time">{duration(step.seconds)}</span>
+      <span class="time">{duration(seconds_for(step))}</span>
       match standing {
         :next => <button id="next-card" class="primary" on.click={tick(step.card)}>"Done"</button>
         :just_done => <button on.click={untick(step.card)}>"Not done"</button>

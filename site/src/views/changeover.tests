@@ -103,11 +103,70 @@ test "a mic that's wanted back after it was unplugged gets a card, and isn't sai
   expect tab.is_visible("Ansel’s vocal: socket 14")
   tab.click("Cards")
   expect tab.texts(css(".staying .jack")) == ["1", "2", "3"]
-  expect tab.is_visible("For Ansel’s vocal, front center. You unplugged it earlier.")
+  expect tab.is_visible("For Ansel’s vocal, front center. It’s in the case.")
 
   // It ends up just where it began, but it didn't stay there.
   while tab.is_visible("Done") { tab.click("Done") }
   expect tab.texts(css(".staying .jack")) == ["1", "2", "3"]
+}
+
+const first_two_cards: List<Text> = [
+  "From the banjo, front left. Put it in the case.",
+  "From the vocal, front center. Put it in the case.",
+]
+
+fn give(tab: BrowserTab, input: Str, gear: Str) {
+  tab.click("Patch")
+  tab.click(input)
+  tab.click(css(".tile strong", text: gear))
+  tab.click("Cards")
+}
+
+// The time on the card that has these words.
+fn time_of(tab: BrowserTab, detail: Str) -> Text? {
+  tab.texts(css(".step .time")).get(try tab.texts(css(".step p")).find(detail))
+}
+
+test "a mic that a ticked card put in the case is fetched from there, even after a reload" {
+  tab = open_tab("/")
+  for _ in 0..2 { tab.click("Done") }
+  give(tab, "Ansel’s acoustic guitar: Active DI B", "KM 184 B")
+  for _ in 0..2 {
+    expect tab.texts(css(".step p"))[..2] == first_two_cards
+    expect time_of(tab, "For Ansel’s acoustic guitar, front center. It’s in the case.") == "1 min"
+    tab.reload()
+  }
+}
+
+test "rigging a mic for the next band changes its card only if that isn't ticked" {
+  tab = open_tab("/")
+  for _ in 0..2 { tab.click("Done") }
+  tab.click(css(".set strong", text: "Dolores Tide"))
+  tab.click("Patch")
+  tab.click("Rig backstage: Dolores’s vocal")
+  tab.click(css(".set strong", text: "Kite Hospital"))
+  tab.click("Cards")
+  expect tab.texts(css(".step p"))[..2] == first_two_cards
+  tab.click("Not done")
+  expect tab.texts(css(".next p"))
+    == ["From the vocal, front center. Send it backstage to be rigged."]
+}
+
+test "gear that was rigged is still backstage after its input has been given something else" {
+  tab = open_tab("/")
+  give(tab, "Felix’s keys: Stereo DI A", "Stereo DI B")
+  give(tab, "Felix’s keys: Stereo DI B", "Stereo DI A")
+  expect time_of(tab, "For Felix’s keys, back right. It’s rigged and waiting backstage.") == "20 s"
+}
+
+test "her word is taken on what was rigged for the present band" {
+  tab = open_tab("/")
+  tab.click("Patch")
+  tab.click("Rig backstage: Felix’s keys")
+  tab.click("Rig backstage: Mika’s guitar amp")
+  tab.click("Cards")
+  expect tab.is_visible("For Felix’s keys, back right. It’s in the case.")
+  expect tab.is_visible("For Mika’s guitar amp, front right. It’s rigged and waiting backstage.")
 }
 
 test "a double tap ticks one card" {

@@ -1,7 +1,8 @@
 // A changeover's estimate against its gap, as a bar with a piece for each card.
 import ./cards { tone }
 import ../rules/bands { SetIndex, gap_seconds }
-import ../rules/timing { Step, line_check_seconds, total_seconds }
+import ../rules/timing { line_check_seconds, seconds_for, total_seconds }
+import ../rules/trail { Step }
 import ../words/names { duration }
 
 pub view TimeMeter(set: SetIndex, steps: [Step], done: Size) {
@@ -21,7 +22,7 @@ pub view TimeMeter(set: SetIndex, steps: [Step], done: Size) {
         <i
           class={tone(step.card)}
           class.spent={at < done}
-          style.width="{F64(step.seconds) * @percent_per_second}%"
+          style.width="{F64(seconds_for(step)) * @percent_per_second}%"
         ></i>
       }
       <i class="line-check" style.width="{F64(line_check_seconds) * @percent_per_second}%">

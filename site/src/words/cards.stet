@@ -4,7 +4,7 @@ import ../rules/bands { SetIndex }
 import ../rules/patch { Card, Plug }
 import ../rules/plan { Plan }
 import ../rules/stage { Spot }
-import ../rules/timing { Place, Step }
+import ../rules/trail { Place, Step }
 
 pub fn card_title(card: Card) -> Text {
   match card {
