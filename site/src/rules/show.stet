@@ -3,12 +3,13 @@ import json { Json }
 import ./bands { SetIndex, gap_seconds, sets }
 import ./changeover { cards_between, staying }
 import ./day { Day, is_sound }
+import ./gear { Gear }
 import ./news { News }
 import ./patch { Card, Patch, Plug }
 import ./plan { Input, Plan, Player, SetCount, Subject }
 import ./progress { Progress }
 import ./stage { Socket }
-import ./stagehand { after_card, after_cards, is_same, picks_up }
+import ./stagehand { after_card, after_cards, goes_on_rightly, is_same, lies_at, picks_up }
 import ./timing { total_seconds }
 import ./trail { Step, Trail }
 
@@ -53,6 +54,12 @@ pub fn Show.progress_toward(self, set: SetIndex) -> Progress {
 }
 
 fn Show.trail_toward(self, set: SetIndex) -> Trail {
+  claim if set == @day.plan.finished {
+    identical(result, @trail)
+  } else {
+    result.is_as_planned(@day.plan, set)
+  }
+
   if set == @day.plan.finished { @trail } else { Trail.as_planned(@day.plan, set) }
 }
 
@@ -86,6 +93,9 @@ pub fn Show.untouched(self, set: SetIndex) -> List<Plug> {
 
 // The cards that are done, and then those that are left.
 pub fn Show.steps(self, set: SetIndex) -> List<Step> {
+  claim result.map(step => step.card) == @progress_toward(set).done + @cards_left(set)
+  claim goes_on_rightly(result, @trail_toward(set), @day.plan, set)
+
   @trail_toward(set).after(@day.plan, set, @cards_left(set)).steps
 }
 
@@ -117,7 +127,12 @@ pub fn Show.tick(edit self, card: Card) {
       and after_card(before.progress.stage.wiring(), card) == some(@progress.stage.wiring())
   }
 
-  claim @day == before.day and @progress.start == before.progress.start
+  // The card goes on saying what it said when it was ticked, as do those before it.
+  claim if is_next {
+    goes_on_rightly(@trail.steps, before.trail, @day.plan, @day.plan.finished)
+  }
+
+  claim @has_same_start(before)
 
   set = @present_set() else return
   if @cards_left(set).first() != card { return }
@@ -135,11 +150,18 @@ pub fn Show.untick(edit self, card: Card) {
       and after_card(@progress.stage.wiring(), card) == some(before.progress.stage.wiring())
   }
 
-  claim @day == before.day and @progress.start == before.progress.start
+  claim @trail.steps == before.trail.steps[..@progress.done.size]
+  claim @has_same_start(before)
 
   if @progress.done.last() != card { return }
   @progress.take_back()
   @trail.steps.pop()
+}
+
+spec fn Show.has_same_start(self, other: Show) -> Bool {
+  @day == other.day
+    and @progress.start == other.progress.start
+    and identical(@trail.start, other.trail.start)
 }
 
 // Any cards that weren't ticked are taken to have been done, since the band has played.
@@ -149,7 +171,9 @@ pub fn Show.finish(edit self, set: SetIndex) {
 
   // The next changeover starts from the patch of the band that has just played.
   claim if set == old @day.plan.finished {
-    @day.plan.finished == set + 1 and @progress.is_fresh_from(Patch.of(@day, set))
+    @day.plan.finished == set + 1
+      and @progress.is_fresh_from(Patch.of(@day, set))
+      and @trail.is_as_planned(@day.plan, set + 1)
   }
 
   if set != @day.plan.finished { return }
@@ -172,6 +196,10 @@ pub fn Show.reopen(edit self, set: SetIndex) -> Bool {
     @day.plan == Plan { ..before, finished: set } and @progress.is_fresh_from(old @progress.stage)
   }
 
+  claim every gear: Gear {
+    lies_at(@trail.start, @trail.steps, gear) == old lies_at(@trail.start, @trail.steps, gear)
+  }
+
   if set + 1 != @day.plan.finished { return false }
   @day = Day.of(Plan { ..copy @day.plan, finished: set }) else return false
   @progress = Progress(@progress.stage)
@@ -181,7 +209,7 @@ pub fn Show.reopen(edit self, set: SetIndex) -> Bool {
 
 pub fn Show.set_locks(edit self, subjects: [Subject], is_locked: Bool) {
   spec before = old @day.plan
-  claim @day.plan.has_same_choices(before) and @progress == old @progress
+  claim @day.plan.has_same_choices(before) and @progress == old @progress and @trail == old @trail
 
   // Just the locks that were named are set, and none in a finished set.
   claim every at, input in before.inputs {
@@ -207,6 +235,12 @@ pub fn Show.revised(self, proposal: Plan, news: News = :nothing) -> Show? {
   claim (result is not none)
     == (is_sound(proposal) and respects(proposal, before) and news.explains(before, proposal))
   claim if result is some(show) { show.day.plan == proposal and show.progress == @progress }
+
+  // A change of plan rewrites no ticked card and moves no gear, but for her word on what was
+  // rigged.
+  claim if result is some(show) {
+    show.trail.is_corrected_from(@trail, before, proposal.inputs)
+  }
 
   // A locked choice is left alone, and stays locked.
   claim if result is not none {

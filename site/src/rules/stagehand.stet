@@ -1,6 +1,9 @@
 // What it means to follow the cards. None of this runs. The claims about cards are stated in its
 // terms, so it's kept apart from the code that they check.
+import ./gear { Gear }
 import ./patch { Card, Feed, Plug }
+import ./plan { Plan }
+import ./trail { Place, Step, Trail }
 
 pub spec data Wiring { plugs: [Plug], feeds: [Feed] }
 
@@ -69,4 +72,44 @@ pub proof fn stays_unless_picked_up(stage: Wiring, cards: [Card], plug: Plug) {
   }
 
   if cards.size > 0 { stays_unless_picked_up(stage, cards[..cards.size - 1], plug) }
+}
+
+// Where gear that's off the stage is lying, once someone has done as these steps say.
+pub spec fn lies_at(start: Map<Gear, Place>, steps: [Step], gear: Gear) -> Place? {
+  last = steps.last() else return start.get(gear) else :gear_case
+  if last.card is :unplug(plug) and plug.gear == gear { return last.place }
+  lies_at(start, steps[..steps.size - 1], gear)
+}
+
+// A step fetches gear from where it's lying. It keeps at hand just what this band needs, and sends
+// backstage just what's to be rigged for the next.
+pub spec fn has_right_place(
+  step: Step,
+  start: Map<Gear, Place>,
+  earlier: [Step],
+  plan: Plan,
+  set: Int,
+) -> Bool {
+  match step.card {
+    :plug_in(plug) => step.place == lies_at(start, earlier, plug.gear)
+    :unplug(plug) => {
+      is_needed = any input in plan.inputs { input.gear == plug.gear and input.set == set }
+      is_to_be_rigged = any input in plan.inputs {
+        input.gear == plug.gear and input.set == set + 1 and input.is_rigged
+      }
+
+      (step.place == :set_aside) == is_needed
+        and (step.place == :backstage) == (is_to_be_rigged and not is_needed)
+    }
+    :move(_, _) | :turn(_, _) => step.place is none
+  }
+}
+
+// Whether `steps` begins with the trail's, just as they were, and all the rest have the right
+// place.
+pub spec fn goes_on_rightly(steps: [Step], trail: Trail, plan: Plan, set: Int) -> Bool {
+  ticked = trail.steps.size
+  ticked <= steps.size and steps[..ticked] == trail.steps and every at in ticked..steps.size {
+    has_right_place(steps[at], trail.start, steps[..at], plan, set)
+  }
 }
