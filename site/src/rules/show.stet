@@ -9,9 +9,11 @@ import ./patch { Card, Patch, Plug }
 import ./plan { Input, Plan, Player, SetCount, Subject }
 import ./progress { Progress }
 import ./stage { Socket }
-import ./stagehand { after_card, after_cards, goes_on_rightly, is_same, lies_at, picks_up }
+import ./stagehand {
+  after_card, after_cards, goes_on_rightly, is_same, lies_at, lists_strays, picks_up,
+}
 import ./timing { total_seconds }
-import ./trail { Step, Trail }
+import ./trail { Place, Step, Trail }
 
 // Other files can't write these fields, so `revised` is the only way to change a choice.
 pub type Show { pub readonly day: Day, pub readonly progress: Progress, pub readonly trail: Trail }
@@ -97,6 +99,13 @@ pub fn Show.steps(self, set: SetIndex) -> List<Step> {
   claim goes_on_rightly(result, @trail_toward(set), @day.plan, set)
 
   @trail_toward(set).after(@day.plan, set, @cards_left(set)).steps
+}
+
+// The gear that a change of plan has left lying about, with no card to pick it up.
+pub fn Show.strays(self, set: SetIndex) -> List<(Gear, Place)> {
+  claim lists_strays(result, @trail_toward(set).start, @steps(set), @day.plan, set)
+
+  @trail_toward(set).after(@day.plan, set, @cards_left(set)).strays(@day.plan, set)
 }
 
 pub fn Show.seconds(self, set: SetIndex) -> Int { total_seconds(@steps(set)) }

@@ -81,6 +81,14 @@ pub spec fn lies_at(start: Map<Gear, Place>, steps: [Step], gear: Gear) -> Place
   lies_at(start, steps[..steps.size - 1], gear)
 }
 
+spec fn is_needed(gear: Gear, plan: Plan, set: Int) -> Bool {
+  any input in plan.inputs { input.gear == gear and input.set == set }
+}
+
+pub spec fn is_rigged(gear: Gear, plan: Plan, set: Int) -> Bool {
+  any input in plan.inputs { input.gear == gear and input.set == set and input.is_rigged }
+}
+
 // A step fetches gear from where it's lying. It keeps at hand just what this band needs, and sends
 // backstage just what's to be rigged for the next.
 pub spec fn has_right_place(
@@ -92,15 +100,9 @@ pub spec fn has_right_place(
 ) -> Bool {
   match step.card {
     :plug_in(plug) => step.place == lies_at(start, earlier, plug.gear)
-    :unplug(plug) => {
-      is_needed = any input in plan.inputs { input.gear == plug.gear and input.set == set }
-      is_to_be_rigged = any input in plan.inputs {
-        input.gear == plug.gear and input.set == set + 1 and input.is_rigged
-      }
-
-      (step.place == :set_aside) == is_needed
-        and (step.place == :backstage) == (is_to_be_rigged and not is_needed)
-    }
+    :unplug(plug) if is_needed(plug.gear, plan, set) => step.place == :set_aside
+    :unplug(plug) if is_rigged(plug.gear, plan, set + 1) => step.place == :backstage
+    :unplug(_) => step.place == :gear_case
     :move(_, _) | :turn(_, _) => step.place is none
   }
 }
@@ -111,5 +113,23 @@ pub spec fn goes_on_rightly(steps: [Step], trail: Trail, plan: Plan, set: Int) -
   ticked = trail.steps.size
   ticked <= steps.size and steps[..ticked] == trail.steps and every at in ticked..steps.size {
     has_right_place(steps[at], trail.start, steps[..at], plan, set)
+  }
+}
+
+// Once the strays are put away, all that the band isn't using is in the case or wanted backstage.
+pub spec fn lists_strays(
+  strays: [(Gear, Place)],
+  start: Map<Gear, Place>,
+  steps: [Step],
+  plan: Plan,
+  set: Int,
+) -> Bool {
+  every gear: Gear {
+    every place: Place {
+      strays.has((gear, place))
+        == (lies_at(start, steps, gear) == place
+          and not is_needed(gear, plan, set)
+          and (place == :set_aside or (place == :backstage and not is_rigged(gear, plan, set + 1))))
+    }
   }
 }

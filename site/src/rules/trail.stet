@@ -4,7 +4,7 @@ import json { Json }
 import ./gear { Gear }
 import ./patch { Card }
 import ./plan { Input, Plan, SetCount }
-import ./stagehand { goes_on_rightly, has_right_place, lies_at }
+import ./stagehand { goes_on_rightly, has_right_place, is_rigged, lies_at, lists_strays }
 
 pub type Place = gear_case | set_aside | backstage
 
@@ -28,11 +28,7 @@ pub fn Trail.as_planned(plan: Plan, set: SetCount) -> Trail {
 // Whether nothing has been done yet, and all that's out of the case is what's rigged for this set.
 pub spec fn Trail.is_as_planned(self, plan: Plan, set: Int) -> Bool {
   @steps.is_empty() and every gear: Gear {
-    is_rigged = any input in plan.inputs {
-      input.gear == gear and input.set == set and input.is_rigged
-    }
-
-    @start.get(gear) == if is_rigged { some(Place.backstage) } else { none }
+    @start.get(gear) == if is_rigged(gear, plan, set) { some(Place.backstage) } else { none }
   }
 }
 
@@ -69,7 +65,7 @@ pub fn Trail.follow(edit self, plan: Plan, set: SetCount, card: Card) {
 
 pub fn Trail.after(take self, plan: Plan, set: SetCount, cards: [Card]) -> Trail {
   claim result.cards() == old @cards() + cards
-  claim goes_on_rightly(result.steps, old self, plan, set)
+  claim identical(result.start, old @start) and goes_on_rightly(result.steps, old self, plan, set)
 
   for at, card in cards {
     invariant @cards() == old @cards() + cards[..at]
@@ -84,6 +80,17 @@ pub fn Trail.after(take self, plan: Plan, set: SetCount, cards: [Card]) -> Trail
 fn destination(plan: Plan, set: SetCount, gear: Gear) -> Place {
   if plan.inputs.any(input => input.set == set and input.gear == gear) { return :set_aside }
   if plan.rigs(gear, set + 1) { :backstage } else { :gear_case }
+}
+
+pub fn Trail.strays(self, plan: Plan, set: SetCount) -> List<(Gear, Place)> {
+  claim lists_strays(result, @start, @steps, plan, set)
+
+  Gear.all.filter(gear => @is_stray(gear, plan, set)).map(gear => (gear, @place_of(gear)))
+}
+
+fn Trail.is_stray(self, gear: Gear, plan: Plan, set: SetCount) -> Bool {
+  (place, wanted) = (@place_of(gear), destination(plan, set, gear))
+  place != :gear_case and place != wanted and wanted != :set_aside
 }
 
 // Forgets the steps, but not where they've left things.

@@ -5,7 +5,7 @@ import ../rules/patch { Card, Plug }
 import ../rules/timing { seconds_for }
 import ../rules/trail { Step }
 import ../state
-import ../words/cards { card_detail, card_title }
+import ../words/cards { card_detail, card_title, stray_detail }
 import ../words/names { duration, socket_numbers }
 
 // Only the next card can be ticked, and only the one that was just done can be taken back.
@@ -46,6 +46,12 @@ pub view StepCard(set: SetIndex, step: Step, standing: Standing) {
       }
     </div>
   </li>
+}
+
+pub view Strays(set: SetIndex) {
+  for (gear, place) in state.show.strays(set) key gear {
+    <p class="stray"><b>{stray_detail(gear, place)}</b></p>
+  }
 }
 
 // The button that was pressed goes away, so the focus is passed to the one that's wanted next.

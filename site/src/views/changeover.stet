@@ -2,7 +2,7 @@
 import icons { Icon }
 import widgets/dialog
 import widgets/toasts
-import ./cards { Standing, StayingCard, StepCard }
+import ./cards { Standing, StayingCard, StepCard, Strays }
 import ../rules/bands { SetIndex, bands }
 import ../rules/timing { line_check_seconds }
 import ../state
@@ -42,6 +42,7 @@ view LastCard(set: SetIndex, cards_left: Int) {
       }
     } else {
       <h3>"Line check, then music"</h3>
+      <Strays set={set}/>
       <p>
         "Allow {duration(line_check_seconds)}. {@band.name} play from {clock(@band.starts)} to {clock(@band.ends)}."
       </p>

@@ -155,8 +155,31 @@ test "rigging a mic for the next band changes its card only if that isn't ticked
 test "gear that was rigged is still backstage after its input has been given something else" {
   tab = open_tab("/")
   give(tab, "Felix’s keys: Stereo DI A", "Stereo DI B")
+  expect tab.texts(css(".stray"))
+    == ["Stereo DI A is backstage, and isn’t needed now. Put it in the case."]
   give(tab, "Felix’s keys: Stereo DI B", "Stereo DI A")
+  expect tab.count(css(".stray")) == 0
   expect time_of(tab, "For Felix’s keys, back right. It’s rigged and waiting backstage.") == "20 s"
+}
+
+test "a mic that was set aside and is no longer wanted is put away before the line check" {
+  tab = open_tab("/")
+
+  // Two direct boxes trade sockets, so one of them has to come out for a moment.
+  tab.click("Patch")
+  tab.click("Noor’s bass: socket 4")
+  tab.click(css(".tile strong", text: "5"))
+  tab.click("Ansel’s acoustic guitar: socket 6")
+  tab.click(css(".tile strong", text: "4"))
+  tab.click("Cards")
+  for _ in 0..4 { tab.click("Done") }
+  expect tab.count(css(".stray")) == 0
+
+  give(tab, "Noor’s bass: Active DI A", "D112")
+  expect tab.texts(css(".just_done p"))
+    == ["From the upright bass, back left. Set it aside, as it goes back in soon."]
+  expect tab.texts(css(".stray"))
+    == ["Active DI A is set aside, and isn’t needed now. Put it in the case."]
 }
 
 test "her word is taken on what was rigged for the present band" {

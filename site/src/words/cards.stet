@@ -1,6 +1,7 @@
 // What each card says.
 import ./names { listed }
 import ../rules/bands { SetIndex }
+import ../rules/gear { Gear }
 import ../rules/patch { Card, Plug }
 import ../rules/plan { Plan }
 import ../rules/stage { Spot }
@@ -27,6 +28,11 @@ pub fn card_detail(plan: Plan, set: SetIndex, step: Step) -> Text {
     :turn(_, toward) if toward.is_empty() => "Nobody in this band is on it."
     :turn(_, toward) => "Toward {listed(toward.map(spot => listener(plan, set, spot)))}."
   }
+}
+
+pub fn stray_detail(gear: Gear, place: Place) -> Text {
+  whereabouts = if place == :backstage { "backstage" } else { "set aside" }
+  "{gear.label} is {whereabouts}, and isn’t needed now. Put it in the case."
 }
 
 fn move_detail(from: Plug, to: Plug) -> Text {
