@@ -38,6 +38,9 @@ pub type Answer =
   | no_way
 
 pub fn answer(show: Show, request: Request) -> Answer {
+  // What's previewed is just what she gets by accepting it.
+  claim if result is :ready(offer) { show.revised(offer.day.plan, news: request.news()) == offer }
+
   if attempt(show, request) is some(repaired) { return :ready(repaired) }
 
   plan = show.day.plan
@@ -58,7 +61,13 @@ fn is_kept(subject: Subject, before: Plan, after: Plan) -> Bool {
   }
 }
 
+// A search may take several steps, but she accepts them as one.
 fn attempt(show: Show, request: Request) -> Show? {
+  found = try search_for(show, request)
+  show.revised(found.day.plan, news: request.news())
+}
+
+fn search_for(show: Show, request: Request) -> Show? {
   match request {
     :choose(choice) => choose(show, choice)
     :mark_dead(socket) => mark_dead(show, socket)

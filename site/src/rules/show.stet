@@ -2,7 +2,9 @@
 import json { Json }
 import ./bands { SetIndex, gap_seconds, sets }
 import ./changeover { cards_between, staying }
-import ./day { Day, is_sound }
+import ./choice { Choice }
+import ./clashes { clashes_with }
+import ./day { Day, is_input_sound, is_player_sound, is_sound }
 import ./gear { Gear }
 import ./news { News }
 import ./patch { Card, Patch, Plug }
@@ -50,7 +52,11 @@ pub fn Show.present_set(self) -> SetIndex? { SetIndex.of(@day.plan.finished) }
 
 // Any changeover but the present one is taken from its start.
 pub fn Show.progress_toward(self, set: SetIndex) -> Progress {
-  claim if set > 0 and set != @day.plan.finished { result.stage == Patch.of(@day, set - 1) }
+  claim if set == @day.plan.finished {
+    result == @progress
+  } else {
+    result.is_fresh_from(if set > 0 { Patch.of(@day, set - 1) } else { Patch.bare() })
+  }
 
   if set == @day.plan.finished { @progress } else { Progress(patch_before(@day, set)) }
 }
@@ -245,8 +251,7 @@ pub fn Show.revised(self, proposal: Plan, news: News = :nothing) -> Show? {
     == (is_sound(proposal) and respects(proposal, before) and news.explains(before, proposal))
   claim if result is some(show) { show.day.plan == proposal and show.progress == @progress }
 
-  // A change of plan rewrites no ticked card and moves no gear, but for her word on what was
-  // rigged.
+  // No ticked card is rewritten, and no gear is moved, but for her word on what was rigged.
   claim if result is some(show) {
     show.trail.is_corrected_from(@trail, before, proposal.inputs)
   }
@@ -304,6 +309,28 @@ pub fn Show.revised(self, proposal: Plan, news: News = :nothing) -> Show? {
   if not respects(proposal, @day.plan) or not news.explains(@day.plan, proposal) { return none }
   day = try Day.of(proposal)
   Show { day, progress: copy @progress, trail: (copy @trail).corrected(@day.plan, proposal) }
+}
+
+// Refusing everything would keep those rules too, so a choice with no reason against it is taken.
+pub proof fn available_choice_is_taken(show: Show, choice: Choice) {
+  spec plan = show.day.plan
+  spec subject = choice.slot().subject()
+
+  require match subject {
+    :input(at) => at < plan.inputs.size
+    :player(at) => at < plan.players.size
+  }
+
+  require not plan.is_held(subject) and clashes_with(plan, choice).is_empty()
+
+  spec proposal = choice.applied_to(plan)
+  claim if show.revised(proposal) returns outcome { outcome is not none }
+
+  prove News.nothing.explains(plan, proposal) by { cases choice }
+  prove respects(proposal, plan) by { cases choice }
+  prove every at in 0..proposal.inputs.size { is_input_sound(proposal, at) } by { cases choice }
+  prove every at in 0..proposal.players.size { is_player_sound(proposal, at) } by { cases choice }
+  prove is_sound(proposal) by { cases choice }
 }
 
 // Whether `plan` has every player and instrument that `other` has, but for one set's guest.

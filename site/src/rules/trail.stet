@@ -1,5 +1,4 @@
-// Where gear is while it's off the stage. The plan says where it should be, but only a card moves
-// it.
+// Where gear is while it's off the stage. The plan says where it belongs, but only cards move it.
 import json { Json }
 import ./gear { Gear }
 import ./patch { Card }
