@@ -1,57 +1,108 @@
 // Random days, in which anything that the engineer can do is followed by checking the brief's rules
 // in the plainest way. The checks share no code with the rules.
 import json
+import random
 import ./bands { SetIndex, sets }
 import ./choice { Slot }
-import ./helpers { opening_show }
-import ./patch { Plug }
+import ./helpers { opening_show, slots_of }
+import ./patch { Card, Plug }
 import ./plan { Plan }
 import ./repairs { Request, answer }
 import ./show { Show }
-import ./stage { Socket }
+import ./stage { Socket, sockets }
+import ./stage_model { Stage }
+import ./swap_model { expect_smallest_swap }
+import ./trail { Step }
 
 type Deed =
   | choose(slot: u8, option: u8)
+  // A choice for the present band or the next, which is likely to upset the ticked cards.
+  | choose_late(slot: u8, option: u8)
   | lock(subject: u8)
+  | unlock_all
   | mark_dead(Socket)
+  | mark_working(nth_dead: u8)
   | lock_drums(SetIndex)
   | add_fiddler(SetIndex)
   | remove_fiddler(SetIndex)
   | save_time(SetIndex)
   | tick(cards: SetIndex)
+  | untick
   | finish
+  | reopen
+
+// A show, and what someone watching would know: the stage as this changeover began, what each card
+// said as it was ticked, how many sets are over, and which sockets have died.
+type Watch { show: Show, start: Stage, ticked: List<Step>, finished: Int, dead: Set<Socket> }
 
 test "the rules hold whatever happens during the day" (deeds: [Deed; 8]) {
   set_time_limit(120s)
-  var show = opening_show()
-  for deed in deeds {
-    carry_out(edit show, deed)
-    expect_gear_in_one_place(show.day.plan)
-    for set in sets { expect_cards_arrive(show, set) }
-  }
-
-  expect json.try_decode<Show>(json.encode(show)) == show
+  play(deeds)
 }
 
-fn carry_out(edit show: Show, deed: Deed) {
-  plan = copy show.day.plan
-  match deed {
-    :choose(slot, option) => {
-      options = nth_slot(plan, slot).options(plan)
-      ask(edit show, :choose(options[Int(option) % options.size]))
-    }
-    :lock(subject) => show.set_locks([plan.subjects()[Int(subject) % plan.subjects().size]], true)
-    :mark_dead(socket) => ask(edit show, :mark_dead(socket))
-    :lock_drums(set) => ask(edit show, :lock_drums(set))
-    :add_fiddler(set) => ask(edit show, :add_fiddler(set))
-    :remove_fiddler(set) => ask(edit show, :remove_fiddler(set))
-    :save_time(set) => ask(edit show, :save_time(set))
-    :tick(cards) => for _ in 0..=cards {
-      card = copy show.cards_left(show.present_set() else return).first() else return
-      show.tick(card)
-    }
-    :finish => show.finish(show.present_set() else return)
+// Generated days are too short to change the plan often in one changeover, or to reach the evening.
+test "the rules hold through long days of second thoughts" (seed: u32) {
+  set_time_limit(300s)
+  var rng = random.new(seed), deeds = List<Deed>()
+  for _ in 0..40 {
+    (slot, option) = (u8(rng.below(256)), u8(rng.below(256)))
+    set = sets[rng.below(sets.size)]
+    deeds.push(match rng.below(32) {
+      0..=12 => :choose_late(slot, option)
+      13..=18 => :tick(set)
+      19..=20 => :untick
+      21..=24 => :finish
+      25..=26 => :reopen
+      27 => :mark_dead(sockets[rng.below(sockets.size)])
+      28 => :mark_working(slot)
+      29 => :add_fiddler(set)
+      30 => :remove_fiddler(set)
+      else => :lock(slot)
+    })
   }
+
+  play(deeds)
+}
+
+fn play(deeds: [Deed]) {
+  start = Stage.during(opening_show().day.plan, 0)
+  var watch = Watch { show: opening_show(), start, ticked: [], finished: 1, dead: Set() }
+  for deed in deeds {
+    watch.carry_out(deed)
+    plan = watch.show.day.plan
+    expect plan.finished == watch.finished and Set.of(plan.dead) == watch.dead
+    expect_gear_in_one_place(plan)
+    for set in sets { watch.expect_cards_arrive(set) }
+  }
+
+  expect json.try_decode<Show>(json.encode(watch.show)) == watch.show
+}
+
+fn Watch.carry_out(edit self, deed: Deed) {
+  plan = copy @show.day.plan
+  match deed {
+    :choose(slot, option) => @choose(nth_slot(plan, slot), option)
+    :choose_late(slot, option) => {
+      near = slots_of(plan).filter(other => plan.set_of(other.subject()) - plan.finished is 0 | 1)
+      @choose(nth(near, slot) else return, option)
+    }
+    :lock(subject) => @show.set_locks([nth(plan.subjects(), subject) else return], true)
+    :unlock_all => @show.set_locks(plan.subjects(), false)
+    :mark_dead(socket) => @ask(:mark_dead(socket))
+    :mark_working(nth_dead) => @ask(:mark_working(nth(plan.dead, nth_dead) else return))
+    :lock_drums(set) => @ask(:lock_drums(set))
+    :add_fiddler(set) => @ask(:add_fiddler(set))
+    :remove_fiddler(set) => @ask(:remove_fiddler(set))
+    :save_time(set) => @ask(:save_time(set))
+    :tick(cards) => for _ in 0..=cards { @tick() }
+    :untick => if @ticked.pop() is some(step) { @show.untick(step.card) }
+    :finish => @finish()
+    :reopen => @reopen()
+  }
+}
+
+fn nth<T: Copy>(items: [T], n: Int) -> T? {
+  if items.is_empty() { none } else { copy items[n % items.size] }
 }
 
 // Small numbers are the likeliest, so they stand for the last band, which is the most crowded.
@@ -65,20 +116,83 @@ fn nth_slot(plan: Plan, n: Int) -> Slot {
   }
 }
 
-fn ask(edit show: Show, request: Request) {
-  match answer(show, request) {
+fn Watch.tick(edit self) {
+  steps = @show.steps(SetIndex.of(@finished) else return)
+  step = steps.get(@ticked.size) else return
+  @show.tick(step.card)
+  @ticked.push(copy step)
+}
+
+fn Watch.finish(edit self) {
+  @show.finish(SetIndex.of(@finished) else return)
+  @start = Stage.during(@show.day.plan, @finished)
+  @ticked.clear()
+  @finished += 1
+}
+
+fn Watch.reopen(edit self) {
+  set = SetIndex.of(@finished - 1) else return
+  can_reopen = Stage.during(@show.day.plan, set).holes.all((hole, _) => not @dead.has(hole))
+  expect @show.reopen(set) == can_reopen
+  if not can_reopen { return }
+
+  for step in @ticked { @start.follow(step) }
+  @ticked.clear()
+  @finished = set
+}
+
+fn Watch.choose(edit self, slot: Slot, option: Int) {
+  choice = nth(slot.options(@show.day.plan), option) else panic("every slot has options")
+  _ = expect_smallest_swap(@show, choice)
+  @ask(:choose(choice))
+}
+
+fn Watch.ask(edit self, request: Request) {
+  match answer(@show, request) {
     :ready(repaired) => {
-      expect_left_alone(show.day.plan, repaired.day.plan)
-      if request is :choose(choice) { expect choice.slot().chosen_in(repaired.day.plan) == choice }
-      show = repaired
+      expect_left_alone(@show.day.plan, repaired.day.plan)
+      @witness(request, repaired.day.plan)
+      @show = repaired
     }
     :locked(subjects) => {
       // Lifting just the locks that were named has to be enough.
-      show.set_locks(subjects, false)
-      expect answer(show, request) is :ready(_)
+      @show.set_locks(subjects, false)
+      expect answer(@show, request) is :ready(_)
     }
-    :no_way => {}
+    :no_way => expect request is not :mark_working(_)
   }
+}
+
+// Checks that a request was granted, and notes what it says about the stage.
+fn Watch.witness(edit self, request: Request, after: Plan) {
+  if request is :choose(:rigging(at, is_rigged)) {
+    was = @show.day.plan.inputs[at]
+    if was.set == @finished and was.is_rigged != is_rigged and @start.lying.has(was.gear) {
+      @start.lying[was.gear] = if is_rigged { :backstage } else { :gear_case }
+    }
+  }
+
+  match request {
+    :choose(choice) => expect choice.slot().chosen_in(after) == choice
+    :mark_dead(socket) => _ = @dead.add(socket)
+    :mark_working(socket) => _ = @dead.swap_remove(socket)
+    :add_fiddler(set) => expect fiddles_in(after, set) == 1
+    :remove_fiddler(set) => expect fiddles_in(after, set) == 0
+    :lock_drums(model) => expect_one_kit(after, model)
+    :save_time(_) => {}
+  }
+}
+
+fn fiddles_in(plan: Plan, set: SetIndex) -> Int {
+  plan.inputs.count(input => input.set == set and input.source == :fiddle)
+}
+
+fn expect_one_kit(plan: Plan, model: SetIndex) {
+  drums = plan.inputs.filter(input => input.spot == :riser)
+  to_come = drums.filter(drum => drum.set >= plan.finished)
+  kits = to_come + drums.filter(drum => drum.set == model)
+  expect to_come.all(drum => drum.is_locked)
+  expect Set.of(kits.map(drum => (drum.source, drum.gear, drum.socket))).size == 3
 }
 
 fn expect_left_alone(before: Plan, after: Plan) {
@@ -100,33 +214,37 @@ fn expect_gear_in_one_place(plan: Plan) {
   }
 }
 
-// Follows the cards on a stage box of sixteen holes.
-fn expect_cards_arrive(show: Show, set: SetIndex) {
-  var holes = Map<Int, Plug>(), wanted = Map<Int, Plug>()
-  for input in show.day.plan.inputs {
-    plug = Plug { gear: input.gear, socket: input.socket, source: input.source, spot: input.spot }
-    if input.set == set - 1 { push_in(edit holes, plug) }
-    if input.set == set { push_in(edit wanted, plug) }
+// Doing all that the cards say leaves every cable, wedge and spare mic where the plan wants it.
+fn Watch.expect_cards_arrive(self, set: SetIndex) {
+  (plan, steps) = (@show.day.plan, @show.steps(set))
+  ticked = if set == @finished { @ticked[..] } else { [] }
+  expect steps[..ticked.size] == ticked
+
+  var stage = if set == @finished { copy @start } else { Stage.during(plan, set - 1) }
+  untouched = stage.holes.values().filter(plug => not steps.any(step => touches(step.card, plug)))
+  expect Set.of(@show.untouched(set)) == Set.of(untouched)
+
+  for at, step in steps {
+    if at >= ticked.size and step.card is :plug_in(plug) {
+      expect stage.lying.get(plug.gear) == step.place
+    }
+
+    stage.follow(step)
   }
 
-  for step in show.steps(set) {
-    if step.card is :unplug(plug) | :move(plug, _) { pull_out(edit holes, plug) }
-    if step.card is :plug_in(plug) | :move(_, plug) { push_in(edit holes, plug) }
+  for (gear, place) in @show.strays(set) {
+    expect stage.lying.get(gear) == place
+    stage.lying[gear] = :gear_case
   }
 
-  expect holes == wanted
+  wanted = Stage.during(plan, set)
+  expect stage.holes == wanted.holes and stage.wedges == wanted.wedges
+  expect set < @finished or stage.holes.all((hole, _) => not @dead.has(hole))
+
+  // What's rigged from the case is taken out during the set, with no card.
+  expect stage.lying.all((gear, place) => place == :gear_case or wanted.lying.get(gear) == place)
 }
 
-fn push_in(edit holes: Map<Int, Plug>, plug: Plug) {
-  expect holes.all((_, other) => other.gear != plug.gear)
-  width = if plug.gear.kind == :stereo_box { 2 } else { 1 }
-  for hole in plug.socket..plug.socket + width {
-    expect hole <= 16 and not holes.has(hole)
-    holes[hole] = plug
-  }
-}
-
-fn pull_out(edit holes: Map<Int, Plug>, plug: Plug) {
-  expect holes.get(plug.socket) == plug
-  holes.retain((_, other) => other != plug)
+fn touches(card: Card, plug: Plug) -> Bool {
+  card is :unplug(other) | :move(other, _) and other.gear == plug.gear
 }
