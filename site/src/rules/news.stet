@@ -1,6 +1,6 @@
 // Who's playing and which sockets work are facts and not choices, so only news can change them.
 import ./bands { SetIndex }
-import ./plan { Plan }
+import ./plan { Plan, Player }
 import ./stage { Socket, sockets }
 
 pub type News =
@@ -12,6 +12,9 @@ pub type News =
 
 // Whether this accounts for all that two plans say differently about those facts.
 pub fn News.explains(self, before: Plan, after: Plan) -> Bool {
+  claim if result { @keeps_everyone(before, after) }
+  claim if result { @keeps_dead_sockets(before, after) }
+
   sockets.all(socket => after.dead.has(socket) == @leaves_dead(before, socket)) and match self {
     :guest_came(set) => has_same_lineup(before, after.without_guest(set))
     :guest_left(set) => has_same_lineup(before.without_guest(set), after)
@@ -24,7 +27,49 @@ fn News.leaves_dead(self, before: Plan, socket: Socket) -> Bool {
 }
 
 fn has_same_lineup(before: Plan, after: Plan) -> Bool {
+  claim result == pair_off(before, after)
+  claim if result {
+    has_everyone(after, before, none) and has_everyone(before, after, none)
+  }
+
   (before.inputs.size, before.players.size) == (after.inputs.size, after.players.size)
     and (every at, input in before.inputs { input.is_same_part(after.inputs[at]) })
     and every at, player in before.players { player.is_same_person(after.players[at]) }
+}
+
+// Choices name inputs and players by position, so their order matters too.
+spec fn pair_off(before: Plan, after: Plan) -> Bool {
+  before.inputs.size == after.inputs.size
+    and before.players.size == after.players.size
+    and (every at in 0..after.inputs.size { before.inputs[at].is_same_part(after.inputs[at]) })
+    and every at in 0..after.players.size { before.players[at].is_same_person(after.players[at]) }
+}
+
+pub spec fn News.keeps_everyone(self, before: Plan, after: Plan) -> Bool {
+  has_everyone(after, before, if self is :guest_left(set) { set } else { none })
+    and has_everyone(before, after, if self is :guest_came(set) { set } else { none })
+}
+
+// Whether `plan` has every player and instrument that `other` has, but for one set's guest.
+spec fn has_everyone(plan: Plan, other: Plan, guest_set: SetIndex?) -> Bool {
+  (every input in other.inputs {
+    (input.spot == :guest and guest_set == input.set) or any kept in plan.inputs {
+      (kept.set, kept.spot, kept.source) == (input.set, input.spot, input.source)
+    }
+  })
+    and every player in other.players {
+      (player.spot == :guest and guest_set == player.set) or any kept in plan.players {
+        Player { ..kept, mix: player.mix, is_locked: player.is_locked } == player
+      }
+    }
+}
+
+pub spec fn News.keeps_dead_sockets(self, before: Plan, after: Plan) -> Bool {
+  every socket: Socket {
+    if before.dead.has(socket) {
+      after.dead.has(socket) == (self != :socket_works(socket))
+    } else {
+      after.dead.has(socket) == (self == :socket_died(socket))
+    }
+  }
 }

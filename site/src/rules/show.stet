@@ -10,7 +10,6 @@ import ./news { News }
 import ./patch { Card, Patch, Plug }
 import ./plan { Input, Plan, Player, SetCount, Subject }
 import ./progress { Progress }
-import ./stage { Socket }
 import ./stagehand {
   after_card, after_cards, goes_on_rightly, is_same, lies_at, lists_strays, picks_up,
 }
@@ -280,10 +279,7 @@ pub fn Show.revised(self, proposal: Plan, news: News = :nothing) -> Show? {
   }
 
   // Nobody is dropped or added, and no instrument changes, but for a guest who has come or gone.
-  claim if result is not none {
-    has_everyone(proposal, before, if news is :guest_left(set) { set } else { none })
-      and has_everyone(before, proposal, if news is :guest_came(set) { set } else { none })
-  }
+  claim if result is not none { news.keeps_everyone(before, proposal) }
 
   // Once the band before has finished, only the gear that an input had can be called rigged.
   claim if result is not none {
@@ -295,16 +291,7 @@ pub fn Show.revised(self, proposal: Plan, news: News = :nothing) -> Show? {
   }
 
   // A socket is dead from when it's said to have died until it's said to work.
-  claim if result is not none {
-    every socket: Socket {
-      proposal.dead.has(socket)
-        == if before.dead.has(socket) {
-          news != :socket_works(socket)
-        } else {
-          news == :socket_died(socket)
-        }
-    }
-  }
+  claim if result is not none { news.keeps_dead_sockets(before, proposal) }
 
   if not respects(proposal, @day.plan) or not news.explains(@day.plan, proposal) { return none }
   day = try Day.of(proposal)
@@ -326,25 +313,19 @@ pub proof fn available_choice_is_taken(show: Show, choice: Choice) {
   spec proposal = choice.applied_to(plan)
   claim if show.revised(proposal) returns outcome { outcome is not none }
 
+  prove every at, input in plan.inputs { input.is_same_part(proposal.inputs[at]) } by {
+    cases choice
+  }
+
+  prove every at, player in plan.players { player.is_same_person(proposal.players[at]) } by {
+    cases choice
+  }
+
   prove News.nothing.explains(plan, proposal) by { cases choice }
   prove respects(proposal, plan) by { cases choice }
   prove every at in 0..proposal.inputs.size { is_input_sound(proposal, at) } by { cases choice }
   prove every at in 0..proposal.players.size { is_player_sound(proposal, at) } by { cases choice }
   prove is_sound(proposal) by { cases choice }
-}
-
-// Whether `plan` has every player and instrument that `other` has, but for one set's guest.
-spec fn has_everyone(plan: Plan, other: Plan, guest_set: SetIndex?) -> Bool {
-  (every input in other.inputs {
-    (input.spot == :guest and guest_set == input.set) or any kept in plan.inputs {
-      (kept.set, kept.spot, kept.source) == (input.set, input.spot, input.source)
-    }
-  })
-    and every player in other.players {
-      (player.spot == :guest and guest_set == player.set) or any kept in plan.players {
-        Player { ..kept, mix: player.mix, is_locked: player.is_locked } == player
-      }
-    }
 }
 
 fn respects(proposal: Plan, before: Plan) -> Bool {

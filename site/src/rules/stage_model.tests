@@ -25,7 +25,9 @@ pub fn Stage.during(plan: Plan, set: Int) -> Stage {
   }
 
   for player in plan.players {
-    if player.set == set { stage.wedges.get_or_insert(player.mix, Set()).add(player.spot) }
+    if player.set == set {
+      stage.wedges.get_or_insert(player.mix, Set()).add(player.spot)
+    }
   }
 
   stage
