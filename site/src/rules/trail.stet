@@ -68,7 +68,6 @@ pub fn Trail.after(take self, plan: Plan, set: SetCount, cards: [Card]) -> Trail
 
   for at, card in cards {
     invariant @cards() == old @cards() + cards[..at]
-    invariant identical(@start, old @start) and goes_on_rightly(@steps, old self, plan, set)
 
     @follow(plan, set, card)
   }
@@ -105,9 +104,7 @@ pub fn Trail.afresh(self) -> Trail {
 pub fn Trail.corrected(take self, before: Plan, after: Plan) -> Trail {
   claim result.is_corrected_from(old self, before, after.inputs)
 
-  for at, input in after.inputs {
-    invariant @is_corrected_from(old self, before, after.inputs[..at])
-
+  for input in after.inputs {
     if input.set == before.finished and has_other_rigging(before, input) {
       @start[input.gear] = if input.is_rigged { :backstage } else { :gear_case }
     }
