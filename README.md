@@ -33,7 +33,11 @@ Any change can be undone, until the page is reloaded or another tab changes the 
   eight. No unfinished set uses a dead socket.
 - Gear has to suit its instrument. A mix has to be within earshot, and can have only one singer.
 - Following the cards turns one band's patch into exactly the next. If the plan changes halfway, the
-  remaining cards start from where the cables are.
+  remaining cards start from where the cables and the gear are. A ticked card goes on saying where
+  it put its gear, and gear that was rigged is still backstage if its input is given something else.
+- During a changeover, gear that the band needs may be set aside. If a change of plan leaves any
+  there or backstage for nobody, the last card says to put it in the case, which isn't timed.
+- "Stays as it is" has just the cables that no card picks up, ticked or not.
 - Swaps and repairs leave locked choices and finished sets alone. If a lock is in the way, the page
   names it and offers to lift it. It then stays lifted.
 
@@ -44,7 +48,12 @@ Where the brief was silent:
   time, so it may not be the smallest for the whole day. A set that's playing isn't finished, so a
   swap may change it, and its preview says so.
 - Once the band before has finished, giving a rigged input other gear also unticks its rigging,
-  which isn't counted as a change. Ticking it again is taken as her word that it was rigged.
+  which isn't counted as a change. Ticking or unticking it herself is then taken as her word that
+  the gear was backstage, or in the case.
+- The page can't see rigging begin. So gear for the next band is taken to be in the case until this
+  set is finished, unless a card has sent it backstage.
+- Finishing a set takes all its cards as done. They aren't kept, so a finished set shows the cards
+  that today's plan would give it.
 - Nobody's input is dropped to make room. So a socket can't be marked dead, or a fiddler added,
   unless a repair is found. The last band needs 13 of the 16 sockets.
 - Locking the drums gives every unfinished set the drum mics and sockets of the set that's in view.
@@ -65,20 +74,46 @@ Where the brief was silent:
 - A band's patch has all that was chosen for it and nothing else. A set's cards lead to that patch,
   from the band before's or from the stage as the ticked cards have left it (`patch.stet`,
   `progress.stet` and `show.stet`).
-- No choice, swap or repair changes anything that's locked or in a finished set. This too is checked
-  on every call: the searches aren't proved, and a proposal that broke the rule would be refused
-  (`Show.revised`). Undo, Redo and Start over put back a whole day, locks and all.
-- An input or a mix has a reason against it just when it breaks a rule (`clashes.stet`).
+- "Stays as it is" lists just the cables that were there at the start, that the band wants, and that
+  no ticked card has picked up. Each is on the stage, and no card that's left touches it
+  (`Show.untouched`).
+- Each card that's left fetches gear from where it was last put. It sets aside just what the band
+  needs, and sends backstage just what's rigged for the next. The last card names all else that's
+  left out of the case and isn't wanted backstage. No change of plan alters where a ticked card put
+  or found its gear, and reopening a set moves none (`trail.stet` and `show.stet`). These start from
+  where the rules above take gear to be, and stop short of the card's words and its time.
+- Only the next card can be ticked, and only the last one taken back, and each then changes the stage
+  by just that card. Only the present set can be finished. Only the last finished one can be
+  reopened, and just when it used no socket that's now dead. Locking changes just the locks that
+  were named, and none in a finished set (`show.stet`).
+- No choice, swap or repair changes anything that's locked or in a finished set, or calls gear rigged
+  that was chosen too late. None drops or adds a player or an input, changes an instrument, or
+  changes which sockets are dead, but for the one guest or socket that it was asked about. These too
+  are checked on every call: the searches aren't proved, and a proposal that broke a rule would be
+  refused (`Show.revised` and `news.stet`). Undo, Redo and Start over put back a whole day, locks and
+  all.
+- An input or a mix has a reason against it just when it breaks a rule (`clashes.stet`). A choice
+  with no reason against it is accepted, unless it's locked or finished
+  (`available_choice_is_taken`). Accepting a preview gives just the day that was previewed (`answer`).
+
+These are about calls that return. Apart from the upgrade of an old save, no code is proved not to
+panic.
 
 ## What's only tested
 
-- That a swap or a repair is found, makes the change that was asked for, and drops nobody.
-- That a swap is the smallest. Every gear, socket and rigging choice for the most crowded band is
-  compared with a brute-force search of up to two changes.
+- That a swap or a repair is found, and makes the change that was asked for.
+- That a swap is the smallest, and the quickest of those. Every gear, socket, rigging and mix option
+  is compared with an exhaustive search of up to four changes (`swap_model.tests`). That's done for
+  every band as the day opens and partway through its changeover, for the last band with dead
+  sockets and a fiddler, and for three bands with locks as well (`search.tests`).
 - That each reason is the right one, and that lifting the locks that are named is enough.
-- The tables of what suits what and which wedge reaches where, the time estimates, saving and Undo.
-- All that's drawn and worded. Page tests read back the cards, times, previews, sheets and drawing.
-  `whole_day.tests` also plays random days against a plain model of the stage box.
+- The tables of what suits what and which wedge reaches where, the time estimates, saving, loading
+  the first version's saves, and Undo.
+- All that's drawn and worded, and that each button asks the rules for the right thing. Page tests
+  read back the cards, times, previews, sheets and drawing.
+- That it all works together. `whole_day.tests` plays random days of choosing, repairing, ticking,
+  unticking, finishing and reopening against a plain model of the stage box, the wedges and the
+  unplugged gear, and compares each swap with the exhaustive search.
 
 ## The code
 
