@@ -89,6 +89,33 @@ test "a dead socket doesn't move a locked drum until it's unlocked" {
   expect tab.is_disabled("Pip’s snare: socket 2") and not tab.is_disabled("Pip’s kick: Beta 52")
 }
 
+test "a finished set's locks are never said to be in the way" {
+  tab = open_tab("/")
+  for button in ["Lock drums", "Lock them", "Finish this set", "Finish anyway"] {
+    tab.click(button)
+  }
+
+  tap_socket(tab, 1)
+  expect tab.texts(css(".refusal p")) == [
+    "That would change what you’ve locked: Cleve’s kick, Remy’s kick, Chela’s kick and Dag’s kick.",
+  ]
+}
+
+test "a lock that a repair can work round is neither named nor lifted" {
+  tab = open_tab("/")
+  tab.click(css(".set strong", text: "Velvet Antenna"))
+  tab.click("Patch")
+  tab.click("Lock Emeka’s synth")
+  tab.click("Lock Emeka’s vocal")
+
+  // The synth has to move. Taking the vocal's socket would be quickest, but there are others.
+  tap_socket(tab, 7)
+  expect tab.texts(css(".refusal p")) == ["That would change what you’ve locked: Emeka’s synth."]
+  tab.click("Unlock and look again")
+  tab.click("Mark it dead")
+  expect tab.is_disabled("Emeka’s vocal: socket 15")
+}
+
 test "a fiddler gets a mic, a socket, a mix and cards, and can leave again" {
   tab = open_tab("/")
   tab.click("Add fiddler")
