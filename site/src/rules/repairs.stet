@@ -41,6 +41,13 @@ pub fn answer(show: Show, request: Request) -> Answer {
   // What's previewed is just what she gets by accepting it.
   claim if result is :ready(offer) { show.revised(offer.day.plan, news: request.news()) == offer }
 
+  // She's only asked to lift locks that she can lift.
+  claim if result is :locked(named) {
+    every subject in named {
+      show.day.plan.is_locked(subject) and show.day.plan.set_of(subject) >= show.day.plan.finished
+    }
+  }
+
   if attempt(show, request) is some(repaired) { return :ready(repaired) }
 
   plan = show.day.plan

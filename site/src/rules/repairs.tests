@@ -1,6 +1,8 @@
+import random
 import ./bands { sets }
 import ./day { is_sound }
-import ./helpers { changes, input_at, opening_show, player_at, show_before }
+import ./helpers { changes, input_at, opening_show, player_at, show_before, slots_of }
+import ./stage { sockets }
 
 fn granted(show: Show, request: Request) -> Show {
   :ready(repaired) = answer(show, request) else panic("the request was refused")
@@ -49,6 +51,39 @@ test "a lock that's in the way is named, and other locks aren't" {
 
   show.set_locks([:player(booker), :input(20)], true)
   expect answer(show, request) == :locked([:player(booker)])
+}
+
+fn is_granted_without(take show: Show, locks: [Subject], request: Request) -> Bool {
+  show.set_locks(locks, false)
+  answer(show, request) is :ready(_)
+}
+
+test "lifting the locks that are named is enough, and none of them could be kept" (seed: u32) {
+  set_time_limit(300s)
+  var rng = random.new(seed), show = opening_show()
+  set = sets[1 + rng.below(5)]
+  has_guest = rng.below(2) == 0
+  if has_guest { show = granted(show, :add_fiddler(set)) }
+  show.set_locks(show.day.plan.subjects().filter(_ => rng.below(3) > 0), true)
+  for played in sets[1..1 + rng.below(set)] { show.finish(played) }
+
+  plan = show.day.plan
+  slots = slots_of(plan).filter(slot => plan.set_of(slot.subject()) == set)
+  choices = slots.flat_map(slot => slot.options(plan))
+  requests: List<Request> = [
+    :choose(choices[rng.below(choices.size)]),
+    :mark_dead(sockets[rng.below(sockets.size)]),
+    :lock_drums(set),
+    :save_time(set),
+    if has_guest { :remove_fiddler(set) } else { :add_fiddler(set) },
+  ]
+  for request in requests {
+    :locked(named) = answer(show, request) else continue
+    expect is_granted_without(show, named, request)
+    for kept in named {
+      expect not is_granted_without(show, named.filter(lock => lock != kept), request)
+    }
+  }
 }
 
 test "no swap can bridge the banks, or change a finished set" {
