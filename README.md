@@ -39,7 +39,8 @@ Any change can be undone, until the page is reloaded or another tab changes the 
   there or backstage for nobody, the last card says to put it in the case, which isn't timed.
 - "Stays as it is" has just the cables that no card picks up, ticked or not.
 - Swaps and repairs leave locked choices and finished sets alone. If a lock is in the way, the page
-  names it and offers to lift it. It then stays lifted.
+  names it and offers to lift it. It then stays lifted. A lock isn't named if lifting the others is
+  enough, even if that makes the swap longer or saves less time.
 
 Where the brief was silent:
 
@@ -94,7 +95,8 @@ Where the brief was silent:
   all.
 - An input or a mix has a reason against it just when it breaks a rule (`clashes.stet`). A choice
   with no reason against it is accepted, unless it's locked or finished
-  (`available_choice_is_taken`). Accepting a preview gives just the day that was previewed (`answer`).
+  (`available_choice_is_taken`). Accepting a preview gives just the day that was previewed, and a
+  finished set's lock is never said to be in the way (`answer`).
 
 These are about calls that return. Apart from the upgrade of an old save, no code is proved not to
 panic.
@@ -106,7 +108,8 @@ panic.
   is compared with an exhaustive search of up to four changes (`swap_model.tests`). That's done for
   every band as the day opens and partway through its changeover, for the last band with dead
   sockets and a fiddler, and for three bands with locks as well (`search.tests`).
-- That each reason is the right one, and that lifting the locks that are named is enough.
+- That each reason is the right one, that lifting the locks that are named is enough, and that none
+  of them could be kept.
 - The tables of what suits what and which wedge reaches where, the time estimates, saving, loading
   the first version's saves, and Undo.
 - All that's drawn and worded, and that each button asks the rules for the right thing. Page tests

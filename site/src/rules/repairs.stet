@@ -5,7 +5,7 @@ import ./dead_sockets { mark_dead, mark_working }
 import ./drums { lock_drums }
 import ./fiddler { add_fiddler, remove_fiddler }
 import ./news { News }
-import ./plan { Input, Plan, Subject }
+import ./plan { Input, Plan, Player, Subject }
 import ./ranking { quickest }
 import ./saving_time { save_time }
 import ./search { mend }
@@ -51,20 +51,37 @@ pub fn answer(show: Show, request: Request) -> Answer {
   if attempt(show, request) is some(repaired) { return :ready(repaired) }
 
   plan = show.day.plan
-  locks = plan.subjects().filter(subject => plan.is_locked(subject))
+  locks = plan.subjects()
+    .filter(subject => plan.is_locked(subject) and not plan.is_finished(plan.set_of(subject)))
   if locks.is_empty() { return :no_way }
 
-  var unlocked = copy show
-  unlocked.set_locks(locks, false)
-  repaired = attempt(unlocked, request) else return :no_way
-  :locked(locks.filter(subject => not is_kept(subject, unlocked.day.plan, repaired.day.plan)))
+  repaired = attempt_without(copy show, locks, request) else return :no_way
+  var named = locks.filter(lock => not is_kept(lock, plan, repaired.day.plan))
+
+  // That was the best repair, and a longer or slower one may get round some of its locks.
+  while named.first_where(lock => can_keep(lock, named, show, request)) is some(spared) {
+    invariant every lock in named { locks.has(lock) }
+
+    named.retain(lock => lock != spared)
+  }
+
+  :locked(named)
 }
 
+fn can_keep(lock: Subject, among: [Subject], show: Show, request: Request) -> Bool {
+  attempt_without(copy show, among.filter(other => other != lock), request) is not none
+}
+
+fn attempt_without(take show: Show, locks: [Subject], request: Request) -> Show? {
+  show.set_locks(locks, false)
+  attempt(show, request)
+}
+
+// Whether a repair that was free to change this locked choice left it as it was.
 fn is_kept(subject: Subject, before: Plan, after: Plan) -> Bool {
   match subject {
-    :input(at) =>
-      after.inputs.any(input => Input { ..input, is_locked: false } == before.inputs[at])
-    :player(at) => after.players.has(before.players[at])
+    :input(at) => after.inputs.any(input => Input { ..input, is_locked: true } == before.inputs[at])
+    :player(at) => after.players.has(Player { ..before.players[at], is_locked: false })
   }
 }
 
