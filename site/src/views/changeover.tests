@@ -32,6 +32,14 @@ test "the first screen has the cards from the opening band to the second" {
     == "20 s, 20 s, 15 s, 20 s, 40 s, 20 s, 1 min, 1 min, 15 s, 15 s, 15 s"
 }
 
+test "a wedge that was muted for one band is unmuted for the next" {
+  tab = open_tab("/")
+  expect tab.is_visible("Mute the left wedge")
+  tab.click(css(".set strong", text: "Dolores Tide"))
+  expect tab.texts(css(".monitor .what")).first()
+    == "Unmute and turn the left wedge Toward Ines (front left)."
+}
+
 test "each estimate is shown against its gap" {
   tab = open_tab("/")
   expect tab.texts(css(".fit"))
