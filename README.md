@@ -37,6 +37,7 @@ Any change can be undone, until the page is reloaded or another tab changes the 
   it put its gear, and gear that was rigged is still backstage if its input is given something else.
 - During a changeover, gear that the band needs may be set aside. If a change of plan leaves any
   there or backstage for nobody, the last card says to put it in the case, which isn't timed.
+- A wedge that nobody is on is muted, and the card that next turns it says to unmute it.
 - "Stays as it is" has just the cables that no card picks up, ticked or not.
 - Swaps and repairs leave locked choices and finished sets alone. If a lock is in the way, the page
   names it and offers to lift it. It then stays lifted. A lock isn't named if lifting the others is
@@ -113,7 +114,7 @@ panic.
 - The tables of what suits what and which wedge reaches where, the time estimates, saving, loading
   the first version's saves, and Undo.
 - All that's drawn and worded, and that each button asks the rules for the right thing. Page tests
-  read back the cards, times, previews, sheets and drawing.
+  read back the cards, times, previews, sheets and drawing, and mute the wedges as the cards say.
 - That it all works together. `whole_day.tests` plays random days of choosing, repairing, ticking,
   unticking, finishing and reopening against a plain model of the stage box, the wedges and the
   unplugged gear, and compares each swap with the exhaustive search.

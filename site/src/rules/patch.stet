@@ -4,7 +4,7 @@ import ./bands { SetIndex }
 import ./day { Day }
 import ./gear { Gear, Source }
 import ./plan { Input }
-import ./stagehand { Wiring, after_card }
+import ./stagehand { Wiring, after_card, after_cards }
 import ./stage { Mix, Socket, Spot, last_socket }
 
 // A mic or direct box, what it's picking up, and where its cable goes.
@@ -72,6 +72,24 @@ pub fn Patch.spots_of(self, mix: Mix) -> List<Spot> {
   claim every spot: Spot { result.has(spot) == @feeds.has(Feed { mix, spot }) }
 
   Spot.all.filter(spot => @feeds.has(Feed { mix, spot }))
+}
+
+// A wedge is muted for as long as nobody is on it.
+pub fn Patch.is_muted_after(self, cards: [Card], mix: Mix) -> Bool {
+  claim if after_cards(@wiring(), cards) is some(end) {
+    result == every feed in end.feeds { feed.mix != mix }
+  }
+
+  var is_muted = @feeds.all(feed => feed.mix != mix)
+  for at, card in cards {
+    invariant if after_cards(@wiring(), cards[..at]) is some(end) {
+      is_muted == every feed in end.feeds { feed.mix != mix }
+    }
+
+    if card is :turn(turned, toward) and turned == mix { is_muted = toward.is_empty() }
+  }
+
+  is_muted
 }
 
 // Whether someone on the stage could really do what the card says: what it picks up is there, and

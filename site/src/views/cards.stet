@@ -1,7 +1,7 @@
 // The cards of a changeover.
 import icons { Icon }
 import ../rules/bands { SetIndex }
-import ../rules/patch { Card, Plug }
+import ../rules/patch { Card, Patch, Plug }
 import ../rules/timing { seconds_for }
 import ../rules/trail { Step }
 import ../state
@@ -26,14 +26,14 @@ pub view StayingCard(plugs: [Plug]) {
   </section>
 }
 
-pub view StepCard(set: SetIndex, step: Step, standing: Standing) {
+pub view StepCard(set: SetIndex, step: Step, start: Patch, earlier: [Card], standing: Standing) {
   <li
     class="step {tone(step.card)} {standing.name}"
     aria-current={if standing == :next { "step" } else { "false" }}
   >
     <div class="where"><Badges card={step.card}/></div>
     <div class="what">
-      <h3>{card_title(step.card)}</h3>
+      <h3>{card_title(step.card, start, earlier)}</h3>
       <p>{card_detail(state.plan, set, step)}</p>
     </div>
     <div class="act">

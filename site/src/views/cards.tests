@@ -1,4 +1,5 @@
 // The proofs follow a card's data, but the engineer follows its words, and so does this.
+import random
 import test_tabs { BrowserTab, css, open_tab }
 import ../rules/stage { Mix }
 
@@ -16,25 +17,27 @@ fn do_as_cards_say(tab: BrowserTab, edit muted: Set<Text>) {
   }
 }
 
-fn try_mix(tab: BrowserTab, nth_player: u8, mix: Mix) {
-  tab.click(css(".player:nth-of-type({1 + nth_player % tab.count(css(".player"))}) .mix"))
-  is_free = tab.texts(css(".tile:not(.unavailable) strong")).has(mix.label)
-  tab.click(if is_free { css(".tile strong", text: mix.label) } else { "Close" })
+fn pick_a_mix(tab: BrowserTab, edit rng: random.Rng) {
+  nth_player = 1 + rng.below(tab.count(css(".player")))
+  tab.click(css(".player:nth-of-type({nth_player}) .mix"))
+  free = tab.texts(css(".tile:not(.unavailable) strong"))
+  tab.click(css(".tile strong", text: free[rng.below(free.size)]))
 }
 
-test "doing as the cards say leaves just the wedges that nobody is on muted" (
-  second_thoughts: [[(u8, Mix); 2]; 5],
-) {
-  set_time_limit(300s)
+test "doing as the cards say leaves just the wedges that nobody is on muted" {
+  set_time_limit(120s)
+
+  // A day takes seconds to play, so only a few are drawn.
+  var rng = random.new(each(1, 2, 3))
   tab = open_tab("/")
   var muted = Set.of(tab.texts(css(".silent")))
-  for changes in second_thoughts {
-    for (nth_player, mix) in changes {
+  while tab.is_visible("Finish this set") {
+    for _ in 0..3 {
       do_as_cards_say(tab, edit muted)
       tab.click("Patch")
       heard = tab.texts(css(".mix"))
       expect Mix.all.all(other => muted.has(other.label) != heard.has(other.label))
-      try_mix(tab, nth_player, mix)
+      pick_a_mix(tab, edit rng)
       tab.click("Cards")
     }
 

@@ -9,8 +9,10 @@ import ../state
 import ../words/names { clock, duration }
 
 pub view Changeover(set: SetIndex) {
-  live done = state.show.progress_toward(set).done.size
+  live progress = state.show.progress_toward(set)
+  live done = @progress.done.size
   live steps = state.show.steps(set)
+  live all_cards = @steps.map(step => step.card)
 
   fn standing(at: Size) -> Standing {
     if state.plan.is_finished(set) { return :done }
@@ -23,7 +25,13 @@ pub view Changeover(set: SetIndex) {
     <StayingCard plugs={state.show.untouched(set)}/>
     <ol class="pile">
       for at, step in @steps key at {
-        <StepCard set={set} step={step} standing={standing(at)}/>
+        <StepCard
+          set={set}
+          step={step}
+          start={@progress.start}
+          earlier={@all_cards[..at]}
+          standing={standing(at)}
+        />
       }
     </ol>
     <LastCard set={set} cards_left={@steps.size - @done}/>

@@ -11,7 +11,7 @@ test "the first screen has the cards from the opening band to the second" {
     "Unplug KM 184 B", "Unplug KMS 105", "Hand over Active DI A", "Repatch Active DI B",
     "Carry SM58 A",
     "Plug in Stereo DI A", "Plug in e609", "Plug in SM58 B",
-    "Mute the left wedge", "Turn the right wedge", "Turn the back right wedge",
+    "Mute the left wedge", "Unmute and turn the right wedge", "Turn the back right wedge",
   ]
   expect tab.texts(css(".step .where b"))
     == ["6", "14", "4", "5", "6", "13", "9+10", "12", "15", "Mix 1", "Mix 3", "Mix 5"]

@@ -2,12 +2,13 @@
 import ./names { listed }
 import ../rules/bands { SetIndex }
 import ../rules/gear { Gear }
-import ../rules/patch { Card, Plug }
+import ../rules/patch { Card, Patch, Plug }
 import ../rules/plan { Plan }
 import ../rules/stage { Spot }
 import ../rules/trail { Place, Step }
 
-pub fn card_title(card: Card) -> Text {
+// The changeover began with `start` on the stage, and has the `earlier` cards before this one.
+pub fn card_title(card: Card, start: Patch, earlier: [Card]) -> Text {
   match card {
     :unplug(plug) => "Unplug {plug.gear.label}"
     :move(from, to) if from.socket != to.socket => "Repatch {to.gear.label}"
@@ -15,6 +16,8 @@ pub fn card_title(card: Card) -> Text {
     :move(_, to) => "Hand over {to.gear.label}"
     :plug_in(plug) => "Plug in {plug.gear.label}"
     :turn(mix, toward) if toward.is_empty() => "Mute the {mix.wedge.lower_ascii()}"
+    :turn(mix, _) if start.is_muted_after(earlier, mix) =>
+      "Unmute and turn the {mix.wedge.lower_ascii()}"
     :turn(mix, _) => "Turn the {mix.wedge.lower_ascii()}"
   }
 }
