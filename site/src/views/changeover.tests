@@ -236,3 +236,29 @@ test "a finished set's cards are all shown as done" {
   tab.click(css(".set strong", text: "Marsh Marigolds"))
   expect tab.count(css(".step")) == 12 and tab.count(css(".step.done")) == 12
 }
+
+// A set's cards and what was backstage, and then its column of the gear sheet.
+fn account_of(tab: BrowserTab, set: SetIndex) -> List<Text> {
+  tab.click(css(".set strong", text: bands[set].name))
+  said = tab.texts(css(".step, .backstage"))
+  tab.click("Gear")
+  entries = tab.texts(css(".entry"))
+  tab.click("Cards")
+  tab.click(css(".now"))
+  said + List.filled_by(20, row => copy entries[row * 6 + set])
+}
+
+test "a later change of plan doesn't alter where gear was during a finished set" {
+  tab = open_tab("/")
+  for _ in 0..3 {
+    tab.click("Finish this set")
+    tab.click("Finish anyway")
+  }
+
+  account = account_of(tab, 3)
+  expect account.has("Backstage for Beto’s accordion")
+  give(tab, "Beto’s accordion: Clip-on A", "Passive DI")
+  expect tab.is_visible("Clip-on A is backstage, and isn’t needed now. Put it in the case.")
+  tab.reload()
+  expect account_of(tab, 3) == account
+}
