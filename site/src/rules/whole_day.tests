@@ -68,8 +68,13 @@ fn play(deeds: [Deed]) {
   start = Stage.during(opening_show().day.plan, 0)
   var watch = Watch { show: opening_show(), start, ticked: [], finished: 1, dead: Set() }
   for deed in deeds {
+    before = copy watch.show
     watch.carry_out(deed)
     plan = watch.show.day.plan
+    for set in sets[..min(before.day.plan.finished, plan.finished)] {
+      expect watch.show.steps(set) == before.steps(set)
+    }
+
     expect plan.finished == watch.finished and Set.of(plan.dead) == watch.dead
     expect_gear_in_one_place(plan)
     for set in sets { watch.expect_cards_arrive(set) }
