@@ -55,7 +55,8 @@ Where the brief was silent:
 - The page can't see rigging begin. So gear for the next band is taken to be in the case until this
   set is finished, unless a card has sent it backstage.
 - Finishing a set takes all its cards as done. They aren't kept, so a finished set shows the cards
-  that today's plan would give it.
+  that the plan gave it as it was finished. Those, and what was backstage while it played, don't
+  change afterwards, even on her word about the next band's rigging.
 - Nobody's input is dropped to make room. So a socket can't be marked dead, or a fiddler added,
   unless a repair is found. The last band needs 13 of the 16 sockets.
 - Locking the drums gives every unfinished set the drum mics and sockets of the set that's in view.
@@ -94,6 +95,9 @@ Where the brief was silent:
   are checked on every call: the searches aren't proved, and a proposal that broke a rule would be
   refused (`Show.revised` and `news.stet`). Undo, Redo and Start over put back a whole day, locks and
   all.
+- A finished set's cards put gear where the plan had it as that set was finished. No choice, swap or
+  repair changes that, nor does finishing or reopening a later set (`Show.day_during`). That the
+  drawing and the gear sheet use the same plan is only tested.
 - An input or a mix has a reason against it just when it breaks a rule (`clashes.stet`). A choice
   with no reason against it is accepted, unless it's locked or finished
   (`available_choice_is_taken`). Accepting a preview gives just the day that was previewed, and a

@@ -93,7 +93,7 @@ view OpenScreen(set: SetIndex) {
       title="Where everything is"
       row_label="Gear"
       rows={gear_rows()}
-      cells={gear_cells(state.show.day)}
+      cells={gear_cells(state.show)}
     />
   }
 }

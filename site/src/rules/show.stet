@@ -17,7 +17,13 @@ import ./timing { total_seconds }
 import ./trail { Place, Step, Trail }
 
 // Other files can't write these fields, so `revised` is the only way to change a choice.
-pub type Show { pub readonly day: Day, pub readonly progress: Progress, pub readonly trail: Trail }
+pub type Show {
+  pub readonly day: Day,
+  pub readonly progress: Progress,
+  pub readonly trail: Trail,
+  // The day as it stood when each set was finished. Older saves don't have these.
+  past: List<Frozen<Day>> = [],
+}
   claim @trail.cards() == @progress.done
 
 pub Show is Json {
@@ -30,7 +36,7 @@ pub Show is Json {
 
     set = old.day.plan.finished
     trail = Trail.as_planned(old.day.plan, set).after(old.day.plan, set, old.progress.done)
-    Show { day: old.day, progress: old.progress, trail }
+    Show { day: old.day, progress: old.progress, trail, past: [] }
   }
 }
 
@@ -39,7 +45,12 @@ pub ShowV1 is Json
 
 pub fn Show.new(day: Day) -> Show {
   set = day.plan.finished
-  Show { progress: Progress(patch_before(day, set)), trail: Trail.as_planned(day.plan, set), day }
+  Show {
+    progress: Progress(patch_before(day, set)),
+    trail: Trail.as_planned(day.plan, set),
+    past: List.filled(set, Frozen.of(day)),
+    day,
+  }
 }
 
 pub fn patch_before(day: Day, set: SetCount) -> Patch {
@@ -48,6 +59,27 @@ pub fn patch_before(day: Day, set: SetCount) -> Patch {
 
 // The set that's being put on the stage or is playing. It's none when the day is over.
 pub fn Show.present_set(self) -> SetIndex? { SetIndex.of(@day.plan.finished) }
+
+// What's backstage during a set is rigged for the next, whose choices can still change once this
+// one is finished. So where its gear was has to be read from the day as it stood then.
+pub fn Show.day_during(self, set: SetIndex) -> read Day {
+  claim if set >= @day.plan.finished { result == @day }
+
+  if set < min(@day.plan.finished, @past.size) { @past[set].value } else { @day }
+}
+
+fn Show.days_before(self, set: SetCount) -> List<Frozen<Day>> {
+  sets[..set].map(earlier => copy @past.get(earlier) else Frozen.of(@day))
+}
+
+// Whether each set that both shows have finished is remembered in the same way.
+spec fn Show.has_same_past(self, other: Show) -> Bool {
+  every set: SetIndex {
+    if set < @day.plan.finished and set < other.day.plan.finished {
+      @day_during(set) == other.day_during(set)
+    }
+  }
+}
 
 // Any changeover but the present one is taken from its start.
 pub fn Show.progress_toward(self, set: SetIndex) -> Progress {
@@ -101,16 +133,17 @@ pub fn Show.untouched(self, set: SetIndex) -> List<Plug> {
 // The cards that are done, and then those that are left.
 pub fn Show.steps(self, set: SetIndex) -> List<Step> {
   claim result.map(step => step.card) == @progress_toward(set).done + @cards_left(set)
-  claim goes_on_rightly(result, @trail_toward(set), @day.plan, set)
+  claim goes_on_rightly(result, @trail_toward(set), @day_during(set).plan, set)
 
-  @trail_toward(set).after(@day.plan, set, @cards_left(set)).steps
+  @trail_toward(set).after(@day_during(set).plan, set, @cards_left(set)).steps
 }
 
 // The gear that a change of plan has left lying about, with no card to pick it up.
 pub fn Show.strays(self, set: SetIndex) -> List<(Gear, Place)> {
-  claim lists_strays(result, @trail_toward(set).start, @steps(set), @day.plan, set)
+  claim lists_strays(result, @trail_toward(set).start, @steps(set), @day_during(set).plan, set)
 
-  @trail_toward(set).after(@day.plan, set, @cards_left(set)).strays(@day.plan, set)
+  plan = @day_during(set).plan
+  @trail_toward(set).after(plan, set, @cards_left(set)).strays(plan, set)
 }
 
 pub fn Show.seconds(self, set: SetIndex) -> Int { total_seconds(@steps(set)) }
@@ -174,6 +207,7 @@ pub fn Show.untick(edit self, card: Card) {
 
 spec fn Show.has_same_start(self, other: Show) -> Bool {
   @day == other.day
+    and @past == other.past
     and @progress.start == other.progress.start
     and identical(@trail.start, other.trail.start)
 }
@@ -188,11 +222,14 @@ pub fn Show.finish(edit self, set: SetIndex) {
     @day.plan.finished == set + 1
       and @progress.is_fresh_from(Patch.of(@day, set))
       and @trail.is_as_planned(@day.plan, set + 1)
+      and @day_during(set) == @day
   }
+
+  claim @has_same_past(old self)
 
   if set != @day.plan.finished { return }
   day = Day.of(Plan { ..@day.plan, finished: set + 1 }) else panic("finishing breaks no rule")
-  self = Show(day)
+  self = Show { ..Show(day), past: @days_before(set) + [Frozen.of(day)] }
 }
 
 // Returns false if the set isn't the last one finished, or used a socket that has died since.
@@ -214,8 +251,12 @@ pub fn Show.reopen(edit self, set: SetIndex) -> Bool {
     lies_at(@trail.start, @trail.steps, gear) == old lies_at(@trail.start, @trail.steps, gear)
   }
 
+  claim @has_same_past(old self)
+
   if set + 1 != @day.plan.finished { return false }
-  @day = Day.of(Plan { ..copy @day.plan, finished: set }) else return false
+  day = Day.of(Plan { ..copy @day.plan, finished: set }) else return false
+  @past = @days_before(set)
+  @day = day
   @progress = Progress(@progress.stage)
   @trail = @trail.afresh()
   true
@@ -224,6 +265,7 @@ pub fn Show.reopen(edit self, set: SetIndex) -> Bool {
 pub fn Show.set_locks(edit self, subjects: [Subject], is_locked: Bool) {
   spec before = old @day.plan
   claim @day.plan.has_same_choices(before) and @progress == old @progress and @trail == old @trail
+  claim @past == old @past
 
   // Just the locks that were named are set, and none in a finished set.
   claim every at, input in before.inputs {
@@ -278,6 +320,9 @@ pub fn Show.revised(self, proposal: Plan, news: News = :nothing) -> Show? {
       }
   }
 
+  // Nor is anything that was backstage or in the case while it played.
+  claim if result is some(show) { show.has_same_past(self) }
+
   // Nobody is dropped or added, and no instrument changes, but for a guest who has come or gone.
   claim if result is not none { news.keeps_everyone(before, proposal) }
 
@@ -295,7 +340,12 @@ pub fn Show.revised(self, proposal: Plan, news: News = :nothing) -> Show? {
 
   if not respects(proposal, @day.plan) or not news.explains(@day.plan, proposal) { return none }
   day = try Day.of(proposal)
-  Show { day, progress: copy @progress, trail: (copy @trail).corrected(@day.plan, proposal) }
+  Show {
+    day,
+    progress: copy @progress,
+    trail: (copy @trail).corrected(@day.plan, proposal),
+    past: @days_before(proposal.finished),
+  }
 }
 
 // Refusing everything would keep those rules too, so a choice with no reason against it is taken.

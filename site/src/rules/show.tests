@@ -134,3 +134,17 @@ test "a save isn't loaded if its trail is of other cards than those that are don
   saved = json.encode(show).replace(json.encode(show.trail), json.encode(opening_show().trail))
   expect json.try_decode<Show>(saved) is none
 }
+
+test "a save with no past is loaded, and its finished sets stay as they are from then on" {
+  var show = show_before(4)
+  show.tick(copy show.cards_left(4)[0])
+  saved = json.encode(show).replace(`,"past":` + json.encode(show.past), "")
+  loaded = json.try_decode<Show>(saved) else panic("the save wasn't read")
+  expect loaded == Show { ..show, past: [] }
+
+  choice = Choice.gear(input_at(show.day.plan, "Beto", :accordion), :passive_di)
+  var changed = loaded.revised(choice.applied_to(show.day.plan)) else panic("that box is free")
+  expect changed.steps(3) == show.steps(3)
+  changed.finish(4)
+  expect changed.steps(3) == show.steps(3)
+}

@@ -32,8 +32,16 @@ type Deed =
   | reopen
 
 // A show, and what someone watching would know: the stage as this changeover began, what each card
-// said as it was ticked, how many sets are over, and which sockets have died.
-type Watch { show: Show, start: Stage, ticked: List<Step>, finished: Int, dead: Set<Socket> }
+// said as it was ticked, how many sets are over and the plan as each ended, and which sockets have
+// died.
+type Watch {
+  show: Show,
+  start: Stage,
+  ticked: List<Step>,
+  finished: Int,
+  played: Map<Int, Plan> = Map(),
+  dead: Set<Socket>,
+}
 
 test "the rules hold whatever happens during the day" (deeds: [Deed; 8]) {
   set_time_limit(120s)
@@ -67,6 +75,7 @@ test "the rules hold through long days of second thoughts" (seed: u32) {
 fn play(deeds: [Deed]) {
   start = Stage.during(opening_show().day.plan, 0)
   var watch = Watch { show: opening_show(), start, ticked: [], finished: 1, dead: Set() }
+  watch.played[0] = copy watch.show.day.plan
   for deed in deeds {
     before = copy watch.show
     watch.carry_out(deed)
@@ -132,6 +141,7 @@ fn Watch.finish(edit self) {
   @show.finish(SetIndex.of(@finished) else return)
   @start = Stage.during(@show.day.plan, @finished)
   @ticked.clear()
+  @played[@finished] = copy @show.day.plan
   @finished += 1
 }
 
@@ -143,6 +153,7 @@ fn Watch.reopen(edit self) {
 
   for step in @ticked { @start.follow(step) }
   @ticked.clear()
+  @played.swap_remove(set)
   @finished = set
 }
 
@@ -221,7 +232,7 @@ fn expect_gear_in_one_place(plan: Plan) {
 
 // Doing all that the cards say leaves every cable, wedge and spare mic where the plan wants it.
 fn Watch.expect_cards_arrive(self, set: SetIndex) {
-  (plan, steps) = (@show.day.plan, @show.steps(set))
+  (plan, steps) = (@played.get(set) else @show.day.plan, @show.steps(set))
   ticked = if set == @finished { @ticked[..] } else { [] }
   expect steps[..ticked.size] == ticked
 

@@ -26,7 +26,7 @@ pub view Overview(set: SetIndex, follows_cards: Bool) {
       <p>"{clock(gap_starts(set))} to {clock(bands[set].starts)}"</p>
     </hgroup>
     <TimeMeter set={set} steps={@steps} done={@progress.done.size}/>
-    <StageDrawing plan={state.plan} set={set} cables={@cables} feeds={@feeds}>
+    <StageDrawing plan={state.show.day_during(set).plan} set={set} cables={@cables} feeds={@feeds}>
       <p class="legend">
         <b>
           if follows_cards { "The stage now" } else { "As planned" }

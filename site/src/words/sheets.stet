@@ -7,7 +7,7 @@ import ../rules/day { Day }
 import ../rules/gear { Gear }
 import ../rules/patch { Plug }
 import ../rules/plan { Input }
-import ../rules/show { patch_before }
+import ../rules/show { Show, patch_before }
 import ../rules/stage { Socket, has_power, sockets }
 
 pub data Cell { title: Text, detail: Text = "", tone: Literal = "idle" }
@@ -30,8 +30,8 @@ pub fn socket_cells(day: Day) -> List<List<Cell>> {
   sockets.map(socket => sets.map(set => socket_cell(day, set, socket)))
 }
 
-pub fn gear_cells(day: Day) -> List<List<Cell>> {
-  Gear.all.map(gear => sets.map(set => gear_cell(day, set, gear)))
+pub fn gear_cells(show: Show) -> List<List<Cell>> {
+  Gear.all.map(gear => sets.map(set => gear_cell(show.day_during(set), set, gear)))
 }
 
 fn socket_cell(day: Day, set: SetIndex, socket: Socket) -> Cell {
