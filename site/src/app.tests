@@ -42,6 +42,16 @@ test "a day that the first version saved is picked up where it was left" {
   ]
 }
 
+test "a tab that slept through another's work doesn't erase it" {
+  (tab, other) = (open_tab("/"), open_tab("/", browser: "other"))
+  other.click("Add fiddler")
+  other.click("Add her")
+  tab.store(:local, "show", other.stored(:local, "show"), is_heard: false)
+  tab.click("Done")
+  tab.reload()
+  expect tab.is_visible("Remove fiddler")
+}
+
 test "every screen fits a phone, and a tablet either way up" {
   set_time_limit(120s)
   tab = open_tab("/")
