@@ -52,6 +52,46 @@ test "a tab that slept through another's work doesn't erase it" {
   expect tab.is_visible("Remove fiddler")
 }
 
+test "whatever is asked of a day that's out of date, the page catches up and changes nothing" {
+  buttons: List<Text> = each(
+    ["Done"],
+    ["Not done"],
+    ["Undo"],
+    ["Redo"],
+    ["Finish this set", "Finish anyway"],
+    [css(".set.finished"), "Reopen this set"],
+    ["Lock drums", "Lock them"],
+    ["Patch", "Lock Noor’s bass"],
+    ["Patch", "Rig backstage: Felix’s keys"],
+    ["Start over", "Erase my changes"],
+  )
+  tab = open_tab("/")
+  for button in ["Done", "Add fiddler", "Add her"] { tab.click(button) }
+  newer = tab.stored(:local, "show")
+  tab.click("Undo")
+  tab.store(:local, "show", newer, is_heard: false)
+
+  for button in buttons { tab.click(button) }
+  expect tab.stored(:local, "show") == newer
+  expect tab.is_visible("Another tab had changed the day, so that wasn’t done. This is the latest.")
+  expect not tab.screen().contains("dead now")
+  expect tab.is_disabled("Undo") and tab.is_disabled("Redo")
+  for button in [css(".now"), "Remove fiddler", "Remove her"] { tab.click(button) }
+  expect tab.is_visible("Add fiddler")
+}
+
+test "with no room to save, the page says so and carries on" {
+  tab = open_tab("/")
+  tab.click("Done")
+  tab.set_storage_full(true)
+  for _ in 0..2 { tab.click("Done") }
+  expect tab.screen().contains("Your changes couldn't be saved on this device.")
+  tab.set_storage_full(false)
+  tab.click("Done")
+  tab.reload()
+  expect tab.texts(css(".next h3")) == ["Carry SM58 A"]
+}
+
 test "every screen fits a phone, and a tablet either way up" {
   set_time_limit(120s)
   tab = open_tab("/")
