@@ -23,7 +23,9 @@ The page opens as the first band comes off. Pick any set along the top.
 - **Save time**, **Lock drums**, **Add fiddler** and **Dead socket** each preview their changes
   first. The brass band's changeover runs late, so try them on that.
 
-Any change can be undone, until the page is reloaded or another tab changes the day.
+Any change can be undone, until the page is reloaded or another tab changes the day. A tab that has
+slept through another's changes catches up at the first change that it's asked for, and says that it
+hasn't made that one.
 
 ## The rules
 

@@ -1,6 +1,7 @@
 // What the page knows. The show is saved in the browser, and changes only through this file.
 import storage
 import extra/undo
+import widgets/toasts
 import ./rules/bands { SetIndex, set_count }
 import ./rules/choice { Choice, Slot }
 import ./rules/lineup { opening_day }
@@ -28,8 +29,23 @@ pub live can_undo = @history.can_undo()
 pub live can_redo = @history.can_redo()
 
 fn change(make_change: fn(edit Show)) {
-  var next = copy @store.value
-  @history.change(edit next, it => make_change(edit it))
+  save(next => @history.change(edit next, it => make_change(edit it)))
+}
+
+// A tab that's asleep doesn't hear what another saves. What she then asks is about a day that's out
+// of date, so it isn't done.
+fn save(make_change: fn(edit Show)) {
+  var next = copy @show
+  @store.read_again()
+  if @show != next {
+    toasts.show(
+      "Another tab had changed the day, so that wasn’t done. This is the latest.",
+      kind: :warning,
+    )
+    return
+  }
+
+  make_change(edit next)
   @store.set(next)
 }
 
@@ -39,15 +55,9 @@ fn follow_other_tab() {
   close_dialogs()
 }
 
-pub fn undo_change() {
-  var next = copy @store.value
-  if @history.undo(edit next) { @store.set(next) }
-}
+pub fn undo_change() { save(it => _ = @history.undo(edit it)) }
 
-pub fn redo_change() {
-  var next = copy @store.value
-  if @history.redo(edit next) { @store.set(next) }
-}
+pub fn redo_change() { save(it => _ = @history.redo(edit it)) }
 
 pub fn view_set(set: SetIndex) { @picked_set = set }
 
@@ -60,10 +70,11 @@ pub fn finish(set: SetIndex) {
   @picked_set = none
 }
 
+// Returns false if a dead socket prevents it.
 pub fn reopen(set: SetIndex) -> Bool {
-  var is_reopened = false
-  change(it => is_reopened = it.reopen(set))
-  is_reopened
+  var is_allowed = true
+  change(it => is_allowed = it.reopen(set))
+  is_allowed
 }
 
 pub fn set_locks(subjects: [Subject], is_locked: Bool) {
