@@ -42,6 +42,13 @@ test "a day that the first version saved is picked up where it was left" {
   ]
 }
 
+// A test can't kill the browser, so this relies on what Stet promises of that area.
+test "the day is saved where it outlasts a killed browser" {
+  tab = open_tab("/")
+  tab.click("Done")
+  expect tab.stored(:unsent, "show") is not none
+}
+
 test "a tab that slept through another's work doesn't erase it" {
   (tab, other) = (open_tab("/"), open_tab("/", browser: "other"))
   other.click("Add fiddler")
