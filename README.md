@@ -118,7 +118,7 @@ panic.
 - That each reason is the right one, that lifting the locks that are named is enough, and that none
   of them could be kept.
 - The tables of what suits what and which wedge reaches where, the time estimates, saving, loading
-  the first version's saves, and Undo.
+  older saves, and Undo. That a save outlasts a killed browser has only been tried by hand.
 - All that's drawn and worded, and that each button asks the rules for the right thing. Page tests
   read back the cards, times, previews, sheets and drawing, and mute the wedges as the cards say.
 - That it all works together. `whole_day.tests` plays random days of choosing, repairing, ticking,

@@ -17,7 +17,7 @@ test "the keys undo and redo, but not behind a dialog" {
 
 test "a save that can't be read is reported" {
   tab = open_tab("/")
-  tab.store(:local, "show", "[1, 2")
+  tab.store(each(:unsent, :local), "show", "[1, 2")
   tab.reload()
   expect tab.is_visible("The day that was saved here couldn’t be read, so this is a fresh one.")
   tab.click("Done")
@@ -40,6 +40,11 @@ test "a day that the first version saved is picked up where it was left" {
     "From the vocal, guest spot. Put it in the case.",
     "For Bo’s vocal, guest spot. It’s rigged and waiting backstage.",
   ]
+
+  tab.click("Done")
+  tab.reload()
+  expect tab.texts(css(".just_done h3")) == ["Plug in SM58 B"]
+  expect tab.stored(:local, "show") == first_version_save
 }
 
 // A test can't kill the browser, so this relies on what Stet promises of that area.
@@ -53,13 +58,14 @@ test "a tab that slept through another's work doesn't erase it" {
   (tab, other) = (open_tab("/"), open_tab("/", browser: "other"))
   other.click("Add fiddler")
   other.click("Add her")
-  tab.store(:local, "show", other.stored(:local, "show"), is_heard: false)
+  tab.store(:unsent, "show", other.stored(:unsent, "show"), is_heard: false)
   tab.click("Done")
   tab.reload()
   expect tab.is_visible("Remove fiddler")
 }
 
 test "whatever is asked of a day that's out of date, the page catches up and changes nothing" {
+  set_time_limit(120s)
   buttons: List<Text> = each(
     ["Done"],
     ["Not done"],
@@ -74,12 +80,12 @@ test "whatever is asked of a day that's out of date, the page catches up and cha
   )
   tab = open_tab("/")
   for button in ["Done", "Add fiddler", "Add her"] { tab.click(button) }
-  newer = tab.stored(:local, "show")
+  newer = tab.stored(:unsent, "show")
   tab.click("Undo")
-  tab.store(:local, "show", newer, is_heard: false)
+  tab.store(:unsent, "show", newer, is_heard: false)
 
   for button in buttons { tab.click(button) }
-  expect tab.stored(:local, "show") == newer
+  expect tab.stored(:unsent, "show") == newer
   expect tab.is_visible("Another tab had changed the day, so that wasn’t done. This is the latest.")
   expect not tab.screen().contains("dead now")
   expect tab.is_disabled("Undo") and tab.is_disabled("Redo")

@@ -10,7 +10,14 @@ import ./rules/plan { Plan, Subject }
 import ./rules/repairs { Request }
 import ./rules/show { Show }
 
-live store = storage.slot("show", Show(opening_day()), on.outside_change: follow_other_tab())
+// Only this area outlasts a browser that's killed.
+live store =
+  storage.slot("show", Show(opening_day()), area: :unsent, on.outside_change: follow_other_tab())
+
+// Earlier versions of the page saved here. Their day is used until this one has saved its own.
+live old_store = storage.slot("show", Show(opening_day()), on.outside_change: follow_other_tab())
+live has_saved = @store.found is not none or @store.is_unreadable
+
 var history = undo.History<Show>.new(max_steps: 200)
 
 // Until the engineer picks a set to look at, the page follows the present one.
@@ -21,10 +28,16 @@ pub var picking: Slot? = none
 pub var previewing: Request? = none
 pub var is_checking_sockets = false
 
-pub live show = @store.value
+pub live show = if @has_saved { @store.value } else { @old_store.value }
 pub live plan = @show.day.plan
 pub live viewed_set: SetIndex = @picked_set else @show.present_set() else (set_count - 1)
-pub live is_save_unreadable = @store.is_unreadable
+
+pub live is_save_unreadable = if @has_saved {
+  @store.is_unreadable
+} else {
+  @old_store.is_unreadable
+}
+
 pub live can_undo = @history.can_undo()
 pub live can_redo = @history.can_redo()
 
