@@ -19,6 +19,7 @@ test "a save that can't be read is reported" {
   tab = open_tab("/")
   tab.store(each(:unsent, :local), "show", "[1, 2")
   tab.reload()
+  tab.press("ctrl+z")
   expect tab.is_visible("The day that was saved here couldn’t be read, so this is a fresh one.")
   tab.click("Done")
   expect tab.count(css(".notice")) == 0

@@ -59,7 +59,7 @@ fn save(make_change: fn(edit Show)) {
   }
 
   make_change(edit next)
-  @store.set(next)
+  if next != @show { @store.set(next) }
 }
 
 // Undo would erase the other tab's work, and an open dialog may be about an input that has gone.

@@ -81,7 +81,8 @@ fn attempt_without(take show: Show, locks: [Subject], request: Request) -> Show?
 fn is_kept(subject: Subject, before: Plan, after: Plan) -> Bool {
   match subject {
     :input(at) => after.inputs.any(input => Input { ..input, is_locked: true } == before.inputs[at])
-    :player(at) => after.players.has(Player { ..before.players[at], is_locked: false })
+    :player(at) =>
+      after.players.any(player => Player { ..player, is_locked: true } == before.players[at])
   }
 }
 
