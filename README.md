@@ -10,6 +10,31 @@ experimental, and it has only been tried in Chromium.
     stet prove          # proves the claims
     stet release        # writes the site to site/dist
 
+## Questions for the owner
+
+The brief doesn't settle these. The first three can mislead the engineer, so decide them before a
+release.
+
+1. **When does rigging begin?** The cards take the next band's gear to be in the case until this set
+   is finished. Tick all of Dolores Tide's cards and give Sol's amp SM57 C: the preview says that
+   it's backstage, and the card says that it's in the case. It could go backstage with the last
+   tick, or have a card of its own. So could gear that's to be put back in the case, which has no
+   tick.
+2. **Should a dead socket be recorded when there's no repair?** A fourth is refused, because the
+   last band needs 13, and so every band's cards go on using it. The page could ask which input to
+   drop.
+3. **May a swap change the band that's playing?** With Kite Hospital's cards all ticked, SM57 A for
+   Ines's sax takes the mic from Pip's snare. The preview lists that like any other change. Ticking
+   the last card could hold the set, as a lock does.
+4. **Should locks come back if she backs out?** "Unlock and look again" and then "Leave it as it is"
+   leaves them lifted, until Undo. They could be lifted only when the repair is accepted.
+5. **Does a repair have to be the smallest?** Give Cleve's kick the D112, rig Big Lou's tuba, and
+   lock Kite Hospital's drums: the tuba loses its rigging for no reason. With dead sockets, Lock
+   drums can also give up on a kit that takes over four changes to fit. A search of the whole day
+   would be slower.
+6. **Should a finished set keep the cards that were ticked?** If the plan changed halfway, finishing
+   replaces them with the last plan's, so "Put it in the case" can become "Send it backstage".
+
 ## Using it
 
 The page opens as the first band comes off. Pick any set along the top.
@@ -50,7 +75,7 @@ Where the brief was silent:
 - The smallest swap changes the fewest other choices, up to four. Ties go to the plan that runs
   least late, and then to the quickest. A repair is built from such swaps, one displaced input at a
   time, so it may not be the smallest for the whole day. A set that's playing isn't finished, so a
-  swap may change it, and its preview says so.
+  swap may change it, and its preview lists that change.
 - Once the band before has finished, giving a rigged input other gear also unticks its rigging,
   which isn't counted as a change. Ticking or unticking it herself is then taken as her word that
   the gear was backstage, or in the case.
@@ -71,7 +96,8 @@ Where the brief was silent:
 - In every plan that the page can hold, no gear is in two places during a set, no socket has two
   cables, gear that needs power has it, no stereo pair crosses the end of a bank, and no unfinished
   set is on a dead socket. This is checked on every change and on loading. The proof is that the
-  check ensures those things, and that no code can get round it (`day.stet`).
+  check ensures those things, and that no code can get round it (`day.stet`). It's about the plan,
+  and not about where a card says to find gear.
 - For any two patches, the list of cards comes to an end, each card can be done when its turn comes,
   and together they make exactly the second patch, wedges included. No gear or socket is used twice
   along the way, and no card pulls out a cable that's already right. Unlike the rule above, this
@@ -86,17 +112,19 @@ Where the brief was silent:
   needs, and sends backstage just what's rigged for the next. The last card names all else that's
   left out of the case and isn't wanted backstage. No change of plan alters where a ticked card put
   or found its gear, and reopening a set moves none (`trail.stet` and `show.stet`). These start from
-  where the rules above take gear to be, and stop short of the card's words and its time.
-- Only the next card can be ticked, and only the last one taken back, and each then changes the stage
-  by just that card. Only the present set can be finished. Only the last finished one can be
+  where the rules above take gear to be, and stop short of the card's words and its time. They take
+  any change to the present set's rigging, with the same gear, as her word. That no search makes one
+  by itself is only tested.
+- Only the next card can be ticked, and only the last one taken back, and each then changes the
+  stage by just that card. Only the present set can be finished. Only the last finished one can be
   reopened, and just when it used no socket that's now dead. Locking changes just the locks that
   were named, and none in a finished set (`show.stet`).
-- No choice, swap or repair changes anything that's locked or in a finished set, or calls gear rigged
-  that was chosen too late. None drops or adds a player or an input, changes an instrument, or
-  changes which sockets are dead, but for the one guest or socket that it was asked about. These too
-  are checked on every call: the searches aren't proved, and a proposal that broke a rule would be
-  refused (`Show.revised` and `news.stet`). Undo, Redo and Start over put back a whole day, locks and
-  all.
+- No choice, swap or repair changes anything that's locked or in a finished set, or gives the
+  present band other gear and calls it rigged, though she can then tick that herself. None drops or
+  adds a player or an input, changes an instrument, or changes which sockets are dead, but for the
+  one guest or socket that it was asked about. These too are checked on every call: the searches
+  aren't proved, and a proposal that broke a rule would be refused (`Show.revised` and `news.stet`).
+  Undo, Redo and Start over put back a whole day, locks and all.
 - A finished set's cards put gear where the plan had it as that set was finished. No choice, swap or
   repair changes that, nor does finishing or reopening a later set (`Show.day_during`). That the
   drawing and the gear sheet use the same plan is only tested.
