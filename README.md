@@ -10,31 +10,6 @@ experimental, and it has only been tried in Chromium.
     stet prove          # proves the claims
     stet release        # writes the site to site/dist
 
-## Questions for the owner
-
-The brief doesn't settle these. The first three can mislead the engineer, so decide them before a
-release.
-
-1. **When does rigging begin?** The cards take the next band's gear to be in the case until this set
-   is finished. Tick all of Dolores Tide's cards and give Sol's amp SM57 C: the preview says that
-   it's backstage, and the card says that it's in the case. It could go backstage with the last
-   tick, or have a card of its own. So could gear that's to be put back in the case, which has no
-   tick.
-2. **Should a dead socket be recorded when there's no repair?** A fourth is refused, because the
-   last band needs 13, and so every band's cards go on using it. The page could ask which input to
-   drop.
-3. **May a swap change the band that's playing?** With Kite Hospital's cards all ticked, SM57 A for
-   Ines's sax takes the mic from Pip's snare. The preview lists that like any other change. Ticking
-   the last card could hold the set, as a lock does.
-4. **Should locks come back if she backs out?** "Unlock and look again" and then "Leave it as it is"
-   leaves them lifted, until Undo. They could be lifted only when the repair is accepted.
-5. **Does a repair have to be the smallest?** Give Cleve's kick the D112, rig Big Lou's tuba, and
-   lock Kite Hospital's drums: the tuba loses its rigging for no reason. With dead sockets, Lock
-   drums can also give up on a kit that takes over four changes to fit. A search of the whole day
-   would be slower.
-6. **Should a finished set keep the cards that were ticked?** If the plan changed halfway, finishing
-   replaces them with the last plan's, so "Put it in the case" can become "Send it backstage".
-
 ## Using it
 
 The page opens as the first band comes off. Pick any set along the top.
@@ -66,27 +41,45 @@ hasn't made that one.
   there or backstage for nobody, the last card says to put it in the case, which isn't timed.
 - A wedge that nobody is on is muted, and the card that next turns it says to unmute it.
 - "Stays as it is" has just the cables that no card picks up, ticked or not.
+- A set is **playing** from the tick that first leaves it no cards, until that tick is taken back or
+  the set is finished. The running order says so. In an older save, a set with every card ticked is
+  playing.
+- Rigging begins when a set starts playing. Gear to be rigged for the next band then goes backstage,
+  as does any that she marks for rigging while it plays. The last card names it, untimed, and taking
+  that tick back undoes it. Until then, gear is where it was last put, and the page says only that
+  it will be rigged. Everything on the page agrees on where each piece of gear is now.
+- Only three things may change a playing set's choices: her own choice in that set, adding or
+  removing its fiddler, and the death of a socket that it uses. Their previews warn that the band is
+  playing, and it goes on playing while she does the new cards. Every other swap or repair works
+  round it, or is refused, naming the band. Lock drums locks its drums as they are.
+- A finished set keeps its ticked cards as they were, followed by those that were left. Those, and
+  what was backstage while it played, don't change afterwards.
 - Swaps and repairs leave locked choices and finished sets alone. If a lock is in the way, the page
-  names it and offers to lift it. It then stays lifted. A lock isn't named if lifting the others is
-  enough, even if that makes the swap longer or saves less time.
+  names it, and "Unlock and look again" previews the repair with the locks that it would lift.
+  They're lifted only when she accepts, and one Undo restores both locks and plan. A lock isn't
+  named if lifting the others is enough, even if that makes the swap longer or saves less time.
+- No repair has a change that could be taken back alone, with her request still met and no rule
+  broken. Save time is exempt.
+- A dead socket is a fact. When no repair is found, even with locks lifted, the page names the band
+  that doesn't fit, and asks which of its inputs to leave out, again if need be. A locked one has to
+  be unlocked first. She then sees one preview, and accepts or undoes it all as one. A fiddler who
+  doesn't fit is refused.
+- No input is left out unless she named it. It then takes no gear and no socket, its player keeps
+  their mix, and Patch and Cards list it. Nothing comes back by itself. Until its set is finished,
+  she can put it back through a preview, which counts as her own choice, and is refused with the
+  reason if there's no room.
 
-Where the brief was silent:
+Where the brief and the tickets were silent:
 
 - The smallest swap changes the fewest other choices, up to four. Ties go to the plan that runs
   least late, and then to the quickest. A repair is built from such swaps, one displaced input at a
-  time, so it may not be the smallest for the whole day. A set that's playing isn't finished, so a
-  swap may change it, and its preview lists that change.
+  time, so it may not be the smallest for the whole day.
 - Once the band before has finished, giving a rigged input other gear also unticks its rigging,
   which isn't counted as a change. Ticking or unticking it herself is then taken as her word that
   the gear was backstage, or in the case.
-- The page can't see rigging begin. So gear for the next band is taken to be in the case until this
-  set is finished, unless a card has sent it backstage.
-- Finishing a set takes all its cards as done. They aren't kept, so a finished set shows the cards
-  that the plan gave it as it was finished. Those, and what was backstage while it played, don't
-  change afterwards, even on her word about the next band's rigging.
-- Nobody's input is dropped to make room. So a socket can't be marked dead, or a fiddler added,
-  unless a repair is found. The last band needs 13 of the 16 sockets.
-- Locking the drums gives every unfinished set the drum mics and sockets of the set that's in view.
+- Finishing a set takes all its cards as done, its stray gear as put away, and the next band's as
+  rigged.
+- Locking the drums gives every set to come the drum mics and sockets of the set that's in view.
 - The last finished set can be reopened, unless it used a socket that's now dead.
 - The timings are invented, for one person working alone, and are in `rules/timing.stet`. The
   running order rounds them up to the minute.
