@@ -1,4 +1,4 @@
-import test_tabs { css, open_tab }
+import test_tabs { BrowserTab, css, open_tab }
 
 with test_tabs
 
@@ -116,6 +116,19 @@ test "every screen fits a phone, and a tablet either way up" {
       expect not tab.overflows_horizontally(css("html"))
     }
   }
+}
+
+fn is_focus_in_view(tab: BrowserTab, width: Int, height: Int) -> Bool {
+  [box] = tab.bounding_boxes(css(":focus")) else return false
+  0.0 <= box.x + box.width / 2.0 <= F64(width) and 0.0 <= box.y + box.height / 2.0 <= F64(height)
+}
+
+test "the focus is in view after a set is finished" {
+  tab = open_tab("/")
+  tab.resize(1180, 820)
+  for _ in 0..11 { tab.click("Done") }
+  tab.press_in("Finish this set", "enter")
+  expect is_focus_in_view(tab, 1180, 820)
 }
 
 test "random taps never break the page" {
