@@ -119,7 +119,8 @@ test "every screen fits a phone, and a tablet either way up" {
 }
 
 fn is_focus_in_view(tab: BrowserTab, width: Int, height: Int) -> Bool {
-  [box] = tab.bounding_boxes(css(":focus")) else return false
+  if tab.count(css(":focus")) == 0 { return false }
+  box = tab.bounding_box(css(":focus"))
   0.0 <= box.x + box.width / 2.0 <= F64(width) and 0.0 <= box.y + box.height / 2.0 <= F64(height)
 }
 
@@ -129,6 +130,33 @@ test "the focus is in view after a set is finished" {
   for _ in 0..11 { tab.click("Done") }
   tab.press_in("Finish this set", "enter")
   expect is_focus_in_view(tab, 1180, 820)
+}
+
+// Each of these buttons goes away or moves when it's pressed, or opens or closes a dialog.
+fn keyboard_tour() -> List<Text> {
+  [
+    "Done", "Not done", "Lock drums", "Lock them",
+    "Dead socket", css(".tile:nth-child(1)"), "Unlock and look again", "Mark it dead",
+    "Lock drums", "Lock them", "Unlock drums",
+    "Add fiddler", "Add her", "Remove fiddler", "Remove her", "Save time", "Use this patch",
+    "Finish this set", "Finish anyway", css(".set:nth-child(2)"), "Reopen this set",
+    "Start over", "Erase my changes",
+    "Patch", "Ansel’s vocal: SM58 B", css(".tile:nth-child(4)"), "Make the swap",
+  ]
+}
+
+test "no button leaves the keyboard without a place, on a tablet or a phone" {
+  set_time_limit(180s)
+  (width, height) = each((1180, 820), (390, 700))
+  tab = open_tab("/")
+  tab.resize(width, height)
+  var lost_after = List<Text>()
+  for button in keyboard_tour() {
+    tab.press_in(button, "enter")
+    if not is_focus_in_view(tab, width, height) { lost_after.push(button) }
+  }
+
+  expect lost_after == []
 }
 
 test "random taps never break the page" {
