@@ -104,9 +104,22 @@ pub fn choose(choice: Choice) {
 }
 
 pub fn accept(request: Request, proposal: Plan) {
+  // When two dialogs close together, the browser doesn't give the focus back.
+  if @picking is some(slot) { Window.focus(button_id(slot)) }
+  if @is_checking_sockets { Window.focus("socket-check") }
   close_dialogs()
   news = request.news()
   change(it => it = it.revised(proposal, news: news) else panic("only allowed plans are offered"))
+}
+
+// The button that opens a slot's picker.
+pub fn button_id(slot: Slot) -> HtmlName {
+  match slot {
+    :gear(at) => "gear-{at}"
+    :socket(at) => "socket-{at}"
+    :rigging(at) => "rigging-{at}"
+    :mix(at) => "mix-{at}"
+  }
 }
 
 pub fn open_picker(slot: Slot) { @picking = slot }

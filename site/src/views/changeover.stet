@@ -77,6 +77,7 @@ action finish(set: SetIndex, cards_left: Int) {
 
   state.finish(set)
   Window.scroll_to("top")
+  Window.focus("set-{state.viewed_set}")
 }
 
 fn reopen(set: SetIndex) {

@@ -28,6 +28,7 @@ view PlayerCard(at: Size, player: Player) {
     <div class="line">
       <h3>"{player.name} " <small>{player.spot.label}</small></h3>
       <button
+        id={state.button_id(:mix(at))}
         class="mix"
         aria-label="{player.name}’s monitor: {player.mix.label}"
         disabled={player.is_locked}
@@ -69,6 +70,7 @@ view InputRow(at: Size, input: Input) {
       }
     </div>
     <button
+      id={state.button_id(:gear(at))}
       class="gear"
       aria-label="{@name}: {input.gear.label}"
       disabled={input.is_locked}
@@ -78,6 +80,7 @@ view InputRow(at: Size, input: Input) {
       if input.gear.needs_power { <span class="volts">"48V"</span> }
     </button>
     <button
+      id={state.button_id(:socket(at))}
       class="sockets"
       aria-label="{@name}: socket {@numbers}"
       disabled={input.is_locked}

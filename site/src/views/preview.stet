@@ -15,7 +15,7 @@ pub view Preview(request: Request) {
   live outcome = answer(state.show, request)
 
   <dialog.Dialog class="preview" aria-label={@words.title} on.close={state.close_preview()}>
-    <h2 tabindex="-1" autofocus>{@words.title}</h2>
+    <h2 id="preview-title" tabindex="-1" autofocus>{@words.title}</h2>
     <p class="explanation">{@words.explanation}</p>
     match @outcome {
       :ready(repaired) => {
@@ -40,11 +40,16 @@ pub view Preview(request: Request) {
 }
 
 view LocksInTheWay(subjects: [Subject]) {
+  fn unlock() {
+    state.set_locks(subjects, false)
+    Window.focus("preview-title")
+  }
+
   <div class="refusal">
     <p>
       "That would change what you’ve locked: {listed(subjects.map(subject => subject_name(state.plan, subject)))}."
     </p>
-    <button on.click={state.set_locks(subjects, false)}>
+    <button on.click={unlock()}>
       <Icon name={icons.lock_open}/>"Unlock and look again"
     </button>
   </div>

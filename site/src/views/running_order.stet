@@ -16,6 +16,7 @@ view SetButton(set: SetIndex) {
   live is_finished = state.plan.is_finished(set)
 
   <button
+    id="set-{set}"
     class="plain set"
     class.finished={@is_finished}
     aria-pressed={state.viewed_set == set}

@@ -8,20 +8,25 @@ pub view Surprises() {
   live set = state.viewed_set
   live is_finished = state.plan.is_finished(@set)
   live is_fiddling = has_fiddler(state.plan, @set)
+  live has_locked_drums = are_drums_locked(state.plan)
+
+  fn toggle_drums() {
+    if @has_locked_drums {
+      state.set_locks(drums_to_come(state.plan), false)
+    } else {
+      state.preview(:lock_drums(@set))
+    }
+  }
 
   <div class="row surprises">
     <button disabled={@is_finished} on.click={state.preview(:save_time(@set))}>
       <Icon name={icons.timer}/>"Save time"
     </button>
-    if are_drums_locked(state.plan) {
-      <button on.click={state.set_locks(drums_to_come(state.plan), false)}>
-        <Icon name={icons.lock}/>"Unlock drums"
-      </button>
-    } else {
-      <button disabled={@is_finished} on.click={state.preview(:lock_drums(@set))}>
-        <Icon name={icons.drum}/>"Lock drums"
-      </button>
-    }
+    // One button does both, so that it keeps the focus.
+    <button disabled={@is_finished and not @has_locked_drums} on.click={toggle_drums()}>
+      <Icon name={if @has_locked_drums { icons.lock } else { icons.drum }}/>
+      if @has_locked_drums { "Unlock drums" } else { "Lock drums" }
+    </button>
     <button
       disabled={@is_finished}
       on.click={state.preview(
