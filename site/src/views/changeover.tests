@@ -262,3 +262,18 @@ test "a later change of plan doesn't alter where gear was during a finished set"
   tab.reload()
   expect account_of(tab, 3) == account
 }
+
+test "a finished set's card goes on saying what it said when it was ticked" {
+  tab = open_tab("/")
+  for _ in 0..11 { tab.click("Done") }
+  tab.click(css(".set strong", text: "Dolores Tide"))
+  for button in ["Patch", "Rig backstage: Dolores’s vocal", "Cards"] { tab.click(button) }
+  tab.click(css(".now"))
+  tab.click("Finish this set")
+  for _ in 0..2 {
+    expect tab.is_visible("For Dolores’s vocal, front center. It’s rigged and waiting backstage.")
+    tab.click(css(".set strong", text: "Kite Hospital"))
+    expect tab.texts(css(".step p"))[..2] == first_two_cards
+    tab.reload()
+  }
+}
