@@ -80,8 +80,11 @@ fn play(deeds: [Deed]) {
     before = copy watch.show
     watch.carry_out(deed)
     plan = watch.show.day.plan
-    for set in sets[..min(before.day.plan.finished, plan.finished)] {
+
+    // That includes a set that has only just been finished.
+    for set in sets[..plan.finished] {
       expect watch.show.steps(set) == before.steps(set)
+      expect watch.show.untouched(set) == before.untouched(set)
     }
 
     expect plan.finished == watch.finished and Set.of(plan.dead) == watch.dead
