@@ -23,20 +23,41 @@ pub type Show {
   pub readonly trail: Trail,
   // The day as it stood when each set was finished. Older saves don't have these.
   past: List<Frozen<Day>> = [],
+  // A set has none if it was finished before the page opened, or by an older version.
+  accounts: Map<SetIndex, Frozen<Account>> = Map(),
 }
   claim @trail.cards() == @progress.done
 
+// How far a set's changeover had got when the set was finished.
+type Account { progress: Progress, trail: Trail }
+  claim @trail.cards() == @progress.done
+
+pub Account is Json
+
 pub Show is Json {
   is_saved = true
+  version = 3
+
+  fn upgrade(take old: ShowV2) -> Show {
+    claim never panics
+
+    Show { day: old.day, progress: old.progress, trail: old.trail, past: old.past }
+  }
+}
+
+type ShowV2 { day: Day, progress: Progress, trail: Trail, past: List<Frozen<Day>> = [] }
+  claim @trail.cards() == @progress.done
+
+pub ShowV2 is Json {
   version = 2
 
   // The first version had no trail, so its ticked cards go on saying what they last said.
-  fn upgrade(take old: ShowV1) -> Show {
+  fn upgrade(take old: ShowV1) -> ShowV2 {
     claim never panics
 
     set = old.day.plan.finished
     trail = Trail.as_planned(old.day.plan, set).after(old.day.plan, set, old.progress.done)
-    Show { day: old.day, progress: old.progress, trail, past: [] }
+    ShowV2 { day: old.day, progress: old.progress, trail, past: [] }
   }
 }
 
@@ -77,29 +98,41 @@ spec fn Show.has_same_past(self, other: Show) -> Bool {
   every set: SetIndex {
     if set < @day.plan.finished and set < other.day.plan.finished {
       @day_during(set) == other.day_during(set)
+        and identical(@account_of(set), other.account_of(set))
     }
   }
 }
 
-// Any changeover but the present one is taken from its start.
+fn Show.account_of(self, set: SetIndex) -> read Account? {
+  if set >= @day.plan.finished { return none }
+  (try @accounts.get(set)).value
+}
+
+// A changeover that's still to come is taken from its start.
 pub fn Show.progress_toward(self, set: SetIndex) -> Progress {
   claim if set == @day.plan.finished {
     result == @progress
+  } else if @account_of(set) is some(account) {
+    result == account.progress
   } else {
     result.is_fresh_from(if set > 0 { Patch.of(@day, set - 1) } else { Patch.bare() })
   }
 
-  if set == @day.plan.finished { @progress } else { Progress(patch_before(@day, set)) }
+  if set == @day.plan.finished { return @progress }
+  @account_of(set)?.progress else Progress(patch_before(@day, set))
 }
 
 fn Show.trail_toward(self, set: SetIndex) -> Trail {
   claim if set == @day.plan.finished {
     identical(result, @trail)
+  } else if @account_of(set) is some(account) {
+    identical(result, account.trail)
   } else {
     result.is_as_planned(@day.plan, set)
   }
 
-  if set == @day.plan.finished { @trail } else { Trail.as_planned(@day.plan, set) }
+  if set == @day.plan.finished { return @trail }
+  @account_of(set)?.trail else Trail.as_planned(@day.plan, set)
 }
 
 // These start from the stage as it really is, so they stay right if the plan changes halfway.
@@ -208,6 +241,7 @@ pub fn Show.untick(edit self, card: Card) {
 spec fn Show.has_same_start(self, other: Show) -> Bool {
   @day == other.day
     and @past == other.past
+    and @accounts == other.accounts
     and @progress.start == other.progress.start
     and identical(@trail.start, other.trail.start)
 }
@@ -225,11 +259,15 @@ pub fn Show.finish(edit self, set: SetIndex) {
       and @day_during(set) == @day
   }
 
+  // Its cards are made from just what they were made from before.
+  claim @progress_toward(set) == old @progress_toward(set)
+  claim if set == old @day.plan.finished { identical(@trail_toward(set), old @trail) }
   claim @has_same_past(old self)
 
   if set != @day.plan.finished { return }
   day = Day.of(Plan { ..@day.plan, finished: set + 1 }) else panic("finishing breaks no rule")
-  self = Show { ..Show(day), past: @days_before(set) + [Frozen.of(day)] }
+  @accounts[set] = Frozen.of(Account { progress: @progress, trail: @trail })
+  self = Show { ..Show(day), past: @days_before(set) + [Frozen.of(day)], accounts: @accounts }
 }
 
 // Returns false if the set isn't the last one finished, or used a socket that has died since.
@@ -256,6 +294,7 @@ pub fn Show.reopen(edit self, set: SetIndex) -> Bool {
   if set + 1 != @day.plan.finished { return false }
   day = Day.of(Plan { ..copy @day.plan, finished: set }) else return false
   @past = @days_before(set)
+  @accounts.swap_remove(set)
   @day = day
   @progress = Progress(@progress.stage)
   @trail = @trail.afresh()
@@ -265,7 +304,7 @@ pub fn Show.reopen(edit self, set: SetIndex) -> Bool {
 pub fn Show.set_locks(edit self, subjects: [Subject], is_locked: Bool) {
   spec before = old @day.plan
   claim @day.plan.has_same_choices(before) and @progress == old @progress and @trail == old @trail
-  claim @past == old @past
+  claim @past == old @past and @accounts == old @accounts
 
   // Just the locks that were named are set, and none in a finished set.
   claim every at, input in before.inputs {
@@ -341,8 +380,8 @@ pub fn Show.revised(self, proposal: Plan, news: News = :nothing) -> Show? {
   if not respects(proposal, @day.plan) or not news.explains(@day.plan, proposal) { return none }
   day = try Day.of(proposal)
   Show {
+    ..self,
     day,
-    progress: copy @progress,
     trail: (copy @trail).corrected(@day.plan, proposal),
     past: @days_before(proposal.finished),
   }

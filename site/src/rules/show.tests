@@ -40,7 +40,7 @@ test "a set is finished once, and reopening it remembers the cables that have be
   expect show.cards_left(0) is [:plug_in(plug)] and plug.source == :banjo
   show.finish(0)
   show.finish(0)
-  expect show == opening_show()
+  expect Show { ..show, accounts: Map() } == opening_show() and show.steps(0).size == 1
 }
 
 test "reopening a set remembers where its gear has been put" {

@@ -32,15 +32,23 @@ type Deed =
   | reopen
 
 // A show, and what someone watching would know: the stage as this changeover began, what each card
-// said as it was ticked, how many sets are over and the plan as each ended, and which sockets have
-// died.
+// said as it was ticked, how many sets are over and how things stood as each ended, and which
+// sockets have died.
 type Watch {
   show: Show,
   start: Stage,
   ticked: List<Step>,
   finished: Int,
-  played: Map<Int, Plan> = Map(),
+  played: Map<Int, Seen> = Map(),
   dead: Set<Socket>,
+}
+
+type Seen { plan: Plan, start: Stage, ticked: List<Step> }
+
+fn Watch.seen(self, set: Int) -> Seen {
+  plan = @show.day.plan
+  if set == @finished { return Seen { plan, start: @start, ticked: @ticked } }
+  @played.get(set) else Seen { plan, start: Stage.during(plan, set - 1), ticked: [] }
 }
 
 test "the rules hold whatever happens during the day" (deeds: [Deed; 8]) {
@@ -75,7 +83,7 @@ test "the rules hold through long days of second thoughts" (seed: u32) {
 fn play(deeds: [Deed]) {
   start = Stage.during(opening_show().day.plan, 0)
   var watch = Watch { show: opening_show(), start, ticked: [], finished: 1, dead: Set() }
-  watch.played[0] = copy watch.show.day.plan
+  watch.played[0] = watch.seen(0)
   for deed in deeds {
     before = copy watch.show
     watch.carry_out(deed)
@@ -142,9 +150,9 @@ fn Watch.tick(edit self) {
 
 fn Watch.finish(edit self) {
   @show.finish(SetIndex.of(@finished) else return)
+  @played[@finished] = @seen(@finished)
   @start = Stage.during(@show.day.plan, @finished)
   @ticked.clear()
-  @played[@finished] = copy @show.day.plan
   @finished += 1
 }
 
@@ -235,11 +243,11 @@ fn expect_gear_in_one_place(plan: Plan) {
 
 // Doing all that the cards say leaves every cable, wedge and spare mic where the plan wants it.
 fn Watch.expect_cards_arrive(self, set: SetIndex) {
-  (plan, steps) = (@played.get(set) else @show.day.plan, @show.steps(set))
-  ticked = if set == @finished { @ticked[..] } else { [] }
+  Seen { plan, start, ticked } = @seen(set)
+  steps = @show.steps(set)
   expect steps[..ticked.size] == ticked
 
-  var stage = if set == @finished { copy @start } else { Stage.during(plan, set - 1) }
+  var stage = start
   untouched = stage.holes.values().filter(plug => not steps.any(step => touches(step.card, plug)))
   expect Set.of(@show.untouched(set)) == Set.of(untouched)
 
