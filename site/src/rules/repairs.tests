@@ -1,6 +1,7 @@
 import random
 import ./bands { sets }
 import ./day { is_sound }
+import ./gear { Gear }
 import ./helpers { changes, input_at, opening_show, player_at, show_before, slots_of }
 import ./stage { sockets }
 
@@ -84,6 +85,18 @@ test "lifting the locks that are named is enough, and none of them could be kept
       expect not is_granted_without(show, named.filter(lock => lock != kept), request)
     }
   }
+}
+
+test "locking the drums doesn't take away rigging that could stay" {
+  var show = opening_show()
+  (kick, tuba) =
+    (input_at(show.day.plan, "Cleve", :kick), input_at(show.day.plan, "Big Lou", :tuba))
+  show = granted(show, :choose(:gear(kick, :d112)))
+  show = granted(show, :choose(:rigging(tuba, true)))
+  show = granted(show, :lock_drums(1))
+  input = show.day.plan.inputs[tuba]
+  expect (input.gear, input.socket, input.is_rigged) == (Gear.d112, 4, true)
+  expect show.seconds(3) == 9 * 60 + 20
 }
 
 test "no swap can bridge the banks, or change a finished set" {
