@@ -1,9 +1,10 @@
 import random
 import ./bands { sets }
-import ./day { is_sound }
+import ./day { Day, is_sound }
 import ./gear { Gear }
 import ./helpers { changes, input_at, opening_show, player_at, show_before, slots_of }
 import ./stage { sockets }
+import ./swap_model { expect_no_needless_change }
 
 fn granted(show: Show, request: Request) -> Show {
   :ready(repaired) = answer(show, request) else panic("the request was refused")
@@ -97,6 +98,36 @@ test "locking the drums doesn't take away rigging that could stay" {
   input = show.day.plan.inputs[tuba]
   expect (input.gear, input.socket, input.is_rigged) == (Gear.d112, 4, true)
   expect show.seconds(3) == 9 * 60 + 20
+}
+
+// A day with much of its gear changed and as much as can be rigged, so that sets get in each
+// other's way.
+fn tangled_show(edit rng: random.Rng) -> Show {
+  var plan = opening_show().day.plan
+  for at in plan.inputs_where(input => input.set > 0) {
+    for slot in [Slot.gear(at), :socket(at), :rigging(at)] {
+      options = slot.options(plan)
+      choice = if slot is :rigging(_) {
+        Choice.rigging(at, not plan.inputs[at].source.is_drum())
+      } else {
+        options[rng.below(options.size)]
+      }
+
+      if is_sound(choice.applied_to(copy plan)) { choice.apply(edit plan) }
+    }
+  }
+
+  Show(Day.of(plan) else panic("each choice kept the rules"))
+}
+
+test "no repair of a tangled day has a change that could be taken back" (seed: u32) {
+  set_time_limit(300s)
+  var rng = random.new(seed)
+  show = tangled_show(edit rng)
+  for request in [Request.lock_drums(sets[1 + rng.below(5)]), :mark_dead(sockets[rng.below(16)])] {
+    :ready(repaired) = answer(show, request) else continue
+    expect_no_needless_change(show.day.plan, repaired.day.plan, request)
+  }
 }
 
 test "no swap can bridge the banks, or change a finished set" {

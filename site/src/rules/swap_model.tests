@@ -3,7 +3,7 @@
 import ./choice { Choice, Slot }
 import ./gear { Gear, suits }
 import ./plan { Input, Plan }
-import ./repairs { answer }
+import ./repairs { Request, answer }
 import ./show { Show }
 import ./stage { Mix, reaches, sockets }
 
@@ -32,6 +32,27 @@ pub fn expect_smallest_swap(show: Show, choice: Choice) -> Int? {
   can_be_freed = any size in 0..=4 { not swaps_within(unlocked.day.plan, choice, size).is_empty() }
   expect can_be_freed == (offer is :locked(_))
   none
+}
+
+// Takes back each change of a repair by itself, but for those that she asked for. Each time, a rule
+// has to break.
+pub fn expect_no_needless_change(before: Plan, after: Plan, request: Request) {
+  if request is :save_time(_) { return }
+  for at, input in after.inputs {
+    part = (input.set, input.spot, input.source)
+    was = before.inputs.first_where(other => (other.set, other.spot, other.source) == part) else continue
+    if request is :lock_drums(_) and input.spot == :riser { continue }
+    for (slot, undone) in [
+      (Slot.gear(at), Input { ..input, gear: was.gear }),
+      (Slot.socket(at), Input { ..input, socket: was.socket }),
+      (Slot.rigging(at), Input { ..input, is_rigged: was.is_rigged }),
+    ] {
+      if undone == input or (request is :choose(choice) and choice.slot() == slot) { continue }
+      is_too_late = undone.is_rigged and was.set == before.finished and undone.gear != was.gear
+      has_rival = after.inputs.any(other => other != input and compete(undone, other))
+      expect is_too_late or has_rival or not is_heard(undone, after.dead)
+    }
+  }
 }
 
 // The plans that make the choice and keep the rules, with at most this many other changes.

@@ -11,7 +11,7 @@ import ./repairs { Request, answer }
 import ./show { Show }
 import ./stage { Socket, sockets }
 import ./stage_model { Stage }
-import ./swap_model { expect_smallest_swap }
+import ./swap_model { expect_no_needless_change, expect_smallest_swap }
 import ./trail { Step }
 
 type Deed =
@@ -178,6 +178,7 @@ fn Watch.ask(edit self, request: Request) {
   match answer(@show, request) {
     :ready(repaired) => {
       expect_left_alone(@show.day.plan, repaired.day.plan)
+      expect_no_needless_change(@show.day.plan, repaired.day.plan, request)
       @witness(request, repaired.day.plan)
       @show = repaired
     }
