@@ -123,6 +123,11 @@ pub fn Plan.inputs_where(self, is_wanted: fn(Input) -> Bool) -> List<Size> {
   positions
 }
 
+// This plan's choices for the same player's same instrument.
+pub fn Plan.counterpart(self, input: Input) -> Input? {
+  @inputs.first_where(other => other.is_same_part(input))
+}
+
 pub fn Plan.input_on(self, set: SetIndex, socket: Socket) -> Input? {
   @inputs.first_where(input => input.set == set and input.uses(socket))
 }

@@ -31,6 +31,16 @@ pub fn Request.news(self) -> News {
   }
 }
 
+// Whether what's chosen for this slot is the request itself, and not a way of making room for it.
+fn Request.asks_for(self, plan: Plan, slot: Slot) -> Bool {
+  match self {
+    :choose(choice) => slot == choice.slot()
+    :lock_drums(_) => slot.subject() is :input(at) and plan.inputs[at].source.is_drum()
+    :save_time(_) => true
+    :mark_dead(_) | :mark_working(_) | :add_fiddler(_) | :remove_fiddler(_) => false
+  }
+}
+
 pub type Answer =
   | ready(Show)
   // It could be done if these were unlocked.
@@ -48,7 +58,7 @@ pub fn answer(show: Show, request: Request) -> Answer {
     }
   }
 
-  if attempt(show, request) is some(repaired) { return :ready(repaired) }
+  if attempt(show, request) is some(repaired) { return :ready(trimmed(show, repaired, request)) }
 
   plan = show.day.plan
   locks = plan.subjects()
@@ -90,6 +100,34 @@ fn is_kept(subject: Subject, before: Plan, after: Plan) -> Bool {
 fn attempt(show: Show, request: Request) -> Show? {
   found = try search_for(show, request)
   show.revised(found.day.plan, news: request.news())
+}
+
+// A later step of a search can do away with the need for an earlier one.
+fn trimmed(show: Show, take repaired: Show, request: Request) -> Show {
+  while with_one_change_fewer(show, repaired.day.plan, request) is some(smaller) {
+    repaired = smaller
+  }
+
+  repaired
+}
+
+// Mixes are left out, since they change only in a smallest swap.
+fn with_one_change_fewer(show: Show, plan: Plan, request: Request) -> Show? {
+  for at, input in plan.inputs {
+    was = show.day.plan.counterpart(input) else continue
+    for way_back in [
+      Choice.gear(at, was.gear),
+      :socket(at, was.socket),
+      :rigging(at, was.is_rigged),
+    ] {
+      slot = way_back.slot()
+      if slot.chosen_in(plan) == way_back or request.asks_for(plan, slot) { continue }
+      smaller = show.revised(way_back.applied_to(plan), news: request.news())
+      if smaller is not none { return smaller }
+    }
+  }
+
+  none
 }
 
 fn search_for(show: Show, request: Request) -> Show? {

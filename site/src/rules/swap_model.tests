@@ -40,7 +40,8 @@ pub fn expect_no_needless_change(before: Plan, after: Plan, request: Request) {
   if request is :save_time(_) { return }
   for at, input in after.inputs {
     part = (input.set, input.spot, input.source)
-    was = before.inputs.first_where(other => (other.set, other.spot, other.source) == part) else continue
+    was = before.inputs.first_where(other => (other.set, other.spot, other.source) == part)
+      else continue
     if request is :lock_drums(_) and input.spot == :riser { continue }
     for (slot, undone) in [
       (Slot.gear(at), Input { ..input, gear: was.gear }),

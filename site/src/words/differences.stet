@@ -9,7 +9,7 @@ pub fn differences(before: Plan, after: Plan, set: SetIndex) -> List<Difference>
   var found = List<Difference>()
   for input in after.inputs.filter(input => input.set == set) {
     who = input_name(after, input)
-    previous = counterpart(before, input) else {
+    previous = before.counterpart(input) else {
       found.push(Difference { who, from: "nothing", to: summary(after, input) })
       continue
     }
@@ -24,7 +24,7 @@ pub fn differences(before: Plan, after: Plan, set: SetIndex) -> List<Difference>
 }
 
 fn departures(before: Plan, after: Plan, set: SetIndex) -> List<Difference> {
-  gone = before.inputs.filter(input => input.set == set and counterpart(after, input) is none)
+  gone = before.inputs.filter(input => input.set == set and after.counterpart(input) is none)
   gone.map(input => Difference {
     who: input_name(before, input),
     from: summary(before, input),
@@ -34,10 +34,6 @@ fn departures(before: Plan, after: Plan, set: SetIndex) -> List<Difference> {
 
 fn summary(plan: Plan, input: Input) -> Text {
   "{input.gear.label} in {socket_name(input)}, on {plan.player_of(input).mix.label}"
-}
-
-fn counterpart(plan: Plan, input: Input) -> Input? {
-  plan.inputs.first_where(other => other.is_same_part(input))
 }
 
 fn choices_of(input: Input) -> List<Text> {
