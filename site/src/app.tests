@@ -48,6 +48,32 @@ test "a day that the first version saved is picked up where it was left" {
   expect tab.stored(:local, "show") == first_version_save
 }
 
+// The second version wrote this, after the rest of those cards were ticked.
+const second_version_save = [
+  `{"stet_version":2,"day":{"inputs":[{"set":1,"spot":"guest","source":"vocal","gear":"sm58_b",`,
+  `"socket":2,"is_rigged":true,"is_locked":false}],"players":[{"set":1,"spot":"guest","name":"Bo",`,
+  `"mix":"right","sings":false,"is_locked":false}],"dead":[],"finished":1},"progress":{"start":`,
+  `{"plugs":[{"gear":"sm58_a","socket":1,"source":"vocal","spot":"guest"}],"feeds":[]},"done":`,
+  `[{"unplug":{"gear":"sm58_a","socket":1,"source":"vocal","spot":"guest"}},{"plug_in":{"gear":`,
+  `"sm58_b","socket":2,"source":"vocal","spot":"guest"}},{"turn":["right",["guest"]]}]},"trail":`,
+  `{"start":[["sm58_b","backstage"]],"steps":[{"card":{"unplug":{"gear":"sm58_a","socket":1,`,
+  `"source":"vocal","spot":"guest"}},"place":"gear_case"},{"card":{"plug_in":{"gear":"sm58_b",`,
+  `"socket":2,"source":"vocal","spot":"guest"}},"place":"backstage"},{"card":{"turn":["right",`,
+  `["guest"]]}}]},"past":[]}`,
+].join("")
+
+test "in an older save, a set is playing if every card is ticked" {
+  tab = open_tab("/")
+  for (save, badge) in [(first_version_save, "Now"), (second_version_save, "Playing")] {
+    tab.store(:unsent, "show", save)
+    tab.reload()
+    expect tab.texts(css(".now")) == [badge] and tab.count(css(".step")) == 3
+  }
+
+  tab.click("Not done")
+  expect tab.texts(css(".now")) == ["Now"]
+}
+
 // A test can't kill the browser, so this relies on what Stet promises of that area.
 test "the day is saved where it outlasts a killed browser" {
   tab = open_tab("/")

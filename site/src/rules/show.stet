@@ -21,12 +21,17 @@ pub type Show {
   pub readonly day: Day,
   pub readonly progress: Progress,
   pub readonly trail: Trail,
+  playing: Playing? = none,
   // The day as it stood when each set was finished. Older saves don't have these.
   past: List<Frozen<Day>> = [],
   // A set has none if it was finished before the page opened, or by an older version.
   accounts: Map<SetIndex, Frozen<Account>> = Map(),
 }
   claim @trail.cards() == @progress.done
+
+// `ticks` is how many cards were done as the present set began to play.
+data Playing { ticks: Size }
+pub Playing is Json
 
 // How far a set's changeover had got when the set was finished.
 type Account { progress: Progress, trail: Trail }
@@ -41,7 +46,9 @@ pub Show is Json {
   fn upgrade(take old: ShowV2) -> Show {
     claim never panics
 
-    Show { day: old.day, progress: old.progress, trail: old.trail, past: old.past }
+    var show = Show { day: old.day, progress: old.progress, trail: old.trail, past: old.past }
+    if not show.progress.done.is_empty() { show.play_if_ready() }
+    show
   }
 }
 
@@ -80,6 +87,10 @@ pub fn patch_before(day: Day, set: SetCount) -> Patch {
 
 // The set that's being put on the stage or is playing. It's none when the day is over.
 pub fn Show.present_set(self) -> SetIndex? { SetIndex.of(@day.plan.finished) }
+
+pub fn Show.playing_set(self) -> SetIndex? {
+  if @playing is none { none } else { @present_set() }
+}
 
 // What's backstage during a set is rigged for the next, whose choices can still change once this
 // one is finished. So where its gear was has to be read from the day as it stood then.
@@ -212,12 +223,30 @@ pub fn Show.tick(edit self, card: Card) {
     goes_on_rightly(@trail.steps, before.trail, @day.plan, @day.plan.finished)
   }
 
+  // A set starts playing at the tick that first leaves it no cards.
+  claim if is_next and @present_set() is some(present) {
+    @playing?.ticks
+      == if before.playing is none and @cards_left(present).is_empty() {
+        some(@progress.done.size)
+      } else {
+        before.playing?.ticks
+      }
+  }
+
   claim @has_same_start(before)
 
   set = @present_set() else return
   if @cards_left(set).first() != card { return }
   @progress.follow(card)
   @trail.follow(@day.plan, set, card)
+  @play_if_ready()
+}
+
+fn Show.play_if_ready(edit self) {
+  set = @present_set() else return
+  if @playing is none and @cards_left(set).is_empty() {
+    @playing = Playing { ticks: @progress.done.size }
+  }
 }
 
 // Does nothing unless this is the card that was ticked last.
@@ -233,9 +262,20 @@ pub fn Show.untick(edit self, card: Card) {
   claim @trail.steps == before.trail.steps[..@progress.done.size]
   claim @has_same_start(before)
 
+  // It stops only when the tick that started it is taken back.
+  claim if is_last {
+    @playing?.ticks
+      == if before.playing is some(playing) and playing.ticks <= @progress.done.size {
+        some(playing.ticks)
+      } else {
+        none
+      }
+  }
+
   if @progress.done.last() != card { return }
   @progress.take_back()
   @trail.steps.pop()
+  if @playing is some(playing) and playing.ticks > @progress.done.size { @playing = none }
 }
 
 spec fn Show.has_same_start(self, other: Show) -> Bool {
@@ -257,6 +297,7 @@ pub fn Show.finish(edit self, set: SetIndex) {
       and @progress.is_fresh_from(Patch.of(@day, set))
       and @trail.is_as_planned(@day.plan, set + 1)
       and @day_during(set) == @day
+      and @playing is none
   }
 
   // Its cards are made from just what they were made from before.
@@ -282,7 +323,9 @@ pub fn Show.reopen(edit self, set: SetIndex) -> Bool {
 
   // Only that set is reopened, and its cards start from wherever the cables are now.
   claim if result {
-    @day.plan == Plan { ..before, finished: set } and @progress.is_fresh_from(old @progress.stage)
+    @day.plan == Plan { ..before, finished: set }
+      and @progress.is_fresh_from(old @progress.stage)
+      and @playing is none
   }
 
   claim every gear: Gear {
@@ -298,13 +341,14 @@ pub fn Show.reopen(edit self, set: SetIndex) -> Bool {
   @day = day
   @progress = Progress(@progress.stage)
   @trail = @trail.afresh()
+  @playing = none
   true
 }
 
 pub fn Show.set_locks(edit self, subjects: [Subject], is_locked: Bool) {
   spec before = old @day.plan
   claim @day.plan.has_same_choices(before) and @progress == old @progress and @trail == old @trail
-  claim @past == old @past and @accounts == old @accounts
+  claim @past == old @past and @accounts == old @accounts and @playing == old @playing
 
   // Just the locks that were named are set, and none in a finished set.
   claim every at, input in before.inputs {
@@ -330,6 +374,7 @@ pub fn Show.revised(self, proposal: Plan, news: News = :nothing) -> Show? {
   claim (result is not none)
     == (is_sound(proposal) and respects(proposal, before) and news.explains(before, proposal))
   claim if result is some(show) { show.day.plan == proposal and show.progress == @progress }
+  claim if result is some(show) { show.playing?.ticks == @playing?.ticks }
 
   // No ticked card is rewritten, and no gear is moved, but for her word on what was rigged.
   claim if result is some(show) {

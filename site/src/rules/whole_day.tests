@@ -38,6 +38,8 @@ type Watch {
   show: Show,
   start: Stage,
   ticked: List<Step>,
+  // How many cards had been ticked when the band struck up.
+  struck_up_at: Int? = none,
   finished: Int,
   played: Map<Int, Seen> = Map(),
   dead: Set<Socket>,
@@ -96,6 +98,7 @@ fn play(deeds: [Deed]) {
     }
 
     expect plan.finished == watch.finished and Set.of(plan.dead) == watch.dead
+    expect watch.show.playing_set() == watch.struck_up_at.map(_ => sets[watch.finished])
     expect_gear_in_one_place(plan)
     for set in sets { watch.expect_cards_arrive(set) }
   }
@@ -120,7 +123,7 @@ fn Watch.carry_out(edit self, deed: Deed) {
     :remove_fiddler(set) => @ask(:remove_fiddler(set))
     :save_time(set) => @ask(:save_time(set))
     :tick(cards) => for _ in 0..=cards { @tick() }
-    :untick => if @ticked.pop() is some(step) { @show.untick(step.card) }
+    :untick => @untick()
     :finish => @finish()
     :reopen => @reopen()
   }
@@ -146,6 +149,12 @@ fn Watch.tick(edit self) {
   step = steps.get(@ticked.size) else return
   @show.tick(step.card)
   @ticked.push(copy step)
+  if @struck_up_at is none and @ticked.size == steps.size { @struck_up_at = @ticked.size }
+}
+
+fn Watch.untick(edit self) {
+  if @struck_up_at == @ticked.size { @struck_up_at = none }
+  if @ticked.pop() is some(step) { @show.untick(step.card) }
 }
 
 fn Watch.finish(edit self) {
@@ -153,6 +162,7 @@ fn Watch.finish(edit self) {
   @played[@finished] = @seen(@finished)
   @start = Stage.during(@show.day.plan, @finished)
   @ticked.clear()
+  @struck_up_at = none
   @finished += 1
 }
 
@@ -164,6 +174,7 @@ fn Watch.reopen(edit self) {
 
   for step in @ticked { @start.follow(step) }
   @ticked.clear()
+  @struck_up_at = none
   @played.swap_remove(set)
   @finished = set
 }

@@ -277,3 +277,21 @@ test "a finished set's card goes on saying what it said when it was ticked" {
     tab.reload()
   }
 }
+
+test "a set plays from the tick that first leaves it no cards, until that's taken back" {
+  tab = open_tab("/")
+  for _ in 0..10 { tab.click("Done") }
+  expect tab.texts(css(".now")) == ["Now"]
+  tab.click("Done")
+  give(tab, "Ansel’s vocal: SM58 B", "SM58 C")
+  for button in ["Done", "Done", "Not done", "Not done", "Not done"] {
+    expect tab.texts(css(".now")) == ["Playing"]
+    tab.click(button)
+  }
+
+  expect tab.texts(css(".now")) == ["Now"]
+  tab.click("Undo")
+  for _ in 0..2 { tab.click("Done") }
+  tab.click("Finish this set")
+  expect tab.texts(css(".now")) == ["Now"]
+}

@@ -24,7 +24,11 @@ view SetButton(set: SetIndex) {
   >
     <span class="when">
       {clock(bands[set].starts)}
-      if state.show.present_set() == set { <b class="now">"Now"</b> }
+      if state.show.present_set() == set {
+        <b class="now">
+          if state.show.playing_set() == set { "Playing" } else { "Now" }
+        </b>
+      }
     </span>
     <strong>{bands[set].name}</strong>
     <span class="fit" class.late={@is_late and not @is_finished}>
