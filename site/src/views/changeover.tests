@@ -295,3 +295,35 @@ test "a set plays from the tick that first leaves it no cards, until that's take
   tab.click("Finish this set")
   expect tab.texts(css(".now")) == ["Now"]
 }
+
+fn ask_for_sm57_c(tab: BrowserTab) {
+  tab.click("Patch")
+  tab.click("Sol’s guitar amp: e609")
+  tab.click(css(".tile strong", text: "SM57 C"))
+}
+
+test "the next band's mic is fetched from backstage once the set is playing" {
+  tab = open_tab("/")
+  for button in ["Finish this set", "Finish anyway"] { tab.click(button) }
+  for _ in 0..7 { tab.click("Done") }
+  last_card = tab.texts(css(".panel p"))
+  ask_for_sm57_c(tab)
+  expect tab.has_text(css(".explanation"), "SM57 C is backstage")
+  for button in ["Make the swap", "Cards"] { tab.click(button) }
+  expect time_of(tab, "For Sol’s guitar amp, front right. It’s rigged and waiting backstage.")
+    == "20 s"
+  expect tab.texts(css(".estimate strong")) == ["6 min 45 s"]
+  expect last_card.has(
+    "Going backstage now, to be rigged for Tin Roof Parade: SM57 C and Clip-on B"
+  )
+}
+
+test "until the set is playing, the next band's mic is in the case" {
+  tab = open_tab("/")
+  for button in ["Finish this set", "Finish anyway"] { tab.click(button) }
+  ask_for_sm57_c(tab)
+  expect tab.texts(css(".explanation"))
+    == ["SM57 C will be rigged during this set, for Zuri’s congas in Tin Roof Parade."]
+  for button in ["Make the swap", "Cards"] { tab.click(button) }
+  expect time_of(tab, "For Sol’s guitar amp, front right. It’s in the case.") == "1 min"
+}
