@@ -4,6 +4,7 @@ import json
 import random
 import ./bands { SetIndex, sets }
 import ./choice { Slot }
+import ./gear { Gear }
 import ./helpers { opening_show, slots_of }
 import ./patch { Card, Plug }
 import ./plan { Plan }
@@ -40,16 +41,33 @@ type Watch {
   ticked: List<Step>,
   // How many cards had been ticked when the band struck up.
   struck_up_at: Int? = none,
+  // What has been carried backstage since, and how many cards were ticked at the time.
+  carried: List<(Gear, Int)> = [],
   finished: Int,
   played: Map<Int, Seen> = Map(),
   dead: Set<Socket>,
 }
 
-type Seen { plan: Plan, start: Stage, ticked: List<Step> }
+type Seen { plan: Plan, start: Stage, ticked: List<Step>, carried: List<(Gear, Int)> = [] }
+
+fn Seen.stage(self) -> Stage {
+  var stage = copy @start
+  for at, step in @ticked {
+    stage.follow(step)
+    for (gear, ticks) in @carried {
+      if ticks == at + 1 { stage.lying[gear] = :backstage }
+    }
+  }
+
+  stage
+}
 
 fn Watch.seen(self, set: Int) -> Seen {
   plan = @show.day.plan
-  if set == @finished { return Seen { plan, start: @start, ticked: @ticked } }
+  if set == @finished {
+    return Seen { plan, start: @start, ticked: @ticked, carried: @carried }
+  }
+
   @played.get(set) else Seen { plan, start: Stage.during(plan, set - 1), ticked: [] }
 }
 
@@ -89,6 +107,7 @@ fn play(deeds: [Deed]) {
   for deed in deeds {
     before = copy watch.show
     watch.carry_out(deed)
+    watch.rig()
     plan = watch.show.day.plan
 
     // That includes a set that has only just been finished.
@@ -150,11 +169,31 @@ fn Watch.tick(edit self) {
   @show.tick(step.card)
   @ticked.push(copy step)
   if @struck_up_at is none and @ticked.size == steps.size { @struck_up_at = @ticked.size }
+  @rig()
+}
+
+fn Watch.rig(edit self) {
+  if @struck_up_at is none { return @carried.clear() }
+  lying = @seen(@finished).stage().lying
+  for input in @show.day.plan.inputs {
+    if input.set == @finished + 1 and input.is_rigged and lying.has(input.gear) {
+      @carried.push((input.gear, @ticked.size))
+    }
+  }
 }
 
 fn Watch.untick(edit self) {
   if @struck_up_at == @ticked.size { @struck_up_at = none }
-  if @ticked.pop() is some(step) { @show.untick(step.card) }
+  step = @ticked.pop() else return
+  @show.untick(step.card)
+
+  // The card's own gear goes back to where the card found it, and the rest stays where it is.
+  @carried = @carried.map(((gear, ticks)) => (gear, min(ticks, @ticked.size)))
+  match step.card {
+    :unplug(plug) => @carried.retain(entry => entry != (plug.gear, @ticked.size))
+    :plug_in(plug) if step.place == :backstage => @carried.push((plug.gear, @ticked.size))
+    else => {}
+  }
 }
 
 fn Watch.finish(edit self) {
@@ -255,18 +294,17 @@ fn expect_gear_in_one_place(plan: Plan) {
 
 // Doing all that the cards say leaves every cable, wedge and spare mic where the plan wants it.
 fn Watch.expect_cards_arrive(self, set: SetIndex) {
-  Seen { plan, start, ticked } = @seen(set)
-  steps = @show.steps(set)
+  seen = @seen(set)
+  (plan, ticked, steps) = (seen.plan, seen.ticked, @show.steps(set))
   expect steps[..ticked.size] == ticked
 
-  var stage = start
-  untouched = stage.holes.values().filter(plug => not steps.any(step => touches(step.card, plug)))
+  untouched =
+    seen.start.holes.values().filter(plug => not steps.any(step => touches(step.card, plug)))
   expect Set.of(@show.untouched(set)) == Set.of(untouched)
 
-  for at, step in steps {
-    if at >= ticked.size and step.card is :plug_in(plug) {
-      expect stage.lying.get(plug.gear) == step.place
-    }
+  var stage = seen.stage()
+  for step in steps[ticked.size..] {
+    if step.card is :plug_in(plug) { expect stage.lying.get(plug.gear) == step.place }
 
     stage.follow(step)
   }
@@ -280,8 +318,11 @@ fn Watch.expect_cards_arrive(self, set: SetIndex) {
   expect stage.holes == wanted.holes and stage.wedges == wanted.wedges
   expect set < @finished or stage.holes.all((hole, _) => not @dead.has(hole))
 
-  // What's rigged from the case is taken out during the set, with no card.
-  expect stage.lying.all((gear, place) => place == :gear_case or wanted.lying.get(gear) == place)
+  // What's to be rigged is carried backstage from wherever it lies, once the set is playing.
+  expect stage.lying.all(
+    (gear, place) => place == :gear_case or wanted.lying.get(gear) == :backstage
+  )
+  if set == @finished and @struck_up_at is not none { expect stage.lying == wanted.lying }
 }
 
 fn touches(card: Card, plug: Plug) -> Bool {

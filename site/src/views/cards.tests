@@ -1,6 +1,8 @@
 // The proofs follow a card's data, but the engineer follows its words, and so does this.
 import random
 import test_tabs { BrowserTab, css, open_tab }
+import ../rules/bands { bands }
+import ../rules/gear { Gear }
 import ../rules/stage { Mix }
 
 with test_tabs
@@ -43,5 +45,86 @@ test "doing as the cards say leaves just the wedges that nobody is on muted" {
 
     do_as_cards_say(tab, edit muted)
     tab.click("Finish this set")
+  }
+}
+
+// Where the gear sheet's column for the present set says that each thing is now.
+fn sheet_places(tab: BrowserTab, set: Int) -> List<Text> {
+  tab.click("Gear")
+  entries = tab.texts(css(".entry"))
+  Gear.all.map(gear => {
+    (planned, now) = entries[Int(gear) * 6 + set].cut_text(" Now ")
+    said = (now else planned).lower_ascii()
+    "{["in the case", "backstage", "set aside"].first_where(place => said.starts_with(place)) else "on stage"}"
+  })
+}
+
+fn expect_named_are(place: Str, words: [Text], places: [Text]) {
+  for text in words {
+    for gear in Gear.all.filter(gear => text.contains(gear.label)) {
+      expect "{gear.label} is {places[Int(gear)]}" == "{gear.label} is {place}"
+    }
+  }
+}
+
+fn expect_agreement(tab: BrowserTab, set: Int) {
+  places = sheet_places(tab, set)
+  tab.click("Cards")
+  var said = List<Text>()
+  for viewed in [set + 1, set] {
+    tab.click(css(".set strong", text: bands[viewed].name))
+    said += tab.texts(css(".step.next, .step.later, .panel p, .backstage"))
+  }
+
+  expect tab.count(css(".instrument:not(.awaited)")) == places.count(place => place == "on stage")
+  tab.click("Patch")
+  tab.click(css(".player:first-of-type .line:nth-child(3) .gear"))
+  said += tab.texts(css(".tile"))
+  tab.click("Close")
+  for (place, phrase) in [
+    ("in the case", "It’s in the case"), ("set aside", " is set aside"),
+    ("backstage", "It’s rigged"), ("backstage", " is backstage"), ("backstage", "Backstage"),
+    ("backstage", "backstage now"),
+  ] {
+    expect_named_are(place, said.filter(text => text.contains(phrase)), places)
+  }
+}
+
+// Changes the gear or the rigging of somebody in this band.
+fn think_again(tab: BrowserTab, set: Int, edit rng: random.Rng) {
+  tab.click(css(".set strong", text: bands[set].name))
+  tab.click("Patch")
+  line = ".player:nth-of-type({2 + rng.below(4)}) .line:nth-child(2)"
+  if rng.below(2) == 0 {
+    tab.click(css("{line} .rig"))
+  } else {
+    tab.click(css("{line} .gear"))
+    tab.click(css(".tile:nth-child({1 + rng.below(tab.count(css(".tile")))})"))
+  }
+
+  for button in ["Make the swap", "Leave it as it is", "Close"] {
+    if tab.is_visible(button) { tab.click(button) }
+  }
+}
+
+test "every screen agrees on where gear is now, through a changeover of second thoughts" {
+  set_time_limit(240s)
+  set = each(1, 2, 3, 4)
+  var rng = random.new(set)
+  tab = open_tab("/")
+  for _ in 1..set {
+    for button in ["Finish this set", "Finish anyway"] { tab.click(button) }
+  }
+
+  for (button, times) in [("Done", 0), ("Done", 3), ("Done", 30), ("Done", 1), ("Not done", 3)] {
+    tab.click("Cards")
+    for _ in 0..times {
+      if tab.is_visible(button) { tab.click(button) }
+    }
+
+    for changed in [set + 1, set] {
+      think_again(tab, changed, edit rng)
+      expect_agreement(tab, set)
+    }
   }
 }
