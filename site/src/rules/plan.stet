@@ -114,6 +114,10 @@ pub fn Plan.rigs(self, gear: Gear, set: Int) -> Bool {
   @inputs.any(input => input.set == set and input.gear == gear and input.is_rigged)
 }
 
+pub fn Plan.rigged_for(self, set: Int) -> List<Gear> {
+  @inputs.filter(input => input.set == set and input.is_rigged).map(input => input.gear)
+}
+
 pub fn Plan.inputs_where(self, is_wanted: fn(Input) -> Bool) -> List<Size> {
   var positions = List<Size>()
   for at, input in @inputs {

@@ -9,6 +9,7 @@ import ./gear { Gear }
 import ./news { News }
 import ./patch { Card, Patch, Plug }
 import ./plan { Input, Plan, Player, SetCount, Subject }
+import ./playing { Playing }
 import ./progress { Progress }
 import ./stagehand {
   after_card, after_cards, goes_on_rightly, is_same, lies_at, lists_strays, picks_up,
@@ -28,13 +29,10 @@ pub type Show {
   accounts: Map<SetIndex, Frozen<Account>> = Map(),
 }
   claim @trail.cards() == @progress.done
-
-// `ticks` is how many cards were done as the present set began to play.
-data Playing { ticks: Size }
-pub Playing is Json
+  claim if @playing is some(playing) { playing.has_rigged(@day.plan, @progress.stage) }
 
 // How far a set's changeover had got when the set was finished.
-type Account { progress: Progress, trail: Trail }
+type Account { progress: Progress, trail: Trail, backstage: Set<Gear> }
   claim @trail.cards() == @progress.done
 
 pub Account is Json
@@ -133,17 +131,43 @@ pub fn Show.progress_toward(self, set: SetIndex) -> Progress {
   @account_of(set)?.progress else Progress(patch_before(@day, set))
 }
 
-fn Show.trail_toward(self, set: SetIndex) -> Trail {
+fn Show.ticked_toward(self, set: SetIndex) -> List<Step> {
+  claim result.map(step => step.card) == @progress_toward(set).done
+
+  if set == @day.plan.finished { return @trail.steps }
+  @account_of(set)?.trail.steps else []
+}
+
+fn Show.carried_backstage(self) -> Set<Gear> { @playing?.backstage else Set() }
+
+// A trail with no steps, which starts from where gear is lying now.
+fn Show.lying(self) -> Trail { @trail.afresh(@carried_backstage()) }
+
+// Where gear is lying when the cards that are left begin.
+fn Show.lying_toward(self, set: SetIndex) -> Trail {
+  claim result.steps.is_empty()
   claim if set == @day.plan.finished {
-    identical(result, @trail)
+    identical(result, @lying())
   } else if @account_of(set) is some(account) {
-    identical(result, account.trail)
+    identical(result, account.trail.afresh(account.backstage))
   } else {
     result.is_as_planned(@day.plan, set)
   }
 
-  if set == @day.plan.finished { return @trail }
-  @account_of(set)?.trail else Trail.as_planned(@day.plan, set)
+  if set == @day.plan.finished { return @lying() }
+  account = @account_of(set) else return Trail.as_planned(@day.plan, set)
+  account.trail.afresh(account.backstage)
+}
+
+// Where this gear is now, unless it's on the stage.
+pub fn Show.place_of(self, gear: Gear) -> Place? {
+  if @progress.stage.plug_for(gear) is not none { return none }
+  @lying().place_of(gear)
+}
+
+// Whether gear that the plan rigs during this set has gone backstage for that.
+pub fn Show.has_rigged(self, gear: Gear, set: SetIndex) -> Bool {
+  @day.plan.is_finished(set) or (@playing_set() == set and @place_of(gear) == :backstage)
 }
 
 // These start from the stage as it really is, so they stay right if the plan changes halfway.
@@ -177,17 +201,24 @@ pub fn Show.untouched(self, set: SetIndex) -> List<Plug> {
 // The cards that are done, and then those that are left.
 pub fn Show.steps(self, set: SetIndex) -> List<Step> {
   claim result.map(step => step.card) == @progress_toward(set).done + @cards_left(set)
-  claim goes_on_rightly(result, @trail_toward(set), @day_during(set).plan, set)
+  claim result == @ticked_toward(set) + @trail_left(set).steps
 
-  @trail_toward(set).after(@day_during(set).plan, set, @cards_left(set)).steps
+  @ticked_toward(set) + @trail_left(set).steps
+}
+
+fn Show.trail_left(self, set: SetIndex) -> Trail {
+  claim result.cards() == @cards_left(set) and identical(result.start, @lying_toward(set).start)
+  claim goes_on_rightly(result.steps, @lying_toward(set), @day_during(set).plan, set)
+
+  @lying_toward(set).after(@day_during(set).plan, set, @cards_left(set))
 }
 
 // The gear that a change of plan has left lying about, with no card to pick it up.
 pub fn Show.strays(self, set: SetIndex) -> List<(Gear, Place)> {
-  claim lists_strays(result, @trail_toward(set).start, @steps(set), @day_during(set).plan, set)
+  spec left = @trail_left(set)
+  claim lists_strays(result, left.start, left.steps, @day_during(set).plan, set)
 
-  plan = @day_during(set).plan
-  @trail_toward(set).after(plan, set, @cards_left(set)).strays(plan, set)
+  @trail_left(set).strays(@day_during(set).plan, set)
 }
 
 pub fn Show.seconds(self, set: SetIndex) -> Int { total_seconds(@steps(set)) }
@@ -220,7 +251,9 @@ pub fn Show.tick(edit self, card: Card) {
 
   // The card goes on saying what it said when it was ticked, as do those before it.
   claim if is_next {
-    goes_on_rightly(@trail.steps, before.trail, @day.plan, @day.plan.finished)
+    @trail.steps.last() is some(step)
+      and @trail.steps == before.trail.steps + [step]
+      and goes_on_rightly([step], before.lying(), @day.plan, @day.plan.finished)
   }
 
   // A set starts playing at the tick that first leaves it no cards.
@@ -237,15 +270,17 @@ pub fn Show.tick(edit self, card: Card) {
 
   set = @present_set() else return
   if @cards_left(set).first() != card { return }
+  step = @lying().after(@day.plan, set, [card]).steps[0]
   @progress.follow(card)
-  @trail.follow(@day.plan, set, card)
+  @trail.steps.push(step)
+  @playing = @playing.map(playing => playing.after(card).rigged(@day.plan, @progress.stage))
   @play_if_ready()
 }
 
 fn Show.play_if_ready(edit self) {
   set = @present_set() else return
   if @playing is none and @cards_left(set).is_empty() {
-    @playing = Playing { ticks: @progress.done.size }
+    @playing = Playing { ticks: @progress.done.size }.rigged(@day.plan, @progress.stage)
   }
 }
 
@@ -274,8 +309,9 @@ pub fn Show.untick(edit self, card: Card) {
 
   if @progress.done.last() != card { return }
   @progress.take_back()
-  @trail.steps.pop()
+  step = @trail.steps.pop() else panic("each card that's done has a step")
   if @playing is some(playing) and playing.ticks > @progress.done.size { @playing = none }
+  @playing = @playing.map(playing => playing.before(step).rigged(@day.plan, @progress.stage))
 }
 
 spec fn Show.has_same_start(self, other: Show) -> Bool {
@@ -302,12 +338,16 @@ pub fn Show.finish(edit self, set: SetIndex) {
 
   // Its cards are made from just what they were made from before.
   claim @progress_toward(set) == old @progress_toward(set)
-  claim if set == old @day.plan.finished { identical(@trail_toward(set), old @trail) }
+  claim if set == old @day.plan.finished {
+    @ticked_toward(set) == old @trail.steps and identical(@lying_toward(set), old @lying())
+  }
+
   claim @has_same_past(old self)
 
   if set != @day.plan.finished { return }
   day = Day.of(Plan { ..@day.plan, finished: set + 1 }) else panic("finishing breaks no rule")
-  @accounts[set] = Frozen.of(Account { progress: @progress, trail: @trail })
+  @accounts[set] =
+    Frozen.of(Account { progress: @progress, trail: @trail, backstage: @carried_backstage() })
   self = Show { ..Show(day), past: @days_before(set) + [Frozen.of(day)], accounts: @accounts }
 }
 
@@ -328,19 +368,17 @@ pub fn Show.reopen(edit self, set: SetIndex) -> Bool {
       and @playing is none
   }
 
-  claim every gear: Gear {
-    lies_at(@trail.start, @trail.steps, gear) == old lies_at(@trail.start, @trail.steps, gear)
-  }
-
+  claim every gear: Gear { @place_of(gear) == old @place_of(gear) }
   claim @has_same_past(old self)
 
   if set + 1 != @day.plan.finished { return false }
   day = Day.of(Plan { ..copy @day.plan, finished: set }) else return false
+  lying = @lying()
   @past = @days_before(set)
   @accounts.swap_remove(set)
   @day = day
   @progress = Progress(@progress.stage)
-  @trail = @trail.afresh()
+  @trail = lying
   @playing = none
   true
 }
@@ -428,6 +466,7 @@ pub fn Show.revised(self, proposal: Plan, news: News = :nothing) -> Show? {
     ..self,
     day,
     trail: (copy @trail).corrected(@day.plan, proposal),
+    playing: @playing.map(playing => playing.rigged(proposal, @progress.stage)),
     past: @days_before(proposal.finished),
   }
 }

@@ -129,7 +129,8 @@ pub spec fn lists_strays(
       strays.has((gear, place))
         == (lies_at(start, steps, gear) == place
           and not is_needed(gear, plan, set)
-          and (place == :set_aside or (place == :backstage and not is_rigged(gear, plan, set + 1))))
+          and not is_rigged(gear, plan, set + 1)
+          and place != :gear_case)
     }
   }
 }

@@ -87,16 +87,25 @@ pub fn Trail.strays(self, plan: Plan, set: SetCount) -> List<(Gear, Place)> {
 }
 
 fn Trail.is_stray(self, gear: Gear, plan: Plan, set: SetCount) -> Bool {
-  (place, wanted) = (@place_of(gear), destination(plan, set, gear))
-  place != :gear_case and place != wanted and wanted != :set_aside
+  @place_of(gear) != :gear_case and destination(plan, set, gear) == :gear_case
 }
 
-// Forgets the steps, but not where they've left things.
-pub fn Trail.afresh(self) -> Trail {
+// Forgets the steps, but not where they've left things. `backstage` has been carried there since.
+pub fn Trail.afresh(self, backstage: Set<Gear>) -> Trail {
   claim result.steps.is_empty()
-  claim every gear: Gear { result.start.get(gear) == lies_at(@start, @steps, gear) }
+  claim every gear: Gear {
+    lies_at(result.start, [], gear)
+      == if backstage.has(gear) { some(Place.backstage) } else { lies_at(@start, @steps, gear) }
+  }
 
-  Trail { start: Map.of(Gear.all, gear => (gear, @place_of(gear))), steps: [] }
+  var start = copy @start
+  for step in @steps {
+    if step.card is :unplug(plug) and step.place is some(put) { start[plug.gear] = put }
+  }
+
+  for gear in backstage { start[gear] = :backstage }
+
+  Trail { start, steps: [] }
 }
 
 // It's too late to rig for the present set, so ticking or unticking an input's rigging is the

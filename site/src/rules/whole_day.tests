@@ -211,7 +211,7 @@ fn Watch.reopen(edit self) {
   expect @show.reopen(set) == can_reopen
   if not can_reopen { return }
 
-  for step in @ticked { @start.follow(step) }
+  @start = @seen(@finished).stage()
   @ticked.clear()
   @struck_up_at = none
   @played.swap_remove(set)

@@ -3,6 +3,7 @@ import icons { Icon }
 import widgets/dialog
 import widgets/toasts
 import ./cards { Standing, StayingCard, StepCard, Strays }
+import ./rigging { Rigging }
 import ../rules/bands { SetIndex, bands }
 import ../rules/timing { line_check_seconds }
 import ../state
@@ -51,6 +52,11 @@ view LastCard(set: SetIndex, cards_left: Int) {
     } else {
       <h3>"Line check, then music"</h3>
       <Strays set={set}/>
+      <Rigging
+        set={set}
+        gone="Going backstage now, to be rigged"
+        to_go="Will be rigged once the cards are done,"
+      />
       <p>
         "Allow {duration(line_check_seconds)}. {@band.name} play from {clock(@band.starts)} to {clock(@band.ends)}."
       </p>

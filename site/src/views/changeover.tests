@@ -327,3 +327,22 @@ test "until the set is playing, the next band's mic is in the case" {
   for button in ["Make the swap", "Cards"] { tab.click(button) }
   expect time_of(tab, "For Sol’s guitar amp, front right. It’s in the case.") == "1 min"
 }
+
+test "gear that's marked while a set plays goes backstage, until the tick is taken back" {
+  tab = open_tab("/")
+  for _ in 0..11 { tab.click("Done") }
+  for said in [
+    "Going backstage now, to be rigged for Dolores Tide: Clip-on A and KMS 105",
+    "KMS 105 is backstage, and isn’t needed now. Put it in the case.",
+  ] {
+    tab.click(css(".set strong", text: "Dolores Tide"))
+    for button in ["Patch", "Rig backstage: Dolores’s vocal", "Cards"] { tab.click(button) }
+    tab.reload()
+    expect tab.texts(css(".panel p"))[0] == said
+    expect tab.texts(css(".estimate strong")) == ["8 min"]
+  }
+
+  tab.click("Not done")
+  expect tab.texts(css(".panel p"))[0]
+    == "Will be rigged once the cards are done, for Dolores Tide: Clip-on A"
+}

@@ -1,4 +1,5 @@
 // The left half of a set's screens: its changeover's time, and the stage.
+import ./rigging { Rigging }
 import ./stage_drawing { StageDrawing }
 import ./time_meter { TimeMeter }
 import ../rules/bands { SetIndex, bands, gap_starts }
@@ -33,6 +34,7 @@ pub view Overview(set: SetIndex, follows_cards: Bool) {
         </b>
         for fate in Fate.all { <span class={fate.tone}>{fate.label}</span> }
       </p>
+      <Rigging set={set} gone="Backstage during the set," to_go="Will be rigged during the set,"/>
     </StageDrawing>
   </section>
 }

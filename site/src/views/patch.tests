@@ -53,7 +53,7 @@ test "an unavailable mic explains itself, and changes nothing until its swap is 
   expect tab.is_visible("Ansel’s vocal: SM58 B") and tab.is_visible("Ansel’s vocal: socket 15")
 }
 
-test "rigging a mic backstage saves time, and takes it from the band that's playing" {
+test "rigging a mic backstage saves time, and takes it from the band before" {
   tab = open_patch("Tin Roof Parade")
   tab.click("Rig backstage: Otis’s trombone")
   expect tab.texts(css(".estimate strong")) == ["11 min"]
@@ -61,7 +61,7 @@ test "rigging a mic backstage saves time, and takes it from the band that's play
   tab.click("Sol’s guitar amp: e609")
   tab.click(css(".tile strong", text: "MD 421"))
   expect tab.is_visible(
-    "MD 421 is backstage during this set, being rigged for Otis’s trombone in Tin Roof Parade."
+    "MD 421 will be rigged during this set, for Otis’s trombone in Tin Roof Parade."
   )
 }
 

@@ -43,7 +43,9 @@ view Tile(option: Choice, seconds_now: Int) {
     on.click={state.choose(option)}
   >
     <TileTitle option={option}/>
-    for at, clash in @clashes key at { <span class="reason">{brief_reason(@tried, clash)}</span> }
+    for at, clash in @clashes key at {
+      <span class="reason">{brief_reason(state.show, @tried, clash)}</span>
+    }
     if @is_chosen {
       <span class="effect">"Chosen"</span>
     } else if state.show.revised(@tried) is some(revised) {

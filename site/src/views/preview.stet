@@ -11,7 +11,7 @@ import ../words/names { duration, listed, subject_name }
 import ../words/requests { wording }
 
 pub view Preview(request: Request) {
-  live words = wording(state.plan, request)
+  live words = wording(state.show, request)
   live outcome = answer(state.show, request)
 
   <dialog.Dialog class="preview" aria-label={@words.title} on.close={state.close_preview()}>

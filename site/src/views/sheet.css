@@ -33,6 +33,6 @@ hgroup {
   line-height: 1.2;
 }
 
-small { font-size: inherit; font-weight: 400; }
+small, em { font-size: inherit; font-weight: 400; }
 .idle { --tone: white; color: var(--soft-ink); font-weight: 400; }
 .rigging { --tone: var(--soft-ink); }

@@ -36,5 +36,6 @@ view SheetCell(cell: Cell) {
   <div class="entry {cell.tone}">
     <span>{cell.title}</span>
     if not cell.detail.is_empty() { <small>" {cell.detail}"</small> }
+    if cell.now is some(now) { <em>" {now}"</em> }
   </div>
 }

@@ -34,7 +34,23 @@ test "the gear sheet gives each thing one place in each set" {
 
   // This is Clip-on A.
   expect row(tab, 14) == [
-    "In the case", "Backstage for Ines’s sax", "Ines’s sax socket 5",
-    "Backstage for Beto’s accordion", "Beto’s accordion socket 5", "In the case",
+    "In the case",
+    "Will be rigged for Ines’s sax Now in the case",
+    "Ines’s sax socket 5",
+    "Will be rigged for Beto’s accordion",
+    "Beto’s accordion socket 5",
+    "In the case",
   ]
+
+  // The present set's column also says where things are until the cards are done.
+  expect [1, 11, 19].map(number => row(tab, number)[1]) == [
+    "Pip’s kick socket 1",
+    "Goes in the case Now at front center, in 14",
+    "Felix’s keys sockets 9+10 Now backstage",
+  ]
+  tab.click("Cards")
+  for _ in 0..11 { tab.click("Done") }
+  tab.click("Gear")
+  expect [11, 14, 19].map(number => row(tab, number)[1])
+    == ["In the case", "Backstage for Ines’s sax", "Felix’s keys sockets 9+10"]
 }

@@ -9,8 +9,6 @@ figcaption {
   font-size: 0.9rem;
 }
 
-.backstage { margin: 0; }
-
 text { font-size: 15px; font-weight: 700; text-anchor: middle; dominant-baseline: central; }
 .floor { fill: #ecdcb4; stroke: #b9a36e; stroke-width: 2; }
 .board { stroke: #dfcc9c; stroke-width: 2; }

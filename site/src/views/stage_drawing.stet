@@ -1,11 +1,10 @@
 // The stage from above, with the stage box at the back and the crowd at the bottom.
 import ./stage_layout { Point, cable_end, emoji, socket_x, socket_y, spot_point, wedge_point }
-import ../rules/bands { SetIndex, bands }
+import ../rules/bands { SetIndex }
 import ../rules/cables { Cable }
 import ../rules/patch { Feed }
 import ../rules/plan { Plan, Player }
 import ../rules/stage { Mix, Socket, has_power, last_socket, sockets }
-import ../words/names { listed }
 
 pub view StageDrawing(plan: Plan, set: SetIndex, cables: [Cable], feeds: [Feed], children: view()) {
   <figure>
@@ -33,10 +32,7 @@ pub view StageDrawing(plan: Plan, set: SetIndex, cables: [Cable], feeds: [Feed],
         <NameTape player={player}/>
       }
     </svg>
-    <figcaption>
-      children()
-      <Backstage plan={plan} set={set}/>
-    </figcaption>
+    <figcaption>children()</figcaption>
   </figure>
 }
 
@@ -105,15 +101,4 @@ view NameTape(player: Player) {
     <rect x="-40" y="-12" width="80" height="24" rx="3"/>
     <text>{player.name}</text>
   </g>
-}
-
-view Backstage(plan: Plan, set: SetIndex) {
-  rigged = plan.inputs.filter(input => input.set == set + 1 and input.is_rigged)
-
-  if rigged.first() is some(first) {
-    <p class="backstage">
-      <b>"Backstage during the set, for {bands[first.set].name}: "</b>
-      {listed(rigged.map(input => "{input.gear.label}"))}
-    </p>
-  }
 }

@@ -23,12 +23,12 @@ test "the drawing follows the cards from one band's patch to the next" {
   expect tab.texts(css(".silent")) == ["Mix 1"] and tab.count(css(".sound")) == 5
 }
 
-test "a later changeover is drawn as it will end, with what's backstage then" {
+test "a later changeover is drawn as it will end, with what will be rigged then" {
   tab = open_tab("/")
   tab.click(css(".set strong", text: "Dolores Tide"))
   expect tab.texts(css(".socket.goes-in .digits")) == ["5", "14"]
   expect tab.texts(css(".socket.moves .digits")) == ["15"]
   expect tab.texts(css("g.name")) == ["Cleve", "Ruth", "Booker", "Ines", "Dolores", "Sol"]
-  expect tab.texts(css(".backstage"))
-    == ["Backstage during the set, for Tin Roof Parade: SM57 C and Clip-on B"]
+  expect tab.texts(css("figcaption .backstage"))
+    == ["Will be rigged during the set, for Tin Roof Parade: SM57 C and Clip-on B"]
 }

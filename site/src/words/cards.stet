@@ -23,11 +23,13 @@ pub fn card_title(card: Card, start: Patch, earlier: [Card]) -> Text {
 }
 
 pub fn card_detail(plan: Plan, set: SetIndex, step: Step) -> Text {
+  is_later = set > plan.finished
   match step.card {
     :unplug(plug) =>
       "From the {plug.source.label.lower_ascii()}, {plug.spot.label}. {put_away(step.place)}"
     :move(from, to) => "{move_detail(from, to)}, for {user_of(plan, set, to)}."
-    :plug_in(plug) => "For {user_of(plan, set, plug)}, {plug.spot.label}. {fetch(step.place)}"
+    :plug_in(plug) =>
+      "For {user_of(plan, set, plug)}, {plug.spot.label}. {fetch(step.place, is_later)}"
     :turn(_, toward) if toward.is_empty() => "Nobody in this band is on it."
     :turn(_, toward) => "Toward {listed(toward.map(spot => listener(plan, set, spot)))}."
   }
@@ -50,10 +52,13 @@ table put_away(place: Place?) -> Str {
   else             => "Put it in the case."
 }
 
-table fetch(place: Place?) -> Str {
-  some(:backstage) => "It’s rigged and waiting backstage."
-  some(:set_aside) => "You unplugged it earlier."
-  else             => "It’s in the case."
+// A later changeover's gear may be somewhere else for now.
+table fetch(place: Place?, is_later: Bool) -> Str {
+  some(:backstage) | false => "It’s rigged and waiting backstage."
+  some(:backstage) | true  => "It will be rigged and waiting backstage."
+  some(:set_aside) | _     => "You unplugged it earlier."
+  _                | false => "It’s in the case."
+  _                | true  => "It will be in the case."
 }
 
 fn user_of(plan: Plan, set: SetIndex, plug: Plug) -> Text {

@@ -3,8 +3,10 @@ import ./names { input_name, socket_name }
 import ../rules/bands { bands }
 import ../rules/clashes { Clash }
 import ../rules/plan { Plan }
+import ../rules/show { Show }
 
-pub fn brief_reason(plan: Plan, clash: Clash) -> Text {
+// In both, `plan` has the choice that was tried.
+pub fn brief_reason(show: Show, plan: Plan, clash: Clash) -> Text {
   match clash {
     :unsuitable(_) => "The wrong kind"
     :no_neighbor(_) => "No neighbor for stereo"
@@ -12,14 +14,16 @@ pub fn brief_reason(plan: Plan, clash: Clash) -> Text {
     :dead_socket(_, socket) => "{socket} is dead"
     :socket_taken(_, other) => input_name(plan, plan.inputs[other])
     :gear_taken(_, other) => "On {input_name(plan, plan.inputs[other])}"
-    :gear_backstage(_, rigged) => "Backstage for {band_of(plan, rigged)}"
+    :gear_backstage(at, rigged) if show.has_rigged(plan.inputs[at].gear, plan.inputs[at].set) =>
+      "Backstage for {band_of(plan, rigged)}"
+    :gear_backstage(_, rigged) => "Will be rigged for {band_of(plan, rigged)}"
     :gear_on_stage(_, playing) => "On stage with {band_of(plan, playing)}"
     :out_of_earshot(_) => "Too far away"
     :two_singers(_, other) => "{plan.players[other].name} sings on it"
   }
 }
 
-pub fn full_reason(plan: Plan, clash: Clash) -> Text {
+pub fn full_reason(show: Show, plan: Plan, clash: Clash) -> Text {
   (inputs, players) = (plan.inputs[..], plan.players[..])
   match clash {
     :unsuitable(at) => "{inputs[at].gear.label} doesn’t suit {input_name(plan, inputs[at])}."
@@ -32,7 +36,8 @@ pub fn full_reason(plan: Plan, clash: Clash) -> Text {
       "The cable for {input_name(plan, inputs[other])} is in {socket_name(inputs[other])}."
     :gear_taken(_, other) =>
       "{inputs[other].gear.label} is already on {input_name(plan, inputs[other])}."
-    :gear_backstage(_, rigged) => "{inputs[rigged].gear.label} is backstage during this set, being rigged for {input_name(plan, inputs[rigged])} in {band_of(plan, rigged)}."
+    :gear_backstage(at, rigged) if show.has_rigged(inputs[at].gear, inputs[at].set) => "{inputs[rigged].gear.label} is backstage during this set, being rigged for {input_name(plan, inputs[rigged])} in {band_of(plan, rigged)}."
+    :gear_backstage(_, rigged) => "{inputs[rigged].gear.label} will be rigged during this set, for {input_name(plan, inputs[rigged])} in {band_of(plan, rigged)}."
     :gear_on_stage(_, playing) => "{inputs[playing].gear.label} can’t be rigged backstage while it’s on {input_name(plan, inputs[playing])} in {band_of(plan, playing)}."
     :out_of_earshot(at) =>
       "The {players[at].mix.wedge.lower_ascii()} can’t be heard from the {players[at].spot.label}."

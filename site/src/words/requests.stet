@@ -7,6 +7,7 @@ import ../rules/fiddler { fiddler_name }
 import ../rules/plan { Plan }
 import ../rules/repairs { Request }
 import ../rules/search { most_changes }
+import ../rules/show { Show }
 import ../rules/stage { sockets }
 import ../rules/choice { Choice }
 
@@ -19,9 +20,10 @@ pub data Wording {
   refusal: Text = "That can’t be done.",
 }
 
-pub fn wording(plan: Plan, request: Request) -> Wording {
+pub fn wording(show: Show, request: Request) -> Wording {
+  plan = show.day.plan
   match request {
-    :choose(choice) => swap_wording(plan, choice)
+    :choose(choice) => swap_wording(show, choice)
     :mark_dead(socket) => Wording {
       title: "Socket {socket} is dead",
       explanation: "Every set that isn’t finished has to do without it.",
@@ -65,11 +67,12 @@ pub fn wording(plan: Plan, request: Request) -> Wording {
   }
 }
 
-fn swap_wording(plan: Plan, choice: Choice) -> Wording {
+fn swap_wording(show: Show, choice: Choice) -> Wording {
+  plan = show.day.plan
   tried = choice.applied_to(plan)
   Wording {
     title: "{choice_name(choice)} for {subject_name(plan, choice.slot().subject())}",
-    explanation: clashes_with(plan, choice).map(clash => full_reason(tried, clash)).join(" "),
+    explanation: clashes_with(plan, choice).map(clash => full_reason(show, tried, clash)).join(" "),
     heading: "The smallest swap that frees it",
     accept: "Make the swap",
     refusal: "No swap of up to {most_changes} other choices would free it.",

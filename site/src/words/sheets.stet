@@ -1,6 +1,6 @@
 // The whole day at a glance, with a column for each set and a row for each socket or piece of gear.
 import fields
-import ./names { input_name, socket_name }
+import ./names { input_name, socket_name, socket_numbers }
 import ../rules/bands { SetIndex, sets }
 import ../rules/cables { fate_of }
 import ../rules/day { Day }
@@ -9,8 +9,10 @@ import ../rules/patch { Plug }
 import ../rules/plan { Input }
 import ../rules/show { Show, patch_before }
 import ../rules/stage { Socket, has_power, sockets }
+import ../rules/trail { Place }
 
-pub data Cell { title: Text, detail: Text = "", tone: Literal = "idle" }
+// `now` says where gear is, if it hasn't yet got to where the present set has it.
+pub data Cell { title: Text, detail: Text = "", now: Text? = none, tone: Literal = "idle" }
 pub data Row { position: Int, name: Text, has_power: Bool }
 pub Row is fields.Fields
 
@@ -31,7 +33,7 @@ pub fn socket_cells(day: Day) -> List<List<Cell>> {
 }
 
 pub fn gear_cells(show: Show) -> List<List<Cell>> {
-  Gear.all.map(gear => sets.map(set => gear_cell(show.day_during(set), set, gear)))
+  Gear.all.map(gear => sets.map(set => gear_cell(show, set, gear)))
 }
 
 fn socket_cell(day: Day, set: SetIndex, socket: Socket) -> Cell {
@@ -48,20 +50,41 @@ fn socket_cell(day: Day, set: SetIndex, socket: Socket) -> Cell {
   if is_dead { Cell { title: "Dead", tone: "comes-out" } } else { Cell { title: "Free" } }
 }
 
-fn gear_cell(day: Day, set: SetIndex, gear: Gear) -> Cell {
-  plan = day.plan
-  for input in plan.inputs.filter(input => input.gear == gear) {
-    name = input_name(plan, input)
+fn gear_cell(show: Show, set: SetIndex, gear: Gear) -> Cell {
+  day = show.day_during(set)
+  now: Text? = if show.present_set() == set { "Now {whereabouts(show, gear)}" } else { none }
+  for input in day.plan.inputs.filter(input => input.gear == gear) {
+    name = input_name(day.plan, input)
     if input.set == set {
-      return Cell { title: name, detail: socket_name(input), tone: tone_of(day, input) }
+      cell = Cell { title: name, detail: socket_name(input), tone: tone_of(day, input) }
+      return if show.progress.stage.plugs.has(Plug.of(input)) { cell } else { Cell { ..cell, now } }
     }
 
     if input.set == set + 1 and input.is_rigged {
-      return Cell { title: "Backstage", detail: "for {name}", tone: "rigging" }
+      cell = Cell { title: "Backstage", detail: "for {name}", tone: "rigging" }
+      return if show.has_rigged(gear, set) {
+        cell
+      } else {
+        Cell { ..cell, title: "Will be rigged", now }
+      }
     }
   }
 
-  Cell { title: "In the case" }
+  if now is none or show.place_of(gear) == :gear_case { return Cell { title: "In the case" } }
+  Cell { title: "Goes in the case", now }
+}
+
+fn whereabouts(show: Show, gear: Gear) -> Text {
+  if show.place_of(gear) is some(place) { return place_name(place) }
+  plug =
+    show.progress.stage.plug_for(gear) else panic("gear that isn't lying anywhere is plugged in")
+  "at {plug.spot.label}, in {socket_numbers(plug.source, plug.socket)}"
+}
+
+table place_name(place: Place) -> Str {
+  :gear_case => "in the case"
+  :set_aside => "set aside"
+  :backstage => "backstage"
 }
 
 fn tone_of(day: Day, input: Input) -> Literal {

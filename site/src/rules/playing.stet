@@ -1,0 +1,52 @@
+// A set that's playing, and the rigging that goes on behind it.
+import json { Json }
+import ./gear { Gear }
+import ./patch { Card, Patch }
+import ./plan { Plan }
+import ./stagehand { is_rigged }
+import ./trail { Step }
+
+pub data Playing {
+  // How many cards were done as it began.
+  ticks: Size,
+  // What has gone backstage since with no card, and is still there.
+  backstage: Set<Gear> = Set(),
+}
+
+pub Playing is Json
+
+// Whether all that's to be rigged for the next band is backstage, unless it's still plugged in.
+pub fn Playing.has_rigged(self, plan: Plan, stage: Patch) -> Bool {
+  to_be_rigged(plan, stage).all(gear => @backstage.has(gear))
+}
+
+pub fn Playing.rigged(take self, plan: Plan, stage: Patch) -> Playing {
+  claim result.ticks == old @ticks and result.has_rigged(plan, stage)
+  claim every gear: Gear {
+    result.backstage.has(gear)
+      == ((old @backstage).has(gear) or to_be_rigged(plan, stage).has(gear))
+  }
+
+  for gear in to_be_rigged(plan, stage) { @backstage.add(gear) }
+
+  self
+}
+
+fn to_be_rigged(plan: Plan, stage: Patch) -> List<Gear> {
+  claim every gear: Gear {
+    result.has(gear) == (is_rigged(gear, plan, plan.finished + 1) and stage.plug_for(gear) is none)
+  }
+
+  plan.rigged_for(plan.finished + 1).filter(gear => stage.plug_for(gear) is none)
+}
+
+pub fn Playing.after(take self, card: Card) -> Playing {
+  if card is :unplug(plug) | :plug_in(plug) { @backstage.swap_remove(plug.gear) }
+  self
+}
+
+// A card that's taken back leaves its gear where it found it.
+pub fn Playing.before(take self, step: Step) -> Playing {
+  if step.card is :plug_in(plug) and step.place == :backstage { @backstage.add(plug.gear) }
+  self
+}

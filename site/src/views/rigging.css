@@ -1,0 +1,1 @@
+.backstage { margin: 0; }

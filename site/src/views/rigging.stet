@@ -1,0 +1,18 @@
+// Names the gear that's rigged during a set, for the band after.
+import ../rules/bands { SetIndex, bands }
+import ../state
+import ../words/names { listed }
+
+// `gone` begins the line for what has gone backstage, and `to_go` the line for what hasn't yet.
+pub view Rigging(set: SetIndex, gone: Str, to_go: Str) {
+  live rigged = state.show.day_during(set).plan.rigged_for(set + 1)
+
+  for has_gone in [true, false] {
+    named = @rigged.filter(gear => state.show.has_rigged(gear, set) == has_gone)
+    if named.is_empty() { continue }
+    <p class="backstage">
+      <b>"{if has_gone { gone } else { to_go }} for {bands[set + 1].name}: "</b>
+      {listed(named.map(gear => "{gear.label}"))}
+    </p>
+  }
+}
