@@ -96,7 +96,7 @@ pub fn set_locks(subjects: [Subject], is_locked: Bool) {
 
 // An available choice is made at once, and any other opens a preview of its swap.
 pub fn choose(choice: Choice) {
-  if @show.revised(choice.applied_to(@plan)) is some(outcome) {
+  if @show.with_choice(choice) is some(outcome) {
     accept(:choose(choice), outcome.day.plan)
   } else {
     preview(:choose(choice))

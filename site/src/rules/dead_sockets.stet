@@ -15,7 +15,7 @@ pub fn mark_dead(show: Show, socket: Socket) -> Show? {
 
   var plans: List<Plan> = [Plan { ..plan, dead: (plan.dead + [socket]).sorted() }]
   for at in plan.inputs_where(input => input.uses(socket)) {
-    plans = shortlist(show, mend(plans, :input(at), []))
+    plans = shortlist(show, mend(show, plans, :input(at), []))
   }
 
   quickest(show, plans, news: :socket_died(socket))

@@ -5,19 +5,24 @@ import ./ranking { quickest, shortlist }
 import ./search { mend }
 import ./show { Show }
 
-// Gives every unfinished set the drum mics and sockets that `model` has, and locks them.
+// Gives every unfinished set the drum mics and sockets that `model` has, and locks them. A set
+// that's playing has its own locked as they are.
 pub fn lock_drums(show: Show, model: SetIndex) -> Show? {
   plan = show.day.plan
-  kit = plan.inputs.filter(input => input.set == model and input.source.is_drum())
   var plans: List<Plan> = [plan]
   for set in sets[plan.finished..] {
+    kit = kit_of(plan, if show.playing_set() == set { set } else { model })
     for edit candidate in plans { fit_kit(edit candidate, set, kit) }
     for at in plan.inputs_where(input => input.set == set and input.source.is_drum()) {
-      plans = shortlist(show, mend(plans, :input(at), []))
+      plans = shortlist(show, mend(show, plans, :input(at), []))
     }
   }
 
   quickest(show, plans)
+}
+
+fn kit_of(plan: Plan, set: SetIndex) -> List<Input> {
+  plan.inputs.filter(input => input.set == set and input.source.is_drum())
 }
 
 fn fit_kit(edit plan: Plan, set: SetIndex, kit: [Input]) {

@@ -18,7 +18,7 @@ pub fn add_fiddler(show: Show, set: SetIndex) -> Show? {
   starts = gear_for(:fiddle)
     .flat_map(gear => sockets.map(socket => with_fiddler(copy plan, set, gear, socket)))
   at = plan.inputs.size
-  quickest(show, mend(starts, :input(at), [:gear(at), :socket(at)]), news: :guest_came(set))
+  quickest(show, mend(show, starts, :input(at), [:gear(at), :socket(at)]), news: :guest_came(set))
 }
 
 fn with_fiddler(take plan: Plan, set: SetIndex, gear: Gear, socket: Socket) -> Plan {

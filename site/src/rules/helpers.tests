@@ -16,6 +16,13 @@ pub fn show_before(set: SetIndex) -> Show {
   show
 }
 
+pub fn show_playing(set: SetIndex) -> Show {
+  var show = show_before(set)
+  for card in copy show.cards_left(set) { show.tick(card) }
+
+  show
+}
+
 pub fn input_at(plan: Plan, name: Str, source: Source) -> Size {
   found =
     plan.inputs.find_where(input => input.source == source and plan.player_of(input).name == name)

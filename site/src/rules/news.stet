@@ -1,10 +1,13 @@
 // Who's playing and which sockets work are facts and not choices, so only news can change them.
+// It also takes news to change a set that's playing.
 import ./bands { SetIndex }
-import ./plan { Plan, Player }
+import ./plan { Plan, Player, Subject }
 import ./stage { Socket, sockets }
 
 pub type News =
   | nothing
+  // The engineer has made a choice of her own.
+  | chose_for(Subject)
   | socket_died(Socket)
   | socket_works(Socket)
   | guest_came(SetIndex)
@@ -19,6 +22,16 @@ pub fn News.explains(self, before: Plan, after: Plan) -> Bool {
     :guest_came(set) => has_same_lineup(before, after.without_guest(set))
     :guest_left(set) => has_same_lineup(before.without_guest(set), after)
     else => has_same_lineup(before, after)
+  }
+}
+
+// Whether this may change a set's choices while it's playing.
+pub fn News.can_disturb(self, plan: Plan, set: SetIndex) -> Bool {
+  match self {
+    :chose_for(subject) => plan.set_of(subject) == set
+    :guest_came(joined) | :guest_left(joined) => joined == set
+    :socket_died(socket) => plan.input_on(set, socket) is not none
+    :nothing | :socket_works(_) => false
   }
 }
 

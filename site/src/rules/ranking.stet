@@ -1,4 +1,5 @@
 // Chooses among plans that take equally few changes, by the time that their changeovers take.
+import ./day { Day }
 import ./news { News }
 import ./plan { Plan }
 import ./show { Cost, Show }
@@ -22,5 +23,5 @@ pub fn shortlist(show: Show, plans: [Plan]) -> List<Plan> {
 // Later sets may still be on the socket that has just died, which doesn't stop the plan from being
 // timed.
 fn cost_so_far(show: Show, plan: Plan) -> Cost? {
-  (try show.revised(Plan { ..copy plan, dead: copy show.day.plan.dead })).cost()
+  show.cost_with(try Day.of(Plan { ..copy plan, dead: copy show.day.plan.dead }))
 }

@@ -27,7 +27,8 @@ pub fn Request.news(self) -> News {
     :mark_working(socket) => :socket_works(socket)
     :add_fiddler(set) => :guest_came(set)
     :remove_fiddler(set) => :guest_left(set)
-    :choose(_) | :lock_drums(_) | :save_time(_) => :nothing
+    :choose(choice) => :chose_for(choice.slot().subject())
+    :lock_drums(_) | :save_time(_) => :nothing
   }
 }
 
@@ -45,6 +46,8 @@ pub type Answer =
   | ready(Show)
   // It could be done if these were unlocked.
   | locked(List<Subject>)
+  // It would change this set, which is playing.
+  | playing(SetIndex)
   | no_way
 
 pub fn answer(show: Show, request: Request) -> Answer {
@@ -63,9 +66,9 @@ pub fn answer(show: Show, request: Request) -> Answer {
   plan = show.day.plan
   locks = plan.subjects()
     .filter(subject => plan.is_locked(subject) and not plan.is_finished(plan.set_of(subject)))
-  if locks.is_empty() { return :no_way }
+  if locks.is_empty() { return refusal(show, request) }
 
-  repaired = attempt_without(copy show, locks, request) else return :no_way
+  repaired = attempt_without(copy show, locks, request) else return refusal(show, request)
   var named = locks.filter(lock => not is_kept(lock, plan, repaired.day.plan))
 
   // That was the best repair, and a longer or slower one may get round some of its locks.
@@ -76,6 +79,21 @@ pub fn answer(show: Show, request: Request) -> Answer {
   }
 
   :locked(named)
+}
+
+// A playing band can only be in the way of another's if she asks to rig its gear. Any other clash
+// between them is cleared as easily by setting up in the gap.
+fn refusal(show: Show, request: Request) -> Answer {
+  playing = show.playing_set() else return :no_way
+  plan = show.day.plan
+  is_in_the_way = match request {
+    :choose(:rigging(at, true)) => plan.inputs[at].set == playing + 1
+      and plan.inputs.any(input => input.set == playing and input.gear == plan.inputs[at].gear)
+    :save_time(set) => set == playing
+    else => false
+  }
+
+  if is_in_the_way { :playing(playing) } else { :no_way }
 }
 
 fn can_keep(lock: Subject, among: [Subject], show: Show, request: Request) -> Bool {
@@ -148,5 +166,6 @@ fn choose(show: Show, choice: Choice) -> Show? {
 
   // It's too late to offer other gear to rig, once the band before has finished.
   if choice is :rigging(at, _) and plan.inputs[at].set == plan.finished { pinned.push(:gear(at)) }
-  quickest(show, mend([choice.applied_to(plan)], choice.slot().subject(), pinned))
+  subject = choice.slot().subject()
+  quickest(show, mend(show, [choice.applied_to(plan)], subject, pinned), news: :chose_for(subject))
 }

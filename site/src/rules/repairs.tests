@@ -1,7 +1,7 @@
 import random
 import ./bands { sets }
 import ./day { Day, is_sound }
-import ./gear { Gear }
+import ./gear { Gear, Source }
 import ./helpers { changes, input_at, opening_show, player_at, show_before, slots_of }
 import ./stage { sockets }
 import ./swap_model { expect_no_needless_change }
@@ -128,6 +128,24 @@ test "no repair of a tangled day has a change that could be taken back" (seed: u
     :ready(repaired) = answer(show, request) else continue
     expect_no_needless_change(show.day.plan, repaired.day.plan, request)
   }
+}
+
+test "gear can't be taken from a playing band to be rigged, and the refusal names them" {
+  // The first band has both stereo boxes, and the second needs one.
+  var plan = Plan {}
+  for (set, source, gear, socket) in [
+    (sets[0], Source.keys, Gear.stereo_di_a, sockets[0]),
+    (sets[0], Source.synth, Gear.stereo_di_b, sockets[2]),
+    (sets[1], Source.keys, Gear.stereo_di_a, sockets[0]),
+  ] {
+    plan.inputs.push(Input { set, spot: :riser, source, gear, socket })
+  }
+
+  plan.players = sets[..2].map(set => Player { set, spot: :riser, name: "Bo", mix: :back_left })
+  var show = Show(Day.of(plan) else panic("nothing is rigged"))
+  for card in copy show.cards_left(0) { show.tick(card) }
+  expect answer(show, :choose(:rigging(2, true))) == :playing(0)
+  expect answer(show, :choose(:socket(2, 8))) == :no_way
 }
 
 test "no swap can bridge the banks, or change a finished set" {

@@ -34,6 +34,6 @@ fn reuses(show: Show, at: Size) -> List<Plan> {
   show.progress_toward(set).stage.plugs.flat_map(plug => {
     var plan = Choice.gear(at, plug.gear).applied_to(show.day.plan)
     plan.inputs[at].socket = plug.socket
-    mend([plan], :input(at), pinned, most: 1)
+    mend(show, [plan], :input(at), pinned, most: 1)
   })
 }

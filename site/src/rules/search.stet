@@ -1,15 +1,19 @@
 // Finds the fewest changes that clear a clash. It takes one clash at a time and tries each way out
 // of it, which may cause others, and it only allows one more change once fewer have all failed.
+import ./bands { SetIndex }
 import ./choice { Choice, Slot }
 import ./clashes { Clash, clashes_of }
 import ./plan { Plan, Subject }
+import ./show { Show }
 
 // A longer chain of swaps would be too much to take in between two sets.
 pub const most_changes = 4
 
 // Returns the plans in which `subject` has no clash, and which take the fewest changes from any of
-// `starts`. Pinned slots, locked choices and finished sets are left alone.
+// `starts`. Pinned slots, locked choices and finished sets are left alone, and so is a set that's
+// playing, unless `subject` is in it.
 pub fn mend(
+  show: Show,
   starts: [Plan],
   subject: Subject,
   pinned: [Slot],
@@ -18,7 +22,8 @@ pub fn mend(
   for changes in 0..=most {
     var found = List<Plan>()
     for plan in starts {
-      var search = Search { plan, watched: [subject], settled: pinned }
+      spared = if show.playing_set() == plan.set_of(subject) { none } else { show.playing_set() }
+      var search = Search { plan, watched: [subject], settled: pinned, spared }
       search.explore(changes, edit found)
     }
 
@@ -29,7 +34,7 @@ pub fn mend(
 }
 
 // `watched` has whatever may have a clash, and `settled` the slots that mustn't change again.
-type Search { plan: Plan, watched: List<Subject>, settled: List<Slot> }
+type Search { plan: Plan, watched: List<Subject>, settled: List<Slot>, spared: SetIndex? }
 
 fn Search.explore(edit self, changes_left: Int, edit found: List<Plan>) {
   clashes = @watched.flat_map(subject => clashes_of(@plan, subject))
@@ -54,6 +59,10 @@ fn Search.explore(edit self, changes_left: Int, edit found: List<Plan>) {
 }
 
 fn Search.ways_out(self, clash: Clash) -> List<Choice> {
-  free = clash.slots().filter(slot => not @settled.has(slot) and not @plan.is_held(slot.subject()))
+  free = clash.slots().filter(slot => not @settled.has(slot) and @may_change(slot.subject()))
   free.flat_map(slot => slot.options(@plan).filter(option => option != slot.chosen_in(@plan)))
+}
+
+fn Search.may_change(self, subject: Subject) -> Bool {
+  not @plan.is_held(subject) and @spared != @plan.set_of(subject)
 }

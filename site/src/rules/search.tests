@@ -1,10 +1,8 @@
 // Every option that a picker offers is compared with swap_model.tests, on several kinds of day.
-import ./bands { SetIndex }
 import ./dead_sockets { mark_dead }
 import ./drums { lock_drums }
 import ./fiddler { add_fiddler }
-import ./helpers { input_at, opening_show, player_at, show_before, slots_of }
-import ./show { Show }
+import ./helpers { input_at, opening_show, player_at, show_before, show_playing, slots_of }
 import ./swap_model { expect_smallest_swap, swaps_within }
 
 fn choices_in(plan: Plan, set: SetIndex) -> List<Choice> {
@@ -41,6 +39,13 @@ test "swaps are the smallest halfway through each changeover, when it's too late
   for card in copy show.cards_left(set)[..3] { show.tick(card) }
   expect expect_smallest_swaps(show, set).has(2)
   expect set == 5 or expect_smallest_swaps(show, set + 1).has(2)
+}
+
+test "swaps are the smallest that leave a playing band alone, unless they're for that band" {
+  set_time_limit(120s)
+  set: SetIndex = each(1, 2, 3, 4)
+  show = show_playing(set)
+  expect expect_smallest_swaps(show, set).has(2) and expect_smallest_swaps(show, set + 1).has(2)
 }
 
 test "swaps are the smallest with dead sockets, up to four changes and no further" {

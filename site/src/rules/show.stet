@@ -410,7 +410,10 @@ pub fn Show.set_locks(edit self, subjects: [Subject], is_locked: Bool) {
 pub fn Show.revised(self, proposal: Plan, news: News = :nothing) -> Show? {
   spec before = @day.plan
   claim (result is not none)
-    == (is_sound(proposal) and respects(proposal, before) and news.explains(before, proposal))
+    == (is_sound(proposal)
+      and respects(proposal, before)
+      and news.explains(before, proposal)
+      and not @is_disturbed_by(proposal, news))
   claim if result is some(show) { show.day.plan == proposal and show.progress == @progress }
   claim if result is some(show) { show.playing?.ticks == @playing?.ticks }
 
@@ -445,6 +448,17 @@ pub fn Show.revised(self, proposal: Plan, news: News = :nothing) -> Show? {
   // Nor is anything that was backstage or in the case while it played.
   claim if result is some(show) { show.has_same_past(self) }
 
+  // A band that's playing keeps each cable and wedge, unless she has chosen for that band, its
+  // guest has come or gone, or one of its sockets has died.
+  claim if result is some(show) and @playing_set() is some(set) {
+    is_same(Patch.of(show.day, set).wiring(), Patch.of(@day, set).wiring()) or match news {
+      :chose_for(subject) => before.set_of(subject) == set
+      :guest_came(joined) | :guest_left(joined) => joined == set
+      :socket_died(socket) => any plug in Patch.of(@day, set).plugs { plug.uses(socket) }
+      else => false
+    }
+  }
+
   // Nobody is dropped or added, and no instrument changes, but for a guest who has come or gone.
   claim if result is not none { news.keeps_everyone(before, proposal) }
 
@@ -461,7 +475,20 @@ pub fn Show.revised(self, proposal: Plan, news: News = :nothing) -> Show? {
   claim if result is not none { news.keeps_dead_sockets(before, proposal) }
 
   if not respects(proposal, @day.plan) or not news.explains(@day.plan, proposal) { return none }
-  day = try Day.of(proposal)
+  if @is_disturbed_by(proposal, news) { return none }
+  @with_day(try Day.of(proposal))
+}
+
+// This is none unless the choice is available.
+pub fn Show.with_choice(self, choice: Choice) -> Show? {
+  @revised(choice.applied_to(@day.plan), news: :chose_for(choice.slot().subject()))
+}
+
+// Times a day that a search is only partway to.
+pub fn Show.cost_with(self, day: Day) -> Cost { @with_day(day).cost() }
+
+fn Show.with_day(self, day: Day) -> Show {
+  proposal = day.plan
   Show {
     ..self,
     day,
@@ -484,7 +511,7 @@ pub proof fn available_choice_is_taken(show: Show, choice: Choice) {
   require not plan.is_held(subject) and clashes_with(plan, choice).is_empty()
 
   spec proposal = choice.applied_to(plan)
-  claim if show.revised(proposal) returns outcome { outcome is not none }
+  claim if show.with_choice(choice) returns outcome { outcome is not none }
 
   prove every at, input in plan.inputs { input.is_same_part(proposal.inputs[at]) } by {
     cases choice
@@ -494,11 +521,29 @@ pub proof fn available_choice_is_taken(show: Show, choice: Choice) {
     cases choice
   }
 
-  prove News.nothing.explains(plan, proposal) by { cases choice }
+  prove News.chose_for(subject).explains(plan, proposal) by { cases choice }
   prove respects(proposal, plan) by { cases choice }
   prove every at in 0..proposal.inputs.size { is_input_sound(proposal, at) } by { cases choice }
   prove every at in 0..proposal.players.size { is_player_sound(proposal, at) } by { cases choice }
   prove is_sound(proposal) by { cases choice }
+}
+
+fn Show.is_disturbed_by(self, proposal: Plan, news: News) -> Bool {
+  set = @playing_set() else return false
+  not news.can_disturb(@day.plan, set)
+    and not (has_choices_of(proposal, @day.plan, set) and has_choices_of(@day.plan, proposal, set))
+}
+
+// Whether `plan` has all that `other` has chosen for this set, locked or not.
+fn has_choices_of(plan: Plan, other: Plan, set: SetIndex) -> Bool {
+  other.inputs.all(
+    input => input.set != set
+      or plan.inputs.any(kept => Input { ..kept, is_locked: input.is_locked } == input)
+  )
+    and other.players.all(
+      player => player.set != set
+        or plan.players.any(kept => kept.is_same_person(player) and kept.mix == player.mix)
+    )
 }
 
 fn respects(proposal: Plan, before: Plan) -> Bool {

@@ -1,5 +1,5 @@
 import json
-import ./helpers { input_at, opening_show, player_at, show_before }
+import ./helpers { input_at, opening_show, player_at, show_before, show_playing }
 
 fn tick_next(edit show: Show, count: Int) {
   for _ in 0..count { show.tick(copy show.cards_left(1)[0]) }
@@ -25,10 +25,8 @@ test "only the next card can be ticked, and only the last can be taken back" {
 test "a change of plan halfway leaves the done cards, and starts from where the cables are" {
   var show = opening_show()
   tick_next(edit show, 11)
-  var plan = copy show.day.plan
-  at = input_at(plan, "Ansel", :vocal)
-  plan.inputs[at].socket = 16
-  changed = show.revised(plan) else panic("socket 16 is free")
+  at = input_at(show.day.plan, "Ansel", :vocal)
+  changed = show.with_choice(:socket(at, 16)) else panic("socket 16 is free")
   expect changed.cards_left(1) is [:move(from, to)] and (from.socket, to.socket) == (15, 16)
   expect changed.seconds(1) == 480 + 20
 }
@@ -114,6 +112,21 @@ test "a socket dies or works again only with news of that socket" {
   expect not accepts(show, plan => plan.dead = [7, 8])
   expect not accepts(show, plan => plan.dead = [8], news: :socket_died(8))
   expect accepts(show, plan => plan.dead = [7, 8], news: :socket_died(8))
+}
+
+test "a proposal is refused if it changes a playing set without news of that set" {
+  show = show_playing(1)
+  plan = show.day.plan
+  (ansel, ines, pip) =
+    (input_at(plan, "Ansel", :vocal), input_at(plan, "Ines", :sax), player_at(plan, "Pip"))
+  for (news, is_allowed) in [
+    (News.chose_for(:input(ansel)), true), (News.guest_left(1), true),
+    (News.chose_for(:input(ines)), false), (News.guest_left(2), false), (News.nothing, false),
+  ] {
+    expect accepts(show, next => next.inputs[ansel].socket = 16, news: news) == is_allowed
+    expect accepts(show, next => next.players[pip].mix = :back_left, news: news) == is_allowed
+    expect accepts(show, next => next.inputs[ansel].is_locked = true, news: news)
+  }
 }
 
 fn accepts(show: Show, change: fn(edit Plan), news: News = :nothing) -> Bool {

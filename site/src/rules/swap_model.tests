@@ -12,12 +12,15 @@ import ./stage { Mix, reaches, sockets }
 pub fn expect_smallest_swap(show: Show, choice: Choice) -> Int? {
   offer = answer(show, :choose(choice))
   for size in 0..=4 {
-    plans = swaps_within(show.day.plan, choice, size)
+    plans = fair_swaps(show, choice, size)
     if plans.is_empty() { continue }
 
     :ready(swapped) = offer else panic("a swap of {size} was missed")
     expect plans.has(swapped.day.plan)
-    costs = plans.map(plan => (show.revised(plan) else panic("a fair swap was refused")).cost())
+    news = Request.choose(choice).news()
+    costs = plans.map(
+      plan => (show.revised(plan, news: news) else panic("a fair swap was refused")).cost()
+    )
     expect swapped.cost() == costs.min()
     return size
   }
@@ -29,9 +32,23 @@ pub fn expect_smallest_swap(show: Show, choice: Choice) -> Int? {
     if offer is :locked(named) { copy named } else { show.day.plan.subjects() },
     false,
   )
-  can_be_freed = any size in 0..=4 { not swaps_within(unlocked.day.plan, choice, size).is_empty() }
+  can_be_freed = any size in 0..=4 { not fair_swaps(unlocked, choice, size).is_empty() }
   expect can_be_freed == (offer is :locked(_))
+
+  // So is a band that's playing, if it's all that stands in the way.
+  if not can_be_freed and show.playing_set() is some(playing) {
+    expect offer == :playing(playing) or swaps_within(unlocked.day.plan, choice, 4).is_empty()
+  }
+
   none
+}
+
+fn fair_swaps(show: Show, choice: Choice, most: Int) -> List<Plan> {
+  plan = show.day.plan
+  swaps = swaps_within(plan, choice, most)
+  playing = show.playing_set() else return swaps
+  if plan.set_of(choice.slot().subject()) == playing { return swaps }
+  swaps.filter(swap => plan.inputs.all(input => input.set != playing or swap.inputs.has(input)))
 }
 
 // Takes back each change of a repair by itself, but for those that she asked for. Each time, a rule

@@ -28,6 +28,7 @@ type Deed =
   | remove_fiddler(SetIndex)
   | save_time(SetIndex)
   | tick(cards: SetIndex)
+  | tick_all
   | untick
   | finish
   | reopen
@@ -83,7 +84,7 @@ test "the rules hold through long days of second thoughts" (seed: u32) {
   for _ in 0..40 {
     (slot, option) = (u8(rng.below(256)), u8(rng.below(256)))
     set = sets[rng.below(sets.size)]
-    deeds.push(match rng.below(32) {
+    deeds.push(match rng.below(36) {
       0..=12 => :choose_late(slot, option)
       13..=18 => :tick(set)
       19..=20 => :untick
@@ -93,6 +94,7 @@ test "the rules hold through long days of second thoughts" (seed: u32) {
       28 => :mark_working(slot)
       29 => :add_fiddler(set)
       30 => :remove_fiddler(set)
+      31..=34 => :tick_all
       else => :lock(slot)
     })
   }
@@ -142,6 +144,7 @@ fn Watch.carry_out(edit self, deed: Deed) {
     :remove_fiddler(set) => @ask(:remove_fiddler(set))
     :save_time(set) => @ask(:save_time(set))
     :tick(cards) => for _ in 0..=cards { @tick() }
+    :tick_all => for _ in 0..40 { @tick() }
     :untick => @untick()
     :finish => @finish()
     :reopen => @reopen()
@@ -229,6 +232,7 @@ fn Watch.ask(edit self, request: Request) {
     :ready(repaired) => {
       expect_left_alone(@show.day.plan, repaired.day.plan)
       expect_no_needless_change(@show.day.plan, repaired.day.plan, request)
+      @expect_playing_band_left_alone(request, repaired.day.plan)
       @witness(request, repaired.day.plan)
       @show = repaired
     }
@@ -237,6 +241,7 @@ fn Watch.ask(edit self, request: Request) {
       @show.set_locks(subjects, false)
       expect answer(@show, request) is :ready(_)
     }
+    :playing(set) => expect set == @finished and @struck_up_at is not none
     :no_way => expect request is not :mark_working(_)
   }
 }
@@ -256,7 +261,7 @@ fn Watch.witness(edit self, request: Request, after: Plan) {
     :mark_working(socket) => _ = @dead.swap_remove(socket)
     :add_fiddler(set) => expect fiddles_in(after, set) == 1
     :remove_fiddler(set) => expect fiddles_in(after, set) == 0
-    :lock_drums(model) => expect_one_kit(after, model)
+    :lock_drums(model) => expect_one_kit(after, model, @show.playing_set())
     :save_time(_) => {}
   }
 }
@@ -265,10 +270,10 @@ fn fiddles_in(plan: Plan, set: SetIndex) -> Int {
   plan.inputs.count(input => input.set == set and input.source == :fiddle)
 }
 
-fn expect_one_kit(plan: Plan, model: SetIndex) {
+fn expect_one_kit(plan: Plan, model: SetIndex, playing: SetIndex?) {
   drums = plan.inputs.filter(input => input.spot == :riser)
   to_come = drums.filter(drum => drum.set >= plan.finished)
-  kits = to_come + drums.filter(drum => drum.set == model)
+  kits = to_come.filter(drum => playing != drum.set) + drums.filter(drum => drum.set == model)
   expect to_come.all(drum => drum.is_locked)
   expect Set.of(kits.map(drum => (drum.source, drum.gear, drum.socket))).size == 3
 }
@@ -282,6 +287,19 @@ fn expect_left_alone(before: Plan, after: Plan) {
   for player in before.players {
     if player.is_locked or player.set < before.finished { expect after.players.has(player) }
   }
+}
+
+fn Watch.expect_playing_band_left_alone(self, request: Request, after: Plan) {
+  before = @show.day.plan
+  may_change = @struck_up_at is none or match request {
+    :choose(choice) => before.set_of(choice.slot().subject()) == @finished
+    :add_fiddler(set) | :remove_fiddler(set) => set == @finished
+    :mark_dead(socket) => Stage.during(before, @finished).holes.has(socket)
+    else => false
+  }
+
+  (was, now) = (Stage.during(before, @finished), Stage.during(after, @finished))
+  expect may_change or (now.holes == was.holes and now.wedges == was.wedges)
 }
 
 fn expect_gear_in_one_place(plan: Plan) {

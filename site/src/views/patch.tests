@@ -137,3 +137,51 @@ test "a swap lists a change of rigging, and spares gear that has been rigged alr
     "Booker’s keys: set up in the gap → rigged backstage",
   ]
 }
+
+fn play_kite_hospital() -> BrowserTab {
+  tab = open_tab("/")
+  for _ in 0..11 { tab.click("Done") }
+  tab
+}
+
+fn swap_for_sm57_a(tab: BrowserTab) -> List<Text> {
+  tab.click(css(".set strong", text: "Dolores Tide"))
+  tab.click("Patch")
+  tab.click("Ines’s sax: Clip-on A")
+  tab.click(css(".tile strong", text: "SM57 A"))
+  expect tab.count(css(".warning")) == 0
+  tab.texts(css(".set-changes li"))
+}
+
+test "a swap for the next band works round the one that's playing" {
+  tab = play_kite_hospital()
+  expect swap_for_sm57_a(tab) == [
+    "Cleve’s snare: SM57 A → SM57 B",
+    "Ines’s sax: Clip-on A → SM57 A",
+    "Ines’s sax: rigged backstage → set up in the gap",
+  ]
+  for button in ["Leave it as it is", "Close", "Cards"] { tab.click(button) }
+  tab.click(css(".now"))
+  tab.click("Not done")
+  expect swap_for_sm57_a(tab) == [
+    "Pip’s snare: SM57 A → SM57 B",
+    "Cleve’s snare: SM57 A → SM57 B",
+    "Ines’s sax: Clip-on A → SM57 A",
+  ]
+}
+
+test "her own swap for the playing band warns her, and Save time is refused" {
+  tab = play_kite_hospital()
+  tab.click("Patch")
+  tab.click("Ansel’s vocal: SM58 B")
+  tab.click(css(".tile strong", text: "KMS 105"))
+  expect tab.texts(css(".warning"))
+    == ["Kite Hospital are playing, and this would change their patch."]
+  tab.click("Make the swap")
+  expect tab.is_visible("Ansel’s vocal: KMS 105")
+
+  // Going back to the mic that's plugged in would be quicker.
+  tab.click("Save time")
+  expect tab.texts(css(".refusal"))
+    == ["Kite Hospital are playing, and no way was found that leaves their patch alone."]
+}

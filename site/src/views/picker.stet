@@ -48,7 +48,7 @@ view Tile(option: Choice, seconds_now: Int) {
     }
     if @is_chosen {
       <span class="effect">"Chosen"</span>
-    } else if state.show.revised(@tried) is some(revised) {
+    } else if state.show.with_choice(option) is some(revised) {
       extra = revised.cost().seconds - seconds_now
       <span class="effect" class.saves={extra < 0}>{effect(extra)}</span>
     }

@@ -30,3 +30,13 @@ li b { padding: 0.05rem 0.35rem; border-radius: 0.3rem; background: var(--sun); 
 }
 
 .refusal p { margin: 0; }
+
+.warning {
+  display: flex;
+  align-items: center;
+  gap: 0.6rem;
+  padding: 0.8rem 1rem;
+  border-radius: var(--radius);
+  background: var(--sun);
+  font-weight: 700;
+}

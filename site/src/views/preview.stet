@@ -17,6 +17,12 @@ pub view Preview(request: Request) {
   <dialog.Dialog class="preview" aria-label={@words.title} on.close={state.close_preview()}>
     <h2 id="preview-title" tabindex="-1" autofocus>{@words.title}</h2>
     <p class="explanation">{@words.explanation}</p>
+    if state.show.playing_set() is some(set) and request.news().can_disturb(state.plan, set) {
+      <p class="warning">
+        <Icon name={icons.triangle_alert}/>
+        "{bands[set].name} are playing, and this would change their patch."
+      </p>
+    }
     match @outcome {
       :ready(repaired) => {
         <h3>{@words.heading}</h3>
@@ -26,6 +32,9 @@ pub view Preview(request: Request) {
         for set in sets { <SetChanges set={set} repaired={repaired}/> }
       }
       :locked(subjects) => <LocksInTheWay subjects={subjects}/>
+      :playing(set) => <p class="refusal">
+        "{bands[set].name} are playing, and no way was found that leaves their patch alone."
+      </p>
       :no_way => <p class="refusal">{@words.refusal}</p>
     }
     <footer>

@@ -39,9 +39,48 @@ test "a socket that dies once it's plugged gets a card to move the cable" {
   tab = open_tab("/")
   for _ in 0..11 { tab.click("Done") }
   tap_socket(tab, 6)
+  expect tab.texts(css(".warning")) == [playing_warning]
+  expect tab.texts(css(".set-changes li"))[0] == "Ansel’s acoustic guitar: socket 6 → socket 5"
   tab.click("Mark it dead")
-  expect tab.texts(css(".next h3")) == ["Repatch Active DI B"]
-  expect tab.texts(css(".next .jack")) == ["6", "5"] and tab.count(css(".step")) == 12
+  for _ in 0..2 {
+    expect tab.texts(css(".next h3")) == ["Repatch Active DI B"]
+    expect tab.texts(css(".next .jack")) == ["6", "5"] and tab.count(css(".step")) == 12
+    expect tab.texts(css(".now")) == ["Playing"]
+    tab.reload()
+  }
+}
+
+const playing_warning = "Kite Hospital are playing, and this would change their patch."
+
+test "the playing band's fiddler brings a warning, and a socket that it doesn't use brings none" {
+  tab = open_tab("/")
+  for _ in 0..11 { tab.click("Done") }
+  for (ask, accept) in [("Add fiddler", "Add her"), ("Remove fiddler", "Remove her")] {
+    tab.click(ask)
+    expect tab.texts(css(".warning")) == [playing_warning]
+    tab.click(accept)
+  }
+
+  tap_socket(tab, 5)
+  expect tab.is_visible("Mark it dead") and tab.count(css(".warning")) == 0
+}
+
+test "a playing band's drums are locked as they are" {
+  tab = open_tab("/")
+  for _ in 0..11 { tab.click("Done") }
+  tab.click(css(".set strong", text: "Tin Roof Parade"))
+  for button in ["Lock drums", "Lock them", "Patch"] { tab.click(button) }
+  kit = css(".gear:disabled, .sockets:disabled")
+  for band in ["Dolores Tide", "Tin Roof Parade", "Night Bus Cumbia", "Velvet Antenna"] {
+    tab.click(css(".set strong", text: band))
+    expect tab.texts(kit) == ["D112", "1", "SM57 A", "3", "KM 184 A 48V", "4"]
+  }
+
+  tab.click(css(".now"))
+  expect tab.texts(kit) == ["Beta 52", "1", "SM57 A", "2", "KM 184 A 48V", "3"]
+  expect tab.is_visible("Noor’s bass: socket 4")
+  tab.click("Cards")
+  expect tab.count(css(".step")) == 11
 }
 
 test "a finished set keeps its dead socket, and so can't be reopened" {

@@ -39,7 +39,12 @@ pub fn wording(show: Show, request: Request) -> Wording {
     }
     :lock_drums(model) => Wording {
       title: "Lock the drums for the day",
-      explanation: "Every drummer to come gets the mics and sockets that {bands[model].name} have, and no repair will move them.",
+      explanation: "Every drummer to come gets the mics and sockets that {bands[model].name} have, and no repair will move them."
+        + if show.playing_set() is some(playing) {
+          " {bands[playing].name} are playing, so theirs are locked as they are."
+        } else {
+          ""
+        },
       heading: "What changes",
       accept: "Lock them",
       refusal: "No way was found to fit the other players round this kit.",
