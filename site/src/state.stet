@@ -103,13 +103,16 @@ pub fn choose(choice: Choice) {
   }
 }
 
-pub fn accept(request: Request, proposal: Plan) {
+pub fn accept(request: Request, proposal: Plan, lifted: [Subject] = []) {
   // When two dialogs close together, the browser doesn't give the focus back.
   if @picking is some(slot) { Window.focus(button_id(slot)) }
   if @is_checking_sockets { Window.focus("socket-check") }
   close_dialogs()
   news = request.news()
-  change(it => it = it.revised(proposal, news: news) else panic("only allowed plans are offered"))
+  change(
+    it => it =
+      it.unlocked(lifted).revised(proposal, news: news) else panic("only allowed plans are offered")
+  )
 }
 
 // The button that opens a slot's picker.

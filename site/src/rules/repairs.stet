@@ -68,7 +68,7 @@ pub fn answer(show: Show, request: Request) -> Answer {
     .filter(subject => plan.is_locked(subject) and not plan.is_finished(plan.set_of(subject)))
   if locks.is_empty() { return refusal(show, request) }
 
-  repaired = attempt_without(copy show, locks, request) else return refusal(show, request)
+  repaired = attempt(show.unlocked(locks), request) else return refusal(show, request)
   var named = locks.filter(lock => not is_kept(lock, plan, repaired.day.plan))
 
   // That was the best repair, and a longer or slower one may get round some of its locks.
@@ -97,12 +97,7 @@ fn refusal(show: Show, request: Request) -> Answer {
 }
 
 fn can_keep(lock: Subject, among: [Subject], show: Show, request: Request) -> Bool {
-  attempt_without(copy show, among.filter(other => other != lock), request) is not none
-}
-
-fn attempt_without(take show: Show, locks: [Subject], request: Request) -> Show? {
-  show.set_locks(locks, false)
-  attempt(show, request)
+  attempt(show.unlocked(among.filter(other => other != lock)), request) is not none
 }
 
 // Whether a repair that was free to change this locked choice left it as it was.

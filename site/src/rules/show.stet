@@ -405,6 +405,11 @@ pub fn Show.set_locks(edit self, subjects: [Subject], is_locked: Bool) {
   @day = Day.of(plan) else panic("a lock breaks no rule")
 }
 
+pub fn Show.unlocked(take self, subjects: [Subject]) -> Show {
+  @set_locks(subjects, false)
+  self
+}
+
 // Every choice, swap and repair has to get through here, so the searches that propose them don't
 // have to be trusted.
 pub fn Show.revised(self, proposal: Plan, news: News = :nothing) -> Show? {

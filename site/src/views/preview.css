@@ -31,7 +31,7 @@ li b { padding: 0.05rem 0.35rem; border-radius: 0.3rem; background: var(--sun); 
 
 .refusal p { margin: 0; }
 
-.warning {
+.warning, .lifted {
   display: flex;
   align-items: center;
   gap: 0.6rem;
@@ -40,3 +40,5 @@ li b { padding: 0.05rem 0.35rem; border-radius: 0.3rem; background: var(--sun); 
   background: var(--sun);
   font-weight: 700;
 }
+
+.lifted { background: var(--ink); color: var(--sun); }

@@ -11,8 +11,16 @@ import ../words/names { duration, listed, subject_name }
 import ../words/requests { wording }
 
 pub view Preview(request: Request) {
+  // These stay locked until she accepts.
+  var lifted: List<Subject> = []
+
   live words = wording(state.show, request)
-  live outcome = answer(state.show, request)
+  live outcome = answer(state.show.unlocked(@lifted), request)
+
+  fn look_again_without(locks: [Subject]) {
+    @lifted += locks
+    Window.focus("preview-title")
+  }
 
   <dialog.Dialog class="preview" aria-label={@words.title} on.close={state.close_preview()}>
     <h2 id="preview-title" tabindex="-1" autofocus>{@words.title}</h2>
@@ -25,13 +33,21 @@ pub view Preview(request: Request) {
     }
     match @outcome {
       :ready(repaired) => {
+        if not @lifted.is_empty() {
+          <p class="lifted">
+            <Icon name={icons.lock_open}/>"This would unlock {lock_names(@lifted)}."
+          </p>
+        }
         <h3>{@words.heading}</h3>
         if sets.all(set => differences(state.plan, repaired.day.plan, set).is_empty()) {
           <p>"Nothing has to move."</p>
         }
         for set in sets { <SetChanges set={set} repaired={repaired}/> }
       }
-      :locked(subjects) => <LocksInTheWay subjects={subjects}/>
+      :locked(subjects) => <LocksInTheWay
+        subjects={subjects}
+        on.unlock={look_again_without(subjects)}
+      />
       :playing(set) => <p class="refusal">
         "{bands[set].name} are playing, and no way was found that leaves their patch alone."
       </p>
@@ -40,7 +56,10 @@ pub view Preview(request: Request) {
     <footer>
       <button on.click={state.close_preview()}>"Leave it as it is"</button>
       if @outcome is :ready(repaired) {
-        <button class="primary" on.click={state.accept(request, repaired.day.plan)}>
+        <button
+          class="primary"
+          on.click={state.accept(request, repaired.day.plan, lifted: @lifted)}
+        >
           {@words.accept}
         </button>
       }
@@ -48,17 +67,14 @@ pub view Preview(request: Request) {
   </dialog.Dialog>
 }
 
-view LocksInTheWay(subjects: [Subject]) {
-  fn unlock() {
-    state.set_locks(subjects, false)
-    Window.focus("preview-title")
-  }
+fn lock_names(subjects: [Subject]) -> Text {
+  listed(subjects.map(subject => subject_name(state.plan, subject)))
+}
 
+view LocksInTheWay(subjects: [Subject], on.unlock) {
   <div class="refusal">
-    <p>
-      "That would change what you’ve locked: {listed(subjects.map(subject => subject_name(state.plan, subject)))}."
-    </p>
-    <button on.click={unlock()}>
+    <p>"That would change what you’ve locked: {lock_names(subjects)}."</p>
+    <button on.click={on.unlock()}>
       <Icon name={icons.lock_open}/>"Unlock and look again"
     </button>
   </div>

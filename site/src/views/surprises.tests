@@ -128,6 +128,33 @@ test "a dead socket doesn't move a locked drum until it's unlocked" {
   expect tab.is_disabled("Pip’s snare: socket 2") and not tab.is_disabled("Pip’s kick: Beta 52")
 }
 
+// Each band's locked drum sockets, from Kite Hospital on.
+fn locked_sockets(tab: BrowserTab) -> List<Text> {
+  List.filled_by(5, at => {
+    tab.click(css("#set-{at + 1}"))
+    tab.texts(css(".sockets:disabled")).join(" ")
+  })
+}
+
+test "locks are lifted only when the repair is accepted, and come back with one Undo" {
+  tab = open_tab("/")
+  for button in ["Lock drums", "Lock them", "Patch"] { tab.click(button) }
+  saved = tab.stored(:unsent, "show")
+  tap_socket(tab, 1)
+  tab.click("Unlock and look again")
+  expect tab.texts(css(".lifted"))
+    == ["This would unlock Pip’s kick, Cleve’s kick, Remy’s kick, Chela’s kick and Dag’s kick."]
+  for button in ["Leave it as it is", "Close"] { tab.click(button) }
+  expect locked_sockets(tab) == List.filled(5, "1 2 3") and tab.stored(:unsent, "show") == saved
+
+  tap_socket(tab, 1)
+  for button in ["Unlock and look again", "Mark it dead"] { tab.click(button) }
+  expect locked_sockets(tab) == List.filled(5, "2 3") and tab.is_visible("Dead: 1")
+  expect not tab.texts(css(".sockets")).has("1")
+  tab.click("Undo")
+  expect locked_sockets(tab) == List.filled(5, "1 2 3") and tab.is_visible("Dead socket")
+}
+
 test "a finished set's locks are never said to be in the way" {
   tab = open_tab("/")
   for button in ["Lock drums", "Lock them", "Finish this set", "Finish anyway"] {
