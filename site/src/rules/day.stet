@@ -24,6 +24,9 @@ pub fn is_sound(plan: Plan) -> Bool {
   (every at in 0..plan.inputs.size { is_input_sound(plan, at) })
     and (every at in 0..plan.players.size { is_player_sound(plan, at) })
     and plan.inputs.all(input => plan.players.any(player => player.plays(input)))
+    and plan.left_out.all(
+      part => plan.players.any(player => player.set == part.set and player.spot == part.spot)
+    )
 }
 
 pub fn is_input_sound(plan: Plan, at: Size) -> Bool {

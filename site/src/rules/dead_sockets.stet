@@ -1,24 +1,38 @@
 // Moves every unfinished set off a socket that has died.
-import ./bands { sets }
-import ./plan { Plan }
+import ./bands { SetIndex, sets }
+import ./plan { Part, Plan }
 import ./ranking { quickest, shortlist }
 import ./search { mend }
 import ./show { Show }
 import ./stage { Socket }
 
-pub fn mark_dead(show: Show, socket: Socket) -> Show? {
-  plan = show.day.plan
-  if plan.dead.has(socket) { return show }
+pub fn mark_dead(show: Show, socket: Socket, left_out: [Part] = []) -> Show? {
+  if show.day.plan.dead.has(socket) { return show }
+  :moved(plans) = move_off(show, socket, left_out) else return none
+  quickest(show, plans, news: :socket_died(socket, left_out))
+}
+
+// The set for which no repair is found.
+pub fn misfit(show: Show, socket: Socket, left_out: [Part]) -> SetIndex? {
+  :stuck(set) = move_off(show, socket, left_out) else return none
+  set
+}
+
+type Outcome = moved(List<Plan>) | stuck(SetIndex)
+
+fn move_off(show: Show, socket: Socket, left_out: [Part]) -> Outcome {
+  plan = show.day.plan.leaving_out(left_out)
 
   // The search would find this out too, but only after trying every way to shuffle a full box.
-  if sets[plan.finished..].any(set => plan.is_full(set)) { return none }
+  if sets[plan.finished..].first_where(set => plan.is_full(set)) is some(set) { return :stuck(set) }
 
   var plans: List<Plan> = [Plan { ..plan, dead: (plan.dead + [socket]).sorted() }]
   for at in plan.inputs_where(input => input.uses(socket)) {
     plans = shortlist(show, mend(show, plans, :input(at), []))
+    if plans.is_empty() { return :stuck(plan.inputs[at].set) }
   }
 
-  quickest(show, plans, news: :socket_died(socket))
+  :moved(plans)
 }
 
 // Nothing moves back, since the plan works as it is.

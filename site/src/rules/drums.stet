@@ -18,10 +18,15 @@ pub fn lock_drums(show: Show, model: SetIndex) -> Show? {
     }
   }
 
+  // If the model has left a drum out, each set keeps its own.
+  for edit candidate in plans {
+    for drum in drums_to_come(plan) { candidate.set_lock(drum, true) }
+  }
+
   quickest(show, plans)
 }
 
-fn kit_of(plan: Plan, set: SetIndex) -> List<Input> {
+pub fn kit_of(plan: Plan, set: SetIndex) -> List<Input> {
   plan.inputs.filter(input => input.set == set and input.source.is_drum())
 }
 

@@ -1,4 +1,6 @@
+import ./dead_sockets { mark_dead }
 import ./helpers { opening_show }
+import ./plan { Part }
 
 test "once the drums are locked, no later changeover touches them" {
   // The brass band's kit differs from all the others.
@@ -12,4 +14,12 @@ test "once the drums are locked, no later changeover touches them" {
       }
     }
   }
+}
+
+test "a drum that's left out stays out, and if it's the model's, the others keep their own" {
+  overhead = Part { set: 5, spot: :riser, source: :overhead }
+  show = mark_dead(opening_show(), 16, left_out: [overhead]) else panic("there's room to spare")
+  locked = lock_drums(show, each(1, 5)) else panic("the kit fits every band")
+  expect are_drums_locked(locked.day.plan) and locked.day.plan.left_out == [overhead]
+  expect locked.day.plan.inputs.count(input => input.source == :overhead and input.is_locked) == 4
 }

@@ -17,6 +17,9 @@ pub data Input {
   is_locked: Bool = false,
 }
 
+// A player's instrument or voice, with nothing chosen for it.
+pub data Part { set: SetIndex, spot: Spot, source: Source }
+
 // A player's lock covers their mix.
 pub data Player {
   set: SetIndex,
@@ -32,6 +35,7 @@ pub type SetCount = Int where 0 <= it <= set_count
 pub data Plan {
   inputs: List<Input> = [],
   players: List<Player> = [],
+  left_out: List<Part> = [],
   dead: List<Socket> = [],
   finished: SetCount = 0,
 }
@@ -42,6 +46,8 @@ pub Plan is Json
 pub type Subject = input(Size) | player(Size)
 
 pub fn Input.uses(self, socket: Int) -> Bool { @socket <= socket <= last_socket(@source, @socket) }
+
+pub fn Input.part(self) -> Part { Part { set: @set, spot: @spot, source: @source } }
 
 // Whether both are the same player's same instrument, whatever has been chosen for it.
 pub fn Input.is_same_part(self, other: Input) -> Bool {
@@ -106,6 +112,15 @@ pub fn Plan.without_guest(self, set: SetIndex) -> Plan {
     ..self,
     inputs: @inputs.filter(input => input.set != set or input.spot != :guest),
     players: @players.filter(player => player.set != set or player.spot != :guest),
+    left_out: @left_out.filter(part => part.set != set or part.spot != :guest),
+  }
+}
+
+pub fn Plan.leaving_out(self, parts: [Part]) -> Plan {
+  Plan {
+    ..self,
+    inputs: @inputs.filter(input => not parts.has(input.part())),
+    left_out: @left_out + @inputs.map(input => input.part()).filter(part => parts.has(part)),
   }
 }
 

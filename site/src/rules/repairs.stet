@@ -1,11 +1,11 @@
 // Turns what the engineer asks for into a show that she can preview.
 import ./bands { SetIndex }
 import ./choice { Choice, Slot }
-import ./dead_sockets { mark_dead, mark_working }
-import ./drums { lock_drums }
+import ./dead_sockets { mark_dead, mark_working, misfit }
+import ./drums { kit_of, lock_drums }
 import ./fiddler { add_fiddler, remove_fiddler }
 import ./news { News }
-import ./plan { Input, Plan, Player, Subject }
+import ./plan { Input, Part, Plan, Player, Subject }
 import ./ranking { quickest }
 import ./saving_time { save_time }
 import ./search { mend }
@@ -14,7 +14,7 @@ import ./stage { Socket }
 
 pub type Request =
   | choose(Choice)
-  | mark_dead(Socket)
+  | mark_dead(socket: Socket, left_out: List<Part>)
   | mark_working(Socket)
   | lock_drums(SetIndex)
   | add_fiddler(SetIndex)
@@ -23,7 +23,7 @@ pub type Request =
 
 pub fn Request.news(self) -> News {
   match self {
-    :mark_dead(socket) => :socket_died(socket)
+    :mark_dead(socket, left_out) => :socket_died(socket, left_out)
     :mark_working(socket) => :socket_works(socket)
     :add_fiddler(set) => :guest_came(set)
     :remove_fiddler(set) => :guest_left(set)
@@ -36,18 +36,21 @@ pub fn Request.news(self) -> News {
 fn Request.asks_for(self, plan: Plan, slot: Slot) -> Bool {
   match self {
     :choose(choice) => slot == choice.slot()
-    :lock_drums(_) => slot.subject() is :input(at) and plan.inputs[at].source.is_drum()
+    :lock_drums(model) => slot.subject() is :input(at)
+      and kit_of(plan, model).any(drum => drum.source == plan.inputs[at].source)
     :save_time(_) => true
-    :mark_dead(_) | :mark_working(_) | :add_fiddler(_) | :remove_fiddler(_) => false
+    :mark_dead(_, _) | :mark_working(_) | :add_fiddler(_) | :remove_fiddler(_) => false
   }
 }
 
 pub type Answer =
   | ready(Show)
-  // It could be done if these were unlocked.
+  // These have to be unlocked first.
   | locked(List<Subject>)
   // It would change this set, which is playing.
   | playing(SetIndex)
+  // This set has to do without one more of its inputs.
+  | misfit(SetIndex)
   | no_way
 
 pub fn answer(show: Show, request: Request) -> Answer {
@@ -66,9 +69,9 @@ pub fn answer(show: Show, request: Request) -> Answer {
   plan = show.day.plan
   locks = plan.subjects()
     .filter(subject => plan.is_locked(subject) and not plan.is_finished(plan.set_of(subject)))
-  if locks.is_empty() { return refusal(show, request) }
+  if locks.is_empty() { return refusal(show, locks, request) }
 
-  repaired = attempt(show.unlocked(locks), request) else return refusal(show, request)
+  repaired = attempt(show.unlocked(locks), request) else return refusal(show, locks, request)
   var named = locks.filter(lock => not is_kept(lock, plan, repaired.day.plan))
 
   // That was the best repair, and a longer or slower one may get round some of its locks.
@@ -81,19 +84,28 @@ pub fn answer(show: Show, request: Request) -> Answer {
   :locked(named)
 }
 
+// What to say when lifting every lock isn't enough.
+fn refusal(show: Show, locks: [Subject], request: Request) -> Answer {
+  if request is :mark_dead(socket, left_out) {
+    named =
+      locks.filter(lock => lock is :input(at) and left_out.has(show.day.plan.inputs[at].part()))
+    if not named.is_empty() { return :locked(named) }
+    if misfit(show.unlocked(locks), socket, left_out) is some(set) { return :misfit(set) }
+  }
+
+  playing = show.playing_set() else return :no_way
+  if is_in_the_way(playing, show.day.plan, request) { :playing(playing) } else { :no_way }
+}
+
 // A playing band can only be in the way of another's if she asks to rig its gear. Any other clash
 // between them is cleared as easily by setting up in the gap.
-fn refusal(show: Show, request: Request) -> Answer {
-  playing = show.playing_set() else return :no_way
-  plan = show.day.plan
-  is_in_the_way = match request {
+fn is_in_the_way(playing: SetIndex, plan: Plan, request: Request) -> Bool {
+  match request {
     :choose(:rigging(at, true)) => plan.inputs[at].set == playing + 1
       and plan.inputs.any(input => input.set == playing and input.gear == plan.inputs[at].gear)
     :save_time(set) => set == playing
     else => false
   }
-
-  if is_in_the_way { :playing(playing) } else { :no_way }
 }
 
 fn can_keep(lock: Subject, among: [Subject], show: Show, request: Request) -> Bool {
@@ -146,7 +158,7 @@ fn with_one_change_fewer(show: Show, plan: Plan, request: Request) -> Show? {
 fn search_for(show: Show, request: Request) -> Show? {
   match request {
     :choose(choice) => choose(show, choice)
-    :mark_dead(socket) => mark_dead(show, socket)
+    :mark_dead(socket, left_out) => mark_dead(show, socket, left_out: left_out)
     :mark_working(socket) => mark_working(show, socket)
     :lock_drums(model) => lock_drums(show, model)
     :add_fiddler(set) => add_fiddler(show, set)

@@ -74,7 +74,7 @@ test "lifting the locks that are named is enough, and none of them could be kept
   choices = slots.flat_map(slot => slot.options(plan))
   requests: List<Request> = [
     :choose(choices[rng.below(choices.size)]),
-    :mark_dead(sockets[rng.below(sockets.size)]),
+    :mark_dead(sockets[rng.below(sockets.size)], []),
     :lock_drums(set),
     :save_time(set),
     if has_guest { :remove_fiddler(set) } else { :add_fiddler(set) },
@@ -124,7 +124,10 @@ test "no repair of a tangled day has a change that could be taken back" (seed: u
   set_time_limit(300s)
   var rng = random.new(seed)
   show = tangled_show(edit rng)
-  for request in [Request.lock_drums(sets[1 + rng.below(5)]), :mark_dead(sockets[rng.below(16)])] {
+  for request in [
+    Request.lock_drums(sets[1 + rng.below(5)]),
+    :mark_dead(sockets[rng.below(16)], []),
+  ] {
     :ready(repaired) = answer(show, request) else continue
     expect_no_needless_change(show.day.plan, repaired.day.plan, request)
   }
@@ -146,6 +149,50 @@ test "gear can't be taken from a playing band to be rigged, and the refusal name
   for card in copy show.cards_left(0) { show.tick(card) }
   expect answer(show, :choose(:rigging(2, true))) == :playing(0)
   expect answer(show, :choose(:socket(2, 8))) == :no_way
+}
+
+// Marks a socket dead, lifting the locks that are named and leaving out inputs at random.
+fn insist(take show: Show, socket: Socket, edit rng: random.Rng) -> Show {
+  var named = List<Part>()
+  loop {
+    plan = copy show.day.plan
+    request = Request.mark_dead(socket, copy named)
+    match answer(show, request) {
+      :ready(repaired) => {
+        after = repaired.day.plan
+        expect after.dead.has(socket) and after.players == plan.players
+        expect Set.of(after.left_out) == Set.of(plan.left_out + named)
+        expect after.inputs.size == plan.inputs.size - named.size
+        expect_no_needless_change(plan, after, request)
+        return repaired
+      }
+      :locked(locks) => {
+        expect not locks.is_empty()
+        show.set_locks(locks, false)
+      }
+      :misfit(set) => {
+        parts = plan.inputs
+          .map(input => input.part())
+          .filter(part => part.set == set and not named.has(part))
+        expect plan.input_on(set, socket) is some(user) and parts.has(user.part())
+        named.push(parts[rng.below(parts.size)])
+      }
+      :playing(_) | :no_way => panic("a dead socket was refused")
+    }
+  }
+}
+
+test "every socket can die, in any order, and only what she names is left out" {
+  set_time_limit(300s)
+
+  // Each order takes some sixty repairs, so only a few are drawn.
+  var rng = random.new(each(0..6))
+  var show = tangled_show(edit rng), order = copy sockets
+  rng.shuffle(edit order)
+  for card in copy show.cards_left(1) { show.tick(card) }
+  show.set_locks(show.day.plan.subjects().filter(_ => rng.below(4) == 0), true)
+  for socket in order { show = insist(show, socket, edit rng) }
+  expect show.day.plan.inputs.all(input => input.set == 0)
 }
 
 test "no swap can bridge the banks, or change a finished set" {

@@ -459,13 +459,15 @@ pub fn Show.revised(self, proposal: Plan, news: News = :nothing) -> Show? {
     is_same(Patch.of(show.day, set).wiring(), Patch.of(@day, set).wiring()) or match news {
       :chose_for(subject) => before.set_of(subject) == set
       :guest_came(joined) | :guest_left(joined) => joined == set
-      :socket_died(socket) => any plug in Patch.of(@day, set).plugs { plug.uses(socket) }
+      :socket_died(socket, _) => any plug in Patch.of(@day, set).plugs { plug.uses(socket) }
       else => false
     }
   }
 
-  // Nobody is dropped or added, and no instrument changes, but for a guest who has come or gone.
+  // Nobody is dropped or added, and no instrument changes, but for a guest who has come or gone, or
+  // an input that she has named.
   claim if result is not none { news.keeps_everyone(before, proposal) }
+  claim if result is not none { news.keeps_left_out(before, proposal) }
 
   // Once the band before has finished, only the gear that an input had can be called rigged.
   claim if result is not none {

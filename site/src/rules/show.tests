@@ -110,8 +110,8 @@ test "a socket dies or works again only with news of that socket" {
   expect not accepts(show, plan => plan.dead = [], news: :socket_works(8))
   expect accepts(show, plan => plan.dead = [], news: :socket_works(7))
   expect not accepts(show, plan => plan.dead = [7, 8])
-  expect not accepts(show, plan => plan.dead = [8], news: :socket_died(8))
-  expect accepts(show, plan => plan.dead = [7, 8], news: :socket_died(8))
+  expect not accepts(show, plan => plan.dead = [8], news: :socket_died(8, []))
+  expect accepts(show, plan => plan.dead = [7, 8], news: :socket_died(8, []))
 }
 
 test "a proposal is refused if it changes a playing set without news of that set" {
@@ -127,6 +127,17 @@ test "a proposal is refused if it changes a playing set without news of that set
     expect accepts(show, next => next.players[pip].mix = :back_left, news: news) == is_allowed
     expect accepts(show, next => next.inputs[ansel].is_locked = true, news: news)
   }
+}
+
+test "an input is left out only if she has named it" {
+  show = opening_show()
+  plan = Plan { ..copy show.day.plan, dead: [16] }
+  users = plan.inputs.filter(input => input.uses(16)).map(input => input.part())
+  overhead = plan.inputs[input_at(plan, "Dag", :overhead)].part()
+  news = News.socket_died(16, users)
+  expect show.revised(plan.leaving_out(users + [overhead]), news: news) is none
+  without = show.revised(plan.leaving_out(users), news: news) else panic("she named those")
+  expect without.revised(show.day.plan, news: :socket_works(16)) is none
 }
 
 fn accepts(show: Show, change: fn(edit Plan), news: News = :nothing) -> Bool {

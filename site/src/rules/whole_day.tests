@@ -7,7 +7,7 @@ import ./choice { Slot }
 import ./gear { Gear }
 import ./helpers { opening_show, slots_of }
 import ./patch { Card, Plug }
-import ./plan { Plan }
+import ./plan { Part, Plan }
 import ./repairs { Request, answer }
 import ./show { Show }
 import ./stage { Socket, sockets }
@@ -137,7 +137,7 @@ fn Watch.carry_out(edit self, deed: Deed) {
     }
     :lock(subject) => @show.set_locks([nth(plan.subjects(), subject) else return], true)
     :unlock_all => @show.set_locks(plan.subjects(), false)
-    :mark_dead(socket) => @ask(:mark_dead(socket))
+    :mark_dead(socket) => @ask(:mark_dead(socket, []))
     :mark_working(nth_dead) => @ask(:mark_working(nth(plan.dead, nth_dead) else return))
     :lock_drums(set) => @ask(:lock_drums(set))
     :add_fiddler(set) => @ask(:add_fiddler(set))
@@ -230,7 +230,7 @@ fn Watch.choose(edit self, slot: Slot, option: Int) {
 fn Watch.ask(edit self, request: Request) {
   match answer(@show, request) {
     :ready(repaired) => {
-      expect_left_alone(@show.day.plan, repaired.day.plan)
+      expect_left_alone(@show.day.plan, repaired.day.plan, request)
       expect_no_needless_change(@show.day.plan, repaired.day.plan, request)
       @expect_playing_band_left_alone(request, repaired.day.plan)
       @witness(request, repaired.day.plan)
@@ -242,7 +242,13 @@ fn Watch.ask(edit self, request: Request) {
       expect answer(@show, request) is :ready(_)
     }
     :playing(set) => expect set == @finished and @struck_up_at is not none
-    :no_way => expect request is not :mark_working(_)
+    :misfit(set) => {
+      :mark_dead(socket, named) = request else panic("only a dead socket leaves anything out")
+      parts = @show.day.plan.inputs.map(input => input.part())
+      part = nth(parts.filter(other => other.set == set and not named.has(other)), socket)
+      @ask(:mark_dead(socket, named + [part else panic("an empty band fits")]))
+    }
+    :no_way => expect request is not :mark_working(_) | :mark_dead(_, _)
   }
 }
 
@@ -257,7 +263,7 @@ fn Watch.witness(edit self, request: Request, after: Plan) {
 
   match request {
     :choose(choice) => expect choice.slot().chosen_in(after) == choice
-    :mark_dead(socket) => _ = @dead.add(socket)
+    :mark_dead(socket, _) => _ = @dead.add(socket)
     :mark_working(socket) => _ = @dead.swap_remove(socket)
     :add_fiddler(set) => expect fiddles_in(after, set) == 1
     :remove_fiddler(set) => expect fiddles_in(after, set) == 0
@@ -278,15 +284,22 @@ fn expect_one_kit(plan: Plan, model: SetIndex, playing: SetIndex?) {
   expect Set.of(kits.map(drum => (drum.source, drum.gear, drum.socket))).size == 3
 }
 
-fn expect_left_alone(before: Plan, after: Plan) {
-  for at, input in before.inputs {
+fn expect_left_alone(before: Plan, after: Plan, request: Request) {
+  for input in before.inputs {
     if input.is_locked or input.set < before.finished { expect after.inputs.has(input) }
-    if input.spot != :guest { expect after.inputs[at].source == input.source }
   }
+
+  kept =
+    band_parts(before).filter(part => not (request is :mark_dead(_, named) and named.has(part)))
+  expect band_parts(after) == kept
 
   for player in before.players {
     if player.is_locked or player.set < before.finished { expect after.players.has(player) }
   }
+}
+
+fn band_parts(plan: Plan) -> List<Part> {
+  plan.inputs.filter(input => input.spot != :guest).map(input => input.part())
 }
 
 fn Watch.expect_playing_band_left_alone(self, request: Request, after: Plan) {
@@ -294,7 +307,7 @@ fn Watch.expect_playing_band_left_alone(self, request: Request, after: Plan) {
   may_change = @struck_up_at is none or match request {
     :choose(choice) => before.set_of(choice.slot().subject()) == @finished
     :add_fiddler(set) | :remove_fiddler(set) => set == @finished
-    :mark_dead(socket) => Stage.during(before, @finished).holes.has(socket)
+    :mark_dead(socket, _) => Stage.during(before, @finished).holes.has(socket)
     else => false
   }
 

@@ -1,4 +1,4 @@
-.staying, .step {
+.staying, .left-out, .step {
   padding: 0.9rem 1rem;
   border: 2px solid var(--line);
   border-radius: var(--radius);
@@ -10,6 +10,9 @@ p { margin: 0.1rem 0 0; color: var(--soft-ink); }
 
 .staying { --tone: var(--stay); border-color: var(--stay); background: var(--stay-wash); }
 .staying h3 { color: var(--stay); }
+
+.left-out { border-color: var(--out); }
+.left-out h3 { color: var(--out); }
 
 .staying ul {
   display: grid;

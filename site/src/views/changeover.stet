@@ -2,7 +2,7 @@
 import icons { Icon }
 import widgets/dialog
 import widgets/toasts
-import ./cards { Standing, StayingCard, StepCard, Strays }
+import ./cards { LeftOutCard, Standing, StayingCard, StepCard, Strays }
 import ./rigging { Rigging }
 import ../rules/bands { SetIndex, bands }
 import ../rules/timing { line_check_seconds }
@@ -24,6 +24,7 @@ pub view Changeover(set: SetIndex) {
 
   <section class="pile" aria-label="Cards">
     <StayingCard plugs={state.show.untouched(set)}/>
+    <LeftOutCard set={set}/>
     <ol class="pile">
       for at, step in @steps key at {
         <StepCard

@@ -36,6 +36,8 @@ small { color: var(--soft-ink); font-size: 0.9rem; font-weight: 400; }
 .mix { border-color: var(--monitor); color: var(--monitor); }
 :is(.gear, .sockets, .mix):hover:enabled { background: var(--paper); }
 
+.left-out b { padding-inline: 0.4rem; color: var(--out); }
+
 .rig {
   width: 5.8rem;
   gap: 0.25rem;

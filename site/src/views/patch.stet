@@ -1,7 +1,7 @@
 // The screen where each player's gear, socket and mix are chosen.
 import icons { Icon }
 import ../rules/bands { SetIndex, bands }
-import ../rules/plan { Input, Player, Subject }
+import ../rules/plan { Input, Part, Player, Subject }
 import ../state
 import ../words/names { input_name, socket_numbers }
 
@@ -45,7 +45,16 @@ view PlayerCard(at: Size, player: Player) {
     for input_at, input in state.plan.inputs key (input.set, input.spot, input.source) {
       if player.plays(input) { <InputRow at={input_at} input={input}/> }
     }
+    for part in state.plan.left_out key part {
+      if part.set == player.set and part.spot == player.spot { <LeftOutRow part={part}/> }
+    }
   </fieldset>
+}
+
+view LeftOutRow(part: Part) {
+  <div class="line left-out">
+    <div class="source"><span>{part.source.label}</span> <b>"Left out"</b></div>
+  </div>
 }
 
 view InputRow(at: Size, input: Input) {

@@ -1,6 +1,7 @@
 // Shows what a swap or a repair would change, before it changes anything.
 import icons { Icon }
 import widgets/dialog
+import ./leave_out { LeaveOut }
 import ../rules/bands { SetIndex, bands, gap_seconds, sets }
 import ../rules/plan { Subject }
 import ../rules/repairs { Request, answer }
@@ -48,6 +49,9 @@ pub view Preview(request: Request) {
         subjects={subjects}
         on.unlock={look_again_without(subjects)}
       />
+      :misfit(set) => if request is :mark_dead(socket, named) {
+        <LeaveOut set={set} socket={socket} named={named}/>
+      }
       :playing(set) => <p class="refusal">
         "{bands[set].name} are playing, and no way was found that leaves their patch alone."
       </p>

@@ -199,7 +199,8 @@ test "a fiddler gets a mic, a socket, a mix and cards, and can leave again" {
   expect tab.texts(css(".estimate strong")) == ["8 min"] and tab.count(css("g.name")) == 5
 }
 
-test "a band with no socket to spare is named" {
+// The last band is left with no socket to spare.
+fn open_full_box() -> BrowserTab {
   tab = open_tab("/")
   for socket in [5, 12, 16] {
     tap_socket(tab, socket)
@@ -207,6 +208,72 @@ test "a band with no socket to spare is named" {
   }
 
   tab.click(css(".set strong", text: "Velvet Antenna"))
+  tab
+}
+
+fn leave_out(tab: BrowserTab, input: Str) { tab.click(css(".tile strong", text: input)) }
+
+test "a fourth dead socket is recorded, once she has said what to leave out" {
+  tab = open_full_box()
+  saved = tab.stored(:unsent, "show")
+  tap_socket(tab, 11)
+  expect tab.texts(css(".misfit")) == ["Velvet Antenna don’t fit. Which input will you leave out?"]
+  expect tab.count(css(".preview .tile")) == 11 and not tab.is_visible("Mark it dead")
+  leave_out(tab, "Dag’s overhead")
+  expect tab.texts(css(".set-changes li")).filter(change => change.ends_with("left out"))
+    == ["Dag’s overhead: KM 184 A in socket 3 → left out"]
+  expect tab.stored(:unsent, "show") == saved
+  tab.click("Mark it dead")
+  tab.click("Undo")
+  expect tab.stored(:unsent, "show") == saved
+  tab.click("Redo")
+  tab.reload()
+
+  expect tab.is_visible("Dead: 5, 11, 12, 16") and tab.count(css(".left-out")) == 0
+  tab.click(css(".set strong", text: "Velvet Antenna"))
+  expect tab.texts(css(".left-out")) == ["Left out Dag’s overhead"]
+  tab.click("Patch")
+  expect tab.texts(css(".left-out .source")) == ["Overhead Left out"]
+  expect tab.is_visible("Dag’s monitor: Mix 4")
+
+  tab.click("Sockets")
+  rows = tab.texts(css(".entry")).chunks(6).map(row => copy row)
+  for socket in [5, 11, 12, 16] { expect rows[socket - 1][1..] == List.filled(5, "Dead") }
+  in_use = List.filled_by(6, set => rows.count(row => row[set] != "Free" and row[set] != "Dead"))
+  expect in_use == [8, 10, 11, 9, 9, 12]
+}
+
+test "she's asked again until every band fits, and has to unlock an input to leave it out" {
+  tab = open_full_box()
+  for (socket, input) in [(11, "Cass’s guitar amp"), (1, "Dag’s kick")] {
+    tap_socket(tab, socket)
+    leave_out(tab, input)
+    tab.click("Mark it dead")
+  }
+
+  tab.click(css(".set strong", text: "Dolores Tide"))
+  for button in ["Patch", "Lock Cleve’s snare"] { tab.click(button) }
+  saved = tab.stored(:unsent, "show")
+  tap_socket(tab, 2)
+  expect tab.texts(css(".misfit")) == ["Dolores Tide don’t fit. Which input will you leave out?"]
+  leave_out(tab, "Cleve’s snare")
+  expect tab.texts(css(".refusal p")) == ["That would change what you’ve locked: Cleve’s snare."]
+  tab.click("Unlock and look again")
+  expect tab.texts(css(".misfit p, .misfit h3")) == [
+    "Leaving out Cleve’s snare isn’t enough.",
+    "Velvet Antenna don’t fit. Which input will you leave out?",
+  ]
+  leave_out(tab, "Dag’s snare")
+  expect tab.texts(css(".lifted")) == ["This would unlock Cleve’s snare."]
+  expect tab.texts(css(".set-changes li")).count(change => change.ends_with("left out")) == 2
+  tab.click("Mark it dead")
+  expect tab.texts(css(".left-out .source")) == ["Snare Left out"]
+  tab.click("Undo")
+  expect tab.stored(:unsent, "show") == saved
+}
+
+test "a band with no socket to spare is named" {
+  tab = open_full_box()
   tab.click("Add fiddler")
   expect tab.is_visible("There’s no room. Velvet Antenna already need all 13 working sockets.")
   expect not tab.is_visible("Add her")

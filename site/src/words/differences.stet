@@ -25,15 +25,20 @@ pub fn differences(before: Plan, after: Plan, set: SetIndex) -> List<Difference>
 
 fn departures(before: Plan, after: Plan, set: SetIndex) -> List<Difference> {
   gone = before.inputs.filter(input => input.set == set and after.counterpart(input) is none)
-  gone.map(input => Difference {
-    who: input_name(before, input),
-    from: summary(before, input),
-    to: "nothing",
+  gone.map(input => {
+    who = input_name(before, input)
+    if after.left_out.has(input.part()) {
+      Difference { who, from: plug_name(input), to: "left out" }
+    } else {
+      Difference { who, from: summary(before, input), to: "nothing" }
+    }
   })
 }
 
+fn plug_name(input: Input) -> Text { "{input.gear.label} in {socket_name(input)}" }
+
 fn summary(plan: Plan, input: Input) -> Text {
-  "{input.gear.label} in {socket_name(input)}, on {plan.player_of(input).mix.label}"
+  "{plug_name(input)}, on {plan.player_of(input).mix.label}"
 }
 
 fn choices_of(input: Input) -> List<Text> {

@@ -1,7 +1,7 @@
 // How times, sockets and inputs are written.
 import ../rules/choice { Choice }
 import ../rules/gear { Source }
-import ../rules/plan { Input, Plan, Subject }
+import ../rules/plan { Input, Part, Plan, Subject }
 import ../rules/stage { Socket }
 
 pub fn clock(minutes: Int) -> Text { "{minutes / 60}:{(minutes % 60).zero_pad(2)}" }
@@ -16,8 +16,11 @@ pub fn socket_numbers(source: Source, socket: Socket) -> Text {
   if source.is_stereo() { "{socket}+{socket + 1}" } else { "{socket}" }
 }
 
-pub fn input_name(plan: Plan, input: Input) -> Text {
-  "{plan.player_of(input).name}’s {input.source.label.lower_ascii()}"
+pub fn input_name(plan: Plan, input: Input) -> Text { part_name(plan, input.part()) }
+
+pub fn part_name(plan: Plan, part: Part) -> Text {
+  player = plan.name_at(part.set, part.spot) else panic("every part has a player")
+  "{player}’s {part.source.label.lower_ascii()}"
 }
 
 pub fn socket_name(input: Input) -> Text {

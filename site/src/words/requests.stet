@@ -1,7 +1,7 @@
 // The words round a preview.
 import ./names { choice_name, subject_name }
 import ./reasons { full_reason }
-import ../rules/bands { SetIndex, bands, sets }
+import ../rules/bands { SetIndex, bands }
 import ../rules/clashes { clashes_with }
 import ../rules/fiddler { fiddler_name }
 import ../rules/plan { Plan }
@@ -24,12 +24,11 @@ pub fn wording(show: Show, request: Request) -> Wording {
   plan = show.day.plan
   match request {
     :choose(choice) => swap_wording(show, choice)
-    :mark_dead(socket) => Wording {
+    :mark_dead(socket, _) => Wording {
       title: "Socket {socket} is dead",
       explanation: "Every set that isn’t finished has to do without it.",
       heading: "The repair",
       accept: "Mark it dead",
-      refusal: no_room(plan, sets[plan.finished..]),
     }
     :mark_working(socket) => Wording {
       title: "Socket {socket} works again",
@@ -54,7 +53,7 @@ pub fn wording(show: Show, request: Request) -> Wording {
       explanation: "{fiddler_name} has turned up with her fiddle, and will stand on the guest spot.",
       heading: "How she fits in",
       accept: "Add her",
-      refusal: no_room(plan, [set]),
+      refusal: no_room(plan, set),
     }
     :remove_fiddler(set) => Wording {
       title: "The fiddler leaves {bands[set].name}",
@@ -84,10 +83,10 @@ fn swap_wording(show: Show, choice: Choice) -> Wording {
   }
 }
 
-fn no_room(plan: Plan, affected: [SetIndex]) -> Text {
-  if affected.first_where(set => plan.is_full(set)) is some(full) {
+fn no_room(plan: Plan, set: SetIndex) -> Text {
+  if plan.is_full(set) {
     working = sockets.count(socket => not plan.dead.has(socket))
-    return "There’s no room. {bands[full].name} already need all {working} working sockets."
+    return "There’s no room. {bands[set].name} already need all {working} working sockets."
   }
 
   "No repair was found that gives every input its gear, its sockets and its power."
