@@ -168,6 +168,13 @@ fn keyboard_tour() -> List<Text> {
     "Finish this set", "Finish anyway", css(".set:nth-child(2)"), "Reopen this set",
     "Start over", "Erase my changes",
     "Patch", "Ansel’s vocal: SM58 B", css(".tile:nth-child(4)"), "Make the swap",
+    css("#socket-check"), css(".tile:nth-child(5)"), "Mark it dead",
+    css("#socket-check"), css(".tile:nth-child(12)"), "Mark it dead",
+    css("#socket-check"), css(".tile:nth-child(16)"), "Mark it dead",
+    css("#socket-check"), css(".tile:nth-child(11)"), css(".preview .tile:last-child"),
+    "Mark it dead",
+    css("#socket-check"), css(".tile:nth-child(5)"), "Mark it working",
+    css("#set-5"), "Put back Cass’s vocal", "Put it back",
   ]
 }
 

@@ -107,6 +107,9 @@ pub fn accept(request: Request, proposal: Plan, lifted: [Subject] = []) {
   // When two dialogs close together, the browser doesn't give the focus back.
   if @picking is some(slot) { Window.focus(button_id(slot)) }
   if @is_checking_sockets { Window.focus("socket-check") }
+
+  // "Put back" gives way to the input's own buttons.
+  if request is :put_back(_) { Window.focus(button_id(:gear(@plan.inputs.size))) }
   close_dialogs()
   news = request.news()
   change(

@@ -10,6 +10,7 @@ pub type News =
   | chose_for(Subject)
   | socket_died(socket: Socket, left_out: List<Part>)
   | socket_works(Socket)
+  | put_back(Part)
   | guest_came(SetIndex)
   | guest_left(SetIndex)
 
@@ -24,6 +25,10 @@ pub fn News.explains(self, before: Plan, after: Plan) -> Bool {
       has_same_lineup(before, after.without_guest(set)) and after.left_out == before.left_out
     :guest_left(set) => has_same_lineup(before.without_guest(set), after)
     :socket_died(_, parts) => has_same_lineup(before.leaving_out(parts), after)
+    :put_back(part) => before.left_out.has(part)
+      and after.inputs.last() is some(input)
+      and input.part() == part
+      and has_same_lineup(before.putting_back(input), after)
     else => has_same_lineup(before, after)
   }
 }
@@ -32,6 +37,7 @@ pub fn News.explains(self, before: Plan, after: Plan) -> Bool {
 pub fn News.can_disturb(self, plan: Plan, set: SetIndex) -> Bool {
   match self {
     :chose_for(subject) => plan.set_of(subject) == set
+    :put_back(part) => part.set == set
     :guest_came(joined) | :guest_left(joined) => joined == set
     :socket_died(socket, _) => plan.input_on(set, socket) is not none
     :nothing | :socket_works(_) => false
@@ -66,7 +72,12 @@ spec fn pair_off(before: Plan, after: Plan) -> Bool {
 
 pub spec fn News.keeps_everyone(self, before: Plan, after: Plan) -> Bool {
   has_everyone(after, before, if self is :guest_left(set) { set } else { none }, @named())
-    and has_everyone(before, after, if self is :guest_came(set) { set } else { none }, [])
+    and has_everyone(
+      before,
+      after,
+      if self is :guest_came(set) { set } else { none },
+      if self is :put_back(part) { [part] } else { [] },
+    )
 }
 
 // The inputs that she has said to leave out.
@@ -74,12 +85,13 @@ spec fn News.named(self) -> [Part] {
   if self is :socket_died(_, parts) { parts } else { [] }
 }
 
-// An input is listed as left out from when she names it, for as long as its player is there.
+// An input is listed as left out from when she names it, until she puts it back or its player
+// leaves.
 pub spec fn News.keeps_left_out(self, before: Plan, after: Plan) -> Bool {
   every part: Part {
     after.left_out.has(part)
       == if before.left_out.has(part) {
-        not (part.spot == :guest and self == :guest_left(part.set))
+        self != :put_back(part) and not (part.spot == :guest and self == :guest_left(part.set))
       } else {
         @named().has(part) and any input in before.inputs { input.part() == part }
       }

@@ -124,6 +124,14 @@ pub fn Plan.leaving_out(self, parts: [Part]) -> Plan {
   }
 }
 
+pub fn Plan.putting_back(self, input: Input) -> Plan {
+  Plan {
+    ..self,
+    inputs: @inputs + [input],
+    left_out: @left_out.filter(part => part != input.part()),
+  }
+}
+
 // Whether this gear is rigged backstage, ready for this set.
 pub fn Plan.rigs(self, gear: Gear, set: Int) -> Bool {
   @inputs.any(input => input.set == set and input.gear == gear and input.is_rigged)
@@ -152,8 +160,10 @@ pub fn Plan.input_on(self, set: SetIndex, socket: Socket) -> Input? {
 }
 
 // Whether a set needs every socket that works.
-pub fn Plan.is_full(self, set: SetIndex) -> Bool {
-  sockets.all(socket => @dead.has(socket) or @input_on(set, socket) is not none)
+pub fn Plan.is_full(self, set: SetIndex) -> Bool { @spare_sockets(set) == 0 }
+
+pub fn Plan.spare_sockets(self, set: SetIndex) -> Int {
+  sockets.count(socket => not @dead.has(socket) and @input_on(set, socket) is none)
 }
 
 pub fn Plan.name_at(self, set: SetIndex, spot: Spot) -> Text? {

@@ -6,6 +6,7 @@ import ./drums { kit_of, lock_drums }
 import ./fiddler { add_fiddler, remove_fiddler }
 import ./news { News }
 import ./plan { Input, Part, Plan, Player, Subject }
+import ./putting_back { put_back }
 import ./ranking { quickest }
 import ./saving_time { save_time }
 import ./search { mend }
@@ -16,6 +17,7 @@ pub type Request =
   | choose(Choice)
   | mark_dead(socket: Socket, left_out: List<Part>)
   | mark_working(Socket)
+  | put_back(Part)
   | lock_drums(SetIndex)
   | add_fiddler(SetIndex)
   | remove_fiddler(SetIndex)
@@ -25,6 +27,7 @@ pub fn Request.news(self) -> News {
   match self {
     :mark_dead(socket, left_out) => :socket_died(socket, left_out)
     :mark_working(socket) => :socket_works(socket)
+    :put_back(part) => :put_back(part)
     :add_fiddler(set) => :guest_came(set)
     :remove_fiddler(set) => :guest_left(set)
     :choose(choice) => :chose_for(choice.slot().subject())
@@ -39,7 +42,8 @@ fn Request.asks_for(self, plan: Plan, slot: Slot) -> Bool {
     :lock_drums(model) => slot.subject() is :input(at)
       and kit_of(plan, model).any(drum => drum.source == plan.inputs[at].source)
     :save_time(_) => true
-    :mark_dead(_, _) | :mark_working(_) | :add_fiddler(_) | :remove_fiddler(_) => false
+    :mark_dead(_, _) | :mark_working(_) | :put_back(_) | :add_fiddler(_) | :remove_fiddler(_) =>
+      false
   }
 }
 
@@ -160,6 +164,7 @@ fn search_for(show: Show, request: Request) -> Show? {
     :choose(choice) => choose(show, choice)
     :mark_dead(socket, left_out) => mark_dead(show, socket, left_out: left_out)
     :mark_working(socket) => mark_working(show, socket)
+    :put_back(part) => put_back(show, part)
     :lock_drums(model) => lock_drums(show, model)
     :add_fiddler(set) => add_fiddler(show, set)
     :remove_fiddler(set) => remove_fiddler(show, set)

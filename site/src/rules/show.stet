@@ -458,6 +458,7 @@ pub fn Show.revised(self, proposal: Plan, news: News = :nothing) -> Show? {
   claim if result is some(show) and @playing_set() is some(set) {
     is_same(Patch.of(show.day, set).wiring(), Patch.of(@day, set).wiring()) or match news {
       :chose_for(subject) => before.set_of(subject) == set
+      :put_back(part) => part.set == set
       :guest_came(joined) | :guest_left(joined) => joined == set
       :socket_died(socket, _) => any plug in Patch.of(@day, set).plugs { plug.uses(socket) }
       else => false

@@ -23,6 +23,7 @@ type Deed =
   | unlock_all
   | mark_dead(Socket)
   | mark_working(nth_dead: u8)
+  | put_back(nth_left_out: u8)
   | lock_drums(SetIndex)
   | add_fiddler(SetIndex)
   | remove_fiddler(SetIndex)
@@ -47,6 +48,7 @@ type Watch {
   finished: Int,
   played: Map<Int, Seen> = Map(),
   dead: Set<Socket>,
+  left_out: Set<Part> = Set(),
 }
 
 type Seen { plan: Plan, start: Stage, ticked: List<Step>, carried: List<(Gear, Int)> = [] }
@@ -102,6 +104,29 @@ test "the rules hold through long days of second thoughts" (seed: u32) {
   play(deeds)
 }
 
+test "the rules hold through days when the stage box keeps failing" {
+  set_time_limit(300s)
+
+  // Repairs of a full box are slow, so only a few days are drawn.
+  var rng = random.new(each(0..20)), deeds = List<Deed>()
+  for _ in 0..40 {
+    (n, set) = (u8(rng.below(256)), sets[rng.below(sets.size)])
+    deeds.push(match rng.below(24) {
+      0..=7 => :mark_dead(sockets[rng.below(sockets.size)])
+      8..=10 => :mark_working(n)
+      11..=15 => :put_back(n)
+      16..=17 => :add_fiddler(set)
+      18 => :remove_fiddler(set)
+      19 => :lock_drums(set)
+      20 => :lock(n)
+      21..=22 => :tick_all
+      else => :finish
+    })
+  }
+
+  play(deeds)
+}
+
 fn play(deeds: [Deed]) {
   start = Stage.during(opening_show().day.plan, 0)
   var watch = Watch { show: opening_show(), start, ticked: [], finished: 1, dead: Set() }
@@ -120,6 +145,7 @@ fn play(deeds: [Deed]) {
 
     expect plan.finished == watch.finished and Set.of(plan.dead) == watch.dead
     expect watch.show.playing_set() == watch.struck_up_at.map(_ => sets[watch.finished])
+    expect Set.of(plan.left_out) == watch.left_out
     expect_gear_in_one_place(plan)
     for set in sets { watch.expect_cards_arrive(set) }
   }
@@ -139,6 +165,7 @@ fn Watch.carry_out(edit self, deed: Deed) {
     :unlock_all => @show.set_locks(plan.subjects(), false)
     :mark_dead(socket) => @ask(:mark_dead(socket, []))
     :mark_working(nth_dead) => @ask(:mark_working(nth(plan.dead, nth_dead) else return))
+    :put_back(n) => @ask(:put_back(nth(plan.left_out, n) else return))
     :lock_drums(set) => @ask(:lock_drums(set))
     :add_fiddler(set) => @ask(:add_fiddler(set))
     :remove_fiddler(set) => @ask(:remove_fiddler(set))
@@ -237,9 +264,15 @@ fn Watch.ask(edit self, request: Request) {
       @show = repaired
     }
     :locked(subjects) => {
-      // Lifting just the locks that were named has to be enough.
+      // Lifting just the locks that were named has to be enough, unless they were only on inputs
+      // that she's leaving out, and there are more of those to pick.
       @show.set_locks(subjects, false)
-      expect answer(@show, request) is :ready(_)
+      is_leaving_out = request is :mark_dead(_, named)
+        and subjects.all(
+          subject => subject is :input(at) and named.has(@show.day.plan.inputs[at].part())
+        )
+      next = answer(@show, request)
+      expect next is :ready(_) or (is_leaving_out and next is :misfit(_))
     }
     :playing(set) => expect set == @finished and @struck_up_at is not none
     :misfit(set) => {
@@ -262,9 +295,17 @@ fn Watch.witness(edit self, request: Request, after: Plan) {
   }
 
   match request {
+    :mark_dead(_, named) => for part in named { @left_out.add(part) }
+    :put_back(part) => _ = @left_out.swap_remove(part)
+    :remove_fiddler(set) => _ = @left_out.swap_remove(Part { set, spot: :guest, source: :fiddle })
+    else => {}
+  }
+
+  match request {
     :choose(choice) => expect choice.slot().chosen_in(after) == choice
     :mark_dead(socket, _) => _ = @dead.add(socket)
     :mark_working(socket) => _ = @dead.swap_remove(socket)
+    :put_back(part) => expect after.inputs.count(input => input.part() == part) == 1
     :add_fiddler(set) => expect fiddles_in(after, set) == 1
     :remove_fiddler(set) => expect fiddles_in(after, set) == 0
     :lock_drums(model) => expect_one_kit(after, model, @show.playing_set())
@@ -279,9 +320,12 @@ fn fiddles_in(plan: Plan, set: SetIndex) -> Int {
 fn expect_one_kit(plan: Plan, model: SetIndex, playing: SetIndex?) {
   drums = plan.inputs.filter(input => input.spot == :riser)
   to_come = drums.filter(drum => drum.set >= plan.finished)
-  kits = to_come.filter(drum => playing != drum.set) + drums.filter(drum => drum.set == model)
   expect to_come.all(drum => drum.is_locked)
-  expect Set.of(kits.map(drum => (drum.source, drum.gear, drum.socket))).size == 3
+  for wanted in drums.filter(drum => drum.set == model) {
+    for drum in to_come.filter(drum => playing != drum.set and drum.source == wanted.source) {
+      expect (drum.gear, drum.socket) == (wanted.gear, wanted.socket)
+    }
+  }
 }
 
 fn expect_left_alone(before: Plan, after: Plan, request: Request) {
@@ -291,7 +335,7 @@ fn expect_left_alone(before: Plan, after: Plan, request: Request) {
 
   kept =
     band_parts(before).filter(part => not (request is :mark_dead(_, named) and named.has(part)))
-  expect band_parts(after) == kept
+  expect band_parts(after).filter(part => request != :put_back(part)) == kept
 
   for player in before.players {
     if player.is_locked or player.set < before.finished { expect after.players.has(player) }
@@ -306,6 +350,7 @@ fn Watch.expect_playing_band_left_alone(self, request: Request, after: Plan) {
   before = @show.day.plan
   may_change = @struck_up_at is none or match request {
     :choose(choice) => before.set_of(choice.slot().subject()) == @finished
+    :put_back(part) => part.set == @finished
     :add_fiddler(set) | :remove_fiddler(set) => set == @finished
     :mark_dead(socket, _) => Stage.during(before, @finished).holes.has(socket)
     else => false

@@ -3,7 +3,7 @@ import icons { Icon }
 import ../rules/bands { SetIndex, bands }
 import ../rules/plan { Input, Part, Player, Subject }
 import ../state
-import ../words/names { input_name, socket_numbers }
+import ../words/names { input_name, part_name, socket_numbers }
 
 pub view PlayerCards(set: SetIndex) {
   <section class="pile" aria-label="Players">
@@ -24,6 +24,11 @@ pub view PlayerCards(set: SetIndex) {
 }
 
 view PlayerCard(at: Size, player: Player) {
+  // One that's put back goes at the end of the plan, but keeps its place on the card.
+  live inputs = state.plan
+    .inputs_where(input => player.plays(input))
+    .sorted_by(input_at => Int(state.plan.inputs[input_at].source))
+
   <fieldset class="player" aria-label={player.name} disabled={state.plan.is_finished(player.set)}>
     <div class="line">
       <h3>"{player.name} " <small>{player.spot.label}</small></h3>
@@ -42,8 +47,8 @@ view PlayerCard(at: Size, player: Player) {
         is_locked={player.is_locked}
       />
     </div>
-    for input_at, input in state.plan.inputs key (input.set, input.spot, input.source) {
-      if player.plays(input) { <InputRow at={input_at} input={input}/> }
+    for input_at in @inputs key state.plan.inputs[input_at].source {
+      <InputRow at={input_at} input={state.plan.inputs[input_at]}/>
     }
     for part in state.plan.left_out key part {
       if part.set == player.set and part.spot == player.spot { <LeftOutRow part={part}/> }
@@ -54,6 +59,12 @@ view PlayerCard(at: Size, player: Player) {
 view LeftOutRow(part: Part) {
   <div class="line left-out">
     <div class="source"><span>{part.source.label}</span> <b>"Left out"</b></div>
+    <button
+      aria-label="Put back {part_name(state.plan, part)}"
+      on.click={state.preview(:put_back(part))}
+    >
+      "Put back"
+    </button>
   </div>
 }
 

@@ -243,6 +243,43 @@ test "a fourth dead socket is recorded, once she has said what to leave out" {
   expect in_use == [8, 10, 11, 9, 9, 12]
 }
 
+test "an input comes back only when she asks, and there's room" {
+  tab = open_full_box()
+  tap_socket(tab, 11)
+  leave_out(tab, "Dag’s overhead")
+  for button in ["Mark it dead", "Patch", "Put back Dag’s overhead"] { tab.click(button) }
+  expect tab.texts(css(".refusal"))
+    == ["There’s no room. Velvet Antenna already need all 12 working sockets."]
+  expect not tab.is_visible("Put it back")
+  tab.click("Leave it as it is")
+
+  tap_socket(tab, 5)
+  for button in ["Mark it working", "Put back Dag’s overhead"] { tab.click(button) }
+  expect tab.texts(css(".set-changes li")) == ["Dag’s overhead: left out → KM 184 A in socket 5"]
+  tab.click("Put it back")
+  expect tab.count(css(".left-out")) == 0 and tab.is_focused("Dag’s overhead: KM 184 A")
+}
+
+test "putting an input back warns that its band is playing, and can't be done once it has finished" {
+  tab = open_full_box()
+  tap_socket(tab, 11)
+  leave_out(tab, "Lark’s keys")
+  tab.click("Mark it dead")
+  tab.click(css(".now"))
+  for _ in 0..4 {
+    for button in ["Finish this set", "Finish anyway"] { tab.click(button) }
+  }
+
+  while tab.is_visible("Done") { tab.click("Done") }
+  for button in ["Patch", "Put back Lark’s keys"] { tab.click(button) }
+  expect tab.texts(css(".warning, .refusal")) == [
+    "Velvet Antenna are playing, and this would change their patch.",
+    "There’s no room. No way was found to free two working sockets side by side.",
+  ]
+  for button in ["Leave it as it is", "Cards", "Finish this set", "Patch"] { tab.click(button) }
+  expect tab.is_disabled("Put back Lark’s keys")
+}
+
 test "she's asked again until every band fits, and has to unlock an input to leave it out" {
   tab = open_full_box()
   for (socket, input) in [(11, "Cass’s guitar amp"), (1, "Dag’s kick")] {

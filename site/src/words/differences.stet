@@ -10,7 +10,13 @@ pub fn differences(before: Plan, after: Plan, set: SetIndex) -> List<Difference>
   for input in after.inputs.filter(input => input.set == set) {
     who = input_name(after, input)
     previous = before.counterpart(input) else {
-      found.push(Difference { who, from: "nothing", to: summary(after, input) })
+      found.push(
+        if before.left_out.has(input.part()) {
+          Difference { who, from: "left out", to: plug_name(input) }
+        } else {
+          Difference { who, from: "nothing", to: summary(after, input) }
+        }
+      )
       continue
     }
 

@@ -1,9 +1,10 @@
 // The words round a preview.
-import ./names { choice_name, subject_name }
+import ./names { choice_name, part_name, subject_name }
 import ./reasons { full_reason }
 import ../rules/bands { SetIndex, bands }
 import ../rules/clashes { clashes_with }
 import ../rules/fiddler { fiddler_name }
+import ../rules/gear { Source }
 import ../rules/plan { Plan }
 import ../rules/repairs { Request }
 import ../rules/search { most_changes }
@@ -36,6 +37,13 @@ pub fn wording(show: Show, request: Request) -> Wording {
       heading: "What changes",
       accept: "Mark it working",
     }
+    :put_back(part) => Wording {
+      title: "{part_name(plan, part)} comes back",
+      explanation: "It was left out of the patch for {bands[part.set].name} when a socket died.",
+      heading: "How it fits in",
+      accept: "Put it back",
+      refusal: no_room(plan, part.set, part.source),
+    }
     :lock_drums(model) => Wording {
       title: "Lock the drums for the day",
       explanation: "Every drummer to come gets the mics and sockets that {bands[model].name} have, and no repair will move them."
@@ -53,7 +61,7 @@ pub fn wording(show: Show, request: Request) -> Wording {
       explanation: "{fiddler_name} has turned up with her fiddle, and will stand on the guest spot.",
       heading: "How she fits in",
       accept: "Add her",
-      refusal: no_room(plan, set),
+      refusal: no_room(plan, set, :fiddle),
     }
     :remove_fiddler(set) => Wording {
       title: "The fiddler leaves {bands[set].name}",
@@ -83,10 +91,14 @@ fn swap_wording(show: Show, choice: Choice) -> Wording {
   }
 }
 
-fn no_room(plan: Plan, set: SetIndex) -> Text {
+fn no_room(plan: Plan, set: SetIndex, source: Source) -> Text {
   if plan.is_full(set) {
     working = sockets.count(socket => not plan.dead.has(socket))
     return "There’s no room. {bands[set].name} already need all {working} working sockets."
+  }
+
+  if source.is_stereo() {
+    return "There’s no room. No way was found to free two working sockets side by side."
   }
 
   "No repair was found that gives every input its gear, its sockets and its power."
