@@ -41,4 +41,4 @@ li b { padding: 0.05rem 0.35rem; border-radius: 0.3rem; background: var(--sun); 
   font-weight: 700;
 }
 
-.lifted { background: var(--ink); color: var(--sun); }
+.lifted { border: 2px solid var(--ink); background: none; }
