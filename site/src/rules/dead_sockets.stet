@@ -18,6 +18,20 @@ pub fn misfit(show: Show, socket: Socket, left_out: [Part]) -> SetIndex? {
   set
 }
 
+// An input that she names can make room for one that she named before, which then stays in.
+pub fn needed_out(show: Show, socket: Socket, take named: List<Part>) -> List<Part> {
+  claim every part in result { (old named).has(part) }
+
+  unlocked = show.unlocked(show.day.plan.subjects())
+  while named.first_where(
+    part => misfit(unlocked, socket, named.filter(other => other != part)) is none
+  ) is some(spared) {
+    named.retain(part => part != spared)
+  }
+
+  named
+}
+
 type Outcome = moved(List<Plan>) | stuck(SetIndex)
 
 fn move_off(show: Show, socket: Socket, left_out: [Part]) -> Outcome {

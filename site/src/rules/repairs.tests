@@ -1,6 +1,7 @@
 import random
 import ./bands { sets }
 import ./day { Day, is_sound }
+import ./dead_sockets { needed_out }
 import ./gear { Gear, Source }
 import ./helpers { changes, input_at, opening_show, player_at, show_before, slots_of }
 import ./stage { sockets }
@@ -175,7 +176,7 @@ fn insist(take show: Show, socket: Socket, edit rng: random.Rng) -> Show {
           .map(input => input.part())
           .filter(part => part.set == set and not named.has(part))
         expect plan.input_on(set, socket) is some(user) and parts.has(user.part())
-        named.push(parts[rng.below(parts.size)])
+        named = needed_out(show, socket, named + [parts[rng.below(parts.size)]])
       }
       :playing(_) | :no_way => panic("a dead socket was refused")
     }

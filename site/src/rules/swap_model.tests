@@ -55,6 +55,10 @@ fn fair_swaps(show: Show, choice: Choice, most: Int) -> List<Plan> {
 // has to break.
 pub fn expect_no_needless_change(before: Plan, after: Plan, request: Request) {
   if request is :save_time(_) { return }
+  for gone in before.inputs.filter(input => after.left_out.has(input.part())) {
+    expect after.inputs.any(other => compete(gone, other)) or not is_heard(gone, after.dead)
+  }
+
   for at, input in after.inputs {
     part = (input.set, input.spot, input.source)
     was = before.inputs.first_where(other => (other.set, other.spot, other.source) == part)

@@ -4,6 +4,7 @@ import json
 import random
 import ./bands { SetIndex, sets }
 import ./choice { Slot }
+import ./dead_sockets { needed_out }
 import ./gear { Gear }
 import ./helpers { opening_show, slots_of }
 import ./patch { Card, Plug }
@@ -279,7 +280,12 @@ fn Watch.ask(edit self, request: Request) {
       :mark_dead(socket, named) = request else panic("only a dead socket leaves anything out")
       parts = @show.day.plan.inputs.map(input => input.part())
       part = nth(parts.filter(other => other.set == set and not named.has(other)), socket)
-      @ask(:mark_dead(socket, named + [part else panic("an empty band fits")]))
+      @ask(
+        :mark_dead(
+          socket,
+          needed_out(@show, socket, named + [part else panic("an empty band fits")]),
+        )
+      )
     }
     :no_way => expect request is not :mark_working(_) | :mark_dead(_, _)
   }

@@ -6,7 +6,7 @@ import ../rules/timing { seconds_for }
 import ../rules/trail { Step }
 import ../state
 import ../words/cards { card_detail, card_title, stray_detail }
-import ../words/names { duration, listed, part_name, socket_numbers }
+import ../words/names { duration, part_names, socket_numbers }
 
 // Only the next card can be ticked, and only the one that was just done can be taken back.
 pub type Standing = done | just_done | next | later
@@ -32,7 +32,7 @@ pub view LeftOutCard(set: SetIndex) {
   if not @parts.is_empty() {
     <section class="left-out" aria-label="Left out">
       <h3><Icon name={icons.mic_off}/>"Left out"</h3>
-      <p>{listed(@parts.map(part => part_name(state.plan, part)))}</p>
+      <p>{part_names(state.plan, @parts)}</p>
     </section>
   }
 }

@@ -3,23 +3,36 @@ import icons { Icon }
 import widgets/dialog
 import ./leave_out { LeaveOut }
 import ../rules/bands { SetIndex, bands, gap_seconds, sets }
-import ../rules/plan { Subject }
+import ../rules/dead_sockets { needed_out }
+import ../rules/plan { Part, Subject }
 import ../rules/repairs { Request, answer }
 import ../rules/show { Show }
+import ../rules/stage { Socket }
 import ../state
 import ../words/differences { differences }
-import ../words/names { duration, listed, subject_name }
+import ../words/names { duration, listed, part_names, subject_name }
 import ../words/requests { wording }
 
 pub view Preview(request: Request) {
   // These stay locked until she accepts.
   var lifted: List<Subject> = []
 
+  // She named these to be left out, and they turned out to fit.
+  var spared: List<Part> = []
+
   live words = wording(state.show, request)
   live outcome = answer(state.show.unlocked(@lifted), request)
 
   fn look_again_without(locks: [Subject]) {
     @lifted += locks
+    Window.focus("preview-title")
+  }
+
+  fn leave_out(socket: Socket, named: [Part]) {
+    needed = needed_out(state.show, socket, named)
+    @spared = named.filter(part => not needed.has(part))
+    @lifted.retain(lock => lock is :input(at) and needed.has(state.plan.inputs[at].part()))
+    state.preview(:mark_dead(socket, needed))
     Window.focus("preview-title")
   }
 
@@ -40,6 +53,9 @@ pub view Preview(request: Request) {
           </p>
         }
         <h3>{@words.heading}</h3>
+        if not @spared.is_empty() {
+          <p>"There’s room for {part_names(state.plan, @spared)} after all."</p>
+        }
         if sets.all(set => differences(state.plan, repaired.day.plan, set).is_empty()) {
           <p>"Nothing has to move."</p>
         }
@@ -50,7 +66,7 @@ pub view Preview(request: Request) {
         on.unlock={look_again_without(subjects)}
       />
       :misfit(set) => if request is :mark_dead(socket, named) {
-        <LeaveOut set={set} socket={socket} named={named}/>
+        <LeaveOut set={set} named={named} on.pick={leave_out(socket, named + [value])}/>
       }
       :playing(set) => <p class="refusal">
         "{bands[set].name} are playing, and no way was found that leaves their patch alone."

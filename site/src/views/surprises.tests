@@ -309,6 +309,30 @@ test "she's asked again until every band fits, and has to unlock an input to lea
   expect tab.stored(:unsent, "show") == saved
 }
 
+test "an input that she named stays in, if one that she names later makes room for it" {
+  tab = open_tab("/")
+  for (socket, inputs) in [
+    (3, List<Text>()),
+    (4, []),
+    (5, []),
+    (6, ["Cass’s vocal"]),
+    (13, ["Emeka’s vocal"]),
+  ] {
+    tap_socket(tab, socket)
+    for input in inputs { leave_out(tab, input) }
+    tab.click("Mark it dead")
+  }
+
+  // Two bands now fill the box, and every overhead needs the last socket with power.
+  tap_socket(tab, 14)
+  for guitarist in ["Sol", "Cass"] { leave_out(tab, "{guitarist}’s guitar amp") }
+  for drummer in ["Pip", "Cleve", "Remy", "Chela", "Dag"] { leave_out(tab, "{drummer}’s overhead") }
+  expect tab.is_visible("There’s room for Sol’s guitar amp and Cass’s guitar amp after all.")
+  tab.click("Mark it dead")
+  tab.click(css(".set strong", text: "Velvet Antenna"))
+  expect tab.texts(css(".left-out p")) == ["Cass’s vocal, Emeka’s vocal and Dag’s overhead"]
+}
+
 test "a band with no socket to spare is named" {
   tab = open_full_box()
   tab.click("Add fiddler")

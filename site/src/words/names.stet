@@ -23,6 +23,10 @@ pub fn part_name(plan: Plan, part: Part) -> Text {
   "{player}’s {part.source.label.lower_ascii()}"
 }
 
+pub fn part_names(plan: Plan, parts: [Part]) -> Text {
+  listed(parts.map(part => part_name(plan, part)))
+}
+
 pub fn socket_name(input: Input) -> Text {
   noun = if input.source.is_stereo() { "sockets" } else { "socket" }
   "{noun} {socket_numbers(input.source, input.socket)}"
