@@ -133,7 +133,12 @@ fn attempt(show: Show, request: Request) -> Show? {
 
 // A later step of a search can do away with the need for an earlier one.
 fn trimmed(show: Show, take repaired: Show, request: Request) -> Show {
+  proved require show.revised(repaired.day.plan, news: request.news()) == repaired
+  claim show.revised(result.day.plan, news: request.news()) == result
+
   while with_one_change_fewer(show, repaired.day.plan, request) is some(smaller) {
+    invariant show.revised(repaired.day.plan, news: request.news()) == repaired
+
     repaired = smaller
   }
 
@@ -142,6 +147,8 @@ fn trimmed(show: Show, take repaired: Show, request: Request) -> Show {
 
 // Mixes are left out, since they change only in a smallest swap.
 fn with_one_change_fewer(show: Show, plan: Plan, request: Request) -> Show? {
+  claim if result is some(offer) { show.revised(offer.day.plan, news: request.news()) == offer }
+
   for at, input in plan.inputs {
     was = show.day.plan.counterpart(input) else continue
     for way_back in [
@@ -151,7 +158,7 @@ fn with_one_change_fewer(show: Show, plan: Plan, request: Request) -> Show? {
     ] {
       slot = way_back.slot()
       if slot.chosen_in(plan) == way_back or request.asks_for(plan, slot) { continue }
-      smaller = show.revised(way_back.applied_to(plan), news: request.news())
+      smaller = show.revised(way_back.applied_to(copy plan), news: request.news())
       if smaller is not none { return smaller }
     }
   }

@@ -12,7 +12,8 @@ import ./plan { Input, Plan, Player, SetCount, Subject }
 import ./playing { Playing }
 import ./progress { Progress }
 import ./stagehand {
-  after_card, after_cards, goes_on_rightly, is_same, lies_at, lists_strays, picks_up,
+  after_card, after_cards, goes_on_rightly, handles, is_rigged, is_same, lies_at, lists_strays,
+  picks_up,
 }
 import ./timing { total_seconds }
 import ./trail { Place, Step, Trail }
@@ -140,6 +141,17 @@ fn Show.ticked_toward(self, set: SetIndex) -> List<Step> {
 
 fn Show.carried_backstage(self) -> Set<Gear> { @playing?.backstage else Set() }
 
+spec fn Show.is_rigging(self, gear: Gear) -> Bool {
+  @playing is not none
+    and is_rigged(gear, @day.plan, @day.plan.finished + 1)
+    and every plug in @progress.stage.plugs { plug.gear != gear }
+}
+
+// Whether this gear has been carried backstage since `earlier` just if it's being rigged.
+spec fn Show.is_carried_rightly(self, earlier: Show, gear: Gear) -> Bool {
+  @carried_backstage().has(gear) == (earlier.carried_backstage().has(gear) or @is_rigging(gear))
+}
+
 // A trail with no steps, which starts from where gear is lying now.
 fn Show.lying(self) -> Trail { @trail.afresh(@carried_backstage()) }
 
@@ -161,6 +173,18 @@ fn Show.lying_toward(self, set: SetIndex) -> Trail {
 
 // Where this gear is now, unless it's on the stage.
 pub fn Show.place_of(self, gear: Gear) -> Place? {
+  claim result
+    == if any plug in @progress.stage.plugs { plug.gear == gear } {
+      none
+    } else if @carried_backstage().has(gear) {
+      some(Place.backstage)
+    } else {
+      lies_at(@trail.start, @trail.steps, gear)
+    }
+
+  // While a set plays, all that's to be rigged is backstage, unless it's still plugged in.
+  claim if @is_rigging(gear) { result == :backstage }
+
   if @progress.stage.plug_for(gear) is not none { return none }
   @lying().place_of(gear)
 }
@@ -201,7 +225,9 @@ pub fn Show.untouched(self, set: SetIndex) -> List<Plug> {
 // The cards that are done, and then those that are left.
 pub fn Show.steps(self, set: SetIndex) -> List<Step> {
   claim result.map(step => step.card) == @progress_toward(set).done + @cards_left(set)
-  claim result == @ticked_toward(set) + @trail_left(set).steps
+  spec ticked = @ticked_toward(set)
+  claim result[..ticked.size] == ticked
+  claim goes_on_rightly(result[ticked.size..], @lying_toward(set), @day_during(set).plan, set)
 
   @ticked_toward(set) + @trail_left(set).steps
 }
@@ -256,6 +282,10 @@ pub fn Show.tick(edit self, card: Card) {
       and goes_on_rightly([step], before.lying(), @day.plan, @day.plan.finished)
   }
 
+  claim if is_next {
+    every gear: Gear { handles(card, gear) or @is_carried_rightly(before, gear) }
+  }
+
   // A set starts playing at the tick that first leaves it no cards.
   claim if is_next and @present_set() is some(present) {
     @playing?.ticks
@@ -296,6 +326,10 @@ pub fn Show.untick(edit self, card: Card) {
 
   claim @trail.steps == before.trail.steps[..@progress.done.size]
   claim @has_same_start(before)
+
+  claim if is_last and @playing is not none {
+    every gear: Gear { handles(card, gear) or @is_carried_rightly(before, gear) }
+  }
 
   // It stops only when the tick that started it is taken back.
   claim if is_last {
@@ -338,6 +372,7 @@ pub fn Show.finish(edit self, set: SetIndex) {
 
   // Its cards are made from just what they were made from before.
   claim @progress_toward(set) == old @progress_toward(set)
+  claim @cards_left(set) == old @cards_left(set)
   claim if set == old @day.plan.finished {
     @ticked_toward(set) == old @trail.steps and identical(@lying_toward(set), old @lying())
   }
@@ -422,9 +457,11 @@ pub fn Show.revised(self, proposal: Plan, news: News = :nothing) -> Show? {
   claim if result is some(show) { show.day.plan == proposal and show.progress == @progress }
   claim if result is some(show) { show.playing?.ticks == @playing?.ticks }
 
-  // No ticked card is rewritten, and no gear is moved, but for her word on what was rigged.
+  // No ticked card is rewritten, and no gear is moved, but for her word on what was rigged, and
+  // what she marks for rigging while a set plays.
   claim if result is some(show) {
     show.trail.is_corrected_from(@trail, before, proposal.inputs)
+      and every gear: Gear { show.is_carried_rightly(self, gear) }
   }
 
   // A locked choice is left alone, and stays locked.
@@ -484,7 +521,16 @@ pub fn Show.revised(self, proposal: Plan, news: News = :nothing) -> Show? {
 
   if not respects(proposal, @day.plan) or not news.explains(@day.plan, proposal) { return none }
   if @is_disturbed_by(proposal, news) { return none }
-  @with_day(try Day.of(proposal))
+  day = try Day.of(proposal)
+  prove every set: SetIndex {
+    if has_choices_of(proposal, before, set) and has_choices_of(before, proposal, set) {
+      is_same(Patch.of(day, set).wiring(), Patch.of(@day, set).wiring())
+    }
+  } by {
+    same_choices_make_same_patch(day, @day, set)
+  }
+
+  @with_day(day)
 }
 
 // This is none unless the choice is available.
@@ -534,6 +580,12 @@ pub proof fn available_choice_is_taken(show: Show, choice: Choice) {
   prove every at in 0..proposal.inputs.size { is_input_sound(proposal, at) } by { cases choice }
   prove every at in 0..proposal.players.size { is_player_sound(proposal, at) } by { cases choice }
   prove is_sound(proposal) by { cases choice }
+}
+
+proof fn same_choices_make_same_patch(a: Day, b: Day, set: SetIndex) {
+  claim if has_choices_of(a.plan, b.plan, set) and has_choices_of(b.plan, a.plan, set) {
+    is_same(Patch.of(a, set).wiring(), Patch.of(b, set).wiring())
+  }
 }
 
 fn Show.is_disturbed_by(self, proposal: Plan, news: News) -> Bool {

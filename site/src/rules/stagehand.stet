@@ -66,6 +66,11 @@ pub spec fn picks_up(card: Card, plug: Plug) -> Bool {
   }
 }
 
+// Whether a card takes this gear off the stage, or brings it on.
+pub spec fn handles(card: Card, gear: Gear) -> Bool {
+  card is :unplug(plug) | :plug_in(plug) and plug.gear == gear
+}
+
 pub proof fn stays_unless_picked_up(stage: Wiring, cards: [Card], plug: Plug) {
   claim if stage.plugs.has(plug) and after_cards(stage, cards) is some(end) {
     end.plugs.has(plug) or any card in cards { picks_up(card, plug) }
