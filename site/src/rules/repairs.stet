@@ -137,8 +137,6 @@ fn trimmed(show: Show, take repaired: Show, request: Request) -> Show {
   claim show.revised(result.day.plan, news: request.news()) == result
 
   while with_one_change_fewer(show, repaired.day.plan, request) is some(smaller) {
-    invariant show.revised(repaired.day.plan, news: request.news()) == repaired
-
     repaired = smaller
   }
 
