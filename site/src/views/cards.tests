@@ -84,7 +84,7 @@ fn expect_agreement(tab: BrowserTab, set: Int) {
   for (place, phrase) in [
     ("in the case", "It’s in the case"), ("set aside", " is set aside"),
     ("backstage", "It’s rigged"), ("backstage", " is backstage"), ("backstage", "Backstage"),
-    ("backstage", "backstage now"),
+    ("backstage", "backstage now"), ("on stage", " On "),
   ] {
     expect_named_are(place, said.filter(text => text.contains(phrase)), places)
   }
