@@ -53,11 +53,7 @@ view LastCard(set: SetIndex, cards_left: Int) {
     } else {
       <h3>"Line check, then music"</h3>
       <Strays set={set}/>
-      <Rigging
-        set={set}
-        gone="Going backstage now, to be rigged"
-        to_go="Will be rigged once the cards are done,"
-      />
+      <Rigging set={set} gone="Going backstage now, to be rigged"/>
       <p>
         "Allow {duration(line_check_seconds)}. {@band.name} play from {clock(@band.starts)} to {clock(@band.ends)}."
       </p>

@@ -344,5 +344,5 @@ test "gear that's marked while a set plays goes backstage, until the tick is tak
 
   tab.click("Not done")
   expect tab.texts(css(".panel p"))[0]
-    == "Will be rigged once the cards are done, for Dolores Tide: Clip-on A"
+    == "Will be rigged during the set, for Dolores Tide: Clip-on A"
 }

@@ -34,7 +34,7 @@ pub view Overview(set: SetIndex, follows_cards: Bool) {
         </b>
         for fate in Fate.all { <span class={fate.tone}>{fate.label}</span> }
       </p>
-      <Rigging set={set} gone="Backstage during the set," to_go="Will be rigged during the set,"/>
+      <Rigging set={set} gone="Backstage during the set,"/>
     </StageDrawing>
   </section>
 }

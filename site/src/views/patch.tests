@@ -31,7 +31,7 @@ test "a free socket says what it saves, and choosing it saves that" {
 test "an unavailable mic explains itself, and changes nothing until its swap is accepted" {
   tab = open_patch("Kite Hospital")
   tab.click("Ansel’s vocal: SM58 B")
-  expect tab.texts(css(".reason")) == ["On Mika’s vocal", "No 48V on 15"]
+  expect tab.texts(css(".reason")) == ["Will be on Mika’s vocal", "No 48V on 15"]
   tab.click(css(".tile strong", text: "KMS 105"))
   expect tab.is_visible("KMS 105 needs 48V power, which socket 15 doesn’t supply.")
   expect tab.texts(css(".set-changes li"))
@@ -174,6 +174,7 @@ test "her own swap for the playing band warns her, and Save time is refused" {
   tab = play_kite_hospital()
   tab.click("Patch")
   tab.click("Ansel’s vocal: SM58 B")
+  expect tab.texts(css(".reason"))[0] == "On Mika’s vocal"
   tab.click(css(".tile strong", text: "KMS 105"))
   expect tab.texts(css(".warning"))
     == ["Kite Hospital are playing, and this would change their patch."]

@@ -3,15 +3,17 @@ import ../rules/bands { SetIndex, bands }
 import ../state
 import ../words/names { listed }
 
-// `gone` begins the line for what has gone backstage, and `to_go` the line for what hasn't yet.
-pub view Rigging(set: SetIndex, gone: Str, to_go: Str) {
+// `gone` begins the line for what has gone backstage. What hasn't yet has a line of its own.
+pub view Rigging(set: SetIndex, gone: Str) {
   live rigged = state.show.day_during(set).plan.rigged_for(set + 1)
 
   for has_gone in [true, false] {
     named = @rigged.filter(gear => state.show.has_rigged(gear, set) == has_gone)
     if named.is_empty() { continue }
     <p class="backstage">
-      <b>"{if has_gone { gone } else { to_go }} for {bands[set + 1].name}: "</b>
+      <b>
+        "{if has_gone { gone } else { "Will be rigged during the set," }} for {bands[set + 1].name}: "
+      </b>
       {listed(named.map(gear => "{gear.label}"))}
     </p>
   }
