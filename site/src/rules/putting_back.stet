@@ -10,15 +10,11 @@ import ./stage { sockets }
 pub fn put_back(show: Show, part: Part) -> Show? {
   plan = show.day.plan
   Part { set, spot, source } = part
-  if plan.spare_sockets(set) < if source.is_stereo() { 2 } else { 1 } { return none }
-  starts = gear_for(source).flat_map(gear => sockets.map(socket => plan.putting_back(Input {
-    set,
-    spot,
-    source,
-    gear,
-    socket,
-  })))
-
+  width = if source.is_stereo() { 2 } else { 1 }
+  if plan.spare_sockets(set) < width { return none }
+  inputs = gear_for(source)
+    .flat_map(gear => sockets.map(socket => Input { set, spot, source, gear, socket }))
+  starts = inputs.map(input => plan.putting_back(input))
   at = plan.inputs.size
   quickest(show, mend(show, starts, :input(at), [:gear(at), :socket(at)]), news: :put_back(part))
 }

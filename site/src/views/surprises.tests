@@ -333,6 +333,22 @@ test "an input that she named stays in, if one that she names later makes room f
   expect tab.texts(css(".left-out p")) == ["Cass’s vocal, Emeka’s vocal and Dag’s overhead"]
 }
 
+test "a fiddler who has been left out can still leave" {
+  tab = open_tab("/")
+  tab.click(css(".set strong", text: "Velvet Antenna"))
+  for button in ["Add fiddler", "Add her"] { tab.click(button) }
+  for socket in [12, 16, 11] {
+    tap_socket(tab, socket)
+    if socket == 11 { leave_out(tab, "Bridie’s fiddle") }
+    tab.click("Mark it dead")
+  }
+
+  tab.click("Remove fiddler")
+  expect tab.texts(css(".set-changes li")) == ["Bridie’s fiddle: left out → nothing"]
+  tab.click("Remove her")
+  expect tab.count(css(".left-out")) == 0
+}
+
 test "a band with no socket to spare is named" {
   tab = open_full_box()
   tab.click("Add fiddler")

@@ -1,5 +1,5 @@
 // What a preview lists: each way in which one plan's choices differ from another's.
-import ./names { input_name, socket_name }
+import ./names { input_name, part_name, socket_name }
 import ../rules/bands { SetIndex }
 import ../rules/plan { Input, Plan }
 
@@ -31,6 +31,8 @@ pub fn differences(before: Plan, after: Plan, set: SetIndex) -> List<Difference>
 
 fn departures(before: Plan, after: Plan, set: SetIndex) -> List<Difference> {
   gone = before.inputs.filter(input => input.set == set and after.counterpart(input) is none)
+  gone_unheard =
+    before.left_out.filter(part => after.name_at(set, part.spot) is none and part.set == set)
   gone.map(input => {
     who = input_name(before, input)
     if after.left_out.has(input.part()) {
@@ -39,6 +41,11 @@ fn departures(before: Plan, after: Plan, set: SetIndex) -> List<Difference> {
       Difference { who, from: summary(before, input), to: "nothing" }
     }
   })
+    + gone_unheard.map(part => Difference {
+      who: part_name(before, part),
+      from: "left out",
+      to: "nothing",
+    })
 }
 
 fn plug_name(input: Input) -> Text { "{input.gear.label} in {socket_name(input)}" }
