@@ -49,5 +49,5 @@ nav {
   nav { grid-template-columns: repeat(6, minmax(7.1rem, 1fr)); }
   .set { padding-inline: 0.4rem; }
   .fit { gap: 0.15rem; font-size: 0.8rem; }
-  .fit.late { padding-inline: 0.2rem; }
+  .fit.late, .now { padding-inline: 0.2rem; }
 }
