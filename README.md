@@ -10,6 +10,15 @@ experimental, and it has only been tried in Chromium.
     stet prove          # proves the claims
     stet release        # writes the site to site/dist
 
+## Questions for the owner
+
+1. **Is a set playing if no tick left it without cards?** That happens when a change of plan does
+   away with its last card, or when it's reopened. For now it isn't, since the rule names a tick, so
+   a swap may change it.
+2. **Should reopening a set bring back its ticked cards?** It still starts from where the cables
+   are, so finishing it again keeps only the cards since then. It also drops the next set's ticks,
+   which stops that set playing, and leaves gear that was rigged backstage.
+
 ## Using it
 
 The page opens as the first band comes off. Pick any set along the top.
@@ -18,8 +27,10 @@ The page opens as the first band comes off. Pick any set along the top.
   the stage follows. When the band comes off, **Finish this set**.
 - **Patch** has each player's mic or direct box, socket and monitor mix. A free option says what
   time it would save or add over the day. A striped one says why it's unavailable, and a tap shows
-  the smallest swap that frees it. The padlock keeps a choice as it is.
-- **Sockets** and **Gear** show the whole day at once.
+  the smallest swap that frees it. The padlock keeps a choice as it is, and an input that's left out
+  has **Put back**.
+- **Sockets** and **Gear** show the whole day at once. In Gear, the present set's column also says
+  where things are now.
 - **Save time**, **Lock drums**, **Add fiddler** and **Dead socket** each preview their changes
   first. The brass band's changeover runs late, so try them on that.
 
@@ -79,7 +90,13 @@ Where the brief and the tickets were silent:
   the gear was backstage, or in the case.
 - Finishing a set takes all its cards as done, its stray gear as put away, and the next band's as
   rigged.
-- Locking the drums gives every set to come the drum mics and sockets of the set that's in view.
+- Locking the drums gives every set to come the drum mics and sockets of the set that's in view. If
+  that set has left a drum out, the others have their own locked.
+- Her own available choice in a playing set is made at once, with no preview. Save time is refused.
+- An input that she names stays in if one that she names later makes room for it, and the preview
+  says so. Unlocking one to leave it out also waits until she accepts.
+- An input that's put back gets the gear and socket of the smallest swap, and isn't rigged.
+- A ticked card's words are a record, and aren't about where its gear is now.
 - The last finished set can be reopened, unless it used a socket that's now dead.
 - The timings are invented, for one person working alone, and are in `rules/timing.stet`. The
   running order rounds them up to the minute.
@@ -103,11 +120,15 @@ Where the brief and the tickets were silent:
   (`Show.untouched`).
 - Each card that's left fetches gear from where it was last put. It sets aside just what the band
   needs, and sends backstage just what's rigged for the next. The last card names all else that's
-  left out of the case and isn't wanted backstage. No change of plan alters where a ticked card put
-  or found its gear, and reopening a set moves none (`trail.stet` and `show.stet`). These start from
+  left out of the case and isn't to be rigged. No change of plan alters where a ticked card put or
+  found its gear, and reopening a set moves none (`trail.stet` and `show.stet`). These start from
   where the rules above take gear to be, and stop short of the card's words and its time. They take
   any change to the present set's rigging, with the same gear, as her word. That no search makes one
   by itself is only tested.
+- A set starts playing at the tick that first leaves it no cards, and stops when that's taken back,
+  or a set is finished or reopened. No change of plan or lock starts or stops it. While it plays,
+  all that's to be rigged is backstage, unless it's still plugged in. No tick or change of plan
+  carries anything else there, but for the card's own gear (`Show.place_of` and `playing.stet`).
 - Only the next card can be ticked, and only the last one taken back, and each then changes the
   stage by just that card. Only the present set can be finished. Only the last finished one can be
   reopened, and just when it used no socket that's now dead. Locking changes just the locks that
@@ -115,33 +136,42 @@ Where the brief and the tickets were silent:
 - No choice, swap or repair changes anything that's locked or in a finished set, or gives the
   present band other gear and calls it rigged, though she can then tick that herself. None drops or
   adds a player or an input, changes an instrument, or changes which sockets are dead, but for the
-  one guest or socket that it was asked about. These too are checked on every call: the searches
-  aren't proved, and a proposal that broke a rule would be refused (`Show.revised` and `news.stet`).
-  Undo, Redo and Start over put back a whole day, locks and all.
-- A finished set's cards put gear where the plan had it as that set was finished. No choice, swap or
-  repair changes that, nor does finishing or reopening a later set (`Show.day_during`). That the
-  drawing and the gear sheet use the same plan is only tested.
+  guest, socket or inputs that it was asked about. An input is left out only if the request names
+  it, and comes back only if the request is for that. A playing set keeps its cables and wedges
+  unless the request is one of the three that may change it. These too are checked on every call:
+  the searches aren't proved, and a proposal that broke a rule would be refused (`Show.revised` and
+  `news.stet`). Undo, Redo and Start over put back a whole day, locks and all.
+- Finishing a set leaves its ticked cards as they were, and those that were left, with gear where
+  the plan had it then. No choice, swap or repair changes the ticked cards or that plan, nor does
+  finishing or reopening a later set (`Show.finish` and `Show.has_same_past`). That the drawing and
+  the gear sheet use the same plan is only tested. A set that an older version finished has only the
+  cards that its plan gave it.
 - An input or a mix has a reason against it just when it breaks a rule (`clashes.stet`). A choice
   with no reason against it is accepted, unless it's locked or finished
   (`available_choice_is_taken`). Accepting a preview gives just the day that was previewed, and a
   finished set's lock is never said to be in the way (`answer`).
 
-These are about calls that return. Apart from the upgrade of an old save, no code is proved not to
+These are about calls that return. Apart from the upgrades of old saves, no code is proved not to
 panic.
 
 ## What's only tested
 
-- That a swap or a repair is found, and makes the change that was asked for.
+- That a swap or a repair is found, and makes the change that was asked for, and none that could be
+  taken back. That every socket can be marked dead, and that the right band is named.
 - That a swap is the smallest, and the quickest of those. Every gear, socket, rigging and mix option
   is compared with an exhaustive search of up to four changes (`swap_model.tests`). That's done for
-  every band as the day opens and partway through its changeover, for the last band with dead
-  sockets and a fiddler, and for three bands with locks as well (`search.tests`).
+  every band as the day opens and partway through its changeover, for four that are playing and the
+  band after each, for the last band with dead sockets and a fiddler, and for three bands with locks
+  as well (`search.tests`).
 - That each reason is the right one, that lifting the locks that are named is enough, and that none
   of them could be kept.
 - The tables of what suits what and which wedge reaches where, the time estimates, saving, loading
   older saves, and Undo. That a save outlasts a killed browser has only been tried by hand.
 - All that's drawn and worded, and that each button asks the rules for the right thing. Page tests
   read back the cards, times, previews, sheets and drawing, and mute the wedges as the cards say.
+  They check that the screens agree on where gear is, that backing out lifts no lock, and that the
+  focus stays in view.
+- Where a card's own gear is once the card is taken back, while a set plays.
 - That it all works together. `whole_day.tests` plays random days of choosing, repairing, ticking,
   unticking, finishing and reopening against a plain model of the stage box, the wedges and the
   unplugged gear, and compares each swap with the exhaustive search.
