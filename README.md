@@ -10,15 +10,6 @@ experimental, and it has only been tried in Chromium.
     stet prove          # proves the claims
     stet release        # writes the site to site/dist
 
-## Questions for the owner
-
-1. **Is a set playing if no tick left it without cards?** That happens when a change of plan does
-   away with its last card, or when it's reopened. For now it isn't, since the rule names a tick, so
-   a swap may change it.
-2. **Should reopening a set bring back its ticked cards?** It still starts from where the cables
-   are, so finishing it again keeps only the cards since then. It also drops the next set's ticks,
-   which stops that set playing, and leaves gear that was rigged backstage.
-
 ## Using it
 
 The page opens as the first band comes off. Pick any set along the top.
@@ -54,15 +45,17 @@ hasn't made that one.
 - "Stays as it is" has just the cables that no card picks up, ticked or not.
 - A set is **playing** from the tick that first leaves it no cards, until that tick is taken back or
   the set is finished. The running order says so. In an older save, a set with every card ticked is
-  playing.
+  playing. A present set that has no cards left and isn't playing has a button, **They're playing**,
+  which acts as the last tick and is taken back like one.
 - Rigging begins when a set starts playing. Gear to be rigged for the next band then goes backstage,
   as does any that she marks for rigging while it plays. The last card names it, untimed, and taking
   that tick back undoes it. Until then, gear is where it was last put, and the page says only that
   it will be rigged. Everything on the page agrees on where each piece of gear is now.
-- Only three things may change a playing set's choices: her own choice in that set, adding or
-  removing its fiddler, and the death of a socket that it uses. Their previews warn that the band is
-  playing, and it goes on playing while she does the new cards. Every other swap or repair works
-  round it, or is refused, naming the band. Lock drums locks its drums as they are.
+- Only three things may change a playing set's choices: her own choice in that set, which includes
+  its lineup, adding or removing its fiddler, and the death of a socket that it uses. Their previews
+  warn that the band is playing, and it goes on playing while she does the new cards. Every other
+  swap, repair or lineup works round it, or is refused, naming the band. Lock drums locks its drums
+  as they are.
 - A finished set keeps its ticked cards as they were, followed by those that were left. Those, and
   what was backstage while it played, don't change afterwards.
 - Swaps and repairs leave locked choices and finished sets alone. If a lock is in the way, the page
@@ -79,6 +72,31 @@ hasn't made that one.
   their mix, and Patch and Cards list it. Nothing comes back by itself. Until its set is finished,
   she can put it back through a preview, which counts as her own choice, and is refused with the
   reason if there's no room.
+- A day has one to eight bands. She can add one at the end, and rename or retime one that isn't
+  finished. Names have 1 to 30 characters, and times run from 06:00 to 05:59 next morning. A set
+  ends after it starts, and starts no earlier than the one before ends. The first gap is 20 minutes.
+  When she changes an end, she may move every later set by as much. Times never change a patch.
+- A band can be cancelled through a preview, unless it's finished, playing, has a ticked card or is
+  the only one. The others keep their times. The band after loses just the rigging that's now
+  impossible: gear that its new predecessor uses or, if it becomes the present set, that isn't
+  backstage.
+- A lineup is entered in one form, and has one preview. A player has a spot of their own, and up to
+  four different inputs. The guest spot is the fiddler's, and kick, snare and overhead belong on the
+  riser. A player with a vocal sings, even if it's left out. A left-out input stays out, and goes if
+  its player does.
+- New inputs get gear and sockets, unrigged, and new players get mixes, by the smallest swap, in
+  which they don't count as changes. A player who moves or starts singing keeps their choices,
+  unless a rule forbids it. While the drums are locked, a new drum is locked too, on the mic and
+  socket that it has in the last unfinished set with one.
+- A lineup that doesn't fit is refused, saying what ran out. One for a band with no players is
+  accepted whenever some patch fits it without changing another set or a lock.
+- Locks in the way of a cancellation or a lineup, including on what she removes, are named and
+  lifted as for a repair.
+- The day has just the bands, players and inputs that she entered. No edit changes a finished set or
+  a ticked card, whose words stay as they were, names included. None moves gear, except by the rules
+  for rigging.
+- A new day has one band and a bare stage. All gear is in the case, nothing is finished or locked,
+  and dead sockets stay dead. Start over gives the sample day.
 
 Where the brief and the tickets were silent:
 
@@ -97,7 +115,8 @@ Where the brief and the tickets were silent:
   says so. Unlocking one to leave it out also waits until she accepts.
 - An input that's put back gets the gear and socket of the smallest swap, and isn't rigged.
 - A ticked card's words are a record, and aren't about where its gear is now.
-- The last finished set can be reopened, unless it used a socket that's now dead.
+- The last finished set can be reopened, unless it used a socket that's now dead. It starts from
+  where the cables are, without its ticked cards, and the next set's ticks are dropped.
 - The timings are invented, for one person working alone, and are in `rules/timing.stet`. The
   running order rounds them up to the minute.
 
