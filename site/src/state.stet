@@ -2,7 +2,7 @@
 import storage
 import extra/undo
 import widgets/toasts
-import ./rules/bands { SetIndex, set_count }
+import ./rules/bands { SetIndex }
 import ./rules/choice { Choice, Slot }
 import ./rules/lineup { opening_day }
 import ./rules/patch { Card }
@@ -30,7 +30,14 @@ pub var is_checking_sockets = false
 
 pub live show = if @has_saved { @store.value } else { @old_store.value }
 pub live plan = @show.day.plan
-pub live viewed_set: SetIndex = @picked_set else @show.present_set() else (set_count - 1)
+pub live bands = @plan.bands
+
+// The set that she picked may have gone since.
+pub live viewed_set: SetIndex = if @picked_set is some(set) and set < @bands.size {
+  set
+} else {
+  @show.present_set() else (@bands.size - 1)
+}
 
 pub live is_save_unreadable = if @has_saved {
   @store.is_unreadable

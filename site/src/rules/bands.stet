@@ -1,18 +1,26 @@
 // The running order.
 
-pub const set_count = 6
+pub const most_bands = 8
+pub const longest_name = 30
 
 // A set's place in the running order, from 0.
-pub type SetIndex = Int where 0 <= it < set_count
+pub type SetIndex = Int where 0 <= it < most_bands
 
-pub const sets: List<SetIndex> = [0, 1, 2, 3, 4, 5]
+pub type Name = Text where 1 <= it.char_count() <= longest_name
 
-// Times are in minutes after midnight.
-pub data Band { name: Text, style: Text, starts: Int, ends: Int }
+pub const minutes_a_day = 24 * 60
+pub const day_begins = 6 * 60
 
-const crew_arrives = at(12, 10)
+// Minutes after the midnight before the festival, so the small hours come after the evening.
+pub type Minute = Int where day_begins <= it < day_begins + minutes_a_day
 
-pub const bands: [Band; set_count] = [
+// Only the sample bands have a style.
+pub data Band { name: Name, style: Text = "", starts: Minute, ends: Minute }
+
+pub const first_gap_minutes = 20
+
+// Saves from before she could enter her own bands are about these.
+pub const sample_bands: List<Band> = [
   Band { name: "Marsh Marigolds", style: "Porch folk", starts: at(12, 30), ends: at(13, 10) },
   Band { name: "Kite Hospital", style: "Jangle pop", starts: at(13, 20), ends: at(14, 5) },
   Band { name: "Dolores Tide", style: "Slow soul", starts: at(14, 15), ends: at(15, 0) },
@@ -21,13 +29,10 @@ pub const bands: [Band; set_count] = [
   Band { name: "Velvet Antenna", style: "Synth rock", starts: at(17, 15), ends: at(18, 30) },
 ]
 
-fn at(hour: Int, minute: Int) -> Int { hour * 60 + minute }
+pub fn at(hour: Int, minute: Int) -> Minute { hour * 60 + minute }
 
-// When the stage is free to be set up for this band.
-pub fn gap_starts(set: SetIndex) -> Int {
-  if set == 0 { crew_arrives } else { bands[set - 1].ends }
+pub fn is_running_order(bands: [Band]) -> Bool {
+  1 <= bands.size <= most_bands
+    and bands.all(band => band.starts < band.ends)
+    and every set in 1..bands.size { bands[set - 1].ends <= bands[set].starts }
 }
-
-pub fn gap_seconds(set: SetIndex) -> Int { (bands[set].starts - gap_starts(set)) * 60 }
-
-expect [gap_seconds(0), gap_seconds(1), gap_seconds(5)] == [1200, 600, 720]

@@ -1,4 +1,4 @@
-import ./bands { SetIndex }
+import ./helpers { SampleSet }
 import ./gear { Gear }
 import ./lineup { opening_day }
 import ./stage { Socket }
@@ -17,7 +17,7 @@ fn patch_of(plugs: [Plug]) -> Patch {
   patch
 }
 
-test "a patch needs no cards to become itself" (set: SetIndex) {
+test "a patch needs no cards to become itself" (set: SampleSet) {
   patch = Patch.of(opening_day(), set)
   expect cards_between(patch, patch) == []
   expect staying(patch, patch).size == patch.plugs.size

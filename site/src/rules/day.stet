@@ -1,4 +1,5 @@
 // The rules that every plan has to keep, and the Day, which is a plan that's known to keep them.
+import ./bands { is_running_order }
 import ./gear { suits }
 import ./plan { Input, Plan, Player }
 import ./stage { ends_bank, has_power, reaches }
@@ -21,7 +22,10 @@ pub Day is StandIn {
 }
 
 pub fn is_sound(plan: Plan) -> Bool {
-  (every at in 0..plan.inputs.size { is_input_sound(plan, at) })
+  is_running_order(plan.bands)
+    and plan.finished <= plan.bands.size
+    and plan.players.all(player => player.set < plan.bands.size)
+    and (every at in 0..plan.inputs.size { is_input_sound(plan, at) })
     and (every at in 0..plan.players.size { is_player_sound(plan, at) })
     and plan.inputs.all(input => plan.players.any(player => player.plays(input)))
     and plan.left_out.all(

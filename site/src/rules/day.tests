@@ -52,6 +52,15 @@ test "a dead socket counts only against sets that aren't finished" {
   expect Day.of(Plan { ..plan, dead: [8], finished: 5 }) is none
 }
 
+test "a day has one to eight bands in order, and nobody who's in none of them" {
+  plan = opening_day().plan
+  expect Day.of(Plan { bands: plan.bands[..1] }) is not none
+  expect Day.of(Plan { bands: [] }) is none
+  expect Day.of(Plan { bands: plan.bands.reversed() }) is none
+  expect Day.of(Plan { bands: plan.bands[..1], finished: 2 }) is none
+  expect Day.of(Plan { ..plan, bands: plan.bands[..5] }) is none
+}
+
 test "a saved day reads back, unless it breaks a rule" {
   day = opening_day()
   saved = json.encode(day)

@@ -1,5 +1,5 @@
 // Moves every unfinished set off a socket that has died.
-import ./bands { SetIndex, sets }
+import ./bands { SetIndex }
 import ./plan { Part, Plan }
 import ./ranking { quickest, shortlist }
 import ./search { mend }
@@ -38,7 +38,9 @@ fn move_off(show: Show, socket: Socket, left_out: [Part]) -> Outcome {
   plan = show.day.plan.leaving_out(left_out)
 
   // The search would find this out too, but only after trying every way to shuffle a full box.
-  if sets[plan.finished..].first_where(set => plan.is_full(set)) is some(set) { return :stuck(set) }
+  if plan.sets()[plan.finished..].first_where(set => plan.is_full(set)) is some(set) {
+    return :stuck(set)
+  }
 
   var plans: List<Plan> = [Plan { ..plan, dead: (plan.dead + [socket]).sorted() }]
   for at in plan.inputs_where(input => input.uses(socket)) {

@@ -1,5 +1,5 @@
 // Every drummer plays the house kit, so its mics can stay where they are all day.
-import ./bands { SetIndex, sets }
+import ./bands { SetIndex }
 import ./plan { Input, Plan, Subject }
 import ./ranking { quickest, shortlist }
 import ./search { mend }
@@ -10,7 +10,7 @@ import ./show { Show }
 pub fn lock_drums(show: Show, model: SetIndex) -> Show? {
   plan = show.day.plan
   var plans: List<Plan> = [plan]
-  for set in sets[plan.finished..] {
+  for set in plan.sets()[plan.finished..] {
     kit = kit_of(plan, if show.playing_set() == set { set } else { model })
     for edit candidate in plans { fit_kit(edit candidate, set, kit) }
     for at in plan.inputs_where(input => input.set == set and input.source.is_drum()) {

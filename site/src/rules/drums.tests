@@ -1,5 +1,5 @@
 import ./dead_sockets { mark_dead }
-import ./helpers { opening_show }
+import ./helpers { opening_show, sets }
 import ./plan { Part }
 
 test "once the drums are locked, no later changeover touches them" {

@@ -1,6 +1,5 @@
-import ./bands { sets }
 import ./dead_sockets { mark_dead }
-import ./helpers { changes, input_at, opening_show }
+import ./helpers { changes, input_at, opening_show, sets }
 
 test "the fiddler fits any band to come without moving anyone, and leaves no trace" {
   show = opening_show()

@@ -6,6 +6,11 @@ import ./lineup { opening_day }
 import ./plan { Plan }
 import ./show { Show }
 
+// The sets of the sample day.
+pub type SampleSet = Int where 0 <= it < 6
+
+pub const sets: List<SetIndex> = [0, 1, 2, 3, 4, 5]
+
 pub fn opening_show() -> Show { Show(opening_day()) }
 
 // The opening plan, as the changeover to this set begins.

@@ -1,7 +1,7 @@
 // A plan holds every choice for the day. It's plain data that may break the rules, so that a search
 // can try things out on it. Only a plan that keeps them all can become a Day.
 import json { Json }
-import ./bands { SetIndex, set_count }
+import ./bands { Band, SetIndex, first_gap_minutes, most_bands, sample_bands }
 import ./gear { Gear, Source }
 import ./stage { Mix, Socket, Spot, last_socket, sockets }
 
@@ -30,9 +30,10 @@ pub data Player {
   is_locked: Bool = false,
 }
 
-pub type SetCount = Int where 0 <= it <= set_count
+pub type SetCount = Int where 0 <= it <= most_bands
 
 pub data Plan {
+  bands: List<Band> = sample_bands,
   inputs: List<Input> = [],
   players: List<Player> = [],
   left_out: List<Part> = [],
@@ -59,6 +60,17 @@ pub fn Player.is_same_person(self, other: Player) -> Bool {
 }
 
 pub fn Player.plays(self, input: Input) -> Bool { @set == input.set and @spot == input.spot }
+
+pub fn Plan.sets(self) -> List<SetIndex> { List.filled_by(@bands.size, set => set) }
+
+// When the stage is free to be set up for this band.
+pub fn Plan.gap_starts(self, set: SetIndex) -> Int {
+  if set == 0 { @bands[0].starts - first_gap_minutes } else { @bands[set - 1].ends }
+}
+
+pub fn Plan.gap_seconds(self, set: SetIndex) -> Int { (@bands[set].starts - @gap_starts(set)) * 60 }
+
+expect [Plan {}.gap_seconds(0), Plan {}.gap_seconds(1), Plan {}.gap_seconds(5)] == [1200, 600, 720]
 
 pub fn Plan.is_finished(self, set: SetIndex) -> Bool { set < @finished }
 
@@ -97,7 +109,7 @@ pub fn Plan.set_lock(edit self, subject: Subject, is_locked: Bool) {
 
 // Whether two plans differ in nothing but their locks.
 pub spec fn Plan.has_same_choices(self, other: Plan) -> Bool {
-  (@dead, @finished) == (other.dead, other.finished)
+  (@bands, @dead, @finished) == (other.bands, other.dead, other.finished)
     and (@inputs.size, @players.size) == (other.inputs.size, other.players.size)
     and (every at, input in @inputs {
       input == Input { ..other.inputs[at], is_locked: input.is_locked }

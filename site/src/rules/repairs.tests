@@ -1,9 +1,8 @@
 import random
-import ./bands { sets }
 import ./day { Day, is_sound }
 import ./dead_sockets { needed_out }
 import ./gear { Gear, Source }
-import ./helpers { changes, input_at, opening_show, player_at, show_before, slots_of }
+import ./helpers { changes, input_at, opening_show, player_at, sets, show_before, slots_of }
 import ./stage { sockets }
 import ./swap_model { expect_no_needless_change }
 

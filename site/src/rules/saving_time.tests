@@ -1,10 +1,9 @@
-import ./bands { gap_seconds }
 import ./helpers { changes, opening_show }
 
 test "the late changeover is brought within its gap, by changing that band alone" {
   show = opening_show()
   quicker = save_time(show, 3) else panic("there's time to be saved")
-  expect quicker.seconds(3) <= gap_seconds(3) and quicker.cost().seconds_late == 0
+  expect quicker.seconds(3) <= show.day.plan.gap_seconds(3) and quicker.cost().seconds_late == 0
   expect changes(show, quicker).all(choice => show.day.plan.set_of(choice.slot().subject()) == 3)
   expect save_time(quicker, 3) is none
 }

@@ -1,6 +1,6 @@
 // The whole state of the festival: the day's plan, and how far the present changeover has got.
 import json { Json }
-import ./bands { SetIndex, gap_seconds, sets }
+import ./bands { SetIndex }
 import ./changeover { cards_between, staying }
 import ./choice { Choice }
 import ./clashes { clashes_with }
@@ -85,7 +85,9 @@ pub fn patch_before(day: Day, set: SetCount) -> Patch {
 }
 
 // The set that's being put on the stage or is playing. It's none when the day is over.
-pub fn Show.present_set(self) -> SetIndex? { SetIndex.of(@day.plan.finished) }
+pub fn Show.present_set(self) -> SetIndex? {
+  if @day.plan.finished < @day.plan.bands.size { @day.plan.finished } else { none }
+}
 
 pub fn Show.playing_set(self) -> SetIndex? {
   if @playing is none { none } else { @present_set() }
@@ -100,7 +102,7 @@ pub fn Show.day_during(self, set: SetIndex) -> read Day {
 }
 
 fn Show.days_before(self, set: SetCount) -> List<Frozen<Day>> {
-  sets[..set].map(earlier => copy @past.get(earlier) else Frozen.of(@day))
+  List.filled_by(set, earlier => copy @past.get(earlier) else Frozen.of(@day))
 }
 
 // Whether each set that both shows have finished is remembered in the same way.
@@ -255,10 +257,10 @@ pub Cost is Ordered
 
 pub fn Show.cost(self) -> Cost {
   var cost = Cost {}
-  for set in sets[@day.plan.finished..] {
+  for set in @day.plan.sets()[@day.plan.finished..] {
     seconds = @seconds(set)
     cost.seconds += seconds
-    cost.seconds_late += max(0, seconds - gap_seconds(set))
+    cost.seconds_late += max(0, seconds - @day.plan.gap_seconds(set))
   }
 
   cost
@@ -359,10 +361,10 @@ spec fn Show.has_same_start(self, other: Show) -> Bool {
 // Any cards that weren't ticked are taken to have been done, since the band has played.
 pub fn Show.finish(edit self, set: SetIndex) {
   claim @day.plan == Plan { ..old @day.plan, finished: @day.plan.finished }
-  claim if set != old @day.plan.finished { self == old self }
+  claim if set != old @present_set() { self == old self }
 
   // The next changeover starts from the patch of the band that has just played.
-  claim if set == old @day.plan.finished {
+  claim if set == old @present_set() {
     @day.plan.finished == set + 1
       and @progress.is_fresh_from(Patch.of(@day, set))
       and @trail.is_as_planned(@day.plan, set + 1)
@@ -373,13 +375,13 @@ pub fn Show.finish(edit self, set: SetIndex) {
   // Its cards are made from just what they were made from before.
   claim @progress_toward(set) == old @progress_toward(set)
   claim @cards_left(set) == old @cards_left(set)
-  claim if set == old @day.plan.finished {
+  claim if set == old @present_set() {
     @ticked_toward(set) == old @trail.steps and identical(@lying_toward(set), old @lying())
   }
 
   claim @has_same_past(old self)
 
-  if set != @day.plan.finished { return }
+  if set != @present_set() { return }
   day = Day.of(Plan { ..@day.plan, finished: set + 1 }) else panic("finishing breaks no rule")
   @accounts[set] =
     Frozen.of(Account { progress: @progress, trail: @trail, backstage: @carried_backstage() })
@@ -504,6 +506,7 @@ pub fn Show.revised(self, proposal: Plan, news: News = :nothing) -> Show? {
 
   // Nobody is dropped or added, and no instrument changes, but for a guest who has come or gone, or
   // an input that she has named.
+  claim if result is not none { proposal.bands == before.bands }
   claim if result is not none { news.keeps_everyone(before, proposal) }
   claim if result is not none { news.keeps_left_out(before, proposal) }
 
@@ -608,6 +611,7 @@ fn has_choices_of(plan: Plan, other: Plan, set: SetIndex) -> Bool {
 
 fn respects(proposal: Plan, before: Plan) -> Bool {
   proposal.finished == before.finished
+    and proposal.bands == before.bands
     and before.inputs.all(
       input => not (input.is_locked or before.is_finished(input.set)) or proposal.inputs.has(input)
     )

@@ -1,5 +1,5 @@
 import json
-import ./helpers { input_at, opening_show, player_at, show_before, show_playing }
+import ./helpers { input_at, opening_show, player_at, sets, show_before, show_playing }
 
 fn tick_next(edit show: Show, count: Int) {
   for _ in 0..count { show.tick(copy show.cards_left(1)[0]) }

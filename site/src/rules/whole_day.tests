@@ -2,11 +2,11 @@
 // in the plainest way. The checks share no code with the rules.
 import json
 import random
-import ./bands { SetIndex, sets }
+import ./bands { SetIndex }
 import ./choice { Slot }
 import ./dead_sockets { needed_out }
 import ./gear { Gear }
-import ./helpers { opening_show, slots_of }
+import ./helpers { SampleSet, opening_show, sets, slots_of }
 import ./patch { Card, Plug }
 import ./plan { Part, Plan }
 import ./repairs { Request, answer }
@@ -25,11 +25,11 @@ type Deed =
   | mark_dead(Socket)
   | mark_working(nth_dead: u8)
   | put_back(nth_left_out: u8)
-  | lock_drums(SetIndex)
-  | add_fiddler(SetIndex)
-  | remove_fiddler(SetIndex)
-  | save_time(SetIndex)
-  | tick(cards: SetIndex)
+  | lock_drums(SampleSet)
+  | add_fiddler(SampleSet)
+  | remove_fiddler(SampleSet)
+  | save_time(SampleSet)
+  | tick(cards: SampleSet)
   | tick_all
   | untick
   | finish
@@ -195,7 +195,7 @@ fn nth_slot(plan: Plan, n: Int) -> Slot {
 }
 
 fn Watch.tick(edit self) {
-  steps = @show.steps(SetIndex.of(@finished) else return)
+  steps = @show.steps(sets.get(@finished) else return)
   step = steps.get(@ticked.size) else return
   @show.tick(step.card)
   @ticked.push(copy step)
@@ -228,7 +228,7 @@ fn Watch.untick(edit self) {
 }
 
 fn Watch.finish(edit self) {
-  @show.finish(SetIndex.of(@finished) else return)
+  @show.finish(sets.get(@finished) else return)
   @played[@finished] = @seen(@finished)
   @start = Stage.during(@show.day.plan, @finished)
   @ticked.clear()

@@ -1,7 +1,7 @@
 // The proofs follow a card's data, but the engineer follows its words, and so does this.
 import random
 import test_tabs { BrowserTab, css, open_tab }
-import ../rules/bands { bands }
+import ../rules/bands { sample_bands }
 import ../rules/gear { Gear }
 import ../rules/stage { Mix }
 
@@ -72,7 +72,7 @@ fn expect_agreement(tab: BrowserTab, set: Int) {
   tab.click("Cards")
   var said = List<Text>()
   for viewed in [set + 1, set] {
-    tab.click(css(".set strong", text: bands[viewed].name))
+    tab.click(css(".set strong", text: sample_bands[viewed].name))
     said += tab.texts(css(".step.next, .step.later, .panel p, .backstage"))
   }
 
@@ -92,7 +92,7 @@ fn expect_agreement(tab: BrowserTab, set: Int) {
 
 // Changes the gear or the rigging of somebody in this band.
 fn think_again(tab: BrowserTab, set: Int, edit rng: random.Rng) {
-  tab.click(css(".set strong", text: bands[set].name))
+  tab.click(css(".set strong", text: sample_bands[set].name))
   tab.click("Patch")
   line = ".player:nth-of-type({2 + rng.below(4)}) .line:nth-child(2)"
   if rng.below(2) == 0 {

@@ -4,7 +4,7 @@ import widgets/dialog
 import widgets/toasts
 import ./cards { LeftOutCard, Standing, StayingCard, StepCard, Strays }
 import ./rigging { Rigging }
-import ../rules/bands { SetIndex, bands }
+import ../rules/bands { SetIndex }
 import ../rules/timing { line_check_seconds }
 import ../state
 import ../words/names { clock, duration }
@@ -41,7 +41,7 @@ pub view Changeover(set: SetIndex) {
 }
 
 view LastCard(set: SetIndex, cards_left: Int) {
-  live band = bands[set]
+  live band = state.bands[set]
 
   <section class="panel" id={if cards_left == 0 { "next-card" } else { "last-card" }} tabindex="-1">
     if state.plan.is_finished(set) {

@@ -1,4 +1,5 @@
 import test_tabs { BrowserTab, css, open_tab }
+import ../rules/bands { sample_bands }
 
 with test_tabs
 
@@ -239,7 +240,7 @@ test "a finished set's cards are all shown as done" {
 
 // A set's cards and what was backstage, and then its column of the gear sheet.
 fn account_of(tab: BrowserTab, set: SetIndex) -> List<Text> {
-  tab.click(css(".set strong", text: bands[set].name))
+  tab.click(css(".set strong", text: sample_bands[set].name))
   said = tab.texts(css(".step, .backstage"))
   tab.click("Gear")
   entries = tab.texts(css(".entry"))

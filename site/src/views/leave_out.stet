@@ -1,6 +1,6 @@
 // Asks which input to do without, when a dead socket leaves a band with no repair.
 import icons { Icon }
-import ../rules/bands { SetIndex, bands }
+import ../rules/bands { SetIndex }
 import ../rules/plan { Part }
 import ../state
 import ../words/names { input_name, part_names, socket_name }
@@ -13,7 +13,7 @@ pub view LeaveOut(set: SetIndex, named: [Part], on.pick: Part) {
     if not named.is_empty() {
       <p>"Leaving out {part_names(state.plan, named)} isn’t enough."</p>
     }
-    <h3>"{bands[set].name} don’t fit. Which input will you leave out?"</h3>
+    <h3>"{state.bands[set].name} don’t fit. Which input will you leave out?"</h3>
   </div>
   <div class="tiles">
     for input in @inputs key input.part() {

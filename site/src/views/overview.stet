@@ -2,7 +2,7 @@
 import ./rigging { Rigging }
 import ./stage_drawing { StageDrawing }
 import ./time_meter { TimeMeter }
-import ../rules/bands { SetIndex, bands, gap_starts }
+import ../rules/bands { SetIndex }
 import ../rules/cables { Fate, cables_at_end, cables_under_way }
 import ../rules/patch { Patch }
 import ../state
@@ -23,8 +23,10 @@ pub view Overview(set: SetIndex, follows_cards: Bool) {
 
   <section class="overview">
     <hgroup>
-      <h2>"{if set == 0 { "Bare stage" } else { bands[set - 1].name }} → {bands[set].name}"</h2>
-      <p>"{clock(gap_starts(set))} to {clock(bands[set].starts)}"</p>
+      <h2>
+        "{if set == 0 { "Bare stage" } else { state.bands[set - 1].name }} → {state.bands[set].name}"
+      </h2>
+      <p>"{clock(state.plan.gap_starts(set))} to {clock(state.bands[set].starts)}"</p>
     </hgroup>
     <TimeMeter set={set} steps={@steps} done={@progress.done.size}/>
     <StageDrawing plan={state.show.day_during(set).plan} set={set} cables={@cables} feeds={@feeds}>

@@ -1,6 +1,6 @@
 // The screen where each player's gear, socket and mix are chosen.
 import icons { Icon }
-import ../rules/bands { SetIndex, bands }
+import ../rules/bands { SetIndex }
 import ../rules/plan { Input, Part, Player, Subject }
 import ../state
 import ../words/names { input_name, part_name, socket_numbers }
@@ -8,7 +8,7 @@ import ../words/names { input_name, part_name, socket_numbers }
 pub view PlayerCards(set: SetIndex) {
   <section class="pile" aria-label="Players">
     <div class="intro">
-      <h2>"{bands[set].name} " <small>{bands[set].style}</small></h2>
+      <h2>"{state.bands[set].name} " <small>{state.bands[set].style}</small></h2>
       if state.plan.is_finished(set) {
         <p>"This set is finished, so its choices can’t change."</p>
       } else {

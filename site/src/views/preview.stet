@@ -2,7 +2,7 @@
 import icons { Icon }
 import widgets/dialog
 import ./leave_out { LeaveOut }
-import ../rules/bands { SetIndex, bands, gap_seconds, sets }
+import ../rules/bands { SetIndex }
 import ../rules/dead_sockets { needed_out }
 import ../rules/plan { Part, Subject }
 import ../rules/repairs { Request, answer }
@@ -42,7 +42,7 @@ pub view Preview(request: Request) {
     if state.show.playing_set() is some(set) and request.news().can_disturb(state.plan, set) {
       <p class="warning">
         <Icon name={icons.triangle_alert}/>
-        "{bands[set].name} are playing, and this would change their patch."
+        "{state.bands[set].name} are playing, and this would change their patch."
       </p>
     }
     match @outcome {
@@ -56,10 +56,11 @@ pub view Preview(request: Request) {
         if not @spared.is_empty() {
           <p>"There’s room for {part_names(state.plan, @spared)} after all."</p>
         }
-        if sets.all(set => differences(state.plan, repaired.day.plan, set).is_empty()) {
+        if state.plan.sets()
+            .all(set => differences(state.plan, repaired.day.plan, set).is_empty()) {
           <p>"Nothing has to move."</p>
         }
-        for set in sets { <SetChanges set={set} repaired={repaired}/> }
+        for set in state.plan.sets() { <SetChanges set={set} repaired={repaired}/> }
       }
       :locked(subjects) => <LocksInTheWay
         subjects={subjects}
@@ -69,7 +70,7 @@ pub view Preview(request: Request) {
         <LeaveOut set={set} named={named} on.pick={leave_out(socket, named + [value])}/>
       }
       :playing(set) => <p class="refusal">
-        "{bands[set].name} are playing, and no way was found that leaves their patch alone."
+        "{state.bands[set].name} are playing, and no way was found that leaves their patch alone."
       </p>
       :no_way => <p class="refusal">{@words.refusal}</p>
     }
@@ -108,9 +109,9 @@ view SetChanges(set: SetIndex, repaired: Show) {
   if not @changes.is_empty() or @seconds_before != @seconds_after {
     <section class="set-changes">
       <header>
-        <h4>{bands[set].name}</h4>
-        <span class="timing" class.late={@seconds_after > gap_seconds(set)}>
-          {timing(@seconds_before, @seconds_after, gap_seconds(set))}
+        <h4>{state.bands[set].name}</h4>
+        <span class="timing" class.late={@seconds_after > state.plan.gap_seconds(set)}>
+          {timing(@seconds_before, @seconds_after, state.plan.gap_seconds(set))}
         </span>
       </header>
       <ul>

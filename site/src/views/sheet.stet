@@ -1,11 +1,11 @@
 // A table of the whole day.
 import extra/data_table { Query }
-import ../rules/bands { bands, sets }
+import ../state
 import ../words/sheets { Cell, Row }
 
 pub view Sheet(title: Str, row_label: Str, rows: List<Row>, cells: List<List<Cell>>) {
-  live columns = [data_table.column("name", row_label, sortable: false)] + sets.map(
-    set => data_table.column("{set}", bands[set].name, cell_class: "wrap", has_data: false)
+  live columns = [data_table.column("name", row_label, sortable: false)] + state.plan.sets().map(
+    set => data_table.column("{set}", state.bands[set].name, cell_class: "wrap", has_data: false)
   )
   live table = data_table.table(rows, row => row.name, @columns, Query { page_size: 100 })
 

@@ -1,13 +1,14 @@
 // A changeover's estimate against its gap, as a bar with a piece for each card.
 import ./cards { tone }
-import ../rules/bands { SetIndex, gap_seconds }
+import ../rules/bands { SetIndex }
 import ../rules/timing { line_check_seconds, seconds_for, total_seconds }
 import ../rules/trail { Step }
+import ../state
 import ../words/names { duration }
 
 pub view TimeMeter(set: SetIndex, steps: [Step], done: Size) {
   live total = total_seconds(steps)
-  live gap = gap_seconds(set)
+  live gap = state.plan.gap_seconds(set)
   live percent_per_second = 100.0 / F64(max(@total, @gap))
 
   <div class="meter">

@@ -4,7 +4,9 @@ import ../rules/gear { Source }
 import ../rules/plan { Input, Part, Plan, Subject }
 import ../rules/stage { Socket }
 
-pub fn clock(minutes: Int) -> Text { "{minutes / 60}:{(minutes % 60).zero_pad(2)}" }
+pub fn clock(minutes: Int) -> Text {
+  "{(minutes / 60 % 24).zero_pad(2)}:{(minutes % 60).zero_pad(2)}"
+}
 
 pub fn duration(seconds: Int) -> Text {
   (minutes, rest) = (seconds / 60, seconds % 60)
@@ -53,6 +55,6 @@ pub fn listed(items: [Text]) -> Text {
   "{items[..items.size - 1].join(", ")} and {items[items.size - 1]}"
 }
 
-expect clock(14 * 60 + 5) == "14:05"
+expect [clock(14 * 60 + 5), clock(24 * 60 + 15)] == ["14:05", "00:15"]
 expect [duration(45), duration(120), duration(365)] == ["45 s", "2 min", "6 min 5 s"]
 expect listed(["a", "b", "c"]) == "a, b and c" and listed(["a"]) == "a"

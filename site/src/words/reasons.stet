@@ -1,6 +1,5 @@
 // How a clash explains itself: in a few words on a button, or in a sentence.
 import ./names { input_name, socket_name }
-import ../rules/bands { bands }
 import ../rules/clashes { Clash }
 import ../rules/patch { Plug }
 import ../rules/plan { Input, Plan }
@@ -54,4 +53,4 @@ fn on_or_will_be(show: Show, input: Input) -> Text {
   if is_plugged_in(show, input) { "On" } else { "Will be on" }
 }
 
-fn band_of(plan: Plan, at: Size) -> Text { bands[plan.inputs[at].set].name }
+fn band_of(plan: Plan, at: Size) -> Text { plan.bands[plan.inputs[at].set].name }

@@ -1,7 +1,7 @@
 // The words round a preview.
 import ./names { choice_name, part_name, subject_name }
 import ./reasons { full_reason }
-import ../rules/bands { SetIndex, bands }
+import ../rules/bands { SetIndex }
 import ../rules/clashes { clashes_with }
 import ../rules/fiddler { fiddler_name }
 import ../rules/gear { Source }
@@ -39,16 +39,16 @@ pub fn wording(show: Show, request: Request) -> Wording {
     }
     :put_back(part) => Wording {
       title: "{part_name(plan, part)} comes back",
-      explanation: "It was left out of the patch for {bands[part.set].name} when a socket died.",
+      explanation: "It was left out of the patch for {plan.bands[part.set].name} when a socket died.",
       heading: "How it fits in",
       accept: "Put it back",
       refusal: no_room(plan, part.set, part.source),
     }
     :lock_drums(model) => Wording {
       title: "Lock the drums for the day",
-      explanation: "Every drummer to come gets the mics and sockets that {bands[model].name} have, and no repair will move them."
+      explanation: "Every drummer to come gets the mics and sockets that {plan.bands[model].name} have, and no repair will move them."
         + if show.playing_set() is some(playing) {
-          " {bands[playing].name} are playing, so theirs are locked as they are."
+          " {plan.bands[playing].name} are playing, so theirs are locked as they are."
         } else {
           ""
         },
@@ -57,20 +57,20 @@ pub fn wording(show: Show, request: Request) -> Wording {
       refusal: "No way was found to fit the other players round this kit.",
     }
     :add_fiddler(set) => Wording {
-      title: "A fiddler joins {bands[set].name}",
+      title: "A fiddler joins {plan.bands[set].name}",
       explanation: "{fiddler_name} has turned up with her fiddle, and will stand on the guest spot.",
       heading: "How she fits in",
       accept: "Add her",
       refusal: no_room(plan, set, :fiddle),
     }
     :remove_fiddler(set) => Wording {
-      title: "The fiddler leaves {bands[set].name}",
+      title: "The fiddler leaves {plan.bands[set].name}",
       explanation: "Anyone who moved to make room for {fiddler_name} stays where they are now.",
       heading: "What changes",
       accept: "Remove her",
     }
     :save_time(set) => Wording {
-      title: "Save time before {bands[set].name}",
+      title: "Save time before {plan.bands[set].name}",
       explanation: "This looks for gear that’s plugged in already, and that this band could use as it is.",
       heading: "A quicker patch",
       accept: "Use this patch",
@@ -94,7 +94,7 @@ fn swap_wording(show: Show, choice: Choice) -> Wording {
 fn no_room(plan: Plan, set: SetIndex, source: Source) -> Text {
   if plan.is_full(set) {
     working = sockets.count(socket => not plan.dead.has(socket))
-    return "There’s no room. {bands[set].name} already need all {working} working sockets."
+    return "There’s no room. {plan.bands[set].name} already need all {working} working sockets."
   }
 
   if source.is_stereo() {

@@ -1,7 +1,7 @@
 // The whole day at a glance, with a column for each set and a row for each socket or piece of gear.
 import fields
 import ./names { input_name, socket_name, socket_numbers }
-import ../rules/bands { SetIndex, sets }
+import ../rules/bands { SetIndex }
 import ../rules/cables { fate_of }
 import ../rules/day { Day }
 import ../rules/gear { Gear }
@@ -29,11 +29,11 @@ pub fn gear_rows() -> List<Row> {
 }
 
 pub fn socket_cells(day: Day) -> List<List<Cell>> {
-  sockets.map(socket => sets.map(set => socket_cell(day, set, socket)))
+  sockets.map(socket => day.plan.sets().map(set => socket_cell(day, set, socket)))
 }
 
 pub fn gear_cells(show: Show) -> List<List<Cell>> {
-  Gear.all.map(gear => sets.map(set => gear_cell(show, set, gear)))
+  Gear.all.map(gear => show.day.plan.sets().map(set => gear_cell(show, set, gear)))
 }
 
 fn socket_cell(day: Day, set: SetIndex, socket: Socket) -> Cell {
