@@ -85,6 +85,10 @@ pub fn tick(card: Card) { change(it => it.tick(card)) }
 
 pub fn untick(card: Card) { change(it => it.untick(card)) }
 
+pub fn announce() { change(it => it.announce()) }
+
+pub fn unannounce() { change(it => it.unannounce()) }
+
 pub fn finish(set: SetIndex) {
   change(it => it.finish(set))
   @picked_set = none

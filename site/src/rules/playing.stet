@@ -11,6 +11,8 @@ pub data Playing {
   ticks: Size,
   // What has gone backstage since with no card, and is still there.
   backstage: Set<Gear> = Set(),
+  // Whether it began when she said so, and not at a card's tick.
+  is_announced: Bool = false,
 }
 
 pub Playing is Json
@@ -21,7 +23,8 @@ pub fn Playing.has_rigged(self, plan: Plan, stage: Patch) -> Bool {
 }
 
 pub fn Playing.rigged(take self, plan: Plan, stage: Patch) -> Playing {
-  claim result.ticks == old @ticks and result.has_rigged(plan, stage)
+  claim result.ticks == old @ticks and result.is_announced == old @is_announced
+  claim result.has_rigged(plan, stage)
   claim every gear: Gear {
     result.backstage.has(gear)
       == ((old @backstage).has(gear) or to_be_rigged(plan, stage).has(gear))

@@ -316,10 +316,42 @@ fn Show.play_if_ready(edit self) {
   }
 }
 
-// Does nothing unless this is the card that was ticked last.
+// Whether the present set has no card left whose tick could start it playing.
+pub fn Show.can_announce(self) -> Bool {
+  @playing is none and @present_set() is some(set) and @cards_left(set).is_empty()
+}
+
+// Takes her word that the band is playing, which acts as the last tick.
+pub fn Show.announce(edit self) {
+  spec before = old self
+  spec is_ready = before.playing is none
+    and before.present_set() is some(set)
+    and before.cards_left(set).is_empty()
+  claim if not is_ready { self == before }
+  claim if is_ready { @playing_set() == before.present_set() and @is_just_announced() }
+  claim every gear: Gear { not is_ready or @is_carried_rightly(before, gear) }
+  claim @has_same_start(before) and @progress == before.progress and @trail == before.trail
+
+  if not @can_announce() { return }
+  playing = Playing { ticks: @progress.done.size, is_announced: true }
+  @playing = playing.rigged(@day.plan, @progress.stage)
+}
+
+// Whether her word that the band is playing is the last tick.
+pub fn Show.is_just_announced(self) -> Bool {
+  @playing is some(playing) and playing.is_announced and playing.ticks == @progress.done.size
+}
+
+pub fn Show.unannounce(edit self) {
+  claim self == if old @is_just_announced() { Show { ..old self, playing: none } } else { old self }
+
+  if @is_just_announced() { @playing = none }
+}
+
+// Does nothing unless this card's tick is the last one.
 pub fn Show.untick(edit self, card: Card) {
   spec before = old self
-  spec is_last = before.progress.done.last() == card
+  spec is_last = before.progress.done.last() == card and not before.is_just_announced()
   claim if not is_last { self == before }
   claim if is_last {
     @progress.done + [card] == before.progress.done
@@ -343,7 +375,7 @@ pub fn Show.untick(edit self, card: Card) {
       }
   }
 
-  if @progress.done.last() != card { return }
+  if @progress.done.last() != card or @is_just_announced() { return }
   @progress.take_back()
   step = @trail.steps.pop() else panic("each card that's done has a step")
   if @playing is some(playing) and playing.ticks > @progress.done.size { @playing = none }

@@ -19,7 +19,7 @@ pub view Changeover(set: SetIndex) {
     if state.plan.is_finished(set) { return :done }
     if state.show.present_set() != set or at > @done { return :later }
     if at == @done { return :next }
-    if at + 1 == @done { :just_done } else { :done }
+    if at + 1 == @done and not state.show.is_just_announced() { :just_done } else { :done }
   }
 
   <section class="pile" aria-label="Cards">
@@ -59,14 +59,38 @@ view LastCard(set: SetIndex, cards_left: Int) {
       </p>
       if state.show.present_set() == set {
         <p>"When they come off, finish the set to get the next cards."</p>
-        <button class.primary={cards_left == 0} on.click={finish(set, cards_left)}>
-          <Icon name={icons.flag}/>"Finish this set"
-        </button>
+        <div class="row">
+          if state.show.can_announce() {
+            <button class="primary" on.click={announce()}>
+              <Icon name={icons.music}/>"They’re playing"
+            </button>
+          }
+          if state.show.is_just_announced() {
+            <button on.click={unannounce()}>"Not playing yet"</button>
+          }
+          <button
+            class.primary={cards_left == 0 and not state.show.can_announce()}
+            on.click={finish(set, cards_left)}
+          >
+            <Icon name={icons.flag}/>"Finish this set"
+          </button>
+        </div>
       } else {
         <p>"These cards can be ticked once the sets before are finished."</p>
       }
     }
   </section>
+}
+
+// These buttons go away when they're pressed, as a card's do.
+fn announce() {
+  state.announce()
+  Window.focus("next-card")
+}
+
+fn unannounce() {
+  state.unannounce()
+  Window.focus("next-card")
 }
 
 action finish(set: SetIndex, cards_left: Int) {

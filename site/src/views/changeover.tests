@@ -347,3 +347,49 @@ test "gear that's marked while a set plays goes backstage, until the tick is tak
   expect tab.texts(css(".panel p"))[0]
     == "Will be rigged during the set, for Dolores Tide: Clip-on A"
 }
+
+test "a set that no tick left without cards plays when she says so, until she takes that back" {
+  tab = open_tab("/")
+  expect not tab.is_visible("They’re playing")
+  for button in ["Finish this set", "Finish anyway", css("#set-1"), "Reopen this set"] {
+    tab.click(button)
+  }
+
+  expect tab.count(css(".step")) == 0 and tab.texts(css(".now")) == ["Now"]
+  tab.click("They’re playing")
+  tab.reload()
+  expect tab.texts(css(".now")) == ["Playing"] and not tab.is_visible("They’re playing")
+  expect tab.has_text(
+    css(".panel"),
+    "Going backstage now, to be rigged for Dolores Tide: Clip-on A",
+  )
+
+  // Later ticks have to be taken back first.
+  give(tab, "Ansel’s vocal: SM58 B", "SM58 C")
+  tab.click("Done")
+  expect not tab.is_visible("Not playing yet")
+  tab.click("Not done")
+  expect tab.texts(css(".now")) == ["Playing"]
+  tab.click("Not playing yet")
+  expect tab.texts(css(".now")) == ["Now"] and not tab.is_visible("They’re playing")
+  tab.click("Undo")
+  expect tab.texts(css(".now")) == ["Playing"]
+}
+
+test "her word that they're playing has to be taken back before the last card is" {
+  tab = open_tab("/")
+  for button in ["Finish this set", "Finish anyway", css("#set-1"), "Reopen this set"] {
+    tab.click(button)
+  }
+
+  // The mic's two cards are done, and then the wedges turn out to be right as they are.
+  give(tab, "Ansel’s vocal: SM58 B", "SM58 C")
+  give(tab, "Pip’s monitor: Mix 5", "Mix 4")
+  for _ in 0..2 { tab.click("Done") }
+  give(tab, "Pip’s monitor: Mix 4", "Mix 5")
+  expect tab.is_visible("Not done")
+  tab.click("They’re playing")
+  expect not tab.is_visible("Not done")
+  tab.click("Not playing yet")
+  expect tab.is_visible("Not done") and tab.is_visible("They’re playing")
+}
