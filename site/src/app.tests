@@ -74,6 +74,22 @@ test "in an older save, a set is playing if every card is ticked" {
   expect tab.texts(css(".now")) == ["Now"]
 }
 
+// The third version wrote this, from the same day.
+const third_version_save = second_version_save
+  .replace(`"stet_version":2`, `"stet_version":3`)
+  .replace(`"dead":[]`, `"left_out":[],"dead":[]`)
+  .replace(`"past":[]`, `"playing":{"ticks":3,"backstage":[]},"past":[],"accounts":[]`)
+
+test "an older save has the sample bands, and its ticked cards keep their names" {
+  tab = open_tab("/")
+  tab.store(:unsent, "show", each(second_version_save, third_version_save))
+  tab.reload()
+  expect tab.texts(css("h2")) == ["Marsh Marigolds → Kite Hospital"] and tab.count(css(".set")) == 6
+  said = tab.texts(css(".step p"))
+  for button in ["Remove fiddler", "Remove her"] { tab.click(button) }
+  expect tab.texts(css(".step p"))[..3] == said and said[2] == "Toward Bo (guest spot)."
+}
+
 // A test can't kill the browser, so this relies on what Stet promises of that area.
 test "the day is saved where it outlasts a killed browser" {
   tab = open_tab("/")

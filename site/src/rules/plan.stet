@@ -30,6 +30,9 @@ pub data Player {
   is_locked: Bool = false,
 }
 
+// Who's on each spot in one set.
+pub type Names = List<(Spot, Text)>
+
 pub type SetCount = Int where 0 <= it <= most_bands
 
 pub data Plan {
@@ -180,6 +183,10 @@ pub fn Plan.spare_sockets(self, set: SetIndex) -> Int {
 
 pub fn Plan.name_at(self, set: SetIndex, spot: Spot) -> Text? {
   @players.first_where(player => player.set == set and player.spot == spot)?.name
+}
+
+pub fn Plan.names_in(self, set: SetCount) -> Names {
+  @players.filter(player => player.set == set).map(player => (player.spot, copy player.name))
 }
 
 pub fn Plan.player_of(self, input: Input) -> read Player {

@@ -8,7 +8,7 @@ import ./day { Day, is_input_sound, is_player_sound, is_sound }
 import ./gear { Gear }
 import ./news { News }
 import ./patch { Card, Patch, Plug }
-import ./plan { Input, Plan, Player, SetCount, Subject }
+import ./plan { Input, Names, Plan, Player, SetCount, Subject }
 import ./playing { Playing }
 import ./progress { Progress }
 import ./stagehand {
@@ -24,6 +24,8 @@ pub type Show {
   pub readonly progress: Progress,
   pub readonly trail: Trail,
   playing: Playing? = none,
+  // The players' names as each card was ticked. Older saves don't have these.
+  names: List<Names> = [],
   // The day as it stood when each set was finished. Older saves don't have these.
   past: List<Frozen<Day>> = [],
   // A set has none if it was finished before the page opened, or by an older version.
@@ -33,7 +35,7 @@ pub type Show {
   claim if @playing is some(playing) { playing.has_rigged(@day.plan, @progress.stage) }
 
 // How far a set's changeover had got when the set was finished.
-type Account { progress: Progress, trail: Trail, backstage: Set<Gear> }
+type Account { progress: Progress, trail: Trail, backstage: Set<Gear>, names: List<Names> = [] }
   claim @trail.cards() == @progress.done
 
 pub Account is Json
@@ -140,6 +142,16 @@ fn Show.ticked_toward(self, set: SetIndex) -> List<Step> {
   if set == @day.plan.finished { return @trail.steps }
   @account_of(set)?.trail.steps else []
 }
+
+// The names that each ticked card was worded with. If an older version finished the set there are
+// none, but nor can its players have changed.
+pub fn Show.ticked_names(self, set: SetCount) -> List<Names> {
+  if set < @day.plan.finished { return @account_of(set)?.names else [] }
+  if set > @day.plan.finished { return [] }
+  List.filled_by(@progress.done.size, at => copy @names.get(at) else @day.plan.names_in(set))
+}
+
+spec fn Show.present_names(self) -> [Names] { @ticked_names(@day.plan.finished) }
 
 fn Show.carried_backstage(self) -> Set<Gear> { @playing?.backstage else Set() }
 
@@ -282,6 +294,7 @@ pub fn Show.tick(edit self, card: Card) {
     @trail.steps.last() is some(step)
       and @trail.steps == before.trail.steps + [step]
       and goes_on_rightly([step], before.lying(), @day.plan, @day.plan.finished)
+      and @present_names() == before.present_names() + [@day.plan.names_in(@day.plan.finished)]
   }
 
   claim if is_next {
@@ -303,6 +316,7 @@ pub fn Show.tick(edit self, card: Card) {
   set = @present_set() else return
   if @cards_left(set).first() != card { return }
   step = @lying().after(@day.plan, set, [card]).steps[0]
+  @names = @ticked_names(set) + [@day.plan.names_in(set)]
   @progress.follow(card)
   @trail.steps.push(step)
   @playing = @playing.map(playing => playing.after(card).rigged(@day.plan, @progress.stage))
@@ -328,9 +342,13 @@ pub fn Show.announce(edit self) {
     and before.present_set() is some(set)
     and before.cards_left(set).is_empty()
   claim if not is_ready { self == before }
-  claim if is_ready { @playing_set() == before.present_set() and @is_just_announced() }
+  claim if is_ready {
+    @playing_set() == before.present_set() and @is_just_announced()
+  }
+
   claim every gear: Gear { not is_ready or @is_carried_rightly(before, gear) }
   claim @has_same_start(before) and @progress == before.progress and @trail == before.trail
+  claim @names == before.names
 
   if not @can_announce() { return }
   playing = Playing { ticks: @progress.done.size, is_announced: true }
@@ -359,6 +377,7 @@ pub fn Show.untick(edit self, card: Card) {
   }
 
   claim @trail.steps == before.trail.steps[..@progress.done.size]
+  claim @present_names() == before.present_names()[..@progress.done.size]
   claim @has_same_start(before)
 
   claim if is_last and @playing is not none {
@@ -377,6 +396,7 @@ pub fn Show.untick(edit self, card: Card) {
 
   if @progress.done.last() != card or @is_just_announced() { return }
   @progress.take_back()
+  @names.truncate(@progress.done.size)
   step = @trail.steps.pop() else panic("each card that's done has a step")
   if @playing is some(playing) and playing.ticks > @progress.done.size { @playing = none }
   @playing = @playing.map(playing => playing.before(step).rigged(@day.plan, @progress.stage))
@@ -407,6 +427,7 @@ pub fn Show.finish(edit self, set: SetIndex) {
   // Its cards are made from just what they were made from before.
   claim @progress_toward(set) == old @progress_toward(set)
   claim @cards_left(set) == old @cards_left(set)
+  claim @ticked_names(set) == old @ticked_names(set)
   claim if set == old @present_set() {
     @ticked_toward(set) == old @trail.steps and identical(@lying_toward(set), old @lying())
   }
@@ -415,8 +436,13 @@ pub fn Show.finish(edit self, set: SetIndex) {
 
   if set != @present_set() { return }
   day = Day.of(Plan { ..@day.plan, finished: set + 1 }) else panic("finishing breaks no rule")
-  @accounts[set] =
-    Frozen.of(Account { progress: @progress, trail: @trail, backstage: @carried_backstage() })
+  @accounts[set] = Frozen.of(Account {
+    progress: @progress,
+    trail: @trail,
+    backstage: @carried_backstage(),
+    names: @ticked_names(set),
+  })
+
   self = Show { ..Show(day), past: @days_before(set) + [Frozen.of(day)], accounts: @accounts }
 }
 
@@ -448,6 +474,7 @@ pub fn Show.reopen(edit self, set: SetIndex) -> Bool {
   @day = day
   @progress = Progress(@progress.stage)
   @trail = lying
+  @names = []
   @playing = none
   true
 }
@@ -456,6 +483,7 @@ pub fn Show.set_locks(edit self, subjects: [Subject], is_locked: Bool) {
   spec before = old @day.plan
   claim @day.plan.has_same_choices(before) and @progress == old @progress and @trail == old @trail
   claim @past == old @past and @accounts == old @accounts and @playing == old @playing
+  claim @names == old @names
 
   // Just the locks that were named are set, and none in a finished set.
   claim every at, input in before.inputs {
@@ -495,6 +523,7 @@ pub fn Show.revised(self, proposal: Plan, news: News = :nothing) -> Show? {
   // what she marks for rigging while a set plays.
   claim if result is some(show) {
     show.trail.is_corrected_from(@trail, before, proposal.inputs)
+      and show.present_names() == @present_names()
       and every gear: Gear { show.is_carried_rightly(self, gear) }
   }
 
@@ -583,6 +612,7 @@ fn Show.with_day(self, day: Day) -> Show {
     day,
     trail: (copy @trail).corrected(@day.plan, proposal),
     playing: @playing.map(playing => playing.rigged(proposal, @progress.stage)),
+    names: @ticked_names(@day.plan.finished),
     past: @days_before(proposal.finished),
   }
 }

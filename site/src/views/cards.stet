@@ -38,6 +38,8 @@ pub view LeftOutCard(set: SetIndex) {
 }
 
 pub view StepCard(set: SetIndex, step: Step, start: Patch, earlier: [Card], standing: Standing) {
+  live names = copy state.show.ticked_names(set).get(earlier.size) else state.plan.names_in(set)
+
   <li
     class="step {tone(step.card)} {standing.name}"
     aria-current={if standing == :next { "step" } else { "false" }}
@@ -45,7 +47,7 @@ pub view StepCard(set: SetIndex, step: Step, start: Patch, earlier: [Card], stan
     <div class="where"><Badges card={step.card}/></div>
     <div class="what">
       <h3>{card_title(step.card, start, earlier)}</h3>
-      <p>{card_detail(state.plan, set, step)}</p>
+      <p>{card_detail(step, @names, set > state.plan.finished)}</p>
     </div>
     <div class="act">
       <span class="time">{duration(seconds_for(step))}</span>

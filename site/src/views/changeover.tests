@@ -393,3 +393,17 @@ test "her word that they're playing has to be taken back before the last card is
   tab.click("Not playing yet")
   expect tab.is_visible("Not done") and tab.is_visible("They’re playing")
 }
+
+test "a ticked card goes on naming a player who has left, even once the set is finished" {
+  tab = open_tab("/")
+  for button in ["Add fiddler", "Add her"] { tab.click(button) }
+  while tab.is_visible("Done") { tab.click("Done") }
+  said = tab.texts(css(".step p"))
+  expect said.has("Toward Bridie (guest spot) and Mika (front right).")
+  for button in ["Remove fiddler", "Remove her", "Done", "Not done"] { tab.click(button) }
+  expect tab.texts(css(".step p"))[..said.size] == said
+  for button in ["Finish this set", "Finish anyway"] { tab.click(button) }
+  tab.reload()
+  tab.click(css("#set-1"))
+  expect tab.texts(css(".step p"))[..said.size] == said
+}

@@ -1,9 +1,8 @@
 // What each card says.
 import ./names { listed }
-import ../rules/bands { SetIndex }
 import ../rules/gear { Gear }
 import ../rules/patch { Card, Patch, Plug }
-import ../rules/plan { Plan }
+import ../rules/plan { Names }
 import ../rules/stage { Spot }
 import ../rules/trail { Place, Step }
 
@@ -22,16 +21,15 @@ pub fn card_title(card: Card, start: Patch, earlier: [Card]) -> Text {
   }
 }
 
-pub fn card_detail(plan: Plan, set: SetIndex, step: Step) -> Text {
-  is_later = set > plan.finished
+pub fn card_detail(step: Step, names: Names, is_later: Bool) -> Text {
   match step.card {
     :unplug(plug) =>
       "From the {plug.source.label.lower_ascii()}, {plug.spot.label}. {put_away(step.place)}"
-    :move(from, to) => "{move_detail(from, to)}, for {user_of(plan, set, to)}."
+    :move(from, to) => "{move_detail(from, to)}, for {user_of(names, to)}."
     :plug_in(plug) =>
-      "For {user_of(plan, set, plug)}, {plug.spot.label}. {fetch(step.place, is_later)}"
+      "For {user_of(names, plug)}, {plug.spot.label}. {fetch(step.place, is_later)}"
     :turn(_, toward) if toward.is_empty() => "Nobody in this band is on it."
-    :turn(_, toward) => "Toward {listed(toward.map(spot => listener(plan, set, spot)))}."
+    :turn(_, toward) => "Toward {listed(toward.map(spot => listener(names, spot)))}."
   }
 }
 
@@ -61,11 +59,13 @@ table fetch(place: Place?, is_later: Bool) -> Str {
   _                | true  => "It will be in the case."
 }
 
-fn user_of(plan: Plan, set: SetIndex, plug: Plug) -> Text {
+fn user_of(names: Names, plug: Plug) -> Text {
   source = plug.source.label.lower_ascii()
-  if plan.name_at(set, plug.spot) is some(name) { "{name}’s {source}" } else { "the {source}" }
+  if name_at(names, plug.spot) is some(name) { "{name}’s {source}" } else { "the {source}" }
 }
 
-fn listener(plan: Plan, set: SetIndex, spot: Spot) -> Text {
-  if plan.name_at(set, spot) is some(name) { "{name} ({spot.label})" } else { "the {spot.label}" }
+fn listener(names: Names, spot: Spot) -> Text {
+  if name_at(names, spot) is some(name) { "{name} ({spot.label})" } else { "the {spot.label}" }
 }
+
+fn name_at(names: Names, spot: Spot) -> Text? { names.first_where(entry => entry.0 == spot)?.1 }
