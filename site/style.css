@@ -173,7 +173,7 @@ dialog.roomy { width: 60rem; }
 dialog.preview { width: 42rem; }
 :is(dialog.roomy, dialog.preview) > * { margin: 0; color: var(--ink); }
 
-:is(dialog.roomy, dialog.preview) > footer {
+:is(dialog.roomy, dialog.preview) > footer, .entry-form footer {
   position: sticky;
   bottom: 0;
   display: flex;
@@ -182,6 +182,27 @@ dialog.preview { width: 42rem; }
   gap: 0.5rem;
   padding: 0.6rem 0 1.1rem;
   background: inherit;
+}
+
+dialog.entry-form { width: 34rem; max-width: calc(100vw - 1.5rem); padding-bottom: 0; }
+
+.entry-form form {
+  display: grid;
+  grid-template-columns: minmax(0, 1fr);
+  gap: 0.8rem;
+  background: inherit;
+}
+
+.entry-form form > * { margin: 0; color: var(--ink); }
+.entry-form :is(input:not([type="checkbox"]), select) { min-height: 2.9rem; }
+
+.fault {
+  flex-basis: 100%;
+  margin: 0;
+  padding: 0.6rem 1rem;
+  border: 2px solid var(--out);
+  border-radius: var(--radius);
+  font-weight: 600;
 }
 
 /* Tiles are the large buttons in a dialog. Sockets are laid out in their two banks. */

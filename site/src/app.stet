@@ -6,6 +6,8 @@ import widgets/toasts
 import widgets/tooltips
 import ./rules/bands { SetIndex }
 import ./state
+import ./views/band_form { EditBand, NewBand }
+import ./views/band_list { BandList }
 import ./views/changeover { Changeover }
 import ./views/overview { Overview }
 import ./views/patch { PlayerCards }
@@ -23,6 +25,7 @@ table Screen | label: Str {
   patch      | "Patch"
   sockets    | "Sockets"
   gear       | "Gear"
+  bands      | "Bands"
 }
 
 type Command = undo | redo
@@ -65,6 +68,11 @@ view Page() {
       <tabs.Panel id="screens"><OpenScreen set={state.viewed_set}/></tabs.Panel>
     </main>
     if state.picking is some(slot) { <Picker slot={slot}/> }
+    match state.form {
+      some(:band(set)) => <EditBand set={set}/>
+      some(:new_band) => <NewBand/>
+      none => {}
+    }
     if state.is_checking_sockets { <SocketCheck/> }
     if state.previewing is some(request) { <Preview request={request}/> }
     <dialog.ConfirmDialog/>
@@ -95,6 +103,7 @@ view OpenScreen(set: SetIndex) {
       rows={gear_rows()}
       cells={gear_cells(state.show)}
     />
+    :bands => <BandList/>
   }
 }
 

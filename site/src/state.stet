@@ -2,7 +2,7 @@
 import storage
 import extra/undo
 import widgets/toasts
-import ./rules/bands { SetIndex }
+import ./rules/bands { Band, SetIndex }
 import ./rules/choice { Choice, Slot }
 import ./rules/lineup { opening_day }
 import ./rules/patch { Card }
@@ -27,6 +27,10 @@ var picked_set: SetIndex? = none
 pub var picking: Slot? = none
 pub var previewing: Request? = none
 pub var is_checking_sockets = false
+
+pub type Form = band(SetIndex) | new_band
+
+pub var form: Form? = none
 
 pub live show = if @has_saved { @store.value } else { @old_store.value }
 pub live plan = @show.day.plan
@@ -129,6 +133,11 @@ pub fn accept(request: Request, proposal: Plan, lifted: [Subject] = []) {
   )
 }
 
+pub fn set_bands(bands: [Band]) {
+  close_dialogs()
+  change(it => it = it.with_bands(bands) else panic("only a sound running order is entered"))
+}
+
 // The button that opens a slot's picker.
 pub fn button_id(slot: Slot) -> HtmlName {
   match slot {
@@ -147,6 +156,10 @@ pub fn open_socket_check() { @is_checking_sockets = true }
 
 pub fn close_socket_check() { @is_checking_sockets = false }
 
+pub fn open_form(form: Form) { @form = form }
+
+pub fn close_form() { @form = none }
+
 pub fn preview(request: Request) { @previewing = request }
 
 pub fn close_preview() { @previewing = none }
@@ -155,6 +168,7 @@ fn close_dialogs() {
   close_preview()
   close_picker()
   close_socket_check()
+  close_form()
 }
 
 pub fn start_over() {

@@ -1,6 +1,6 @@
 // The whole state of the festival: the day's plan, and how far the present changeover has got.
 import json { Json }
-import ./bands { SetIndex }
+import ./bands { Band, SetIndex, is_running_order }
 import ./changeover { cards_between, staying }
 import ./choice { Choice }
 import ./clashes { clashes_with }
@@ -605,12 +605,51 @@ pub fn Show.with_choice(self, choice: Choice) -> Show? {
 // Times a day that a search is only partway to.
 pub fn Show.cost_with(self, day: Day) -> Cost { @with_day(day).cost() }
 
+// Takes a running order that has the same bands, perhaps renamed or retimed, and any new ones.
+pub fn Show.with_bands(self, bands: [Band]) -> Show? {
+  spec before = @day.plan
+  claim (result is not none)
+    == (is_running_order(bands)
+      and bands.size >= before.bands.size
+      and bands[..before.finished] == before.bands[..before.finished])
+
+  // Times and names never change a patch.
+  claim if result is some(show) {
+    show.day.plan.bands == bands
+      and Plan { ..show.day.plan, bands: before.bands } == before
+      and show.carries_on_from(self)
+  }
+
+  plan = @day.plan
+  if bands.size < plan.bands.size { return none }
+  if bands[..plan.finished] != plan.bands[..plan.finished] { return none }
+  @edited(try Day.of(Plan { ..plan, bands }))
+}
+
+// Whether an edit has left alone the finished sets, the ticked cards with their names, the stage
+// and who's playing, and has moved no gear but what's being rigged.
+spec fn Show.carries_on_from(self, earlier: Show) -> Bool {
+  @day.plan.finished == earlier.day.plan.finished
+    and @has_same_past(earlier)
+    and @progress == earlier.progress
+    and identical(@trail, earlier.trail)
+    and @present_names() == earlier.present_names()
+    and @playing?.ticks == earlier.playing?.ticks
+    and every gear: Gear { @is_carried_rightly(earlier, gear) }
+}
+
 fn Show.with_day(self, day: Day) -> Show {
+  var show = @edited(day)
+  show.trail = (take show.trail).corrected(@day.plan, day.plan)
+  show
+}
+
+// Unlike a choice of rigging, an edit is never her word on where gear was.
+fn Show.edited(self, day: Day) -> Show {
   proposal = day.plan
   Show {
     ..self,
     day,
-    trail: (copy @trail).corrected(@day.plan, proposal),
     playing: @playing.map(playing => playing.rigged(proposal, @progress.stage)),
     names: @ticked_names(@day.plan.finished),
     past: @days_before(proposal.finished),

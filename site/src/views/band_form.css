@@ -1,0 +1,1 @@
+.times { display: grid; grid-template-columns: repeat(2, minmax(0, 1fr)); gap: 0.8rem; }
