@@ -6,7 +6,7 @@ import widgets/toasts
 import widgets/tooltips
 import ./rules/bands { SetIndex }
 import ./state
-import ./views/band_form { EditBand, NewBand }
+import ./views/band_form { EditBand, NewBand, NewDay }
 import ./views/band_list { BandList }
 import ./views/changeover { Changeover }
 import ./views/overview { Overview }
@@ -71,6 +71,7 @@ view Page() {
     match state.form {
       some(:band(set)) => <EditBand set={set}/>
       some(:new_band) => <NewBand/>
+      some(:new_day) => <NewDay/>
       none => {}
     }
     if state.is_checking_sockets { <SocketCheck/> }

@@ -28,7 +28,7 @@ pub var picking: Slot? = none
 pub var previewing: Request? = none
 pub var is_checking_sockets = false
 
-pub type Form = band(SetIndex) | new_band
+pub type Form = band(SetIndex) | new_band | new_day
 
 pub var form: Form? = none
 
@@ -169,6 +169,12 @@ fn close_dialogs() {
   close_picker()
   close_socket_check()
   close_form()
+}
+
+pub fn start_new_day(band: Band) {
+  close_dialogs()
+  change(it => it = it.new_day(band))
+  @picked_set = none
 }
 
 pub fn start_over() {

@@ -82,6 +82,16 @@ pub fn Show.new(day: Day) -> Show {
   }
 }
 
+// A day with one band, which has no players yet. Only the dead sockets are carried over.
+pub fn Show.new_day(self, band: Band) -> Show {
+  require band.starts < band.ends
+  claim result.day.plan == Plan { bands: [band], dead: @day.plan.dead }
+  claim result.progress.is_fresh_from(Patch.bare()) and result.playing is none
+  claim every gear: Gear { result.place_of(gear) == :gear_case }
+
+  Show(Day.of(Plan { bands: [band], dead: @day.plan.dead }) else panic("nobody can break a rule"))
+}
+
 pub fn patch_before(day: Day, set: SetCount) -> Patch {
   if set == 0 { Patch.bare() } else { Patch.of(day, set - 1) }
 }

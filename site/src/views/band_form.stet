@@ -64,6 +64,32 @@ pub view NewBand() {
   </BandForm>
 }
 
+pub view NewDay() {
+  var entry = Entry {}
+  var fault: Text? = none
+
+  fn save() {
+    band = @entry.band() catch e {
+      @fault = timetable_fault(state.bands, e)
+      return
+    }
+
+    state.start_new_day(band)
+  }
+
+  <BandForm
+    title="Start a new day?"
+    entry={edit @entry}
+    fault={@fault}
+    accept="Replace this day"
+    on.save={save()}
+  >
+    <p>
+      "Every band, lock and tick goes, and this band is first, on a bare stage. Dead sockets stay dead."
+    </p>
+  </BandForm>
+}
+
 // A stray tap outside doesn't close it, so it can't lose what she has typed.
 view BandForm(title: Str, edit entry: Entry, fault: Text?, accept: Str, children: view(), on.save) {
   <dialog.AlertDialog class="entry-form" aria-label={title} on.close={state.close_form()}>

@@ -17,6 +17,9 @@ pub view BandList() {
         <Icon name={icons.plus}/>"Add a band"
       </button>
       if @is_full { <p>{timetable_fault(state.bands, :day_is_full)}</p> }
+      <button class="end" on.click={state.open_form(:new_day)}>
+        <Icon name={icons.sunrise}/>"New day"
+      </button>
     </div>
   </section>
 }

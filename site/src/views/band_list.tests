@@ -1,5 +1,5 @@
 import test_tabs { BrowserTab, css, open_tab }
-import ./helpers { add_band, estimate, fill_in_band, view_band }
+import ./helpers { add_band, estimate, fill_in_band, mark_dead, start_new_day, view_band }
 
 with test_tabs
 
@@ -102,4 +102,28 @@ test "a band that's added once the day is over follows on from the last" {
 
   // Eleven inputs come out, and five wedges are muted.
   expect estimate(tab, "Encore") == "7 min 55 s of the 0 s gap" and tab.is_visible("Done")
+}
+
+test "a new day has one band, a bare stage and the same dead sockets, and is one Undo" {
+  tab = open_tab("/")
+  mark_dead(tab, 16)
+  for button in ["Lock drums", "Lock them", "Done"] { tab.click(button) }
+  saved = tab.stored(:unsent, "show")
+  start_new_day(tab, "Dawn Chorus", "06:00", "06:00")
+  expect tab.count(css(".fault")) == 1
+  tab.click("Leave it as it is")
+  expect tab.stored(:unsent, "show") == saved
+
+  start_new_day(tab, "Dawn Chorus", "06:00", "06:30")
+  tab.click("Undo")
+  expect tab.stored(:unsent, "show") == saved
+  tab.click("Redo")
+  tab.reload()
+  expect tab.texts(css("hgroup")) == ["Bare stage → Dawn Chorus 05:40 to 06:00"]
+  expect tab.texts(css(".fit")) == ["3 of 20 min"] and tab.is_visible("Dead: 16")
+  tab.click("Gear")
+  expect tab.texts(css(".entry")) == List.filled(20, "In the case")
+
+  for button in ["Start over", "Erase my changes"] { tab.click(button) }
+  expect tab.count(css(".set")) == 6 and tab.is_visible("Dead socket")
 }

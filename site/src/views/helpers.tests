@@ -23,3 +23,15 @@ pub fn add_band(tab: BrowserTab, name: Str, starts: Str, ends: Str) {
   fill_in_band(tab, name, starts, ends)
   tab.click("Add them")
 }
+
+pub fn start_new_day(tab: BrowserTab, name: Str, starts: Str, ends: Str) {
+  for button in ["Bands", "New day"] { tab.click(button) }
+  fill_in_band(tab, name, starts, ends)
+  tab.click("Replace this day")
+}
+
+pub fn mark_dead(tab: BrowserTab, socket: Int) {
+  for button in [css("#socket-check"), css(".tile:nth-child({socket})"), "Mark it dead"] {
+    tab.click(button)
+  }
+}

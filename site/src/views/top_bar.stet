@@ -35,7 +35,7 @@ pub view TopBar() {
 action start_over() {
   skip if running
 
-  detail = "Every choice, lock and tick goes back to how it was when you first opened the page."
+  detail = "Every band, choice, lock and tick goes back to the sample day that the page first had."
   if await dialog.confirm(
     "Start over?",
     detail: detail,
