@@ -125,11 +125,13 @@ pub fn accept(request: Request, proposal: Plan, lifted: [Subject] = []) {
 
   // "Put back" gives way to the input's own buttons.
   if request is :put_back(_) { Window.focus(button_id(:gear(@plan.inputs.size))) }
+
+  // A cancelled band's buttons go with it.
+  if request is :cancel(set) { Window.focus("band-{min(set, proposal.bands.size - 1)}") }
   close_dialogs()
-  news = request.news()
   change(
     it => it =
-      it.unlocked(lifted).revised(proposal, news: news) else panic("only allowed plans are offered")
+      request.granted(it.unlocked(lifted), proposal) else panic("only allowed plans are offered")
   )
 }
 

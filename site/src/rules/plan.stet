@@ -131,6 +131,28 @@ pub fn Plan.without_guest(self, set: SetIndex) -> Plan {
   }
 }
 
+// Where a set stands in the running order once another has been cancelled.
+fn moved_up(set: SetIndex, cancelled: SetIndex) -> SetIndex {
+  if set > cancelled { set - 1 } else { set }
+}
+
+// Every other choice stays as it is, even if it now breaks a rule.
+pub fn Plan.without_band(self, set: SetIndex) -> Plan {
+  Plan {
+    ..self,
+    bands: @bands[..set] + @bands[set + 1..],
+    inputs: @inputs
+      .filter(input => input.set != set)
+      .map(input => Input { ..input, set: moved_up(input.set, set) }),
+    players: @players
+      .filter(player => player.set != set)
+      .map(player => Player { ..player, set: moved_up(player.set, set) }),
+    left_out: @left_out
+      .filter(part => part.set != set)
+      .map(part => Part { ..part, set: moved_up(part.set, set) }),
+  }
+}
+
 pub fn Plan.leaving_out(self, parts: [Part]) -> Plan {
   Plan {
     ..self,

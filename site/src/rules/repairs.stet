@@ -22,6 +22,7 @@ pub type Request =
   | add_fiddler(SetIndex)
   | remove_fiddler(SetIndex)
   | save_time(SetIndex)
+  | cancel(SetIndex)
 
 pub fn Request.news(self) -> News {
   match self {
@@ -31,7 +32,15 @@ pub fn Request.news(self) -> News {
     :add_fiddler(set) => :guest_came(set)
     :remove_fiddler(set) => :guest_left(set)
     :choose(choice) => :chose_for(choice.slot().subject())
-    :lock_drums(_) | :save_time(_) => :nothing
+    :lock_drums(_) | :save_time(_) | :cancel(_) => :nothing
+  }
+}
+
+// What she gets by accepting this plan. It's none if that would break a rule.
+pub fn Request.granted(self, show: Show, proposal: Plan) -> Show? {
+  match self {
+    :cancel(set) => show.without_band(set)
+    else => show.revised(proposal, news: @news())
   }
 }
 
@@ -44,6 +53,7 @@ fn Request.asks_for(self, plan: Plan, slot: Slot) -> Bool {
     :save_time(_) => true
     :mark_dead(_, _) | :mark_working(_) | :put_back(_) | :add_fiddler(_) | :remove_fiddler(_) =>
       false
+    :cancel(_) => true
   }
 }
 
@@ -59,7 +69,7 @@ pub type Answer =
 
 pub fn answer(show: Show, request: Request) -> Answer {
   // What's previewed is just what she gets by accepting it.
-  claim if result is :ready(offer) { show.revised(offer.day.plan, news: request.news()) == offer }
+  claim if result is :ready(offer) { request.granted(show, offer.day.plan) == offer }
 
   // She's only asked to lift locks that she can lift.
   claim if result is :locked(named) {
@@ -76,7 +86,7 @@ pub fn answer(show: Show, request: Request) -> Answer {
   if locks.is_empty() { return refusal(show, locks, request) }
 
   repaired = attempt(show.unlocked(locks), request) else return refusal(show, locks, request)
-  var named = locks.filter(lock => not is_kept(lock, plan, repaired.day.plan))
+  var named = locks.filter(lock => not is_kept(lock, plan, repaired.day.plan, request))
 
   // That was the best repair, and a longer or slower one may get round some of its locks.
   while named.first_where(lock => can_keep(lock, named, show, request)) is some(spared) {
@@ -117,24 +127,38 @@ fn can_keep(lock: Subject, among: [Subject], show: Show, request: Request) -> Bo
 }
 
 // Whether a repair that was free to change this locked choice left it as it was.
-fn is_kept(subject: Subject, before: Plan, after: Plan) -> Bool {
-  match subject {
-    :input(at) => after.inputs.any(input => Input { ..input, is_locked: true } == before.inputs[at])
-    :player(at) =>
-      after.players.any(player => Player { ..player, is_locked: true } == before.players[at])
+fn is_kept(subject: Subject, before: Plan, after: Plan, request: Request) -> Bool {
+  alone = match subject {
+    :input(at) => Plan { bands: before.bands, inputs: [before.inputs[at]] }
+    :player(at) => Plan { bands: before.bands, players: [before.players[at]] }
+  }
+
+  match request.carried(alone) {
+    Plan { inputs: [was], .. } => after.inputs.any(input => Input { ..input, is_locked: true } == was)
+    Plan { players: [was], .. } =>
+      after.players.any(player => Player { ..player, is_locked: true } == was)
+    else => false
+  }
+}
+
+// The choices that outlast this request, as they were, but where their players are afterwards.
+pub fn Request.carried(self, plan: Plan) -> Plan {
+  match self {
+    :cancel(set) => plan.without_band(set)
+    else => plan
   }
 }
 
 // A search may take several steps, but she accepts them as one.
 fn attempt(show: Show, request: Request) -> Show? {
   found = try search_for(show, request)
-  show.revised(found.day.plan, news: request.news())
+  request.granted(show, found.day.plan)
 }
 
 // A later step of a search can do away with the need for an earlier one.
 fn trimmed(show: Show, take repaired: Show, request: Request) -> Show {
-  proved require show.revised(repaired.day.plan, news: request.news()) == repaired
-  claim show.revised(result.day.plan, news: request.news()) == result
+  proved require request.granted(show, repaired.day.plan) == repaired
+  claim request.granted(show, result.day.plan) == result
 
   while with_one_change_fewer(show, repaired.day.plan, request) is some(smaller) {
     repaired = smaller
@@ -145,7 +169,7 @@ fn trimmed(show: Show, take repaired: Show, request: Request) -> Show {
 
 // Mixes are left out, since they change only in a smallest swap.
 fn with_one_change_fewer(show: Show, plan: Plan, request: Request) -> Show? {
-  claim if result is some(offer) { show.revised(offer.day.plan, news: request.news()) == offer }
+  claim if result is some(offer) { request.granted(show, offer.day.plan) == offer }
 
   for at, input in plan.inputs {
     was = show.day.plan.counterpart(input) else continue
@@ -156,7 +180,7 @@ fn with_one_change_fewer(show: Show, plan: Plan, request: Request) -> Show? {
     ] {
       slot = way_back.slot()
       if slot.chosen_in(plan) == way_back or request.asks_for(plan, slot) { continue }
-      smaller = show.revised(way_back.applied_to(copy plan), news: request.news())
+      smaller = request.granted(show, way_back.applied_to(copy plan))
       if smaller is not none { return smaller }
     }
   }
@@ -174,6 +198,7 @@ fn search_for(show: Show, request: Request) -> Show? {
     :add_fiddler(set) => add_fiddler(show, set)
     :remove_fiddler(set) => remove_fiddler(show, set)
     :save_time(set) => save_time(show, set)
+    :cancel(set) => show.without_band(set)
   }
 }
 

@@ -8,7 +8,7 @@ import ./day { Day, is_input_sound, is_player_sound, is_sound }
 import ./gear { Gear }
 import ./news { News }
 import ./patch { Card, Patch, Plug }
-import ./plan { Input, Names, Plan, Player, SetCount, Subject }
+import ./plan { Input, Names, Part, Plan, Player, SetCount, Subject }
 import ./playing { Playing }
 import ./progress { Progress }
 import ./stagehand {
@@ -634,6 +634,79 @@ pub fn Show.with_bands(self, bands: [Band]) -> Show? {
   if bands.size < plan.bands.size { return none }
   if bands[..plan.finished] != plan.bands[..plan.finished] { return none }
   @edited(try Day.of(Plan { ..plan, bands }))
+}
+
+// Why a band can't be cancelled, whatever is unlocked.
+pub type Bar = finished | playing | ticked | only_band
+
+pub fn Show.bar_to_cancelling(self, set: SetIndex) -> Bar? {
+  if @day.plan.is_finished(set) { return :finished }
+  if @playing_set() == set { return :playing }
+  if @present_set() == set and not @progress.done.is_empty() { return :ticked }
+  if @day.plan.bands.size == 1 { :only_band } else { none }
+}
+
+pub fn Show.without_band(self, set: SetIndex) -> Show? {
+  require set < @day.plan.bands.size
+
+  spec before = @day.plan
+  claim (result is not none)
+    == (before.bands.size > 1
+      and set >= before.finished
+      and (set > before.finished or (@playing is none and @progress.done.is_empty()))
+      and before.players.all(player => player.set != set or not player.is_locked)
+      and before.inputs.all(
+        input => not (input.is_locked and (input.set == set or @loses_rigging(input, set)))
+      ))
+
+  // The other bands keep their times, players and choices, but for rigging that's now impossible.
+  claim if result is some(show) {
+    spec after = show.day.plan
+    after.bands == before.bands[..set] + before.bands[set + 1..]
+      and after.dead == before.dead
+      and (every input: Input {
+        after.inputs.has(input) == any was in before.inputs {
+          was.set != set and input == Input {
+            ..was,
+            set: if was.set < set { was.set } else { was.set - 1 },
+            is_rigged: was.is_rigged and not @loses_rigging(was, set),
+          }
+        }
+      })
+      and (every player: Player {
+        after.players.has(player) == any was in before.players {
+          was.set != set
+            and player == Player { ..was, set: if was.set < set { was.set } else { was.set - 1 } }
+        }
+      })
+      and every part: Part {
+        after.left_out.has(part) == any was in before.left_out {
+          was.set != set
+            and part == Part { ..was, set: if was.set < set { was.set } else { was.set - 1 } }
+        }
+      }
+  }
+
+  claim if result is some(show) { show.carries_on_from(self) }
+
+  plan = @day.plan
+  if @bar_to_cancelling(set) is not none { return none }
+  if plan.players.any(player => player.is_locked and player.set == set) { return none }
+  if plan.inputs.any(input => input.is_locked and (input.set == set or @loses_rigging(input, set))) {
+    return none
+  }
+
+  inputs = plan.inputs
+    .map(input => Input { ..input, is_rigged: input.is_rigged and not @loses_rigging(input, set) })
+  @edited(Day.of(Plan { ..plan, inputs }.without_band(set)) else panic("no gear is left in two places"))
+}
+
+// The band after can't rig what its new predecessor uses. If it becomes the present set, it's too
+// late to rig anything that isn't backstage already.
+fn Show.loses_rigging(self, input: Input, cancelled: SetIndex) -> Bool {
+  if input.set != cancelled + 1 or not input.is_rigged { return false }
+  @day.plan.inputs.any(other => other.set + 1 == cancelled and other.gear == input.gear)
+    or (@present_set() == cancelled and @place_of(input.gear) != :backstage)
 }
 
 // Whether an edit has left alone the finished sets, the ticked cards with their names, the stage

@@ -51,6 +51,13 @@ view BandRow(set: SetIndex) {
       >
         <Icon name={icons.clock}/>"Name and times"
       </button>
+      <button
+        aria-label="Cancel {@band.name}"
+        disabled={@is_finished}
+        on.click={state.preview(:cancel(set))}
+      >
+        <Icon name={icons.calendar_x}/>"Cancel"
+      </button>
     </div>
   </li>
 }

@@ -39,7 +39,7 @@ test "a band that overruns eats the next gap, or moves every later set" {
     == ["The set can’t end after Dolores Tide start, at 14:20, unless the later sets move."]
   expect tab.value("Ends") == "14:21" and tab.stored(:unsent, "show") == saved
   tab.click("Leave it as it is")
-  expect tab.is_disabled("Name and times of Marsh Marigolds")
+  expect tab.is_disabled("Name and times of Marsh Marigolds") and tab.is_disabled("Cancel Marsh Marigolds")
 }
 
 test "a band is renamed everywhere" {

@@ -9,7 +9,7 @@ import ../rules/repairs { Request, answer }
 import ../rules/show { Show }
 import ../rules/stage { Socket }
 import ../state
-import ../words/differences { differences }
+import ../words/differences { Difference, differences }
 import ../words/names { duration, listed, part_names, subject_name }
 import ../words/requests { wording }
 
@@ -56,11 +56,7 @@ pub view Preview(request: Request) {
         if not @spared.is_empty() {
           <p>"There’s room for {part_names(state.plan, @spared)} after all."</p>
         }
-        if state.plan.sets()
-            .all(set => differences(state.plan, repaired.day.plan, set).is_empty()) {
-          <p>"Nothing has to move."</p>
-        }
-        for set in state.plan.sets() { <SetChanges set={set} repaired={repaired}/> }
+        <Changes request={request} repaired={repaired}/>
       }
       :locked(subjects) => <LocksInTheWay
         subjects={subjects}
@@ -101,21 +97,35 @@ view LocksInTheWay(subjects: [Subject], on.unlock) {
   </div>
 }
 
-view SetChanges(set: SetIndex, repaired: Show) {
-  live changes = differences(state.plan, repaired.day.plan, set)
-  live seconds_before = state.show.seconds(set)
-  live seconds_after = repaired.seconds(set)
+view Changes(request: Request, repaired: Show) {
+  live plan = repaired.day.plan
+  live changes = @plan.sets().map(set => differences(request.carried(state.plan), @plan, set))
 
-  if not @changes.is_empty() or @seconds_before != @seconds_after {
+  if @changes.all(found => found.is_empty()) { <p>"Nothing has to move."</p> }
+  for set in @plan.sets() {
+    was_at = if request is :cancel(cancelled) and set >= cancelled { set + 1 } else { set }
+    <SetChanges set={set} was_at={was_at} repaired={repaired} changes={@changes[set]}/>
+  }
+}
+
+// `was_at` is the set's place in the running order until she accepts.
+view SetChanges(set: SetIndex, was_at: SetIndex, repaired: Show, changes: [Difference]) {
+  live seconds_before = state.show.seconds(was_at)
+  live seconds_after = repaired.seconds(set)
+  live gap = repaired.day.plan.gap_seconds(set)
+
+  if not changes.is_empty()
+      or @seconds_before != @seconds_after
+      or @gap != state.plan.gap_seconds(was_at) {
     <section class="set-changes">
       <header>
-        <h4>{state.bands[set].name}</h4>
-        <span class="timing" class.late={@seconds_after > state.plan.gap_seconds(set)}>
-          {timing(@seconds_before, @seconds_after, state.plan.gap_seconds(set))}
+        <h4>{state.bands[was_at].name}</h4>
+        <span class="timing" class.late={@seconds_after > @gap}>
+          {timing(@seconds_before, @seconds_after, @gap)}
         </span>
       </header>
       <ul>
-        for at, change in @changes key at {
+        for at, change in changes key at {
           <li><span>"{change.who}: "</span><span>"{change.from} → " <b>{change.to}</b></span></li>
         }
       </ul>

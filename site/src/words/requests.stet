@@ -8,7 +8,7 @@ import ../rules/gear { Source }
 import ../rules/plan { Plan }
 import ../rules/repairs { Request }
 import ../rules/search { most_changes }
-import ../rules/show { Show }
+import ../rules/show { Bar, Show }
 import ../rules/stage { sockets }
 import ../rules/choice { Choice }
 
@@ -76,7 +76,22 @@ pub fn wording(show: Show, request: Request) -> Wording {
       accept: "Use this patch",
       refusal: "Nothing quicker was found for this changeover.",
     }
+    :cancel(set) => Wording {
+      title: "Cancel {plan.bands[set].name}",
+      explanation: "They leave the running order, and the other bands keep their times.",
+      heading: "What changes",
+      accept: "Cancel the band",
+      refusal: "{plan.bands[set].name} can’t be cancelled, as {bar_reason(show.bar_to_cancelling(set))}.",
+    }
   }
+}
+
+table bar_reason(bar: Bar?) -> Str {
+  some(:finished)  => "they’ve played"
+  some(:playing)   => "they’re playing"
+  some(:ticked)    => "one of their cards is ticked"
+  some(:only_band) => "they’re the only band"
+  none             => "a lock is in the way"
 }
 
 fn swap_wording(show: Show, choice: Choice) -> Wording {
