@@ -4,7 +4,7 @@ import extra/undo
 import widgets/toasts
 import ./rules/bands { Band, SetIndex }
 import ./rules/choice { Choice, Slot }
-import ./rules/lineup { opening_day }
+import ./rules/opening { opening_day }
 import ./rules/patch { Card }
 import ./rules/plan { Plan, Subject }
 import ./rules/repairs { Request }

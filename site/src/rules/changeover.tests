@@ -1,6 +1,6 @@
 import ./helpers { SampleSet }
 import ./gear { Gear }
-import ./lineup { opening_day }
+import ./opening { opening_day }
 import ./stage { Socket }
 
 fn vocal(gear: Gear, socket: Socket) -> Plug {

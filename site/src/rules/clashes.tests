@@ -1,5 +1,5 @@
 import ./helpers { input_at, player_at }
-import ./lineup { opening_day }
+import ./opening { opening_day }
 
 test "each reason names what's in the way" {
   plan = Plan { ..opening_day().plan, dead: [16] }

@@ -1,7 +1,7 @@
 import json
 import ./gear { Source }
 import ./helpers { input_at, player_at }
-import ./lineup { opening_day }
+import ./opening { opening_day }
 import ./stage { Mix }
 
 fn allows(name: Str, source: Source, change: fn(edit Input)) -> Bool {

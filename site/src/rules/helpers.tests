@@ -2,7 +2,8 @@
 import ./bands { SetIndex }
 import ./choice { Choice, Slot }
 import ./gear { Source }
-import ./lineup { opening_day }
+import ./lineup { Lineup, Member }
+import ./opening { opening_day }
 import ./plan { Plan }
 import ./show { Show }
 
@@ -36,6 +37,16 @@ pub fn input_at(plan: Plan, name: Str, source: Source) -> Size {
 
 pub fn player_at(plan: Plan, name: Str) -> Size {
   plan.players.find_where(player => player.name == name) else panic("no such player")
+}
+
+// A band's lineup, with a change to one of its players.
+pub fn changing(plan: Plan, name: Str, change: fn(edit Member)) -> Lineup {
+  var lineup = Lineup.of(plan, plan.players[player_at(plan, name)].set)
+  for edit member in lineup.members {
+    if member.name == name { change(edit member) }
+  }
+
+  lineup
 }
 
 pub fn slots_of(plan: Plan) -> List<Slot> {

@@ -1,124 +1,178 @@
-// Who plays what in each band, and the patch that the engineer brought with her this morning.
-import ./bands { SetIndex }
-import ./day { Day }
-import ./gear { Gear, Source }
-import ./plan { Input, Plan, Player }
-import ./stage { Mix, Socket, Spot }
+// A band's players and their inputs, as she enters them, with nothing chosen for any.
+import ./bands { Name, SetIndex }
+import ./gear { Source }
+import ./plan { Input, Part, Plan, Player }
+import ./stage { Spot }
 
-type Line = (Source, Gear, Socket)
+pub const most_inputs = 4
 
-const house_kit: List<Line> = [(:kick, :beta52, 1), (:snare, :sm57_a, 2), (:overhead, :km184_a, 3)]
+// `was_at` is where the plan has them now, and is none for a new player.
+pub data Member { name: Text, spot: Spot, sources: List<Source> = [], was_at: Spot? = none }
 
-// The page opens as the first band comes off, so that there's a changeover to do at once.
-pub fn opening_day() -> Day {
-  var plan = Plan { finished: 1 }
-  add_marsh_marigolds(edit plan, 0)
-  add_kite_hospital(edit plan, 1)
-  add_dolores_tide(edit plan, 2)
-  add_tin_roof_parade(edit plan, 3)
-  add_night_bus_cumbia(edit plan, 4)
-  add_velvet_antenna(edit plan, 5)
-  Day.of(plan) else panic("the opening plan breaks a rule")
+// The fiddler isn't part of a lineup, and stays whatever it says.
+pub data Lineup { set: SetIndex, members: List<Member> }
+
+// Each names a member by position.
+pub type LineupFault =
+  | bad_name(Size)
+  | on_guest_spot(Size)
+  | spot_taken(at: Size, other: Size)
+  | too_many_inputs(Size)
+  | input_twice(Size, Source)
+  | drum_off_riser(Size, Source)
+
+pub fn Lineup.of(plan: Plan, set: SetIndex) -> Lineup {
+  players = plan.players.filter(player => player.set == set and player.spot != :guest)
+  members = players.map(player => {
+    parts = plan.parts().filter(part => part.set == set and part.spot == player.spot)
+    sources = parts.map(part => part.source).sorted_by(source => Int(source))
+    Member { name: player.name, spot: player.spot, sources, was_at: player.spot }
+  })
+
+  Lineup { set, members }
 }
 
-fn add_marsh_marigolds(edit plan: Plan, set: SetIndex) {
-  add(edit plan, set, "Odile", :riser, :back_right, house_kit)
-  add(edit plan, set, "Tam", :back_left, :back_left, [(:upright, :active_di_a, 4)])
-  add(edit plan, set, "Josie", :front_left, :left, [(:banjo, :km184_b, 6), (:vocal, :sm58_a, 13)])
-  add(edit plan, set, "Wren", :front_center, :center, [
-    (:acoustic, :active_di_b, 5), (:vocal, :kms105, 14),
-  ])
-}
+pub fn Lineup.fault(self) -> LineupFault? {
+  claim (result is none) == @is_well_formed()
 
-fn add_kite_hospital(edit plan: Plan, set: SetIndex) {
-  add(edit plan, set, "Pip", :riser, :back_right, house_kit)
-  add(edit plan, set, "Noor", :back_left, :back_left, [(:bass, :active_di_a, 4)])
-  add(
-    edit plan,
-    set,
-    "Felix",
-    :back_right,
-    :back_right,
-    [(:keys, :stereo_di_a, 9)],
-    is_rigged: true,
-  )
-  add(edit plan, set, "Ansel", :front_center, :center, [
-    (:acoustic, :active_di_b, 6), (:vocal, :sm58_b, 15),
-  ])
-  add(edit plan, set, "Mika", :front_right, :right, [
-    (:guitar_amp, :e609, 12), (:vocal, :sm58_a, 13),
-  ])
-}
+  for at, member in @members {
+    if Name.of(member.name) is none { return :bad_name(at) }
+    if member.spot == :guest { return :on_guest_spot(at) }
+    if @members[..at].find_where(other => other.spot == member.spot) is some(other) {
+      return :spot_taken(at, other)
+    }
 
-fn add_dolores_tide(edit plan: Plan, set: SetIndex) {
-  add(edit plan, set, "Cleve", :riser, :back_left, house_kit)
-  add(edit plan, set, "Ruth", :back_left, :back_left, [(:bass, :active_di_a, 4)])
-  add(edit plan, set, "Booker", :back_right, :back_right, [
-    (:keys, :stereo_di_a, 9), (:vocal, :sm58_b, 15),
-  ])
-  add(edit plan, set, "Ines", :front_left, :left, [(:sax, :clip_a, 5)], is_rigged: true)
-  add(edit plan, set, "Dolores", :front_center, :center, [(:vocal, :kms105, 14)])
-  add(edit plan, set, "Sol", :front_right, :right, [
-    (:guitar_amp, :e609, 12), (:vocal, :sm58_a, 13),
-  ])
-}
-
-// This patch was copied from the band's own rider, and takes too long to change over to.
-fn add_tin_roof_parade(edit plan: Plan, set: SetIndex) {
-  add(edit plan, set, "Remy", :riser, :back_left, [
-    (:kick, :d112, 1), (:snare, :sm57_a, 3), (:overhead, :km184_a, 4),
-  ])
-  add(edit plan, set, "Big Lou", :back_left, :back_left, [(:tuba, :beta52, 2)])
-  add(edit plan, set, "Zuri", :back_right, :back_right, [(:congas, :sm57_c, 9)], is_rigged: true)
-  add(edit plan, set, "Hattie", :front_left, :left, [(:trumpet, :clip_b, 6)], is_rigged: true)
-  add(edit plan, set, "Marcel", :front_center, :center, [(:sax, :sm57_b, 7), (:vocal, :sm58_c, 16)])
-  add(edit plan, set, "Otis", :front_right, :right, [(:trombone, :md421, 11)])
-}
-
-fn add_night_bus_cumbia(edit plan: Plan, set: SetIndex) {
-  add(edit plan, set, "Chela", :riser, :back_left, house_kit)
-  add(edit plan, set, "Nico", :back_left, :back_left, [(:bass, :active_di_a, 4)])
-  add(edit plan, set, "Yara", :back_right, :back_right, [(:congas, :sm57_c, 9)])
-  add(edit plan, set, "Beto", :front_left, :left, [(:accordion, :clip_a, 5)], is_rigged: true)
-  add(edit plan, set, "Paloma", :front_center, :center, [(:vocal, :sm58_c, 16)])
-  add(edit plan, set, "Iker", :front_right, :right, [
-    (:guitar_amp, :md421, 11), (:vocal, :sm58_a, 13),
-  ])
-}
-
-fn add_velvet_antenna(edit plan: Plan, set: SetIndex) {
-  add(edit plan, set, "Dag", :riser, :back_left, house_kit)
-  add(edit plan, set, "Suki", :back_left, :back_left, [(:bass, :active_di_a, 4)])
-  add(edit plan, set, "Lark", :back_right, :back_right, [(:keys, :stereo_di_a, 9)], is_rigged: true)
-  add(
-    edit plan,
-    set,
-    "Emeka",
-    :front_left,
-    :left,
-    [(:synth, :stereo_di_b, 7), (:vocal, :sm58_b, 15)],
-    is_rigged: true,
-  )
-  add(edit plan, set, "Vesper", :front_center, :center, [
-    (:acoustic, :active_di_b, 6), (:vocal, :kms105, 14),
-  ])
-  add(edit plan, set, "Cass", :front_right, :right, [
-    (:guitar_amp, :md421, 11), (:vocal, :sm58_a, 13),
-  ])
-}
-
-fn add(
-  edit plan: Plan,
-  set: SetIndex,
-  name: Str,
-  spot: Spot,
-  mix: Mix,
-  lines: [Line],
-  is_rigged: Bool = false,
-) {
-  sings = lines.any(line => line.0 == :vocal)
-  plan.players.push(Player { set, spot, name, mix, sings })
-  for (source, gear, socket) in lines {
-    plan.inputs.push(Input { set, spot, source, gear, socket, is_rigged })
+    if member.sources.size > most_inputs { return :too_many_inputs(at) }
+    for place, source in member.sources {
+      if member.sources[..place].has(source) { return :input_twice(at, source) }
+      if source.is_drum() and member.spot != :riser { return :drum_off_riser(at, source) }
+    }
   }
+
+  none
+}
+
+pub spec fn Lineup.is_well_formed(self) -> Bool {
+  every at, member in @members {
+    1 <= member.name.char_count() <= 30
+      and member.spot != :guest
+      and (every other in 0..at { @members[other].spot != member.spot })
+      and member.sources.size <= 4
+      and every place, source in member.sources {
+        not member.sources[..place].has(source)
+          and (member.spot == :riser or source is not :kick | :snare | :overhead)
+      }
+  }
+}
+
+pub fn Member.sings(self) -> Bool { @sources.has(:vocal) }
+
+pub fn Lineup.covers(self, set: SetIndex, spot: Spot) -> Bool { set == @set and spot != :guest }
+
+pub fn Lineup.parts(self) -> List<Part> {
+  @members.flat_map(member => member.sources.map(source => Part {
+    set: @set,
+    spot: member.spot,
+    source,
+  }))
+}
+
+// These say what becomes of something that the plan has. It's none if she has removed it.
+pub fn Lineup.carry_player(self, player: Player) -> Player? {
+  if not @covers(player.set, player.spot) { return player }
+  member = try @members.first_where(other => other.was_at == player.spot)
+  Player { ..player, spot: member.spot, name: member.name, sings: member.sings() }
+}
+
+pub fn Lineup.carry_part(self, part: Part) -> Part? {
+  if not @covers(part.set, part.spot) { return part }
+  member = try @members.first_where(other => other.was_at == part.spot)
+  if member.sources.has(part.source) { Part { ..part, spot: member.spot } } else { none }
+}
+
+pub fn Lineup.carry_input(self, input: Input) -> Input? {
+  Input { ..input, spot: (try @carry_part(input.part())).spot }
+}
+
+// The plan with its players renamed, moved and removed. Nothing is added, and no choice changes.
+pub fn Lineup.carried(self, plan: Plan) -> Plan {
+  Plan {
+    ..plan,
+    inputs: plan.inputs.filter_map(input => @carry_input(input)),
+    players: plan.players.filter_map(player => @carry_player(player)),
+    left_out: plan.left_out.filter_map(part => @carry_part(part)),
+  }
+}
+
+pub fn Lineup.removes_a_lock(self, plan: Plan) -> Bool {
+  plan.inputs.any(input => input.is_locked and @carry_input(input) is none)
+    or plan.players.any(player => player.is_locked and @carry_player(player) is none)
+}
+
+// Whether `after` has just this lineup for its band, and is otherwise about the same people and
+// instruments as `before`.
+pub fn Lineup.explains(self, before: Plan, after: Plan) -> Bool {
+  claim if result { @is_entered(before, after) }
+
+  people = @members.map(member => Person {
+    set: @set,
+    spot: member.spot,
+    name: member.name,
+    sings: member.sings(),
+  })
+
+  has_just(people_in(after), people + people_in(before).filter(it => not @covers(it.set, it.spot)))
+    and has_just(
+      after.parts(),
+      @parts() + before.parts().filter(it => not @covers(it.set, it.spot)),
+    )
+    and after.left_out == before.left_out.filter_map(part => @carry_part(part))
+}
+
+// The band has the players and inputs that she entered and no others, and every other band and the
+// fiddler have what they had. Just what was left out is left out, unless she has removed it.
+pub spec fn Lineup.is_entered(self, before: Plan, after: Plan) -> Bool {
+  (every who: Person {
+    has_person(after, who)
+      == if who.set == @set and who.spot != :guest {
+        any member in @members {
+          (member.spot, member.name, member.sources.has(:vocal)) == (who.spot, who.name, who.sings)
+        }
+      } else {
+        has_person(before, who)
+      }
+  })
+    and (every part: Part {
+      has_part(after, part)
+        == if part.set == @set and part.spot != :guest {
+          any member in @members { member.spot == part.spot and member.sources.has(part.source) }
+        } else {
+          has_part(before, part)
+        }
+    })
+    and every part: Part {
+      after.left_out.has(part) == any was in before.left_out { @carry_part(was) == part }
+    }
+}
+
+spec fn has_person(plan: Plan, who: Person) -> Bool {
+  any player in plan.players {
+    (player.set, player.spot, player.name, player.sings) == (who.set, who.spot, who.name, who.sings)
+  }
+}
+
+spec fn has_part(plan: Plan, part: Part) -> Bool {
+  plan.left_out.has(part) or any input in plan.inputs { input.part() == part }
+}
+
+data Person { set: SetIndex, spot: Spot, name: Text, sings: Bool }
+
+fn people_in(plan: Plan) -> List<Person> {
+  plan.players.map(it => Person { set: it.set, spot: it.spot, name: it.name, sings: it.sings })
+}
+
+fn has_just<T: Equal>(found: [T], wanted: [T]) -> Bool {
+  found.size == wanted.size
+    and found.all(item => wanted.has(item))
+    and wanted.all(item => found.has(item))
 }

@@ -77,6 +77,9 @@ expect [Plan {}.gap_seconds(0), Plan {}.gap_seconds(1), Plan {}.gap_seconds(5)] 
 
 pub fn Plan.is_finished(self, set: SetIndex) -> Bool { set < @finished }
 
+// Every instrument and voice, including those that are left out.
+pub fn Plan.parts(self) -> List<Part> { @inputs.map(input => input.part()) + @left_out }
+
 pub fn Plan.subjects(self) -> List<Subject> {
   List.filled_by(@inputs.size, at => Subject.input(at))
     + List.filled_by(@players.size, at => Subject.player(at))

@@ -6,6 +6,7 @@ import ./choice { Choice }
 import ./clashes { clashes_with }
 import ./day { Day, is_input_sound, is_player_sound, is_sound }
 import ./gear { Gear }
+import ./lineup { Lineup }
 import ./news { News }
 import ./patch { Card, Patch, Plug }
 import ./plan { Input, Names, Part, Plan, Player, SetCount, Subject }
@@ -517,8 +518,8 @@ pub fn Show.unlocked(take self, subjects: [Subject]) -> Show {
   self
 }
 
-// Every choice, swap and repair has to get through here, so the searches that propose them don't
-// have to be trusted.
+// Every choice, swap and repair has to get through here, and every lineup through `with_lineup`, so
+// the searches that propose them don't have to be trusted.
 pub fn Show.revised(self, proposal: Plan, news: News = :nothing) -> Show? {
   spec before = @day.plan
   claim (result is not none)
@@ -707,6 +708,53 @@ fn Show.loses_rigging(self, input: Input, cancelled: SetIndex) -> Bool {
   if input.set != cancelled + 1 or not input.is_rigged { return false }
   @day.plan.inputs.any(other => other.set + 1 == cancelled and other.gear == input.gear)
     or (@present_set() == cancelled and @place_of(input.gear) != :backstage)
+}
+
+// Takes a plan in which a band has this lineup.
+pub fn Show.with_lineup(self, lineup: Lineup, proposal: Plan) -> Show? {
+  spec before = @day.plan
+  claim if result is some(show) { show.day.plan == proposal and show.carries_on_from(self) }
+  claim if result is not none {
+    lineup.is_well_formed()
+      and lineup.set >= before.finished
+      and (proposal.bands, proposal.dead) == (before.bands, before.dead)
+      and lineup.is_entered(before, proposal)
+  }
+
+  // A locked choice stays as it is, and locked, wherever its player now stands.
+  claim if result is not none {
+    (every input in before.inputs {
+      if input.is_locked { lineup.carry_input(input) is some(kept) and proposal.inputs.has(kept) }
+    })
+      and every player in before.players {
+        if player.is_locked {
+          lineup.carry_player(player) is some(kept) and proposal.players.has(kept)
+        }
+      }
+  }
+
+  claim if result is not none { keeps_finished_sets(before, proposal) }
+
+  // Another band that's playing keeps each cable and wedge.
+  claim if result is some(show) and @playing_set() is some(set) {
+    set == lineup.set or is_same(Patch.of(show.day, set).wiring(), Patch.of(@day, set).wiring())
+  }
+
+  plan = @day.plan
+  if lineup.fault() is not none or plan.is_finished(lineup.set) { return none }
+  if proposal.dead != plan.dead or not lineup.explains(plan, proposal) { return none }
+  if lineup.removes_a_lock(plan) or not respects(proposal, lineup.carried(plan)) { return none }
+  if @playing_set() != lineup.set and @is_disturbed_by(proposal, :nothing) { return none }
+  @edited(try Day.of(proposal))
+}
+
+spec fn keeps_finished_sets(before: Plan, after: Plan) -> Bool {
+  (every input: Input {
+    if input.set < before.finished { after.inputs.has(input) == before.inputs.has(input) }
+  })
+    and every player: Player {
+      if player.set < before.finished { after.players.has(player) == before.players.has(player) }
+    }
 }
 
 // Whether an edit has left alone the finished sets, the ticked cards with their names, the stage

@@ -1,4 +1,4 @@
-import ./lineup { opening_day }
+import ./opening { opening_day }
 import ./patch { Plug }
 
 fn vocal(gear: Gear) -> Plug {
