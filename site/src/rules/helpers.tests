@@ -49,6 +49,19 @@ pub fn changing(plan: Plan, name: Str, change: fn(edit Member)) -> Lineup {
   lineup
 }
 
+// Six players, who need every socket and all the power.
+pub fn full_lineup(set: SetIndex) -> Lineup {
+  members = [
+    Member { name: "Ada", spot: :riser, sources: [:kick, :snare, :overhead, :vocal] },
+    Member { name: "Bo", spot: :back_left, sources: [:upright, :vocal] },
+    Member { name: "Cy", spot: :back_right, sources: [:keys, :synth] },
+    Member { name: "Di", spot: :front_left, sources: [:fiddle, :banjo] },
+    Member { name: "Ed", spot: :front_center, sources: [:acoustic, :vocal] },
+    Member { name: "Flo", spot: :front_right, sources: [:accordion, :vocal] },
+  ]
+  Lineup { set, members }
+}
+
 pub fn slots_of(plan: Plan) -> List<Slot> {
   var slots = List<Slot>()
   for at in 0..plan.inputs.size { slots.extend([Slot.gear(at), :socket(at), :rigging(at)]) }

@@ -4,6 +4,9 @@ import ./choice { Choice, Slot }
 import ./dead_sockets { mark_dead, mark_working, misfit }
 import ./drums { kit_of, lock_drums }
 import ./fiddler { add_fiddler, remove_fiddler }
+import ./fitting { Fitting }
+import ./lineup { Lineup }
+import ./lining_up { line_up }
 import ./news { News }
 import ./plan { Input, Part, Plan, Player, Subject }
 import ./putting_back { put_back }
@@ -23,6 +26,7 @@ pub type Request =
   | remove_fiddler(SetIndex)
   | save_time(SetIndex)
   | cancel(SetIndex)
+  | line_up(Lineup)
 
 pub fn Request.news(self) -> News {
   match self {
@@ -32,7 +36,7 @@ pub fn Request.news(self) -> News {
     :add_fiddler(set) => :guest_came(set)
     :remove_fiddler(set) => :guest_left(set)
     :choose(choice) => :chose_for(choice.slot().subject())
-    :lock_drums(_) | :save_time(_) | :cancel(_) => :nothing
+    :lock_drums(_) | :save_time(_) | :cancel(_) | :line_up(_) => :nothing
   }
 }
 
@@ -40,6 +44,7 @@ pub fn Request.news(self) -> News {
 pub fn Request.granted(self, show: Show, proposal: Plan) -> Show? {
   match self {
     :cancel(set) => show.without_band(set)
+    :line_up(lineup) => show.with_lineup(lineup, proposal)
     else => show.revised(proposal, news: @news())
   }
 }
@@ -53,7 +58,8 @@ fn Request.asks_for(self, plan: Plan, slot: Slot) -> Bool {
     :save_time(_) => true
     :mark_dead(_, _) | :mark_working(_) | :put_back(_) | :add_fiddler(_) | :remove_fiddler(_) =>
       false
-    :cancel(_) => true
+    // These change no more than they have to in the first place.
+    :cancel(_) | :line_up(_) => true
   }
 }
 
@@ -123,7 +129,11 @@ fn is_in_the_way(playing: SetIndex, plan: Plan, request: Request) -> Bool {
 }
 
 fn can_keep(lock: Subject, among: [Subject], show: Show, request: Request) -> Bool {
-  attempt(show.unlocked(among.filter(other => other != lock)), request) is not none
+  unlocked = show.unlocked(among.filter(other => other != lock))
+
+  // It's far quicker to tell whether a lineup fits than to patch it.
+  if request is :line_up(lineup) { return Fitting.of(unlocked.day.plan, lineup) is not none }
+  attempt(unlocked, request) is not none
 }
 
 // Whether a repair that was free to change this locked choice left it as it was.
@@ -145,6 +155,7 @@ fn is_kept(subject: Subject, before: Plan, after: Plan, request: Request) -> Boo
 pub fn Request.carried(self, plan: Plan) -> Plan {
   match self {
     :cancel(set) => plan.without_band(set)
+    :line_up(lineup) => lineup.carried(plan)
     else => plan
   }
 }
@@ -199,6 +210,7 @@ fn search_for(show: Show, request: Request) -> Show? {
     :remove_fiddler(set) => remove_fiddler(show, set)
     :save_time(set) => save_time(show, set)
     :cancel(set) => show.without_band(set)
+    :line_up(lineup) => line_up(show, lineup)
   }
 }
 

@@ -278,9 +278,11 @@ pub fn Show.seconds(self, set: SetIndex) -> Int { total_seconds(@steps(set)) }
 pub data Cost { seconds_late: Int = 0, seconds: Int = 0 }
 pub Cost is Ordered
 
-pub fn Show.cost(self) -> Cost {
+pub fn Show.cost(self) -> Cost { @cost_of(@day.plan.sets()[@day.plan.finished..]) }
+
+pub fn Show.cost_of(self, sets: [SetIndex]) -> Cost {
   var cost = Cost {}
-  for set in @day.plan.sets()[@day.plan.finished..] {
+  for set in sets {
     seconds = @seconds(set)
     cost.seconds += seconds
     cost.seconds_late += max(0, seconds - @day.plan.gap_seconds(set))

@@ -315,7 +315,7 @@ fn Watch.witness(edit self, request: Request, after: Plan) {
     :add_fiddler(set) => expect fiddles_in(after, set) == 1
     :remove_fiddler(set) => expect fiddles_in(after, set) == 0
     :lock_drums(model) => expect_one_kit(after, model, @show.playing_set())
-    :save_time(_) | :cancel(_) => {}
+    :save_time(_) | :cancel(_) | :line_up(_) => {}
   }
 }
 

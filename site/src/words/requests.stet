@@ -76,6 +76,12 @@ pub fn wording(show: Show, request: Request) -> Wording {
       accept: "Use this patch",
       refusal: "Nothing quicker was found for this changeover.",
     }
+    :line_up(lineup) => Wording {
+      title: "A new lineup for {plan.bands[lineup.set].name}",
+      explanation: "Anything new gets gear, a socket or a mix, and as little else changes as can.",
+      heading: "What changes",
+      accept: "Use this lineup",
+    }
     :cancel(set) => Wording {
       title: "Cancel {plan.bands[set].name}",
       explanation: "They leave the running order, and the other bands keep their times.",
