@@ -1,7 +1,10 @@
+import random
 import ./bands { Band, at }
+import ./drawn_days { drawn_day, grown }
 import ./helpers { changes, changing, full_lineup, input_at, opening_show, player_at }
 import ./plan { Subject }
 import ./repairs { answer }
+import ./swap_model { expect_smallest_lineup }
 
 fn lined_up(show: Show, lineup: Lineup) -> Show {
   :ready(offer) = answer(show, :line_up(lineup)) else panic("the lineup was refused")
@@ -42,4 +45,20 @@ test "a lock is named if the lineup removes it or has to change it, and not othe
     == :locked([mika])
   expect answer(show, :line_up(changing(plan, "Mika", it => it.sources = [:guitar_amp])))
     == :locked([:input(vocal)])
+}
+
+test "one or two new inputs get the smallest swap, and the quickest of those" (seed: u32) {
+  set_time_limit(300s)
+  var rng = random.new(seed)
+  var show = drawn_day(edit rng, 8 + rng.below(8))
+  show.finish(0)
+  ticks = rng.below(40)
+  for card in copy show.cards_left(1) {
+    if show.progress.done.size < ticks { show.tick(card) }
+  }
+
+  show.set_locks(show.day.plan.subjects().filter(_ => rng.below(8) == 0), true)
+  for set in [1, 2, 7] {
+    _ = expect_smallest_lineup(show, grown(show.day.plan, set, 1 + rng.below(2), edit rng), 2)
+  }
 }

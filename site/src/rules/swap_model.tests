@@ -2,7 +2,8 @@
 // only the tables of gear and wedges with the code that it checks, and knows nothing of clashes.
 import ./choice { Choice, Slot }
 import ./gear { Gear, suits }
-import ./plan { Input, Plan }
+import ./lineup { Lineup }
+import ./plan { Input, Part, Plan, Player }
 import ./repairs { Request, answer }
 import ./show { Show }
 import ./stage { Mix, reaches, sockets }
@@ -95,6 +96,77 @@ pub fn swaps_within(plan: Plan, choice: Choice, most: Int) -> List<Plan> {
   }
 
   found.filter(swap => choice.slot().chosen_in(swap) == choice)
+}
+
+// Compares the offer for a lineup that only adds with all its smallest patches. Returns how many
+// choices of gear, socket and rigging it changes, or none if that's more than `most`.
+pub fn expect_smallest_lineup(show: Show, lineup: Lineup, most: Int) -> Int? {
+  before = show.day.plan
+  offer = answer(show, :line_up(lineup))
+  parts = lineup.parts().filter(part => before.inputs.all(input => input.part() != part))
+  casts = casts_for(before, lineup)
+  for size in 0..=most {
+    var plans = List<Plan>()
+    for cast in casts {
+      var trial = copy cast
+      add_inputs(edit trial, parts, [], size, edit plans)
+    }
+
+    if show.playing_set() is some(playing) and playing != lineup.set {
+      plans.retain(plan => before.inputs.all(input => input.set != playing or plan.inputs.has(input)))
+    }
+
+    if plans.is_empty() { continue }
+    :ready(patched) = offer else panic("a swap of {size} was missed")
+    expect plans.has(patched.day.plan)
+    costs = plans.map(plan => (show.with_lineup(lineup, plan) else panic("it was refused")).cost())
+    expect patched.cost() == costs.min()
+    return size
+  }
+
+  none
+}
+
+// The plans that have the lineup's players, with the fewest changes of mix.
+fn casts_for(before: Plan, lineup: Lineup) -> List<Plan> {
+  var plans: List<Plan> = [before]
+  for member in lineup.members {
+    (spot, sings) = (member.spot, member.sources.has(:vocal))
+    plans = plans.flat_map(plan => {
+      var cast = copy plan
+      for edit player in cast.players {
+        if (player.set, player.spot) == (lineup.set, spot) { player.sings = sings }
+      }
+
+      if member.was_at is not none { return [cast] }
+      Mix.all.filter(mix => reaches(mix, spot)).map(mix => Plan {
+        ..copy cast,
+        players: cast.players + [Player { set: lineup.set, spot, name: member.name, mix, sings }],
+      })
+    })
+  }
+
+  var found = List<Plan>()
+  for budget in 0..=6 {
+    for edit plan in plans { try_mixes(edit plan, lineup.set, 0, budget, edit found) }
+    if not found.is_empty() { break }
+  }
+
+  found
+}
+
+fn add_inputs(edit plan: Plan, parts: [Part], added: [Size], budget: Int, edit found: List<Plan>) {
+  Part { set, spot, source } = parts.first() else return make_room(edit plan, added, budget, edit found)
+  for gear in Gear.all.filter(gear => suits(source, gear.kind)) {
+    for socket in sockets {
+      input = Input { set, spot, source, gear, socket }
+      if not is_heard(input, plan.dead) or added.any(at => compete(input, plan.inputs[at])) { continue }
+      if plan.inputs.count(other => compete(input, other)) > budget { continue }
+      plan.inputs.push(input)
+      add_inputs(edit plan, parts[1..], added + [plan.inputs.size - 1], budget, edit found)
+      plan.inputs.pop()
+    }
+  }
 }
 
 // An input that's in the way of a settled one has to change, so this tries all that it could

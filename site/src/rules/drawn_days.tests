@@ -1,0 +1,73 @@
+// Days and lineups that are drawn at random, and are far more crowded than the sample day.
+import random
+import ./bands { Band, SetIndex }
+import ./choice { Choice }
+import ./day { Day, is_sound }
+import ./gear { Source, gear_for }
+import ./lineup { Lineup, Member }
+import ./plan { Plan }
+import ./repairs { answer }
+import ./room { shortage_for }
+import ./show { Show }
+import ./stage { Spot, sockets }
+
+pub const spots: List<Spot> = [
+  :back_left, :riser, :back_right, :front_left, :front_center, :front_right,
+]
+
+// Gives somebody one more input, who may be a new player. It does nothing if they can't have it.
+pub fn add_input(edit lineup: Lineup, edit rng: random.Rng) {
+  source = Source.all[rng.below(Source.all.size)]
+  spot = if source.is_drum() { Spot.riser } else { spots[rng.below(spots.size)] }
+  if lineup.members.all(member => member.spot != spot) {
+    lineup.members.push(Member { name: "Player {rng.below(1000)}", spot })
+  }
+
+  for edit member in lineup.members {
+    if member.spot == spot and member.sources.size < 4 and not member.sources.has(source) {
+      member.sources.push(source)
+    }
+  }
+}
+
+// Adds up to this many inputs, skipping any that there could never be room for.
+pub fn grown(plan: Plan, set: SetIndex, tries: Int, edit rng: random.Rng) -> Lineup {
+  var lineup = Lineup.of(plan, set)
+  for _ in 0..tries {
+    var larger = copy lineup
+    add_input(edit larger, edit rng)
+    if shortage_for(larger.parts().map(part => part.source), plan.dead) is none { lineup = larger }
+  }
+
+  lineup
+}
+
+// Eight bands with short gaps, whose choices are shuffled, and who rig much of their gear.
+pub fn drawn_day(edit rng: random.Rng, tries: Int) -> Show {
+  bands = List.filled_by(8, set => Band {
+    name: "Band {set}",
+    starts: 720 + set * 60,
+    ends: 720 + set * 60 + 45 + rng.below(12),
+  })
+  dead = sockets.filter(_ => rng.below(16) == 0)
+  var show = Show(Day.of(Plan { bands, dead }) else panic("nobody is playing"))
+  for set in copy show.day.plan.sets() {
+    lineup = grown(show.day.plan, set, tries, edit rng)
+    :ready(offer) = answer(show, :line_up(lineup)) else panic("an empty band's lineup was refused")
+    show = offer
+  }
+
+  var plan = copy show.day.plan
+  for at in 0..plan.inputs.size {
+    gear = gear_for(plan.inputs[at].source)
+    for choice in [
+      Choice.gear(at, gear[rng.below(gear.size)]),
+      :socket(at, sockets[rng.below(sockets.size)]),
+      :rigging(at, not plan.inputs[at].source.is_drum()),
+    ] {
+      if is_sound(choice.applied_to(copy plan)) { choice.apply(edit plan) }
+    }
+  }
+
+  Show(Day.of(plan) else panic("each choice kept the rules"))
+}
