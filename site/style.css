@@ -155,8 +155,8 @@ button.icon { min-width: 2.9rem; }
   gap: 0.3rem 1rem;
 }
 
-.surprises button { border: 2px solid var(--ink); background: var(--card); }
-.surprises button:hover:enabled { background: var(--sun); }
+.surprises button, .outlined { border: 2px solid var(--ink); background: var(--card); }
+:is(.surprises button, .outlined):hover:enabled { background: var(--sun); }
 [role="tablist"] { flex: 1 0 auto; gap: 0; }
 [role="tab"] { padding-inline: 1rem; color: var(--soft-ink); font-size: 1.1rem; font-weight: 700; }
 [role="tab"][aria-selected="true"] { box-shadow: inset 0 -4px var(--ink); color: var(--ink); }
@@ -185,6 +185,7 @@ dialog.preview { width: 42rem; }
 }
 
 dialog.entry-form { width: 34rem; max-width: calc(100vw - 1.5rem); padding-bottom: 0; }
+dialog.roomy-form { width: 46rem; }
 
 .entry-form form {
   display: grid;

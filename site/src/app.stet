@@ -9,6 +9,7 @@ import ./state
 import ./views/band_form { EditBand, NewBand, NewDay }
 import ./views/band_list { BandList }
 import ./views/changeover { Changeover }
+import ./views/lineup_form { LineupForm }
 import ./views/overview { Overview }
 import ./views/patch { PlayerCards }
 import ./views/picker { Picker }
@@ -70,6 +71,7 @@ view Page() {
     if state.picking is some(slot) { <Picker slot={slot}/> }
     match state.form {
       some(:band(set)) => <EditBand set={set}/>
+      some(:lineup(set)) => <LineupForm set={set}/>
       some(:new_band) => <NewBand/>
       some(:new_day) => <NewDay/>
       none => {}

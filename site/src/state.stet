@@ -28,7 +28,7 @@ pub var picking: Slot? = none
 pub var previewing: Request? = none
 pub var is_checking_sockets = false
 
-pub type Form = band(SetIndex) | new_band | new_day
+pub type Form = band(SetIndex) | lineup(SetIndex) | new_band | new_day
 
 pub var form: Form? = none
 
@@ -122,6 +122,7 @@ pub fn accept(request: Request, proposal: Plan, lifted: [Subject] = []) {
   // When two dialogs close together, the browser doesn't give the focus back.
   if @picking is some(slot) { Window.focus(button_id(slot)) }
   if @is_checking_sockets { Window.focus("socket-check") }
+  if @form is some(:lineup(set)) { Window.focus("lineup-{set}") }
 
   // "Put back" gives way to the input's own buttons.
   if request is :put_back(_) { Window.focus(button_id(:gear(@plan.inputs.size))) }

@@ -40,6 +40,11 @@ pub fn Request.news(self) -> News {
   }
 }
 
+// Whether this may change a set's choices while it's playing.
+pub fn Request.can_disturb(self, plan: Plan, set: SetIndex) -> Bool {
+  if self is :line_up(lineup) { lineup.set == set } else { @news().can_disturb(plan, set) }
+}
+
 // What she gets by accepting this plan. It's none if that would break a rule.
 pub fn Request.granted(self, show: Show, proposal: Plan) -> Show? {
   match self {

@@ -11,7 +11,6 @@
 }
 
 .band.finished { background: transparent; }
-button:not(.primary) { border: 2px solid var(--ink); background: var(--card); }
 .hours { display: grid; width: 9rem; }
 .who { flex: 1 1 16rem; min-width: 0; }
 p, small { margin: 0; color: var(--soft-ink); }

@@ -1,5 +1,6 @@
 // The screen where she enters her day.
 import icons { Icon }
+import ./lineup_form { LineupButton }
 import ../rules/bands { SetIndex, most_bands }
 import ../state
 import ../words/faults { timetable_fault }
@@ -17,7 +18,7 @@ pub view BandList() {
         <Icon name={icons.plus}/>"Add a band"
       </button>
       if @is_full { <p>{timetable_fault(state.bands, :day_is_full)}</p> }
-      <button class="end" on.click={state.open_form(:new_day)}>
+      <button class="outlined end" on.click={state.open_form(:new_day)}>
         <Icon name={icons.sunrise}/>"New day"
       </button>
     </div>
@@ -44,7 +45,9 @@ view BandRow(set: SetIndex) {
       </p>
     </div>
     <div class="row">
+      <LineupButton set={set}/>
       <button
+        class="outlined"
         aria-label="Name and times of {@band.name}"
         disabled={@is_finished}
         on.click={state.open_form(:band(set))}
@@ -52,6 +55,7 @@ view BandRow(set: SetIndex) {
         <Icon name={icons.clock}/>"Name and times"
       </button>
       <button
+        class="outlined"
         aria-label="Cancel {@band.name}"
         disabled={@is_finished}
         on.click={state.preview(:cancel(set))}

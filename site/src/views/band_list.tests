@@ -39,7 +39,8 @@ test "a band that overruns eats the next gap, or moves every later set" {
     == ["The set can’t end after Dolores Tide start, at 14:20, unless the later sets move."]
   expect tab.value("Ends") == "14:21" and tab.stored(:unsent, "show") == saved
   tab.click("Leave it as it is")
-  expect tab.is_disabled("Name and times of Marsh Marigolds") and tab.is_disabled("Cancel Marsh Marigolds")
+  expect tab.is_disabled("Name and times of Marsh Marigolds")
+    and tab.is_disabled("Cancel Marsh Marigolds")
 }
 
 test "a band is renamed everywhere" {
@@ -81,7 +82,7 @@ test "bands are added past midnight, up to eight" {
   tab = open_tab("/")
   add_band(tab, "Late Shift", "23:30", "00:15")
   add_band(tab, "Last Orders", "00:30", "01:15")
-  expect tab.is_disabled("Add a band") and tab.is_visible("A day has at most 8 bands.")
+  expect tab.is_disabled("Add a band") and tab.is_visible("A day has at most eight bands.")
   expect tab.texts(css(".who p")).last() == "No players yet"
   expect estimate(tab, "Last Orders") == "3 min of the 15 min gap"
   expect tab.texts(css("hgroup p")) == ["00:15 to 00:30"]

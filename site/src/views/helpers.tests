@@ -1,5 +1,5 @@
 // Ways for page tests to enter a day.
-import test_tabs { BrowserTab, css }
+import test_tabs { BrowserTab, css, role }
 
 pub fn view_band(tab: BrowserTab, band: Str) {
   tab.click(css(".set strong", text: band))
@@ -35,3 +35,38 @@ pub fn mark_dead(tab: BrowserTab, socket: Int) {
     tab.click(button)
   }
 }
+
+pub fn open_lineup(tab: BrowserTab, band: Str) {
+  for button in ["Bands", "Lineup of {band}"] { tab.click(button) }
+}
+
+// Players are numbered from 1, as the form has them.
+pub fn give_input(tab: BrowserTab, player: Int, input: Str) {
+  tab.type("Inputs of player {player}", input)
+  tab.click(role(:option, input))
+}
+
+// Each is a name, a spot and some inputs.
+pub fn add_players(tab: BrowserTab, players: [(Text, Text, List<Text>)]) {
+  for (name, spot, inputs) in players {
+    tab.click("Add a player")
+    number = tab.count(css(".member"))
+    tab.type("Name of player {number}", name)
+    tab.type("Spot of player {number}", spot)
+    for input in inputs { give_input(tab, number, input) }
+  }
+}
+
+pub fn use_lineup(tab: BrowserTab) {
+  for button in ["Preview", "Use this lineup"] { tab.click(button) }
+}
+
+// Six players, who need every socket.
+pub const full_band: List<(Text, Text, List<Text>)> = [
+  ("Ada", "drum riser", ["Kick", "Snare", "Overhead", "Vocal"]),
+  ("Bo", "back left", ["Upright bass", "Vocal"]),
+  ("Cy", "back right", ["Keys", "Synth"]),
+  ("Di", "front left", ["Fiddle", "Banjo"]),
+  ("Ed", "front center", ["Acoustic guitar", "Vocal"]),
+  ("Flo", "front right", ["Accordion", "Vocal"]),
+]

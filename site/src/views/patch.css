@@ -12,7 +12,8 @@
 .line { display: flex; align-items: center; gap: 0.4rem; }
 .line + .line { padding-top: 0.4rem; border-top: 1px solid var(--line); }
 h3 { flex: 1; }
-.intro p { margin: 0; color: var(--soft-ink); }
+.intro { display: grid; grid-template-columns: minmax(0, 1fr) auto; align-items: center; gap: 0.4rem; }
+.intro p { grid-column: 1 / -1; margin: 0; color: var(--soft-ink); }
 small { color: var(--soft-ink); font-size: 0.9rem; font-weight: 400; }
 
 .source {

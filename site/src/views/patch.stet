@@ -1,5 +1,6 @@
 // The screen where each player's gear, socket and mix are chosen.
 import icons { Icon }
+import ./lineup_form { LineupButton }
 import ../rules/bands { SetIndex }
 import ../rules/plan { Input, Part, Player, Subject }
 import ../state
@@ -9,8 +10,11 @@ pub view PlayerCards(set: SetIndex) {
   <section class="pile" aria-label="Players">
     <div class="intro">
       <h2>"{state.bands[set].name} " <small>{state.bands[set].style}</small></h2>
+      <LineupButton set={set}/>
       if state.plan.is_finished(set) {
         <p>"This set is finished, so its choices can’t change."</p>
+      } else if state.plan.names_in(set).is_empty() {
+        <p>"This band has no players yet. Tap Lineup to enter them."</p>
       } else {
         <p>
           "Tap a mic, a socket or a mix to change it. Gear that’s rigged backstage goes on sooner, but the band before can’t use it."

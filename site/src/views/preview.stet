@@ -39,7 +39,7 @@ pub view Preview(request: Request) {
   <dialog.Dialog class="preview" aria-label={@words.title} on.close={state.close_preview()}>
     <h2 id="preview-title" tabindex="-1" autofocus>{@words.title}</h2>
     <p class="explanation">{@words.explanation}</p>
-    if state.show.playing_set() is some(set) and request.news().can_disturb(state.plan, set) {
+    if state.show.playing_set() is some(set) and request.can_disturb(state.plan, set) {
       <p class="warning">
         <Icon name={icons.triangle_alert}/>
         "{state.bands[set].name} are playing, and this would change their patch."
@@ -71,7 +71,7 @@ pub view Preview(request: Request) {
       :no_way => <p class="refusal">{@words.refusal}</p>
     }
     <footer>
-      <button on.click={state.close_preview()}>"Leave it as it is"</button>
+      <button on.click={state.close_preview()}>{@words.decline}</button>
       if @outcome is :ready(repaired) {
         <button
           class="primary"
@@ -99,7 +99,7 @@ view LocksInTheWay(subjects: [Subject], on.unlock) {
 
 view Changes(request: Request, repaired: Show) {
   live plan = repaired.day.plan
-  live changes = @plan.sets().map(set => differences(request.carried(state.plan), @plan, set))
+  live changes = @plan.sets().map(set => differences(request, state.plan, @plan, set))
 
   if @changes.all(found => found.is_empty()) { <p>"Nothing has to move."</p> }
   for set in @plan.sets() {

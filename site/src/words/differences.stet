@@ -1,11 +1,55 @@
 // What a preview lists: each way in which one plan's choices differ from another's.
 import ./names { input_name, part_name, socket_name }
 import ../rules/bands { SetIndex }
-import ../rules/plan { Input, Plan }
+import ../rules/lineup { Lineup }
+import ../rules/plan { Input, Plan, Player }
+import ../rules/repairs { Request }
 
 pub data Difference { who: Text, from: Text, to: Text }
 
-pub fn differences(before: Plan, after: Plan, set: SetIndex) -> List<Difference> {
+// `set` is a place in the running order that `after` has.
+pub fn differences(request: Request, before: Plan, after: Plan, set: SetIndex) -> List<Difference> {
+  chosen = choice_differences(request.carried(before), after, set)
+  if request is :line_up(lineup) and lineup.set == set {
+    return lineup_differences(lineup, before, after) + chosen
+  }
+
+  chosen
+}
+
+// Who comes, goes, moves or is renamed, and which inputs go.
+fn lineup_differences(lineup: Lineup, before: Plan, after: Plan) -> List<Difference> {
+  var found = List<Difference>()
+  for was in before.players {
+    now = lineup.carry_player(was) else {
+      found.push(Difference { who: was.name, from: standing(was), to: "gone" })
+      continue
+    }
+
+    if now.name != was.name { found.push(Difference { who: "Name", from: was.name, to: now.name }) }
+    if now.spot != was.spot {
+      found.push(Difference { who: now.name, from: was.spot.label, to: now.spot.label })
+    }
+  }
+
+  for player in after.players.filter(player => player.set == lineup.set) {
+    if lineup.members.any(member => member.spot == player.spot and member.was_at is none) {
+      found.push(Difference { who: player.name, from: "new", to: standing(player) })
+    }
+  }
+
+  for part in before.parts().filter(part => lineup.carry_part(part) is none) {
+    input = before.inputs.first_where(other => other.part() == part)
+    from = input.map(plug_name) else "left out"
+    found.push(Difference { who: part_name(before, part), from, to: "nothing" })
+  }
+
+  found
+}
+
+fn standing(player: Player) -> Text { "{player.spot.label}, on {player.mix.label}" }
+
+fn choice_differences(before: Plan, after: Plan, set: SetIndex) -> List<Difference> {
   var found = List<Difference>()
   for input in after.inputs.filter(input => input.set == set) {
     who = input_name(after, input)

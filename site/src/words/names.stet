@@ -50,9 +50,15 @@ pub fn choice_name(choice: Choice) -> Text {
   }
 }
 
-pub fn listed(items: [Text]) -> Text {
-  if items.size <= 2 { return items.join(" and ") }
-  "{items[..items.size - 1].join(", ")} and {items[items.size - 1]}"
+const small_numbers: List<Text> = [
+  "none", "one", "two", "three", "four", "five", "six", "seven", "eight", "nine",
+]
+
+pub fn spelled(number: Int) -> Text { copy small_numbers.get(number) else "{number}" }
+
+pub fn listed(items: [Text], last: Str = "and") -> Text {
+  if items.size <= 2 { return items.join(" {last} ") }
+  "{items[..items.size - 1].join(", ")} {last} {items[items.size - 1]}"
 }
 
 expect [clock(14 * 60 + 5), clock(24 * 60 + 15)] == ["14:05", "00:15"]

@@ -1,4 +1,5 @@
 // The words round a preview.
+import ./faults { what_ran_out }
 import ./names { choice_name, part_name, subject_name }
 import ./reasons { full_reason }
 import ../rules/bands { SetIndex }
@@ -17,6 +18,7 @@ pub data Wording {
   explanation: Text,
   heading: Text,
   accept: Text,
+  decline: Text = "Leave it as it is",
   // What's said if there's no way to do it.
   refusal: Text = "That can’t be done.",
 }
@@ -78,9 +80,11 @@ pub fn wording(show: Show, request: Request) -> Wording {
     }
     :line_up(lineup) => Wording {
       title: "A new lineup for {plan.bands[lineup.set].name}",
-      explanation: "Anything new gets gear, a socket or a mix, and as little else changes as can.",
+      explanation: "New inputs get gear and sockets, and new players get mixes, by the smallest swap.",
       heading: "What changes",
       accept: "Use this lineup",
+      decline: "Back to the form",
+      refusal: what_ran_out(plan, lineup),
     }
     :cancel(set) => Wording {
       title: "Cancel {plan.bands[set].name}",
