@@ -4,7 +4,7 @@ import ./bands { SetIndex }
 import ./choice { Choice, Slot }
 import ./gear { Gear, gear_for }
 import ./lineup { Lineup }
-import ./plan { Input, Plan, Player }
+import ./plan { Input, Part, Plan, Player }
 import ./room { Need, shortage }
 import ./stage { Mix, reaches }
 
@@ -22,12 +22,21 @@ pub type Fitting {
 
 // This is none unless the lineup fits with every lock left alone.
 pub fn Fitting.of(before: Plan, lineup: Lineup) -> Fitting? {
-  set = lineup.set
-  if lineup.fault() is not none or before.is_finished(set) { return none }
+  if lineup.fault() is not none or before.is_finished(lineup.set) { return none }
   if lineup.removes_a_lock(before) { return none }
 
+  // If the locked kit itself is in the way, she can unlock a drum to let the new one go elsewhere.
+  unlocked = lineup.model_drums(before).filter(model => not model.is_locked)
+  if with_kit(before, lineup, []) is some(fitting) { return fitting }
+  if unlocked.is_empty() { none } else { with_kit(before, lineup, unlocked) }
+}
+
+// The new drums don't copy the models that are `ignored`.
+fn with_kit(before: Plan, lineup: Lineup, ignored: [Input]) -> Fitting? {
+  set = lineup.set
+  models = lineup.model_drums(before)
   var plan = lineup.carried(before)
-  (first_input, first_player) = (plan.inputs.size, plan.players.size)
+  first_player = plan.players.size
   for member in lineup.members.filter(member => member.was_at is none) {
     plan.players.push(Player {
       set,
@@ -38,17 +47,24 @@ pub fn Fitting.of(before: Plan, lineup: Lineup) -> Fitting? {
     })
   }
 
-  had = plan.parts()
-  for part in lineup.parts().filter(part => not had.has(part)) {
-    gear = gear_for(part.source)[0]
-    plan.inputs.push(Input { set, spot: part.spot, source: part.source, gear, socket: 1 })
+  var unchosen = List<Size>()
+  for Part { spot, source, .. } in lineup.new_parts(before) {
+    model = models.first_where(drum => drum.source == source)
+    if model is some(drum) and not ignored.has(drum) {
+      plan.inputs.push(Input { ..drum, set, is_rigged: false, is_locked: true })
+      continue
+    }
+
+    unchosen.push(plan.inputs.size)
+    is_locked = lineup.locks_drums and source.is_drum() and model is none
+    plan.inputs.push(Input { set, spot, source, gear: gear_for(source)[0], socket: 1, is_locked })
   }
 
   inputs = plan.inputs_where(input => input.set == set)
   fitting = Fitting {
     set,
     mixes: fewest_mix_changes(plan, set, first_player),
-    unchosen: inputs.filter(at => at >= first_input),
+    unchosen,
     rigged_next: plan.inputs_where(input => input.set == set + 1 and input.is_rigged),
     gear_before: plan.inputs.filter(input => input.set + 1 == set).map(input => input.gear),
     inputs,

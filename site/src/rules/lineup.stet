@@ -1,5 +1,6 @@
 // A band's players and their inputs, as she enters them, with nothing chosen for any.
 import ./bands { Name, SetIndex }
+import ./drums { are_drums_locked }
 import ./gear { Source }
 import ./plan { Input, Part, Plan, Player }
 import ./stage { Spot }
@@ -10,7 +11,12 @@ pub const most_inputs = 4
 pub data Member { name: Text, spot: Spot, sources: List<Source> = [], was_at: Spot? = none }
 
 // The fiddler isn't part of a lineup, and stays whatever it says.
-pub data Lineup { set: SetIndex, members: List<Member> }
+pub data Lineup {
+  set: SetIndex,
+  members: List<Member>,
+  // Whether the drums were locked as she entered it, since the lineup itself may lift their locks.
+  locks_drums: Bool = false,
+}
 
 // Each names a member by position.
 pub type LineupFault =
@@ -29,7 +35,7 @@ pub fn Lineup.of(plan: Plan, set: SetIndex) -> Lineup {
     Member { name: player.name, spot: player.spot, sources, was_at: player.spot }
   })
 
-  Lineup { set, members }
+  Lineup { set, members, locks_drums: are_drums_locked(plan) }
 }
 
 pub fn Lineup.fault(self) -> LineupFault? {
@@ -75,6 +81,19 @@ pub fn Lineup.parts(self) -> List<Part> {
     spot: member.spot,
     source,
   }))
+}
+
+pub fn Lineup.new_parts(self, plan: Plan) -> List<Part> {
+  had = @carried(plan).parts()
+  @parts().filter(part => not had.has(part))
+}
+
+// While the drums are locked, each new one copies that of the last unfinished set with one.
+pub fn Lineup.model_drums(self, plan: Plan) -> List<Input> {
+  if not @locks_drums { return [] }
+  to_come = plan.inputs.filter(input => input.source.is_drum() and not plan.is_finished(input.set))
+  @new_parts(plan)
+    .filter_map(part => to_come.filter(drum => drum.source == part.source).max_by(drum => drum.set))
 }
 
 // These say what becomes of something that the plan has. It's none if she has removed it.

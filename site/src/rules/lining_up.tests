@@ -1,7 +1,9 @@
 import random
 import ./bands { Band, at }
 import ./drawn_days { drawn_day, grown }
+import ./drums { are_drums_locked, kit_of, lock_drums }
 import ./helpers { changes, changing, full_lineup, input_at, opening_show, player_at }
+import ./lineup { Member }
 import ./plan { Subject }
 import ./repairs { answer }
 import ./swap_model { expect_smallest_lineup }
@@ -45,6 +47,59 @@ test "a lock is named if the lineup removes it or has to change it, and not othe
     == :locked([mika])
   expect answer(show, :line_up(changing(plan, "Mika", it => it.sources = [:guitar_amp])))
     == :locked([:input(vocal)])
+}
+
+fn with_owls(show: Show) -> Show {
+  owls = Band { name: "Owls", starts: at(20, 0), ends: at(21, 0) }
+  show.with_bands(show.day.plan.bands + [owls]) else panic("they come last")
+}
+
+test "a new drum copies the last set's, and moves whoever is in its way" {
+  var show = with_owls(lock_drums(opening_show(), 3) else panic("the brass band's kit fits"))
+  tuba = Member { name: "Lou", spot: :back_left, sources: [:tuba] }
+  show = lined_up(show, Lineup { ..Lineup.of(show.day.plan, 6), members: [tuba] })
+  lou = show.day.plan.inputs.size - 1
+  for choice in [Choice.gear(lou, :d112), :socket(lou, 1)] {
+    show = show.with_choice(choice) else panic("nobody else is in the band")
+  }
+
+  var lineup = Lineup.of(show.day.plan, 6)
+  lineup.members.push(Member { name: "Bo", spot: :riser, sources: [:kick] })
+  drummed = lined_up(show, lineup)
+  expect kit_of(drummed.day.plan, 6)
+    == [Input { set: 6, spot: :riser, source: :kick, gear: :d112, socket: 1, is_locked: true }]
+  expect changes(show, drummed).size == 2
+
+  show.set_locks([:input(lou)], true)
+  expect answer(show, :line_up(lineup)) == :locked([:input(lou)])
+}
+
+test "a drummer who replaces a locked one is locked too" {
+  show = lock_drums(opening_show(), 3) else panic("the brass band's kit fits")
+  lineup = changing(show.day.plan, each("Pip", "Dag"), it => it.was_at = none)
+  :locked(named) = answer(show, :line_up(lineup)) else panic("the old drums are locked")
+  replaced = lined_up(show.unlocked(named), lineup).day.plan
+  expect named.size == 3 and are_drums_locked(replaced)
+  expect kit_of(replaced, lineup.set) == kit_of(show.day.plan, lineup.set)
+}
+
+test "a new drum that no set to come has is locked where it fits" {
+  var show = opening_show()
+  for set in [1, 2, 3, 4] { show.finish(set) }
+  show = lined_up(show, changing(show.day.plan, "Dag", it => it.sources = [:kick]))
+  show = lock_drums(show, 5) else panic("it's their own kit")
+  drummed = lined_up(show, changing(show.day.plan, "Dag", it => it.sources.push(:overhead)))
+  expect kit_of(drummed.day.plan, 5).count(drum => drum.is_locked) == 2
+}
+
+test "if a locked drum wastes power that a lineup needs, its lock is named" {
+  // The brass band's snare is in socket 3.
+  show = with_owls(lock_drums(opening_show(), 3) else panic("the brass band's kit fits"))
+  lineup = Lineup { ..full_lineup(6), locks_drums: true }
+  snare = Subject.input(input_at(show.day.plan, "Dag", :snare))
+  expect answer(show, :line_up(lineup)) == :locked([snare])
+  kit = kit_of(lined_up(show.unlocked([snare]), lineup).day.plan, 6)
+  expect kit.map(drum => drum.is_locked) == [true, false, true]
 }
 
 test "one or two new inputs get the smallest swap, and the quickest of those" (seed: u32) {

@@ -143,6 +143,13 @@ fn can_keep(lock: Subject, among: [Subject], show: Show, request: Request) -> Bo
 
 // Whether a repair that was free to change this locked choice left it as it was.
 fn is_kept(subject: Subject, before: Plan, after: Plan, request: Request) -> Bool {
+  // A drum's lock also holds a new drum that copies it.
+  if request is :line_up(lineup) and subject is :input(at) {
+    drum = before.inputs[at]
+    is_copied = after.inputs.has(Input { ..drum, set: lineup.set, is_rigged: false })
+    if lineup.model_drums(before).has(drum) and not is_copied { return false }
+  }
+
   alone = match subject {
     :input(at) => Plan { bands: before.bands, inputs: [before.inputs[at]] }
     :player(at) => Plan { bands: before.bands, players: [before.players[at]] }

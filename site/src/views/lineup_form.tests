@@ -147,6 +147,20 @@ test "a left-out vocal stays out, even with room for it, and needs no mic" {
     == ["Velvet Antenna would need five vocal mics, and there are four."]
 }
 
+test "a new band's drums are locked with the others" {
+  tab = open_tab("/")
+  for button in ["Lock drums", "Lock them"] { tab.click(button) }
+  add_band(tab, "Late Shift", "23:30", "00:15")
+  open_lineup(tab, "Late Shift")
+  add_players(tab, [("Bo", "drum riser", ["Kick", "Snare", "Overhead"])])
+  tab.click("Preview")
+  expect changes(tab)[1] == "Bo’s kick: nothing → Beta 52 in socket 1, on Mix 4, locked"
+  for button in ["Use this lineup", css("#set-6"), "Patch"] { tab.click(button) }
+  expect tab.texts(css(".gear:disabled, .sockets:disabled"))
+    == ["Beta 52", "1", "SM57 A", "2", "KM 184 A 48V", "3"]
+  expect tab.is_visible("Unlock drums")
+}
+
 test "a band that needs every socket is refused if one is dead" {
   tab = open_tab("/")
   mark_dead(tab, 3)

@@ -58,7 +58,7 @@ fn choice_differences(before: Plan, after: Plan, set: SetIndex) -> List<Differen
         if before.left_out.has(input.part()) {
           Difference { who, from: "left out", to: plug_name(input) }
         } else {
-          Difference { who, from: "nothing", to: summary(after, input) }
+          Difference { who, from: "nothing", to: summary(after, input) + if input.is_locked { ", locked" } else { "" } }
         }
       )
       continue
