@@ -2,6 +2,7 @@
 import ./bands { SetIndex }
 import ./plan { Part, Plan }
 import ./ranking { quickest, shortlist }
+import ./room { is_short }
 import ./search { mend }
 import ./show { Show }
 import ./stage { Socket }
@@ -43,7 +44,8 @@ fn move_off(show: Show, socket: Socket, left_out: [Part]) -> Outcome {
   }
 
   var plans: List<Plan> = [Plan { ..plan, dead: (plan.dead + [socket]).sorted() }]
-  for at in plan.inputs_where(input => input.uses(socket)) {
+  for at in plan.inputs_where(input => input.uses(socket) and not plan.is_finished(input.set)) {
+    plans.retain(candidate => not is_short(candidate, plan.inputs[at].set))
     plans = shortlist(show, mend(show, plans, :input(at), []))
     if plans.is_empty() { return :stuck(plan.inputs[at].set) }
   }

@@ -2,6 +2,7 @@
 import ./bands { SetIndex }
 import ./plan { Input, Plan, Subject }
 import ./ranking { quickest, shortlist }
+import ./room { is_short }
 import ./search { mend }
 import ./show { Show }
 
@@ -13,12 +14,13 @@ pub fn lock_drums(show: Show, model: SetIndex) -> Show? {
   for set in plan.sets()[plan.finished..] {
     kit = kit_of(plan, if show.playing_set() == set { set } else { model })
     for edit candidate in plans { fit_kit(edit candidate, set, kit) }
+    plans.retain(candidate => not is_short(candidate, set))
     for at in plan.inputs_where(input => input.set == set and input.source.is_drum()) {
       plans = shortlist(show, mend(show, plans, :input(at), []))
     }
   }
 
-  // If the model has left a drum out, each set keeps its own.
+  // If the model lacks a drum, each set keeps its own.
   for edit candidate in plans {
     for drum in drums_to_come(plan) { candidate.set_lock(drum, true) }
   }

@@ -3,6 +3,7 @@ import ./bands { SetIndex }
 import ./gear { Gear, gear_for }
 import ./plan { Input, Plan, Player }
 import ./ranking { quickest }
+import ./room { is_short }
 import ./search { mend }
 import ./show { Show }
 import ./stage { Socket, sockets }
@@ -14,7 +15,7 @@ pub fn has_fiddler(plan: Plan, set: SetIndex) -> Bool { plan.name_at(set, :guest
 // Her own gear and socket don't count as changes, so the search starts from every pair of them.
 pub fn add_fiddler(show: Show, set: SetIndex) -> Show? {
   plan = show.day.plan
-  if has_fiddler(plan, set) or plan.is_full(set) { return none }
+  if has_fiddler(plan, set) or is_short(plan, set, others: [:fiddle]) { return none }
   starts = gear_for(:fiddle)
     .flat_map(gear => sockets.map(socket => with_fiddler(copy plan, set, gear, socket)))
   at = plan.inputs.size

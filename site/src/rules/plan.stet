@@ -202,7 +202,7 @@ pub fn Plan.input_on(self, set: SetIndex, socket: Socket) -> Input? {
 // Whether a set needs every socket that works.
 pub fn Plan.is_full(self, set: SetIndex) -> Bool { @spare_sockets(set) == 0 }
 
-pub fn Plan.spare_sockets(self, set: SetIndex) -> Int {
+fn Plan.spare_sockets(self, set: SetIndex) -> Int {
   sockets.count(socket => not @dead.has(socket) and @input_on(set, socket) is none)
 }
 

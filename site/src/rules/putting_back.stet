@@ -2,6 +2,7 @@
 import ./gear { gear_for }
 import ./plan { Input, Part }
 import ./ranking { quickest }
+import ./room { is_short }
 import ./search { mend }
 import ./show { Show }
 import ./stage { sockets }
@@ -10,8 +11,7 @@ import ./stage { sockets }
 pub fn put_back(show: Show, part: Part) -> Show? {
   plan = show.day.plan
   Part { set, spot, source } = part
-  width = if source.is_stereo() { 2 } else { 1 }
-  if plan.spare_sockets(set) < width { return none }
+  if is_short(plan, set, others: [source]) { return none }
   inputs = gear_for(source)
     .flat_map(gear => sockets.map(socket => Input { set, spot, source, gear, socket }))
   starts = inputs.map(input => plan.putting_back(input))

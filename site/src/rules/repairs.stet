@@ -156,7 +156,8 @@ fn is_kept(subject: Subject, before: Plan, after: Plan, request: Request) -> Boo
   }
 
   match request.carried(alone) {
-    Plan { inputs: [was], .. } => after.inputs.any(input => Input { ..input, is_locked: true } == was)
+    Plan { inputs: [was], .. } =>
+      after.inputs.any(input => Input { ..input, is_locked: true } == was)
     Plan { players: [was], .. } =>
       after.players.any(player => Player { ..player, is_locked: true } == was)
     else => false

@@ -23,7 +23,10 @@ pub view Surprises() {
       <Icon name={icons.timer}/>"Save time"
     </button>
     // One button does both, so that it keeps the focus.
-    <button disabled={@is_finished and not @has_locked_drums} on.click={toggle_drums()}>
+    <button
+      disabled={(@is_finished and not @has_locked_drums) or drums_to_come(state.plan).is_empty()}
+      on.click={toggle_drums()}
+    >
       <Icon name={if @has_locked_drums { icons.lock } else { icons.drum }}/>
       if @has_locked_drums { "Unlock drums" } else { "Lock drums" }
     </button>

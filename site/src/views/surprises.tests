@@ -1,4 +1,5 @@
 import test_tabs { BrowserTab, css, open_tab }
+import ./helpers { add_band, start_new_day }
 
 with test_tabs
 
@@ -368,4 +369,25 @@ test "saving time reuses what's plugged in, and says when there's no more to sav
   expect tab.texts(css(".estimate strong")) == ["6 min 20 s"]
   tab.click("Save time")
   expect tab.is_visible("Nothing quicker was found for this changeover.")
+}
+
+test "a band with no drums locks the others' as they are, and a day with none has none to lock" {
+  tab = open_tab("/")
+  add_band(tab, "Owls", "20:00", "21:00")
+  for button in [css("#set-6"), "Lock drums"] { tab.click(button) }
+  expect tab.has_text(css(".explanation"), "Owls have no drums")
+    and tab.is_visible("Nothing has to move.")
+  tab.click("Lock them")
+  expect tab.is_visible("Unlock drums")
+  start_new_day(tab, "Owls", "20:00", "21:00")
+  expect tab.is_disabled("Lock drums")
+}
+
+test "a band with no players can have a fiddler, and has no time to save" {
+  tab = open_tab("/")
+  start_new_day(tab, "Owls", "20:00", "21:00")
+  tab.click("Save time")
+  expect tab.is_visible("Nothing quicker was found for this changeover.")
+  for button in ["Leave it as it is", "Add fiddler", "Add her", "Cards"] { tab.click(button) }
+  expect tab.texts(css(".estimate")) == ["4 min 15 s of the 20 min gap"]
 }

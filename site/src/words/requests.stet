@@ -4,6 +4,7 @@ import ./names { choice_name, part_name, subject_name }
 import ./reasons { full_reason }
 import ../rules/bands { SetIndex }
 import ../rules/clashes { clashes_with }
+import ../rules/drums { kit_of }
 import ../rules/fiddler { fiddler_name }
 import ../rules/gear { Source }
 import ../rules/plan { Plan }
@@ -48,7 +49,7 @@ pub fn wording(show: Show, request: Request) -> Wording {
     }
     :lock_drums(model) => Wording {
       title: "Lock the drums for the day",
-      explanation: "Every drummer to come gets the mics and sockets that {plan.bands[model].name} have, and no repair will move them."
+      explanation: kit_explanation(plan, model)
         + if show.playing_set() is some(playing) {
           " {plan.bands[playing].name} are playing, so theirs are locked as they are."
         } else {
@@ -94,6 +95,15 @@ pub fn wording(show: Show, request: Request) -> Wording {
       refusal: "{plan.bands[set].name} can’t be cancelled, as {bar_reason(show.bar_to_cancelling(set))}.",
     }
   }
+}
+
+fn kit_explanation(plan: Plan, model: SetIndex) -> Text {
+  band = plan.bands[model].name
+  if kit_of(plan, model).is_empty() {
+    return "{band} have no drums, so every drummer to come keeps their own mics and sockets, and no repair will move them."
+  }
+
+  "Every drummer to come gets the mics and sockets that {band} have, and no repair will move them."
 }
 
 table bar_reason(bar: Bar?) -> Str {
