@@ -27,6 +27,9 @@
 
 body, .light { min-height: 100dvh; background: var(--paper); color: var(--ink); }
 
+/* A name can be thirty letters with no space. */
+.light { overflow-wrap: anywhere; }
+
 main {
   display: grid;
   grid-template-columns: minmax(0, 1fr);
@@ -247,6 +250,10 @@ dialog.roomy-form { width: 46rem; }
 
 .tile[aria-pressed="true"] { background: var(--sun); }
 
+@media (max-width: 1100px) {
+  [role="tab"], .surprises button { padding-inline: 0.65rem; }
+}
+
 @media (max-width: 900px) {
   .tiles.banks { grid-template-columns: repeat(4, minmax(0, 1fr)); }
   .two-up { grid-template-columns: minmax(0, 1fr); }
@@ -269,7 +276,7 @@ dialog.roomy-form { width: 46rem; }
     padding: 0.5rem;
     background: var(--paper);
   }
-  #next-card { scroll-margin-top: 36rem; }
+  #next-card { scroll-margin-top: 42rem; }
 }
 
 @media (max-width: 520px) {

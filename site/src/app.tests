@@ -191,6 +191,9 @@ fn keyboard_tour() -> List<Text> {
     "Mark it dead",
     css("#socket-check"), css(".tile:nth-child(5)"), "Mark it working",
     css("#set-5"), "Put back Cass’s vocal", "Put it back",
+    "Bands", "Add a band", "Leave it as it is", "Name and times of Kite Hospital", "Save",
+    "Lineup of Kite Hospital", "Remove player 5", "Preview", "Back to the form", "Preview",
+    "Use this lineup", "Cancel Velvet Antenna", "Cancel the band",
   ]
 }
 

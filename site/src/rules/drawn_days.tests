@@ -49,6 +49,7 @@ pub fn drawn_day(edit rng: random.Rng, tries: Int) -> Show {
     starts: 720 + set * 60,
     ends: 720 + set * 60 + 45 + rng.below(12),
   })
+
   dead = sockets.filter(_ => rng.below(16) == 0)
   var show = Show(Day.of(Plan { bands, dead }) else panic("nobody is playing"))
   for set in copy show.day.plan.sets() {

@@ -90,7 +90,7 @@ pub fn Show.new_day(self, band: Band) -> Show {
   claim result.progress.is_fresh_from(Patch.bare()) and result.playing is none
   claim every gear: Gear { result.place_of(gear) == :gear_case }
 
-  Show(Day.of(Plan { bands: [band], dead: @day.plan.dead }) else panic("nobody can break a rule"))
+  Show(Day.of(Plan { bands: [band], dead: copy @day.plan.dead }) else panic("nobody can break a rule"))
 }
 
 pub fn patch_before(day: Day, set: SetCount) -> Patch {
@@ -636,7 +636,7 @@ pub fn Show.with_bands(self, bands: [Band]) -> Show? {
   plan = @day.plan
   if bands.size < plan.bands.size { return none }
   if bands[..plan.finished] != plan.bands[..plan.finished] { return none }
-  @edited(try Day.of(Plan { ..plan, bands }))
+  @edited(try Day.of(Plan { ..copy plan, bands }))
 }
 
 // Why a band can't be cancelled, whatever is unlocked.
@@ -669,11 +669,12 @@ pub fn Show.without_band(self, set: SetIndex) -> Show? {
       and after.dead == before.dead
       and (every input: Input {
         after.inputs.has(input) == any was in before.inputs {
-          was.set != set and input == Input {
-            ..was,
-            set: if was.set < set { was.set } else { was.set - 1 },
-            is_rigged: was.is_rigged and not @loses_rigging(was, set),
-          }
+          was.set != set
+            and input == Input {
+              ..was,
+              set: if was.set < set { was.set } else { was.set - 1 },
+              is_rigged: was.is_rigged and not @loses_rigging(was, set),
+            }
         }
       })
       and (every player: Player {
@@ -695,13 +696,20 @@ pub fn Show.without_band(self, set: SetIndex) -> Show? {
   plan = @day.plan
   if @bar_to_cancelling(set) is not none { return none }
   if plan.players.any(player => player.is_locked and player.set == set) { return none }
-  if plan.inputs.any(input => input.is_locked and (input.set == set or @loses_rigging(input, set))) {
+  if plan.inputs.any(
+    input => input.is_locked and (input.set == set or @loses_rigging(input, set))
+  ) {
     return none
   }
 
-  inputs = plan.inputs
-    .map(input => Input { ..input, is_rigged: input.is_rigged and not @loses_rigging(input, set) })
-  @edited(Day.of(Plan { ..plan, inputs }.without_band(set)) else panic("no gear is left in two places"))
+  inputs = plan.inputs.map(input => Input {
+    ..input,
+    is_rigged: input.is_rigged and not @loses_rigging(input, set),
+  })
+
+  @edited(
+    Day.of(Plan { ..plan, inputs }.without_band(set)) else panic("no gear is left in two places")
+  )
 }
 
 // The band after can't rig what its new predecessor uses. If it becomes the present set, it's too
@@ -726,7 +734,9 @@ pub fn Show.with_lineup(self, lineup: Lineup, proposal: Plan) -> Show? {
   // A locked choice stays as it is, and locked, wherever its player now stands.
   claim if result is not none {
     (every input in before.inputs {
-      if input.is_locked { lineup.carry_input(input) is some(kept) and proposal.inputs.has(kept) }
+      if input.is_locked {
+        lineup.carry_input(input) is some(kept) and proposal.inputs.has(kept)
+      }
     })
       and every player in before.players {
         if player.is_locked {
@@ -781,7 +791,7 @@ fn Show.with_day(self, day: Day) -> Show {
 fn Show.edited(self, day: Day) -> Show {
   proposal = day.plan
   Show {
-    ..self,
+    ..copy self,
     day,
     playing: @playing.map(playing => playing.rigged(proposal, @progress.stage)),
     names: @ticked_names(@day.plan.finished),

@@ -113,7 +113,9 @@ pub fn expect_smallest_lineup(show: Show, lineup: Lineup, most: Int) -> Int? {
     }
 
     if show.playing_set() is some(playing) and playing != lineup.set {
-      plans.retain(plan => before.inputs.all(input => input.set != playing or plan.inputs.has(input)))
+      plans.retain(
+        plan => before.inputs.all(input => input.set != playing or plan.inputs.has(input))
+      )
     }
 
     if plans.is_empty() { continue }
@@ -156,11 +158,15 @@ fn casts_for(before: Plan, lineup: Lineup) -> List<Plan> {
 }
 
 fn add_inputs(edit plan: Plan, parts: [Part], added: [Size], budget: Int, edit found: List<Plan>) {
-  Part { set, spot, source } = parts.first() else return make_room(edit plan, added, budget, edit found)
+  Part { set, spot, source } =
+    parts.first() else return make_room(edit plan, added, budget, edit found)
   for gear in Gear.all.filter(gear => suits(source, gear.kind)) {
     for socket in sockets {
       input = Input { set, spot, source, gear, socket }
-      if not is_heard(input, plan.dead) or added.any(at => compete(input, plan.inputs[at])) { continue }
+      if not is_heard(input, plan.dead) or added.any(at => compete(input, plan.inputs[at])) {
+        continue
+      }
+
       if plan.inputs.count(other => compete(input, other)) > budget { continue }
       plan.inputs.push(input)
       add_inputs(edit plan, parts[1..], added + [plan.inputs.size - 1], budget, edit found)

@@ -31,7 +31,13 @@ pub view EditBand(set: SetIndex) {
     state.set_bands(bands)
   }
 
-  <BandForm title="Name and times" entry={edit @entry} fault={@fault} accept="Save" on.save={save()}>
+  <BandForm
+    title="Name and times"
+    entry={edit @entry}
+    fault={@fault}
+    accept="Save"
+    on.save={save()}
+  >
     if set + 1 < state.bands.size {
       <label>
         <input type="checkbox" checked={edit @moves_later}/>
@@ -59,7 +65,13 @@ pub view NewBand() {
     Window.focus("band-{bands.size - 1}")
   }
 
-  <BandForm title="Add a band" entry={edit @entry} fault={@fault} accept="Add them" on.save={save()}>
+  <BandForm
+    title="Add a band"
+    entry={edit @entry}
+    fault={@fault}
+    accept="Add them"
+    on.save={save()}
+  >
     <p>"They follow {@last.name}, who end at {clock(@last.ends)}."</p>
   </BandForm>
 }

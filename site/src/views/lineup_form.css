@@ -11,5 +11,8 @@ h2 { outline: none; }
 
 .inputs { grid-column: 1 / -1; }
 .inputs :global(.chip) { min-height: 2.4rem; font-size: 1rem; font-weight: 600; }
-.inputs :global(.chip-remove) { min-width: 2.4rem; min-height: 2.4rem; align-items: center; }
+.inputs :global(.chip-remove) { min-width: 2.4rem; padding: 0; line-height: 2.4rem; }
+
+/* This keeps a new player's fields clear of the buttons, which stay in view. */
+.member > input { scroll-margin-bottom: 10rem; }
 #add-player { margin-right: auto; }

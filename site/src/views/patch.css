@@ -23,6 +23,7 @@ small { color: var(--soft-ink); font-size: 0.9rem; font-weight: 400; }
   justify-content: space-between;
   font-weight: 600;
   line-height: 1.2;
+  overflow-wrap: normal;
 }
 
 .gear, .sockets, .mix {

@@ -1,6 +1,8 @@
 nav {
   display: grid;
   grid-template-columns: repeat(6, minmax(7.5rem, 1fr));
+  grid-auto-columns: minmax(7.5rem, 1fr);
+  grid-auto-flow: column;
   gap: 0.5rem;
   margin: -0.25rem;
   padding: 0.25rem;
@@ -9,6 +11,7 @@ nav {
 
 .set {
   display: grid;
+  grid-template-columns: minmax(0, 1fr);
   grid-template-rows: auto 1fr auto;
   justify-content: stretch;
   align-items: start;
@@ -35,7 +38,7 @@ nav {
 
 .when { justify-content: space-between; }
 .now { padding: 0 0.45rem; border-radius: 1rem; background: var(--ink); color: white; }
-.fit { justify-self: start; margin-top: 0.15rem; }
+.fit { justify-self: start; margin-top: 0.15rem; white-space: normal; }
 
 .fit.late {
   padding: 0 0.35rem;
@@ -50,4 +53,9 @@ nav {
   .set { padding-inline: 0.4rem; }
   .fit { gap: 0.15rem; font-size: 0.8rem; }
   .fit.late, .now { padding-inline: 0.2rem; }
+}
+
+/* Seven or eight bands are too many for one row on a tablet. */
+@media (min-width: 521px) and (max-width: 1150px) {
+  nav.long { grid-template-columns: repeat(4, minmax(0, 1fr)); grid-auto-flow: row; }
 }

@@ -5,7 +5,7 @@ import ../state
 import ../words/names { clock }
 
 pub view RunningOrder() {
-  <nav aria-label="Running order">
+  <nav aria-label="Running order" class.long={state.bands.size > 6}>
     for set in state.plan.sets() { <SetButton set={set}/> }
   </nav>
 }

@@ -18,6 +18,7 @@ hgroup {
 
 .sheet :global(td) { padding: 0.15rem; }
 .sheet :global(th) { color: var(--ink); font-size: 0.9rem; font-weight: 700; }
+.sheet :global(thead th:not(:first-child)) { white-space: normal; }
 
 .entry {
   display: grid;

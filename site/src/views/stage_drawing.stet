@@ -1,5 +1,8 @@
 // The stage from above, with the stage box at the back and the crowd at the bottom.
-import ./stage_layout { Point, cable_end, emoji, socket_x, socket_y, spot_point, wedge_point }
+import ./stage_layout {
+  Point, cable_end, emoji, fitted_width, is_crowded, name_lines, socket_x, socket_y, spot_point,
+  wedge_point, width_of_tape,
+}
 import ../rules/bands { SetIndex }
 import ../rules/cables { Cable }
 import ../rules/patch { Feed }
@@ -19,7 +22,11 @@ pub view StageDrawing(plan: Plan, set: SetIndex, cables: [Cable], feeds: [Feed],
         <Lead cable={cable} end={cable_end(cable, cables)}/>
       }
       for cable in cables key (cable.plug.gear, cable.is_ghost) {
-        <Instrument cable={cable} end={cable_end(cable, cables)}/>
+        <Instrument
+          cable={cable}
+          end={cable_end(cable, cables)}
+          is_small={is_crowded(cable.plug.spot, cables)}
+        />
       }
       for socket in sockets {
         <BoxSocket
@@ -70,12 +77,12 @@ view Lead(cable: Cable, end: Point) {
   </g>
 }
 
-view Instrument(cable: Cable, end: Point) {
+view Instrument(cable: Cable, end: Point, is_small: Bool) {
   <g
     class="instrument {cable.fate.tone}"
     class.awaited={cable.is_ghost}
     class.next={cable.is_next}
-    transform="translate({end.0} {end.1})"
+    transform="translate({end.0} {end.1}) scale({if is_small { 0.8 } else { 1.0 }})"
   >
     <circle r="20"/>
     <text>{emoji(cable.plug.source)}</text>
@@ -96,9 +103,25 @@ view Wedge(mix: Mix, feeds: [Feed]) {
 
 view NameTape(player: Player) {
   (x, y) = spot_point(player.spot)
+  lines = name_lines(player.name)
+  width = width_of_tape(lines)
 
   <g class="name" transform="translate({x} {y})">
-    <rect x="-40" y="-12" width="80" height="24" rx="3"/>
-    <text>{player.name}</text>
+    <rect
+      x={-width / 2}
+      y="-12"
+      width={width}
+      height={if lines.size == 1 { 24 } else { 37 }}
+      rx="3"
+    />
+    for at, line in lines key at {
+      <text
+        y={at * 16 - lines.size + 1}
+        textLength={fitted_width(line)}
+        lengthAdjust="spacingAndGlyphs"
+      >
+        {line}
+      </text>
+    }
   </g>
 }

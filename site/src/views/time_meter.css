@@ -21,12 +21,12 @@ strong { font-size: 1.7rem; line-height: 1.1; }
   background: var(--card);
 }
 
-i { border-right: 2px solid var(--card); background: var(--tone); }
+i { min-width: 0; border-right: 2px solid var(--card); background: var(--tone); }
 .spent { opacity: 0.25; }
 
 .line-check {
   --tone: var(--line);
-  padding-left: 0.4rem;
+  text-indent: 0.4rem;
   font-size: 0.8rem;
   font-style: normal;
   line-height: 1.35rem;

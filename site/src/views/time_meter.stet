@@ -27,7 +27,8 @@ pub view TimeMeter(set: SetIndex, steps: [Step], done: Size) {
         ></i>
       }
       <i class="line-check" style.width="{F64(line_check_seconds) * @percent_per_second}%">
-        if @total <= @gap { "line check" }
+        // In a long gap, its piece is too short for the words.
+        if @total <= @gap <= 15 * 60 { "line check" }
       </i>
       if @total > @gap {
         <span class="overrun" style.width="{F64(@total - @gap) * @percent_per_second}%"></span>

@@ -26,8 +26,7 @@ pub fn card_detail(step: Step, names: Names, is_later: Bool) -> Text {
     :unplug(plug) =>
       "From the {plug.source.label.lower_ascii()}, {plug.spot.label}. {put_away(step.place)}"
     :move(from, to) => "{move_detail(from, to)}, for {user_of(names, to)}."
-    :plug_in(plug) =>
-      "For {user_of(names, plug)}, {plug.spot.label}. {fetch(step.place, is_later)}"
+    :plug_in(plug) => "For {user_of(names, plug)}, {plug.spot.label}. {fetch(step.place, is_later)}"
     :turn(_, toward) if toward.is_empty() => "Nobody in this band is on it."
     :turn(_, toward) => "Toward {listed(toward.map(spot => listener(names, spot)))}."
   }

@@ -26,7 +26,10 @@ fn lineup_differences(lineup: Lineup, before: Plan, after: Plan) -> List<Differe
       continue
     }
 
-    if now.name != was.name { found.push(Difference { who: "Name", from: was.name, to: now.name }) }
+    if now.name != was.name {
+      found.push(Difference { who: "Name", from: was.name, to: now.name })
+    }
+
     if now.spot != was.spot {
       found.push(Difference { who: now.name, from: was.spot.label, to: now.spot.label })
     }
@@ -58,7 +61,11 @@ fn choice_differences(before: Plan, after: Plan, set: SetIndex) -> List<Differen
         if before.left_out.has(input.part()) {
           Difference { who, from: "left out", to: plug_name(input) }
         } else {
-          Difference { who, from: "nothing", to: summary(after, input) + if input.is_locked { ", locked" } else { "" } }
+          Difference {
+            who,
+            from: "nothing",
+            to: summary(after, input) + if input.is_locked { ", locked" } else { "" },
+          }
         }
       )
       continue

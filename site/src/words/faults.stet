@@ -16,9 +16,9 @@ pub fn timetable_fault(bands: [Band], fault: TimetableFault) -> Text {
     :ends_too_soon => "A set has to end after it starts, and the day runs from 06:00 to 05:59."
     :starts_during(set) =>
       "The set can’t start before {bands[set].name} end, at {clock(bands[set].ends)}."
-    :runs_into(set) =>
-      "The set can’t end after {bands[set].name} start, at {clock(bands[set].starts)}, unless the later sets move."
-    :pushes_past_dawn(set) => "That would have {bands[set].name} end after 05:59, when the day is over."
+    :runs_into(set) => "The set can’t end after {bands[set].name} start, at {clock(bands[set].starts)}, unless the later sets move."
+    :pushes_past_dawn(set) =>
+      "That would have {bands[set].name} end after 05:59, when the day is over."
     :day_is_full => "A day has at most {spelled(most_bands)} bands."
   }
 }
@@ -43,16 +43,12 @@ pub fn what_ran_out(plan: Plan, lineup: Lineup) -> Text {
   guest = plan.inputs.filter(input => input.set == lineup.set and input.spot == :guest)
   sources = parts.map(part => part.source) + guest.map(input => input.source)
   match shortage_for(sources, plan.dead) {
-    some(:gear(kinds, needed, owned)) =>
-      "{band} would need {spelled(needed)} {listed(kinds.map(plural), last: "or")}, and there are {spelled(owned)}."
-    some(:sockets(needed, working)) =>
-      "{band} would need {needed.with_noun("socket", "sockets")}, and the stage box has {working} working."
-    some(:power(needed, working)) =>
-      "{band} would need {needed.with_noun("socket", "sockets")} with 48V, and the stage box has {working} working."
+    some(:gear(kinds, needed, owned)) => "{band} would need {spelled(needed)} {listed(kinds.map(plural), last: "or")}, and there are {spelled(owned)}."
+    some(:sockets(needed, working)) => "{band} would need {needed.with_noun("socket", "sockets")}, and the stage box has {working} working."
+    some(:power(needed, working)) => "{band} would need {needed.with_noun("socket", "sockets")} with 48V, and the stage box has {working} working."
     some(:neighbors) =>
       "{band} would need more working sockets side by side for stereo than the other inputs leave."
-    none =>
-      "{band} would need a mix for each singer, and there are {spelled(Mix.all.size)}."
+    none => "{band} would need a mix for each singer, and there are {spelled(Mix.all.size)}."
   }
 }
 
