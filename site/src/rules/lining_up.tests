@@ -102,6 +102,21 @@ test "if a locked drum wastes power that a lineup needs, its lock is named" {
   expect kit.map(drum => drum.is_locked) == [true, false, true]
 }
 
+test "a band with no players gets any lineup that fits, and disturbs nobody needlessly" (
+  seed: u32,
+) {
+  set_time_limit(300s)
+  var rng = random.new(seed)
+  full = drawn_day(edit rng, 30)
+  set = full.day.plan.sets()[rng.below(8)]
+
+  // The patch that the band had shows that its lineup fits between the others, as they are.
+  entered = Lineup.of(full.day.plan, set).members.map(member => Member { ..member, was_at: none })
+  var emptied = lined_up(full, Lineup { set, members: [] })
+  if rng.below(2) == 0 { emptied.set_locks(copy emptied.day.plan.subjects(), true) }
+  expect changes(emptied, lined_up(emptied, Lineup { set, members: entered })) == []
+}
+
 test "one or two new inputs get the smallest swap, and the quickest of those" (seed: u32) {
   set_time_limit(300s)
   var rng = random.new(seed)

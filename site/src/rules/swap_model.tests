@@ -64,7 +64,7 @@ pub fn expect_no_needless_change(before: Plan, after: Plan, request: Request) {
     part = (input.set, input.spot, input.source)
     was = before.inputs.first_where(other => (other.set, other.spot, other.source) == part)
       else continue
-    if request is :lock_drums(_) and input.spot == :riser { continue }
+    if request is :lock_drums(_) and input.source is :kick | :snare | :overhead { continue }
     for (slot, undone) in [
       (Slot.gear(at), Input { ..input, gear: was.gear }),
       (Slot.socket(at), Input { ..input, socket: was.socket }),

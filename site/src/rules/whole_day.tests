@@ -2,18 +2,21 @@
 // in the plainest way. The checks share no code with the rules.
 import json
 import random
-import ./bands { SetIndex }
+import ./bands { Band, SetIndex }
 import ./choice { Slot }
 import ./dead_sockets { needed_out }
+import ./drawn_days { add_input, grown, spots }
 import ./gear { Gear }
 import ./helpers { SampleSet, opening_show, sets, slots_of }
+import ./lineup { Lineup }
 import ./patch { Card, Plug }
-import ./plan { Part, Plan }
+import ./plan { Input, Part, Plan }
 import ./repairs { Request, answer }
 import ./show { Show }
 import ./stage { Socket, sockets }
 import ./stage_model { Stage }
 import ./swap_model { expect_no_needless_change, expect_smallest_swap }
+import ./timetable { with_band_added, with_band_changed }
 import ./trail { Step }
 
 type Deed =
@@ -34,6 +37,17 @@ type Deed =
   | untick
   | finish
   | reopen
+  | announce
+  | unannounce
+  | change_bands(Edit)
+
+// Each is for a set that isn't finished, counting from the present one.
+type Edit =
+  | line_up(nth_set: u8, seed: u8)
+  | cancel(nth_set: u8)
+  | overrun(nth_set: u8, minutes: u8)
+  | add_band
+  | new_day
 
 // A show, and what someone watching would know: the stage as this changeover began, what each card
 // said as it was ticked, how many sets are over and how things stood as each ended, and which
@@ -44,6 +58,7 @@ type Watch {
   ticked: List<Step>,
   // How many cards had been ticked when the band struck up.
   struck_up_at: Int? = none,
+  is_announced: Bool = false,
   // What has been carried backstage since, and how many cards were ticked at the time.
   carried: List<(Gear, Int)> = [],
   finished: Int,
@@ -56,10 +71,10 @@ type Seen { plan: Plan, start: Stage, ticked: List<Step>, carried: List<(Gear, I
 
 fn Seen.stage(self) -> Stage {
   var stage = copy @start
-  for at, step in @ticked {
-    stage.follow(step)
+  for done in 0..=@ticked.size {
+    if done > 0 { stage.follow(@ticked[done - 1]) }
     for (gear, ticks) in @carried {
-      if ticks == at + 1 { stage.lying[gear] = :backstage }
+      if ticks == done { stage.lying[gear] = :backstage }
     }
   }
 
@@ -128,6 +143,37 @@ test "the rules hold through days when the stage box keeps failing" {
   play(deeds)
 }
 
+test "the rules hold through days when the bands keep changing" (seed: u32) {
+  set_time_limit(300s)
+  var rng = random.new(seed), deeds = List<Deed>()
+  if rng.below(3) == 0 { deeds.push(:change_bands(:new_day)) }
+  for _ in 0..30 {
+    (n, other, set) = (u8(rng.below(256)), u8(rng.below(256)), sets[rng.below(sets.size)])
+    near = u8(rng.below(3))
+    deeds.push(match rng.below(36) {
+      0..=9 => :change_bands(:line_up(near, n))
+      10..=12 => :change_bands(:cancel(near))
+      13..=16 => :change_bands(:add_band)
+      17 => :change_bands(:overrun(near, n))
+      18..=19 => :choose_late(n, other)
+      20..=21 => :tick(set)
+      22..=23 => :tick_all
+      24 => :untick
+      25..=26 => :announce
+      27 => :unannounce
+      28..=29 => :finish
+      30 => :reopen
+      31 => :mark_dead(sockets[rng.below(sockets.size)])
+      32 => :add_fiddler(set)
+      33 => :lock_drums(set)
+      34 => :save_time(set)
+      else => :lock(n)
+    })
+  }
+
+  play(deeds)
+}
+
 fn play(deeds: [Deed]) {
   start = Stage.during(opening_show().day.plan, 0)
   var watch = Watch { show: opening_show(), start, ticked: [], finished: 1, dead: Set() }
@@ -139,16 +185,22 @@ fn play(deeds: [Deed]) {
     plan = watch.show.day.plan
 
     // That includes a set that has only just been finished.
-    for set in sets[..plan.finished] {
+    for set in plan.sets()[..plan.finished] {
+      expect watch.show.ticked_names(set) == before.ticked_names(set)
       expect watch.show.steps(set) == before.steps(set)
       expect watch.show.untouched(set) == before.untouched(set)
     }
 
+    if plan.finished == before.day.plan.finished {
+      (now, was) = (watch.show.ticked_names(plan.finished), before.ticked_names(plan.finished))
+      expect now.size == watch.ticked.size and (now.starts_with(was) or was.starts_with(now))
+    }
+
     expect plan.finished == watch.finished and Set.of(plan.dead) == watch.dead
-    expect watch.show.playing_set() == watch.struck_up_at.map(_ => sets[watch.finished])
+    expect watch.show.playing_set() == watch.struck_up_at.map(_ => plan.sets()[watch.finished])
     expect Set.of(plan.left_out) == watch.left_out
     expect_gear_in_one_place(plan)
-    for set in sets { watch.expect_cards_arrive(set) }
+    for set in plan.sets() { watch.expect_cards_arrive(set) }
   }
 
   expect json.try_decode<Show>(json.encode(watch.show)) == watch.show
@@ -157,7 +209,7 @@ fn play(deeds: [Deed]) {
 fn Watch.carry_out(edit self, deed: Deed) {
   plan = copy @show.day.plan
   match deed {
-    :choose(slot, option) => @choose(nth_slot(plan, slot), option)
+    :choose(slot, option) => if not plan.inputs.is_empty() { @choose(nth_slot(plan, slot), option) }
     :choose_late(slot, option) => {
       near = slots_of(plan).filter(other => plan.set_of(other.subject()) - plan.finished is 0 | 1)
       @choose(nth(near, slot) else return, option)
@@ -167,15 +219,18 @@ fn Watch.carry_out(edit self, deed: Deed) {
     :mark_dead(socket) => @ask(:mark_dead(socket, []))
     :mark_working(nth_dead) => @ask(:mark_working(nth(plan.dead, nth_dead) else return))
     :put_back(n) => @ask(:put_back(nth(plan.left_out, n) else return))
-    :lock_drums(set) => @ask(:lock_drums(set))
-    :add_fiddler(set) => @ask(:add_fiddler(set))
-    :remove_fiddler(set) => @ask(:remove_fiddler(set))
-    :save_time(set) => @ask(:save_time(set))
+    :lock_drums(set) => @ask(:lock_drums(set % plan.bands.size))
+    :add_fiddler(set) => @ask(:add_fiddler(set % plan.bands.size))
+    :remove_fiddler(set) => @ask(:remove_fiddler(set % plan.bands.size))
+    :save_time(set) => @ask(:save_time(set % plan.bands.size))
     :tick(cards) => for _ in 0..=cards { @tick() }
     :tick_all => for _ in 0..40 { @tick() }
     :untick => @untick()
     :finish => @finish()
     :reopen => @reopen()
+    :announce => @announce()
+    :unannounce => @unannounce()
+    :change_bands(change) => @change_bands(change)
   }
 }
 
@@ -194,12 +249,30 @@ fn nth_slot(plan: Plan, n: Int) -> Slot {
   }
 }
 
+fn Watch.present(self) -> SetIndex? { @show.day.plan.sets().get(@finished) }
+
+fn Watch.announce(edit self) {
+  @show.announce()
+  steps = @show.steps(@present() else return)
+  if @struck_up_at is none and steps.size == @ticked.size {
+    (@struck_up_at, @is_announced) = (@ticked.size, true)
+  }
+}
+
+fn Watch.unannounce(edit self) {
+  @show.unannounce()
+  if @is_announced and @struck_up_at == @ticked.size { @struck_up_at = none }
+}
+
 fn Watch.tick(edit self) {
-  steps = @show.steps(sets.get(@finished) else return)
+  steps = @show.steps(@present() else return)
   step = steps.get(@ticked.size) else return
   @show.tick(step.card)
   @ticked.push(copy step)
-  if @struck_up_at is none and @ticked.size == steps.size { @struck_up_at = @ticked.size }
+  if @struck_up_at is none and @ticked.size == steps.size {
+    (@struck_up_at, @is_announced) = (@ticked.size, false)
+  }
+
   @rig()
 }
 
@@ -214,6 +287,10 @@ fn Watch.rig(edit self) {
 }
 
 fn Watch.untick(edit self) {
+  if @is_announced and @struck_up_at == @ticked.size {
+    return @show.untick((@ticked.last() else return).card)
+  }
+
   if @struck_up_at == @ticked.size { @struck_up_at = none }
   step = @ticked.pop() else return
   @show.untick(step.card)
@@ -228,7 +305,7 @@ fn Watch.untick(edit self) {
 }
 
 fn Watch.finish(edit self) {
-  @show.finish(sets.get(@finished) else return)
+  @show.finish(@present() else return)
   @played[@finished] = @seen(@finished)
   @start = Stage.during(@show.day.plan, @finished)
   @ticked.clear()
@@ -247,6 +324,135 @@ fn Watch.reopen(edit self) {
   @struck_up_at = none
   @played.swap_remove(set)
   @finished = set
+}
+
+fn Watch.change_bands(edit self, change: Edit) {
+  plan = copy @show.day.plan
+  to_come = plan.sets()[plan.finished..]
+  match change {
+    :line_up(n, seed) => @line_up(drawn_lineup(plan, nth(to_come, n) else return, seed))
+    :cancel(n) => @cancel(nth(to_come, n) else return)
+    :overrun(n, minutes) => {
+      set = nth(to_come, n) else return
+      band = Band { ..plan.bands[set], ends: plan.bands[set].ends + minutes % 20 }
+      @set_bands(with_band_changed(plan.bands, set, band, true))
+    }
+    :add_band => if plan.bands.size < 8 {
+      starts = plan.bands[plan.bands.size - 1].ends + 8
+      @set_bands(with_band_added(plan.bands, Band { name: "Owls", starts, ends: starts + 5 }))
+    }
+    :new_day => {
+      show = @show.new_day(Band { name: "Larks", starts: 600, ends: 630 })
+      self = Watch { show, start: Stage.during(Plan {}, 0), ticked: [], finished: 0, dead: @dead }
+    }
+  }
+}
+
+fn Watch.set_bands(edit self, bands: [Band]) {
+  after = @show.with_bands(bands) else panic("those times are in order")
+  expect after.day.plan == Plan { ..@show.day.plan, bands }
+  @show = after
+}
+
+// Returns none if it's refused, even with the locks that are named lifted.
+fn Watch.insist(edit self, request: Request) -> Show? {
+  if answer(@show, request) is :locked(named) {
+    for kept in named {
+      expect answer(@show.unlocked(named.filter(lock => lock != kept)), request) is :locked(_)
+    }
+
+    @show.set_locks(named, false)
+    expect answer(@show, request) is :ready(_)
+  }
+
+  if answer(@show, request) is :ready(offer) { offer } else { none }
+}
+
+fn Watch.cancel(edit self, set: SetIndex) {
+  offer = @insist(:cancel(set))
+  before = copy @show.day.plan
+  has_begun = set == @finished and (@struck_up_at is not none or not @ticked.is_empty())
+  expect (offer is none) == (has_begun or before.bands.size == 1)
+  after = (offer else return).day.plan
+
+  on_stage = Stage.during(before, set - 1).holes.values().map(plug => plug.gear)
+  lying = @seen(@finished).stage().lying
+  var inputs = before.inputs.filter(input => input.set != set)
+  for edit input in inputs {
+    if input.set > set { input.set -= 1 }
+    is_too_late = set == @finished and lying.get(input.gear) != :backstage
+    if input.set == set and (on_stage.has(input.gear) or is_too_late) { input.is_rigged = false }
+  }
+
+  expect after.inputs == inputs and after.bands == before.bands[..set] + before.bands[set + 1..]
+  expect after.players.map(player => copy player.name)
+    == before.players.filter(player => player.set != set).map(player => copy player.name)
+  left_out = before.left_out.filter(part => part.set != set)
+  @left_out = Set.of(left_out.map(part => if part.set > set {
+    Part { ..part, set: part.set - 1 }
+  } else {
+    part
+  }))
+
+  @show = offer else return
+}
+
+// Some players leave, are renamed, trade spots or lose an input, and some inputs are added.
+fn drawn_lineup(plan: Plan, set: SetIndex, seed: Int) -> Lineup {
+  var rng = random.new(seed), lineup = Lineup.of(plan, set)
+  if lineup.members.is_empty() { return grown(plan, set, rng.below(30), edit rng) }
+  lineup.members.retain(_ => rng.below(8) > 0)
+  (from, to) = (spots[rng.below(6)], spots[rng.below(6)])
+  for edit member in lineup.members {
+    if rng.below(6) == 0 { member.name = "Player {rng.below(1000)}" }
+    member.sources.retain(_ => rng.below(8) > 0)
+    if from != :riser and to != :riser and (member.spot == from or member.spot == to) {
+      member.spot = if member.spot == from { to } else { from }
+    }
+  }
+
+  for _ in 0..rng.below(6) { add_input(edit lineup, edit rng) }
+
+  lineup
+}
+
+fn Watch.line_up(edit self, lineup: Lineup) {
+  offer = @insist(:line_up(lineup)) else return
+  (before, after, set) = (copy @show.day.plan, offer.day.plan, lineup.set)
+  expect after.bands == before.bands
+  for other in before.sets() {
+    if other < @finished or (other != set and @show.playing_set() == other) {
+      expect after.inputs.filter(it => it.set == other)
+        == before.inputs.filter(it => it.set == other)
+    }
+
+    if other != set {
+      expect after.players.filter(it => it.set == other)
+        == before.players.filter(it => it.set == other)
+    }
+  }
+
+  var parts = before.parts().filter(part => part.set != set or part.spot == :guest)
+  @left_out = Set.of(before.left_out.filter(part => parts.has(part)))
+  expect after.players.count(it => it.set == set and it.spot != :guest) == lineup.members.size
+  for member in lineup.members {
+    player = after.players.first_where(it => it.set == set and it.spot == member.spot)
+    expect player?.name == member.name and player?.sings == member.sources.has(:vocal)
+    for source in member.sources {
+      part = Part { set, spot: member.spot, source }
+      parts.push(part)
+      had = member.was_at.map(spot => Part { ..part, spot })
+      if before.left_out.any(other => other == had) { @left_out.add(part) }
+      now = after.inputs.first_where(input => input.part() == part) else continue
+      match before.inputs.first_where(input => input.part() == had) {
+        some(was) => expect not was.is_locked or now == Input { ..was, spot: member.spot }
+        none => expect not now.is_rigged and (source.is_drum() or not now.is_locked)
+      }
+    }
+  }
+
+  expect Set.of(after.parts()) == Set.of(parts) and after.parts().size == parts.size
+  @show = offer
 }
 
 fn Watch.choose(edit self, slot: Slot, option: Int) {
@@ -320,11 +526,11 @@ fn Watch.witness(edit self, request: Request, after: Plan) {
 }
 
 fn fiddles_in(plan: Plan, set: SetIndex) -> Int {
-  plan.inputs.count(input => input.set == set and input.source == :fiddle)
+  plan.inputs.count(input => input.set == set and input.spot == :guest)
 }
 
 fn expect_one_kit(plan: Plan, model: SetIndex, playing: SetIndex?) {
-  drums = plan.inputs.filter(input => input.spot == :riser)
+  drums = plan.inputs.filter(input => input.source is :kick | :snare | :overhead)
   to_come = drums.filter(drum => drum.set >= plan.finished)
   expect to_come.all(drum => drum.is_locked)
   for wanted in drums.filter(drum => drum.set == model) {
@@ -367,7 +573,7 @@ fn Watch.expect_playing_band_left_alone(self, request: Request, after: Plan) {
 }
 
 fn expect_gear_in_one_place(plan: Plan) {
-  for set in sets {
+  for set in plan.sets() {
     in_use =
       plan.inputs.filter(input => input.set == set or (input.set == set + 1 and input.is_rigged))
     expect Set.of(in_use.map(input => input.gear)).size == in_use.size
