@@ -76,6 +76,12 @@ pub fn Member.sings(self) -> Bool { @sources.has(:vocal) }
 pub fn Lineup.covers(self, set: SetIndex, spot: Spot) -> Bool { set == @set and spot != :guest }
 
 pub fn Lineup.parts(self) -> List<Part> {
+  claim every part: Part {
+    result.has(part)
+      == (part.set == @set
+        and any member in @members { member.spot == part.spot and member.sources.has(part.source) })
+  }
+
   @members.flat_map(member => member.sources.map(source => Part {
     set: @set,
     spot: member.spot,
@@ -98,18 +104,35 @@ pub fn Lineup.model_drums(self, plan: Plan) -> List<Input> {
 
 // These say what becomes of something that the plan has. It's none if she has removed it.
 pub fn Lineup.carry_player(self, player: Player) -> Player? {
+  claim if player.set != @set or player.spot == :guest { result == player }
+  claim if result is some(kept) {
+    (kept.set, kept.mix, kept.is_locked) == (player.set, player.mix, player.is_locked)
+  }
+
   if not @covers(player.set, player.spot) { return player }
   member = try @members.first_where(other => other.was_at == player.spot)
   Player { ..player, spot: member.spot, name: member.name, sings: member.sings() }
 }
 
 pub fn Lineup.carry_part(self, part: Part) -> Part? {
+  claim if part.set != @set or part.spot == :guest {
+    result == part
+  } else if result is some(kept) {
+    kept == Part { ..part, spot: kept.spot } and any member in @members {
+      member.was_at == part.spot and member.spot == kept.spot and member.sources.has(part.source)
+    }
+  }
+
   if not @covers(part.set, part.spot) { return part }
   member = try @members.first_where(other => other.was_at == part.spot)
   if member.sources.has(part.source) { Part { ..part, spot: member.spot } } else { none }
 }
 
 pub fn Lineup.carry_input(self, input: Input) -> Input? {
+  claim if result is some(kept) {
+    kept == Input { ..input, spot: kept.spot } and @carry_part(input.part()) == kept.part()
+  }
+
   Input { ..input, spot: (try @carry_part(input.part())).spot }
 }
 
@@ -131,8 +154,9 @@ pub fn Lineup.removes_a_lock(self, plan: Plan) -> Bool {
 // Whether `after` has just this lineup for its band, and is otherwise about the same people and
 // instruments as `before`.
 pub fn Lineup.explains(self, before: Plan, after: Plan) -> Bool {
-  claim if result { @is_entered(before, after) }
+  claim if result { @is_well_formed() and @is_entered(before, after) }
 
+  if @fault() is not none { return false }
   people = @members.map(member => Person {
     set: @set,
     spot: member.spot,

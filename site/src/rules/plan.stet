@@ -78,7 +78,13 @@ expect [Plan {}.gap_seconds(0), Plan {}.gap_seconds(1), Plan {}.gap_seconds(5)] 
 pub fn Plan.is_finished(self, set: SetIndex) -> Bool { set < @finished }
 
 // Every instrument and voice, including those that are left out.
-pub fn Plan.parts(self) -> List<Part> { @inputs.map(input => input.part()) + @left_out }
+pub fn Plan.parts(self) -> List<Part> {
+  claim every part: Part {
+    result.has(part) == (@left_out.has(part) or any input in @inputs { input.part() == part })
+  }
+
+  @inputs.map(input => input.part()) + @left_out
+}
 
 pub fn Plan.subjects(self) -> List<Subject> {
   List.filled_by(@inputs.size, at => Subject.input(at))

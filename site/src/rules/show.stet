@@ -90,7 +90,9 @@ pub fn Show.new_day(self, band: Band) -> Show {
   claim result.progress.is_fresh_from(Patch.bare()) and result.playing is none
   claim every gear: Gear { result.place_of(gear) == :gear_case }
 
-  Show(Day.of(Plan { bands: [band], dead: copy @day.plan.dead }) else panic("nobody can break a rule"))
+  Show(
+    Day.of(Plan { bands: [band], dead: copy @day.plan.dead }) else panic("nobody can break a rule")
+  )
 }
 
 pub fn patch_before(day: Day, set: SetCount) -> Patch {
@@ -715,6 +717,10 @@ pub fn Show.without_band(self, set: SetIndex) -> Show? {
 // The band after can't rig what its new predecessor uses. If it becomes the present set, it's too
 // late to rig anything that isn't backstage already.
 fn Show.loses_rigging(self, input: Input, cancelled: SetIndex) -> Bool {
+  spec is_in_use = patch_before(@day, cancelled).plug_for(input.gear) is not none
+  spec is_too_late = cancelled == @present_set() and @place_of(input.gear) != :backstage
+  claim result == (input.set == cancelled + 1 and input.is_rigged and (is_in_use or is_too_late))
+
   if input.set != cancelled + 1 or not input.is_rigged { return false }
   @day.plan.inputs.any(other => other.set + 1 == cancelled and other.gear == input.gear)
     or (@present_set() == cancelled and @place_of(input.gear) != :backstage)
@@ -753,7 +759,7 @@ pub fn Show.with_lineup(self, lineup: Lineup, proposal: Plan) -> Show? {
   }
 
   plan = @day.plan
-  if lineup.fault() is not none or plan.is_finished(lineup.set) { return none }
+  if plan.is_finished(lineup.set) { return none }
   if proposal.dead != plan.dead or not lineup.explains(plan, proposal) { return none }
   if lineup.removes_a_lock(plan) or not respects(proposal, lineup.carried(plan)) { return none }
   if @playing_set() != lineup.set and @is_disturbed_by(proposal, :nothing) { return none }
