@@ -127,8 +127,12 @@ pub fn accept(request: Request, proposal: Plan, lifted: [Subject] = []) {
   // "Put back" gives way to the input's own buttons.
   if request is :put_back(_) { Window.focus(button_id(:gear(@plan.inputs.size))) }
 
-  // A cancelled band's buttons go with it.
-  if request is :cancel(set) { Window.focus("band-{min(set, proposal.bands.size - 1)}") }
+  // A cancelled band's buttons go with it, and the bands after it move up.
+  if request is :cancel(set) {
+    Window.focus("band-{min(set, proposal.bands.size - 1)}")
+    if @picked_set is some(picked) and picked > set { @picked_set = picked - 1 }
+  }
+
   close_dialogs()
   change(
     it => it =

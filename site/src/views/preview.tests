@@ -105,3 +105,18 @@ test "cancelling the last band that's left ends the day" {
   for button in ["Cancel the band", "Gear", "Cards"] { tab.click(button) }
   expect tab.is_visible("That’s the day.") and tab.is_visible("Night Bus Cumbia have played")
 }
+
+test "every screen stays on the band that she was looking at, as the running order changes" {
+  tab = open_tab("/")
+  view_band(tab, "Night Bus Cumbia")
+  ask_to_cancel(tab, "Dolores Tide")
+  tab.click("Cancel the band")
+  expect tab.texts(css(".set[aria-pressed=true] strong")) == ["Night Bus Cumbia"]
+
+  // The last set goes from under each screen.
+  for (screen, entries) in [("Cards", 0), ("Patch", 0), ("Sockets", 16 * 5), ("Gear", 20 * 5)] {
+    for button in [screen, "Undo", css("#set-5"), "Redo"] { tab.click(button) }
+    expect tab.count(css(".entry")) == entries and tab.count(css(".set")) == 5
+    expect entries > 0 or tab.texts(css("h2"))[0] == "Marsh Marigolds → Kite Hospital"
+  }
+}
