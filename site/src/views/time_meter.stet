@@ -28,7 +28,7 @@ pub view TimeMeter(set: SetIndex, steps: [Step], done: Size) {
       }
       <i class="line-check" style.width="{F64(line_check_seconds) * @percent_per_second}%">
         // In a long gap, its piece is too short for the words.
-        if @total <= @gap <= 15 * 60 { "line check" }
+        if @total <= @gap <= 20 * 60 { "line check" }
       </i>
       if @total > @gap {
         <span class="overrun" style.width="{F64(@total - @gap) * @percent_per_second}%"></span>
