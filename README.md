@@ -1,9 +1,9 @@
 # Changeover
 
-A page for the sound engineer of a small outdoor stage, with six bands and a few minutes between
-them. It shows which cables have to move between sets, and whether there's time. It's made for a
-tablet in the sun, has no server, and saves in the browser. It's written in Stet, whose pages are
-experimental, and it has only been tried in Chromium.
+A page for the sound engineer of a small outdoor stage, with up to eight bands and a few minutes
+between them. It shows which cables have to move between sets, and whether there's time. It's made
+for a tablet in the sun, has no server, and saves in the browser. It's written in Stet, whose pages
+are experimental, and it has only been tried in Chromium.
 
     stet run --watch    # serves it at http://127.0.0.1:8080, and needs Node 22.15 or later
     stet test           # runs the tests, some of them in Chromium
@@ -12,7 +12,7 @@ experimental, and it has only been tried in Chromium.
 
 ## Using it
 
-The page opens as the first band comes off. Pick any set along the top.
+The page opens on a sample day, as the first band comes off. Pick any set along the top.
 
 - **Cards** says what stays plugged in and what moves. Tap **Done** on each card, and the drawing of
   the stage follows. When the band comes off, **Finish this set**.
@@ -22,6 +22,8 @@ The page opens as the first band comes off. Pick any set along the top.
   has **Put back**.
 - **Sockets** and **Gear** show the whole day at once. In Gear, the present set's column also says
   where things are now.
+- **Bands** is where she enters her own day. Each band has **Lineup**, **Name and times** and
+  **Cancel**, and below them are **Add a band** and **New day**.
 - **Save time**, **Lock drums**, **Add fiddler** and **Dead socket** each preview their changes
   first. The brass band's changeover runs late, so try them on that.
 
@@ -109,7 +111,7 @@ Where the brief and the tickets were silent:
 - Finishing a set takes all its cards as done, its stray gear as put away, and the next band's as
   rigged.
 - Locking the drums gives every set to come the drum mics and sockets of the set that's in view. If
-  that set has left a drum out, the others have their own locked.
+  that set lacks a drum, the others have their own locked.
 - Her own available choice in a playing set is made at once, with no preview. Save time is refused.
 - An input that she names stays in if one that she names later makes room for it, and the preview
   says so. Unlocking one to leave it out also waits until she accepts.
@@ -117,6 +119,19 @@ Where the brief and the tickets were silent:
 - A ticked card's words are a record, and aren't about where its gear is now.
 - The last finished set can be reopened, unless it used a socket that's now dead. It starts from
   where the cables are, without its ticked cards, and the next set's ticks are dropped.
+- A lineup is patched as a whole, and changes the fewest choices that let it fit, even if that's
+  more than four. One that doesn't fit has always run out of something. With many new inputs, the
+  search stops early, so its patch may not be the quickest of the smallest.
+- When a player moves or starts singing and so shares a mix with a singer, either of them may get
+  another, by the usual ties.
+- A lock isn't in the way of renaming or moving its player, so long as the choice can stay.
+- If a lineup fits only with a new drum somewhere else than the locked kit has it, the page names
+  the lock on the drum that it would copy. Once that's lifted, the new drum isn't locked. A new drum
+  that no unfinished set has is locked wherever it fits.
+- Two bands or players may have the same name, and a player may have no inputs. Spaces round a name
+  are dropped. A sample band keeps its style when it's renamed.
+- A finished set goes on saying which band its backstage gear was for, as that band was then called,
+  even if it has been cancelled.
 - The timings are invented, for one person working alone, and are in `rules/timing.stet`. The
   running order rounds them up to the minute.
 
@@ -144,22 +159,41 @@ Where the brief and the tickets were silent:
   where the rules above take gear to be, and stop short of the card's words and its time. They take
   any change to the present set's rigging, with the same gear, as her word. That no search makes one
   by itself is only tested.
-- A set starts playing at the tick that first leaves it no cards, and stops when that's taken back,
-  or a set is finished or reopened. No change of plan or lock starts or stops it. While it plays,
-  all that's to be rigged is backstage, unless it's still plugged in. No tick or change of plan
-  carries anything else there, but for the card's own gear (`Show.place_of` and `playing.stet`).
+- A set starts playing at the tick that first leaves it no cards, or at "They're playing" if it has
+  none left. It stops when that's taken back, or a set is finished or reopened. No change of plan or
+  lock starts or stops it. While it plays, all that's to be rigged is backstage, unless it's still
+  plugged in. No tick or change of plan carries anything else there, but for the card's own gear
+  (`Show.place_of` and `playing.stet`).
 - Only the next card can be ticked, and only the last one taken back, and each then changes the
   stage by just that card. Only the present set can be finished. Only the last finished one can be
   reopened, and just when it used no socket that's now dead. Locking changes just the locks that
   were named, and none in a finished set (`show.stet`).
 - No choice, swap or repair changes anything that's locked or in a finished set, or gives the
-  present band other gear and calls it rigged, though she can then tick that herself. None drops or
-  adds a player or an input, changes an instrument, or changes which sockets are dead, but for the
-  guest, socket or inputs that it was asked about. An input is left out only if the request names
-  it, and comes back only if the request is for that. A playing set keeps its cables and wedges
-  unless the request is one of the three that may change it. These too are checked on every call:
-  the searches aren't proved, and a proposal that broke a rule would be refused (`Show.revised` and
-  `news.stet`). Undo, Redo and Start over put back a whole day, locks and all.
+  present band other gear and calls it rigged, though she can then tick that herself. None touches
+  the running order. None drops or adds a player or an input, changes an instrument, or changes
+  which sockets are dead, but for the guest, socket or inputs that it was asked about. An input is
+  left out only if the request names it, and comes back only if the request is for that. A playing
+  set keeps its cables and wedges unless the request is one of the three that may change it. These
+  too are checked on every call: the searches aren't proved, and a proposal that broke a rule would
+  be refused (`Show.revised` and `news.stet`). Undo, Redo, Start over and New day replace the whole
+  day, locks and all.
+- Every day has one to eight bands, whose sets end after they start and don't overlap. A band is
+  added or retimed just when its times fit. Later sets then move by as much as its end if she asks,
+  and otherwise no other band changes (`timetable.stet`). That changes no choice and no finished
+  band (`Show.with_bands`). Reading the times that she types is only tested.
+- A band is cancelled just when it isn't finished, playing, ticked or the only one, and no lock is
+  on it or on rigging that has to go. The others keep their times, players and choices, but for just
+  that rigging (`Show.without_band`).
+- After a lineup, the band has just the players and inputs that she entered, each on a spot of their
+  own, and every other band and the fiddler have theirs. Nothing is newly left out. Locked choices,
+  finished sets and another band that's playing are left alone. This is checked on every call
+  (`Show.with_lineup`). That a lineup which fits is accepted is only tested.
+- None of those edits changes a ticked card, the names that it was ticked with, the stage or what a
+  finished set remembers, or starts or stops a set playing. None moves gear, but for what's to be
+  rigged behind a set that's playing (`Show.carries_on_from`). Nor does a choice or a repair change
+  those names. That the card's words use them is only tested.
+- A new day has just its band, a bare stage, all gear in the case and the same dead sockets
+  (`Show.new_day`).
 - Finishing a set leaves its ticked cards as they were, and those that were left, with gear where
   the plan had it then. No choice, swap or repair changes the ticked cards or that plan, nor does
   finishing or reopening a later set (`Show.finish` and `Show.has_same_past`). That the drawing and
@@ -182,30 +216,40 @@ panic.
   every band as the day opens and partway through its changeover, for four that are playing and the
   band after each, for the last band with dead sockets and a fiddler, and for three bands with locks
   as well (`search.tests`).
+- That a lineup is accepted when it fits. The test for room is compared with trying every patch, for
+  up to five inputs (`room.tests`), and bands that are emptied on drawn days get their lineups back
+  with nothing else changed. For one or two new inputs and up to two changes, the patch is compared
+  with an exhaustive search, for size and for time (`lining_up.tests`).
+- That new inputs aren't rigged, that new drums are locked with the kit, that a player who moves
+  keeps their choices, and that a refusal names what ran out.
+- That a lineup's preview comes within a second has only been measured by hand. On some 5,000 drawn
+  lineups for eight crowded bands, the slowest search took 0.15 s in Chromium, on a desktop machine.
 - That each reason is the right one, that lifting the locks that are named is enough, and that none
   of them could be kept.
 - The tables of what suits what and which wedge reaches where, the time estimates, saving, loading
   older saves, and Undo. That a save outlasts a killed browser has only been tried by hand.
 - All that's drawn and worded, and that each button asks the rules for the right thing. Page tests
   read back the cards, times, previews, sheets and drawing, and mute the wedges as the cards say.
-  They check that the screens agree on where gear is, that backing out lifts no lock, and that the
-  focus stays in view.
+  They check that the screens agree on where gear is, that backing out lifts no lock, that the focus
+  stays in view, and that the largest day fits a tablet either way up.
 - Where a card's own gear is once the card is taken back, while a set plays.
 - That it all works together. `whole_day.tests` plays random days of choosing, repairing, ticking,
-  unticking, finishing and reopening against a plain model of the stage box, the wedges and the
-  unplugged gear, and compares each swap with the exhaustive search.
+  unticking, finishing, reopening and editing bands against a plain model of the stage box, the
+  wedges and the unplugged gear, and compares each swap with the exhaustive search.
 
 ## The code
 
 In site/src, `rules/` has the rules and searches, and knows nothing of the page. `words/` turns their
-answers into text, `views/` draws them, and `state.stet` has all that changes.
+answers into text, `views/` draws them, and `state.stet` has all that changes. A lineup has a
+search of its own: `room.stet` says whether inputs fit, `fitting.stet` finds the fewest changes that
+make them fit, and `lining_up.stet` picks the patch.
 
-The dialogs, tabs, toasts, tooltips, shortcuts, icons, tables and Undo are Stet's own parts, over the
-starter's look. These were left out:
+The dialogs, tabs, toasts, tooltips, shortcuts, icons, tables, Undo and the field for a player's
+inputs are Stet's own parts, over the starter's look. These were left out:
 
-- menus and combobox, because the options need to be large and all in view, with their reasons, and
-  laid out like the stage box.
+- menus and combobox for gear, sockets and mixes, because the options need to be large and all in
+  view, with their reasons, and laid out like the stage box.
 - extra/zoomable and extra/panes, because the stage fits at one size, and a stray finger shouldn't
   move it.
-- extra/sortable, because the running order is fixed and the order of the cards is worked out.
+- extra/sortable, because the running order goes by the times, and the order of the cards is worked out.
 - extra/diff_view, because a preview compares choices, and that compares text.
