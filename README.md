@@ -177,10 +177,10 @@ Where the brief and the tickets were silent:
   too are checked on every call: the searches aren't proved, and a proposal that broke a rule would
   be refused (`Show.revised` and `news.stet`). Undo, Redo, Start over and New day replace the whole
   day, locks and all.
-- Every day has one to eight bands, whose sets end after they start and don't overlap. A band is
-  added or retimed just when its times fit. Later sets then move by as much as its end if she asks,
-  and otherwise no other band changes (`timetable.stet`). That changes no choice and no finished
-  band (`Show.with_bands`). Reading the times that she types is only tested.
+- Every day has one to eight bands, whose sets end after they start and don't overlap. Within that,
+  a band is added or retimed just when its times fit. Later sets then move by as much as its end if
+  she asks, and otherwise no other band changes (`timetable.stet`). That changes no choice, and is
+  refused for a finished band (`Show.with_bands`). Reading what she types is only tested.
 - A band is cancelled just when it isn't finished, playing, ticked or the only one, and no lock is
   on it or on rigging that has to go. The others keep their times, players and choices, but for just
   that rigging (`Show.without_band`).
@@ -239,8 +239,8 @@ panic.
 
 ## The code
 
-In site/src, `rules/` has the rules and searches, and knows nothing of the page. `words/` turns their
-answers into text, `views/` draws them, and `state.stet` has all that changes. A lineup has a
+In site/src, `rules/` has the rules and searches, and knows nothing of the page. `words/` turns
+their answers into text, `views/` draws them, and `state.stet` has all that changes. A lineup has a
 search of its own: `room.stet` says whether inputs fit, `fitting.stet` finds the fewest changes that
 make them fit, and `lining_up.stet` picks the patch.
 
@@ -251,5 +251,6 @@ inputs are Stet's own parts, over the starter's look. These were left out:
   view, with their reasons, and laid out like the stage box.
 - extra/zoomable and extra/panes, because the stage fits at one size, and a stray finger shouldn't
   move it.
-- extra/sortable, because the running order goes by the times, and the order of the cards is worked out.
+- extra/sortable, because the running order goes by the times, and the order of the cards is worked
+  out.
 - extra/diff_view, because a preview compares choices, and that compares text.
