@@ -14,8 +14,9 @@ are experimental, and it has only been tried in Chromium.
 
 The page opens on a sample day, as the first band comes off. Pick any set along the top.
 
-- **Cards** says what stays plugged in and what moves. Tap **Done** on each card, and the drawing of
-  the stage follows. When the band comes off, **Finish this set**.
+- **Cards** says what stays plugged in and what moves. Tap **Done** on each card, from the top or
+  as she gets to it, and the drawing of the stage follows. When the band comes off, **Finish this
+  set**.
 - **Patch** has each player's mic or direct box, socket and monitor mix. A free option says what
   time it would save or add over the day. A striped one says why it's unavailable, and a tap shows
   the smallest swap that frees it. The padlock keeps a choice as it is, and an input that's left out
@@ -41,6 +42,9 @@ hasn't made that one.
 - Following the cards turns one band's patch into exactly the next. If the plan changes halfway, the
   remaining cards start from where the cables and the gear are. A ticked card goes on saying where
   it put its gear, and gear that was rigged is still backstage if its input is given something else.
+- The present set's cards can be ticked in any order. The ticked ones are listed in her order, which
+  a finished set keeps, and those that are left follow from the stage as it now is, with the first
+  standing out. Only the card that she ticked last has **Not done**. A tick changes no choice.
 - During a changeover, gear that the band needs may be set aside. If a change of plan leaves any
   there or backstage for nobody, the last card says to put it in the case, which isn't timed.
 - A wedge that nobody is on is muted, and the card that next turns it says to unmute it.
@@ -102,6 +106,10 @@ hasn't made that one.
 
 Where the brief and the tickets were silent:
 
+- A card has no Done while its socket is still taken, or its gear is still plugged in elsewhere,
+  since a socket takes one cable and gear is in one place. It says what has to come out first, and
+  gets its Done as soon as that has.
+- After any tick, the focus goes to the first card that's left, which is brought into view.
 - The smallest swap changes the fewest other choices, up to four. Ties go to the plan that runs
   least late, and then to the quickest. A repair is built from such swaps, one displaced input at a
   time, so it may not be the smallest for the whole day.
