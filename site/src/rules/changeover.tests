@@ -65,3 +65,18 @@ test "doing the first card and asking again always arrives" (
 
   expect Set.of(progress.stage.plugs) == Set.of(to.plugs)
 }
+
+test "doing any card that can be done and asking again always arrives" (
+  before: List<(Few, Few, Bool)>,
+  after: List<(Few, Few, Bool)>,
+  picks: [u8; 12],
+) {
+  (from, to) = (crowded_patch(before), crowded_patch(after))
+  var progress = Progress(from)
+  for pick in picks[..from.plugs.size + to.plugs.size] {
+    ready = cards_between(progress.stage, to).filter(card => progress.stage.allows(card))
+    if not ready.is_empty() { progress.follow(ready[pick % ready.size]) }
+  }
+
+  expect Set.of(progress.stage.plugs) == Set.of(to.plugs)
+}

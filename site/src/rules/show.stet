@@ -293,31 +293,43 @@ pub fn Show.cost_of(self, sets: [SetIndex]) -> Cost {
   cost
 }
 
-// Does nothing unless this is the next card, so a second tap can't tick one that nobody has read.
+// Any of the present set's cards can be ticked, unless a cable that's still there is in its way.
+pub fn Show.can_tick(self, card: Card) -> Bool {
+  claim result
+    == (@present_set() is some(set)
+      and @cards_left(set).has(card)
+      and after_card(@progress.stage.wiring(), card) is not none)
+
+  // She can always work from the top.
+  claim if @present_set() is some(set) and @cards_left(set).first() == card { result }
+
+  @present_set() is some(set) and @cards_left(set).has(card) and @progress.stage.allows(card)
+}
+
+// Does nothing unless the card can be ticked, so a second tap can't tick it again.
 pub fn Show.tick(edit self, card: Card) {
   spec before = old self
-  spec is_next =
-    before.present_set() is some(present) and before.cards_left(present).first() == card
-  claim if not is_next { self == before }
-  claim if is_next {
+  spec is_ready = before.can_tick(card)
+  claim if not is_ready { self == before }
+  claim if is_ready {
     @progress.done == before.progress.done + [card]
       and after_card(before.progress.stage.wiring(), card) == some(@progress.stage.wiring())
   }
 
   // The card goes on saying what it said when it was ticked, as do those before it.
-  claim if is_next {
+  claim if is_ready {
     @trail.steps.last() is some(step)
       and @trail.steps == before.trail.steps + [step]
       and goes_on_rightly([step], before.lying(), @day.plan, @day.plan.finished)
       and @present_names() == before.present_names() + [@day.plan.names_in(@day.plan.finished)]
   }
 
-  claim if is_next {
+  claim if is_ready {
     every gear: Gear { handles(card, gear) or @is_carried_rightly(before, gear) }
   }
 
   // A set starts playing at the tick that first leaves it no cards.
-  claim if is_next and @present_set() is some(present) {
+  claim if is_ready and @present_set() is some(present) {
     @playing?.ticks
       == if before.playing is none and @cards_left(present).is_empty() {
         some(@progress.done.size)
@@ -329,7 +341,7 @@ pub fn Show.tick(edit self, card: Card) {
   claim @has_same_start(before)
 
   set = @present_set() else return
-  if @cards_left(set).first() != card { return }
+  if not @can_tick(card) { return }
   step = @lying().after(@day.plan, set, [card]).steps[0]
   @names = @ticked_names(set) + [@day.plan.names_in(set)]
   @progress.follow(card)

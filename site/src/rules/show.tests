@@ -13,13 +13,32 @@ test "only the brass band runs late, until its set is finished" {
   expect show.cost() == Cost { seconds_late: 0, seconds: 495 + 420 }
 }
 
-test "only the next card can be ticked, and only the last can be taken back" {
+test "cards are ticked once each, in her order, and only the last can be taken back" {
   var show = opening_show()
   cards = show.cards_left(1)
   for at in [1, 0, 0, 1] { show.tick(cards[at]) }
-  expect show.progress.done == cards[..2] and show.cards_left(1) == cards[2..]
-  for at in [0, 1, 1] { show.untick(cards[at]) }
-  expect show.progress.done == cards[..1] and show.cards_left(1) == cards[1..]
+  expect show.progress.done == [cards[1], cards[0]] and show.cards_left(1) == cards[2..]
+  for at in [1, 0, 0] { show.untick(cards[at]) }
+  expect show.progress.done == [cards[1]] and show.cards_left(1) == cards[..1] + cards[2..]
+}
+
+test "a card can't be ticked until its socket is free" {
+  var show = opening_show()
+  cards = show.cards_left(1)
+
+  // The acoustic guitar goes to socket 6, which the first card frees.
+  expect cards.filter(card => not show.can_tick(card)) == [cards[3]]
+  show.tick(cards[3])
+  expect show == opening_show()
+  for at in [0, 3] { show.tick(cards[at]) }
+  expect show.progress.done == [cards[0], cards[3]]
+}
+
+test "a later set's card can't be ticked, though nothing is in its way" {
+  var show = opening_show()
+  card = show.cards_left(2).first_where(it => it is :turn(:left, _)) else panic("Ines needs it")
+  show.tick(card)
+  expect show == opening_show()
 }
 
 test "a change of plan halfway leaves the done cards, and starts from where the cables are" {

@@ -49,11 +49,25 @@ pub fn Stage.follow(edit self, step: Step) {
   }
 }
 
+// Whether what the card picks up is there, and the holes that it fills are empty or its own.
+pub fn Stage.can_follow(self, step: Step) -> Bool {
+  match step.card {
+    :unplug(plug) => @holes.get(plug.socket) == plug
+    :move(from, to) => @holes.get(from.socket) == from
+      and @holes.all((hole, other) => other == from or not holes_of(to).has(hole))
+    :plug_in(plug) => @lying.has(plug.gear) and holes_of(plug).all(hole => not @holes.has(hole))
+    :turn(_, _) => true
+  }
+}
+
+fn holes_of(plug: Plug) -> List<Int> {
+  if plug.gear.kind == :stereo_box { [plug.socket, plug.socket + 1] } else { [plug.socket] }
+}
+
 fn Stage.push_in(edit self, plug: Plug) {
   expect @holes.all((_, other) => other.gear != plug.gear)
   @lying.swap_remove(plug.gear)
-  width = if plug.gear.kind == :stereo_box { 2 } else { 1 }
-  for hole in plug.socket..plug.socket + width {
+  for hole in holes_of(plug) {
     expect hole <= 16 and not @holes.has(hole)
     @holes[hole] = plug
   }

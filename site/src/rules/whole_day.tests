@@ -34,6 +34,9 @@ type Deed =
   | save_time(SampleSet)
   | tick(cards: SampleSet)
   | tick_all
+  // These go for cards from anywhere in the list, even ones that can't be done yet.
+  | tick_any(nth_left: u8)
+  | tick_all_from(nth_left: u8)
   | untick
   | finish
   | reopen
@@ -102,7 +105,7 @@ test "the rules hold through long days of second thoughts" (seed: u32) {
   for _ in 0..40 {
     (slot, option) = (u8(rng.below(256)), u8(rng.below(256)))
     set = sets[rng.below(sets.size)]
-    deeds.push(match rng.below(36) {
+    deeds.push(match rng.below(44) {
       0..=12 => :choose_late(slot, option)
       13..=18 => :tick(set)
       19..=20 => :untick
@@ -113,6 +116,8 @@ test "the rules hold through long days of second thoughts" (seed: u32) {
       29 => :add_fiddler(set)
       30 => :remove_fiddler(set)
       31..=34 => :tick_all
+      35..=40 => :tick_any(slot)
+      41..=42 => :tick_all_from(slot)
       else => :lock(slot)
     })
   }
@@ -150,7 +155,7 @@ test "the rules hold through days when the bands keep changing" (seed: u32) {
   for _ in 0..30 {
     (n, other, set) = (u8(rng.below(256)), u8(rng.below(256)), sets[rng.below(sets.size)])
     near = u8(rng.below(3))
-    deeds.push(match rng.below(36) {
+    deeds.push(match rng.below(39) {
       0..=9 => :change_bands(:line_up(near, n))
       10..=12 => :change_bands(:cancel(near))
       13..=16 => :change_bands(:add_band)
@@ -167,6 +172,8 @@ test "the rules hold through days when the bands keep changing" (seed: u32) {
       32 => :add_fiddler(set)
       33 => :lock_drums(set)
       34 => :save_time(set)
+      35..=36 => :tick_any(n)
+      37 => :tick_all_from(n)
       else => :lock(n)
     })
   }
@@ -223,8 +230,10 @@ fn Watch.carry_out(edit self, deed: Deed) {
     :add_fiddler(set) => @ask(:add_fiddler(set % plan.bands.size))
     :remove_fiddler(set) => @ask(:remove_fiddler(set % plan.bands.size))
     :save_time(set) => @ask(:save_time(set % plan.bands.size))
-    :tick(cards) => for _ in 0..=cards { @tick() }
-    :tick_all => for _ in 0..40 { @tick() }
+    :tick(cards) => for _ in 0..=cards { @tick(0) }
+    :tick_all => for _ in 0..40 { @tick(0) }
+    :tick_any(n) => @tick(n)
+    :tick_all_from(n) => for tries in 0..40 { @tick(Int(n) + tries) }
     :untick => @untick()
     :finish => @finish()
     :reopen => @reopen()
@@ -264,10 +273,17 @@ fn Watch.unannounce(edit self) {
   if @is_announced and @struck_up_at == @ticked.size { @struck_up_at = none }
 }
 
-fn Watch.tick(edit self) {
-  steps = @show.steps(@present() else return)
-  step = steps.get(@ticked.size) else return
+fn Watch.tick(edit self, nth_left: Int) {
+  before = copy @show
+  steps = before.steps(@present() else return)
+  step = nth(steps[@ticked.size..], nth_left) else return
   @show.tick(step.card)
+  expect @show.day == before.day
+  if not @seen(@finished).stage().can_follow(step) {
+    expect step != steps[@ticked.size] and @show == before
+    return
+  }
+
   @ticked.push(copy step)
   if @struck_up_at is none and @ticked.size == steps.size {
     (@struck_up_at, @is_announced) = (@ticked.size, false)
