@@ -8,8 +8,9 @@ import ../state
 import ../words/cards { card_detail, card_title, stray_detail }
 import ../words/names { duration, part_names, socket_numbers }
 
-// Only the next card can be ticked, and only the one that was just done can be taken back.
-pub type Standing = done | just_done | next | later
+// The next card can be ticked, and so can one that's ready, but one that's waiting has a cable in
+// its way. Only the card that was just done can be taken back. `later` is for a set that's to come.
+pub type Standing = done | just_done | next | ready | waiting | later
 
 pub view StayingCard(plugs: [Plug]) {
   <section class="staying" aria-label="Stays plugged in">
@@ -39,6 +40,7 @@ pub view LeftOutCard(set: SetIndex) {
 
 pub view StepCard(set: SetIndex, step: Step, start: Patch, earlier: [Card], standing: Standing) {
   live names = copy state.show.ticked_names(set).get(earlier.size) else state.plan.names_in(set)
+  live title = card_title(step.card, start, earlier)
 
   <li
     class="step {tone(step.card)} {standing.name}"
@@ -46,16 +48,21 @@ pub view StepCard(set: SetIndex, step: Step, start: Patch, earlier: [Card], stan
   >
     <div class="where"><Badges card={step.card}/></div>
     <div class="what">
-      <h3>{card_title(step.card, start, earlier)}</h3>
+      <h3>{@title}</h3>
       <p>{card_detail(step, @names, set > state.plan.finished)}</p>
     </div>
     <div class="act">
       <span class="time">{duration(seconds_for(step))}</span>
       match standing {
         :next => <button id="next-card" class="primary" on.click={tick(step.card)}>"Done"</button>
+        // With the key, a card that slides into this place gets a new button, which ignores the
+        // second half of a double tap.
+        :ready => <button key={step.card} aria-label="Done: {@title}" on.click={tick(step.card)}>
+          "Done"
+        </button>
         :just_done => <button on.click={untick(step.card)}>"Not done"</button>
         :done => <Icon name={icons.check}/>
-        :later => {}
+        :waiting | :later => {}
       }
     </div>
   </li>

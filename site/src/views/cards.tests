@@ -73,7 +73,7 @@ fn expect_agreement(tab: BrowserTab, set: Int) {
   var said = List<Text>()
   for viewed in [set + 1, set] {
     tab.click(css(".set strong", text: sample_bands[viewed].name))
-    said += tab.texts(css(".step.next, .step.later, .panel p, .backstage"))
+    said += tab.texts(css(".step:not(.done, .just_done), .panel p, .backstage"))
   }
 
   expect tab.count(css(".instrument:not(.awaited)")) == places.count(place => place == "on stage")

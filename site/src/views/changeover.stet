@@ -17,7 +17,11 @@ pub view Changeover(set: SetIndex) {
 
   fn standing(at: Size) -> Standing {
     if state.plan.is_finished(set) { return :done }
-    if state.show.present_set() != set or at > @done { return :later }
+    if state.show.present_set() != set { return :later }
+    if at > @done {
+      return if state.show.can_tick(@all_cards[at]) { :ready } else { :waiting }
+    }
+
     if at == @done { return :next }
     if at + 1 == @done and not state.show.is_just_announced() { :just_done } else { :done }
   }

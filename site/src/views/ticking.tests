@@ -1,0 +1,159 @@
+// Ticking the cards in the order in which she does them.
+import test_tabs { BrowserTab, css, open_tab }
+import ./helpers { view_band }
+
+with test_tabs
+
+const kite_cards: List<Text> = [
+  "Unplug KM 184 B", "Unplug KMS 105", "Hand over Active DI A", "Repatch Active DI B",
+  "Carry SM58 A",
+  "Plug in Stereo DI A", "Plug in e609", "Plug in SM58 B",
+  "Mute the left wedge", "Unmute and turn the right wedge", "Turn the back right wedge",
+]
+
+fn tick(tab: BrowserTab, title: Str) {
+  tab.click(if tab.texts(css(".next h3")) == [title] { "Done" } else { "Done: {title}" })
+}
+
+fn titles(tab: BrowserTab) -> List<Text> { tab.texts(css(".step h3")) }
+
+fn headed_by(ticked: List<Text>) -> List<Text> {
+  ticked + kite_cards.filter(title => not ticked.has(title))
+}
+
+fn done_buttons(tab: BrowserTab) -> Int { tab.count(css(".step button", text: "Done")) }
+
+// The drawing's cables, as their classes and shapes.
+fn cables(tab: BrowserTab) -> List<Text?> {
+  List
+    .filled_by(tab.count(css(".lead")), at => "svg > :nth-child({at + 1} of .lead)")
+    .flat_map(lead => [tab.attribute(css(lead), "class"), tab.attribute(css("{lead} path"), "d")])
+}
+
+// How many players each wedge faces.
+fn listeners(tab: BrowserTab) -> List<Int> {
+  List.filled_by(5, at => tab.count(css("svg > :nth-child({at + 1} of .wedge) .sound")))
+}
+
+test "the last card is ticked first, and only its wedge changes" {
+  tab = open_tab("/")
+  before = cables(tab)
+  expect listeners(tab) == [1, 1, 0, 1, 1]
+  tick(tab, "Turn the back right wedge")
+  expect titles(tab) == headed_by(["Turn the back right wedge"])
+  expect tab.texts(css(".just_done :is(h3, button)")) == ["Turn the back right wedge", "Not done"]
+  expect tab.texts(css(".next h3")) == ["Unplug KM 184 B"]
+  expect listeners(tab) == [1, 1, 0, 1, 2] and cables(tab) == before
+  expect tab.texts(css(".estimate strong")) == ["8 min"] and tab.texts(css(".now")) == ["Now"]
+  expect tab.count(css(".bar .spent")) == 1 and tab.count(css(".bar .spent.monitor")) == 1
+}
+
+fn entry_for_sm58_b(tab: BrowserTab) -> Text {
+  tab.click("Gear")
+  entry = copy tab.texts(css(".entry"))[8 * 6 + 1]
+  tab.click("Cards")
+  entry
+}
+
+test "ticked cards head the list in her order, outlast a reload, and are taken back last first" {
+  tab = open_tab("/")
+  began = tab.texts(css(".step"))
+  expect entry_for_sm58_b(tab) == "Ansel’s vocal socket 15 Now in the case"
+  for title in ["Plug in SM58 B", "Unplug KMS 105"] { tick(tab, title) }
+  for _ in 0..2 {
+    expect titles(tab) == headed_by(["Plug in SM58 B", "Unplug KMS 105"])
+    expect tab.texts(css(".just_done h3")) == ["Unplug KMS 105"] and tab.count("Not done") == 1
+    expect entry_for_sm58_b(tab) == "Ansel’s vocal socket 15"
+    tab.reload()
+  }
+
+  for _ in 0..2 { tab.click("Not done") }
+  expect tab.texts(css(".step")) == began
+}
+
+test "a tick from the middle is undone and redone" {
+  tab = open_tab("/")
+  tick(tab, "Plug in e609")
+  tab.click("Undo")
+  expect titles(tab) == kite_cards and tab.is_disabled("Undo")
+  tab.click("Redo")
+  expect titles(tab) == headed_by(["Plug in e609"])
+}
+
+test "rigged gear that's plugged in first is still said to come from backstage" {
+  tab = open_tab("/")
+  tick(tab, "Plug in Stereo DI A")
+  for _ in 0..10 {
+    expect tab.texts(css(".step:first-child :is(p, .time)"))
+      == ["For Felix’s keys, back right. It’s rigged and waiting backstage.", "20 s"]
+    expect tab.texts(css(".now")) == ["Now"]
+    tab.click("Done")
+  }
+
+  expect titles(tab) == headed_by(["Plug in Stereo DI A"]) and tab.texts(css(".now")) == ["Playing"]
+  expect tab.texts(css(".panel .backstage"))
+    == ["Going backstage now, to be rigged for Dolores Tide: Clip-on A"]
+}
+
+test "a card that was ticked early keeps its socket when the plan changes" {
+  tab = open_tab("/")
+  tick(tab, "Plug in e609")
+  for button in [
+    "Patch",
+    "Mika’s guitar amp: socket 12",
+    css(".tile strong", text: "16"),
+    "Cards",
+  ] {
+    tab.click(button)
+  }
+
+  expect tab.texts(css(".just_done :is(.jack, h3)")) == ["12", "Plug in e609"]
+  expect tab.texts(css(".estimate strong")) == ["8 min 20 s"]
+  tick(tab, "Repatch e609")
+  expect tab.texts(css(".just_done :is(.jack, h3)")) == ["12", "16", "Repatch e609"]
+}
+
+test "a finished set keeps her order, and only the present set has Done" {
+  tab = open_tab("/")
+  tick(tab, "Carry SM58 A")
+  for button in ["Finish this set", "Finish anyway"] { tab.click(button) }
+  expect titles(tab).size == 7 and done_buttons(tab) == 7
+  expect tab.texts(css(".estimate strong")) == ["6 min 5 s"]
+  view_band(tab, "Kite Hospital")
+  expect titles(tab) == headed_by(["Carry SM58 A"]) and tab.count(css(".step button")) == 0
+  view_band(tab, "Tin Roof Parade")
+  expect not titles(tab).is_empty() and tab.count(css(".step button")) == 0
+}
+
+test "a set that's ticked from the bottom plays from the tick of its top card" {
+  tab = open_tab("/")
+  for button in ["Finish this set", "Finish anyway"] { tab.click(button) }
+  backwards = titles(tab).reversed()
+  expect backwards.size == 7 and backwards.last() == "Unplug Active DI B"
+  for title in backwards {
+    expect tab.texts(css(".now")) == ["Now"]
+    tick(tab, title)
+  }
+
+  expect titles(tab) == backwards and tab.texts(css(".now")) == ["Playing"]
+  tab.click("Not done")
+  expect tab.texts(css(".now")) == ["Now"]
+  expect tab.texts(css(":is(.done, .just_done) h3")) == backwards[..6]
+}
+
+test "a card has no Done while its socket is taken" {
+  tab = open_tab("/")
+  expect tab.texts(css(".step:not(:has(button)) h3")) == ["Repatch Active DI B"]
+  for title in ["Unplug KM 184 B", "Repatch Active DI B"] { tick(tab, title) }
+  expect titles(tab) == headed_by(["Unplug KM 184 B", "Repatch Active DI B"])
+}
+
+test "a double tap on a card in the middle ticks just that card" {
+  tab = open_tab("/")
+
+  // The window is too tall to scroll, so the card above slides under her finger.
+  tab.resize(1180, 2400)
+  _ = tab.bounding_box("Done")
+  tab.double_click("Done: Plug in e609")
+  expect tab.texts(css(":is(.done, .just_done) h3")) == ["Plug in e609"]
+}
