@@ -66,6 +66,20 @@ test "doing the first card and asking again always arrives" (
   expect Set.of(progress.stage.plugs) == Set.of(to.plugs)
 }
 
+test "a card that can't be done yet waits only for cables that earlier cards pick up" (
+  before: List<(Few, Few, Bool)>,
+  after: List<(Few, Few, Bool)>,
+) {
+  from = crowded_patch(before)
+  cards = cards_between(from, crowded_patch(after))
+  for at, card in cards {
+    expect from.in_the_way_of(card).is_empty() == from.allows(card)
+    for plug in from.in_the_way_of(card) {
+      expect cards[..at].any(earlier => earlier is :unplug(it) | :move(it, _) and it == plug)
+    }
+  }
+}
+
 test "doing any card that can be done and asking again always arrives" (
   before: List<(Few, Few, Bool)>,
   after: List<(Few, Few, Bool)>,

@@ -107,6 +107,15 @@ pub fn Patch.allows(self, card: Card) -> Bool {
   }
 }
 
+// The cables that have a socket or the gear that this card needs.
+pub fn Patch.in_the_way_of(self, card: Card) -> List<Plug> {
+  match card {
+    :move(from, to) => @plugs.filter(other => other != from and not other.fits_beside(to))
+    :plug_in(plug) => @plugs.filter(other => not other.fits_beside(plug))
+    :unplug(_) | :turn(_, _) => []
+  }
+}
+
 pub fn Patch.follow(edit self, card: Card) {
   proved require @allows(card)
   claim after_card((old self).wiring(), card) == some(@wiring())

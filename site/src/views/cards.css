@@ -42,6 +42,7 @@ p { margin: 0.1rem 0 0; color: var(--soft-ink); }
 }
 
 .what { flex: 1; min-width: 0; }
+.wait { color: var(--soft-ink); }
 .act { display: grid; justify-items: end; gap: 0.2rem; }
 .act button { scroll-margin-block: 12rem; }
 .act .primary { min-width: 5.5rem; font-size: 1.15rem; }

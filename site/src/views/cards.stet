@@ -5,7 +5,7 @@ import ../rules/patch { Card, Patch, Plug }
 import ../rules/timing { seconds_for }
 import ../rules/trail { Step }
 import ../state
-import ../words/cards { card_detail, card_title, stray_detail }
+import ../words/cards { card_detail, card_title, stray_detail, waiting_detail }
 import ../words/names { duration, part_names, socket_numbers }
 
 // The next card can be ticked, and so can one that's ready, but one that's waiting has a cable in
@@ -50,6 +50,9 @@ pub view StepCard(set: SetIndex, step: Step, start: Patch, earlier: [Card], stan
     <div class="what">
       <h3>{@title}</h3>
       <p>{card_detail(step, @names, set > state.plan.finished)}</p>
+      if standing == :waiting {
+        <b class="wait">{waiting_detail(state.show.progress.stage.in_the_way_of(step.card))}</b>
+      }
     </div>
     <div class="act">
       <span class="time">{duration(seconds_for(step))}</span>

@@ -141,11 +141,40 @@ test "a set that's ticked from the bottom plays from the tick of its top card" {
   expect tab.texts(css(":is(.done, .just_done) h3")) == backwards[..6]
 }
 
-test "a card has no Done while its socket is taken" {
+test "a card has no Done while its socket is taken, and says what it waits for" {
   tab = open_tab("/")
   expect tab.texts(css(".step:not(:has(button)) h3")) == ["Repatch Active DI B"]
-  for title in ["Unplug KM 184 B", "Repatch Active DI B"] { tick(tab, title) }
+  expect tab.texts(css(".wait")) == ["Wait until KM 184 B is out of 6."]
+  tick(tab, "Unplug KM 184 B")
+  expect tab.count(css(".wait")) == 0
+  tick(tab, "Repatch Active DI B")
   expect titles(tab) == headed_by(["Unplug KM 184 B", "Repatch Active DI B"])
+
+  // Drums trade sockets for the brass band, but nothing is waited for until their turn comes.
+  view_band(tab, "Tin Roof Parade")
+  expect tab.count(css(".wait")) == 0
+}
+
+test "when two cables trade sockets, the one that's set aside can't go back in until it's out" {
+  tab = open_tab("/")
+  for button in [
+    "Patch", "Noor’s bass: socket 4", css(".tile strong", text: "5"),
+    "Ansel’s acoustic guitar: socket 6", css(".tile strong", text: "4"), "Cards",
+  ] {
+    tab.click(button)
+  }
+
+  expect tab.texts(css(".waiting :is(h3, .wait)")) == [
+    "Repatch Active DI B",
+    "Wait until Active DI A is out of 4.",
+    "Plug in Active DI A",
+    "Wait until Active DI A is out of 4 and Active DI B is out of 5.",
+  ]
+  tick(tab, "Unplug Active DI A")
+  expect tab.texts(css(".wait")) == ["Wait until Active DI B is out of 5."]
+  for title in ["Repatch Active DI B", "Plug in Active DI A"] { tick(tab, title) }
+  expect tab.texts(css(".just_done :is(p, .time)"))
+    == ["For Noor’s bass, back left. You unplugged it earlier.", "40 s"]
 }
 
 test "a double tap on a card in the middle ticks just that card" {

@@ -1,5 +1,5 @@
 // What each card says.
-import ./names { listed }
+import ./names { listed, socket_numbers }
 import ../rules/gear { Gear }
 import ../rules/patch { Card, Patch, Plug }
 import ../rules/plan { Names }
@@ -30,6 +30,13 @@ pub fn card_detail(step: Step, names: Names, is_later: Bool) -> Text {
     :turn(_, toward) if toward.is_empty() => "Nobody in this band is on it."
     :turn(_, toward) => "Toward {listed(toward.map(spot => listener(names, spot)))}."
   }
+}
+
+pub fn waiting_detail(in_the_way: [Plug]) -> Text {
+  outs = in_the_way
+    .sorted_by(plug => plug.socket)
+    .map(plug => "{plug.gear.label} is out of {socket_numbers(plug.source, plug.socket)}")
+  "Wait until {listed(outs)}."
 }
 
 pub fn stray_detail(gear: Gear, place: Place) -> Text {
