@@ -276,7 +276,7 @@ dialog.roomy-form { width: 46rem; }
     padding: 0.5rem;
     background: var(--paper);
   }
-  #next-card { scroll-margin-top: 42rem; }
+  #next-card, .pile .step .act button { scroll-margin-top: 42rem; }
 }
 
 @media (max-width: 520px) {

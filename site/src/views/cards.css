@@ -44,8 +44,8 @@ p { margin: 0.1rem 0 0; color: var(--soft-ink); }
 .what { flex: 1; min-width: 0; }
 .wait { color: var(--soft-ink); }
 .act { display: grid; justify-items: end; gap: 0.2rem; }
-.act button { scroll-margin-block: 12rem; }
-.act .primary { min-width: 5.5rem; font-size: 1.15rem; }
+.act button { min-width: 5.5rem; scroll-margin-block: 12rem; }
+.act .primary { font-size: 1.15rem; }
 .time { color: var(--soft-ink); white-space: nowrap; }
 
 .wedge {

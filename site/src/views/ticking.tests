@@ -1,5 +1,5 @@
 // Ticking the cards in the order in which she does them.
-import test_tabs { BrowserTab, css, open_tab }
+import test_tabs { BrowserTab, css, open_tab, wait }
 import ./helpers { view_band }
 
 with test_tabs
@@ -185,4 +185,42 @@ test "a double tap on a card in the middle ticks just that card" {
   _ = tab.bounding_box("Done")
   tab.double_click("Done: Plug in e609")
   expect tab.texts(css(":is(.done, .just_done) h3")) == ["Plug in e609"]
+}
+
+test "a double tap ticks one card when the page scrolls under her finger" {
+  set_time_limit(120s)
+  (width, height) = each((1024, 768), (768, 1024))
+  tab = open_tab("/")
+  tab.resize(width, height)
+  _ = tab.bounding_box("Done")
+  for ticks in 1..=11 {
+    tab.double_click(if ticks is 2 | 4 | 6 { css(".step:last-child button") } else { "Done" })
+    expect tab.count(css(".step:is(.done, .just_done)")) == ticks
+    wait(1s)
+  }
+}
+
+// On an upright tablet, the cards scroll under the drawing. A page scrolls by whole pixels.
+fn is_in_view(tab: BrowserTab, target: Str, height: Int) -> Bool {
+  (box, drawing) = (tab.bounding_box(target), tab.bounding_box(css(".overview")))
+  top = if box.x < drawing.x + drawing.width { drawing.y + drawing.height } else { 0.0 }
+  top <= box.y and (box.y + box.height).round() <= F64(height)
+}
+
+test "the keyboard reaches each Done in view, and goes back to the top after a tick" {
+  set_time_limit(120s)
+  (width, height) = each((1024, 768), (768, 1024), (820, 1180))
+  tab = open_tab("/")
+  tab.resize(width, height)
+  tab.press_in("Done", "enter")
+  for (key, times) in [("tab", 9), ("shift+tab", 10), ("tab", 10), ("enter", 10)] {
+    for _ in 0..times {
+      tab.press(key)
+      expect is_in_view(tab, css(":focus"), height)
+      expect key != "enter" or is_in_view(tab, "Not done", height)
+    }
+  }
+
+  expect titles(tab) == headed_by(["Unplug KM 184 B", "Turn the back right wedge"])
+  expect tab.texts(css(".now")) == ["Playing"]
 }
