@@ -11,6 +11,9 @@ pub fn cards_between(from: Patch, to: Patch) -> List<Card> {
 
   // Nobody is ever sent to pull out a cable that's already right.
   claim spares(result, to)
+
+  // Nor to pull out one that another card has to plug in first.
+  claim picks_only_from(result, from)
   claim terminates
 
   var rehearsal = Progress(from)
@@ -35,19 +38,35 @@ spec fn spares(cards: [Card], patch: Patch) -> Bool {
   }
 }
 
+spec fn picks_only_from(cards: [Card], patch: Patch) -> Bool {
+  every card in cards {
+    if card is :unplug(plug) | :move(plug, _) { patch.plugs.has(plug) }
+  }
+}
+
+// So far, only cables that were there at the start have been picked up, and each that has been put
+// down is right.
+spec fn is_direct(rehearsal: Progress, to: Patch) -> Bool {
+  spares(rehearsal.done, to)
+    and picks_only_from(rehearsal.done, rehearsal.start)
+    and every plug in rehearsal.stage.plugs {
+      rehearsal.start.plugs.has(plug) or to.plugs.has(plug)
+    }
+}
+
 spec fn is_all_wanted(stage: Patch, to: Patch) -> Bool {
   every plug in stage.plugs { to.plug_for(plug.gear) is not none }
 }
 
 // Unplugs the gear that the next band has no use for.
 fn strike(edit rehearsal: Progress, to: Patch) {
-  proved require spares(rehearsal.done, to)
-  claim rehearsal.start == old rehearsal.start and spares(rehearsal.done, to)
+  proved require is_direct(rehearsal, to)
+  claim rehearsal.start == old rehearsal.start and is_direct(rehearsal, to)
   claim is_all_wanted(rehearsal.stage, to)
 
   while next_to_strike(rehearsal.stage, to) is some(unwanted) {
     decreases rehearsal.stage.plugs.size
-    invariant rehearsal.start == old rehearsal.start and spares(rehearsal.done, to)
+    invariant rehearsal.start == old rehearsal.start and is_direct(rehearsal, to)
 
     rehearsal.follow(:unplug(unwanted))
   }
@@ -58,13 +77,13 @@ fn next_to_strike(stage: Patch, to: Patch) -> Plug? {
 }
 
 fn place_gear(edit rehearsal: Progress, to: Patch) {
-  proved require spares(rehearsal.done, to) and is_all_wanted(rehearsal.stage, to)
-  claim rehearsal.start == old rehearsal.start and spares(rehearsal.done, to)
+  proved require is_direct(rehearsal, to) and is_all_wanted(rehearsal.stage, to)
+  claim rehearsal.start == old rehearsal.start and is_direct(rehearsal, to)
   claim every plug: Plug { rehearsal.stage.plugs.has(plug) == to.plugs.has(plug) }
 
   while next_to_place(rehearsal.stage, to) is some(wanted) {
     decreases (missing_count(rehearsal.stage, to.plugs), rehearsal.stage.plugs.size)
-    invariant rehearsal.start == old rehearsal.start and spares(rehearsal.done, to)
+    invariant rehearsal.start == old rehearsal.start and is_direct(rehearsal, to)
     invariant is_all_wanted(rehearsal.stage, to)
 
     spec before = rehearsal.stage
@@ -114,8 +133,8 @@ fn in_the_way(stage: Patch, wanted: Plug) -> Plug? {
 }
 
 fn turn_wedges(edit rehearsal: Progress, to: Patch) {
-  proved require spares(rehearsal.done, to)
-  claim rehearsal.start == old rehearsal.start and spares(rehearsal.done, to)
+  proved require is_direct(rehearsal, to)
+  claim rehearsal.start == old rehearsal.start and is_direct(rehearsal, to)
   claim rehearsal.stage.plugs == old rehearsal.stage.plugs
   claim every feed: Feed { rehearsal.stage.feeds.has(feed) == to.feeds.has(feed) }
 

@@ -13,8 +13,8 @@ import ./plan { Input, Names, Part, Plan, Player, SetCount, Subject }
 import ./playing { Playing }
 import ./progress { Progress }
 import ./stagehand {
-  after_card, after_cards, goes_on_rightly, handles, is_rigged, is_same, lies_at, lists_strays,
-  picks_up,
+  after_card, after_cards, goes_on_rightly, handles, is_rigged, is_same, lies_at, lies_still,
+  lists_strays, picks_up,
 }
 import ./timing { total_seconds }
 import ./trail { Place, Step, Trail }
@@ -324,6 +324,18 @@ pub fn Show.tick(edit self, card: Card) {
       and @present_names() == before.present_names() + [@day.plan.names_in(@day.plan.finished)]
   }
 
+  // Its place, and so its time, are those that it was listed with, wherever it stood in the list.
+  claim if is_ready and before.present_set() is some(present) {
+    @trail.steps.last() is some(step) and before.trail_left(present).steps.has(step)
+  }
+
+  // No tick pulls out a cable that the band wants.
+  claim if before.present_set() is some(present) {
+    every plug in Patch.of(@day, present).plugs {
+      if before.progress.stage.plugs.has(plug) { @progress.stage.plugs.has(plug) }
+    }
+  }
+
   claim if is_ready {
     every gear: Gear { handles(card, gear) or @is_carried_rightly(before, gear) }
   }
@@ -342,12 +354,28 @@ pub fn Show.tick(edit self, card: Card) {
 
   set = @present_set() else return
   if not @can_tick(card) { return }
-  step = @lying().after(@day.plan, set, [card]).steps[0]
+  step = @listed_step(set, card)
   @names = @ticked_names(set) + [@day.plan.names_in(set)]
   @progress.follow(card)
   @trail.steps.push(step)
   @playing = @playing.map(playing => playing.after(card).rigged(@day.plan, @progress.stage))
   @play_if_ready()
+}
+
+// A card that can be done now has the right place for its gear, even without the cards above it,
+// since none of those puts that gear down.
+fn Show.listed_step(self, set: SetIndex, card: Card) -> Step {
+  proved require @present_set() == set and @can_tick(card)
+  claim result.card == card and @trail_left(set).steps.has(result)
+  claim goes_on_rightly([result], @lying(), @day.plan, set)
+
+  left = @trail_left(set)
+  at = left.steps.find_where(step => step.card == card) else panic("each card has a step")
+  if card is :plug_in(plug) {
+    proof lies_still(left.start, left.steps[..at], plug.gear)
+  }
+
+  left.steps[at]
 }
 
 fn Show.play_if_ready(edit self) {

@@ -86,6 +86,13 @@ pub spec fn lies_at(start: Map<Gear, Place>, steps: [Step], gear: Gear) -> Place
   lies_at(start, steps[..steps.size - 1], gear)
 }
 
+pub proof fn lies_still(start: Map<Gear, Place>, steps: [Step], gear: Gear) {
+  claim lies_at(start, steps, gear) == lies_at(start, [], gear)
+    or any step in steps { step.card is :unplug(plug) and plug.gear == gear }
+
+  if steps.size > 0 { lies_still(start, steps[..steps.size - 1], gear) }
+}
+
 spec fn is_needed(gear: Gear, plan: Plan, set: Int) -> Bool {
   any input in plan.inputs { input.gear == gear and input.set == set }
 }
