@@ -141,6 +141,32 @@ test "a set that's ticked from the bottom plays from the tick of its top card" {
   expect tab.texts(css(":is(.done, .just_done) h3")) == backwards[..6]
 }
 
+test "every card keeps its words through a day that's ticked from the bottom" {
+  set_time_limit(120s)
+  tab = open_tab("/")
+  for _ in 0..5 {
+    while tab.texts(css(".step:is(.next, .ready) h3")).last() is some(title) {
+      said = tab.texts(css(".step:is(.next, .ready) :is(.where, .what, .time)"))
+      tick(tab, title)
+      expect tab.texts(css(".just_done :is(.where, .what, .time)")) == said[said.size - 3..]
+    }
+
+    expect tab.texts(css(".now")) == ["Playing"]
+    tab.click("Finish this set")
+  }
+}
+
+test "a wedge that was muted early is unmuted if it's wanted after all" {
+  tab = open_tab("/")
+  tick(tab, "Mute the left wedge")
+  for button in ["Patch", "Ansel’s monitor: Mix 2", css(".tile strong", text: "Mix 1"), "Cards"] {
+    tab.click(button)
+  }
+
+  tick(tab, "Unmute and turn the left wedge")
+  expect titles(tab)[..2] == ["Mute the left wedge", "Unmute and turn the left wedge"]
+}
+
 test "a card has no Done while its socket is taken, and says what it waits for" {
   tab = open_tab("/")
   expect tab.texts(css(".step:not(:has(button)) h3")) == ["Repatch Active DI B"]
