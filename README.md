@@ -42,9 +42,10 @@ hasn't made that one.
 - Following the cards turns one band's patch into exactly the next. If the plan changes halfway, the
   remaining cards start from where the cables and the gear are. A ticked card goes on saying where
   it put its gear, and gear that was rigged is still backstage if its input is given something else.
-- The present set's cards can be ticked in any order. The ticked ones are listed in her order, which
-  a finished set keeps, and those that are left follow from the stage as it now is, with the first
-  standing out. Only the card that she ticked last has **Not done**. A tick changes no choice.
+- The present set's cards can be ticked in any order that the stage allows. The ticked ones are
+  listed in her order, which a finished set keeps. Those that are left follow from the stage as it
+  now is, and the first stands out. Only the card that she ticked last has **Not done**. A tick
+  changes no choice.
 - During a changeover, gear that the band needs may be set aside. If a change of plan leaves any
   there or backstage for nobody, the last card says to put it in the case, which isn't timed.
 - A wedge that nobody is on is muted, and the card that next turns it says to unmute it.
@@ -172,10 +173,15 @@ Where the brief and the tickets were silent:
   lock starts or stops it. While it plays, all that's to be rigged is backstage, unless it's still
   plugged in. No tick or change of plan carries anything else there, but for the card's own gear
   (`Show.place_of` and `playing.stet`).
-- Only the next card can be ticked, and only the last one taken back, and each then changes the
-  stage by just that card. Only the present set can be finished. Only the last finished one can be
-  reopened, and just when it used no socket that's now dead. Locking changes just the locks that
-  were named, and none in a finished set (`show.stet`).
+- A card can be ticked just when it's one of those left for the present set, and can be done on the
+  stage as it is. The first always can (`Show.can_tick`). It goes after those ticked before it, with
+  the place for its gear that it was listed with. No tick changes a choice, or pulls out a cable
+  that the band wants. Only the last card ticked can be taken back, and either step changes the
+  stage by just that card (`Show.tick` and `Show.untick`). That a card's wording is the same once
+  it's ticked is only tested.
+- Only the present set can be finished. Only the last finished one can be reopened, and just when it
+  used no socket that's now dead. Locking changes just the locks that were named, and none in a
+  finished set (`show.stet`).
 - No choice, swap or repair changes anything that's locked or in a finished set, or gives the
   present band other gear and calls it rigged, though she can then tick that herself. None touches
   the running order. None drops or adds a player or an input, changes an instrument, or changes
@@ -240,10 +246,12 @@ panic.
   read back the cards, times, previews, sheets and drawing, and mute the wedges as the cards say.
   They check that the screens agree on where gear is, that backing out lifts no lock, that the focus
   stays in view, and that the largest day fits a tablet either way up.
+- That ticking in any order comes to an end, that a card which has to wait names the cables in its
+  way, and that a double tap ticks one card.
 - Where a card's own gear is once the card is taken back, while a set plays.
-- That it all works together. `whole_day.tests` plays random days of choosing, repairing, ticking,
-  unticking, finishing, reopening and editing bands against a plain model of the stage box, the
-  wedges and the unplugged gear, and compares each swap with the exhaustive search.
+- That it all works together. `whole_day.tests` plays random days of choosing, repairing, ticking in
+  any order, unticking, finishing, reopening and editing bands against a plain model of the stage
+  box, the wedges and the unplugged gear, and compares each swap with the exhaustive search.
 
 ## The code
 
@@ -259,6 +267,6 @@ inputs are Stet's own parts, over the starter's look. These were left out:
   view, with their reasons, and laid out like the stage box.
 - extra/zoomable and extra/panes, because the stage fits at one size, and a stray finger shouldn't
   move it.
-- extra/sortable, because the running order goes by the times, and the order of the cards is worked
-  out.
+- extra/sortable, because the running order goes by the times, and the cards go by her ticks and then
+  by what's worked out.
 - extra/diff_view, because a preview compares choices, and that compares text.
