@@ -267,6 +267,6 @@ inputs are Stet's own parts, over the starter's look. These were left out:
   view, with their reasons, and laid out like the stage box.
 - extra/zoomable and extra/panes, because the stage fits at one size, and a stray finger shouldn't
   move it.
-- extra/sortable, because the running order goes by the times, and the cards go by her ticks and then
-  by what's worked out.
+- extra/sortable, because the running order goes by the times, and the cards go by her ticks and
+  then by what's worked out.
 - extra/diff_view, because a preview compares choices, and that compares text.

@@ -83,6 +83,8 @@ fn place_gear(edit rehearsal: Progress, to: Patch) {
 
   while next_to_place(rehearsal.stage, to) is some(wanted) {
     decreases (missing_count(rehearsal.stage, to.plugs), rehearsal.stage.plugs.size)
+
+    // Each cable that's put down is right, so it's never in the way of a later one.
     invariant rehearsal.start == old rehearsal.start and is_direct(rehearsal, to)
     invariant is_all_wanted(rehearsal.stage, to)
 

@@ -176,7 +176,7 @@ test "a card has no Done while its socket is taken, and says what it waits for" 
   tick(tab, "Repatch Active DI B")
   expect titles(tab) == headed_by(["Unplug KM 184 B", "Repatch Active DI B"])
 
-  // Drums trade sockets for the brass band, but nothing is waited for until their turn comes.
+  // The brass band's cables are in each other's way too, but their turn hasn't come.
   view_band(tab, "Tin Roof Parade")
   expect tab.count(css(".wait")) == 0
 }
