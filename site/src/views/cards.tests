@@ -76,6 +76,8 @@ fn expect_agreement(tab: BrowserTab, set: Int) {
     said += tab.texts(css(".step:not(.done, .just_done), .panel p, .backstage"))
   }
 
+  // What a card is waiting for is about other gear than its own.
+  said = said.flat_map(text => text.split_text("Wait until").map(part => "{part}"))
   expect tab.count(css(".instrument:not(.awaited)")) == places.count(place => place == "on stage")
   tab.click("Patch")
   tab.click(css(".player:first-of-type .line:nth-child(3) .gear"))
@@ -84,7 +86,7 @@ fn expect_agreement(tab: BrowserTab, set: Int) {
   for (place, phrase) in [
     ("in the case", "It’s in the case"), ("set aside", " is set aside"),
     ("backstage", "It’s rigged"), ("backstage", " is backstage"), ("backstage", "Backstage"),
-    ("backstage", "backstage now"), ("on stage", " On "),
+    ("backstage", "backstage now"), ("on stage", " On "), ("on stage", " is out of "),
   ] {
     expect_named_are(place, said.filter(text => text.contains(phrase)), places)
   }

@@ -53,8 +53,8 @@ test "when the present band is cancelled, gear stays where it is" {
   expect estimate(tab, "Dolores Tide") == "8 min 40 s of the 65 min gap" and tab.is_visible("Done")
   cards = tab.texts(css(".step"))
   for words in [
-    "Plug in Clip-on A For Ines’s sax, front left. It’s in the case. 1 min",
-    "Plug in Stereo DI A For Booker’s keys, back right. It’s rigged and waiting backstage. 20 s",
+    "Plug in Clip-on A For Ines’s sax, front left. It’s in the case. Wait until Active DI B is out of 5. 1 min",
+    "Plug in Stereo DI A For Booker’s keys, back right. It’s rigged and waiting backstage. 20 s Done",
   ] {
     expect cards.any(card => card.ends_with(words))
   }
