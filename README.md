@@ -146,80 +146,103 @@ Where the brief and the tickets were silent:
 
 ## What's proved
 
-- In every plan that the page can hold, no gear is in two places during a set, no socket has two
-  cables, gear that needs power has it, no stereo pair crosses the end of a bank, and no unfinished
-  set is on a dead socket. This is checked on every change and on loading. The proof is that the
-  check ensures those things, and that no code can get round it (`day.stet`). It's about the plan,
-  and not about where a card says to find gear.
-- For any two patches, the list of cards comes to an end, each card can be done when its turn comes,
-  and together they make exactly the second patch, wedges included. No gear or socket is used twice
-  along the way, and no card pulls out a cable that's already right. Unlike the rule above, this
-  needs no check at run time (`changeover.stet`, in the terms of `stagehand.stet`).
-- A band's patch has all that was chosen for it and nothing else. A set's cards lead to that patch,
-  from the band before's or from the stage as the ticked cards have left it (`patch.stet`,
-  `progress.stet` and `show.stet`).
+The proofs are about the rules behind the page, and they all stop in the same places:
+
+- They don't cover what's drawn, worded or timed, or that a button asks for the right thing. So what
+  a card says, and which changes a preview lists, are only tested.
+- They say what a swap, repair or lineup may not do, and not that one is found. A band that the page
+  says doesn't fit sometimes does (REVIEWS.md).
+- They go by what she has told the page. Putting stray gear away has no tick, so that gear counts as
+  lying where it was until the set is finished.
+- They don't rule out a panic, except in upgrading an old save.
+
+A rule that's "checked on every call" is about a search that isn't proved. What's proved is that an
+answer which broke the rule would be refused.
+
+**The plan**
+
+- No plan has gear in two places during a set, two cables in a socket, gear without the power that
+  it needs, a stereo pair across the end of a bank, or an unfinished set on a dead socket. This is
+  checked on every change and on loading, and no code can get round the check (`day.stet`).
+- An input or a mix has a reason against it just when it breaks a rule (`clashes.stet`). A choice
+  with no reason against it is accepted, unless it's locked or finished
+  (`available_choice_is_taken`).
+- A padlock changes just its own lock, and none in a finished set (`Show.set_locks`). Which locks
+  Lock drums sets is only tested.
+
+**The cards**
+
+- Between any two patches, the list of cards comes to an end, each can be done in its turn, and
+  together they make exactly the second patch, wedges included. No gear or socket is used twice on
+  the way, and no card pulls out a cable that's already right (`changeover.stet`, in the terms of
+  `stagehand.stet`).
+- A band's patch has just what was chosen for it. Its cards lead there from the band before's patch,
+  or from the stage as the ticked cards have left it (`patch.stet` and `Show.cards_left`).
 - "Stays as it is" lists just the cables that were there at the start, that the band wants, and that
   no ticked card has picked up. Each is on the stage, and no card that's left touches it
   (`Show.untouched`).
 - Each card that's left fetches gear from where it was last put. It sets aside just what the band
-  needs, and sends backstage just what's rigged for the next. The last card names all else that's
-  left out of the case and isn't to be rigged. No change of plan alters where a ticked card put or
-  found its gear, and reopening a set moves none (`trail.stet` and `show.stet`). These start from
-  where the rules above take gear to be, and stop short of the card's words and its time. They take
-  any change to the present set's rigging, with the same gear, as her word. That no search makes one
-  by itself is only tested.
+  needs, and sends backstage just what's rigged for the next. The last card names any other gear
+  that's out of the case and isn't wanted (`trail.stet`, `Show.steps` and `Show.strays`).
+- No change of plan alters where a ticked card put or found its gear, and reopening a set moves
+  none. Ticking or unticking Rig backstage in the present set corrects where that gear began. That
+  no repair does so by itself is only tested (`Show.revised` and `Show.reopen`).
+
+**Ticking, playing and finishing**
+
+- A card can be ticked just when it's left for the present set, and can be done on the stage as it
+  is. The first always can (`Show.can_tick`).
+- A ticked card goes after those ticked before it, and keeps the place that it gave for its gear. A
+  tick changes the stage by just that card, changes no choice, and pulls out no cable that the band
+  wants. Only the last tick can be taken back, which puts the stage as it was (`Show.tick` and
+  `Show.untick`).
 - A set starts playing at the tick that first leaves it no cards, or at "They're playing" if it has
   none left. It stops when that's taken back, or a set is finished or reopened. No change of plan or
-  lock starts or stops it. While it plays, all that's to be rigged is backstage, unless it's still
-  plugged in. No tick or change of plan carries anything else there, but for the card's own gear
-  (`Show.place_of` and `playing.stet`).
-- A card can be ticked just when it's one of those left for the present set, and can be done on the
-  stage as it is. The first always can (`Show.can_tick`). It goes after those ticked before it, with
-  the place for its gear that it was listed with. No tick changes a choice, or pulls out a cable
-  that the band wants. Only the last card ticked can be taken back, and either step changes the
-  stage by just that card (`Show.tick` and `Show.untick`). That a card's wording is the same once
-  it's ticked is only tested.
+  lock starts or stops it (`show.stet`).
+- While a set plays, all that's to be rigged is backstage, unless it's still plugged in. Nothing
+  else is carried there, except by its own card (`Show.place_of` and `playing.stet`).
 - Only the present set can be finished. Only the last finished one can be reopened, and just when it
-  used no socket that's now dead. Locking changes just the locks that were named, and none in a
-  finished set (`show.stet`).
-- No choice, swap or repair changes anything that's locked or in a finished set, or gives the
-  present band other gear and calls it rigged, though she can then tick that herself. None touches
-  the running order. None drops or adds a player or an input, changes an instrument, or changes
-  which sockets are dead, but for the guest, socket or inputs that it was asked about. An input is
-  left out only if the request names it, and comes back only if the request is for that. A playing
-  set keeps its cables and wedges unless the request is one of the three that may change it. These
-  too are checked on every call: the searches aren't proved, and a proposal that broke a rule would
-  be refused (`Show.revised` and `news.stet`). Undo, Redo, Start over and New day replace the whole
-  day, locks and all.
-- Every day has one to eight bands, whose sets end after they start and don't overlap. Within that,
-  a band is added or retimed just when its times fit. Later sets then move by as much as its end if
-  she asks, and otherwise no other band changes (`timetable.stet`). That changes no choice, and is
-  refused for a finished band (`Show.with_bands`). Reading what she types is only tested.
+  used no socket that's now dead (`Show.finish` and `Show.reopen`).
+- A finished set keeps its ticked cards, those that were left, and the plan of where gear was while
+  it played. No choice, swap or repair changes them, nor does finishing or reopening a later set
+  (`Show.has_same_past`). A set that an older version finished has only the cards that its plan gave
+  it.
+
+**Choices, swaps and repairs**
+
+These are checked on every call (`Show.revised` and `news.stet`). They don't bind Undo, Redo, Start
+over or New day, which replace the whole day, locks and all.
+
+- None changes anything that's locked or in a finished set, or touches the running order. "Unlock
+  and look again" lifts its locks before this check, and that it lifts no others is only tested.
+- None adds or drops a player or an input, changes an instrument, or changes which sockets are dead,
+  except as she asked. An input is left out only if she names it, and comes back only if she puts it
+  back.
+- A playing set keeps its cables and wedges, unless she chooses in that set, its fiddler comes or
+  goes, or a socket that it uses dies.
+- None gives the present band other gear and calls it rigged.
+
+Accepting a preview gives just the plan that the preview was made from, and a finished set's lock is
+never said to be in the way (`answer`).
+
+**Her own bands**
+
+- Every day has one to eight bands, whose sets end after they start and don't overlap. A band is
+  added or retimed just when it isn't finished and its times fit, and no choice changes. If she
+  asks, later sets move by as much as its end. Otherwise no other band changes (`timetable.stet` and
+  `Show.with_bands`). Reading what she types is only tested.
 - A band is cancelled just when it isn't finished, playing, ticked or the only one, and no lock is
-  on it or on rigging that has to go. The others keep their times, players and choices, but for just
-  that rigging (`Show.without_band`).
-- After a lineup, the band has just the players and inputs that she entered, each on a spot of their
-  own, and every other band and the fiddler have theirs. Nothing is newly left out. Locked choices,
-  finished sets and another band that's playing are left alone. This is checked on every call
-  (`Show.with_lineup`). That a lineup which fits is accepted is only tested.
-- None of those edits changes a ticked card, the names that it was ticked with, the stage or what a
-  finished set remembers, or starts or stops a set playing. None moves gear, but for what's to be
-  rigged behind a set that's playing (`Show.carries_on_from`). Nor does a choice or a repair change
-  those names. That the card's words use them is only tested.
+  in the way. The others keep their times, players and choices, but for rigging that's now
+  impossible (`Show.without_band`).
+- After a lineup, the band has just the players and inputs that she entered, each player on a spot
+  of their own. Every other band and the fiddler keep their players and instruments, though their
+  choices may change. Nothing is newly left out. Locked choices, finished sets and another band
+  that's playing are left alone. This is checked on every call (`Show.with_lineup`).
+- None of those three edits changes a ticked card, the stage or a finished set, or starts or stops a
+  set playing. None moves gear, but for what's to be rigged behind a set that's playing
+  (`Show.carries_on_from`). No edit, choice or repair changes the names that a card was ticked with.
 - A new day has just its band, a bare stage, all gear in the case and the same dead sockets
   (`Show.new_day`).
-- Finishing a set leaves its ticked cards as they were, and those that were left, with gear where
-  the plan had it then. No choice, swap or repair changes the ticked cards or that plan, nor does
-  finishing or reopening a later set (`Show.finish` and `Show.has_same_past`). That the drawing and
-  the gear sheet use the same plan is only tested. A set that an older version finished has only the
-  cards that its plan gave it.
-- An input or a mix has a reason against it just when it breaks a rule (`clashes.stet`). A choice
-  with no reason against it is accepted, unless it's locked or finished
-  (`available_choice_is_taken`). Accepting a preview gives just the day that was previewed, and a
-  finished set's lock is never said to be in the way (`answer`).
-
-These are about calls that return. Apart from the upgrades of old saves, no code is proved not to
-panic.
 
 ## What's only tested
 
