@@ -6,9 +6,9 @@
 
 - Some 9,500 random days of 60 steps each, through the rules: the sample day, and eight crowded
   bands with few or many locks. They mixed choices, repairs, lineups, ticks in any order, finishing,
-  reopening and cancelling. Nothing panicked, every save read back the same, no repair moved gear
-  before a set played, and lifting the locks that were named was always enough.
-- Every order of up to four dead sockets on the sample day, and many more after a change of lineup.
+  reopening and cancelling. Nothing panicked, every save read back the same, and no repair moved
+  gear before a set played.
+- Runs of up to five dead sockets on the sample day, with and without fiddlers or a larger lineup.
 - In Chromium: double taps by touch at three tablet sizes, wherever the button stood on the screen;
   Escape and Undo over dialogs; two tabs; odd names; the last minute of the day; and eight bands.
   The slowest preview that was timed took 4 s, for a dead socket on eight crowded bands with many
