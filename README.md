@@ -167,8 +167,8 @@ answer which broke the rule would be refused.
 - An input or a mix has a reason against it just when it breaks a rule (`clashes.stet`). A choice
   with no reason against it is accepted, unless it's locked or finished
   (`available_choice_is_taken`).
-- A padlock changes just its own lock, and none in a finished set (`Show.set_locks`). Which locks
-  Lock drums sets is only tested.
+- A padlock changes no choice, no other lock, and no lock in a finished set (`Show.set_locks`).
+  Which locks Lock drums sets is only tested.
 
 **The cards**
 
