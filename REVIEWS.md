@@ -59,3 +59,72 @@ reloaded or another tab changes the day, so all 205 should be. Only 200 are.
 - **Should Reopen ask first when it would drop ticks?** Tick two of Kite Hospital's cards, and
   reopen Marsh Marigolds. The ticks go with no warning, and after a reload Undo can't bring them
   back.
+
+## 2027-01-08, second review, of a7ab8d3
+
+The code is as it was for the review above, so its bugs and questions stand. This one looked
+elsewhere, and found only small bugs. Each bug and question below was seen in Chromium.
+
+### What was tried
+
+- Saves that older versions really wrote. Five earlier builds each played 30 random days, and
+  today's page loaded them. Every card, time and choice read the same, but for wording that has
+  changed since. The one difference was a cable that a ticked card had picked up, which is rightly
+  no longer under "Stays as it is".
+- Some 15,000 random days through the rules, half of them crowded, with locks lifted and inputs left
+  out as the preview does it. Nothing panicked, "Unlock and look again" never led to a dead end, and
+  every dead socket could be marked. No repair moved gear, except backstage while a set played.
+- In Chromium: a killed browser, storage that's full from the first tap, Start over on an old save,
+  a held Enter, dark mode, and double taps by touch on the buttons that close a dialog. Also Undo
+  and Redo of a new day on every screen, another tab's new day under an open picker, form or
+  preview, and a lineup that removes one player and swaps two others.
+- Not tried: a real tablet, or another browser.
+
+### Bugs
+
+**1. A mic is said to be backstage after the card that sent it there is taken back.** It takes two
+changes of mind while a set plays. From the opening day:
+
+1. Tick all of Kite Hospital's cards. Give Ansel's vocal SM58 C, and tick both new cards. The second
+   fetches it from the case.
+2. Give Ansel SM58 B again. In Dolores Tide, give Booker's vocal SM58 C, and tick Rig backstage.
+3. Tick "Unplug SM58 C", which sends it backstage, and tap Not done on it.
+4. Untick Booker's Rig backstage, and tap Not done on "Plug in SM58 C".
+
+SM58 C should be in the case. Both cards that moved it have been taken back, and it was still
+plugged in when she marked it for rigging. Without step 3, the page does have it in the case.
+
+Gear says "Now backstage", and the last card says "SM58 C is backstage, and isn't needed now. Put it
+in the case."
+
+**2. The heading says "Bare stage" over a stage with eight cables on it.** From the opening day,
+reopen Marsh Marigolds, and cancel them.
+
+Their cables are still plugged in, so the heading shouldn't call the stage bare. It says "Bare stage
+→ Kite Hospital", beside three cables that stay and cards that unplug or move five more. The cards
+themselves are right.
+
+**3. Renaming a player warns that a playing band's patch would change.** Tick all of Kite Hospital's
+cards. In their lineup, change Pip to Pippa, and tap Preview.
+
+The preview may say that they're playing, but no choice changes. It says "Kite Hospital are playing,
+and this would change their patch", above a list that has only the name.
+
+### For the owner to decide
+
+- **Should Reopen bring back the cards that "Finish anyway" skipped?** From the opening day, finish
+  Kite Hospital with nothing ticked, as if by mistake, and reload, so that there's no Undo. Reopen
+  them. All eleven cards are gone, the estimate is 3 min, and all nine of their cables are under
+  "Stays as it is", six of which she never set up. README.md says that finishing takes the cards as
+  done, but Reopen is the only way back that she has left.
+- **Should Lock drums be refused for a kit that fits?** Mark sockets 14, 2 and 15 dead, in that
+  order. Give Cleve's kick socket 10, and accept the swap. With Dolores Tide in view, Lock drums
+  says "No way was found to fit the other players round this kit", and names no band. Give Vesper's
+  acoustic guitar, in Velvet Antenna, the Passive DI, and it works. This seems to be the limit of
+  four changes again. In the random days, a kit with room enough was refused about 200 times, 15 of
+  them on days that began as the sample.
+- **Should a drum that's put back rejoin the locked kit?** Lock the drums, and mark sockets 12, 16,
+  11 and 5 dead, unlocking Dag's overhead to leave it out. The button still says "Unlock drums".
+  Mark 5 working, and put the overhead back. It goes in socket 5, unlocked, though the kit has it in
+  3. The button now says "Lock drums", which the preview didn't mention, and the drums of a band
+  that she then adds aren't locked, and follow Dag's.
