@@ -1,5 +1,7 @@
 import test_tabs { BrowserTab, css, open_tab }
-import ./helpers { add_band, start_new_day }
+import ./helpers {
+  add_band, give_input, mark_dead, open_lineup, start_new_day, use_lineup, view_band,
+}
 
 with test_tabs
 
@@ -242,6 +244,33 @@ test "a fourth dead socket is recorded, once she has said what to leave out" {
   for socket in [5, 11, 12, 16] { expect rows[socket - 1][1..] == List.filled(5, "Dead") }
   in_use = List.filled_by(6, set => rows.count(row => row[set] != "Free" and row[set] != "Dead"))
   expect in_use == [8, 10, 11, 9, 9, 12]
+}
+
+test "nobody is left out of a band that fits, though the repair is a long one" {
+  tab = open_tab("/")
+  open_lineup(tab, "Night Bus Cumbia")
+  for input in ["Tuba", "Fiddle", "Vocal"] { give_input(tab, 4, input) }
+  use_lineup(tab)
+  view_band(tab, "Night Bus Cumbia")
+  for button in ["Add fiddler", "Add her"] { tab.click(button) }
+  for socket in [13, 7] { mark_dead(tab, socket) }
+  saved = tab.stored(:unsent, "show")
+
+  tap_socket(tab, 5)
+  expect tab.texts(css(".misfit")) == []
+  expect tab.texts(css(".set-changes li")).all(change => not change.ends_with("left out"))
+  for button in ["Mark it dead", "Patch"] { tab.click(button) }
+  expect tab.is_visible("Dead: 5, 7, 13") and tab.count(css(".left-out")) == 0
+  expect tab.count(css(".sockets")) == 13
+  tab.click("Undo")
+  expect tab.stored(:unsent, "show") == saved
+}
+
+test "a band that needs thirteen sockets and would have twelve doesn't fit" {
+  tab = open_tab("/")
+  for socket in [12, 16, 11] { mark_dead(tab, socket) }
+  tap_socket(tab, 5)
+  expect tab.texts(css(".misfit")) == ["Velvet Antenna don’t fit. Which input will you leave out?"]
 }
 
 test "an input comes back only when she asks, and there's room" {
