@@ -1,15 +1,15 @@
 // Days and lineups that are drawn at random, and are far more crowded than the sample day.
 import random
-import ./bands { Band, SetIndex }
+import ./bands { Band, SetIndex, sample_bands }
 import ./choice { Choice }
-import ./day { Day, is_sound }
+import ./day { Day, is_input_sound, is_sound }
 import ./gear { Source, gear_for }
 import ./lineup { Lineup, Member }
-import ./plan { Plan }
+import ./plan { Input, Part, Plan, Player }
 import ./repairs { answer }
 import ./room { shortage_for }
 import ./show { Show }
-import ./stage { Spot, sockets }
+import ./stage { Mix, Spot, has_power, reaches, sockets }
 
 pub const spots: List<Spot> = [
   :back_left, :riser, :back_right, :front_left, :front_center, :front_right,
@@ -71,4 +71,49 @@ pub fn drawn_day(edit rng: random.Rng, tries: Int) -> Show {
   }
 
   Show(Day.of(plan) else panic("each choice kept the rules"))
+}
+
+// Three bands that all but fill a failing stage box, with no thought for each other. Each has had
+// an input left out, a few choices are locked, and the first band may be playing.
+pub fn cramped_day(edit rng: random.Rng) -> Show {
+  dead = sockets.filter(socket => rng.below(if has_power(socket) { 3 } else { 6 }) == 0)
+  var plan = Plan { bands: sample_bands[..3], dead }
+  for set in copy plan.sets() {
+    for spot in spots {
+      mix = Mix.all.first_where(mix => reaches(mix, spot)) else panic("two wedges reach each spot")
+      plan.players.push(Player { set, spot, name: spot.label, mix })
+    }
+
+    plan.left_out.push(drawn_part(set, edit rng))
+    room = sockets.size - plan.dead.size - 1
+    for _ in 0..200 {
+      if sockets.count(socket => plan.input_on(set, socket) is not none) >= room { break }
+      part = drawn_part(set, edit rng)
+      gear = gear_for(part.source)
+      plan.inputs.push(Input {
+        set,
+        spot: part.spot,
+        source: part.source,
+        gear: gear[rng.below(gear.size)],
+        socket: sockets[rng.below(sockets.size)],
+        is_rigged: not part.source.is_drum() and rng.below(4) > 0,
+        is_locked: rng.below(40) == 0,
+      })
+
+      is_twice = plan.parts().count(other => other == part) > 1
+      if is_twice or not is_input_sound(plan, plan.inputs.size - 1) { plan.inputs.pop() }
+    }
+  }
+
+  var show = Show(Day.of(plan) else panic("each input kept the rules"))
+  if rng.below(3) == 0 {
+    for card in copy show.cards_left(0) { show.tick(card) }
+  }
+
+  show
+}
+
+fn drawn_part(set: SetIndex, edit rng: random.Rng) -> Part {
+  source = Source.all[rng.below(Source.all.size)]
+  Part { set, spot: if source.is_drum() { :riser } else { spots[rng.below(spots.size)] }, source }
 }

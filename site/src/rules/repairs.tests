@@ -1,8 +1,10 @@
 import random
 import ./day { Day, is_sound }
 import ./dead_sockets { needed_out }
+import ./drawn_days { cramped_day }
 import ./gear { Gear, Source }
 import ./helpers { changes, input_at, opening_show, player_at, sets, show_before, slots_of }
+import ./room_model { expect_honest_answer }
 import ./stage { sockets }
 import ./swap_model { expect_no_needless_change }
 
@@ -157,7 +159,7 @@ fn insist(take show: Show, socket: Socket, edit rng: random.Rng) -> Show {
   loop {
     plan = copy show.day.plan
     request = Request.mark_dead(socket, copy named)
-    match answer(show, request) {
+    match expect_honest_answer(show, request) {
       :ready(repaired) => {
         after = repaired.day.plan
         expect after.dead.has(socket) and after.players == plan.players
@@ -193,6 +195,19 @@ test "every socket can die, in any order, and only what she names is left out" {
   show.set_locks(show.day.plan.subjects().filter(_ => rng.below(4) == 0), true)
   for socket in order { show = insist(show, socket, edit rng) }
   expect show.day.plan.inputs.all(input => input.set == 0)
+}
+
+test "a band is said not to fit just when no patch holds it" {
+  set_time_limit(300s)
+
+  // About one of these days in sixty needs a repair of more than four changes.
+  var rng = random.new(each(0..300))
+  show = cramped_day(edit rng)
+  plan = show.day.plan
+  requests = sockets.map(socket => Request.mark_dead(socket, []))
+    + plan.sets().map(set => Request.add_fiddler(set))
+    + plan.left_out.map(part => Request.put_back(part))
+  for request in requests { _ = expect_honest_answer(show, request) }
 }
 
 test "no swap can bridge the banks, or change a finished set" {

@@ -12,6 +12,7 @@ import ./lineup { Lineup }
 import ./patch { Card, Plug }
 import ./plan { Input, Part, Plan }
 import ./repairs { Request, answer }
+import ./room_model { expect_honest_answer }
 import ./show { Show }
 import ./stage { Socket, sockets }
 import ./stage_model { Stage }
@@ -478,7 +479,7 @@ fn Watch.choose(edit self, slot: Slot, option: Int) {
 }
 
 fn Watch.ask(edit self, request: Request) {
-  match answer(@show, request) {
+  match expect_honest_answer(@show, request) {
     :ready(repaired) => {
       expect_left_alone(@show.day.plan, repaired.day.plan, request)
       expect_no_needless_change(@show.day.plan, repaired.day.plan, request)
