@@ -1,22 +1,33 @@
 // Moves every unfinished set off a socket that has died.
 import ./bands { SetIndex }
+import ./making_room { has_room, make_room }
 import ./plan { Part, Plan }
-import ./ranking { quickest, shortlist }
-import ./room { is_short }
-import ./search { mend }
+import ./ranking { quickest }
 import ./show { Show }
 import ./stage { Socket }
 
 pub fn mark_dead(show: Show, socket: Socket, left_out: [Part] = []) -> Show? {
   if show.day.plan.dead.has(socket) { return show }
-  :moved(plans) = move_off(show, socket, left_out) else return none
+  if misfit(show, socket, left_out) is not none { return none }
+  plan = without_socket(show.day.plan.leaving_out(left_out), socket)
+  var plans: List<Plan> = [plan]
+  for at in plan.inputs_where(input => input.uses(socket) and not plan.is_finished(input.set)) {
+    plans = make_room(show, plans, plan.inputs[at].set, [at])
+  }
+
   quickest(show, plans, news: :socket_died(socket, left_out))
 }
 
-// The set for which no repair is found.
+// A set that no patch would hold. One that needs every socket is named ahead of any other.
 pub fn misfit(show: Show, socket: Socket, left_out: [Part]) -> SetIndex? {
-  :stuck(set) = move_off(show, socket, left_out) else return none
-  set
+  plan = show.day.plan.leaving_out(left_out)
+  to_come = plan.sets()[plan.finished..]
+  if to_come.first_where(set => plan.is_full(set)) is some(set) { return set }
+  to_come.first_where(set => not has_room(without_socket(plan, socket), set))
+}
+
+fn without_socket(plan: Plan, socket: Socket) -> Plan {
+  Plan { ..plan, dead: (plan.dead + [socket]).sorted() }
 }
 
 // An input that she names can make room for one that she named before, which then stays in.
@@ -31,26 +42,6 @@ pub fn needed_out(show: Show, socket: Socket, take named: List<Part>) -> List<Pa
   }
 
   named
-}
-
-type Outcome = moved(List<Plan>) | stuck(SetIndex)
-
-fn move_off(show: Show, socket: Socket, left_out: [Part]) -> Outcome {
-  plan = show.day.plan.leaving_out(left_out)
-
-  // The search would find this out too, but only after trying every way to shuffle a full box.
-  if plan.sets()[plan.finished..].first_where(set => plan.is_full(set)) is some(set) {
-    return :stuck(set)
-  }
-
-  var plans: List<Plan> = [Plan { ..plan, dead: (plan.dead + [socket]).sorted() }]
-  for at in plan.inputs_where(input => input.uses(socket) and not plan.is_finished(input.set)) {
-    plans.retain(candidate => not is_short(candidate, plan.inputs[at].set))
-    plans = shortlist(show, mend(show, plans, :input(at), []))
-    if plans.is_empty() { return :stuck(plan.inputs[at].set) }
-  }
-
-  :moved(plans)
 }
 
 // Nothing moves back, since the plan works as it is.

@@ -1,4 +1,4 @@
-// Finds the fewest choices that have to change for a lineup to fit. What's new has no choices yet,
+// Finds the fewest choices that have to change for a band to fit. What's new has no choices yet,
 // and is left open throughout, so making room for one new input never shuts out another.
 import ./bands { SetIndex }
 import ./choice { Choice, Slot }
@@ -60,10 +60,22 @@ fn with_kit(before: Plan, lineup: Lineup, ignored: [Input]) -> Fitting? {
     plan.inputs.push(Input { set, spot, source, gear: gear_for(source)[0], socket: 1, is_locked })
   }
 
+  Fitting.of_set(plan, set, unchosen: unchosen, new_players: plan.players.size - first_player)
+}
+
+// Takes a plan in which the set's choices may clash. Its last players are the new ones. This is
+// none unless some patch holds the set with every lock left alone.
+pub fn Fitting.of_set(
+  take plan: Plan,
+  set: SetIndex,
+  unchosen: [Size] = [],
+  new_players: Size = 0,
+) -> Fitting? {
+  if plan.is_finished(set) { return none }
   inputs = plan.inputs_where(input => input.set == set)
   fitting = Fitting {
     set,
-    mixes: fewest_mix_changes(plan, set, first_player),
+    mixes: fewest_mix_changes(plan, set, plan.players.size - new_players),
     unchosen,
     rigged_next: plan.inputs_where(input => input.set == set + 1 and input.is_rigged),
     gear_before: plan.inputs.filter(input => input.set + 1 == set).map(input => input.gear),
@@ -139,7 +151,7 @@ pub fn Fitting.needs(self, freed: [Slot]) -> List<Need> {
 
 fn Fitting.fits(self, freed: [Slot]) -> Bool { shortage(@needs(freed), @plan.dead) is none }
 
-// Every smallest set of slots whose changing lets the lineup fit.
+// Every smallest set of slots whose changing lets the band fit.
 pub fn Fitting.smallest_swaps(self) -> List<List<Slot>> {
   var knots = List<List<Slot>>(), found = List<List<Slot>>(), size = 0
   while found.is_empty() {
@@ -177,7 +189,7 @@ fn Fitting.untie(
   }
 }
 
-// Frees all that it can without the lineup fitting. What's left over is a knot.
+// Frees all that it can without the band fitting. What's left over is a knot.
 fn Fitting.knot_beyond(self, take freed: List<Slot>) -> List<Slot> {
   var knot = List<Slot>()
   for slot in @slots() {

@@ -1,13 +1,13 @@
-// Patches a lineup. Of the patches that change the fewest choices, it looks for the one that runs
-// least late, and then for the quickest.
+// Patches a whole band. Of the patches that change the fewest choices, it looks for the one that
+// runs least late, and then for the quickest.
 import ./choice { Choice, Slot }
-import ./day { Day }
 import ./estimate { Estimate, Seconds }
 import ./fitting { Fitting }
 import ./lineup { Lineup }
 import ./patch { Feed, Plug }
 import ./plan { Input, Plan }
 import ./gear { gear_for }
+import ./ranking { cost_so_far }
 import ./room { Need, shortage }
 import ./search { mend }
 import ./show { Cost, Show }
@@ -19,7 +19,10 @@ const most_steps = 1200
 const steps_to_time_a_day = 10
 
 pub fn line_up(show: Show, lineup: Lineup) -> Show? {
-  fitting = try Fitting.of(show.day.plan, lineup)
+  show.with_lineup(lineup, patched(show, try Fitting.of(show.day.plan, lineup)))
+}
+
+pub fn patched(show: Show, fitting: Fitting) -> Plan {
   var search = Search(show, fitting)
   picks = fitting.inputs.map(at => picks_for(fitting.plan.inputs[at], search.estimate))
   var drafts = fitting.smallest_swaps().map(freed => Draft(fitting, freed, picks))
@@ -30,8 +33,8 @@ pub fn line_up(show: Show, lineup: Lineup) -> Show? {
     search.explore(draft)
   }
 
-  (plan, _) = search.best else panic("the lineup fits")
-  show.with_lineup(lineup, plan)
+  (plan, _) = search.best else panic("the band fits")
+  plan
 }
 
 data Pick { plug: Plug, seconds: Seconds }
@@ -182,5 +185,5 @@ fn Search.weigh(edit self, draft: Draft) {
 
 fn Search.time(edit self, plan: Plan) -> Cost {
   @steps += steps_to_time_a_day
-  @show.cost_with(Day.of(plan) else panic("every clash has been cleared"))
+  cost_so_far(@show, plan) else panic("every clash has been cleared")
 }

@@ -22,6 +22,6 @@ pub fn shortlist(show: Show, plans: [Plan]) -> List<Plan> {
 
 // Later sets may still be on the socket that has just died, which doesn't stop the plan from being
 // timed.
-fn cost_so_far(show: Show, plan: Plan) -> Cost? {
+pub fn cost_so_far(show: Show, plan: Plan) -> Cost? {
   show.cost_with(try Day.of(Plan { ..copy plan, dead: copy show.day.plan.dead }))
 }

@@ -6,7 +6,7 @@ import ./clashes { Clash, clashes_of }
 import ./plan { Plan, Subject }
 import ./show { Show }
 
-// A longer chain of swaps would be too much to take in between two sets.
+// A longer chain of swaps would be too much to take in between two sets, just to free a choice.
 pub const most_changes = 4
 
 // Returns the plans in which `subject` has no clash, and which take the fewest changes from any of
