@@ -116,6 +116,40 @@ test "locking the drums moves whoever is in their way" {
   expect not tab.is_disabled("Pip’s kick: Beta 52")
 }
 
+fn swap_socket(tab: BrowserTab, input: Str, socket: Int) {
+  for button in ["Patch", input, css(".tile strong", text: "{socket}"), "Make the swap"] {
+    tab.click(button)
+  }
+}
+
+test "the drums are locked on a kit that fits, though the repair is a long one" {
+  tab = open_tab("/")
+  for socket in [14, 2, 15] { mark_dead(tab, socket) }
+  view_band(tab, "Dolores Tide")
+  swap_socket(tab, "Cleve’s kick: socket 1", 10)
+  tab.click("Lock drums")
+  expect tab.texts(css(".refusal")) == []
+  tab.click("Lock them")
+  expect locked_sockets(tab) == List.filled(5, "10 7 3")
+  for set in 1..6 {
+    tab.click(css("#set-{set}"))
+    expect tab.count(css(".left-out")) == 0
+  }
+}
+
+test "a kit that leaves a band no patch is refused, naming the band" {
+  tab = open_tab("/")
+  for socket in [5, 6, 13] { mark_dead(tab, socket) }
+  view_band(tab, "Night Bus Cumbia")
+  for button in ["Add fiddler", "Add her"] { tab.click(button) }
+  view_band(tab, "Dolores Tide")
+  swap_socket(tab, "Cleve’s kick: socket 1", 4)
+  swap_socket(tab, "Cleve’s snare: socket 2", 14)
+  tab.click("Lock drums")
+  expect tab.texts(css(".refusal")) == ["Night Bus Cumbia don’t fit round this kit."]
+  expect not tab.is_visible("Lock them")
+}
+
 test "a dead socket doesn't move a locked drum until it's unlocked" {
   tab = open_tab("/")
   tab.click("Lock drums")
