@@ -200,13 +200,14 @@ test "every socket can die, in any order, and only what she names is left out" {
 test "a band is said not to fit just when no patch holds it" {
   set_time_limit(300s)
 
-  // About one of these days in sixty needs a repair of more than four changes.
+  // Few of these days need a repair of more than four changes, so it takes many.
   var rng = random.new(each(0..300))
   show = cramped_day(edit rng)
   plan = show.day.plan
   requests = sockets.map(socket => Request.mark_dead(socket, []))
     + plan.sets().map(set => Request.add_fiddler(set))
     + plan.left_out.map(part => Request.put_back(part))
+    + plan.sets().map(set => Request.lock_drums(set))
   for request in requests { _ = expect_honest_answer(show, request) }
 }
 

@@ -20,6 +20,7 @@ pub fn expect_honest_answer(show: Show, request: Request) -> Answer {
       sets = crowded_out(show.unlocked(plan.subjects()), request) else panic("it's about room")
       expect not sets.is_empty()
       if request is :mark_dead(_, _) { expect offer is :misfit(set) and sets.has(set) }
+      if request is :lock_drums(_) { expect offer is :misfit(set) and set == sets[0] }
     }
   }
 
@@ -28,7 +29,7 @@ pub fn expect_honest_answer(show: Show, request: Request) -> Answer {
 
 // The sets that no patch would hold. It's none if something other than room decides the answer.
 fn crowded_out(show: Show, request: Request) -> List<Int>? {
-  var plan = copy show.day.plan, added: (Int, Source)? = none
+  var plan = copy show.day.plan, added: (Int, Source)? = none, sets = List<Int>()
   match request {
     :mark_dead(socket, named) => {
       if plan.inputs.any(input => input.is_locked and named.has(input.part())) { return none }
@@ -37,12 +38,20 @@ fn crowded_out(show: Show, request: Request) -> List<Int>? {
     }
     :add_fiddler(set) if not plan.players.any(it => it.set == set and it.spot == :guest) =>
       added = (set, :fiddle)
+    :lock_drums(model) => for edit input in plan.inputs {
+      if input.source is not :kick | :snare | :overhead { continue }
+      if input.set < plan.finished or show.playing_set() == input.set { continue }
+      drum = show.day.plan.inputs.first_where(it => it.set == model and it.source == input.source)
+        else continue
+      wanted = Input { ..input, gear: drum.gear, socket: drum.socket, is_locked: true }
+      if input.is_locked and input != wanted { sets.push(input.set) }
+      input = wanted
+    }
     :put_back(part) => added = (part.set, part.source)
     else => return none
   }
 
   if added is some((set, _)) and set < plan.finished { return none }
-  var sets = List<Int>()
   for set in plan.finished..plan.bands.size {
     extra: List<Source> = if added is some((joined, source)) and joined == set {
       [source]

@@ -499,6 +499,7 @@ fn Watch.ask(edit self, request: Request) {
       expect next is :ready(_) or (is_leaving_out and next is :misfit(_))
     }
     :playing(set) => expect set == @finished and @struck_up_at is not none
+    :misfit(_) if request is :lock_drums(_) => {}
     :misfit(set) => {
       :mark_dead(socket, named) = request else panic("only a dead socket leaves anything out")
       parts = @show.day.plan.inputs.map(input => input.part())
