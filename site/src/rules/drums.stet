@@ -1,9 +1,8 @@
 // Every drummer plays the house kit, so its mics can stay where they are all day.
 import ./bands { SetIndex }
+import ./making_room { has_room, make_room }
 import ./plan { Input, Plan, Subject }
-import ./ranking { quickest, shortlist }
-import ./room { is_short }
-import ./search { mend }
+import ./ranking { quickest }
 import ./show { Show }
 
 // Gives every unfinished set the drum mics and sockets that `model` has, and locks them. A set
@@ -12,12 +11,9 @@ pub fn lock_drums(show: Show, model: SetIndex) -> Show? {
   plan = show.day.plan
   var plans: List<Plan> = [plan]
   for set in plan.sets()[plan.finished..] {
-    kit = kit_of(plan, if show.playing_set() == set { set } else { model })
-    for edit candidate in plans { fit_kit(edit candidate, set, kit) }
-    plans.retain(candidate => not is_short(candidate, set))
-    for at in plan.inputs_where(input => input.set == set and input.source.is_drum()) {
-      plans = shortlist(show, mend(show, plans, :input(at), []))
-    }
+    drums = plan.inputs_where(input => input.set == set and input.source.is_drum())
+    fitted = plans.map(candidate => with_kit(show, copy candidate, set, model))
+    plans = make_room(show, fitted, set, drums)
   }
 
   // If the model lacks a drum, each set keeps its own.
@@ -28,16 +24,26 @@ pub fn lock_drums(show: Show, model: SetIndex) -> Show? {
   quickest(show, plans)
 }
 
+// The first set that has no patch round this kit.
+pub fn kit_misfit(show: Show, model: SetIndex) -> SetIndex? {
+  plan = show.day.plan
+  to_come = plan.sets()[plan.finished..]
+  to_come.first_where(set => not has_room(with_kit(show, copy plan, set, model), set))
+}
+
 pub fn kit_of(plan: Plan, set: SetIndex) -> List<Input> {
   plan.inputs.filter(input => input.set == set and input.source.is_drum())
 }
 
-fn fit_kit(edit plan: Plan, set: SetIndex, kit: [Input]) {
+fn with_kit(show: Show, take plan: Plan, set: SetIndex, model: SetIndex) -> Plan {
+  kit = kit_of(show.day.plan, if show.playing_set() == set { set } else { model })
   for edit input in plan.inputs {
     if input.set == set and kit.first_where(drum => drum.source == input.source) is some(drum) {
       input = Input { ..drum, set, is_locked: true }
     }
   }
+
+  plan
 }
 
 pub fn drums_to_come(plan: Plan) -> List<Subject> {

@@ -2,7 +2,7 @@
 import ./bands { SetIndex }
 import ./choice { Choice, Slot }
 import ./dead_sockets { mark_dead, mark_working, misfit }
-import ./drums { kit_of, lock_drums }
+import ./drums { kit_misfit, kit_of, lock_drums }
 import ./fiddler { add_fiddler, remove_fiddler }
 import ./fitting { Fitting }
 import ./lineup { Lineup }
@@ -74,7 +74,7 @@ pub type Answer =
   | locked(List<Subject>)
   // It would change this set, which is playing.
   | playing(SetIndex)
-  // This set has to do without one more of its inputs.
+  // No patch holds this set. If a socket has died, it has to do without one more of its inputs.
   | misfit(SetIndex)
   | no_way
 
@@ -116,6 +116,10 @@ fn refusal(show: Show, locks: [Subject], request: Request) -> Answer {
       locks.filter(lock => lock is :input(at) and left_out.has(show.day.plan.inputs[at].part()))
     if not named.is_empty() { return :locked(named) }
     if misfit(show.unlocked(locks), socket, left_out) is some(set) { return :misfit(set) }
+  }
+
+  if request is :lock_drums(model) and kit_misfit(show.unlocked(locks), model) is some(set) {
+    return :misfit(set)
   }
 
   playing = show.playing_set() else return :no_way

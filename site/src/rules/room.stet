@@ -1,8 +1,6 @@
 // Whether a band's inputs can all be patched at once, and if not, what runs out. This is exact, and
 // doesn't try patches one by one, so it's quick even when the box is full.
-import ./bands { SetIndex }
 import ./gear { Gear, Kind, Source, gear_for }
-import ./plan { Plan }
 import ./stage { Socket, ends_bank, has_power, last_socket, socket_count, sockets }
 
 // An input that can have any of this gear. It has to be on `socket`, if there is one.
@@ -18,20 +16,6 @@ pub type Shortage =
 // What these would run out of, even if they could have any gear and any socket that works.
 pub fn shortage_for(sources: [Source], dead: [Socket]) -> Shortage? {
   shortage(sources.map(Need.of), dead)
-}
-
-// Whether no patch has room for a set's inputs and these others, with its locks left alone. A
-// search for a swap would find that out too, but only after trying every way to shuffle a full box.
-pub fn is_short(plan: Plan, set: SetIndex, others: [Source] = []) -> Bool {
-  needs = plan.inputs.filter(input => input.set == set).map(input => {
-    if input.is_locked {
-      return Need { source: input.source, gear: [input.gear], socket: input.socket }
-    }
-
-    Need.of(input.source)
-  })
-
-  shortage(needs + others.map(Need.of), plan.dead) is not none
 }
 
 fn Need.of(source: Source) -> Need { Need { source, gear: gear_for(source) } }

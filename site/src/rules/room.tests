@@ -1,5 +1,4 @@
 import random
-import ./helpers { input_at, opening_show }
 
 const full_band: List<Source> = [
   :kick, :snare, :overhead, :vocal, :upright, :vocal, :keys, :synth, :fiddle, :banjo, :acoustic,
@@ -17,15 +16,6 @@ test "each shortage says how many are needed, and how many there are" {
 
   // The only pair has the only power.
   expect shortage_for([:keys, :overhead], [2, 5, 6, 7, 10, 12, 13, 14, 16]) == :neighbors
-}
-
-test "a set is short if its locks leave no room" {
-  var plan = Plan { ..opening_show().day.plan, dead: [15] }
-  expect not is_short(plan, 1) and not is_short(plan, 1, others: [:vocal, :vocal])
-  expect is_short(plan, 2, others: [:vocal, :vocal])
-  ansel = input_at(plan, "Ansel", :vocal)
-  plan.inputs[ansel].is_locked = true
-  expect is_short(plan, 1)
 }
 
 // This tries every patch.

@@ -64,6 +64,8 @@ pub view Preview(request: Request) {
       />
       :misfit(set) => if request is :mark_dead(socket, named) {
         <LeaveOut set={set} named={named} on.pick={leave_out(socket, named + [value])}/>
+      } else {
+        <p class="refusal">"{state.bands[set].name} don’t fit round this kit."</p>
       }
       :playing(set) => <p class="refusal">
         "{state.bands[set].name} are playing, and no way was found that leaves their patch alone."

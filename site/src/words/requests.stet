@@ -57,7 +57,6 @@ pub fn wording(show: Show, request: Request) -> Wording {
         },
       heading: "What changes",
       accept: "Lock them",
-      refusal: "No way was found to fit the other players round this kit.",
     }
     :add_fiddler(set) => Wording {
       title: "A fiddler joins {plan.bands[set].name}",
