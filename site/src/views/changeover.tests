@@ -1,5 +1,7 @@
 import test_tabs { BrowserTab, css, open_tab }
+import ./helpers { view_band }
 import ../rules/bands { sample_bands }
+import ../rules/gear { Gear }
 
 with test_tabs
 
@@ -406,4 +408,57 @@ test "a ticked card goes on naming a player who has left, even once the set is f
   tab.reload()
   tab.click(css("#set-1"))
   expect tab.texts(css(".step p"))[..said.size] == said
+}
+
+// What Gear says of it in Kite Hospital's column.
+fn gear_entry(tab: BrowserTab, gear: Gear) -> Text {
+  tab.click("Gear")
+  entry = copy tab.texts(css(".entry"))[Int(gear) * 6 + 1]
+  tab.click("Cards")
+  entry
+}
+
+fn toggle_rigging(tab: BrowserTab, band: Str, input: Str) {
+  view_band(tab, band)
+  for button in ["Patch", "Rig backstage: {input}"] { tab.click(button) }
+  view_band(tab, "Kite Hospital")
+}
+
+test "a mic isn't backstage once the card that sent it there is taken back" {
+  tab = open_tab("/")
+  for _ in 0..11 { tab.click("Done") }
+  give(tab, "Ansel’s vocal: SM58 B", "SM58 C")
+  for _ in 0..2 { tab.click("Done") }
+  give(tab, "Ansel’s vocal: SM58 C", "SM58 B")
+  view_band(tab, "Dolores Tide")
+  give(tab, "Booker’s vocal: SM58 B", "SM58 C")
+  toggle_rigging(tab, "Dolores Tide", "Booker’s vocal")
+  expect tab.texts(css(".next h3")) == ["Unplug SM58 C"]
+  if each(false, true) {
+    for button in ["Done", "Not done"] { tab.click(button) }
+  }
+
+  toggle_rigging(tab, "Dolores Tide", "Booker’s vocal")
+  expect tab.texts(css(".just_done h3")) == ["Plug in SM58 C"]
+  tab.click("Not done")
+  expect gear_entry(tab, :sm58_c) == "In the case"
+  expect not tab.has_text(css(".panel"), "SM58 C")
+}
+
+test "nor does taking back the card that fetched it outweigh her word that it was never rigged" {
+  tab = open_tab("/")
+  give(tab, "Felix’s keys: Stereo DI A", "Stereo DI B")
+  for _ in 0..11 { tab.click("Done") }
+  give(tab, "Felix’s keys: Stereo DI B", "Stereo DI A")
+  toggle_rigging(tab, "Kite Hospital", "Felix’s keys")
+  for _ in 0..2 { tab.click("Done") }
+  expect tab.texts(css(".just_done p"))
+    == ["For Felix’s keys, back right. It’s rigged and waiting backstage."]
+
+  is_taken_back_first = each(false, true)
+  if is_taken_back_first { tab.click("Not done") }
+  toggle_rigging(tab, "Kite Hospital", "Felix’s keys")
+  tab.reload()
+  if not is_taken_back_first { tab.click("Not done") }
+  expect tab.texts(css(".next p")) == ["For Felix’s keys, back right. It’s in the case."]
 }
