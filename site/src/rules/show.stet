@@ -457,6 +457,19 @@ pub fn Show.untick(edit self, card: Card) {
   @playing = @playing.map(playing => playing.before(step).rigged(@day.plan, @progress.stage))
 }
 
+// A card that's ticked and taken back leaves no trace, not even one that would only show later.
+pub fn tick_leaves_no_trace(before: Show, card: Card) -> Bool {
+  // Only a save that was edited by hand has a set playing from a tick that's still to come.
+  require before.playing.map(playing => playing.ticks <= before.progress.done.size) else true
+  claim result
+
+  if not before.can_tick(card) { return true }
+  var show = before
+  show.tick(card)
+  show.untick(card)
+  (show.progress, show.trail, show.playing) == (before.progress, before.trail, before.playing)
+}
+
 spec fn Show.has_same_start(self, other: Show) -> Bool {
   @day == other.day
     and @past == other.past

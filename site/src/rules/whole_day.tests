@@ -24,6 +24,8 @@ type Deed =
   | choose(slot: u8, option: u8)
   // A choice for the present band or the next, which is likely to upset the ticked cards.
   | choose_late(slot: u8, option: u8)
+  // The same for just a vocal's mic or rigging, so that a few mics keep changing hands.
+  | choose_mic(slot: u8, option: u8)
   | lock(subject: u8)
   | unlock_all
   | mark_dead(Socket)
@@ -126,6 +128,22 @@ test "the rules hold through long days of second thoughts" (seed: u32) {
   play(deeds)
 }
 
+test "gear is where she left it through second thoughts while a set plays" (seed: u32) {
+  set_time_limit(300s)
+  var rng = random.new(seed), deeds: List<Deed> = [:tick_all]
+  for _ in 0..80 {
+    (slot, option) = (u8(rng.below(256)), u8(rng.below(256)))
+    deeds.push(match rng.below(10) {
+      0..=4 => :choose_mic(slot, option)
+      5..=6 => :tick_any(slot)
+      7 => :tick_all
+      else => :untick
+    })
+  }
+
+  play(deeds)
+}
+
 test "the rules hold through days when the stage box keeps failing" {
   set_time_limit(300s)
 
@@ -208,6 +226,8 @@ fn play(deeds: [Deed]) {
     expect watch.show.playing_set() == watch.struck_up_at.map(_ => plan.sets()[watch.finished])
     expect Set.of(plan.left_out) == watch.left_out
     expect_gear_in_one_place(plan)
+    lying = watch.seen(watch.finished).stage().lying
+    for gear in Gear.all { expect watch.show.place_of(gear) == lying.get(gear) }
     for set in plan.sets() { watch.expect_cards_arrive(set) }
   }
 
@@ -221,6 +241,11 @@ fn Watch.carry_out(edit self, deed: Deed) {
     :choose_late(slot, option) => {
       near = slots_of(plan).filter(other => plan.set_of(other.subject()) - plan.finished is 0 | 1)
       @choose(nth(near, slot) else return, option)
+    }
+    :choose_mic(slot, option) => {
+      vocals = plan.inputs_where(it => it.source == :vocal and it.set - plan.finished is 0 | 1)
+      slots = vocals.flat_map(at => [Slot.gear(at), :rigging(at)])
+      @choose(nth(slots, slot) else return, option)
     }
     :lock(subject) => @show.set_locks([nth(plan.subjects(), subject) else return], true)
     :unlock_all => @show.set_locks(plan.subjects(), false)
@@ -313,12 +338,11 @@ fn Watch.untick(edit self) {
   @show.untick(step.card)
 
   // The card's own gear goes back to where the card found it, and the rest stays where it is.
-  @carried = @carried.map(((gear, ticks)) => (gear, min(ticks, @ticked.size)))
-  match step.card {
-    :unplug(plug) => @carried.retain(entry => entry != (plug.gear, @ticked.size))
-    :plug_in(plug) if step.place == :backstage => @carried.push((plug.gear, @ticked.size))
-    else => {}
+  if step.card is :unplug(plug) | :plug_in(plug) {
+    @carried.retain(((gear, ticks)) => gear != plug.gear or ticks <= @ticked.size)
   }
+
+  @carried = @carried.map(((gear, ticks)) => (gear, min(ticks, @ticked.size)))
 }
 
 fn Watch.finish(edit self) {
