@@ -13,6 +13,9 @@ pub data Playing {
   backstage: Set<Gear> = Set(),
   // Whether it began when she said so, and not at a card's tick.
   is_announced: Bool = false,
+  // For each card since that has brought gear on or taken it off, whether `backstage` had that
+  // gear. Older saves don't have these.
+  was_carried: List<Bool> = [],
 }
 
 pub Playing is Json
@@ -24,7 +27,7 @@ pub fn Playing.has_rigged(self, plan: Plan, stage: Patch) -> Bool {
 
 pub fn Playing.rigged(take self, plan: Plan, stage: Patch) -> Playing {
   claim result.ticks == old @ticks and result.is_announced == old @is_announced
-  claim result.has_rigged(plan, stage)
+  claim result.was_carried == old @was_carried and result.has_rigged(plan, stage)
   claim every gear: Gear {
     result.backstage.has(gear)
       == ((old @backstage).has(gear) or to_be_rigged(plan, stage).has(gear))
@@ -44,12 +47,20 @@ fn to_be_rigged(plan: Plan, stage: Patch) -> List<Gear> {
 }
 
 pub fn Playing.after(take self, card: Card) -> Playing {
-  if card is :unplug(plug) | :plug_in(plug) { @backstage.swap_remove(plug.gear) }
+  if card is :unplug(plug) | :plug_in(plug) {
+    @was_carried.push(@backstage.has(plug.gear))
+    @backstage.swap_remove(plug.gear)
+  }
+
   self
 }
 
 // A card that's taken back leaves its gear where it found it.
 pub fn Playing.before(take self, step: Step) -> Playing {
-  if step.card is :plug_in(plug) and step.place == :backstage { @backstage.add(plug.gear) }
+  if step.card is :unplug(plug) | :plug_in(plug) {
+    was_carried = @was_carried.pop() else (step.card is :plug_in(_) and step.place == :backstage)
+    if was_carried { @backstage.add(plug.gear) } else { @backstage.swap_remove(plug.gear) }
+  }
+
   self
 }

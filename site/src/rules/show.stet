@@ -340,6 +340,16 @@ pub fn Show.tick(edit self, card: Card) {
     every gear: Gear { handles(card, gear) or @is_carried_rightly(before, gear) }
   }
 
+  claim if is_ready and before.playing is some(was) {
+    @playing is some(playing)
+      and playing.was_carried
+        == if card is :unplug(plug) | :plug_in(plug) {
+          was.was_carried + [was.backstage.has(plug.gear)]
+        } else {
+          was.was_carried
+        }
+  }
+
   // A set starts playing at the tick that first leaves it no cards.
   claim if is_ready and @present_set() is some(present) {
     @playing?.ticks
@@ -350,6 +360,7 @@ pub fn Show.tick(edit self, card: Card) {
       }
   }
 
+  claim if is_ready and before.playing is none { not @is_just_announced() }
   claim @has_same_start(before)
 
   set = @present_set() else return
@@ -439,6 +450,18 @@ pub fn Show.untick(edit self, card: Card) {
     every gear: Gear { handles(card, gear) or @is_carried_rightly(before, gear) }
   }
 
+  // The card's own gear is as its tick found it, unless it's now to be rigged.
+  claim if is_last and @playing is some(playing) and before.playing is some(was) {
+    if card is :unplug(plug) | :plug_in(plug) {
+      if was.was_carried.last() is some(found) {
+        playing.was_carried + [found] == was.was_carried
+          and playing.backstage.has(plug.gear) == (found or @is_rigging(plug.gear))
+      }
+    } else {
+      playing.was_carried == was.was_carried
+    }
+  }
+
   // It stops only when the tick that started it is taken back.
   claim if is_last {
     @playing?.ticks
@@ -458,16 +481,44 @@ pub fn Show.untick(edit self, card: Card) {
 }
 
 // A card that's ticked and taken back leaves no trace, not even one that would only show later.
-pub fn tick_leaves_no_trace(before: Show, card: Card) -> Bool {
+// This compares all that `place_of` and `untick` go by.
+pub fn tick_leaves_no_trace(before: Show, card: Card) -> ProofOnly<Bool> {
   // Only a save that was edited by hand has a set playing from a tick that's still to come.
   require before.playing.map(playing => playing.ticks <= before.progress.done.size) else true
+  require before.can_tick(card)
   claim result
 
-  if not before.can_tick(card) { return true }
   var show = before
   show.tick(card)
+  prove every gear: Gear {
+    if before.is_rigging(gear) { before.carried_backstage().has(gear) }
+  }
+
+  prove every gear: Gear {
+    if before.playing is not none and not handles(card, gear) and show.is_rigging(gear) {
+      before.is_rigging(gear)
+    }
+  }
+
+  prove not show.is_just_announced()
   show.untick(card)
-  (show.progress, show.trail, show.playing) == (before.progress, before.trail, before.playing)
+  prove show.progress == before.progress
+  prove identical(show.trail, before.trail)
+  prove show.playing?.ticks == before.playing?.ticks
+  prove show.playing?.was_carried == before.playing?.was_carried
+  prove every gear: Gear {
+    show.carried_backstage().has(gear) == before.carried_backstage().has(gear)
+  }
+
+  proof_only(
+    show.progress == before.progress
+      and identical(show.trail, before.trail)
+      and show.playing?.ticks == before.playing?.ticks
+      and show.playing?.was_carried == before.playing?.was_carried
+      and every gear: Gear {
+        show.carried_backstage().has(gear) == before.carried_backstage().has(gear)
+      }
+  )
 }
 
 spec fn Show.has_same_start(self, other: Show) -> Bool {

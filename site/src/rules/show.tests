@@ -191,3 +191,20 @@ test "a save with no past is loaded, and its finished sets stay as they are from
   changed.finish(4)
   expect changed.steps(3) == show.steps(3)
 }
+
+test "gear that was carried backstage goes back there when its card does, even in an older save" {
+  var show = show_playing(1)
+  (sax, amp) = (input_at(show.day.plan, "Ines", :sax), input_at(show.day.plan, "Mika", :guitar_amp))
+  for choice in [Choice.gear(sax, :md421), :rigging(sax, false), :gear(amp, :md421)] {
+    show = show.with_choice(choice) else panic("the mic is free")
+  }
+
+  tick_next(edit show, 2)
+  older = json.encode(show).replace(`,"was_carried":[false,true]`, "")
+  expect not older.contains("was_carried")
+  saved = each(older, json.encode(show))
+  var loaded = json.try_decode<Show>(saved) else panic("the save wasn't read")
+  expect loaded.place_of(:md421) is none
+  loaded.untick(copy loaded.progress.done[12])
+  expect loaded.place_of(:md421) == :backstage
+}
