@@ -250,3 +250,47 @@ test "the keyboard reaches each Done in view, and goes back to the top after a t
   expect titles(tab) == headed_by(["Unplug KM 184 B", "Turn the back right wedge"])
   expect tab.texts(css(".now")) == ["Playing"]
 }
+
+fn finish_anyway(tab: BrowserTab) {
+  for button in ["Finish this set", "Finish anyway"] { tab.click(button) }
+}
+
+fn reopen(tab: BrowserTab, band: Str) {
+  view_band(tab, band)
+  tab.click("Reopen this set")
+}
+
+test "reopening a set that was finished by mistake brings every card back, even after a reload" {
+  tab = open_tab("/")
+  began = tab.texts(css(".step, .staying, .estimate, .panel"))
+  finish_anyway(tab)
+  tab.reload()
+  reopen(tab, "Kite Hospital")
+  expect titles(tab) == kite_cards
+  expect tab.texts(css(".step, .staying, .estimate, .panel")) == began
+}
+
+test "the cards that were ticked come back ticked, in her order" {
+  tab = open_tab("/")
+  ticked: List<Text> = ["Plug in e609", "Unplug KMS 105"]
+  for title in ticked { tick(tab, title) }
+  finish_anyway(tab)
+  tab.reload()
+  reopen(tab, "Kite Hospital")
+  expect titles(tab) == headed_by(ticked)
+  expect tab.texts(css(".step.done h3")) == ["Plug in e609"]
+  expect tab.texts(css(".just_done :is(h3, button)")) == ["Unplug KMS 105", "Not done"]
+  expect tab.texts(css(".next h3")) == ["Unplug KM 184 B"]
+  expect tab.texts(css(".staying strong")) == ["Beta 52", "SM57 A", "KM 184 A"]
+  expect tab.texts(css(".estimate strong")) == ["8 min"]
+  expect entry_for_sm58_b(tab) == "Ansel’s vocal socket 15 Now in the case"
+}
+
+test "once a later card has changed the stage, a reopened set starts from there" {
+  tab = open_tab("/")
+  finish_anyway(tab)
+  tick(tab, "Unplug Active DI B")
+  reopen(tab, "Kite Hospital")
+  expect titles(tab) == ["Plug in Active DI B"] and tab.count(css(".staying li")) == 8
+  expect tab.texts(css(".estimate strong")) == ["4 min"]
+}
