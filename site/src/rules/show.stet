@@ -598,6 +598,26 @@ pub fn Show.reopen(edit self, set: SetIndex) -> Bool {
   true
 }
 
+// Reopening a set that was finished with cards left gives back the show as it was.
+pub fn early_finish_leaves_no_trace(before: Show, set: SetIndex) -> ProofOnly<Bool> {
+  require before.present_set() == set and not before.cards_left(set).is_empty()
+  claim result
+
+  var show = before
+  show.finish(set)
+  is_reopened = show.reopen(set)
+  proof_only(
+    is_reopened
+      and (show.day, show.progress) == (before.day, before.progress)
+      and identical(show.trail, before.trail)
+      and show.present_names() == before.present_names()
+      and show.playing?.ticks == before.playing?.ticks
+      and every gear: Gear {
+        show.carried_backstage().has(gear) == before.carried_backstage().has(gear)
+      }
+  )
+}
+
 pub fn Show.set_locks(edit self, subjects: [Subject], is_locked: Bool) {
   spec before = old @day.plan
   claim @day.plan.has_same_choices(before) and @progress == old @progress and @trail == old @trail

@@ -69,6 +69,8 @@ type Watch {
   carried: List<(Gear, Int)> = [],
   finished: Int,
   played: Map<Int, Seen> = Map(),
+  // For each set that was finished with cards left, `struck_up_at` and `is_announced` at the time.
+  cut_short: Map<Int, (Int?, Bool)> = Map(),
   dead: Set<Socket>,
   left_out: Set<Part> = Set(),
 }
@@ -138,6 +140,26 @@ test "gear is where she left it through second thoughts while a set plays" (seed
       5..=6 => :tick_any(slot)
       7 => :tick_all
       else => :untick
+    })
+  }
+
+  play(deeds)
+}
+
+test "the rules hold however often sets are finished and reopened" (seed: u32) {
+  set_time_limit(300s)
+  var rng = random.new(seed), deeds = List<Deed>()
+  for _ in 0..40 {
+    (slot, option) = (u8(rng.below(256)), u8(rng.below(256)))
+    deeds.push(match rng.below(16) {
+      0..=3 => :finish
+      4..=7 => :reopen
+      8..=9 => :choose_mic(slot, option)
+      10 => :tick_any(slot)
+      11 => :tick_all
+      12..=13 => :untick
+      14 => :announce
+      else => :unannounce
     })
   }
 
@@ -346,7 +368,9 @@ fn Watch.untick(edit self) {
 }
 
 fn Watch.finish(edit self) {
-  @show.finish(@present() else return)
+  set = @present() else return
+  if @show.steps(set).size > @ticked.size { @cut_short[set] = (@struck_up_at, @is_announced) }
+  @show.finish(set)
   @played[@finished] = @seen(@finished)
   @start = Stage.during(@show.day.plan, @finished)
   @ticked.clear()
@@ -360,11 +384,19 @@ fn Watch.reopen(edit self) {
   expect @show.reopen(set) == can_reopen
   if not can_reopen { return }
 
-  @start = @seen(@finished).stage()
+  (now, assumed) = (@seen(@finished).stage(), Stage.during(@show.day.plan, set))
+  is_untouched = @ticked.is_empty() and (now.holes, now.wedges) == (assumed.holes, assumed.wedges)
+  then = @played.swap_remove(set) else panic("it was finished")
+  @finished = set
+  if @cut_short.swap_remove(set) is some(struck_up) and is_untouched {
+    (@start, @ticked, @carried) = (then.start, then.ticked, then.carried)
+    (@struck_up_at, @is_announced) = struck_up
+    return
+  }
+
+  @start = now
   @ticked.clear()
   @struck_up_at = none
-  @played.swap_remove(set)
-  @finished = set
 }
 
 fn Watch.change_bands(edit self, change: Edit) {
