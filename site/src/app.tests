@@ -90,6 +90,38 @@ test "an older save has the sample bands, and its ticked cards keep their names"
   expect tab.texts(css(".step p"))[..3] == said and said[2] == "Toward Bo (guest spot)."
 }
 
+// A later build of the third version wrote this. While the first set played, Bo's socket was
+// changed and the next mic's rigging was unticked. The set was then finished with that card left.
+const cut_short_save = [
+  `{"stet_version":3,"day":{"bands":[{"name":"Marsh Marigolds","style":"Porch folk","starts":750,`,
+  `"ends":790},{"name":"Kite Hospital","style":"Jangle pop","starts":800,"ends":845}],"inputs":`,
+  `[{"set":0,"spot":"guest","source":"vocal","gear":"sm58_a","socket":2,"is_rigged":false,`,
+  `"is_locked":false},{"set":1,"spot":"guest","source":"vocal","gear":"sm58_b","socket":1,`,
+  `"is_rigged":false,"is_locked":false}],"players":[{"set":0,"spot":"guest","name":"Bo","mix":`,
+  `"right","sings":false,"is_locked":false},{"set":1,"spot":"guest","name":"Bo","mix":"right",`,
+  `"sings":false,"is_locked":false}],"left_out":[],"dead":[],"finished":1},"progress":{"start":`,
+  `{"plugs":[{"gear":"sm58_a","socket":2,"source":"vocal","spot":"guest"}],"feeds":[{"mix":`,
+  `"right","spot":"guest"}]},"done":[]},"trail":{"start":[],"steps":[]},"names":[],"past":[],`,
+  `"accounts":[[0,{"progress":{"start":{"plugs":[],"feeds":[]},"done":[{"plug_in":{"gear":`,
+  `"sm58_a","socket":1,"source":"vocal","spot":"guest"}},{"turn":["right",["guest"]]}]},"trail":`,
+  `{"start":[],"steps":[{"card":{"plug_in":{"gear":"sm58_a","socket":1,"source":"vocal","spot":`,
+  `"guest"}},"place":"gear_case"},{"card":{"turn":["right",["guest"]]}}]},"backstage":["sm58_b"],`,
+  `"names":[[["guest","Bo"]],[["guest","Bo"]]]}]]}`,
+].join("")
+
+test "a finish that an older version saved can be taken back, and the set plays on" {
+  tab = open_tab("/")
+  tab.store(:unsent, "show", cut_short_save)
+  tab.reload()
+  for button in [css("#set-0"), "Reopen this set"] { tab.click(button) }
+  expect tab.texts(css(".step h3"))
+    == ["Plug in SM58 A", "Unmute and turn the right wedge", "Repatch SM58 A"]
+  expect tab.texts(css(".now, .stray"))
+    == ["Playing", "SM58 B is backstage, and isn’t needed now. Put it in the case."]
+  tab.click("Not done")
+  expect tab.texts(css(".now, .stray")) == ["Now"]
+}
+
 // A test can't kill the browser, so this relies on what Stet promises of that area.
 test "the day is saved where it outlasts a killed browser" {
   tab = open_tab("/")

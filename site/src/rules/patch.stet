@@ -4,7 +4,7 @@ import ./bands { SetIndex }
 import ./day { Day }
 import ./gear { Gear, Source }
 import ./plan { Input }
-import ./stagehand { Wiring, after_card, after_cards }
+import ./stagehand { Wiring, after_card, after_cards, is_same }
 import ./stage { Mix, Socket, Spot, last_socket }
 
 // A mic or direct box, what it's picking up, and where its cable goes.
@@ -64,6 +64,15 @@ pub fn Patch.of(day: Day, set: SetIndex) -> Patch {
     plugs: inputs.map(input => Plug.of(input)),
     feeds: players.map(player => Feed { mix: player.mix, spot: player.spot }),
   }
+}
+
+pub fn Patch.is_same_as(self, other: Patch) -> Bool {
+  claim result == is_same(@wiring(), other.wiring())
+
+  @plugs.all(plug => other.plugs.has(plug))
+    and other.plugs.all(plug => @plugs.has(plug))
+    and @feeds.all(feed => other.feeds.has(feed))
+    and other.feeds.all(feed => @feeds.has(feed))
 }
 
 pub fn Patch.plug_for(self, gear: Gear) -> Plug? { @plugs.first_where(plug => plug.gear == gear) }

@@ -36,10 +36,34 @@ pub type Show {
   claim if @playing is some(playing) { playing.has_rigged(@day.plan, @progress.stage) }
 
 // How far a set's changeover had got when the set was finished.
-type Account { progress: Progress, trail: Trail, backstage: Set<Gear>, names: List<Names> = [] }
+type Account { progress: Progress, trail: Trail, playing: Playing?, names: List<Names> }
   claim @trail.cards() == @progress.done
 
-pub Account is Json
+pub Account is Json {
+  version = 2
+
+  // The first version knew only what had been carried backstage. If anything had, the set was
+  // playing, and is taken to have begun at its last tick.
+  fn upgrade(take old: AccountV1) -> Account {
+    claim never panics
+
+    ticks = old.progress.done.size
+    playing = if old.backstage.is_empty() {
+      none
+    } else {
+      some(Playing { ticks, backstage: old.backstage, is_announced: ticks == 0 })
+    }
+
+    Account { progress: old.progress, trail: old.trail, playing, names: old.names }
+  }
+}
+
+type AccountV1 { progress: Progress, trail: Trail, backstage: Set<Gear>, names: List<Names> = [] }
+  claim @trail.cards() == @progress.done
+
+pub AccountV1 is Json
+
+fn Account.carried_backstage(self) -> Set<Gear> { @playing?.backstage else Set() }
 
 pub Show is Json {
   is_saved = true
@@ -188,14 +212,14 @@ fn Show.lying_toward(self, set: SetIndex) -> Trail {
   claim if set == @day.plan.finished {
     identical(result, @lying())
   } else if @account_of(set) is some(account) {
-    identical(result, account.trail.afresh(account.backstage))
+    identical(result, account.trail.afresh(account.carried_backstage()))
   } else {
     result.is_as_planned(@day.plan, set)
   }
 
   if set == @day.plan.finished { return @lying() }
   account = @account_of(set) else return Trail.as_planned(@day.plan, set)
-  account.trail.afresh(account.backstage)
+  account.trail.afresh(account.carried_backstage())
 }
 
 // Where this gear is now, unless it's on the stage.
@@ -551,6 +575,11 @@ pub fn Show.finish(edit self, set: SetIndex) {
     @ticked_toward(set) == old @trail.steps and identical(@lying_toward(set), old @lying())
   }
 
+  claim if set == old @present_set() {
+    @account_of(set) is some(account)
+      and identical((account.trail, account.playing), (old @trail, old @playing))
+  }
+
   claim @has_same_past(old self)
 
   if set != @present_set() { return }
@@ -558,7 +587,7 @@ pub fn Show.finish(edit self, set: SetIndex) {
   @accounts[set] = Frozen.of(Account {
     progress: @progress,
     trail: @trail,
-    backstage: @carried_backstage(),
+    playing: @playing,
     names: @ticked_names(set),
   })
 
@@ -575,27 +604,54 @@ pub fn Show.reopen(edit self, set: SetIndex) -> Bool {
   claim result == (set + 1 == before.finished and not used_dead_socket)
   claim if not result { self == old self }
 
-  // Only that set is reopened, and its cards start from wherever the cables are now.
-  claim if result {
-    @day.plan == Plan { ..before, finished: set }
-      and @progress.is_fresh_from(old @progress.stage)
-      and @playing is none
+  claim if result { @day.plan == Plan { ..before, finished: set } }
+  claim @has_same_past(old self)
+
+  // If it was finished with cards left, and the stage is as that left it, the finish is taken back.
+  spec is_taken_back = old @account_of(set) is not none
+    and not old @cards_left(set).is_empty()
+    and old @progress.done.is_empty()
+    and is_same(old @progress.stage.wiring(), Patch.of(old @day, set).wiring())
+  claim if result and is_taken_back and old @account_of(set) is some(account) {
+    @progress == account.progress
+      and identical(@trail, account.trail)
+      and @names == account.names
+      and @playing?.ticks == account.playing?.ticks
+      and every gear: Gear {
+        @carried_backstage().has(gear)
+          == (account.carried_backstage().has(gear) or @is_rigging(gear))
+      }
   }
 
-  claim every gear: Gear { @place_of(gear) == old @place_of(gear) }
-  claim @has_same_past(old self)
+  // Otherwise its cards start from wherever the cables are now, and no gear moves.
+  claim if result and not is_taken_back {
+    @progress.is_fresh_from(old @progress.stage)
+      and @playing is none
+      and every gear: Gear { @place_of(gear) == old @place_of(gear) }
+  }
 
   if set + 1 != @day.plan.finished { return false }
   day = Day.of(Plan { ..copy @day.plan, finished: set }) else return false
-  lying = @lying()
+  Account { progress, trail, playing, names } = take @account_to_resume(set)
   @past = @days_before(set)
   @accounts.swap_remove(set)
+  @playing = playing.map(it => it.rigged(day.plan, progress.stage))
   @day = day
-  @progress = Progress(@progress.stage)
-  @trail = lying
-  @names = []
-  @playing = none
+  @progress = progress
+  @trail = trail
+  @names = names
   true
+}
+
+// Finishing only assumed that the cards which were left had been done. That can be taken back until
+// a later card has built on it.
+fn Show.account_to_resume(self, set: SetIndex) -> Account {
+  is_untouched = @progress.done.is_empty() and @progress.stage.is_same_as(Patch.of(@day, set))
+  if is_untouched and @account_of(set) is some(account) and not @cards_left(set).is_empty() {
+    return account
+  }
+
+  Account { progress: Progress(@progress.stage), trail: @lying(), playing: none, names: [] }
 }
 
 // Reopening a set that was finished with cards left gives back the show as it was.

@@ -70,6 +70,36 @@ test "reopening a set remembers where its gear has been put" {
   expect fetch?.place == :gear_case
 }
 
+test "one early finish after another is taken back, and a tick that was taken back is no bar" {
+  var show = opening_show()
+  tick_next(edit show, 2)
+  before = copy show
+  for set in sets[1..3] { show.finish(set) }
+  card = copy show.cards_left(3)[0]
+  show.tick(card)
+  show.untick(card)
+  expect show.reopen(2) and show.reopen(1) and show == before
+}
+
+test "an early finish stands once a later set's cards have changed the stage, ticked or not" {
+  var show = opening_show()
+  show.finish(1)
+  for card in copy show.cards_left(2) { show.tick(card) }
+  show.finish(2)
+  stage = copy show.progress.stage
+  expect show.reopen(2) and show.progress.done == [] and show.reopen(1)
+  expect show.progress == Progress(stage)
+}
+
+test "a set that was playing when it was finished early plays on when it's reopened" {
+  at = input_at(opening_show().day.plan, "Ansel", :vocal)
+  before = show_playing(1).with_choice(:socket(at, 16)) else panic("socket 16 is free")
+  var show = copy before
+  show.finish(1)
+  show = json.try_decode<Show>(json.encode(show)) else panic("the save wasn't read")
+  expect show.reopen(1) and show == before and show.playing_set() == 1
+}
+
 test "a proposal is refused if it touches a lock or a finished set" {
   var show = opening_show()
   (wren, ansel) =

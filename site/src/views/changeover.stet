@@ -112,7 +112,9 @@ action finish(set: SetIndex, cards_left: Int) {
 }
 
 fn reopen(set: SetIndex) {
-  if not state.reopen(set) {
+  if state.reopen(set) {
+    Window.focus("next-card")
+  } else {
     toasts.show("This set used a socket that’s dead now. Mark it as working first.", kind: :warning)
   }
 }

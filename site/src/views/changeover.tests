@@ -350,12 +350,15 @@ test "gear that's marked while a set plays goes backstage, until the tick is tak
     == "Will be rigged during the set, for Dolores Tide: Clip-on A"
 }
 
+fn reopen_with_no_cards(tab: BrowserTab) {
+  for _ in 0..11 { tab.click("Done") }
+  for button in ["Finish this set", css("#set-1"), "Reopen this set"] { tab.click(button) }
+}
+
 test "a set that no tick left without cards plays when she says so, until she takes that back" {
   tab = open_tab("/")
   expect not tab.is_visible("They’re playing")
-  for button in ["Finish this set", "Finish anyway", css("#set-1"), "Reopen this set"] {
-    tab.click(button)
-  }
+  reopen_with_no_cards(tab)
 
   expect tab.count(css(".step")) == 0 and tab.texts(css(".now")) == ["Now"]
   tab.click("They’re playing")
@@ -380,9 +383,7 @@ test "a set that no tick left without cards plays when she says so, until she ta
 
 test "her word that they're playing has to be taken back before the last card is" {
   tab = open_tab("/")
-  for button in ["Finish this set", "Finish anyway", css("#set-1"), "Reopen this set"] {
-    tab.click(button)
-  }
+  reopen_with_no_cards(tab)
 
   // The mic's two cards are done, and then the wedges turn out to be right as they are.
   give(tab, "Ansel’s vocal: SM58 B", "SM58 C")
