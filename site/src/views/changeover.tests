@@ -104,6 +104,19 @@ test "a second tab follows the first, and can't undo its work" {
   expect second.texts(css(".next h3")) == ["Hand over Active DI A"] and second.is_disabled("Undo")
 }
 
+test "Finish anyway can't finish a band that it didn't ask about" {
+  (first, second) = (open_tab("/"), open_tab("/"))
+  first.click("Finish this set")
+  for button in ["Bands", "Cancel Kite Hospital", "Cancel the band"] { second.click(button) }
+  expect not first.is_visible("Finish anyway")
+  expect first.texts(css(".set:has(.now) strong")) == ["Dolores Tide"]
+  expect first.texts(css(".set.finished strong")) == ["Marsh Marigolds"]
+
+  // She can be asked again.
+  for button in ["Finish this set", "Finish anyway"] { first.click(button) }
+  expect first.texts(css(".set.finished strong")) == ["Marsh Marigolds", "Dolores Tide"]
+}
+
 test "a mic that's wanted back after it was unplugged gets a card, and isn't said to stay" {
   tab = open_tab("/")
   for _ in 0..2 { tab.click("Done") }
