@@ -168,6 +168,28 @@ test "whatever is asked of a day that's out of date, the page catches up and cha
   expect tab.is_visible("Add fiddler")
 }
 
+test "whatever is open closes when another tab changes the day, and nothing comes of it" {
+  set_time_limit(120s)
+  buttons: List<Text> = each(
+    ["Finish this set"],
+    ["Start over"],
+    ["Lock drums"],
+    ["Dead socket", css(".tile:nth-child(5)")],
+    ["Patch", "Noor’s bass: socket 4"],
+    ["Bands", "Lineup of Kite Hospital"],
+    ["Bands", "Name and times of Kite Hospital"],
+    ["Bands", "Add a band"],
+    ["Bands", "New day"],
+  )
+  (first, second) = (open_tab("/"), open_tab("/"))
+  for button in buttons { first.click(button) }
+  expect first.count(css("dialog")) > 0
+  second.click("Done")
+  expect first.count(css("dialog")) == 0
+  expect first.texts(css(".set.finished strong")) == ["Marsh Marigolds"]
+  expect second.texts(css(".just_done h3")) == ["Unplug KM 184 B"]
+}
+
 test "with no room to save, the page says so and carries on" {
   tab = open_tab("/")
   tab.click("Done")
