@@ -21,6 +21,9 @@ import ./views/surprises { Surprises }
 import ./views/top_bar { TopBar }
 import ./words/sheets { gear_cells, gear_rows, socket_cells, socket_rows }
 
+// A question that was asked any other way would stay open when another tab changed the day.
+claim never uses dialog.confirm except [state.confirm]
+
 table Screen | label: Str {
   cards      | "Cards"
   patch      | "Patch"

@@ -1,6 +1,7 @@
 // What the page knows. The show is saved in the browser, and changes only through this file.
 import storage
 import extra/undo
+import widgets/dialog
 import widgets/toasts
 import ./rules/bands { Band, SetIndex }
 import ./rules/choice { Choice, Slot }
@@ -27,6 +28,7 @@ var picked_set: SetIndex? = none
 pub var picking: Slot? = none
 pub var previewing: Request? = none
 pub var is_checking_sockets = false
+var is_asking = false
 
 pub type Form = band(SetIndex) | lineup(SetIndex) | new_band | new_day
 
@@ -171,7 +173,29 @@ pub fn preview(request: Request) { @previewing = request }
 
 pub fn close_preview() { @previewing = none }
 
+// A question is about the day as it was when it was asked, so it closes with the other dialogs,
+// which counts as a no.
+pub fn confirm(question: Str, detail: Str, accept: Str, is_destructive: Bool = false) -> Bool {
+  @is_asking = true
+  is_agreed = await race(
+    () => await dialog.confirm(
+      question,
+      detail: detail,
+      accept: accept,
+      is_destructive: is_destructive,
+    ),
+    () => {
+      await until not @is_asking
+      false
+    },
+  )
+
+  @is_asking = false
+  is_agreed
+}
+
 fn close_dialogs() {
+  @is_asking = false
   close_preview()
   close_picker()
   close_socket_check()

@@ -1,6 +1,5 @@
 // The main screen: how to get from the band before to this one.
 import icons { Icon }
-import widgets/dialog
 import widgets/toasts
 import ./cards { LeftOutCard, Standing, StayingCard, StepCard, Strays }
 import ./rigging { Rigging }
@@ -103,7 +102,7 @@ action finish(set: SetIndex, cards_left: Int) {
   if cards_left > 0 {
     question = "Finish with {cards_left.with_noun("card", "cards")} not ticked?"
     detail = "The next changeover will start from this band’s whole patch."
-    if not await dialog.confirm(question, detail: detail, accept: "Finish anyway") { return }
+    if not await state.confirm(question, detail, "Finish anyway") { return }
   }
 
   state.finish(set)

@@ -117,6 +117,17 @@ test "Finish anyway can't finish a band that it didn't ask about" {
   expect first.texts(css(".set.finished strong")) == ["Marsh Marigolds", "Dolores Tide"]
 }
 
+test "nor can the keys change the day behind that question" {
+  tab = open_tab("/")
+  for button in ["Bands", "Cancel Kite Hospital", "Cancel the band", "Cards", "Finish this set"] {
+    tab.click(button)
+  }
+
+  tab.press("ctrl+z")
+  tab.click("Finish anyway")
+  expect tab.texts(css(".set.finished strong")) == ["Marsh Marigolds", "Dolores Tide"]
+}
+
 test "a mic that's wanted back after it was unplugged gets a card, and isn't said to stay" {
   tab = open_tab("/")
   for _ in 0..2 { tab.click("Done") }

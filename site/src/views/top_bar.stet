@@ -1,6 +1,5 @@
 // The page's name, and the buttons that take changes back.
 import icons { Icon }
-import widgets/dialog
 import ../state
 
 pub view TopBar() {
@@ -36,12 +35,7 @@ action start_over() {
   skip if running
 
   detail = "Every band, choice, lock and tick goes back to the sample day that the page first had."
-  if await dialog.confirm(
-    "Start over?",
-    detail: detail,
-    accept: "Erase my changes",
-    is_destructive: true,
-  ) {
+  if await state.confirm("Start over?", detail, "Erase my changes", is_destructive: true) {
     state.start_over()
   }
 }
