@@ -208,7 +208,15 @@ test "a band is said not to fit just when no patch holds it" {
     + plan.sets().map(set => Request.add_fiddler(set))
     + plan.left_out.map(part => Request.put_back(part))
     + plan.sets().map(set => Request.lock_drums(set))
-  for request in requests { _ = expect_honest_answer(show, request) }
+  for request in requests {
+    :ready(repaired) = expect_honest_answer(show, request) else continue
+
+    // However long it is, a repair moves no gear but what's to be rigged behind a playing set.
+    for gear in Gear.all {
+      is_rigging = show.playing_set() is not none and repaired.day.plan.rigs(gear, 1)
+      expect is_rigging or repaired.place_of(gear) == show.place_of(gear)
+    }
+  }
 }
 
 test "no swap can bridge the banks, or change a finished set" {

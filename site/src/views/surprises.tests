@@ -292,7 +292,15 @@ test "nobody is left out of a band that fits, though the repair is a long one" {
 
   tap_socket(tab, 5)
   expect tab.texts(css(".misfit")) == []
-  expect tab.texts(css(".set-changes li")).all(change => not change.ends_with("left out"))
+  expect tab.texts(css(".set-changes li")) == [
+    "Ines’s sax: socket 5 → socket 6",
+    "Marcel’s sax: socket 5 → socket 8",
+    "Beto’s accordion: socket 5 → socket 14",
+    "Beto’s vocal: KMS 105 → SM58 B",
+    "Beto’s vocal: socket 14 → socket 15",
+    "Emeka’s vocal: socket 5 → socket 8",
+    "Emeka’s vocal: rigged backstage → set up in the gap",
+  ]
   for button in ["Mark it dead", "Patch"] { tab.click(button) }
   expect tab.is_visible("Dead: 5, 7, 13") and tab.count(css(".left-out")) == 0
   expect tab.count(css(".sockets")) == 13
