@@ -28,8 +28,9 @@ The page opens on a sample day, as the first band comes off. Pick any set along 
 - **Save time**, **Lock drums**, **Add fiddler** and **Dead socket** each preview their changes
   first. The brass band's changeover runs late, so try them on that.
 
-Any change can be undone, until the page is reloaded or another tab changes the day. A tab that has
-slept through another's changes catches up at the first change that it's asked for, and says that it
+Undo goes back 200 changes, until the page is reloaded or another tab changes the day. That also
+closes any open question, preview, picker or form, and nothing comes of it. A tab that has slept
+through another's changes catches up at the first change that it's asked for, and says that it
 hasn't made that one.
 
 ## The rules
@@ -45,9 +46,10 @@ hasn't made that one.
 - The present set's cards can be ticked in any order that the stage allows. The ticked ones are
   listed in her order, which a finished set keeps. Those that are left follow from the stage as it
   now is, and the first stands out. Only the card that she ticked last has **Not done**. A tick
-  changes no choice.
+  changes no choice, and one that's taken back leaves no trace in where gear is said to be.
 - During a changeover, gear that the band needs may be set aside. If a change of plan leaves any
-  there or backstage for nobody, the last card says to put it in the case, which isn't timed.
+  there or backstage for nobody, the last card says to put it in the case, which isn't timed. That
+  has no tick, so the gear counts as lying where it was until the set is finished.
 - A wedge that nobody is on is muted, and the card that next turns it says to unmute it.
 - "Stays as it is" has just the cables that no card picks up, ticked or not.
 - A set is **playing** from the tick that first leaves it no cards, until that tick is taken back or
@@ -65,20 +67,28 @@ hasn't made that one.
   as they are.
 - A finished set keeps its ticked cards as they were, followed by those that were left. Those, and
   what was backstage while it played, don't change afterwards.
+- The last finished set can be reopened, unless it used a socket that's now dead. Reopen doesn't ask
+  first. If the set was finished with cards left, and no later card has changed the stage, Reopen
+  takes the finish back: her ticked cards return ticked, in her order, and the rest follow from the
+  stage and the gear as those left them. That works after a reload too. Otherwise the set starts
+  from where the cables are, without its ticked cards, and the next set's ticks are dropped.
 - Swaps and repairs leave locked choices and finished sets alone. If a lock is in the way, the page
   names it, and "Unlock and look again" previews the repair with the locks that it would lift.
   They're lifted only when she accepts, and one Undo restores both locks and plan. A lock isn't
   named if lifting the others is enough, even if that makes the swap longer or saves less time.
 - No repair has a change that could be taken back alone, with her request still met and no rule
   broken. Save time is exempt.
-- A dead socket is a fact. When no repair is found, even with locks lifted, the page names the band
-  that doesn't fit, and asks which of its inputs to leave out, again if need be. A locked one has to
-  be unlocked first. She then sees one preview, and accepts or undoes it all as one. A fiddler who
-  doesn't fit is refused.
+- A band is said not to fit only when no patch holds it. So the repair for a dead socket, a fiddler,
+  Put back or Lock drums is previewed however many changes it takes. Only the swap for a striped
+  choice has a limit, of four.
+- A dead socket is a fact. When no patch holds a band, even with locks lifted, the page names it,
+  and asks which of its inputs to leave out, again if need be. A locked one has to be unlocked
+  first. She then sees one preview, and accepts or undoes it all as one. A fiddler who doesn't fit
+  is refused. So is Lock drums if some band has no patch round the kit, naming the first such band.
 - No input is left out unless she named it. It then takes no gear and no socket, its player keeps
   their mix, and Patch and Cards list it. Nothing comes back by itself. Until its set is finished,
   she can put it back through a preview, which counts as her own choice, and is refused with the
-  reason if there's no room.
+  reason if there's no room. A drum that's put back isn't locked.
 - A day has one to eight bands. She can add one at the end, and rename or retime one that isn't
   finished. Names have 1 to 30 characters, and times run from 06:00 to 05:59 next morning. A set
   ends after it starts, and starts no earlier than the one before ends. The first gap is 20 minutes.
@@ -113,7 +123,8 @@ Where the brief and the tickets were silent:
 - After any tick, the focus goes to the first card that's left, which is brought into view.
 - The smallest swap changes the fewest other choices, up to four. Ties go to the plan that runs
   least late, and then to the quickest. A repair is built from such swaps, one displaced input at a
-  time, so it may not be the smallest for the whole day.
+  time, so it may not be the smallest for the whole day. Where four changes aren't enough, that band
+  is patched as a lineup is. A long repair is offered ahead of a short one that would lift a lock.
 - Once the band before has finished, giving a rigged input other gear also unticks its rigging,
   which isn't counted as a change. Ticking or unticking it herself is then taken as her word that
   the gear was backstage, or in the case.
@@ -126,8 +137,11 @@ Where the brief and the tickets were silent:
   says so. Unlocking one to leave it out also waits until she accepts.
 - An input that's put back gets the gear and socket of the smallest swap, and isn't rigged.
 - A ticked card's words are a record, and aren't about where its gear is now.
-- The last finished set can be reopened, unless it used a socket that's now dead. It starts from
-  where the cables are, without its ticked cards, and the next set's ticks are dropped.
+- For Reopen, no later card has changed the stage if none is ticked, and the cables and wedges are
+  as the finish left them. A set whose finish is taken back plays on if it was playing. An older
+  save only shows that it was if gear had gone backstage, and it's then taken to have begun at its
+  last tick. A set that was over when the page opened has no finish to take back.
+- After Reopen, the focus goes to the first card that's left.
 - A lineup is patched as a whole, and changes the fewest choices that let it fit, even if that's
   more than four. One that doesn't fit has always run out of something. With many new inputs, the
   search stops early, so its patch may not be the quickest of the smallest.
@@ -150,8 +164,8 @@ The proofs are about the rules behind the page, and they all stop in the same pl
 
 - They don't cover what's drawn, worded or timed, or that a button asks for the right thing. So what
   a card says, and which changes a preview lists, are only tested.
-- They say what a swap, repair or lineup may not do, and not that one is found. A band that the page
-  says doesn't fit sometimes does (REVIEWS.md).
+- They say what a swap, repair or lineup may not do, and not that one is found. So it's only tested
+  that a band which is said not to fit really doesn't.
 - They go by what she has told the page. Putting stray gear away has no tick, so that gear counts as
   lying where it was until the set is finished.
 - They don't rule out a panic, except in upgrading an old save.
@@ -185,8 +199,9 @@ answer which broke the rule would be refused.
   needs, and sends backstage just what's rigged for the next. The last card names any other gear
   that's out of the case and isn't wanted (`trail.stet`, `Show.steps` and `Show.strays`).
 - No change of plan alters where a ticked card put or found its gear, and reopening a set moves
-  none. Ticking or unticking Rig backstage in the present set corrects where that gear began. That
-  no repair does so by itself is only tested (`Show.revised` and `Show.reopen`).
+  none, unless it takes the finish back. Ticking or unticking Rig backstage in the present set
+  corrects where that gear began. That no repair does so by itself is only tested (`Show.revised`
+  and `Show.reopen`).
 
 **Ticking, playing and finishing**
 
@@ -196,13 +211,18 @@ answer which broke the rule would be refused.
   tick changes the stage by just that card, changes no choice, and pulls out no cable that the band
   wants. Only the last tick can be taken back, which puts the stage as it was (`Show.tick` and
   `Show.untick`).
+- Ticking a card and taking it straight back changes nothing that's remembered about where gear is
+  (`tick_leaves_no_trace`). With changes of plan in between, that's only tested.
 - A set starts playing at the tick that first leaves it no cards, or at "They're playing" if it has
-  none left. It stops when that's taken back, or a set is finished or reopened. No change of plan or
-  lock starts or stops it (`show.stet`).
+  none left. It stops when that's taken back, or a set is finished or reopened, and plays on if its
+  own finish is taken back. No change of plan or lock starts or stops it (`show.stet`).
 - While a set plays, all that's to be rigged is backstage, unless it's still plugged in. Nothing
   else is carried there, except by its own card (`Show.place_of` and `playing.stet`).
 - Only the present set can be finished. Only the last finished one can be reopened, and just when it
   used no socket that's now dead (`Show.finish` and `Show.reopen`).
+- Reopen gives back a set's ticks, stage and gear just when it was finished with cards left, no
+  later card is ticked, and the stage is as the finish left it (`Show.reopen`). Finishing early and
+  reopening at once leaves them, and the plan, as they were (`early_finish_leaves_no_trace`).
 - A finished set keeps its ticked cards, those that were left, and the plan of where gear was while
   it played. No choice, swap or repair changes them, nor does finishing or reopening a later set
   (`Show.has_same_past`). A set that an older version finished has only the cards that its plan gave
@@ -247,7 +267,10 @@ never said to be in the way (`answer`).
 ## What's only tested
 
 - That a swap or a repair is found, and makes the change that was asked for, and none that could be
-  taken back. That every socket can be marked dead, and that the right band is named.
+  taken back. That every socket can be marked dead.
+- That a dead socket, a fiddler, Put back and Lock drums are refused just when no patch holds a
+  band, and that the right band is named. Each answer on 300 cramped days, and in the random days
+  below, is compared with a plain search for a patch (`room_model.tests`).
 - That a swap is the smallest, and the quickest of those. Every gear, socket, rigging and mix option
   is compared with an exhaustive search of up to four changes (`swap_model.tests`). That's done for
   every band as the day opens and partway through its changeover, for four that are playing and the
@@ -271,7 +294,8 @@ never said to be in the way (`answer`).
   stays in view, and that the largest day fits a tablet either way up.
 - That ticking in any order comes to an end, that a card which has to wait names the cables in its
   way, and that a double tap ticks one card.
-- Where a card's own gear is once the card is taken back, while a set plays.
+- That each dialog closes when another tab changes the day. The compiler checks that every question
+  is asked through the one function that closes it (`state.confirm`).
 - That it all works together. `whole_day.tests` plays random days of choosing, repairing, ticking in
   any order, unticking, finishing, reopening and editing bands against a plain model of the stage
   box, the wedges and the unplugged gear, and compares each swap with the exhaustive search.
@@ -281,7 +305,8 @@ never said to be in the way (`answer`).
 In site/src, `rules/` has the rules and searches, and knows nothing of the page. `words/` turns
 their answers into text, `views/` draws them, and `state.stet` has all that changes. A lineup has a
 search of its own: `room.stet` says whether inputs fit, `fitting.stet` finds the fewest changes that
-make them fit, and `lining_up.stet` picks the patch.
+make them fit, and `lining_up.stet` picks the patch. A repair goes through `making_room.stet`, which
+falls back on that search when the short swaps of `search.stet` aren't enough.
 
 The dialogs, tabs, toasts, tooltips, shortcuts, icons, tables, Undo and the field for a player's
 inputs are Stet's own parts, over the starter's look. These were left out:

@@ -1,5 +1,9 @@
 # Reviews
 
+Each review is of the commit that it names. Two of the bugs below are still open: the second
+review's 2 and 3. The rest, and the owner's questions, have been fixed or settled, and README.md has
+the rules.
+
 ## 2027-01-08, of 5124833
 
 ### What was tried
