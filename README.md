@@ -140,7 +140,8 @@ Where the brief and the tickets were silent:
 - For Reopen, no later card has changed the stage if none is ticked, and the cables and wedges are
   as the finish left them. A set whose finish is taken back plays on if it was playing. An older
   save only shows that it was if gear had gone backstage, and it's then taken to have begun at its
-  last tick. A set that was over when the page opened has no finish to take back.
+  last tick. The sample day opens with its first set over, so that has no finish to take back, and
+  nor has a set whose ticks an older version didn't keep.
 - After Reopen, the focus goes to the first card that's left.
 - A lineup is patched as a whole, and changes the fewest choices that let it fit, even if that's
   more than four. One that doesn't fit has always run out of something. With many new inputs, the
