@@ -269,3 +269,18 @@ test "random taps never break the page" {
   set_time_limit(120s)
   open_tab("/").run_random_steps(150)
 }
+
+test "Undo goes back 200 changes, and no further" {
+  set_time_limit(240s)
+  tab = open_tab("/")
+  for taps in 0..205 {
+    tab.click(if taps % 2 == 0 { "Done" } else { "Not done" })
+  }
+
+  for _ in 0..200 {
+    expect not tab.is_disabled("Undo")
+    tab.click("Undo")
+  }
+
+  expect tab.is_disabled("Undo") and tab.texts(css(".just_done h3")) == ["Unplug KM 184 B"]
+}

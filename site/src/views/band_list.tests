@@ -128,3 +128,33 @@ test "a new day has one band, a bare stage and the same dead sockets, and is one
   for button in ["Start over", "Erase my changes"] { tab.click(button) }
   expect tab.count(css(".set")) == 6 and tab.is_visible("Dead socket")
 }
+
+test "a changeover that just fills its gap isn't late" {
+  tab = open_tab("/")
+  for button in ["Bands", "Name and times of Kite Hospital"] { tab.click(button) }
+  tab.type("Starts", "13:18")
+  tab.click("Save")
+  expect estimate(tab, "Kite Hospital") == "8 min of the 8 min gap"
+  expect tab.texts(css(".verdict")) == ["Nothing to spare"]
+  expect tab.count(css(".verdict.late, #set-1 .late")) == 0 and tab.count(css("#set-3 .late")) == 1
+}
+
+test "later sets can move until the last ends at 05:59" {
+  tab = open_tab("/")
+  for button in ["Bands", "Name and times of Dolores Tide"] { tab.click(button) }
+  tab.type("Ends", "02:30")
+  for button in ["Move every later set by as much as the end moves", "Save"] { tab.click(button) }
+  expect tab.texts(css(".fault"))
+    == ["That would have Velvet Antenna end after 05:59, when the day is over."]
+  tab.type("Ends", "02:29")
+  tab.click("Save")
+  expect tab.texts(css(".hours b")).last() == "04:44 to 05:59"
+}
+
+test "two bands may have the same name, and a sample band keeps its style" {
+  tab = open_tab("/")
+  for button in ["Bands", "Name and times of Dolores Tide"] { tab.click(button) }
+  tab.type("Band’s name", "Kite Hospital")
+  for button in ["Save", css("#set-2"), "Patch"] { tab.click(button) }
+  expect tab.texts(css("h2")) == ["Kite Hospital → Kite Hospital", "Kite Hospital Slow soul"]
+}

@@ -487,3 +487,19 @@ test "nor does taking back the card that fetched it outweigh her word that it wa
   if not is_taken_back_first { tab.click("Not done") }
   expect tab.texts(css(".next p")) == ["For Felix’s keys, back right. It’s in the case."]
 }
+
+test "stray gear lies where it was until the set is finished, and is then in the case" {
+  tab = open_tab("/")
+  give(tab, "Felix’s keys: Stereo DI A", "Stereo DI B")
+  for _ in 0..11 { tab.click("Done") }
+  expect tab.texts(css(".stray"))
+    == ["Stereo DI A is backstage, and isn’t needed now. Put it in the case."]
+  expect gear_entry(tab, :stereo_di_a) == "Goes in the case Now backstage"
+  tab.click("Finish this set")
+  expect tab.texts(css(".waiting :is(h3, p, .wait, .time)")) == [
+    "Plug in Stereo DI A",
+    "For Booker’s keys, back right. It’s in the case.",
+    "Wait until Stereo DI B is out of 9+10.",
+    "1 min",
+  ]
+}

@@ -191,3 +191,23 @@ test "a second band with the same full lineup has no cards, and plays when she s
   tab.click("They’re playing")
   expect tab.texts(css(".now")) == ["Playing"]
 }
+
+test "with one powered socket left, a second input gets the passive box, and a third is refused" {
+  tab = open_tab("/")
+  start_new_day(tab, "Owls", "20:00", "21:00")
+  for socket in [3, 4, 5, 6, 13] { mark_dead(tab, socket) }
+  open_lineup(tab, "Owls")
+  add_players(tab, [("Ada", "drum riser", ["Overhead"]), ("Bo", "front left", ["Fiddle", "Banjo"])])
+  tab.click("Preview")
+  expect tab.texts(css(".refusal"))
+    == ["Owls would need 2 sockets with 48V, and the stage box has 1 working."]
+
+  for button in ["Back to the form", "Remove: Banjo"] { tab.click(button) }
+  use_lineup(tab)
+  tab.click("Patch")
+  expect tab.texts(css(".source span, .gear, .sockets"))
+    == ["Overhead", "KM 184 A 48V", "14", "Fiddle", "Passive DI", "1"]
+  tab.click("Add fiddler")
+  expect tab.texts(css(".refusal"))
+    == ["No repair was found that gives every input its gear, its sockets and its power."]
+}

@@ -186,3 +186,28 @@ test "her own swap for the playing band warns her, and Save time is refused" {
   expect tab.texts(css(".refusal"))
     == ["Kite Hospital are playing, and no way was found that leaves their patch alone."]
 }
+
+test "keys can't start on the last socket of a bank, and the reason says so" {
+  tab = open_patch("Dolores Tide")
+  tab.click("Booker’s keys: socket 9+10")
+  tab.click(css(".tile strong", text: "8"))
+  expect tab.texts(css(".explanation"))
+    == ["Stereo needs two sockets side by side, and 8 is the last of its bank."]
+}
+
+test "a mix that's too far away or has a singer says so, briefly and then in full" {
+  tab = open_patch("Dolores Tide")
+  tab.click("Sol’s monitor: Mix 3")
+  expect tab.texts(css(".unavailable :is(strong, .reason)")) == [
+    "Mix 1", "Too far away", "Mix 2", "Too far away", "Mix 4", "Too far away",
+    "Mix 5", "Booker sings on it",
+  ]
+  for (mix, reason) in [
+    ("Mix 1", "The left wedge can’t be heard from the front right."),
+    ("Mix 5", "Booker sings on Mix 5, and two singers can’t share a mix."),
+  ] {
+    tab.click(css(".tile strong", text: mix))
+    expect tab.texts(css(".explanation")) == [reason]
+    tab.click("Leave it as it is")
+  }
+}

@@ -462,3 +462,23 @@ test "a band with no players can have a fiddler, and has no time to save" {
   for button in ["Leave it as it is", "Add fiddler", "Add her", "Cards"] { tab.click(button) }
   expect tab.texts(css(".estimate")) == ["4 min 15 s of the 20 min gap"]
 }
+
+test "a drum that's put back isn't locked with the rest of the kit" {
+  tab = open_tab("/")
+  for button in ["Lock drums", "Lock them"] { tab.click(button) }
+  for socket in [12, 16, 11] { mark_dead(tab, socket) }
+  tap_socket(tab, 5)
+  leave_out(tab, "Dag’s overhead")
+  for button in ["Unlock and look again", "Mark it dead"] { tab.click(button) }
+  expect tab.is_visible("Unlock drums")
+
+  tap_socket(tab, 5)
+  tab.click("Mark it working")
+  view_band(tab, "Velvet Antenna")
+  for button in ["Patch", "Put back Dag’s overhead", "Put it back"] { tab.click(button) }
+  expect tab.is_visible("Dag’s overhead: KM 184 A") and tab.is_visible("Dag’s overhead: socket 5")
+  expect ["kick", "snare", "overhead"].map(
+    drum => tab.attribute("Lock Dag’s {drum}", "aria-pressed")
+  ) == [some("true"), some("true"), some("false")]
+  expect tab.is_visible("Lock drums")
+}

@@ -294,3 +294,16 @@ test "once a later card has changed the stage, a reopened set starts from there"
   expect titles(tab) == ["Plug in Active DI B"] and tab.count(css(".staying li")) == 8
   expect tab.texts(css(".estimate strong")) == ["4 min"]
 }
+
+test "Reopen doesn't ask before it drops the next set's ticks, and their gear stays in the case" {
+  tab = open_tab("/")
+  for _ in 0..2 { tab.click("Done") }
+  reopen(tab, "Marsh Marigolds")
+  expect tab.count(css("dialog")) == 0
+  expect tab.texts(css(".step .what")) == [
+    "Plug in KM 184 B For Josie’s banjo, front left. It’s in the case.",
+    "Plug in KMS 105 For Wren’s vocal, front center. It’s in the case.",
+  ]
+  expect tab.count(css(".staying li")) == 6
+  expect tab.texts(css(".estimate")) == ["5 min of the 20 min gap"]
+}
