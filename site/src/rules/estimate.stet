@@ -32,7 +32,7 @@ pub type Estimate {
 
 pub fn Estimate.new(show: Show, set: SetIndex) -> Estimate {
   plan = show.day.plan
-  progress = show.progress_toward(set)
+  progress = show.account_toward(set).progress
   is_present = show.present_set() == set
   next = if set + 1 < plan.bands.size { some(Patch.of(show.day, set + 1)) } else { none }
   rigged_next = plan.rigged_for(set + 1)

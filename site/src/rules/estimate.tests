@@ -19,7 +19,9 @@ test "the estimate is what the cards take, unless a cable is set aside" (
   for card in copy show.cards_left(plan.finished)[..ticks] { show.tick(card) }
   for set in plan.sets()[plan.finished..] {
     nearby = plan.sets()[set..min(set + 2, 6)]
-    left = nearby.flat_map(other => copy show.steps(other)[show.progress_toward(other).done.size..])
+    left = nearby.flat_map(
+      other => copy show.steps(other)[show.account_toward(other).progress.done.size..]
+    )
     is_set_aside = left.any(step => step.place == :set_aside)
     expect if is_set_aside {
       estimated(show, set) <= show.cost()

@@ -124,7 +124,7 @@ test "one or two new inputs get the smallest swap, and the quickest of those" (s
   show.finish(0)
   ticks = rng.below(40)
   for card in copy show.cards_left(1) {
-    if show.progress.done.size < ticks { show.tick(card) }
+    if show.present.progress.done.size < ticks { show.tick(card) }
   }
 
   show.set_locks(show.day.plan.subjects().filter(_ => rng.below(8) == 0), true)

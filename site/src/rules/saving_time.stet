@@ -31,7 +31,7 @@ fn reuses(show: Show, at: Size) -> List<Plan> {
   elsewhere = show.day.plan.inputs_where(input => input.set != set)
   pinned =
     elsewhere.flat_map(other => [Slot.gear(other), :rigging(other)]) + [:gear(at), :socket(at)]
-  show.progress_toward(set).stage.plugs.flat_map(plug => {
+  show.account_toward(set).progress.stage.plugs.flat_map(plug => {
     var plan = Choice.gear(at, plug.gear).applied_to(show.day.plan)
     plan.inputs[at].socket = plug.socket
     mend(show, [plan], :input(at), pinned, most: 1)

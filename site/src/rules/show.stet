@@ -19,36 +19,32 @@ import ./stagehand {
 import ./timing { total_seconds }
 import ./trail { Place, Step, Trail }
 
-part show/band_edits, show/cards, show/choices, show/costs, show/finishing, show/saves, show/ticking
+part show/account
+part show/band_edits
+part show/cards
+part show/choices
+part show/costs
+part show/finishing
+part show/saves
+part show/ticking
 
-// Other files can't write these fields, so `revised` is the only way to change a choice.
-pub type Show {
-  pub readonly day: Day,
-  pub readonly progress: Progress,
-  pub readonly trail: Trail,
-  playing: Playing? = none,
-  // The players' names as each card was ticked. Older saves don't have these.
-  names: List<Names> = [],
-  // The day as it stood when each set was finished. Older saves don't have these.
-  past: List<Frozen<Day>> = [],
-  // A set has none if it was finished before the page opened, or by an older version.
-  accounts: Map<SetIndex, Frozen<Account>> = Map(),
-}
-  claim @trail.cards() == @progress.done
-  claim if @playing is some(playing) { playing.has_rigged(@day.plan, @progress.stage) }
+// Other files can't write these fields, so a choice changes only through `revised`, `with_lineup`
+// or `without_band`. Each of those leaves locks and finished sets alone.
+pub type Show { pub readonly day: Day, pub readonly present: Account, past: List<FinishedSet> }
+  claim @past.size == @day.plan.finished
+  claim if @present.playing is some(playing) {
+    playing.has_rigged(@day.plan, @present.progress.stage)
+  }
 
-// How far a set's changeover had got when the set was finished.
-type Account { progress: Progress, trail: Trail, playing: Playing?, names: List<Names> }
-  claim @trail.cards() == @progress.done
-
-fn Account.carried_backstage(self) -> Set<Gear> { @playing?.backstage else Set() }
+// The day and the set's changeover, as they stood when it was finished. It has no account if that
+// was before the page opened, or in an older version.
+type FinishedSet { day: Frozen<Day>, account: Frozen<Account>? = none }
 
 pub fn Show.new(day: Day) -> Show {
   set = day.plan.finished
   Show {
-    progress: Progress(patch_before(day, set)),
-    trail: Trail.as_planned(day.plan, set),
-    past: List.filled(set, Frozen.of(day)),
+    present: Account.as_planned(day, set),
+    past: List.filled(set, FinishedSet { day: Frozen.of(day) }),
     day,
   }
 }
@@ -57,7 +53,7 @@ pub fn Show.new(day: Day) -> Show {
 pub fn Show.new_day(self, band: Band) -> Show {
   require band.starts < band.ends
   claim result.day.plan == Plan { bands: [band], dead: @day.plan.dead }
-  claim result.progress.is_fresh_from(Patch.bare()) and result.playing is none
+  claim result.present.progress.is_fresh_from(Patch.bare()) and result.present.playing is none
   claim every gear: Gear { result.place_of(gear) == :gear_case }
 
   Show(
@@ -75,7 +71,7 @@ pub fn Show.present_set(self) -> SetIndex? {
 }
 
 pub fn Show.playing_set(self) -> SetIndex? {
-  if @playing is none { none } else { @present_set() }
+  if @present.playing is none { none } else { @present_set() }
 }
 
 // What's backstage during a set is rigged for the next, whose choices can still change once this
@@ -83,11 +79,7 @@ pub fn Show.playing_set(self) -> SetIndex? {
 pub fn Show.day_during(self, set: SetIndex) -> read Day {
   claim if set >= @day.plan.finished { result == @day }
 
-  if set < min(@day.plan.finished, @past.size) { @past[set].value } else { @day }
-}
-
-fn Show.days_before(self, set: SetCount) -> List<Frozen<Day>> {
-  List.filled_by(set, earlier => copy @past.get(earlier) else Frozen.of(@day))
+  if set < @day.plan.finished { @past[set].day.value } else { @day }
 }
 
 // Whether each set that both shows have finished is remembered in the same way.
@@ -100,88 +92,47 @@ spec fn Show.has_same_past(self, other: Show) -> Bool {
   }
 }
 
-fn Show.account_of(self, set: SetIndex) -> read Account? {
+fn Show.account_of(self, set: SetCount) -> read Account? {
   if set >= @day.plan.finished { return none }
-  (try @accounts.get(set)).value
+  (try @past[set].account).value
 }
 
-// A changeover that's still to come is taken from its start.
-pub fn Show.progress_toward(self, set: SetIndex) -> Progress {
+// The changeover to any set. One that's still to come, or that wasn't kept, is taken from its
+// start.
+pub fn Show.account_toward(self, set: SetCount) -> Account {
   claim if set == @day.plan.finished {
-    result == @progress
+    identical(result, @present)
   } else if @account_of(set) is some(account) {
-    result == account.progress
+    identical(result, account)
   } else {
-    result.is_fresh_from(if set > 0 { Patch.of(@day, set - 1) } else { Patch.bare() })
+    result.is_as_planned(@day, set)
   }
 
-  if set == @day.plan.finished { return @progress }
-  @account_of(set)?.progress else Progress(patch_before(@day, set))
+  if set == @day.plan.finished { return @present }
+  @account_of(set) else Account.as_planned(@day, set)
 }
-
-fn Show.ticked_toward(self, set: SetIndex) -> List<Step> {
-  claim result.map(step => step.card) == @progress_toward(set).done
-
-  if set == @day.plan.finished { return @trail.steps }
-  @account_of(set)?.trail.steps else []
-}
-
-// The names that each ticked card was worded with. If an older version finished the set there are
-// none, but nor can its players have changed.
-pub fn Show.ticked_names(self, set: SetCount) -> List<Names> {
-  if set < @day.plan.finished { return @account_of(set)?.names else [] }
-  if set > @day.plan.finished { return [] }
-  List.filled_by(@progress.done.size, at => copy @names.get(at) else @day.plan.names_in(set))
-}
-
-spec fn Show.present_names(self) -> [Names] { @ticked_names(@day.plan.finished) }
-
-fn Show.carried_backstage(self) -> Set<Gear> { @playing?.backstage else Set() }
 
 spec fn Show.is_rigging(self, gear: Gear) -> Bool {
-  @playing is not none
+  @present.playing is not none
     and is_rigged(gear, @day.plan, @day.plan.finished + 1)
-    and every plug in @progress.stage.plugs { plug.gear != gear }
+    and every plug in @present.progress.stage.plugs { plug.gear != gear }
 }
 
 // Whether this gear has been carried backstage since `earlier` just if it's being rigged.
 spec fn Show.is_carried_rightly(self, earlier: Show, gear: Gear) -> Bool {
-  @carried_backstage().has(gear) == (earlier.carried_backstage().has(gear) or @is_rigging(gear))
-}
-
-// A trail with no steps, which starts from where gear is lying now.
-fn Show.lying(self) -> Trail { @trail.afresh(@carried_backstage()) }
-
-// Where gear is lying when the cards that are left begin.
-fn Show.lying_toward(self, set: SetIndex) -> Trail {
-  claim result.steps.is_empty()
-  claim if set == @day.plan.finished {
-    identical(result, @lying())
-  } else if @account_of(set) is some(account) {
-    identical(result, account.trail.afresh(account.carried_backstage()))
-  } else {
-    result.is_as_planned(@day.plan, set)
-  }
-
-  if set == @day.plan.finished { return @lying() }
-  account = @account_of(set) else return Trail.as_planned(@day.plan, set)
-  account.trail.afresh(account.carried_backstage())
+  @present.carried_backstage().has(gear)
+    == (earlier.present.carried_backstage().has(gear) or @is_rigging(gear))
 }
 
 fn Show.with_day(self, day: Day) -> Show {
   var show = @edited(day)
-  show.trail = (take show.trail).corrected(@day.plan, day.plan)
+  show.present.trail = (take show.present.trail).corrected(@day.plan, day.plan)
   show
 }
 
 // Unlike a choice of rigging, an edit is never her word on where gear was.
 fn Show.edited(self, day: Day) -> Show {
-  proposal = day.plan
-  Show {
-    ..copy self,
-    day,
-    playing: @playing.map(playing => playing.rigged(proposal, @progress.stage)),
-    names: @ticked_names(@day.plan.finished),
-    past: @days_before(proposal.finished),
-  }
+  require day.plan.finished == @day.plan.finished
+
+  Show { present: (copy @present).rigged(day.plan), past: copy @past, day }
 }

@@ -17,9 +17,9 @@ test "cards are ticked once each, in her order, and only the last can be taken b
   var show = opening_show()
   cards = show.cards_left(1)
   for at in [1, 0, 0, 1] { show.tick(cards[at]) }
-  expect show.progress.done == [cards[1], cards[0]] and show.cards_left(1) == cards[2..]
+  expect show.present.progress.done == [cards[1], cards[0]] and show.cards_left(1) == cards[2..]
   for at in [1, 0, 0] { show.untick(cards[at]) }
-  expect show.progress.done == [cards[1]] and show.cards_left(1) == cards[..1] + cards[2..]
+  expect show.present.progress.done == [cards[1]] and show.cards_left(1) == cards[..1] + cards[2..]
 }
 
 test "a card can't be ticked until its socket is free" {
@@ -31,7 +31,7 @@ test "a card can't be ticked until its socket is free" {
   show.tick(cards[3])
   expect show == opening_show()
   for at in [0, 3] { show.tick(cards[at]) }
-  expect show.progress.done == [cards[0], cards[3]]
+  expect show.present.progress.done == [cards[0], cards[3]]
 }
 
 test "a later set's card can't be ticked, though nothing is in its way" {
@@ -57,7 +57,8 @@ test "a set is finished once, and reopening it remembers the cables that have be
   expect show.cards_left(0) is [:plug_in(plug)] and plug.source == :banjo
   show.finish(0)
   show.finish(0)
-  expect Show { ..show, accounts: Map() } == opening_show() and show.steps(0).size == 1
+  past = show.past.map(finished => FinishedSet { ..finished, account: none })
+  expect Show { ..show, past } == opening_show() and show.steps(0).size == 1
 }
 
 test "reopening a set remembers where its gear has been put" {
@@ -86,9 +87,9 @@ test "an early finish stands once a later set's cards have changed the stage, ti
   show.finish(1)
   for card in copy show.cards_left(2) { show.tick(card) }
   show.finish(2)
-  stage = copy show.progress.stage
-  expect show.reopen(2) and show.progress.done == [] and show.reopen(1)
-  expect show.progress == Progress(stage)
+  stage = copy show.present.progress.stage
+  expect show.reopen(2) and show.present.progress.done == [] and show.reopen(1)
+  expect show.present.progress == Progress(stage)
 }
 
 test "a set that was playing when it was finished early plays on when it's reopened" {
@@ -204,16 +205,18 @@ test "a show is saved halfway through a changeover" {
 test "a save isn't loaded if its trail is of other cards than those that are done" {
   var show = opening_show()
   tick_next(edit show, 1)
-  saved = json.encode(show).replace(json.encode(show.trail), json.encode(opening_show().trail))
+  saved = json.encode(show)
+    .replace(json.encode(show.present.trail), json.encode(opening_show().present.trail))
   expect json.try_decode<Show>(saved) is none
 }
 
 test "a save with no past is loaded, and its finished sets stay as they are from then on" {
   var show = show_before(4)
   show.tick(copy show.cards_left(4)[0])
-  saved = json.encode(show).replace(`,"past":` + json.encode(show.past), "")
+  saved = json.encode(show).replace(`,"past":` + json.encode(show.stand_in().past), "")
   loaded = json.try_decode<Show>(saved) else panic("the save wasn't read")
-  expect loaded == Show { ..show, past: [] }
+  past = show.past.map(finished => FinishedSet { ..finished, day: Frozen.of(show.day) })
+  expect loaded == Show { ..show, past }
 
   choice = Choice.gear(input_at(show.day.plan, "Beto", :accordion), :passive_di)
   var changed = loaded.revised(choice.applied_to(show.day.plan)) else panic("that box is free")
@@ -235,6 +238,6 @@ test "gear that was carried backstage goes back there when its card does, even i
   saved = each(older, json.encode(show))
   var loaded = json.try_decode<Show>(saved) else panic("the save wasn't read")
   expect loaded.place_of(:md421) is none
-  loaded.untick(copy loaded.progress.done[12])
+  loaded.untick(copy loaded.present.progress.done[12])
   expect loaded.place_of(:md421) == :backstage
 }

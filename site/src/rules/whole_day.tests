@@ -234,13 +234,14 @@ fn play(deeds: [Deed]) {
 
     // That includes a set that has only just been finished.
     for set in plan.sets()[..plan.finished] {
-      expect watch.show.ticked_names(set) == before.ticked_names(set)
+      expect watch.show.account_toward(set).names == before.account_toward(set).names
       expect watch.show.steps(set) == before.steps(set)
       expect watch.show.untouched(set) == before.untouched(set)
     }
 
     if plan.finished == before.day.plan.finished {
-      (now, was) = (watch.show.ticked_names(plan.finished), before.ticked_names(plan.finished))
+      (now, was) =
+        (watch.show.account_toward(plan.finished).names, before.account_toward(plan.finished).names)
       expect now.size == watch.ticked.size and (now.starts_with(was) or was.starts_with(now))
     }
 

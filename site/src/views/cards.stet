@@ -1,7 +1,8 @@
 // The cards of a changeover.
 import icons { Icon }
 import ../rules/bands { SetIndex }
-import ../rules/patch { Card, Patch, Plug }
+import ../rules/patch { Card, Plug }
+import ../rules/show { Account }
 import ../rules/timing { seconds_for }
 import ../rules/trail { Step }
 import ../state
@@ -38,9 +39,15 @@ pub view LeftOutCard(set: SetIndex) {
   }
 }
 
-pub view StepCard(set: SetIndex, step: Step, start: Patch, earlier: [Card], standing: Standing) {
-  live names = copy state.show.ticked_names(set).get(earlier.size) else state.plan.names_in(set)
-  live title = card_title(step.card, start, earlier)
+pub view StepCard(
+  set: SetIndex,
+  step: Step,
+  account: Account,
+  earlier: [Card],
+  standing: Standing,
+) {
+  live names = copy account.names.get(earlier.size) else state.plan.names_in(set)
+  live title = card_title(step.card, account.progress.start, earlier)
 
   <li
     class="step {tone(step.card)} {standing.name}"
@@ -51,7 +58,9 @@ pub view StepCard(set: SetIndex, step: Step, start: Patch, earlier: [Card], stan
       <h3>{@title}</h3>
       <p>{card_detail(step, @names, set > state.plan.finished)}</p>
       if standing == :waiting {
-        <b class="wait">{waiting_detail(state.show.progress.stage.in_the_way_of(step.card))}</b>
+        <b class="wait">
+          {waiting_detail(state.show.present.progress.stage.in_the_way_of(step.card))}
+        </b>
       }
     </div>
     <div class="act">

@@ -9,8 +9,8 @@ import ../state
 import ../words/names { clock, duration }
 
 pub view Changeover(set: SetIndex) {
-  live progress = state.show.progress_toward(set)
-  live done = @progress.done.size
+  live account = state.show.account_toward(set)
+  live done = @account.progress.done.size
   live steps = state.show.steps(set)
   live all_cards = @steps.map(step => step.card)
 
@@ -33,7 +33,7 @@ pub view Changeover(set: SetIndex) {
         <StepCard
           set={set}
           step={step}
-          start={@progress.start}
+          account={@account}
           earlier={@all_cards[..at]}
           standing={standing(at)}
         />

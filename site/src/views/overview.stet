@@ -10,7 +10,7 @@ import ../words/names { clock }
 
 // With `follows_cards`, the stage is drawn as it is now. Otherwise it's drawn as it's planned.
 pub view Overview(set: SetIndex, follows_cards: Bool) {
-  live progress = state.show.progress_toward(set)
+  live progress = state.show.account_toward(set).progress
   live patch = Patch.of(state.show.day, set)
   live steps = state.show.steps(set)
   live cables = if follows_cards {

@@ -46,7 +46,7 @@ pub fn full_reason(show: Show, plan: Plan, clash: Clash) -> Text {
 }
 
 fn is_plugged_in(show: Show, input: Input) -> Bool {
-  show.present_set() == input.set and show.progress.stage.plugs.has(Plug.of(input))
+  show.present_set() == input.set and show.present.progress.stage.plugs.has(Plug.of(input))
 }
 
 fn on_or_will_be(show: Show, input: Input) -> Text {

@@ -57,7 +57,11 @@ fn gear_cell(show: Show, set: SetIndex, gear: Gear) -> Cell {
     name = input_name(day.plan, input)
     if input.set == set {
       cell = Cell { title: name, detail: socket_name(input), tone: tone_of(day, input) }
-      return if show.progress.stage.plugs.has(Plug.of(input)) { cell } else { Cell { ..cell, now } }
+      return if show.present.progress.stage.plugs.has(Plug.of(input)) {
+        cell
+      } else {
+        Cell { ..cell, now }
+      }
     }
 
     if input.set == set + 1 and input.is_rigged {
@@ -76,8 +80,8 @@ fn gear_cell(show: Show, set: SetIndex, gear: Gear) -> Cell {
 
 fn whereabouts(show: Show, gear: Gear) -> Text {
   if show.place_of(gear) is some(place) { return place_name(place) }
-  plug =
-    show.progress.stage.plug_for(gear) else panic("gear that isn't lying anywhere is plugged in")
+  plug = show.present.progress.stage.plug_for(gear)
+    else panic("gear that isn't lying anywhere is plugged in")
   "at {plug.spot.label}, in {socket_numbers(plug.source, plug.socket)}"
 }
 

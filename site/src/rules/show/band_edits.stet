@@ -28,7 +28,7 @@ pub type Bar = finished | playing | ticked | only_band
 pub fn Show.bar_to_cancelling(self, set: SetIndex) -> Bar? {
   if @day.plan.is_finished(set) { return :finished }
   if @playing_set() == set { return :playing }
-  if @present_set() == set and not @progress.done.is_empty() { return :ticked }
+  if @present_set() == set and not @present.progress.done.is_empty() { return :ticked }
   if @day.plan.bands.size == 1 { :only_band } else { none }
 }
 
@@ -39,7 +39,8 @@ pub fn Show.without_band(self, set: SetIndex) -> Show? {
   claim (result is not none)
     == (before.bands.size > 1
       and set >= before.finished
-      and (set > before.finished or (@playing is none and @progress.done.is_empty()))
+      and (set > before.finished
+        or (@present.playing is none and @present.progress.done.is_empty()))
       and before.players.all(player => player.set != set or not player.is_locked)
       and before.inputs.all(
         input => not (input.is_locked and (input.set == set or @loses_rigging(input, set)))
@@ -152,9 +153,9 @@ pub fn Show.with_lineup(self, lineup: Lineup, proposal: Plan) -> Show? {
 spec fn Show.carries_on_from(self, earlier: Show) -> Bool {
   @day.plan.finished == earlier.day.plan.finished
     and @has_same_past(earlier)
-    and @progress == earlier.progress
-    and identical(@trail, earlier.trail)
-    and @present_names() == earlier.present_names()
-    and @playing?.ticks == earlier.playing?.ticks
+    and @present.progress == earlier.present.progress
+    and identical(@present.trail, earlier.present.trail)
+    and @present.names == earlier.present.names
+    and @present.playing?.ticks == earlier.present.playing?.ticks
     and every gear: Gear { @is_carried_rightly(earlier, gear) }
 }

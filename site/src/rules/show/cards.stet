@@ -3,10 +3,10 @@ part of show
 
 // These start from the stage as it really is, so they stay right if the plan changes halfway.
 pub fn Show.cards_left(self, set: SetIndex) -> List<Card> {
-  claim after_cards(@progress_toward(set).stage.wiring(), result) is some(end)
+  claim after_cards(@account_toward(set).progress.stage.wiring(), result) is some(end)
     and is_same(end, Patch.of(@day, set).wiring())
 
-  cards_between(@progress_toward(set).stage, Patch.of(@day, set))
+  cards_between(@account_toward(set).progress.stage, Patch.of(@day, set))
 }
 
 // A cable that has been pulled out isn't staying, even if a change of plan now wants it back.
@@ -14,62 +14,68 @@ pub fn Show.untouched(self, set: SetIndex) -> List<Plug> {
   // It lists just the cables that both patches have, and that no ticked card has picked up.
   claim every plug: Plug {
     result.has(plug)
-      == (@progress_toward(set).start.plugs.has(plug)
+      == (@account_toward(set).progress.start.plugs.has(plug)
         and Patch.of(@day, set).plugs.has(plug)
-        and every card in @progress_toward(set).done { not picks_up(card, plug) })
+        and every card in @account_toward(set).progress.done { not picks_up(card, plug) })
   }
 
   // Each of them is on the stage now, and no card that's left will touch it.
   claim every plug in result {
-    @progress_toward(set).stage.plugs.has(plug)
+    @account_toward(set).progress.stage.plugs.has(plug)
       and every card in @cards_left(set) { not picks_up(card, plug) }
   }
 
-  progress = @progress_toward(set)
+  progress = @account_toward(set).progress
   staying(progress.start, Patch.of(@day, set)).filter(plug => not progress.has_picked_up(plug))
 }
 
 // The cards that are done, and then those that are left.
 pub fn Show.steps(self, set: SetIndex) -> List<Step> {
-  claim result.map(step => step.card) == @progress_toward(set).done + @cards_left(set)
-  spec ticked = @ticked_toward(set)
+  claim result.map(step => step.card) == @account_toward(set).progress.done + @cards_left(set)
+  spec ticked = @account_toward(set).trail.steps
+  spec lying = @account_toward(set).lying()
   claim result[..ticked.size] == ticked
-  claim goes_on_rightly(result[ticked.size..], @lying_toward(set), @day_during(set).plan, set)
+  claim goes_on_rightly(result[ticked.size..], lying, @day_during(set).plan, set)
 
-  @ticked_toward(set) + @trail_left(set).steps
+  account = @account_toward(set)
+  account.trail.steps + @trail_left(account, set).steps
 }
 
-fn Show.trail_left(self, set: SetIndex) -> Trail {
-  claim result.cards() == @cards_left(set) and identical(result.start, @lying_toward(set).start)
-  claim goes_on_rightly(result.steps, @lying_toward(set), @day_during(set).plan, set)
+// The steps that are left. It's given the set's account, since the searches time many changeovers,
+// and shouldn't work each one out twice.
+fn Show.trail_left(self, account: Account, set: SetIndex) -> Trail {
+  proved require identical(account, @account_toward(set))
+  claim result.cards() == @cards_left(set) and identical(result.start, account.lying().start)
+  claim goes_on_rightly(result.steps, account.lying(), @day_during(set).plan, set)
 
-  @lying_toward(set).after(@day_during(set).plan, set, @cards_left(set))
+  cards = cards_between(account.progress.stage, Patch.of(@day, set))
+  account.lying().after(@day_during(set).plan, set, cards)
 }
 
 // The gear that a change of plan has left lying about, with no card to pick it up.
 pub fn Show.strays(self, set: SetIndex) -> List<(Gear, Place)> {
-  spec left = @trail_left(set)
+  spec left = @trail_left(@account_toward(set), set)
   claim lists_strays(result, left.start, left.steps, @day_during(set).plan, set)
 
-  @trail_left(set).strays(@day_during(set).plan, set)
+  @trail_left(@account_toward(set), set).strays(@day_during(set).plan, set)
 }
 
 // Where this gear is now, unless it's on the stage.
 pub fn Show.place_of(self, gear: Gear) -> Place? {
   claim result
-    == if any plug in @progress.stage.plugs { plug.gear == gear } {
+    == if any plug in @present.progress.stage.plugs { plug.gear == gear } {
       none
-    } else if @carried_backstage().has(gear) {
+    } else if @present.carried_backstage().has(gear) {
       some(Place.backstage)
     } else {
-      lies_at(@trail.start, @trail.steps, gear)
+      lies_at(@present.trail.start, @present.trail.steps, gear)
     }
 
   // While a set plays, all that's to be rigged is backstage, unless it's still plugged in.
   claim if @is_rigging(gear) { result == :backstage }
 
-  if @progress.stage.plug_for(gear) is not none { return none }
-  @lying().place_of(gear)
+  if @present.progress.stage.plug_for(gear) is not none { return none }
+  @present.lying().place_of(gear)
 }
 
 // Whether gear that the plan rigs during this set has gone backstage for that.

@@ -3,9 +3,7 @@ part of show
 
 pub fn Show.set_locks(edit self, subjects: [Subject], is_locked: Bool) {
   spec before = old @day.plan
-  claim @day.plan.has_same_choices(before) and @progress == old @progress and @trail == old @trail
-  claim @past == old @past and @accounts == old @accounts and @playing == old @playing
-  claim @names == old @names
+  claim @day.plan.has_same_choices(before) and @present == old @present and @past == old @past
 
   // Just the locks that were named are set, and none in a finished set.
   claim every at, input in before.inputs {
@@ -38,14 +36,17 @@ pub fn Show.revised(self, proposal: Plan, news: News = :nothing) -> Show? {
       and respects(proposal, before)
       and news.explains(before, proposal)
       and not @is_disturbed_by(proposal, news))
-  claim if result is some(show) { show.day.plan == proposal and show.progress == @progress }
-  claim if result is some(show) { show.playing?.ticks == @playing?.ticks }
+  claim if result is some(show) {
+    show.day.plan == proposal and show.present.progress == @present.progress
+  }
+
+  claim if result is some(show) { show.present.playing?.ticks == @present.playing?.ticks }
 
   // No ticked card is rewritten, and no gear is moved, but for her word on what was rigged, and
   // what she marks for rigging while a set plays.
   claim if result is some(show) {
-    show.trail.is_corrected_from(@trail, before, proposal.inputs)
-      and show.present_names() == @present_names()
+    show.present.trail.is_corrected_from(@present.trail, before, proposal.inputs)
+      and show.present.names == @present.names
       and every gear: Gear { show.is_carried_rightly(self, gear) }
   }
 

@@ -9,37 +9,23 @@ pub fn Show.finish(edit self, set: SetIndex) {
   // The next changeover starts from the patch of the band that has just played.
   claim if set == old @present_set() {
     @day.plan.finished == set + 1
-      and @progress.is_fresh_from(Patch.of(@day, set))
-      and @trail.is_as_planned(@day.plan, set + 1)
+      and @present.is_as_planned(@day, set + 1)
       and @day_during(set) == @day
-      and @playing is none
   }
 
   // Its cards are made from just what they were made from before.
-  claim @progress_toward(set) == old @progress_toward(set)
+  claim identical(@account_toward(set), old @account_toward(set))
   claim @cards_left(set) == old @cards_left(set)
-  claim @ticked_names(set) == old @ticked_names(set)
   claim if set == old @present_set() {
-    @ticked_toward(set) == old @trail.steps and identical(@lying_toward(set), old @lying())
-  }
-
-  claim if set == old @present_set() {
-    @account_of(set) is some(account)
-      and identical((account.trail, account.playing), (old @trail, old @playing))
+    @account_of(set) is some(account) and identical(account, old @present)
   }
 
   claim @has_same_past(old self)
 
   if set != @present_set() { return }
   day = Day.of(Plan { ..@day.plan, finished: set + 1 }) else panic("finishing breaks no rule")
-  @accounts[set] = Frozen.of(Account {
-    progress: @progress,
-    trail: @trail,
-    playing: @playing,
-    names: @ticked_names(set),
-  })
-
-  self = Show { ..Show(day), past: @days_before(set) + [Frozen.of(day)], accounts: @accounts }
+  finished = FinishedSet { day: Frozen.of(day), account: Frozen.of(@present) }
+  self = Show { present: Account.as_planned(day, set + 1), past: @past + [finished], day }
 }
 
 // Returns false if the set isn't the last one finished, or used a socket that has died since.
@@ -58,48 +44,42 @@ pub fn Show.reopen(edit self, set: SetIndex) -> Bool {
   // If it was finished with cards left, and the stage is as that left it, the finish is taken back.
   spec is_taken_back = old @account_of(set) is not none
     and not old @cards_left(set).is_empty()
-    and old @progress.done.is_empty()
-    and is_same(old @progress.stage.wiring(), Patch.of(old @day, set).wiring())
+    and old @present.progress.done.is_empty()
+    and is_same(old @present.progress.stage.wiring(), Patch.of(old @day, set).wiring())
   claim if result and is_taken_back and old @account_of(set) is some(account) {
-    @progress == account.progress
-      and identical(@trail, account.trail)
-      and @names == account.names
-      and @playing?.ticks == account.playing?.ticks
+    @present.progress == account.progress
+      and identical(@present.trail, account.trail)
+      and @present.names == account.names
+      and @present.playing?.ticks == account.playing?.ticks
       and every gear: Gear {
-        @carried_backstage().has(gear)
+        @present.carried_backstage().has(gear)
           == (account.carried_backstage().has(gear) or @is_rigging(gear))
       }
   }
 
   // Otherwise its cards start from wherever the cables are now, and no gear moves.
   claim if result and not is_taken_back {
-    @progress.is_fresh_from(old @progress.stage)
-      and @playing is none
+    @present.progress.is_fresh_from(old @present.progress.stage)
+      and @present.playing is none
       and every gear: Gear { @place_of(gear) == old @place_of(gear) }
   }
 
   if set + 1 != @day.plan.finished { return false }
   day = Day.of(Plan { ..copy @day.plan, finished: set }) else return false
-  Account { progress, trail, playing, names } = take @account_to_resume(set)
-  @past = @days_before(set)
-  @accounts.swap_remove(set)
-  @playing = playing.map(it => it.rigged(day.plan, progress.stage))
-  @day = day
-  @progress = progress
-  @trail = trail
-  @names = names
+  self = Show { present: @account_to_resume(set).rigged(day.plan), past: copy @past[..set], day }
   true
 }
 
 // Finishing only assumed that the cards which were left had been done. That can be taken back until
 // a later card has built on it.
 fn Show.account_to_resume(self, set: SetIndex) -> Account {
-  is_untouched = @progress.done.is_empty() and @progress.stage.is_same_as(Patch.of(@day, set))
+  is_untouched =
+    @present.progress.done.is_empty() and @present.progress.stage.is_same_as(Patch.of(@day, set))
   if is_untouched and @account_of(set) is some(account) and not @cards_left(set).is_empty() {
     return account
   }
 
-  Account { progress: Progress(@progress.stage), trail: @lying(), playing: none, names: [] }
+  Account { progress: Progress(@present.progress.stage), trail: @present.lying() }
 }
 
 // Reopening a set that was finished with cards left gives back the show as it was.
@@ -112,12 +92,12 @@ pub fn early_finish_leaves_no_trace(before: Show, set: SetIndex) -> ProofOnly<Bo
   is_reopened = show.reopen(set)
   proof_only(
     is_reopened
-      and (show.day, show.progress) == (before.day, before.progress)
-      and identical(show.trail, before.trail)
-      and show.present_names() == before.present_names()
-      and show.playing?.ticks == before.playing?.ticks
+      and (show.day, show.present.progress) == (before.day, before.present.progress)
+      and identical(show.present.trail, before.present.trail)
+      and show.present.names == before.present.names
+      and show.present.playing?.ticks == before.present.playing?.ticks
       and every gear: Gear {
-        show.carried_backstage().has(gear) == before.carried_backstage().has(gear)
+        show.present.carried_backstage().has(gear) == before.present.carried_backstage().has(gear)
       }
   )
 }
