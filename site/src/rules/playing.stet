@@ -56,6 +56,11 @@ pub fn Playing.after(take self, card: Card) -> Playing {
 }
 
 // A card that's taken back leaves its gear where it found it.
+//
+// `was_carried` runs out only for a card that an older version ticked, and then the step tells us.
+// An Unplug found its gear on the stage, and a Plug in says where it found it. If that's backstage,
+// the gear is back there whether it was carried or began there. Those differ only if she later says
+// that it was never rigged. It then stays backstage, as it did in the version that ticked the card.
 pub fn Playing.before(take self, step: Step) -> Playing {
   if step.card is :unplug(plug) | :plug_in(plug) {
     was_carried = @was_carried.pop() else (step.card is :plug_in(_) and step.place == :backstage)

@@ -124,15 +124,17 @@ spec fn Show.is_carried_rightly(self, earlier: Show, gear: Gear) -> Bool {
     == (earlier.present.carried_backstage().has(gear) or @is_rigging(gear))
 }
 
-fn Show.with_day(self, day: Day) -> Show {
-  var show = @edited(day)
-  show.present.trail = (take show.present.trail).corrected(@day.plan, day.plan)
-  show
-}
-
-// Unlike a choice of rigging, an edit is never her word on where gear was.
-fn Show.edited(self, day: Day) -> Show {
+// For an edit of the bands, which never says anything about where gear was.
+fn Show.with_day_keeping_trail(self, day: Day) -> Show {
   require day.plan.finished == @day.plan.finished
 
   Show { present: (copy @present).rigged(day.plan), past: copy @past, day }
+}
+
+// For her choices, since ticking or unticking the present set's rigging is her word on where that
+// gear was.
+fn Show.with_day_correcting_trail(self, day: Day) -> Show {
+  var show = @with_day_keeping_trail(day)
+  show.present.trail = (take show.present.trail).corrected(@day.plan, day.plan)
+  show
 }

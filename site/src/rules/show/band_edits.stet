@@ -19,7 +19,7 @@ pub fn Show.with_bands(self, bands: [Band]) -> Show? {
   plan = @day.plan
   if bands.size < plan.bands.size { return none }
   if bands[..plan.finished] != plan.bands[..plan.finished] { return none }
-  @edited(try Day.of(Plan { ..copy plan, bands }))
+  @with_day_keeping_trail(try Day.of(Plan { ..copy plan, bands }))
 }
 
 // Why a band can't be cancelled, whatever is unlocked.
@@ -91,7 +91,7 @@ pub fn Show.without_band(self, set: SetIndex) -> Show? {
     is_rigged: input.is_rigged and not @loses_rigging(input, set),
   })
 
-  @edited(
+  @with_day_keeping_trail(
     Day.of(Plan { ..plan, inputs }.without_band(set)) else panic("no gear is left in two places")
   )
 }
@@ -145,7 +145,7 @@ pub fn Show.with_lineup(self, lineup: Lineup, proposal: Plan) -> Show? {
   if proposal.dead != plan.dead or not lineup.explains(plan, proposal) { return none }
   if lineup.removes_a_lock(plan) or not respects(proposal, lineup.carried(plan)) { return none }
   if @playing_set() != lineup.set and @is_disturbed_by(proposal, :nothing) { return none }
-  @edited(try Day.of(proposal))
+  @with_day_keeping_trail(try Day.of(proposal))
 }
 
 // Whether an edit has left alone the finished sets, the ticked cards with their names, the stage

@@ -62,15 +62,7 @@ pub fn Show.revised(self, proposal: Plan, news: News = :nothing) -> Show? {
 
   // A finished set stays finished, and nothing in it is changed, added or removed.
   claim if result is not none {
-    proposal.finished == before.finished
-      and (every input: Input {
-        if input.set < before.finished { proposal.inputs.has(input) == before.inputs.has(input) }
-      })
-      and every player: Player {
-        if player.set < before.finished {
-          proposal.players.has(player) == before.players.has(player)
-        }
-      }
+    proposal.finished == before.finished and keeps_finished_sets(before, proposal)
   }
 
   // Nor is anything that was backstage or in the case while it played.
@@ -117,7 +109,7 @@ pub fn Show.revised(self, proposal: Plan, news: News = :nothing) -> Show? {
     same_choices_make_same_patch(day, @day, set)
   }
 
-  @with_day(day)
+  @with_day_correcting_trail(day)
 }
 
 // This is none unless the choice is available.

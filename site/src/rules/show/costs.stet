@@ -21,4 +21,4 @@ pub fn Show.cost_of(self, sets: [SetIndex]) -> Cost {
 }
 
 // Times a day that a search is only partway to.
-pub fn Show.cost_with(self, day: Day) -> Cost { @with_day(day).cost() }
+pub fn Show.cost_with(self, day: Day) -> Cost { @with_day_correcting_trail(day).cost() }
