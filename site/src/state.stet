@@ -8,7 +8,7 @@ import ./rules/choice { Choice, Slot }
 import ./rules/opening { opening_day }
 import ./rules/patch { Card }
 import ./rules/plan { Plan, Subject }
-import ./rules/repairs { Request }
+import ./rules/requests/repairs { Request }
 import ./rules/show { Show }
 
 // Only this area outlasts a browser that's killed.

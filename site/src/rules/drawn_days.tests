@@ -6,8 +6,8 @@ import ./day { Day, is_input_sound, is_sound }
 import ./gear { Source, gear_for }
 import ./lineup { Lineup, Member }
 import ./plan { Input, Part, Plan, Player }
-import ./repairs { answer }
-import ./room { shortage_for }
+import ./requests/repairs { answer }
+import ./search/shortage { shortage_for }
 import ./show { Show }
 import ./stage { Mix, Spot, has_power, reaches, sockets }
 

@@ -1,6 +1,6 @@
 // A band's players and their inputs, as she enters them, with nothing chosen for any.
 import ./bands { Name, SetIndex }
-import ./drums { are_drums_locked }
+import ./requests/drums { are_drums_locked }
 import ./gear { Source }
 import ./plan { Input, Part, Plan, Player }
 import ./stage { Spot }

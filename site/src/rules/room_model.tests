@@ -2,7 +2,7 @@
 // README.md. It shares only the table of gear with the code that it checks.
 import ./gear { Gear, Source, suits }
 import ./plan { Input, Plan }
-import ./repairs { Answer, Request, answer }
+import ./requests/repairs { Answer, Request, answer }
 import ./show { Show }
 import ./swap_model { expect_no_needless_change }
 

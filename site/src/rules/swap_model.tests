@@ -4,7 +4,7 @@ import ./choice { Choice, Slot }
 import ./gear { Gear, suits }
 import ./lineup { Lineup }
 import ./plan { Input, Part, Plan, Player }
-import ./repairs { Request, answer }
+import ./requests/repairs { Request, answer }
 import ./show { Show }
 import ./stage { Mix, reaches, sockets }
 

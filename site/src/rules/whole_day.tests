@@ -4,14 +4,14 @@ import json
 import random
 import ./bands { Band, SetIndex }
 import ./choice { Slot }
-import ./dead_sockets { needed_out }
+import ./requests/dead_sockets { needed_out }
 import ./drawn_days { add_input, grown, spots }
 import ./gear { Gear }
 import ./helpers { SampleSet, opening_show, sets, slots_of }
 import ./lineup { Lineup }
 import ./patch { Card, Plug }
 import ./plan { Input, Part, Plan }
-import ./repairs { Request, answer }
+import ./requests/repairs { Request, answer }
 import ./room_model { expect_honest_answer }
 import ./show { Show }
 import ./stage { Socket, sockets }

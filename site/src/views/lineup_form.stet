@@ -4,7 +4,7 @@ import unicode
 import widgets/combobox
 import widgets/dialog
 import ../rules/bands { SetIndex }
-import ../rules/fiddler { has_fiddler }
+import ../rules/requests/fiddler { has_fiddler }
 import ../rules/gear { Source }
 import ../rules/lineup { Lineup, Member }
 import ../rules/plan { Part }

@@ -3,9 +3,9 @@ import icons { Icon }
 import widgets/dialog
 import ./leave_out { LeaveOut }
 import ../rules/bands { SetIndex }
-import ../rules/dead_sockets { needed_out }
+import ../rules/requests/dead_sockets { needed_out }
 import ../rules/plan { Part, Subject }
-import ../rules/repairs { Request, answer }
+import ../rules/requests/repairs { Request, answer }
 import ../rules/show { Show }
 import ../rules/stage { Socket }
 import ../state

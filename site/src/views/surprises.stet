@@ -1,7 +1,7 @@
 // The buttons for things that happen during the day.
 import icons { Icon }
-import ../rules/drums { are_drums_locked, drums_to_come }
-import ../rules/fiddler { has_fiddler }
+import ../rules/requests/drums { are_drums_locked, drums_to_come }
+import ../rules/requests/fiddler { has_fiddler }
 import ../state
 
 pub view Surprises() {

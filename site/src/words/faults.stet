@@ -4,7 +4,7 @@ import ../rules/bands { Band, longest_name, most_bands }
 import ../rules/gear { Kind }
 import ../rules/lineup { Lineup, LineupFault, most_inputs }
 import ../rules/plan { Plan }
-import ../rules/room { shortage_for }
+import ../rules/search/shortage { shortage_for }
 import ../rules/stage { Mix }
 import ../rules/timetable { TimetableFault }
 

@@ -4,12 +4,12 @@ import ./names { choice_name, part_name, subject_name }
 import ./reasons { full_reason }
 import ../rules/bands { SetIndex }
 import ../rules/clashes { clashes_with }
-import ../rules/drums { kit_of }
-import ../rules/fiddler { fiddler_name }
+import ../rules/requests/drums { kit_of }
+import ../rules/requests/fiddler { fiddler_name }
 import ../rules/gear { Source }
 import ../rules/plan { Plan }
-import ../rules/repairs { Request }
-import ../rules/search { most_changes }
+import ../rules/requests/repairs { Request }
+import ../rules/search/short_swaps { most_changes }
 import ../rules/show { Bar, Show }
 import ../rules/stage { sockets }
 import ../rules/choice { Choice }

@@ -1,10 +1,10 @@
 // Moves every unfinished set off a socket that has died.
-import ./bands { SetIndex }
-import ./making_room { has_room, make_room }
-import ./plan { Part, Plan }
-import ./ranking { quickest }
-import ./show { Show }
-import ./stage { Socket }
+import ../bands { SetIndex }
+import ../search/band_repair { has_room, make_room }
+import ../plan { Part, Plan }
+import ../search/ranking { quickest }
+import ../show { Show }
+import ../stage { Socket }
 
 pub fn mark_dead(show: Show, socket: Socket, left_out: [Part] = []) -> Show? {
   if show.day.plan.dead.has(socket) { return show }

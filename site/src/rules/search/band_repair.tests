@@ -1,5 +1,5 @@
-import ./gear { Source }
-import ./helpers { input_at, opening_show }
+import ../gear { Source }
+import ../helpers { input_at, opening_show }
 
 fn has_room_for_two_singers(take plan: Plan, set: SetIndex) -> Bool {
   for _ in 0..2 {

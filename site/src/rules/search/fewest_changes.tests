@@ -1,5 +1,5 @@
-import ./helpers { changing, input_at, opening_show, player_at }
-import ./lineup { Member }
+import ../helpers { changing, input_at, opening_show, player_at }
+import ../lineup { Member }
 
 fn swaps_for(plan: Plan, lineup: Lineup) -> Set<List<Slot>> {
   Set.of((Fitting.of(plan, lineup) else panic("it doesn't fit")).smallest_swaps())

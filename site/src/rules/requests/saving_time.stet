@@ -1,10 +1,10 @@
 // Shortens a changeover by giving the incoming band gear that's plugged in already.
-import ./bands { SetIndex }
-import ./choice { Choice, Slot }
-import ./plan { Plan }
-import ./ranking { quickest }
-import ./search { mend }
-import ./show { Show }
+import ../bands { SetIndex }
+import ../choice { Choice, Slot }
+import ../plan { Plan }
+import ../search/ranking { quickest }
+import ../search/short_swaps { mend }
+import ../show { Show }
 
 // Changes only this set's choices. Returns none if nothing is found that helps both this changeover
 // and the day as a whole. It stops at the first plan that it can't better, which may not be the

@@ -1,10 +1,10 @@
 // Finds the fewest changes that clear a clash. It takes one clash at a time and tries each way out
 // of it, which may cause others, and it only allows one more change once fewer have all failed.
-import ./bands { SetIndex }
-import ./choice { Choice, Slot }
-import ./clashes { Clash, clashes_of }
-import ./plan { Plan, Subject }
-import ./show { Show }
+import ../bands { SetIndex }
+import ../choice { Choice, Slot }
+import ../clashes { Clash, clashes_of }
+import ../plan { Plan, Subject }
+import ../show { Show }
 
 // A longer chain of swaps would be too much to take in between two sets, just to free a choice.
 pub const most_changes = 4
@@ -23,7 +23,7 @@ pub fn mend(
     var found = List<Plan>()
     for plan in starts {
       spared = if show.playing_set() == plan.set_of(subject) { none } else { show.playing_set() }
-      var search = Search { plan, watched: [subject], settled: pinned, spared }
+      var search = SwapSearch { plan, watched: [subject], settled: pinned, spared }
       search.explore(changes, edit found)
     }
 
@@ -34,9 +34,9 @@ pub fn mend(
 }
 
 // `watched` has whatever may have a clash, and `settled` the slots that mustn't change again.
-type Search { plan: Plan, watched: List<Subject>, settled: List<Slot>, spared: SetIndex? }
+type SwapSearch { plan: Plan, watched: List<Subject>, settled: List<Slot>, spared: SetIndex? }
 
-fn Search.explore(edit self, changes_left: Int, edit found: List<Plan>) {
+fn SwapSearch.explore(edit self, changes_left: Int, edit found: List<Plan>) {
   clashes = @watched.flat_map(subject => clashes_of(@plan, subject))
   if clashes.is_empty() { return found.push(copy @plan) }
   if changes_left == 0 { return }
@@ -58,11 +58,11 @@ fn Search.explore(edit self, changes_left: Int, edit found: List<Plan>) {
   }
 }
 
-fn Search.ways_out(self, clash: Clash) -> List<Choice> {
+fn SwapSearch.ways_out(self, clash: Clash) -> List<Choice> {
   free = clash.slots().filter(slot => not @settled.has(slot) and @may_change(slot.subject()))
   free.flat_map(slot => slot.options(@plan).filter(option => option != slot.chosen_in(@plan)))
 }
 
-fn Search.may_change(self, subject: Subject) -> Bool {
+fn SwapSearch.may_change(self, subject: Subject) -> Bool {
   not @plan.is_held(subject) and @spared != @plan.set_of(subject)
 }

@@ -1,4 +1,4 @@
-import ./helpers { SampleSet, show_before }
+import ../helpers { SampleSet, show_before }
 
 fn estimated(show: Show, set: SetIndex) -> Cost {
   estimate = Estimate(show, set)

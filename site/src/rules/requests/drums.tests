@@ -1,6 +1,6 @@
 import ./dead_sockets { mark_dead }
-import ./helpers { opening_show, sets }
-import ./plan { Part }
+import ../helpers { opening_show, sets }
+import ../plan { Part }
 
 test "once the drums are locked, no later changeover touches them" {
   // The brass band's kit differs from all the others.

@@ -1,5 +1,5 @@
-import ./helpers { changes, input_at, opening_show }
-import ./stage { sockets }
+import ../helpers { changes, input_at, opening_show }
+import ../stage { sockets }
 
 test "any one socket can die, and only what has to move does" {
   set_time_limit(120s)

@@ -1,12 +1,12 @@
 // What one band's choices add to the day, one choice at a time, for a search that has too many
 // patches to rehearse them all. It leaves out cables that are set aside, so it's never too high.
-import ./bands { SetIndex }
-import ./gear { Gear }
-import ./patch { Card, Feed, Patch, Plug }
-import ./show { Cost, Show }
-import ./stage { Mix, Spot }
-import ./timing { seconds_for, total_seconds }
-import ./trail { Place, Step }
+import ../bands { SetIndex }
+import ../gear { Gear }
+import ../patch { Card, Feed, Patch, Plug }
+import ../show { Cost, Show }
+import ../stage { Mix, Spot }
+import ../timing { seconds_for, total_seconds }
+import ../trail { Place, Step }
 
 // In the changeover to the band, and in the one after.
 pub data Seconds { before: Int = 0, after: Int = 0 }

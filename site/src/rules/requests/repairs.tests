@@ -1,12 +1,12 @@
 import random
-import ./day { Day, is_sound }
+import ../day { Day, is_sound }
 import ./dead_sockets { needed_out }
-import ./drawn_days { cramped_day }
-import ./gear { Gear, Source }
-import ./helpers { changes, input_at, opening_show, player_at, sets, show_before, slots_of }
-import ./room_model { expect_honest_answer }
-import ./stage { sockets }
-import ./swap_model { expect_no_needless_change }
+import ../drawn_days { cramped_day }
+import ../gear { Gear, Source }
+import ../helpers { changes, input_at, opening_show, player_at, sets, show_before, slots_of }
+import ../room_model { expect_honest_answer }
+import ../stage { sockets }
+import ../swap_model { expect_no_needless_change }
 
 fn granted(show: Show, request: Request) -> Show {
   :ready(repaired) = answer(show, request) else panic("the request was refused")

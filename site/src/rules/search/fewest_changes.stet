@@ -1,12 +1,12 @@
 // Finds the fewest choices that have to change for a band to fit. What's new has no choices yet,
 // and is left open throughout, so making room for one new input never shuts out another.
-import ./bands { SetIndex }
-import ./choice { Choice, Slot }
-import ./gear { Gear, gear_for }
-import ./lineup { Lineup }
-import ./plan { Input, Part, Plan, Player }
-import ./room { Need, shortage }
-import ./stage { Mix, reaches }
+import ../bands { SetIndex }
+import ../choice { Choice, Slot }
+import ../gear { Gear, gear_for }
+import ../lineup { Lineup }
+import ../plan { Input, Part, Plan, Player }
+import ./shortage { Need, shortage }
+import ../stage { Mix, reaches }
 
 pub type Fitting {
   pub readonly set: SetIndex,

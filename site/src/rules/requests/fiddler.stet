@@ -1,9 +1,9 @@
 // A fiddler who turns up and sits in with a band, on the guest spot.
-import ./bands { SetIndex }
-import ./making_room { fit_in }
-import ./plan { Part, Plan, Player }
-import ./ranking { quickest }
-import ./show { Show }
+import ../bands { SetIndex }
+import ../search/band_repair { fit_in }
+import ../plan { Part, Plan, Player }
+import ../search/ranking { quickest }
+import ../show { Show }
 
 pub const fiddler_name = "Bridie"
 

@@ -1,9 +1,9 @@
 // Every drummer plays the house kit, so its mics can stay where they are all day.
-import ./bands { SetIndex }
-import ./making_room { has_room, make_room }
-import ./plan { Input, Plan, Subject }
-import ./ranking { quickest }
-import ./show { Show }
+import ../bands { SetIndex }
+import ../search/band_repair { has_room, make_room }
+import ../plan { Input, Plan, Subject }
+import ../search/ranking { quickest }
+import ../show { Show }
 
 // Gives every unfinished set the drum mics and sockets that `model` has, and locks them. A set
 // that's playing has its own locked as they are.

@@ -1,17 +1,17 @@
 // Patches a whole band. Of the patches that change the fewest choices, it looks for the one that
 // runs least late, and then for the quickest.
-import ./choice { Choice, Slot }
+import ../choice { Choice, Slot }
 import ./estimate { Estimate, Seconds }
-import ./fitting { Fitting }
-import ./lineup { Lineup }
-import ./patch { Feed, Plug }
-import ./plan { Input, Plan }
-import ./gear { gear_for }
+import ./fewest_changes { Fitting }
+import ../lineup { Lineup }
+import ../patch { Feed, Plug }
+import ../plan { Input, Plan }
+import ../gear { gear_for }
 import ./ranking { cost_so_far }
-import ./room { Need, shortage }
-import ./search { mend }
-import ./show { Cost, Show }
-import ./stage { ends_bank, has_power, sockets }
+import ./shortage { Need, shortage }
+import ./short_swaps { mend }
+import ../show { Cost, Show }
+import ../stage { ends_bank, has_power, sockets }
 
 // A large lineup has too many patches to compare in a second, so once the search has one, it stops
 // after this many steps. It tries the likeliest first.
@@ -23,7 +23,7 @@ pub fn line_up(show: Show, lineup: Lineup) -> Show? {
 }
 
 pub fn patched(show: Show, fitting: Fitting) -> Plan {
-  var search = Search(show, fitting)
+  var search = PatchSearch(show, fitting)
   picks = fitting.inputs.map(at => picks_for(fitting.plan.inputs[at], search.estimate))
   var drafts = fitting.smallest_swaps().map(freed => Draft(fitting, freed, picks))
   drafts.sort_by(draft => search.least_cost(draft))
@@ -99,7 +99,7 @@ fn Draft.with_pick(self, at: Size, pick: Pick) -> Draft {
   Draft { needs, open, seconds: @seconds.plus(pick.seconds), rigged: copy @rigged }
 }
 
-type Search {
+type PatchSearch {
   show: read Show,
   fitting: read Fitting,
   estimate: Estimate,
@@ -110,18 +110,18 @@ type Search {
   last_step: Int = 0,
 }
 
-fn Search.new(show: Show, fitting: Fitting) -> Search {
+fn PatchSearch.new(show: Show, fitting: Fitting) -> PatchSearch {
   estimate = Estimate(show, fitting.set)
   wedges = fitting.mixes.map(way => estimate.for_wedges(way.filter_map(choice => {
     :mix(at, mix) = choice else return none
     some(Feed { mix, spot: fitting.plan.players[at].spot })
   })))
 
-  Search { show, fitting, estimate, wedges }
+  PatchSearch { show, fitting, estimate, wedges }
 }
 
 // No patch that's made from this draft costs less, unless it changes another set.
-fn Search.least_cost(self, draft: Draft) -> Cost {
+fn PatchSearch.least_cost(self, draft: Draft) -> Cost {
   var least = draft.seconds, total = draft.seconds.total()
   for options in draft.open.map(entry => entry.1.map(pick => pick.seconds)) + [copy @wedges] {
     before = options.map(seconds => seconds.before).min() else 0
@@ -133,9 +133,9 @@ fn Search.least_cost(self, draft: Draft) -> Cost {
   @estimate.cost(least, total)
 }
 
-fn Search.is_spent(self) -> Bool { @best is not none and @steps >= @last_step }
+fn PatchSearch.is_spent(self) -> Bool { @best is not none and @steps >= @last_step }
 
-fn Search.explore(edit self, draft: Draft) {
+fn PatchSearch.explore(edit self, draft: Draft) {
   if @is_spent() { return }
   @steps += 1
   if draft.rigged.is_empty() and @best is some((_, cost)) and @least_cost(draft) >= cost { return }
@@ -151,7 +151,7 @@ fn Search.explore(edit self, draft: Draft) {
   }
 }
 
-fn Search.weigh(edit self, draft: Draft) {
+fn PatchSearch.weigh(edit self, draft: Draft) {
   var plan = copy @fitting.plan
   for position, need in draft.needs {
     at = @fitting.inputs[position]
@@ -183,7 +183,7 @@ fn Search.weigh(edit self, draft: Draft) {
   @best = (plan, cost)
 }
 
-fn Search.time(edit self, plan: Plan) -> Cost {
+fn PatchSearch.time(edit self, plan: Plan) -> Cost {
   @steps += steps_to_time_a_day
   cost_so_far(@show, plan) else panic("every clash has been cleared")
 }

@@ -1,15 +1,15 @@
-// Makes room in one band. Short swaps are tried first, since they can be weighed against the whole
+// Repairs one band. Short swaps are tried first, since they can be weighed against the whole
 // day. If they aren't enough, the band is patched as a lineup is, however many changes that takes.
 // So these find no plan only if no patch holds the band, with its locks left alone.
-import ./bands { SetIndex }
-import ./fitting { Fitting }
-import ./gear { gear_for }
-import ./lining_up { patched }
-import ./plan { Input, Part, Plan }
+import ../bands { SetIndex }
+import ./fewest_changes { Fitting }
+import ../gear { gear_for }
+import ./quickest_patch { patched }
+import ../plan { Input, Part, Plan }
 import ./ranking { shortlist }
-import ./search { mend }
-import ./show { Show }
-import ./stage { sockets }
+import ./short_swaps { mend }
+import ../show { Show }
+import ../stage { sockets }
 
 pub fn has_room(plan: Plan, set: SetIndex) -> Bool { Fitting.of_set(plan, set) is not none }
 

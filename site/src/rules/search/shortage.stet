@@ -1,7 +1,7 @@
 // Whether a band's inputs can all be patched at once, and if not, what runs out. This is exact, and
 // doesn't try patches one by one, so it's quick even when the box is full.
-import ./gear { Gear, Kind, Source, gear_for }
-import ./stage { Socket, ends_bank, has_power, last_socket, socket_count, sockets }
+import ../gear { Gear, Kind, Source, gear_for }
+import ../stage { Socket, ends_bank, has_power, last_socket, socket_count, sockets }
 
 // An input that can have any of this gear. It has to be on `socket`, if there is one.
 pub data Need { source: Source, gear: List<Gear>, socket: Socket? = none }

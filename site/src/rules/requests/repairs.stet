@@ -1,20 +1,20 @@
 // Turns what the engineer asks for into a show that she can preview.
-import ./bands { SetIndex }
-import ./choice { Choice, Slot }
+import ../bands { SetIndex }
+import ../choice { Choice, Slot }
 import ./dead_sockets { mark_dead, mark_working, misfit }
 import ./drums { kit_misfit, kit_of, lock_drums }
 import ./fiddler { add_fiddler, remove_fiddler }
-import ./fitting { Fitting }
-import ./lineup { Lineup }
-import ./lining_up { line_up }
-import ./news { News }
-import ./plan { Input, Part, Plan, Player, Subject }
+import ../search/fewest_changes { Fitting }
+import ../lineup { Lineup }
+import ../search/quickest_patch { line_up }
+import ../news { News }
+import ../plan { Input, Part, Plan, Player, Subject }
 import ./putting_back { put_back }
-import ./ranking { quickest }
+import ../search/ranking { quickest }
 import ./saving_time { save_time }
-import ./search { mend }
-import ./show { Show }
-import ./stage { Socket }
+import ../search/short_swaps { mend }
+import ../show { Show }
+import ../stage { Socket }
 
 pub type Request =
   | choose(Choice)

@@ -1,5 +1,5 @@
 import ./dead_sockets { mark_dead }
-import ./helpers { changes, input_at, opening_show, sets }
+import ../helpers { changes, input_at, opening_show, sets }
 
 test "the fiddler fits any band to come without moving anyone, and leaves no trace" {
   show = opening_show()

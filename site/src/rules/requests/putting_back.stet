@@ -1,8 +1,8 @@
 // Finds room for an input that was left out.
-import ./making_room { fit_in }
-import ./plan { Part, Plan }
-import ./ranking { quickest }
-import ./show { Show }
+import ../search/band_repair { fit_in }
+import ../plan { Part, Plan }
+import ../search/ranking { quickest }
+import ../show { Show }
 
 pub fn put_back(show: Show, part: Part) -> Show? {
   plan = Plan { ..copy show.day.plan, left_out: show.day.plan.left_out.filter(it => it != part) }

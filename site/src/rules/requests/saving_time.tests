@@ -1,4 +1,4 @@
-import ./helpers { changes, opening_show }
+import ../helpers { changes, opening_show }
 
 test "the late changeover is brought within its gap, by changing that band alone" {
   show = opening_show()

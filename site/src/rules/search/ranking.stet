@@ -1,8 +1,8 @@
 // Chooses among plans that take equally few changes, by the time that their changeovers take.
-import ./day { Day }
-import ./news { News }
-import ./plan { Plan }
-import ./show { Cost, Show }
+import ../day { Day }
+import ../news { News }
+import ../plan { Plan }
+import ../show { Cost, Show }
 
 // A repair that goes set by set carries this many plans along, so that it can settle on a socket
 // that stays free all day.
