@@ -4,7 +4,7 @@ import test_tabs { BrowserTab, css, open_tab, wait }
 import ../rules/bands { Band }
 import ../rules/day { Day }
 import ../rules/lineup { Lineup, Member }
-import ../rules/search/quickest_patch { line_up }
+import ../rules/requests/lining_up { line_up }
 import ../rules/patch { Plug }
 import ../rules/plan { Plan }
 import ../rules/show { Show }

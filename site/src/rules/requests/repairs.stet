@@ -4,9 +4,8 @@ import ../choice { Choice, Slot }
 import ./dead_sockets { mark_dead, mark_working, misfit }
 import ./drums { kit_misfit, kit_of, lock_drums }
 import ./fiddler { add_fiddler, remove_fiddler }
-import ../search/fewest_changes { Fitting }
 import ../lineup { Lineup }
-import ../search/quickest_patch { line_up }
+import ./lining_up { fitting_for, line_up }
 import ../news { News }
 import ../plan { Input, Part, Plan, Player, Subject }
 import ./putting_back { put_back }
@@ -141,7 +140,7 @@ fn can_keep(lock: Subject, among: [Subject], show: Show, request: Request) -> Bo
   unlocked = show.unlocked(among.filter(other => other != lock))
 
   // It's far quicker to tell whether a lineup fits than to patch it.
-  if request is :line_up(lineup) { return Fitting.of(unlocked.day.plan, lineup) is not none }
+  if request is :line_up(lineup) { return fitting_for(unlocked.day.plan, lineup) is not none }
   attempt(unlocked, request) is not none
 }
 

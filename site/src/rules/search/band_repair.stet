@@ -2,37 +2,37 @@
 // day. If they aren't enough, the band is patched as a lineup is, however many changes that takes.
 // So these find no plan only if no patch holds the band, with its locks left alone.
 import ../bands { SetIndex }
-import ./fewest_changes { Fitting }
+import ./fewest_changes { Fitting, NewInput }
 import ../gear { gear_for }
-import ./quickest_patch { patched }
+import ./quickest_patch { quickest_patch }
 import ../plan { Input, Part, Plan }
 import ./ranking { shortlist }
 import ./short_swaps { mend }
 import ../show { Show }
 import ../stage { sockets }
 
-pub fn has_room(plan: Plan, set: SetIndex) -> Bool { Fitting.of_set(plan, set) is not none }
+pub fn has_room(plan: Plan, set: SetIndex) -> Bool { Fitting.of(plan, set) is not none }
 
 // Clears the clashes of these inputs of `set`. The plans are a shortlist, and have the same locks.
 pub fn make_room(show: Show, plans: [Plan], set: SetIndex, inputs: [Size]) -> List<Plan> {
-  fitting = Fitting.of_set(plans.first() else return [], set) else return []
+  fitting = Fitting.of(plans.first() else return [], set) else return []
   var mended: List<Plan> = plans
   for at in inputs { mended = shortlist(show, mend(show, mended, :input(at), [])) }
 
-  if mended.is_empty() { [patched(show, fitting)] } else { mended }
+  if mended.is_empty() { [quickest_patch(show, fitting)] } else { mended }
 }
 
 // Adds an input. Its own gear and socket don't count as changes, so the search starts from every
 // pair of them.
 pub fn fit_in(show: Show, plan: Plan, part: Part) -> List<Plan> {
   Part { set, spot, source } = part
+  fitting = Fitting.of(plan, set, new_inputs: [NewInput { part }]) else return []
   starts = gear_for(source).flat_map(gear => sockets.map(socket => Plan {
     ..copy plan,
     inputs: plan.inputs + [Input { set, spot, source, gear, socket }],
   }))
 
   at = plan.inputs.size
-  fitting = Fitting.of_set(starts[0], set, unchosen: [at]) else return []
   mended = mend(show, starts, :input(at), [:gear(at), :socket(at)])
-  if mended.is_empty() { [patched(show, fitting)] } else { mended }
+  if mended.is_empty() { [quickest_patch(show, fitting)] } else { mended }
 }

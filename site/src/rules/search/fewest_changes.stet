@@ -1,122 +1,125 @@
 // Finds the fewest choices that have to change for a band to fit. What's new has no choices yet,
 // and is left open throughout, so making room for one new input never shuts out another.
+import ./shortage { Need, shortage }
 import ../bands { SetIndex }
 import ../choice { Choice, Slot }
 import ../gear { Gear, gear_for }
-import ../lineup { Lineup }
+import ../patch { Feed, Plug }
 import ../plan { Input, Part, Plan, Player }
-import ./shortage { Need, shortage }
-import ../stage { Mix, reaches }
+import ../stage { Mix, Spot, reaches }
 
+pub data NewPlayer { spot: Spot, name: Text, sings: Bool }
+
+// If it has a `model`, it has to have the same gear and socket.
+pub data NewInput { part: Part, is_locked: Bool = false, model: Input? = none }
+
+// A band that's to be fitted in. Wherever its players or its inputs are listed, those that the plan
+// has come first, and then the new ones.
 pub type Fitting {
   pub readonly set: SetIndex,
-  // It has the new players and inputs, but what it says is chosen for them means nothing.
+  // It has nothing that's new, and the band's choices in it may clash.
   pub readonly plan: Plan,
-  pub readonly inputs: List<Size>,
   // Each way to give the band its mixes that changes the fewest.
-  pub readonly mixes: List<List<Choice>>,
-  unchosen: List<Size>,
+  pub readonly mixes: List<List<Feed>>,
+  inputs: List<Size>,
+  new_inputs: List<NewInput>,
+  new_players: List<NewPlayer>,
   rigged_next: List<Size>,
   gear_before: List<Gear>,
 }
 
-// This is none unless the lineup fits with every lock left alone.
-pub fn Fitting.of(before: Plan, lineup: Lineup) -> Fitting? {
-  if lineup.fault() is not none or before.is_finished(lineup.set) { return none }
-  if lineup.removes_a_lock(before) { return none }
-
-  // If the locked kit itself is in the way, she can unlock a drum to let the new one go elsewhere.
-  unlocked = lineup.model_drums(before).filter(model => not model.is_locked)
-  if with_kit(before, lineup, []) is some(fitting) { return fitting }
-  if unlocked.is_empty() { none } else { with_kit(before, lineup, unlocked) }
-}
-
-// The new drums don't copy the models that are `ignored`.
-fn with_kit(before: Plan, lineup: Lineup, ignored: [Input]) -> Fitting? {
-  set = lineup.set
-  models = lineup.model_drums(before)
-  var plan = lineup.carried(before)
-  first_player = plan.players.size
-  for member in lineup.members.filter(member => member.was_at is none) {
-    plan.players.push(Player {
-      set,
-      spot: member.spot,
-      name: member.name,
-      mix: :left,
-      sings: member.sings(),
-    })
-  }
-
-  var unchosen = List<Size>()
-  for Part { spot, source, .. } in lineup.new_parts(before) {
-    model = models.first_where(drum => drum.source == source)
-    if model is some(drum) and not ignored.has(drum) {
-      plan.inputs.push(Input { ..drum, set, is_rigged: false, is_locked: true })
-      continue
-    }
-
-    unchosen.push(plan.inputs.size)
-    is_locked = lineup.locks_drums and source.is_drum() and model is none
-    plan.inputs.push(Input { set, spot, source, gear: gear_for(source)[0], socket: 1, is_locked })
-  }
-
-  Fitting.of_set(plan, set, unchosen: unchosen, new_players: plan.players.size - first_player)
-}
-
-// Takes a plan in which the set's choices may clash. Its last players are the new ones. This is
-// none unless some patch holds the set with every lock left alone.
-pub fn Fitting.of_set(
+// This is none unless some patch holds the set with every lock left alone.
+pub fn Fitting.of(
   take plan: Plan,
   set: SetIndex,
-  unchosen: [Size] = [],
-  new_players: Size = 0,
+  new_inputs: [NewInput] = [],
+  new_players: [NewPlayer] = [],
 ) -> Fitting? {
   if plan.is_finished(set) { return none }
-  inputs = plan.inputs_where(input => input.set == set)
   fitting = Fitting {
     set,
-    mixes: fewest_mix_changes(plan, set, plan.players.size - new_players),
-    unchosen,
+    mixes: fewest_mix_changes(listeners(plan, set, new_players)),
+    inputs: plan.inputs_where(input => input.set == set),
+    new_inputs,
+    new_players,
     rigged_next: plan.inputs_where(input => input.set == set + 1 and input.is_rigged),
     gear_before: plan.inputs.filter(input => input.set + 1 == set).map(input => input.gear),
-    inputs,
     plan,
   }
 
   if fitting.mixes.is_empty() or not fitting.fits(fitting.slots()) { none } else { fitting }
 }
 
+// Each of the band's inputs, and whether it's rigged.
+pub fn Fitting.parts(self) -> List<(Part, Bool)> {
+  @inputs.map(at => (@plan.inputs[at].part(), @plan.inputs[at].is_rigged))
+    + @new_inputs.map(new => (new.part, false))
+}
+
+// The plan in which the band has a plug for each input, and a feed for each player.
+pub fn Fitting.plan_with(self, plugs: [Plug], feeds: [Feed]) -> Plan {
+  var plan = copy @plan
+  for position, at in @inputs {
+    Choice.gear(at, plugs[position].gear).apply(edit plan)
+    plan.inputs[at].socket = plugs[position].socket
+  }
+
+  for position, new in @new_inputs {
+    Plug { gear, socket, source, spot } = plugs[@inputs.size + position]
+    plan.inputs.push(Input { set: @set, spot, source, gear, socket, is_locked: new.is_locked })
+  }
+
+  var mixes = feeds.map(feed => feed.mix)
+  for edit player in plan.players {
+    if player.set == @set { player.mix = mixes.remove(0) }
+  }
+
+  for position, NewPlayer { spot, name, sings } in @new_players {
+    plan.players.push(Player { set: @set, spot, name, sings, mix: mixes[position] })
+  }
+
+  plan
+}
+
+// A new player has no mix yet.
+data Listener { spot: Spot, sings: Bool, mix: Mix? = none, is_locked: Bool = false }
+
+fn listeners(plan: Plan, set: SetIndex, new_players: [NewPlayer]) -> List<Listener> {
+  plan.players
+      .filter(player => player.set == set)
+      .map(it => Listener { spot: it.spot, sings: it.sings, mix: it.mix, is_locked: it.is_locked })
+    + new_players.map(new => Listener { spot: new.spot, sings: new.sings })
+}
+
 // Two wedges reach each spot, so there are few enough ways to try them all.
-fn fewest_mix_changes(plan: Plan, set: SetIndex, first_new: Size) -> List<List<Choice>> {
-  var ways: List<List<(Size, Mix)>> = [[]]
-  for at, player in plan.players {
-    if player.set != set { continue }
+fn fewest_mix_changes(band: [Listener]) -> List<List<Feed>> {
+  var ways: List<(List<Feed>, Int)> = [([], 0)]
+  for listener in band {
     options = Mix.all.filter(
-      mix => reaches(mix, player.spot) and (mix == player.mix or not player.is_locked)
+      mix => reaches(mix, listener.spot) and (mix == listener.mix or not listener.is_locked)
     )
-    ways = ways.flat_map(way => {
-      sung_on = way.filter(((other, _)) => plan.players[other].sings).map(((_, mix)) => mix)
-      options.filter(mix => not (player.sings and sung_on.has(mix))).map(mix => way + [(at, mix)])
+    ways = ways.flat_map(((feeds, changes)) => {
+      free = options.filter(mix => not (listener.sings and is_sung_on(mix, feeds, band)))
+      free.map(mix => {
+        is_change = listener.mix is some(was) and was != mix
+        (feeds + [Feed { mix, spot: listener.spot }], if is_change { changes + 1 } else { changes })
+      })
     })
   }
 
-  changes =
-    ways.map(way => way.count(((at, mix)) => at < first_new and plan.players[at].mix != mix))
-  var fewest = List<List<Choice>>()
-  for at, way in ways {
-    if changes[at] == changes.min() {
-      fewest.push(way.map(((player, mix)) => Choice.mix(player, mix)))
-    }
-  }
+  fewest = ways.map(((_, changes)) => changes).min()
+  ways.filter(((_, changes)) => changes == fewest).map(((feeds, _)) => feeds)
+}
 
-  fewest
+fn is_sung_on(mix: Mix, feeds: [Feed], band: [Listener]) -> Bool {
+  any at, feed in feeds { feed.mix == mix and band[at].sings }
 }
 
 // The choices that could make room by changing. Another set is only ever in the way through what's
 // rigged, and one change always clears that, if only by setting up in the gap. So a rigging slot
 // stands for any such change.
 fn Fitting.slots(self) -> List<Slot> {
-  own = @inputs.filter(at => not @unchosen.has(at) and not @plan.inputs[at].is_locked)
+  own = @inputs.filter(at => not @plan.inputs[at].is_locked)
   rigged = own.filter(at => @is_still_to_be_rigged(at))
     + @rigged_next.filter(at => not @plan.inputs[at].is_locked)
   own.flat_map(at => [Slot.gear(at), :socket(at)]) + rigged.map(at => Slot.rigging(at))
@@ -128,25 +131,30 @@ fn Fitting.is_still_to_be_rigged(self, at: Size) -> Bool {
 
 // What each of the band's inputs can have, if these slots may change and no others.
 pub fn Fitting.needs(self, freed: [Slot]) -> List<Need> {
-  backstage =
-    @rigged_next.filter(at => not freed.has(:rigging(at))).map(at => @plan.inputs[at].gear)
-  @inputs.map(at => {
-    input = @plan.inputs[at]
-    is_new = @unchosen.has(at)
-    var gear: List<Gear> = if is_new or freed.has(:gear(at)) {
-      gear_for(input.source)
-    } else {
-      [input.gear]
-    }
+  var needs = @inputs.map(at => @need_of(at, freed)) + @new_inputs.map(new => new.need())
+  for at in @rigged_next {
+    if freed.has(:rigging(at)) { continue }
+    for edit need in needs { need.gear.retain(gear => gear != @plan.inputs[at].gear) }
+  }
 
-    gear.retain(item => not backstage.has(item))
-    if @is_still_to_be_rigged(at) and not freed.has(:rigging(at)) {
-      gear.retain(item => not @gear_before.has(item))
-    }
+  needs
+}
 
-    socket = if is_new or freed.has(:socket(at)) { none } else { some(input.socket) }
-    Need { source: input.source, gear, socket }
-  })
+fn Fitting.need_of(self, at: Size, freed: [Slot]) -> Need {
+  input = @plan.inputs[at]
+  var gear: List<Gear> = if freed.has(:gear(at)) { gear_for(input.source) } else { [input.gear] }
+  if @is_still_to_be_rigged(at) and not freed.has(:rigging(at)) {
+    gear.retain(item => not @gear_before.has(item))
+  }
+
+  socket = if freed.has(:socket(at)) { none } else { some(input.socket) }
+  Need { source: input.source, gear, socket }
+}
+
+fn NewInput.need(self) -> Need {
+  source = @part.source
+  model = @model else return Need.of(source)
+  Need { source, gear: [model.gear], socket: model.socket }
 }
 
 fn Fitting.fits(self, freed: [Slot]) -> Bool { shortage(@needs(freed), @plan.dead) is none }

@@ -3,9 +3,8 @@
 import ../choice { Choice, Slot }
 import ./estimate { Estimate, Seconds }
 import ./fewest_changes { Fitting }
-import ../lineup { Lineup }
-import ../patch { Feed, Plug }
-import ../plan { Input, Plan }
+import ../patch { Plug }
+import ../plan { Part, Plan }
 import ../gear { gear_for }
 import ./ranking { cost_so_far }
 import ./shortage { Need, shortage }
@@ -18,13 +17,9 @@ import ../stage { ends_bank, has_power, sockets }
 const most_steps = 1200
 const steps_to_time_a_day = 10
 
-pub fn line_up(show: Show, lineup: Lineup) -> Show? {
-  show.with_lineup(lineup, patched(show, try Fitting.of(show.day.plan, lineup)))
-}
-
-pub fn patched(show: Show, fitting: Fitting) -> Plan {
+pub fn quickest_patch(show: Show, fitting: Fitting) -> Plan {
   var search = PatchSearch(show, fitting)
-  picks = fitting.inputs.map(at => picks_for(fitting.plan.inputs[at], search.estimate))
+  picks = fitting.parts().map(((part, is_rigged)) => picks_for(part, is_rigged, search.estimate))
   var drafts = fitting.smallest_swaps().map(freed => Draft(fitting, freed, picks))
   drafts.sort_by(draft => search.least_cost(draft))
   for at, draft in drafts {
@@ -40,14 +35,14 @@ pub fn patched(show: Show, fitting: Fitting) -> Plan {
 data Pick { plug: Plug, seconds: Seconds }
 
 // Every way to patch an input, the quickest first.
-fn picks_for(input: Input, estimate: Estimate) -> List<Pick> {
+fn picks_for(part: Part, is_rigged: Bool, estimate: Estimate) -> List<Pick> {
   var picks = List<Pick>()
-  for gear in gear_for(input.source) {
+  for gear in gear_for(part.source) {
     for socket in sockets {
       if gear.needs_power and not has_power(socket) { continue }
-      if input.source.is_stereo() and ends_bank(socket) { continue }
-      plug = Plug { gear, socket, source: input.source, spot: input.spot }
-      picks.push(Pick { plug, seconds: estimate.for_plug(plug, input.is_rigged) })
+      if part.source.is_stereo() and ends_bank(socket) { continue }
+      plug = Plug { gear, socket, source: part.source, spot: part.spot }
+      picks.push(Pick { plug, seconds: estimate.for_plug(plug, is_rigged) })
     }
   }
 
@@ -57,6 +52,7 @@ fn picks_for(input: Input, estimate: Estimate) -> List<Pick> {
 // A patch that's partly chosen. `open` has the picks that are left for each need that has none yet.
 type Draft {
   needs: List<Need>,
+  plugs: List<Plug?>,
   open: List<(Size, List<Pick>)>,
   seconds: Seconds = Seconds {},
   // The inputs whose rigging is in the way.
@@ -78,7 +74,7 @@ fn Draft.new(fitting: Fitting, freed: [Slot], picks: [List<Pick>]) -> Draft {
   )
   rigged = freed.filter_map(slot => if slot is :rigging(at) { some(at) } else { none })
 
-  var draft = Draft { needs, open, rigged }
+  var draft = Draft { plugs: List<Plug?>.filled(needs.size, none), needs, open, rigged }
   while draft.open.first_where(entry => entry.1.size == 1) is some((at, only)) {
     draft = draft.with_pick(at, only[0])
   }
@@ -87,7 +83,8 @@ fn Draft.new(fitting: Fitting, freed: [Slot], picks: [List<Pick>]) -> Draft {
 }
 
 fn Draft.with_pick(self, at: Size, pick: Pick) -> Draft {
-  var needs = copy @needs
+  var needs = copy @needs, plugs = copy @plugs
+  plugs[at] = pick.plug
   needs[at] = Need { source: pick.plug.source, gear: [pick.plug.gear], socket: pick.plug.socket }
   var open = List<(Size, List<Pick>)>()
   for (other, picks) in @open {
@@ -96,7 +93,7 @@ fn Draft.with_pick(self, at: Size, pick: Pick) -> Draft {
     }
   }
 
-  Draft { needs, open, seconds: @seconds.plus(pick.seconds), rigged: copy @rigged }
+  Draft { needs, plugs, open, seconds: @seconds.plus(pick.seconds), rigged: copy @rigged }
 }
 
 type PatchSearch {
@@ -112,11 +109,7 @@ type PatchSearch {
 
 fn PatchSearch.new(show: Show, fitting: Fitting) -> PatchSearch {
   estimate = Estimate(show, fitting.set)
-  wedges = fitting.mixes.map(way => estimate.for_wedges(way.filter_map(choice => {
-    :mix(at, mix) = choice else return none
-    some(Feed { mix, spot: fitting.plan.players[at].spot })
-  })))
-
+  wedges = fitting.mixes.map(feeds => estimate.for_wedges(feeds))
   PatchSearch { show, fitting, estimate, wedges }
 }
 
@@ -152,24 +145,19 @@ fn PatchSearch.explore(edit self, draft: Draft) {
 }
 
 fn PatchSearch.weigh(edit self, draft: Draft) {
-  var plan = copy @fitting.plan
-  for position, need in draft.needs {
-    at = @fitting.inputs[position]
-    Choice.gear(at, need.gear[0]).apply(edit plan)
-    plan.inputs[at].socket = need.socket else panic("every need has been met")
-  }
-
   costs = @wedges.map(wedges => {
     sum = draft.seconds.plus(wedges)
     @estimate.cost(sum, sum.total())
   })
 
   way = costs.find(costs.min() else panic("the mixes fit")) else panic("that's one of them")
-  for choice in @fitting.mixes[way] { choice.apply(edit plan) }
+  plugs = draft.plugs.map(plug => plug else panic("every need has been met"))
+  var plan = @fitting.plan_with(plugs, @fitting.mixes[way])
 
   // Setting up in the gap clears any rigging that's in the way, but other gear may be quicker.
   for at in draft.rigged { plan.inputs[at].is_rigged = false }
-  pinned = @fitting.inputs.flat_map(at => [Slot.gear(at), :socket(at)])
+  own = plan.inputs_where(input => input.set == @fitting.set)
+  pinned = own.flat_map(at => [Slot.gear(at), :socket(at)])
   var cost = @time(plan)
   for at in draft.rigged {
     rigged = Choice.rigging(at, true).applied_to(copy plan)

@@ -18,7 +18,7 @@ pub fn shortage_for(sources: [Source], dead: [Socket]) -> Shortage? {
   shortage(sources.map(Need.of), dead)
 }
 
-fn Need.of(source: Source) -> Need { Need { source, gear: gear_for(source) } }
+pub fn Need.of(source: Source) -> Need { Need { source, gear: gear_for(source) } }
 
 pub fn shortage(needs: [Need], dead: [Socket]) -> Shortage? {
   var is_free = [true; socket_count + 2]

@@ -1,11 +1,12 @@
 import random
 import ../bands { Band, at }
 import ../drawn_days { drawn_day, grown }
-import ../requests/drums { are_drums_locked, kit_of, lock_drums }
+import ./drums { are_drums_locked, kit_of, lock_drums }
 import ../helpers { changes, changing, full_lineup, input_at, opening_show, player_at }
+import ../choice { Choice }
 import ../lineup { Member }
 import ../plan { Subject }
-import ../requests/repairs { answer }
+import ./repairs { answer }
 import ../swap_model { expect_smallest_lineup }
 
 fn lined_up(show: Show, lineup: Lineup) -> Show {
