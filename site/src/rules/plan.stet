@@ -66,6 +66,9 @@ pub fn Player.plays(self, input: Input) -> Bool { @set == input.set and @spot ==
 
 pub fn Plan.sets(self) -> List<SetIndex> { List.filled_by(@bands.size, set => set) }
 
+// The sets that aren't finished, from the present one on.
+pub fn Plan.sets_to_come(self) -> List<SetIndex> { @sets()[@finished..] }
+
 // When the stage is free to be set up for this band.
 pub fn Plan.gap_starts(self, set: SetIndex) -> Int {
   if set == 0 { @bands[0].starts - first_gap_minutes } else { @bands[set - 1].ends }

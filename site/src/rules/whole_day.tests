@@ -402,7 +402,7 @@ fn Watch.reopen(edit self) {
 
 fn Watch.change_bands(edit self, change: Edit) {
   plan = copy @show.day.plan
-  to_come = plan.sets()[plan.finished..]
+  to_come = plan.sets_to_come()
   match change {
     :line_up(n, seed) => @line_up(drawn_lineup(plan, nth(to_come, n) else return, seed))
     :cancel(n) => @cancel(nth(to_come, n) else return)

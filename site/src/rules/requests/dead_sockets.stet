@@ -1,6 +1,6 @@
 // Moves every unfinished set off a socket that has died.
 import ../bands { SetIndex }
-import ../search/band_repair { has_room, make_room }
+import ../search/band_repair { first_misfit, make_room }
 import ../plan { Part, Plan }
 import ../search/ranking { quickest }
 import ../show { Show }
@@ -8,7 +8,7 @@ import ../stage { Socket }
 
 pub fn mark_dead(show: Show, socket: Socket, left_out: [Part] = []) -> Show? {
   if show.day.plan.dead.has(socket) { return show }
-  if misfit(show, socket, left_out) is not none { return none }
+  if socket_misfit(show, socket, left_out) is not none { return none }
   plan = without_socket(show.day.plan.leaving_out(left_out), socket)
   var plans: List<Plan> = [plan]
   for at in plan.inputs_where(input => input.uses(socket) and not plan.is_finished(input.set)) {
@@ -19,11 +19,10 @@ pub fn mark_dead(show: Show, socket: Socket, left_out: [Part] = []) -> Show? {
 }
 
 // A set that no patch would hold. One that needs every socket is named ahead of any other.
-pub fn misfit(show: Show, socket: Socket, left_out: [Part]) -> SetIndex? {
+pub fn socket_misfit(show: Show, socket: Socket, left_out: [Part]) -> SetIndex? {
   plan = show.day.plan.leaving_out(left_out)
-  to_come = plan.sets()[plan.finished..]
-  if to_come.first_where(set => plan.is_full(set)) is some(set) { return set }
-  to_come.first_where(set => not has_room(without_socket(plan, socket), set))
+  if plan.sets_to_come().first_where(set => plan.is_full(set)) is some(set) { return set }
+  first_misfit(plan, _ => without_socket(plan, socket))
 }
 
 fn without_socket(plan: Plan, socket: Socket) -> Plan {
@@ -36,7 +35,7 @@ pub fn needed_out(show: Show, socket: Socket, take named: List<Part>) -> List<Pa
 
   unlocked = show.unlocked(show.day.plan.subjects())
   while named.first_where(
-    part => misfit(unlocked, socket, named.filter(other => other != part)) is none
+    part => socket_misfit(unlocked, socket, named.filter(other => other != part)) is none
   ) is some(spared) {
     named.retain(part => part != spared)
   }

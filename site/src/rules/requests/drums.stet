@@ -1,6 +1,6 @@
 // Every drummer plays the house kit, so its mics can stay where they are all day.
 import ../bands { SetIndex }
-import ../search/band_repair { has_room, make_room }
+import ../search/band_repair { first_misfit, make_room }
 import ../plan { Input, Plan, Subject }
 import ../search/ranking { quickest }
 import ../show { Show }
@@ -10,7 +10,7 @@ import ../show { Show }
 pub fn lock_drums(show: Show, model: SetIndex) -> Show? {
   plan = show.day.plan
   var plans: List<Plan> = [plan]
-  for set in plan.sets()[plan.finished..] {
+  for set in plan.sets_to_come() {
     drums = plan.inputs_where(input => input.set == set and input.source.is_drum())
     fitted = plans.map(candidate => with_kit(show, copy candidate, set, model))
     plans = make_room(show, fitted, set, drums)
@@ -26,9 +26,7 @@ pub fn lock_drums(show: Show, model: SetIndex) -> Show? {
 
 // The first set that has no patch round this kit.
 pub fn kit_misfit(show: Show, model: SetIndex) -> SetIndex? {
-  plan = show.day.plan
-  to_come = plan.sets()[plan.finished..]
-  to_come.first_where(set => not has_room(with_kit(show, copy plan, set, model), set))
+  first_misfit(show.day.plan, set => with_kit(show, copy show.day.plan, set, model))
 }
 
 pub fn kit_of(plan: Plan, set: SetIndex) -> List<Input> {

@@ -1,7 +1,7 @@
 // Turns what the engineer asks for into a show that she can preview.
 import ../bands { SetIndex }
 import ../choice { Choice, Slot }
-import ./dead_sockets { mark_dead, mark_working, misfit }
+import ./dead_sockets { mark_dead, mark_working, socket_misfit }
 import ./drums { kit_misfit, kit_of, lock_drums }
 import ./fiddler { add_fiddler, remove_fiddler }
 import ../lineup { Lineup }
@@ -114,7 +114,7 @@ fn refusal(show: Show, locks: [Subject], request: Request) -> Answer {
     named =
       locks.filter(lock => lock is :input(at) and left_out.has(show.day.plan.inputs[at].part()))
     if not named.is_empty() { return :locked(named) }
-    if misfit(show.unlocked(locks), socket, left_out) is some(set) { return :misfit(set) }
+    if socket_misfit(show.unlocked(locks), socket, left_out) is some(set) { return :misfit(set) }
   }
 
   if request is :lock_drums(model) and kit_misfit(show.unlocked(locks), model) is some(set) {

@@ -11,7 +11,12 @@ import ./short_swaps { mend }
 import ../show { Show }
 import ../stage { sockets }
 
-pub fn has_room(plan: Plan, set: SetIndex) -> Bool { Fitting.of(plan, set) is not none }
+fn has_room(plan: Plan, set: SetIndex) -> Bool { Fitting.of(plan, set) is not none }
+
+// The first set to come that no patch would hold, in the plan that `as_asked` gives for it.
+pub fn first_misfit(plan: Plan, as_asked: fn(SetIndex) -> Plan) -> SetIndex? {
+  plan.sets_to_come().first_where(set => not has_room(as_asked(set), set))
+}
 
 // Clears the clashes of these inputs of `set`. The plans are a shortlist, and have the same locks.
 pub fn make_room(show: Show, plans: [Plan], set: SetIndex, inputs: [Size]) -> List<Plan> {

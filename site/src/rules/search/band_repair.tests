@@ -18,7 +18,7 @@ test "a set has no room if its locks leave none" {
   expect not has_room(plan, 1)
 }
 
-test "nor if it needs gear that the next band has rigged and locked" {
+test "a set has no room if it needs gear that the next band has rigged and locked" {
   var plan = opening_show().day.plan
   plan.inputs.push(Input { set: 4, spot: :riser, source: :keys, gear: :stereo_di_a, socket: 7 })
   for (name, source) in [("Lark", Source.keys), ("Emeka", Source.synth)] {

@@ -52,7 +52,7 @@ pub fn Estimate.new(show: Show, set: SetIndex) -> Estimate {
       after: if next is none { 0 } else { plan.gap_seconds(set + 1) },
     },
     other_sets: show.cost_of(
-      plan.sets()[plan.finished..].filter(other => other != set and other != set + 1)
+      plan.sets_to_come().filter(other => other != set and other != set + 1)
     ),
     stage: progress.stage,
     next,

@@ -17,7 +17,7 @@ test "the estimate is what the cards take, unless a cable is set aside" (
   var show = show_before(present)
   plan = copy show.day.plan
   for card in copy show.cards_left(plan.finished)[..ticks] { show.tick(card) }
-  for set in plan.sets()[plan.finished..] {
+  for set in plan.sets_to_come() {
     nearby = plan.sets()[set..min(set + 2, 6)]
     left = nearby.flat_map(
       other => copy show.steps(other)[show.account_toward(other).progress.done.size..]

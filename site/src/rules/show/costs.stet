@@ -7,7 +7,7 @@ pub fn Show.seconds(self, set: SetIndex) -> Int { total_seconds(@steps(set)) }
 pub data Cost { seconds_late: Int = 0, seconds: Int = 0 }
 pub Cost is Ordered
 
-pub fn Show.cost(self) -> Cost { @cost_of(@day.plan.sets()[@day.plan.finished..]) }
+pub fn Show.cost(self) -> Cost { @cost_of(@day.plan.sets_to_come()) }
 
 pub fn Show.cost_of(self, sets: [SetIndex]) -> Cost {
   var cost = Cost {}
