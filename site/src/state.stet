@@ -8,7 +8,7 @@ import ./rules/choice { Choice, Slot }
 import ./rules/opening { opening_day }
 import ./rules/patch { Card }
 import ./rules/plan { Plan, Subject }
-import ./rules/requests/repairs { Request }
+import ./rules/requests/request { Request }
 import ./rules/show { Show }
 
 // Only this area outlasts a browser that's killed.
@@ -114,9 +114,9 @@ pub fn set_locks(subjects: [Subject], is_locked: Bool) {
 // An available choice is made at once, and any other opens a preview of its swap.
 pub fn choose(choice: Choice) {
   if @show.with_choice(choice) is some(outcome) {
-    accept(:choose(choice), outcome.day.plan)
+    accept(:repair(:choose(choice)), outcome.day.plan)
   } else {
-    preview(:choose(choice))
+    preview(:repair(:choose(choice)))
   }
 }
 
@@ -127,7 +127,7 @@ pub fn accept(request: Request, proposal: Plan, lifted: [Subject] = []) {
   if @form is some(:lineup(set)) { Window.focus("lineup-{set}") }
 
   // "Put back" gives way to the input's own buttons.
-  if request is :put_back(_) { Window.focus(button_id(:gear(@plan.inputs.size))) }
+  if request is :repair(:put_back(_)) { Window.focus(button_id(:gear(@plan.inputs.size))) }
 
   // A cancelled band's buttons go with it, and the bands after it move up.
   if request is :cancel(set) {

@@ -6,7 +6,7 @@ import ./day { Day, is_input_sound, is_sound }
 import ./gear { Source, gear_for }
 import ./lineup { Lineup, Member }
 import ./plan { Input, Part, Plan, Player }
-import ./requests/repairs { answer }
+import ./requests/request { answer }
 import ./search/shortage { shortage_for }
 import ./show { Show }
 import ./stage { Mix, Spot, has_power, reaches, sockets }

@@ -2,25 +2,30 @@
 // README.md. It shares only the table of gear with the code that it checks.
 import ./gear { Gear, Source, suits }
 import ./plan { Input, Plan }
-import ./requests/repairs { Answer, Request, answer }
+import ./requests/answers { Answer }
+import ./requests/repairs { Repair }
+import ./requests/request { answer }
 import ./show { Show }
 import ./swap_model { expect_no_needless_change }
 
 // Expects a request for room to be refused just when there's none, and locks to be blamed just when
 // they're to blame.
-pub fn expect_honest_answer(show: Show, request: Request) -> Answer {
-  offer = answer(show, request)
+pub fn expect_honest_answer(show: Show, repair: Repair) -> Answer {
+  offer = answer(show, :repair(repair))
   plan = show.day.plan
-  as_locked = crowded_out(show, request) else return offer
+  as_locked = crowded_out(show, repair) else return offer
   expect (offer is :ready(_)) == as_locked.is_empty()
   match offer {
-    :ready(repaired) => expect_no_needless_change(plan, repaired.day.plan, request)
-    :locked(named) => expect crowded_out(show.unlocked(named), request) is some([])
+    :ready(repaired) => expect_no_needless_change(plan, repaired.day.plan, repair)
+    :locked(named) => expect crowded_out(show.unlocked(named), repair) is some([])
     else => {
-      sets = crowded_out(show.unlocked(plan.subjects()), request) else panic("it's about room")
+      sets = crowded_out(show.unlocked(plan.subjects()), repair) else panic("it's about room")
       expect not sets.is_empty()
-      if request is :mark_dead(_, _) { expect offer is :misfit(set) and sets.has(set) }
-      if request is :lock_drums(_) { expect offer is :misfit(set) and set == sets[0] }
+      if repair is :mark_dead(socket, named) {
+        expect sets.any(set => offer == :leave_out(set, socket, named))
+      }
+
+      if repair is :lock_drums(_) { expect offer == :refused(:kit_misfit(sets[0])) }
     }
   }
 
@@ -28,9 +33,9 @@ pub fn expect_honest_answer(show: Show, request: Request) -> Answer {
 }
 
 // The sets that no patch would hold. It's none if something other than room decides the answer.
-fn crowded_out(show: Show, request: Request) -> List<Int>? {
+fn crowded_out(show: Show, repair: Repair) -> List<Int>? {
   var plan = copy show.day.plan, added: (Int, Source)? = none, sets = List<Int>()
-  match request {
+  match repair {
     :mark_dead(socket, named) => {
       if plan.inputs.any(input => input.is_locked and named.has(input.part())) { return none }
       plan.inputs.retain(input => not named.has(input.part()))

@@ -4,21 +4,22 @@ import ./choice { Choice, Slot }
 import ./gear { Gear, suits }
 import ./lineup { Lineup }
 import ./plan { Input, Part, Plan, Player }
-import ./requests/repairs { Request, answer }
+import ./requests/repairs { Repair }
+import ./requests/request { answer }
 import ./show { Show }
 import ./stage { Mix, reaches, sockets }
 
 // Compares the swap that's offered with all the smallest ones, and returns how many other choices
 // it changes. That's none if there's no swap.
 pub fn expect_smallest_swap(show: Show, choice: Choice) -> Int? {
-  offer = answer(show, :choose(choice))
+  offer = answer(show, :repair(:choose(choice)))
   for size in 0..=4 {
     plans = fair_swaps(show, choice, size)
     if plans.is_empty() { continue }
 
     :ready(swapped) = offer else panic("a swap of {size} was missed")
     expect plans.has(swapped.day.plan)
-    news = Request.choose(choice).news()
+    news = Repair.choose(choice).news()
     costs = plans.map(
       plan => (show.revised(plan, news: news) else panic("a fair swap was refused")).cost()
     )
@@ -38,7 +39,8 @@ pub fn expect_smallest_swap(show: Show, choice: Choice) -> Int? {
 
   // So is a band that's playing, if it's all that stands in the way.
   if not can_be_freed and show.playing_set() is some(playing) {
-    expect offer == :playing(playing) or swaps_within(unlocked.day.plan, choice, 4).is_empty()
+    expect offer == :refused(:playing(playing))
+      or swaps_within(unlocked.day.plan, choice, 4).is_empty()
   }
 
   none
@@ -54,8 +56,8 @@ fn fair_swaps(show: Show, choice: Choice, most: Int) -> List<Plan> {
 
 // Takes back each change of a repair by itself, but for those that she asked for. Each time, a rule
 // has to break.
-pub fn expect_no_needless_change(before: Plan, after: Plan, request: Request) {
-  if request is :save_time(_) { return }
+pub fn expect_no_needless_change(before: Plan, after: Plan, repair: Repair) {
+  if repair is :save_time(_) { return }
   for gone in before.inputs.filter(input => after.left_out.has(input.part())) {
     expect after.inputs.any(other => compete(gone, other)) or not is_heard(gone, after.dead)
   }
@@ -64,13 +66,13 @@ pub fn expect_no_needless_change(before: Plan, after: Plan, request: Request) {
     part = (input.set, input.spot, input.source)
     was = before.inputs.first_where(other => (other.set, other.spot, other.source) == part)
       else continue
-    if request is :lock_drums(_) and input.source is :kick | :snare | :overhead { continue }
+    if repair is :lock_drums(_) and input.source is :kick | :snare | :overhead { continue }
     for (slot, undone) in [
       (Slot.gear(at), Input { ..input, gear: was.gear }),
       (Slot.socket(at), Input { ..input, socket: was.socket }),
       (Slot.rigging(at), Input { ..input, is_rigged: was.is_rigged }),
     ] {
-      if undone == input or (request is :choose(choice) and choice.slot() == slot) { continue }
+      if undone == input or (repair is :choose(choice) and choice.slot() == slot) { continue }
       is_too_late = undone.is_rigged and was.set == before.finished and undone.gear != was.gear
       has_rival = after.inputs.any(other => other != input and compete(undone, other))
       expect is_too_late or has_rival or not is_heard(undone, after.dead)

@@ -11,7 +11,8 @@ import ./helpers { SampleSet, opening_show, sets, slots_of }
 import ./lineup { Lineup }
 import ./patch { Card, Plug }
 import ./plan { Input, Part, Plan }
-import ./requests/repairs { Request, answer }
+import ./requests/repairs { Repair }
+import ./requests/request { Request, answer }
 import ./room_model { expect_honest_answer }
 import ./show { Show }
 import ./stage { Socket, sockets }
@@ -535,30 +536,30 @@ fn Watch.choose(edit self, slot: Slot, option: Int) {
   @ask(:choose(choice))
 }
 
-fn Watch.ask(edit self, request: Request) {
-  match expect_honest_answer(@show, request) {
+fn Watch.ask(edit self, repair: Repair) {
+  match expect_honest_answer(@show, repair) {
     :ready(repaired) => {
-      expect_left_alone(@show.day.plan, repaired.day.plan, request)
-      expect_no_needless_change(@show.day.plan, repaired.day.plan, request)
-      @expect_playing_band_left_alone(request, repaired.day.plan)
-      @witness(request, repaired.day.plan)
+      expect_left_alone(@show.day.plan, repaired.day.plan, repair)
+      expect_no_needless_change(@show.day.plan, repaired.day.plan, repair)
+      @expect_playing_band_left_alone(repair, repaired.day.plan)
+      @witness(repair, repaired.day.plan)
       @show = repaired
     }
     :locked(subjects) => {
       // Lifting just the locks that were named has to be enough, unless they were only on inputs
       // that she's leaving out, and there are more of those to pick.
       @show.set_locks(subjects, false)
-      is_leaving_out = request is :mark_dead(_, named)
+      is_leaving_out = repair is :mark_dead(_, named)
         and subjects.all(
           subject => subject is :input(at) and named.has(@show.day.plan.inputs[at].part())
         )
-      next = answer(@show, request)
-      expect next is :ready(_) or (is_leaving_out and next is :misfit(_))
+      next = answer(@show, :repair(repair))
+      expect next is :ready(_) or (is_leaving_out and next is :leave_out(_, _, _))
     }
-    :playing(set) => expect set == @finished and @struck_up_at is not none
-    :misfit(_) if request is :lock_drums(_) => {}
-    :misfit(set) => {
-      :mark_dead(socket, named) = request else panic("only a dead socket leaves anything out")
+    :refused(:playing(set)) => expect set == @finished and @struck_up_at is not none
+    :refused(:kit_misfit(_)) => expect repair is :lock_drums(_)
+    :leave_out(set, socket, named) => {
+      expect repair == :mark_dead(socket, named)
       parts = @show.day.plan.inputs.map(input => input.part())
       part = nth(parts.filter(other => other.set == set and not named.has(other)), socket)
       @ask(
@@ -568,27 +569,27 @@ fn Watch.ask(edit self, request: Request) {
         )
       )
     }
-    :no_way => expect request is not :mark_working(_) | :mark_dead(_, _)
+    :refused(:no_way) => expect repair is not :mark_working(_) | :mark_dead(_, _)
   }
 }
 
 // Checks that a request was granted, and notes what it says about the stage.
-fn Watch.witness(edit self, request: Request, after: Plan) {
-  if request is :choose(:rigging(at, is_rigged)) {
+fn Watch.witness(edit self, repair: Repair, after: Plan) {
+  if repair is :choose(:rigging(at, is_rigged)) {
     was = @show.day.plan.inputs[at]
     if was.set == @finished and was.is_rigged != is_rigged and @start.lying.has(was.gear) {
       @start.lying[was.gear] = if is_rigged { :backstage } else { :gear_case }
     }
   }
 
-  match request {
+  match repair {
     :mark_dead(_, named) => for part in named { @left_out.add(part) }
     :put_back(part) => _ = @left_out.swap_remove(part)
     :remove_fiddler(set) => _ = @left_out.swap_remove(Part { set, spot: :guest, source: :fiddle })
     else => {}
   }
 
-  match request {
+  match repair {
     :choose(choice) => expect choice.slot().chosen_in(after) == choice
     :mark_dead(socket, _) => _ = @dead.add(socket)
     :mark_working(socket) => _ = @dead.swap_remove(socket)
@@ -596,7 +597,7 @@ fn Watch.witness(edit self, request: Request, after: Plan) {
     :add_fiddler(set) => expect fiddles_in(after, set) == 1
     :remove_fiddler(set) => expect fiddles_in(after, set) == 0
     :lock_drums(model) => expect_one_kit(after, model, @show.playing_set())
-    :save_time(_) | :cancel(_) | :line_up(_) => {}
+    :save_time(_) => {}
   }
 }
 
@@ -615,14 +616,13 @@ fn expect_one_kit(plan: Plan, model: SetIndex, playing: SetIndex?) {
   }
 }
 
-fn expect_left_alone(before: Plan, after: Plan, request: Request) {
+fn expect_left_alone(before: Plan, after: Plan, repair: Repair) {
   for input in before.inputs {
     if input.is_locked or input.set < before.finished { expect after.inputs.has(input) }
   }
 
-  kept =
-    band_parts(before).filter(part => not (request is :mark_dead(_, named) and named.has(part)))
-  expect band_parts(after).filter(part => request != :put_back(part)) == kept
+  kept = band_parts(before).filter(part => not (repair is :mark_dead(_, named) and named.has(part)))
+  expect band_parts(after).filter(part => repair != :put_back(part)) == kept
 
   for player in before.players {
     if player.is_locked or player.set < before.finished { expect after.players.has(player) }
@@ -633,9 +633,9 @@ fn band_parts(plan: Plan) -> List<Part> {
   plan.inputs.filter(input => input.spot != :guest).map(input => input.part())
 }
 
-fn Watch.expect_playing_band_left_alone(self, request: Request, after: Plan) {
+fn Watch.expect_playing_band_left_alone(self, repair: Repair, after: Plan) {
   before = @show.day.plan
-  may_change = @struck_up_at is none or match request {
+  may_change = @struck_up_at is none or match repair {
     :choose(choice) => before.set_of(choice.slot().subject()) == @finished
     :put_back(part) => part.set == @finished
     :add_fiddler(set) | :remove_fiddler(set) => set == @finished

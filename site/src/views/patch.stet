@@ -65,7 +65,7 @@ view LeftOutRow(part: Part) {
     <div class="source"><span>{part.source.label}</span> <b>"Left out"</b></div>
     <button
       aria-label="Put back {part_name(state.plan, part)}"
-      on.click={state.preview(:put_back(part))}
+      on.click={state.preview(:repair(:put_back(part)))}
     >
       "Put back"
     </button>

@@ -5,13 +5,13 @@ import ./leave_out { LeaveOut }
 import ../rules/bands { SetIndex }
 import ../rules/requests/dead_sockets { needed_out }
 import ../rules/plan { Part, Subject }
-import ../rules/requests/repairs { Request, answer }
+import ../rules/requests/request { Request, answer }
 import ../rules/show { Show }
 import ../rules/stage { Socket }
 import ../state
 import ../words/differences { Difference, differences }
 import ../words/names { duration, listed, part_names, subject_name }
-import ../words/requests { wording }
+import ../words/requests { refusal_text, wording }
 
 pub view Preview(request: Request) {
   // These stay locked until she accepts.
@@ -32,7 +32,7 @@ pub view Preview(request: Request) {
     needed = needed_out(state.show, socket, named)
     @spared = named.filter(part => not needed.has(part))
     @lifted.retain(lock => lock is :input(at) and needed.has(state.plan.inputs[at].part()))
-    state.preview(:mark_dead(socket, needed))
+    state.preview(:repair(:mark_dead(socket, needed)))
     Window.focus("preview-title")
   }
 
@@ -62,15 +62,12 @@ pub view Preview(request: Request) {
         subjects={subjects}
         on.unlock={look_again_without(subjects)}
       />
-      :misfit(set) => if request is :mark_dead(socket, named) {
-        <LeaveOut set={set} named={named} on.pick={leave_out(socket, named + [value])}/>
-      } else {
-        <p class="refusal">"{state.bands[set].name} don’t fit round this kit."</p>
-      }
-      :playing(set) => <p class="refusal">
-        "{state.bands[set].name} are playing, and no way was found that leaves their patch alone."
-      </p>
-      :no_way => <p class="refusal">{@words.refusal}</p>
+      :leave_out(set, socket, named) => <LeaveOut
+        set={set}
+        named={named}
+        on.pick={leave_out(socket, named + [value])}
+      />
+      :refused(refusal) => <p class="refusal">{refusal_text(state.show, request, refusal)}</p>
     }
     <footer>
       <button on.click={state.close_preview()}>{@words.decline}</button>

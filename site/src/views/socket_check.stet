@@ -22,7 +22,9 @@ view SocketTile(socket: Socket) {
   <button
     class="plain tile"
     class.unavailable={@is_dead}
-    on.click={state.preview(if @is_dead { :mark_working(socket) } else { :mark_dead(socket, []) })}
+    on.click={state.preview(
+      :repair(if @is_dead { :mark_working(socket) } else { :mark_dead(socket, []) })
+    )}
   >
     <span>
       <strong>{socket}</strong> if has_power(socket) { <span class="volts">"48V"</span> }

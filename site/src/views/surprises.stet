@@ -14,12 +14,12 @@ pub view Surprises() {
     if @has_locked_drums {
       state.set_locks(drums_to_come(state.plan), false)
     } else {
-      state.preview(:lock_drums(@set))
+      state.preview(:repair(:lock_drums(@set)))
     }
   }
 
   <div class="row surprises">
-    <button disabled={@is_finished} on.click={state.preview(:save_time(@set))}>
+    <button disabled={@is_finished} on.click={state.preview(:repair(:save_time(@set)))}>
       <Icon name={icons.timer}/>"Save time"
     </button>
     // One button does both, so that it keeps the focus.
@@ -33,7 +33,7 @@ pub view Surprises() {
     <button
       disabled={@is_finished}
       on.click={state.preview(
-        if @is_fiddling { :remove_fiddler(@set) } else { :add_fiddler(@set) }
+        :repair(if @is_fiddling { :remove_fiddler(@set) } else { :add_fiddler(@set) })
       )}
     >
       <Icon name={if @is_fiddling { icons.user_minus } else { icons.user_plus }}/>

@@ -3,7 +3,7 @@ import ./names { input_name, part_name, socket_name }
 import ../rules/bands { SetIndex }
 import ../rules/lineup { Lineup }
 import ../rules/plan { Input, Plan, Player }
-import ../rules/requests/repairs { Request }
+import ../rules/requests/request { Request }
 
 pub data Difference { who: Text, from: Text, to: Text }
 

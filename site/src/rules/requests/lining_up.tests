@@ -5,12 +5,10 @@ import ./drums { are_drums_locked, kit_of, lock_drums }
 import ../helpers { changes, changing, full_lineup, input_at, opening_show, player_at }
 import ../choice { Choice }
 import ../lineup { Member }
-import ../plan { Subject }
-import ./repairs { answer }
 import ../swap_model { expect_smallest_lineup }
 
 fn lined_up(show: Show, lineup: Lineup) -> Show {
-  :ready(offer) = answer(show, :line_up(lineup)) else panic("the lineup was refused")
+  :ready(offer) = answer_lineup(show, lineup) else panic("the lineup was refused")
   offer
 }
 
@@ -43,10 +41,9 @@ test "a lock is named if the lineup removes it or has to change it, and not othe
   plan = copy show.day.plan
   show.set_locks(plan.subjects(), true)
   (mika, vocal) = (Subject.player(player_at(plan, "Mika")), input_at(plan, "Mika", :vocal))
-  expect answer(show, :line_up(changing(plan, "Mika", it => it.name = "Mia"))) is :ready(_)
-  expect answer(show, :line_up(changing(plan, "Mika", it => it.spot = :front_left)))
-    == :locked([mika])
-  expect answer(show, :line_up(changing(plan, "Mika", it => it.sources = [:guitar_amp])))
+  expect answer_lineup(show, changing(plan, "Mika", it => it.name = "Mia")) is :ready(_)
+  expect answer_lineup(show, changing(plan, "Mika", it => it.spot = :front_left)) == :locked([mika])
+  expect answer_lineup(show, changing(plan, "Mika", it => it.sources = [:guitar_amp]))
     == :locked([:input(vocal)])
 }
 
@@ -72,13 +69,13 @@ test "a new drum copies the last set's, and moves whoever is in its way" {
   expect changes(show, drummed).size == 2
 
   show.set_locks([:input(lou)], true)
-  expect answer(show, :line_up(lineup)) == :locked([:input(lou)])
+  expect answer_lineup(show, lineup) == :locked([:input(lou)])
 }
 
 test "a drummer who replaces a locked one is locked too" {
   show = lock_drums(opening_show(), 3) else panic("the brass band's kit fits")
   lineup = changing(show.day.plan, each("Pip", "Dag"), it => it.was_at = none)
-  :locked(named) = answer(show, :line_up(lineup)) else panic("the old drums are locked")
+  :locked(named) = answer_lineup(show, lineup) else panic("the old drums are locked")
   replaced = lined_up(show.unlocked(named), lineup).day.plan
   expect named.size == 3 and are_drums_locked(replaced)
   expect kit_of(replaced, lineup.set) == kit_of(show.day.plan, lineup.set)
@@ -98,7 +95,7 @@ test "if a locked drum wastes power that a lineup needs, its lock is named" {
   show = with_owls(lock_drums(opening_show(), 3) else panic("the brass band's kit fits"))
   lineup = Lineup { ..full_lineup(6), locks_drums: true }
   snare = Subject.input(input_at(show.day.plan, "Dag", :snare))
-  expect answer(show, :line_up(lineup)) == :locked([snare])
+  expect answer_lineup(show, lineup) == :locked([snare])
   kit = kit_of(lined_up(show.unlocked([snare]), lineup).day.plan, 6)
   expect kit.map(drum => drum.is_locked) == [true, false, true]
 }

@@ -1,21 +1,20 @@
-// Turns what the engineer asks for into a show that she can preview.
-import ../bands { SetIndex }
-import ../choice { Choice, Slot }
+// The requests that leave the bands and their lineups as they are, and are met by changing choices.
+import ./answers { Answer, fewest_locks, keeps_input, keeps_player, liftable_locks }
 import ./dead_sockets { mark_dead, mark_working, socket_misfit }
 import ./drums { kit_misfit, kit_of, lock_drums }
 import ./fiddler { add_fiddler, remove_fiddler }
-import ../lineup { Lineup }
-import ./lining_up { fitting_for, line_up }
-import ../news { News }
-import ../plan { Input, Part, Plan, Player, Subject }
 import ./putting_back { put_back }
-import ../search/ranking { quickest }
 import ./saving_time { save_time }
+import ../bands { SetIndex }
+import ../choice { Choice, Slot }
+import ../news { News }
+import ../plan { Part, Plan, Subject }
+import ../search/ranking { quickest }
 import ../search/short_swaps { mend }
 import ../show { Show }
 import ../stage { Socket }
 
-pub type Request =
+pub type Repair =
   | choose(Choice)
   | mark_dead(socket: Socket, left_out: List<Part>)
   | mark_working(Socket)
@@ -24,10 +23,8 @@ pub type Request =
   | add_fiddler(SetIndex)
   | remove_fiddler(SetIndex)
   | save_time(SetIndex)
-  | cancel(SetIndex)
-  | line_up(Lineup)
 
-pub fn Request.news(self) -> News {
+pub fn Repair.news(self) -> News {
   match self {
     :mark_dead(socket, left_out) => :socket_died(socket, left_out)
     :mark_working(socket) => :socket_works(socket)
@@ -35,26 +32,16 @@ pub fn Request.news(self) -> News {
     :add_fiddler(set) => :guest_came(set)
     :remove_fiddler(set) => :guest_left(set)
     :choose(choice) => :chose_for(choice.slot().subject())
-    :lock_drums(_) | :save_time(_) | :cancel(_) | :line_up(_) => :nothing
+    :lock_drums(_) | :save_time(_) => :nothing
   }
 }
 
-// Whether this may change a set's choices while it's playing.
-pub fn Request.can_disturb(self, plan: Plan, set: SetIndex) -> Bool {
-  if self is :line_up(lineup) { lineup.set == set } else { @news().can_disturb(plan, set) }
-}
-
-// What she gets by accepting this plan. It's none if that would break a rule.
-pub fn Request.granted(self, show: Show, proposal: Plan) -> Show? {
-  match self {
-    :cancel(set) => show.without_band(set)
-    :line_up(lineup) => show.with_lineup(lineup, proposal)
-    else => show.revised(proposal, news: @news())
-  }
+pub fn Repair.granted(self, show: Show, proposal: Plan) -> Show? {
+  show.revised(proposal, news: @news())
 }
 
 // Whether what's chosen for this slot is the request itself, and not a way of making room for it.
-fn Request.asks_for(self, plan: Plan, slot: Slot) -> Bool {
+fn Repair.asks_for(self, plan: Plan, slot: Slot) -> Bool {
   match self {
     :choose(choice) => slot == choice.slot()
     :lock_drums(model) => slot.subject() is :input(at)
@@ -62,73 +49,50 @@ fn Request.asks_for(self, plan: Plan, slot: Slot) -> Bool {
     :save_time(_) => true
     :mark_dead(_, _) | :mark_working(_) | :put_back(_) | :add_fiddler(_) | :remove_fiddler(_) =>
       false
-    // These change no more than they have to in the first place.
-    :cancel(_) | :line_up(_) => true
   }
 }
 
-pub type Answer =
-  | ready(Show)
-  // These have to be unlocked first.
-  | locked(List<Subject>)
-  // It would change this set, which is playing.
-  | playing(SetIndex)
-  // No patch holds this set. If a socket has died, it has to do without one more of its inputs.
-  | misfit(SetIndex)
-  | no_way
-
-pub fn answer(show: Show, request: Request) -> Answer {
-  // What's previewed is just what she gets by accepting it.
-  claim if result is :ready(offer) { request.granted(show, offer.day.plan) == offer }
-
-  // She's only asked to lift locks that she can lift.
-  claim if result is :locked(named) {
-    every subject in named {
-      show.day.plan.is_locked(subject) and show.day.plan.set_of(subject) >= show.day.plan.finished
-    }
-  }
-
-  if attempt(show, request) is some(repaired) { return :ready(trimmed(show, repaired, request)) }
+pub fn answer_repair(show: Show, repair: Repair) -> Answer {
+  if attempt(show, repair) is some(repaired) { return :ready(trimmed(show, repaired, repair)) }
 
   plan = show.day.plan
-  locks = plan.subjects()
-    .filter(subject => plan.is_locked(subject) and not plan.is_finished(plan.set_of(subject)))
-  if locks.is_empty() { return refusal(show, locks, request) }
+  locks = liftable_locks(plan)
+  if locks.is_empty() { return dead_end(show, locks, repair) }
+  freed = attempt(show.unlocked(locks), repair) else return dead_end(show, locks, repair)
+  broken = locks.filter(lock => match lock {
+    :input(at) => not keeps_input(freed.day.plan, plan.inputs[at])
+    :player(at) => not keeps_player(freed.day.plan, plan.players[at])
+  })
 
-  repaired = attempt(show.unlocked(locks), request) else return refusal(show, locks, request)
-  var named = locks.filter(lock => not is_kept(lock, plan, repaired.day.plan, request))
-
-  // That was the best repair, and a longer or slower one may get round some of its locks.
-  while named.first_where(lock => can_keep(lock, named, show, request)) is some(spared) {
-    invariant every lock in named { locks.has(lock) }
-
-    named.retain(lock => lock != spared)
-  }
-
-  :locked(named)
+  :locked(fewest_locks(show, broken, unlocked => attempt(unlocked, repair) is not none))
 }
 
 // What to say when lifting every lock isn't enough.
-fn refusal(show: Show, locks: [Subject], request: Request) -> Answer {
-  if request is :mark_dead(socket, left_out) {
-    named =
-      locks.filter(lock => lock is :input(at) and left_out.has(show.day.plan.inputs[at].part()))
-    if not named.is_empty() { return :locked(named) }
-    if socket_misfit(show.unlocked(locks), socket, left_out) is some(set) { return :misfit(set) }
+fn dead_end(show: Show, locks: [Subject], repair: Repair) -> Answer {
+  plan = show.day.plan
+  if repair is :mark_dead(socket, named) {
+    held = locks.filter(lock => lock is :input(at) and named.has(plan.inputs[at].part()))
+    if not held.is_empty() { return :locked(held) }
+    if socket_misfit(show.unlocked(locks), socket, named) is some(set) {
+      return :leave_out(set, socket, named)
+    }
   }
 
-  if request is :lock_drums(model) and kit_misfit(show.unlocked(locks), model) is some(set) {
-    return :misfit(set)
+  if repair is :lock_drums(model) and kit_misfit(show.unlocked(locks), model) is some(set) {
+    return :refused(:kit_misfit(set))
   }
 
-  playing = show.playing_set() else return :no_way
-  if is_in_the_way(playing, show.day.plan, request) { :playing(playing) } else { :no_way }
+  if show.playing_set() is some(set) and is_in_the_way(set, plan, repair) {
+    return :refused(:playing(set))
+  }
+
+  :refused(:no_way)
 }
 
 // A playing band can only be in the way of another's if she asks to rig its gear. Any other clash
 // between them is cleared as easily by setting up in the gap.
-fn is_in_the_way(playing: SetIndex, plan: Plan, request: Request) -> Bool {
-  match request {
+fn is_in_the_way(playing: SetIndex, plan: Plan, repair: Repair) -> Bool {
+  match repair {
     :choose(:rigging(at, true)) => plan.inputs[at].set == playing + 1
       and plan.inputs.any(input => input.set == playing and input.gear == plan.inputs[at].gear)
     :save_time(set) => set == playing
@@ -136,58 +100,18 @@ fn is_in_the_way(playing: SetIndex, plan: Plan, request: Request) -> Bool {
   }
 }
 
-fn can_keep(lock: Subject, among: [Subject], show: Show, request: Request) -> Bool {
-  unlocked = show.unlocked(among.filter(other => other != lock))
-
-  // It's far quicker to tell whether a lineup fits than to patch it.
-  if request is :line_up(lineup) { return fitting_for(unlocked.day.plan, lineup) is not none }
-  attempt(unlocked, request) is not none
-}
-
-// Whether a repair that was free to change this locked choice left it as it was.
-fn is_kept(subject: Subject, before: Plan, after: Plan, request: Request) -> Bool {
-  // A drum's lock also holds a new drum that copies it.
-  if request is :line_up(lineup) and subject is :input(at) {
-    drum = before.inputs[at]
-    is_copied = after.inputs.has(Input { ..drum, set: lineup.set, is_rigged: false })
-    if lineup.model_drums(before).has(drum) and not is_copied { return false }
-  }
-
-  alone = match subject {
-    :input(at) => Plan { bands: before.bands, inputs: [before.inputs[at]] }
-    :player(at) => Plan { bands: before.bands, players: [before.players[at]] }
-  }
-
-  match request.carried(alone) {
-    Plan { inputs: [was], .. } =>
-      after.inputs.any(input => Input { ..input, is_locked: true } == was)
-    Plan { players: [was], .. } =>
-      after.players.any(player => Player { ..player, is_locked: true } == was)
-    else => false
-  }
-}
-
-// The choices that outlast this request, as they were, but where their players are afterwards.
-pub fn Request.carried(self, plan: Plan) -> Plan {
-  match self {
-    :cancel(set) => plan.without_band(set)
-    :line_up(lineup) => lineup.carried(plan)
-    else => plan
-  }
-}
-
 // A search may take several steps, but she accepts them as one.
-fn attempt(show: Show, request: Request) -> Show? {
-  found = try search_for(show, request)
-  request.granted(show, found.day.plan)
+fn attempt(show: Show, repair: Repair) -> Show? {
+  found = try search_for(show, repair)
+  repair.granted(show, found.day.plan)
 }
 
 // A later step of a search can do away with the need for an earlier one.
-fn trimmed(show: Show, take repaired: Show, request: Request) -> Show {
-  proved require request.granted(show, repaired.day.plan) == repaired
-  claim request.granted(show, result.day.plan) == result
+fn trimmed(show: Show, take repaired: Show, repair: Repair) -> Show {
+  proved require repair.granted(show, repaired.day.plan) == repaired
+  claim repair.granted(show, result.day.plan) == result
 
-  while with_one_change_fewer(show, repaired.day.plan, request) is some(smaller) {
+  while with_one_change_fewer(show, repaired.day.plan, repair) is some(smaller) {
     repaired = smaller
   }
 
@@ -195,8 +119,8 @@ fn trimmed(show: Show, take repaired: Show, request: Request) -> Show {
 }
 
 // Mixes are left out, since they change only in a smallest swap.
-fn with_one_change_fewer(show: Show, plan: Plan, request: Request) -> Show? {
-  claim if result is some(offer) { request.granted(show, offer.day.plan) == offer }
+fn with_one_change_fewer(show: Show, plan: Plan, repair: Repair) -> Show? {
+  claim if result is some(offer) { repair.granted(show, offer.day.plan) == offer }
 
   for at, input in plan.inputs {
     was = show.day.plan.counterpart(input) else continue
@@ -206,8 +130,8 @@ fn with_one_change_fewer(show: Show, plan: Plan, request: Request) -> Show? {
       :rigging(at, was.is_rigged),
     ] {
       slot = way_back.slot()
-      if slot.chosen_in(plan) == way_back or request.asks_for(plan, slot) { continue }
-      smaller = request.granted(show, way_back.applied_to(copy plan))
+      if slot.chosen_in(plan) == way_back or repair.asks_for(plan, slot) { continue }
+      smaller = repair.granted(show, way_back.applied_to(copy plan))
       if smaller is not none { return smaller }
     }
   }
@@ -215,8 +139,8 @@ fn with_one_change_fewer(show: Show, plan: Plan, request: Request) -> Show? {
   none
 }
 
-fn search_for(show: Show, request: Request) -> Show? {
-  match request {
+fn search_for(show: Show, repair: Repair) -> Show? {
+  match repair {
     :choose(choice) => choose(show, choice)
     :mark_dead(socket, left_out) => mark_dead(show, socket, left_out: left_out)
     :mark_working(socket) => mark_working(show, socket)
@@ -225,8 +149,6 @@ fn search_for(show: Show, request: Request) -> Show? {
     :add_fiddler(set) => add_fiddler(show, set)
     :remove_fiddler(set) => remove_fiddler(show, set)
     :save_time(set) => save_time(show, set)
-    :cancel(set) => show.without_band(set)
-    :line_up(lineup) => line_up(show, lineup)
   }
 }
 

@@ -1,5 +1,6 @@
 import random
 import ../day { Day, is_sound }
+import ../plan { Input, Player }
 import ./dead_sockets { needed_out }
 import ../drawn_days { cramped_day }
 import ../gear { Gear, Source }
@@ -8,8 +9,8 @@ import ../room_model { expect_honest_answer }
 import ../stage { sockets }
 import ../swap_model { expect_no_needless_change }
 
-fn granted(show: Show, request: Request) -> Show {
-  :ready(repaired) = answer(show, request) else panic("the request was refused")
+fn granted(show: Show, repair: Repair) -> Show {
+  :ready(repaired) = answer_repair(show, repair) else panic("the request was refused")
   repaired
 }
 
@@ -50,16 +51,16 @@ test "unticking the rigging of gear that's chosen late isn't counted as a change
 test "a lock that's in the way is named, and other locks aren't" {
   var show = opening_show()
   (sol, booker) = (player_at(show.day.plan, "Sol"), player_at(show.day.plan, "Booker"))
-  request = Request.choose(:mix(sol, :back_right))
-  expect changes(show, granted(show, request)) == [:mix(booker, :right), :mix(sol, :back_right)]
+  repair = Repair.choose(:mix(sol, :back_right))
+  expect changes(show, granted(show, repair)) == [:mix(booker, :right), :mix(sol, :back_right)]
 
   show.set_locks([:player(booker), :input(20)], true)
-  expect answer(show, request) == :locked([:player(booker)])
+  expect answer_repair(show, repair) == :locked([:player(booker)])
 }
 
-fn is_granted_without(take show: Show, locks: [Subject], request: Request) -> Bool {
+fn is_granted_without(take show: Show, locks: [Subject], repair: Repair) -> Bool {
   show.set_locks(locks, false)
-  answer(show, request) is :ready(_)
+  answer_repair(show, repair) is :ready(_)
 }
 
 test "lifting the locks that are named is enough, and none of them could be kept" (seed: u32) {
@@ -74,18 +75,18 @@ test "lifting the locks that are named is enough, and none of them could be kept
   plan = show.day.plan
   slots = slots_of(plan).filter(slot => plan.set_of(slot.subject()) == set)
   choices = slots.flat_map(slot => slot.options(plan))
-  requests: List<Request> = [
+  repairs: List<Repair> = [
     :choose(choices[rng.below(choices.size)]),
     :mark_dead(sockets[rng.below(sockets.size)], []),
     :lock_drums(set),
     :save_time(set),
     if has_guest { :remove_fiddler(set) } else { :add_fiddler(set) },
   ]
-  for request in requests {
-    :locked(named) = answer(show, request) else continue
-    expect is_granted_without(show, named, request)
+  for repair in repairs {
+    :locked(named) = answer_repair(show, repair) else continue
+    expect is_granted_without(show, named, repair)
     for kept in named {
-      expect not is_granted_without(show, named.filter(lock => lock != kept), request)
+      expect not is_granted_without(show, named.filter(lock => lock != kept), repair)
     }
   }
 }
@@ -126,12 +127,12 @@ test "no repair of a tangled day has a change that could be taken back" (seed: u
   set_time_limit(300s)
   var rng = random.new(seed)
   show = tangled_show(edit rng)
-  for request in [
-    Request.lock_drums(sets[1 + rng.below(5)]),
+  for repair in [
+    Repair.lock_drums(sets[1 + rng.below(5)]),
     :mark_dead(sockets[rng.below(16)], []),
   ] {
-    :ready(repaired) = answer(show, request) else continue
-    expect_no_needless_change(show.day.plan, repaired.day.plan, request)
+    :ready(repaired) = answer_repair(show, repair) else continue
+    expect_no_needless_change(show.day.plan, repaired.day.plan, repair)
   }
 }
 
@@ -149,8 +150,8 @@ test "gear can't be taken from a playing band to be rigged, and the refusal name
   plan.players = sets[..2].map(set => Player { set, spot: :riser, name: "Bo", mix: :back_left })
   var show = Show(Day.of(plan) else panic("nothing is rigged"))
   for card in copy show.cards_left(0) { show.tick(card) }
-  expect answer(show, :choose(:rigging(2, true))) == :playing(0)
-  expect answer(show, :choose(:socket(2, 8))) == :no_way
+  expect answer_repair(show, :choose(:rigging(2, true))) == :refused(:playing(0))
+  expect answer_repair(show, :choose(:socket(2, 8))) == :refused(:no_way)
 }
 
 // Marks a socket dead, lifting the locks that are named and leaving out inputs at random.
@@ -158,28 +159,28 @@ fn insist(take show: Show, socket: Socket, edit rng: random.Rng) -> Show {
   var named = List<Part>()
   loop {
     plan = copy show.day.plan
-    request = Request.mark_dead(socket, copy named)
-    match expect_honest_answer(show, request) {
+    repair = Repair.mark_dead(socket, copy named)
+    match expect_honest_answer(show, repair) {
       :ready(repaired) => {
         after = repaired.day.plan
         expect after.dead.has(socket) and after.players == plan.players
         expect Set.of(after.left_out) == Set.of(plan.left_out + named)
         expect after.inputs.size == plan.inputs.size - named.size
-        expect_no_needless_change(plan, after, request)
+        expect_no_needless_change(plan, after, repair)
         return repaired
       }
       :locked(locks) => {
         expect not locks.is_empty()
         show.set_locks(locks, false)
       }
-      :misfit(set) => {
+      :leave_out(set, _, _) => {
         parts = plan.inputs
           .map(input => input.part())
           .filter(part => part.set == set and not named.has(part))
         expect plan.input_on(set, socket) is some(user) and parts.has(user.part())
         named = needed_out(show, socket, named + [parts[rng.below(parts.size)]])
       }
-      :playing(_) | :no_way => panic("a dead socket was refused")
+      :refused(_) => panic("a dead socket was refused")
     }
   }
 }
@@ -204,12 +205,12 @@ test "a band is said not to fit just when no patch holds it" {
   var rng = random.new(each(0..300))
   show = cramped_day(edit rng)
   plan = show.day.plan
-  requests = sockets.map(socket => Request.mark_dead(socket, []))
-    + plan.sets().map(set => Request.add_fiddler(set))
-    + plan.left_out.map(part => Request.put_back(part))
-    + plan.sets().map(set => Request.lock_drums(set))
-  for request in requests {
-    :ready(repaired) = expect_honest_answer(show, request) else continue
+  repairs = sockets.map(socket => Repair.mark_dead(socket, []))
+    + plan.sets().map(set => Repair.add_fiddler(set))
+    + plan.left_out.map(part => Repair.put_back(part))
+    + plan.sets().map(set => Repair.lock_drums(set))
+  for repair in repairs {
+    :ready(repaired) = expect_honest_answer(show, repair) else continue
 
     // However long it is, a repair moves no gear but what's to be rigged behind a playing set.
     for gear in Gear.all {
@@ -221,13 +222,16 @@ test "a band is said not to fit just when no patch holds it" {
 
 test "no swap can bridge the banks, or change a finished set" {
   show = opening_show()
-  expect answer(show, :choose(:socket(input_at(show.day.plan, "Felix", :keys), 8))) == :no_way
-  expect answer(show, :choose(:socket(input_at(show.day.plan, "Josie", :vocal), 16))) == :no_way
+  expect answer_repair(show, :choose(:socket(input_at(show.day.plan, "Felix", :keys), 8)))
+    == :refused(:no_way)
+  expect answer_repair(show, :choose(:socket(input_at(show.day.plan, "Josie", :vocal), 16)))
+    == :refused(:no_way)
 }
 
 test "gear that a finished band had on stage can't have been rigged" {
   show = opening_show()
-  expect answer(show, :choose(:rigging(input_at(show.day.plan, "Noor", :bass), true))) == :no_way
+  expect answer_repair(show, :choose(:rigging(input_at(show.day.plan, "Noor", :bass), true)))
+    == :refused(:no_way)
 }
 
 // This knows nothing of clashes. It tries every combination of changes, and asks the rules.
@@ -258,7 +262,7 @@ test "no choice for the most crowded band has a smaller swap than the one offere
   var sizes = Set<Int>()
   for choice in own.flat_map(slot => slot.options(plan)) {
     // Trying every three changes would take too long, so a larger swap is only compared with two.
-    size = match answer(show, :choose(choice)) {
+    size = match answer_repair(show, :choose(choice)) {
       :ready(swapped) => min(3, changes(show, swapped).count(change => change != choice))
       else => 3
     }

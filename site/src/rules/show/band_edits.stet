@@ -98,7 +98,7 @@ pub fn Show.without_band(self, set: SetIndex) -> Show? {
 
 // The band after can't rig what its new predecessor uses. If it becomes the present set, it's too
 // late to rig anything that isn't backstage already.
-fn Show.loses_rigging(self, input: Input, cancelled: SetIndex) -> Bool {
+pub fn Show.loses_rigging(self, input: Input, cancelled: SetIndex) -> Bool {
   spec is_in_use = patch_before(@day, cancelled).plug_for(input.gear) is not none
   spec is_too_late = cancelled == @present_set() and @place_of(input.gear) != :backstage
   claim result == (input.set == cancelled + 1 and input.is_rigged and (is_in_use or is_too_late))
