@@ -4,6 +4,7 @@ import widgets/shortcuts
 import widgets/tabs
 import widgets/toasts
 import widgets/tooltips
+import ./dialogs
 import ./rules/bands { SetIndex }
 import ./state
 import ./views/band_form { EditBand, NewBand, NewDay }
@@ -22,7 +23,7 @@ import ./views/top_bar { TopBar }
 import ./words/sheets { gear_cells, gear_rows, socket_cells, socket_rows }
 
 // A question that was asked any other way would stay open when another tab changed the day.
-claim never uses dialog.confirm except [state.confirm]
+claim never uses dialog.confirm except [dialogs.confirm]
 
 table Screen | label: Str {
   cards      | "Cards"
@@ -71,16 +72,17 @@ view Page() {
       </div>
       <tabs.Panel id="screens"><OpenScreen set={state.viewed_set}/></tabs.Panel>
     </main>
-    if state.picking is some(slot) { <Picker slot={slot}/> }
-    match state.form {
+    match dialogs.shown {
+      some(:picker(slot)) => <Picker slot={slot}/>
+      some(:socket_check) => <SocketCheck/>
       some(:band(set)) => <EditBand set={set}/>
       some(:lineup(set)) => <LineupForm set={set}/>
       some(:new_band) => <NewBand/>
       some(:new_day) => <NewDay/>
-      none => {}
+      // ConfirmDialog draws a question.
+      some(:question) | none => {}
     }
-    if state.is_checking_sockets { <SocketCheck/> }
-    if state.previewing is some(request) { <Preview request={request}/> }
+    if dialogs.previewing is some(request) { <Preview request={request}/> }
     <dialog.ConfirmDialog/>
     <toasts.ToastList/>
     <tooltips.Tooltips/>

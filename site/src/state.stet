@@ -1,10 +1,9 @@
 // What the page knows. The show is saved in the browser, and changes only through this file.
 import storage
 import extra/undo
-import widgets/dialog
 import widgets/toasts
+import ./dialogs
 import ./rules/bands { Band, SetIndex }
-import ./rules/choice { Choice, Slot }
 import ./rules/opening { opening_day }
 import ./rules/patch { Card }
 import ./rules/plan { Plan, Subject }
@@ -23,16 +22,6 @@ var history = undo.History<Show>.new(max_steps: 200)
 
 // Until the engineer picks a set to look at, the page follows the present one.
 var picked_set: SetIndex? = none
-
-// The slot whose options are open, and the request whose repair is being previewed.
-pub var picking: Slot? = none
-pub var previewing: Request? = none
-pub var is_checking_sockets = false
-var is_asking = false
-
-pub type Form = band(SetIndex) | lineup(SetIndex) | new_band | new_day
-
-pub var form: Form? = none
 
 pub live show = if @has_saved { @store.value } else { @old_store.value }
 pub live plan = @show.day.plan
@@ -78,7 +67,7 @@ fn save(make_change: fn(edit Show)) {
 // Undo would erase the other tab's work, and an open dialog may be about an input that has gone.
 fn follow_other_tab() {
   @history.clear()
-  close_dialogs()
+  dialogs.close_all()
 }
 
 pub fn undo_change() { save(it => _ = @history.undo(edit it)) }
@@ -111,31 +100,12 @@ pub fn set_locks(subjects: [Subject], is_locked: Bool) {
   change(it => it.set_locks(subjects, is_locked))
 }
 
-// An available choice is made at once, and any other opens a preview of its swap.
-pub fn choose(choice: Choice) {
-  if @show.with_choice(choice) is some(outcome) {
-    accept(:repair(:choose(choice)), outcome.day.plan)
-  } else {
-    preview(:repair(:choose(choice)))
-  }
-}
-
-pub fn accept(request: Request, proposal: Plan, lifted: [Subject] = []) {
-  // When two dialogs close together, the browser doesn't give the focus back.
-  if @picking is some(slot) { Window.focus(button_id(slot)) }
-  if @is_checking_sockets { Window.focus("socket-check") }
-  if @form is some(:lineup(set)) { Window.focus("lineup-{set}") }
-
-  // "Put back" gives way to the input's own buttons.
-  if request is :repair(:put_back(_)) { Window.focus(button_id(:gear(@plan.inputs.size))) }
-
-  // A cancelled band's buttons go with it, and the bands after it move up.
-  if request is :cancel(set) {
-    Window.focus("band-{min(set, proposal.bands.size - 1)}")
-    if @picked_set is some(picked) and picked > set { @picked_set = picked - 1 }
+pub fn accept(request: Request, proposal: Plan, lifted: [Subject]) {
+  // The bands after a cancelled one move up.
+  if request is :cancel(set) and @picked_set is some(picked) and picked > set {
+    @picked_set = picked - 1
   }
 
-  close_dialogs()
   change(
     it => it =
       request.granted(it.unlocked(lifted), proposal) else panic("only allowed plans are offered")
@@ -143,67 +113,10 @@ pub fn accept(request: Request, proposal: Plan, lifted: [Subject] = []) {
 }
 
 pub fn set_bands(bands: [Band]) {
-  close_dialogs()
   change(it => it = it.with_bands(bands) else panic("only a sound running order is entered"))
 }
 
-// The button that opens a slot's picker.
-pub fn button_id(slot: Slot) -> HtmlName {
-  match slot {
-    :gear(at) => "gear-{at}"
-    :socket(at) => "socket-{at}"
-    :rigging(at) => "rigging-{at}"
-    :mix(at) => "mix-{at}"
-  }
-}
-
-pub fn open_picker(slot: Slot) { @picking = slot }
-
-pub fn close_picker() { @picking = none }
-
-pub fn open_socket_check() { @is_checking_sockets = true }
-
-pub fn close_socket_check() { @is_checking_sockets = false }
-
-pub fn open_form(form: Form) { @form = form }
-
-pub fn close_form() { @form = none }
-
-pub fn preview(request: Request) { @previewing = request }
-
-pub fn close_preview() { @previewing = none }
-
-// A question is about the day as it was when it was asked, so it closes with the other dialogs,
-// which counts as a no.
-pub fn confirm(question: Str, detail: Str, accept: Str, is_destructive: Bool = false) -> Bool {
-  @is_asking = true
-  is_agreed = await race(
-    () => await dialog.confirm(
-      question,
-      detail: detail,
-      accept: accept,
-      is_destructive: is_destructive,
-    ),
-    () => {
-      await until not @is_asking
-      false
-    },
-  )
-
-  @is_asking = false
-  is_agreed
-}
-
-fn close_dialogs() {
-  @is_asking = false
-  close_preview()
-  close_picker()
-  close_socket_check()
-  close_form()
-}
-
 pub fn start_new_day(band: Band) {
-  close_dialogs()
   change(it => it = it.new_day(band))
   @picked_set = none
 }

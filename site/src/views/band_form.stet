@@ -1,5 +1,7 @@
 // The dialogs that take a band's name and times.
 import widgets/dialog
+import ./ids
+import ../dialogs
 import ../rules/bands { Band, SetIndex }
 import ../rules/timetable { read_band, with_band_added, with_band_changed }
 import ../state
@@ -28,6 +30,7 @@ pub view EditBand(set: SetIndex) {
       return
     }
 
+    dialogs.close()
     state.set_bands(bands)
   }
 
@@ -59,10 +62,11 @@ pub view NewBand() {
       return
     }
 
+    dialogs.close()
     state.set_bands(bands)
 
     // The button that opened this may now be disabled.
-    Window.focus("band-{bands.size - 1}")
+    Window.focus(ids.band_row(bands.size - 1))
   }
 
   <BandForm
@@ -86,6 +90,7 @@ pub view NewDay() {
       return
     }
 
+    dialogs.close()
     state.start_new_day(band)
   }
 
@@ -104,7 +109,7 @@ pub view NewDay() {
 
 // A stray tap outside doesn't close it, so it can't lose what she has typed.
 view BandForm(title: Str, edit entry: Entry, fault: Text?, accept: Str, children: view(), on.save) {
-  <dialog.AlertDialog class="entry-form" aria-label={title} on.close={state.close_form()}>
+  <dialog.AlertDialog class="entry-form" aria-label={title} on.close={dialogs.close()}>
     <form novalidate on.submit={on.save()}>
       <h2>{title}</h2>
       <label>"Band’s name" <input autocomplete="off" value={edit @entry.name}/></label>
@@ -115,7 +120,7 @@ view BandForm(title: Str, edit entry: Entry, fault: Text?, accept: Str, children
       children()
       <footer>
         if fault is some(sentence) { <p class="fault" role="alert">{sentence}</p> }
-        <button type="button" on.click={state.close_form()}>"Leave it as it is"</button>
+        <button type="button" on.click={dialogs.close()}>"Leave it as it is"</button>
         <button class="primary">{accept}</button>
       </footer>
     </form>

@@ -1,6 +1,8 @@
 // The screen where she enters her day.
 import icons { Icon }
+import ./ids
 import ./lineup_form { LineupButton }
+import ../dialogs
 import ../rules/bands { SetIndex, most_bands }
 import ../state
 import ../words/faults { timetable_fault }
@@ -14,11 +16,11 @@ pub view BandList() {
       for set in state.plan.sets() { <BandRow set={set}/> }
     </ol>
     <div class="row">
-      <button class="primary" disabled={@is_full} on.click={state.open_form(:new_band)}>
+      <button class="primary" disabled={@is_full} on.click={dialogs.open(:new_band)}>
         <Icon name={icons.plus}/>"Add a band"
       </button>
       if @is_full { <p>{timetable_fault(state.bands, :day_is_full)}</p> }
-      <button class="outlined end" on.click={state.open_form(:new_day)}>
+      <button class="outlined end" on.click={dialogs.open(:new_day)}>
         <Icon name={icons.sunrise}/>"New day"
       </button>
     </div>
@@ -30,7 +32,7 @@ view BandRow(set: SetIndex) {
   live players = state.plan.names_in(set).map(entry => copy entry.1)
   live is_finished = state.plan.is_finished(set)
 
-  <li id="band-{set}" class="band" class.finished={@is_finished} tabindex="-1">
+  <li id={ids.band_row(set)} class="band" class.finished={@is_finished} tabindex="-1">
     <div class="hours">
       <b>"{clock(@band.starts)} to {clock(@band.ends)}"</b>
       " "
@@ -50,7 +52,7 @@ view BandRow(set: SetIndex) {
         class="outlined"
         aria-label="Name and times of {@band.name}"
         disabled={@is_finished}
-        on.click={state.open_form(:band(set))}
+        on.click={dialogs.open(:band(set))}
       >
         <Icon name={icons.clock}/>"Name and times"
       </button>
@@ -58,7 +60,7 @@ view BandRow(set: SetIndex) {
         class="outlined"
         aria-label="Cancel {@band.name}"
         disabled={@is_finished}
-        on.click={state.preview(:cancel(set))}
+        on.click={dialogs.preview(:cancel(set))}
       >
         <Icon name={icons.calendar_x}/>"Cancel"
       </button>

@@ -1,5 +1,6 @@
 // The cards of a changeover.
 import icons { Icon }
+import ./ids
 import ../rules/bands { SetIndex }
 import ../rules/patch { Card, Plug }
 import ../rules/show { Account }
@@ -66,7 +67,9 @@ pub view StepCard(
     <div class="act">
       <span class="time">{duration(seconds_for(step))}</span>
       match standing {
-        :next => <button id="next-card" class="primary" on.click={tick(step.card)}>"Done"</button>
+        :next => <button id={ids.next_card} class="primary" on.click={tick(step.card)}>
+          "Done"
+        </button>
         // With the key, a card that slides into this place gets a new button, which ignores the
         // second half of a double tap.
         :ready => <button key={step.card} aria-label="Done: {@title}" on.click={tick(step.card)}>
@@ -89,12 +92,12 @@ pub view Strays(set: SetIndex) {
 // The button that was pressed goes away, so the focus is passed to the one that's wanted next.
 fn tick(card: Card) {
   state.tick(card)
-  Window.focus("next-card")
+  Window.focus(ids.next_card)
 }
 
 fn untick(card: Card) {
   state.untick(card)
-  Window.focus("next-card")
+  Window.focus(ids.next_card)
 }
 
 pub table tone(card: Card) -> Literal {

@@ -1,8 +1,10 @@
 // The main screen: how to get from the band before to this one.
 import icons { Icon }
 import widgets/toasts
+import ./ids
 import ./cards { LeftOutCard, Standing, StayingCard, StepCard, Strays }
 import ./rigging { Rigging }
+import ../dialogs
 import ../rules/bands { SetIndex }
 import ../rules/timing { line_check_seconds }
 import ../state
@@ -46,7 +48,11 @@ pub view Changeover(set: SetIndex) {
 view LastCard(set: SetIndex, cards_left: Int) {
   live band = state.bands[set]
 
-  <section class="panel" id={if cards_left == 0 { "next-card" } else { "last-card" }} tabindex="-1">
+  <section
+    class="panel"
+    id={if cards_left == 0 { ids.next_card } else { "last-card" }}
+    tabindex="-1"
+  >
     if state.plan.is_finished(set) {
       <h3>"{@band.name} have played"</h3>
       <p>"Their patch is history now, and no repair will touch it."</p>
@@ -88,12 +94,12 @@ view LastCard(set: SetIndex, cards_left: Int) {
 // These buttons go away when they're pressed, as a card's do.
 fn announce() {
   state.announce()
-  Window.focus("next-card")
+  Window.focus(ids.next_card)
 }
 
 fn unannounce() {
   state.unannounce()
-  Window.focus("next-card")
+  Window.focus(ids.next_card)
 }
 
 action finish(set: SetIndex, cards_left: Int) {
@@ -102,17 +108,17 @@ action finish(set: SetIndex, cards_left: Int) {
   if cards_left > 0 {
     question = "Finish with {cards_left.with_noun("card", "cards")} not ticked?"
     detail = "The next changeover will start from this band’s whole patch."
-    if not await state.confirm(question, detail, "Finish anyway") { return }
+    if not await dialogs.confirm(question, detail, "Finish anyway") { return }
   }
 
   state.finish(set)
-  Window.scroll_to("top")
-  Window.focus("set-{state.viewed_set}")
+  Window.scroll_to(ids.top)
+  Window.focus(ids.set_button(state.viewed_set))
 }
 
 fn reopen(set: SetIndex) {
   if state.reopen(set) {
-    Window.focus("next-card")
+    Window.focus(ids.next_card)
   } else {
     toasts.show("This set used a socket that’s dead now. Mark it as working first.", kind: :warning)
   }

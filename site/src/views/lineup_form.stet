@@ -3,6 +3,8 @@ import icons { Icon }
 import unicode
 import widgets/combobox
 import widgets/dialog
+import ./ids
+import ../dialogs
 import ../rules/bands { SetIndex }
 import ../rules/requests/fiddler { has_fiddler }
 import ../rules/gear { Source }
@@ -16,11 +18,11 @@ const spots = Spot.all.filter(spot => spot != :guest)
 
 pub view LineupButton(set: SetIndex) {
   <button
-    id="lineup-{set}"
+    id={ids.lineup_button(set)}
     class="outlined"
     aria-label="Lineup of {state.bands[set].name}"
     disabled={state.plan.is_finished(set)}
-    on.click={state.open_form(:lineup(set))}
+    on.click={dialogs.open(:lineup(set))}
   >
     <Icon name={icons.users}/>"Lineup"
   </button>
@@ -51,14 +53,10 @@ pub view LineupForm(set: SetIndex) {
 
   fn ask() {
     @has_asked = true
-    if @lineup.fault() is none { state.preview(:line_up(@lineup)) }
+    if @lineup.fault() is none { dialogs.preview(:line_up(@lineup)) }
   }
 
-  <dialog.AlertDialog
-    class="entry-form roomy-form"
-    aria-label={@title}
-    on.close={state.close_form()}
-  >
+  <dialog.AlertDialog class="entry-form roomy-form" aria-label={@title} on.close={dialogs.close()}>
     <form novalidate on.submit={ask()}>
       <h2 tabindex="-1" autofocus>{@title}</h2>
       if @draft.members.is_empty() { <p>"This band has no players yet."</p> }
@@ -83,7 +81,7 @@ pub view LineupForm(set: SetIndex) {
         >
           <Icon name={icons.user_plus}/>"Add a player"
         </button>
-        <button type="button" on.click={state.close_form()}>"Leave it as it is"</button>
+        <button type="button" on.click={dialogs.close()}>"Leave it as it is"</button>
         <button class="primary">"Preview"</button>
       </footer>
     </form>

@@ -1,6 +1,9 @@
 // The screen where each player's gear, socket and mix are chosen.
 import icons { Icon }
+import ./accepting { choose }
+import ./ids
 import ./lineup_form { LineupButton }
+import ../dialogs
 import ../rules/bands { SetIndex }
 import ../rules/plan { Input, Part, Player, Subject }
 import ../state
@@ -37,11 +40,11 @@ view PlayerCard(at: Size, player: Player) {
     <div class="line">
       <h3>"{player.name} " <small>{player.spot.label}</small></h3>
       <button
-        id={state.button_id(:mix(at))}
+        id={ids.slot_button(:mix(at))}
         class="mix"
         aria-label="{player.name}’s monitor: {player.mix.label}"
         disabled={player.is_locked}
-        on.click={state.open_picker(:mix(at))}
+        on.click={dialogs.open(:picker(:mix(at)))}
       >
         <Icon name={icons.speaker}/>{player.mix.label}
       </button>
@@ -65,7 +68,7 @@ view LeftOutRow(part: Part) {
     <div class="source"><span>{part.source.label}</span> <b>"Left out"</b></div>
     <button
       aria-label="Put back {part_name(state.plan, part)}"
-      on.click={state.preview(:repair(:put_back(part)))}
+      on.click={dialogs.preview(:repair(:put_back(part)))}
     >
       "Put back"
     </button>
@@ -86,7 +89,7 @@ view InputRow(at: Size, input: Input) {
           aria-label="Rig backstage: {@name}"
           aria-pressed={input.is_rigged}
           disabled={input.is_locked}
-          on.click={state.choose(:rigging(at, not input.is_rigged))}
+          on.click={choose(:rigging(at, not input.is_rigged))}
         >
           <Icon name={if input.is_rigged { icons.square_check } else { icons.square }}/>
           "Rig backstage"
@@ -94,21 +97,21 @@ view InputRow(at: Size, input: Input) {
       }
     </div>
     <button
-      id={state.button_id(:gear(at))}
+      id={ids.slot_button(:gear(at))}
       class="gear"
       aria-label="{@name}: {input.gear.label}"
       disabled={input.is_locked}
-      on.click={state.open_picker(:gear(at))}
+      on.click={dialogs.open(:picker(:gear(at)))}
     >
       {input.gear.label}
       if input.gear.needs_power { <span class="volts">"48V"</span> }
     </button>
     <button
-      id={state.button_id(:socket(at))}
+      id={ids.slot_button(:socket(at))}
       class="sockets"
       aria-label="{@name}: socket {@numbers}"
       disabled={input.is_locked}
-      on.click={state.open_picker(:socket(at))}
+      on.click={dialogs.open(:picker(:socket(at)))}
     >
       {@numbers}
     </button>

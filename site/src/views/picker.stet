@@ -1,5 +1,7 @@
 // A dialog with every option for one slot. Those that are unavailable say why.
 import widgets/dialog
+import ./accepting { choose }
+import ../dialogs
 import ../rules/choice { Choice, Slot }
 import ../rules/clashes { clashes_with }
 import ../rules/stage { has_power }
@@ -11,7 +13,7 @@ pub view Picker(slot: Slot) {
   live title = "{slot_noun(slot)} for {subject_name(state.plan, slot.subject())}"
   live seconds = state.show.cost().seconds
 
-  <dialog.Dialog class="roomy" aria-label={@title} on.close={state.close_picker()}>
+  <dialog.Dialog class="roomy" aria-label={@title} on.close={dialogs.close()}>
     <h2>{@title}</h2>
     <p>"Striped choices are unavailable. Tap one to see what would free it."</p>
     <div class="tiles" class.banks={slot is :socket(_)}>
@@ -19,7 +21,7 @@ pub view Picker(slot: Slot) {
         <Tile option={option} seconds_now={@seconds}/>
       }
     </div>
-    <footer><button on.click={state.close_picker()}>"Close"</button></footer>
+    <footer><button on.click={dialogs.close()}>"Close"</button></footer>
   </dialog.Dialog>
 }
 
@@ -40,7 +42,7 @@ view Tile(option: Choice, seconds_now: Int) {
     class.unavailable={not @clashes.is_empty()}
     aria-pressed={@is_chosen}
     autofocus={@is_chosen}
-    on.click={state.choose(option)}
+    on.click={choose(option)}
   >
     <TileTitle option={option}/>
     for at, clash in @clashes key at {

@@ -1,7 +1,9 @@
 // Shows what a swap or a repair would change, before it changes anything.
 import icons { Icon }
 import widgets/dialog
+import ./accepting { accept }
 import ./leave_out { LeaveOut }
+import ../dialogs
 import ../rules/bands { SetIndex }
 import ../rules/requests/dead_sockets { needed_out }
 import ../rules/plan { Part, Subject }
@@ -32,11 +34,11 @@ pub view Preview(request: Request) {
     needed = needed_out(state.show, socket, named)
     @spared = named.filter(part => not needed.has(part))
     @lifted.retain(lock => lock is :input(at) and needed.has(state.plan.inputs[at].part()))
-    state.preview(:repair(:mark_dead(socket, needed)))
+    dialogs.preview(:repair(:mark_dead(socket, needed)))
     Window.focus("preview-title")
   }
 
-  <dialog.Dialog class="preview" aria-label={@words.title} on.close={state.close_preview()}>
+  <dialog.Dialog class="preview" aria-label={@words.title} on.close={dialogs.close_preview()}>
     <h2 id="preview-title" tabindex="-1" autofocus>{@words.title}</h2>
     <p class="explanation">{@words.explanation}</p>
     if state.show.playing_set() is some(set) and request.can_disturb(state.plan, set) {
@@ -70,12 +72,9 @@ pub view Preview(request: Request) {
       :refused(refusal) => <p class="refusal">{refusal_text(state.show, request, refusal)}</p>
     }
     <footer>
-      <button on.click={state.close_preview()}>{@words.decline}</button>
+      <button on.click={dialogs.close_preview()}>{@words.decline}</button>
       if @outcome is :ready(repaired) {
-        <button
-          class="primary"
-          on.click={state.accept(request, repaired.day.plan, lifted: @lifted)}
-        >
+        <button class="primary" on.click={accept(request, repaired.day.plan, lifted: @lifted)}>
           {@words.accept}
         </button>
       }

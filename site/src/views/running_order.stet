@@ -1,5 +1,6 @@
 // The sets in a row, each with the changeover that leads up to it.
 import icons { Icon }
+import ./ids
 import ../rules/bands { SetIndex }
 import ../state
 import ../words/names { clock }
@@ -16,7 +17,7 @@ view SetButton(set: SetIndex) {
   live is_finished = state.plan.is_finished(set)
 
   <button
-    id="set-{set}"
+    id={ids.set_button(set)}
     class="plain set"
     class.finished={@is_finished}
     aria-pressed={state.viewed_set == set}

@@ -1,16 +1,17 @@
 // A dialog in which to mark a socket as dead, or as working again.
 import widgets/dialog
+import ../dialogs
 import ../rules/stage { Socket, has_power, sockets }
 import ../state
 
 pub view SocketCheck() {
-  <dialog.Dialog class="roomy" aria-label="Dead sockets" on.close={state.close_socket_check()}>
+  <dialog.Dialog class="roomy" aria-label="Dead sockets" on.close={dialogs.close()}>
     <h2>"Which socket has died?"</h2>
     <p>"You’ll see the repair before anything changes."</p>
     <div class="tiles banks">
       for socket in sockets { <SocketTile socket={socket}/> }
     </div>
-    <footer><button on.click={state.close_socket_check()}>"Close"</button></footer>
+    <footer><button on.click={dialogs.close()}>"Close"</button></footer>
   </dialog.Dialog>
 }
 
@@ -22,7 +23,7 @@ view SocketTile(socket: Socket) {
   <button
     class="plain tile"
     class.unavailable={@is_dead}
-    on.click={state.preview(
+    on.click={dialogs.preview(
       :repair(if @is_dead { :mark_working(socket) } else { :mark_dead(socket, []) })
     )}
   >

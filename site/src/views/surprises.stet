@@ -1,5 +1,7 @@
 // The buttons for things that happen during the day.
 import icons { Icon }
+import ./ids
+import ../dialogs
 import ../rules/requests/drums { are_drums_locked, drums_to_come }
 import ../rules/requests/fiddler { has_fiddler }
 import ../state
@@ -14,12 +16,12 @@ pub view Surprises() {
     if @has_locked_drums {
       state.set_locks(drums_to_come(state.plan), false)
     } else {
-      state.preview(:repair(:lock_drums(@set)))
+      dialogs.preview(:repair(:lock_drums(@set)))
     }
   }
 
   <div class="row surprises">
-    <button disabled={@is_finished} on.click={state.preview(:repair(:save_time(@set)))}>
+    <button disabled={@is_finished} on.click={dialogs.preview(:repair(:save_time(@set)))}>
       <Icon name={icons.timer}/>"Save time"
     </button>
     // One button does both, so that it keeps the focus.
@@ -32,14 +34,14 @@ pub view Surprises() {
     </button>
     <button
       disabled={@is_finished}
-      on.click={state.preview(
+      on.click={dialogs.preview(
         :repair(if @is_fiddling { :remove_fiddler(@set) } else { :add_fiddler(@set) })
       )}
     >
       <Icon name={if @is_fiddling { icons.user_minus } else { icons.user_plus }}/>
       if @is_fiddling { "Remove fiddler" } else { "Add fiddler" }
     </button>
-    <button id="socket-check" on.click={state.open_socket_check()}>
+    <button id={ids.socket_check} on.click={dialogs.open(:socket_check)}>
       <Icon name={icons.zap_off}/>
       if state.plan.dead.is_empty() {
         "Dead socket"

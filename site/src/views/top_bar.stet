@@ -1,9 +1,11 @@
 // The page's name, and the buttons that take changes back.
 import icons { Icon }
+import ./ids
+import ../dialogs
 import ../state
 
 pub view TopBar() {
-  <header id="top" class="top-bar">
+  <header id={ids.top} class="top-bar">
     <h1><Icon name={icons.cable}/>"Changeover " <small>"Orchard Stage"</small></h1>
     <div class="row">
       <button
@@ -35,7 +37,7 @@ action start_over() {
   skip if running
 
   detail = "Every band, choice, lock and tick goes back to the sample day that the page first had."
-  if await state.confirm("Start over?", detail, "Erase my changes", is_destructive: true) {
+  if await dialogs.confirm("Start over?", detail, "Erase my changes", is_destructive: true) {
     state.start_over()
   }
 }
