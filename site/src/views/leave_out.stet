@@ -1,5 +1,6 @@
 // Asks which input to do without, when a dead socket leaves a band with no repair.
 import icons { Icon }
+import ./power_badge { PowerBadge }
 import ../rules/bands { SetIndex }
 import ../rules/plan { Part }
 import ../state
@@ -25,7 +26,7 @@ pub view LeaveOut(set: SetIndex, named: [Part], on.pick: Part) {
         <strong>{input_name(state.plan, input)}</strong>
         <small>
           "{input.gear.label}, {socket_name(input)} "
-          if input.gear.needs_power { <span class="volts">"48V"</span> }
+          if input.gear.needs_power { <PowerBadge/> }
         </small>
         if input.is_locked {
           <span class="reason"><Icon name={icons.lock}/>" Locked"</span>

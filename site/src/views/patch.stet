@@ -3,6 +3,7 @@ import icons { Icon }
 import ./accepting { choose }
 import ./ids
 import ./lineup_form { LineupButton }
+import ./power_badge { PowerBadge }
 import ../dialogs
 import ../rules/bands { SetIndex }
 import ../rules/plan { Input, Part, Player, Subject }
@@ -104,7 +105,7 @@ view InputRow(at: Size, input: Input) {
       on.click={dialogs.open(:picker(:gear(at)))}
     >
       {input.gear.label}
-      if input.gear.needs_power { <span class="volts">"48V"</span> }
+      if input.gear.needs_power { <PowerBadge/> }
     </button>
     <button
       id={ids.slot_button(:socket(at))}

@@ -1,6 +1,7 @@
 // A dialog with every option for one slot. Those that are unavailable say why.
 import widgets/dialog
 import ./accepting { choose }
+import ./power_badge { PowerBadge }
 import ../dialogs
 import ../rules/choice { Choice, Slot }
 import ../rules/clashes { clashes_with }
@@ -61,12 +62,12 @@ view TileTitle(option: Choice) {
   match option {
     :gear(_, gear) => {
       <span>
-        <strong>{gear.label}</strong> if gear.needs_power { <span class="volts">"48V"</span> }
+        <strong>{gear.label}</strong> if gear.needs_power { <PowerBadge/> }
       </span>
       <small>{gear.kind.label}</small>
     }
     :socket(_, socket) => <span>
-      <strong>{socket}</strong> if has_power(socket) { <span class="volts">"48V"</span> }
+      <strong>{socket}</strong> if has_power(socket) { <PowerBadge/> }
     </span>
     :rigging(_, is_rigged) => <strong>
       if is_rigged { "Backstage" } else { "In the gap" }

@@ -1,5 +1,6 @@
 // A table of the whole day.
 import extra/data_table { Query }
+import ./power_badge { PowerBadge }
 import ../state
 import ../words/sheets { Cell, Row }
 
@@ -25,7 +26,7 @@ pub view Sheet(title: Str, row_label: Str, rows: List<Row>, cells: List<List<Cel
           <SheetCell cell={cells[row.position][set]}/>
         } else {
           <b>"{row.name} "</b>
-          if row.has_power { <span class="volts">"48V"</span> }
+          if row.has_power { <PowerBadge/> }
         }
       }
     </data_table.Table>

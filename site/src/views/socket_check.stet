@@ -1,5 +1,6 @@
 // A dialog in which to mark a socket as dead, or as working again.
 import widgets/dialog
+import ./power_badge { PowerBadge }
 import ../dialogs
 import ../rules/stage { Socket, has_power, sockets }
 import ../state
@@ -28,7 +29,7 @@ view SocketTile(socket: Socket) {
     )}
   >
     <span>
-      <strong>{socket}</strong> if has_power(socket) { <span class="volts">"48V"</span> }
+      <strong>{socket}</strong> if has_power(socket) { <PowerBadge/> }
     </span>
     if @is_dead {
       <span class="reason">"Dead. Tap if it works again."</span>
