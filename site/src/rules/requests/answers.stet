@@ -34,7 +34,7 @@ pub fn fewest_locks(
   claim every lock in result { (old broken).has(lock) }
 
   while broken.first_where(
-    lock => is_possible(show.unlocked(broken.filter(other => other != lock)))
+    lock => is_possible((copy show).unlocked(broken.filter(other => other != lock)))
   ) is some(spared) {
     broken.retain(lock => lock != spared)
   }
