@@ -1,11 +1,11 @@
 import test_tabs { BrowserTab, css, open_tab }
+import ./views/helpers { add_fiddler, card_titles, click_all, tick_kite_hospital, tick_next }
 
 with test_tabs
 
 test "the keys undo and redo, but not behind a dialog" {
   tab = open_tab("/")
-  tab.click("Add fiddler")
-  tab.click("Add her")
+  add_fiddler(tab)
   tab.press("ctrl+z")
   expect tab.is_visible("Add fiddler")
   tab.press("ctrl+shift+z")
@@ -86,7 +86,7 @@ test "an older save has the sample bands, and its ticked cards keep their names"
   tab.reload()
   expect tab.texts(css("h2")) == ["Marsh Marigolds → Kite Hospital"] and tab.count(css(".set")) == 6
   said = tab.texts(css(".step p"))
-  for button in ["Remove fiddler", "Remove her"] { tab.click(button) }
+  click_all(tab, ["Remove fiddler", "Remove her"])
   expect tab.texts(css(".step p"))[..3] == said and said[2] == "Toward Bo (guest spot)."
 }
 
@@ -113,9 +113,8 @@ test "a finish that an older version saved can be taken back, and the set plays 
   tab = open_tab("/")
   tab.store(:unsent, "show", cut_short_save)
   tab.reload()
-  for button in [css("#set-0"), "Reopen this set"] { tab.click(button) }
-  expect tab.texts(css(".step h3"))
-    == ["Plug in SM58 A", "Unmute and turn the right wedge", "Repatch SM58 A"]
+  click_all(tab, [css("#set-0"), "Reopen this set"])
+  expect card_titles(tab) == ["Plug in SM58 A", "Unmute and turn the right wedge", "Repatch SM58 A"]
   expect tab.texts(css(".now, .stray"))
     == ["Playing", "SM58 B is backstage, and isn’t needed now. Put it in the case."]
   tab.click("Not done")
@@ -131,8 +130,7 @@ test "the day is saved where it outlasts a killed browser" {
 
 test "a tab that slept through another's work doesn't erase it" {
   (tab, other) = (open_tab("/"), open_tab("/", browser: "other"))
-  other.click("Add fiddler")
-  other.click("Add her")
+  add_fiddler(other)
   tab.store(:unsent, "show", other.stored(:unsent, "show"), is_heard: false)
   tab.click("Done")
   tab.reload()
@@ -154,17 +152,17 @@ test "whatever is asked of a day that's out of date, the page catches up and cha
     ["Start over", "Erase my changes"],
   )
   tab = open_tab("/")
-  for button in ["Done", "Add fiddler", "Add her"] { tab.click(button) }
+  click_all(tab, ["Done", "Add fiddler", "Add her"])
   newer = tab.stored(:unsent, "show")
   tab.click("Undo")
   tab.store(:unsent, "show", newer, is_heard: false)
 
-  for button in buttons { tab.click(button) }
+  click_all(tab, buttons)
   expect tab.stored(:unsent, "show") == newer
   expect tab.is_visible("Another tab had changed the day, so that wasn’t done. This is the latest.")
   expect not tab.screen().contains("dead now")
   expect tab.is_disabled("Undo") and tab.is_disabled("Redo")
-  for button in [css(".now"), "Remove fiddler", "Remove her"] { tab.click(button) }
+  click_all(tab, [css(".now"), "Remove fiddler", "Remove her"])
   expect tab.is_visible("Add fiddler")
 }
 
@@ -182,7 +180,7 @@ test "whatever is open closes when another tab changes the day, and nothing come
     ["Bands", "New day"],
   )
   (first, second) = (open_tab("/"), open_tab("/"))
-  for button in buttons { first.click(button) }
+  click_all(first, buttons)
   expect first.count(css("dialog")) > 0
   second.click("Done")
   expect first.count(css("dialog")) == 0
@@ -194,7 +192,7 @@ test "with no room to save, the page says so and carries on" {
   tab = open_tab("/")
   tab.click("Done")
   tab.set_storage_full(true)
-  for _ in 0..2 { tab.click("Done") }
+  tick_next(tab, 2)
   expect tab.screen().contains("Your changes couldn't be saved on this device.")
   tab.set_storage_full(false)
   tab.click("Done")
@@ -223,7 +221,7 @@ fn is_focus_in_view(tab: BrowserTab, width: Int, height: Int) -> Bool {
 test "the focus is in view after a set is finished" {
   tab = open_tab("/")
   tab.resize(1180, 820)
-  for _ in 0..11 { tab.click("Done") }
+  tick_kite_hospital(tab)
   tab.press_in("Finish this set", "enter")
   expect is_focus_in_view(tab, 1180, 820)
 }

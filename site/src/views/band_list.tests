@@ -1,10 +1,13 @@
 import test_tabs { BrowserTab, css, open_tab }
-import ./helpers { add_band, estimate, fill_in_band, mark_dead, start_new_day, view_band }
+import ./helpers {
+  add_band, click_all, estimate, fill_in_band, finish_anyway, lock_drums, mark_dead, start_new_day,
+  view_band,
+}
 
 with test_tabs
 
 fn end_kite_hospital(tab: BrowserTab, time: Str, moves_later: Bool = false) {
-  for button in ["Bands", "Name and times of Kite Hospital"] { tab.click(button) }
+  click_all(tab, ["Bands", "Name and times of Kite Hospital"])
   tab.type("Ends", time)
   if moves_later {
     tab.click("Move every later set by as much as the end moves")
@@ -45,7 +48,7 @@ test "a band that overruns eats the next gap, or moves every later set" {
 
 test "a band is renamed everywhere" {
   tab = open_tab("/")
-  for button in ["Bands", "Name and times of Dolores Tide"] { tab.click(button) }
+  click_all(tab, ["Bands", "Name and times of Dolores Tide"])
   tab.type("Band’s name", " Low Tide ")
   tab.click("Save")
   view_band(tab, "Low Tide")
@@ -59,7 +62,7 @@ test "a band is renamed everywhere" {
 
 test "each bad entry gets its sentence" {
   tab = open_tab("/")
-  for button in ["Bands", "Add a band"] { tab.click(button) }
+  click_all(tab, ["Bands", "Add a band"])
   for (name, starts, ends, sentence) in [
     (" ", "19:00", "20:00", "Give the band a name of 1 to 30 characters."),
     ("Owls", "", "20:00", "Give the time that the set starts."),
@@ -94,10 +97,7 @@ test "bands are added past midnight, up to eight" {
 
 test "a band that's added once the day is over follows on from the last" {
   tab = open_tab("/")
-  for _ in 0..5 {
-    for button in ["Finish this set", "Finish anyway"] { tab.click(button) }
-  }
-
+  for _ in 0..5 { finish_anyway(tab) }
   add_band(tab, "Encore", "18:30", "19:00")
   expect not tab.is_visible("That’s the day.")
 
@@ -108,7 +108,8 @@ test "a band that's added once the day is over follows on from the last" {
 test "a new day has one band, a bare stage and the same dead sockets, and is one Undo" {
   tab = open_tab("/")
   mark_dead(tab, 16)
-  for button in ["Lock drums", "Lock them", "Done"] { tab.click(button) }
+  lock_drums(tab)
+  tab.click("Done")
   saved = tab.stored(:unsent, "show")
   start_new_day(tab, "Dawn Chorus", "06:00", "06:00")
   expect tab.count(css(".fault")) == 1
@@ -125,13 +126,13 @@ test "a new day has one band, a bare stage and the same dead sockets, and is one
   tab.click("Gear")
   expect tab.texts(css(".entry")) == List.filled(20, "In the case")
 
-  for button in ["Start over", "Erase my changes"] { tab.click(button) }
+  click_all(tab, ["Start over", "Erase my changes"])
   expect tab.count(css(".set")) == 6 and tab.is_visible("Dead socket")
 }
 
 test "a changeover that just fills its gap isn't late" {
   tab = open_tab("/")
-  for button in ["Bands", "Name and times of Kite Hospital"] { tab.click(button) }
+  click_all(tab, ["Bands", "Name and times of Kite Hospital"])
   tab.type("Starts", "13:18")
   tab.click("Save")
   expect estimate(tab, "Kite Hospital") == "8 min of the 8 min gap"
@@ -141,9 +142,9 @@ test "a changeover that just fills its gap isn't late" {
 
 test "later sets can move until the last ends at 05:59" {
   tab = open_tab("/")
-  for button in ["Bands", "Name and times of Dolores Tide"] { tab.click(button) }
+  click_all(tab, ["Bands", "Name and times of Dolores Tide"])
   tab.type("Ends", "02:30")
-  for button in ["Move every later set by as much as the end moves", "Save"] { tab.click(button) }
+  click_all(tab, ["Move every later set by as much as the end moves", "Save"])
   expect tab.texts(css(".fault"))
     == ["That would have Velvet Antenna end after 05:59, when the day is over."]
   tab.type("Ends", "02:29")
@@ -153,8 +154,8 @@ test "later sets can move until the last ends at 05:59" {
 
 test "two bands may have the same name, and a sample band keeps its style" {
   tab = open_tab("/")
-  for button in ["Bands", "Name and times of Dolores Tide"] { tab.click(button) }
+  click_all(tab, ["Bands", "Name and times of Dolores Tide"])
   tab.type("Band’s name", "Kite Hospital")
-  for button in ["Save", css("#set-2"), "Patch"] { tab.click(button) }
+  click_all(tab, ["Save", css("#set-2"), "Patch"])
   expect tab.texts(css("h2")) == ["Kite Hospital → Kite Hospital", "Kite Hospital Slow soul"]
 }

@@ -1,7 +1,8 @@
 // The proofs follow a card's data, but the engineer follows its words, and so does this.
 import random
 import test_tabs { BrowserTab, css, open_tab }
-import ../rules/bands { sample_bands }
+import ./helpers { finish_anyway, gear_column, pick_band, pick_tile }
+import ../rules/bands { SetIndex, sample_bands }
 import ../rules/gear { Gear }
 import ../rules/stage { Mix }
 
@@ -23,7 +24,7 @@ fn pick_a_mix(tab: BrowserTab, edit rng: random.Rng) {
   nth_player = 1 + rng.below(tab.count(css(".player")))
   tab.click(css(".player:nth-of-type({nth_player}) .mix"))
   free = tab.texts(css(".tile:not(.unavailable) strong"))
-  tab.click(css(".tile strong", text: free[rng.below(free.size)]))
+  pick_tile(tab, free[rng.below(free.size)])
 }
 
 test "doing as the cards say leaves just the wedges that nobody is on muted" {
@@ -49,11 +50,9 @@ test "doing as the cards say leaves just the wedges that nobody is on muted" {
 }
 
 // Where the gear sheet's column for the present set says that each thing is now.
-fn sheet_places(tab: BrowserTab, set: Int) -> List<Text> {
-  tab.click("Gear")
-  entries = tab.texts(css(".entry"))
-  Gear.all.map(gear => {
-    (planned, now) = entries[Int(gear) * 6 + set].cut_text(" Now ")
+fn sheet_places(tab: BrowserTab, set: SetIndex) -> List<Text> {
+  gear_column(tab, set).map(entry => {
+    (planned, now) = entry.cut_text(" Now ")
     said = (now else planned).lower_ascii()
     "{["in the case", "backstage", "set aside"].first_where(place => said.starts_with(place)) else "on stage"}"
   })
@@ -69,10 +68,9 @@ fn expect_named_are(place: Str, words: [Text], places: [Text]) {
 
 fn expect_agreement(tab: BrowserTab, set: Int) {
   places = sheet_places(tab, set)
-  tab.click("Cards")
   var said = List<Text>()
   for viewed in [set + 1, set] {
-    tab.click(css(".set strong", text: sample_bands[viewed].name))
+    pick_band(tab, sample_bands[viewed].name)
     said += tab.texts(css(".step:not(.done, .just_done), .panel p, .backstage"))
   }
 
@@ -94,7 +92,7 @@ fn expect_agreement(tab: BrowserTab, set: Int) {
 
 // Changes the gear or the rigging of somebody in this band.
 fn think_again(tab: BrowserTab, set: Int, edit rng: random.Rng) {
-  tab.click(css(".set strong", text: sample_bands[set].name))
+  pick_band(tab, sample_bands[set].name)
   tab.click("Patch")
   line = ".player:nth-of-type({2 + rng.below(4)}) .line:nth-child(2)"
   if rng.below(2) == 0 {
@@ -114,10 +112,7 @@ test "every screen agrees on where gear is now, through a changeover of second t
   set = each(1, 2, 3, 4)
   var rng = random.new(set)
   tab = open_tab("/")
-  for _ in 1..set {
-    for button in ["Finish this set", "Finish anyway"] { tab.click(button) }
-  }
-
+  for _ in 1..set { finish_anyway(tab) }
   for (button, times) in [("Done", 0), ("Done", 3), ("Done", 30), ("Done", 1), ("Not done", 3)] {
     tab.click("Cards")
     for _ in 0..times {

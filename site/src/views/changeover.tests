@@ -1,7 +1,9 @@
 import test_tabs { BrowserTab, css, open_tab }
-import ./helpers { view_band }
+import ./helpers {
+  add_fiddler, card_titles, click_all, finish_anyway, gear_column, gear_entry, give, pick_band,
+  pick_option, reopen_set, tick_kite_hospital, tick_next, tick_the_rest, view_band,
+}
 import ../rules/bands { sample_bands }
-import ../rules/gear { Gear }
 
 with test_tabs
 
@@ -10,7 +12,7 @@ test "the first screen has the cards from the opening band to the second" {
   expect tab.texts(css("h2")) == ["Marsh Marigolds → Kite Hospital"]
   expect tab.texts(css(".staying .jack")) == ["1", "2", "3"]
   expect tab.texts(css(".staying strong")) == ["Beta 52", "SM57 A", "KM 184 A"]
-  expect tab.texts(css(".step h3")) == [
+  expect card_titles(tab) == [
     "Unplug KM 184 B", "Unplug KMS 105", "Hand over Active DI A", "Repatch Active DI B",
     "Carry SM58 A",
     "Plug in Stereo DI A", "Plug in e609", "Plug in SM58 B",
@@ -38,7 +40,7 @@ test "the first screen has the cards from the opening band to the second" {
 test "a wedge that was muted for one band is unmuted for the next" {
   tab = open_tab("/")
   expect tab.is_visible("Mute the left wedge")
-  tab.click(css(".set strong", text: "Dolores Tide"))
+  pick_band(tab, "Dolores Tide")
   expect tab.texts(css(".monitor .what")).first()
     == "Unmute and turn the left wedge Toward Ines (front left)."
 }
@@ -49,7 +51,7 @@ test "each estimate is shown against its gap" {
     == ["Finished", "8 of 10 min", "7 of 10 min", "12 of 10 min", "9 of 12 min", "7 of 12 min"]
   expect tab.texts(css(".fit.late")) == ["12 of 10 min"]
   expect tab.texts(css(".estimate, .verdict")) == ["8 min of the 10 min gap", "2 min to spare"]
-  tab.click(css(".set strong", text: "Tin Roof Parade"))
+  pick_band(tab, "Tin Roof Parade")
   expect tab.texts(css(".estimate, .verdict"))
     == ["11 min 40 s of the 10 min gap", "1 min 40 s over"]
   expect not tab.is_visible("Done") and not tab.is_visible("Finish this set")
@@ -57,7 +59,7 @@ test "each estimate is shown against its gap" {
 
 test "cards are ticked in order, can be taken back, and outlast a reload" {
   tab = open_tab("/")
-  for _ in 0..3 { tab.click("Done") }
+  tick_next(tab, 3)
   expect tab.is_focused("Done")
   tab.reload()
   expect tab.texts(css(".next h3")) == ["Repatch Active DI B"]
@@ -72,7 +74,7 @@ test "cards are ticked in order, can be taken back, and outlast a reload" {
 test "a whole day can be worked through, and started over" {
   tab = open_tab("/")
   for _ in 0..5 {
-    while tab.is_visible("Done") { tab.click("Done") }
+    tick_the_rest(tab)
     tab.click("Finish this set")
   }
 
@@ -89,11 +91,9 @@ test "finishing early asks first, and a finished set can be reopened" {
   expect tab.is_visible("Finish with 11 cards not ticked?")
   tab.click("Cancel")
   expect tab.count(css(".set.finished")) == 1
-  tab.click("Finish this set")
-  tab.click("Finish anyway")
+  finish_anyway(tab)
   expect tab.texts(css("h2")) == ["Kite Hospital → Dolores Tide"]
-  tab.click(css(".set strong", text: "Kite Hospital"))
-  tab.click("Reopen this set")
+  reopen_set(tab, "Kite Hospital")
   expect tab.count(css(".set.finished")) == 1
 }
 
@@ -107,21 +107,19 @@ test "a second tab follows the first, and can't undo its work" {
 test "Finish anyway can't finish a band that it didn't ask about" {
   (first, second) = (open_tab("/"), open_tab("/"))
   first.click("Finish this set")
-  for button in ["Bands", "Cancel Kite Hospital", "Cancel the band"] { second.click(button) }
+  click_all(second, ["Bands", "Cancel Kite Hospital", "Cancel the band"])
   expect not first.is_visible("Finish anyway")
   expect first.texts(css(".set:has(.now) strong")) == ["Dolores Tide"]
   expect first.texts(css(".set.finished strong")) == ["Marsh Marigolds"]
 
   // She can be asked again.
-  for button in ["Finish this set", "Finish anyway"] { first.click(button) }
+  finish_anyway(first)
   expect first.texts(css(".set.finished strong")) == ["Marsh Marigolds", "Dolores Tide"]
 }
 
-test "nor can the keys change the day behind that question" {
+test "the keys can't change the day behind the question about finishing" {
   tab = open_tab("/")
-  for button in ["Bands", "Cancel Kite Hospital", "Cancel the band", "Cards", "Finish this set"] {
-    tab.click(button)
-  }
+  click_all(tab, ["Bands", "Cancel Kite Hospital", "Cancel the band", "Cards", "Finish this set"])
 
   tab.press("ctrl+z")
   tab.click("Finish anyway")
@@ -130,10 +128,8 @@ test "nor can the keys change the day behind that question" {
 
 test "a mic that's wanted back after it was unplugged gets a card, and isn't said to stay" {
   tab = open_tab("/")
-  for _ in 0..2 { tab.click("Done") }
-  tab.click("Patch")
-  tab.click("Ansel’s vocal: SM58 B")
-  tab.click(css(".tile strong", text: "KMS 105"))
+  tick_next(tab, 2)
+  pick_option(tab, "Ansel’s vocal: SM58 B", "KMS 105")
   tab.click("Make the swap")
   expect tab.is_visible("Ansel’s vocal: socket 14")
   tab.click("Cards")
@@ -141,7 +137,7 @@ test "a mic that's wanted back after it was unplugged gets a card, and isn't sai
   expect tab.is_visible("For Ansel’s vocal, front center. It’s in the case.")
 
   // It ends up just where it began, but it didn't stay there.
-  while tab.is_visible("Done") { tab.click("Done") }
+  tick_the_rest(tab)
   expect tab.texts(css(".staying .jack")) == ["1", "2", "3"]
 }
 
@@ -150,13 +146,6 @@ const first_two_cards: List<Text> = [
   "From the vocal, front center. Put it in the case.",
 ]
 
-fn give(tab: BrowserTab, input: Str, gear: Str) {
-  tab.click("Patch")
-  tab.click(input)
-  tab.click(css(".tile strong", text: gear))
-  tab.click("Cards")
-}
-
 // The time on the card that has these words.
 fn time_of(tab: BrowserTab, detail: Str) -> Text? {
   tab.texts(css(".step .time")).get(try tab.texts(css(".step p")).find(detail))
@@ -164,7 +153,7 @@ fn time_of(tab: BrowserTab, detail: Str) -> Text? {
 
 test "a mic that a ticked card put in the case is fetched from there, even after a reload" {
   tab = open_tab("/")
-  for _ in 0..2 { tab.click("Done") }
+  tick_next(tab, 2)
   give(tab, "Ansel’s acoustic guitar: Active DI B", "KM 184 B")
   for _ in 0..2 {
     expect tab.texts(css(".step p"))[..2] == first_two_cards
@@ -175,12 +164,8 @@ test "a mic that a ticked card put in the case is fetched from there, even after
 
 test "rigging a mic for the next band changes its card only if that isn't ticked" {
   tab = open_tab("/")
-  for _ in 0..2 { tab.click("Done") }
-  tab.click(css(".set strong", text: "Dolores Tide"))
-  tab.click("Patch")
-  tab.click("Rig backstage: Dolores’s vocal")
-  tab.click(css(".set strong", text: "Kite Hospital"))
-  tab.click("Cards")
+  tick_next(tab, 2)
+  toggle_rigging(tab, "Dolores Tide", "Dolores’s vocal")
   expect tab.texts(css(".step p"))[..2] == first_two_cards
   tab.click("Not done")
   expect tab.texts(css(".next p"))
@@ -201,13 +186,9 @@ test "a mic that was set aside and is no longer wanted is put away before the li
   tab = open_tab("/")
 
   // Two direct boxes trade sockets, so one of them has to come out for a moment.
-  tab.click("Patch")
-  tab.click("Noor’s bass: socket 4")
-  tab.click(css(".tile strong", text: "5"))
-  tab.click("Ansel’s acoustic guitar: socket 6")
-  tab.click(css(".tile strong", text: "4"))
-  tab.click("Cards")
-  for _ in 0..4 { tab.click("Done") }
+  give(tab, "Noor’s bass: socket 4", "5")
+  give(tab, "Ansel’s acoustic guitar: socket 6", "4")
+  tick_next(tab, 4)
   expect tab.count(css(".stray")) == 0
 
   give(tab, "Noor’s bass: Active DI A", "D112")
@@ -244,7 +225,7 @@ test "the bar is drawn to scale, and fades as cards are done" {
 
   // The line check is 3 minutes of 10, and the brass band's overrun is 100 seconds of 700.
   expect percent_of_bar(tab, ".line-check") == 30.0
-  tab.click(css(".set strong", text: "Tin Roof Parade"))
+  pick_band(tab, "Tin Roof Parade")
   expect percent_of_bar(tab, ".overrun") == 14.0
 }
 
@@ -254,34 +235,27 @@ fn percent_of_bar(tab: BrowserTab, piece: Str) -> F64 {
 
 test "an unplugged mic is sent backstage when it's wanted there" {
   tab = open_tab("/")
-  tab.click(css(".set strong", text: "Tin Roof Parade"))
+  pick_band(tab, "Tin Roof Parade")
   expect tab.is_visible("From the sax, front left. Send it backstage to be rigged.")
 }
 
 test "a finished set's cards are all shown as done" {
   tab = open_tab("/")
-  tab.click(css(".set strong", text: "Marsh Marigolds"))
+  pick_band(tab, "Marsh Marigolds")
   expect tab.count(css(".step")) == 12 and tab.count(css(".step.done")) == 12
 }
 
 // A set's cards and what was backstage, and then its column of the gear sheet.
 fn account_of(tab: BrowserTab, set: SetIndex) -> List<Text> {
-  tab.click(css(".set strong", text: sample_bands[set].name))
-  said = tab.texts(css(".step, .backstage"))
-  tab.click("Gear")
-  entries = tab.texts(css(".entry"))
-  tab.click("Cards")
+  pick_band(tab, sample_bands[set].name)
+  said = tab.texts(css(".step, .backstage")) + gear_column(tab, set)
   tab.click(css(".now"))
-  said + List.filled_by(20, row => copy entries[row * 6 + set])
+  said
 }
 
 test "a later change of plan doesn't alter where gear was during a finished set" {
   tab = open_tab("/")
-  for _ in 0..3 {
-    tab.click("Finish this set")
-    tab.click("Finish anyway")
-  }
-
+  for _ in 0..3 { finish_anyway(tab) }
   account = account_of(tab, 3)
   expect account.has("Backstage for Beto’s accordion")
   give(tab, "Beto’s accordion: Clip-on A", "Passive DI")
@@ -292,14 +266,14 @@ test "a later change of plan doesn't alter where gear was during a finished set"
 
 test "a finished set's card goes on saying what it said when it was ticked" {
   tab = open_tab("/")
-  for _ in 0..11 { tab.click("Done") }
-  tab.click(css(".set strong", text: "Dolores Tide"))
-  for button in ["Patch", "Rig backstage: Dolores’s vocal", "Cards"] { tab.click(button) }
+  tick_kite_hospital(tab)
+  pick_band(tab, "Dolores Tide")
+  click_all(tab, ["Patch", "Rig backstage: Dolores’s vocal", "Cards"])
   tab.click(css(".now"))
   tab.click("Finish this set")
   for _ in 0..2 {
     expect tab.is_visible("For Dolores’s vocal, front center. It’s rigged and waiting backstage.")
-    tab.click(css(".set strong", text: "Kite Hospital"))
+    pick_band(tab, "Kite Hospital")
     expect tab.texts(css(".step p"))[..2] == first_two_cards
     tab.reload()
   }
@@ -307,7 +281,7 @@ test "a finished set's card goes on saying what it said when it was ticked" {
 
 test "a set plays from the tick that first leaves it no cards, until that's taken back" {
   tab = open_tab("/")
-  for _ in 0..10 { tab.click("Done") }
+  tick_next(tab, 10)
   expect tab.texts(css(".now")) == ["Now"]
   tab.click("Done")
   give(tab, "Ansel’s vocal: SM58 B", "SM58 C")
@@ -318,25 +292,19 @@ test "a set plays from the tick that first leaves it no cards, until that's take
 
   expect tab.texts(css(".now")) == ["Now"]
   tab.click("Undo")
-  for _ in 0..2 { tab.click("Done") }
+  tick_next(tab, 2)
   tab.click("Finish this set")
   expect tab.texts(css(".now")) == ["Now"]
 }
 
-fn ask_for_sm57_c(tab: BrowserTab) {
-  tab.click("Patch")
-  tab.click("Sol’s guitar amp: e609")
-  tab.click(css(".tile strong", text: "SM57 C"))
-}
-
 test "the next band's mic is fetched from backstage once the set is playing" {
   tab = open_tab("/")
-  for button in ["Finish this set", "Finish anyway"] { tab.click(button) }
-  for _ in 0..7 { tab.click("Done") }
+  finish_anyway(tab)
+  tick_next(tab, 7)
   last_card = tab.texts(css(".panel p"))
-  ask_for_sm57_c(tab)
+  pick_option(tab, "Sol’s guitar amp: e609", "SM57 C")
   expect tab.has_text(css(".explanation"), "SM57 C is backstage")
-  for button in ["Make the swap", "Cards"] { tab.click(button) }
+  click_all(tab, ["Make the swap", "Cards"])
   expect time_of(tab, "For Sol’s guitar amp, front right. It’s rigged and waiting backstage.")
     == "20 s"
   expect tab.texts(css(".estimate strong")) == ["6 min 45 s"]
@@ -347,23 +315,23 @@ test "the next band's mic is fetched from backstage once the set is playing" {
 
 test "until the set is playing, the next band's mic is in the case" {
   tab = open_tab("/")
-  for button in ["Finish this set", "Finish anyway"] { tab.click(button) }
-  ask_for_sm57_c(tab)
+  finish_anyway(tab)
+  pick_option(tab, "Sol’s guitar amp: e609", "SM57 C")
   expect tab.texts(css(".explanation"))
     == ["SM57 C will be rigged during this set, for Zuri’s congas in Tin Roof Parade."]
-  for button in ["Make the swap", "Cards"] { tab.click(button) }
+  click_all(tab, ["Make the swap", "Cards"])
   expect time_of(tab, "For Sol’s guitar amp, front right. It’s in the case.") == "1 min"
 }
 
 test "gear that's marked while a set plays goes backstage, until the tick is taken back" {
   tab = open_tab("/")
-  for _ in 0..11 { tab.click("Done") }
+  tick_kite_hospital(tab)
   for said in [
     "Going backstage now, to be rigged for Dolores Tide: Clip-on A and KMS 105",
     "KMS 105 is backstage, and isn’t needed now. Put it in the case.",
   ] {
-    tab.click(css(".set strong", text: "Dolores Tide"))
-    for button in ["Patch", "Rig backstage: Dolores’s vocal", "Cards"] { tab.click(button) }
+    pick_band(tab, "Dolores Tide")
+    click_all(tab, ["Patch", "Rig backstage: Dolores’s vocal", "Cards"])
     tab.reload()
     expect tab.texts(css(".panel p"))[0] == said
     expect tab.texts(css(".estimate strong")) == ["8 min"]
@@ -375,8 +343,9 @@ test "gear that's marked while a set plays goes backstage, until the tick is tak
 }
 
 fn reopen_with_no_cards(tab: BrowserTab) {
-  for _ in 0..11 { tab.click("Done") }
-  for button in ["Finish this set", css("#set-1"), "Reopen this set"] { tab.click(button) }
+  tick_kite_hospital(tab)
+  tab.click("Finish this set")
+  reopen_set(tab, "Kite Hospital")
 }
 
 test "a set that no tick left without cards plays when she says so, until she takes that back" {
@@ -412,7 +381,7 @@ test "her word that they're playing has to be taken back before the last card is
   // The mic's two cards are done, and then the wedges turn out to be right as they are.
   give(tab, "Ansel’s vocal: SM58 B", "SM58 C")
   give(tab, "Pip’s monitor: Mix 5", "Mix 4")
-  for _ in 0..2 { tab.click("Done") }
+  tick_next(tab, 2)
   give(tab, "Pip’s monitor: Mix 4", "Mix 5")
   expect tab.is_visible("Not done")
   tab.click("They’re playing")
@@ -423,60 +392,50 @@ test "her word that they're playing has to be taken back before the last card is
 
 test "a ticked card goes on naming a player who has left, even once the set is finished" {
   tab = open_tab("/")
-  for button in ["Add fiddler", "Add her"] { tab.click(button) }
-  while tab.is_visible("Done") { tab.click("Done") }
+  add_fiddler(tab)
+  tick_the_rest(tab)
   said = tab.texts(css(".step p"))
   expect said.has("Toward Bridie (guest spot) and Mika (front right).")
-  for button in ["Remove fiddler", "Remove her", "Done", "Not done"] { tab.click(button) }
+  click_all(tab, ["Remove fiddler", "Remove her", "Done", "Not done"])
   expect tab.texts(css(".step p"))[..said.size] == said
-  for button in ["Finish this set", "Finish anyway"] { tab.click(button) }
+  finish_anyway(tab)
   tab.reload()
   tab.click(css("#set-1"))
   expect tab.texts(css(".step p"))[..said.size] == said
 }
 
-// What Gear says of it in Kite Hospital's column.
-fn gear_entry(tab: BrowserTab, gear: Gear) -> Text {
-  tab.click("Gear")
-  entry = copy tab.texts(css(".entry"))[Int(gear) * 6 + 1]
-  tab.click("Cards")
-  entry
-}
-
 fn toggle_rigging(tab: BrowserTab, band: Str, input: Str) {
   view_band(tab, band)
-  for button in ["Patch", "Rig backstage: {input}"] { tab.click(button) }
+  click_all(tab, ["Patch", "Rig backstage: {input}"])
   view_band(tab, "Kite Hospital")
 }
 
 test "a mic isn't backstage once the card that sent it there is taken back" {
   tab = open_tab("/")
-  for _ in 0..11 { tab.click("Done") }
+  tick_kite_hospital(tab)
   give(tab, "Ansel’s vocal: SM58 B", "SM58 C")
-  for _ in 0..2 { tab.click("Done") }
+  tick_next(tab, 2)
   give(tab, "Ansel’s vocal: SM58 C", "SM58 B")
   view_band(tab, "Dolores Tide")
   give(tab, "Booker’s vocal: SM58 B", "SM58 C")
   toggle_rigging(tab, "Dolores Tide", "Booker’s vocal")
   expect tab.texts(css(".next h3")) == ["Unplug SM58 C"]
-  if each(false, true) {
-    for button in ["Done", "Not done"] { tab.click(button) }
-  }
+  if each(false, true) { click_all(tab, ["Done", "Not done"]) }
 
   toggle_rigging(tab, "Dolores Tide", "Booker’s vocal")
   expect tab.texts(css(".just_done h3")) == ["Plug in SM58 C"]
   tab.click("Not done")
-  expect gear_entry(tab, :sm58_c) == "In the case"
+  expect gear_entry(tab, :sm58_c, 1) == "In the case"
   expect not tab.has_text(css(".panel"), "SM58 C")
 }
 
-test "nor does taking back the card that fetched it outweigh her word that it was never rigged" {
+test "her word that gear was never rigged stands when the card that fetched it is taken back" {
   tab = open_tab("/")
   give(tab, "Felix’s keys: Stereo DI A", "Stereo DI B")
-  for _ in 0..11 { tab.click("Done") }
+  tick_kite_hospital(tab)
   give(tab, "Felix’s keys: Stereo DI B", "Stereo DI A")
   toggle_rigging(tab, "Kite Hospital", "Felix’s keys")
-  for _ in 0..2 { tab.click("Done") }
+  tick_next(tab, 2)
   expect tab.texts(css(".just_done p"))
     == ["For Felix’s keys, back right. It’s rigged and waiting backstage."]
 
@@ -491,10 +450,10 @@ test "nor does taking back the card that fetched it outweigh her word that it wa
 test "stray gear lies where it was until the set is finished, and is then in the case" {
   tab = open_tab("/")
   give(tab, "Felix’s keys: Stereo DI A", "Stereo DI B")
-  for _ in 0..11 { tab.click("Done") }
+  tick_kite_hospital(tab)
   expect tab.texts(css(".stray"))
     == ["Stereo DI A is backstage, and isn’t needed now. Put it in the case."]
-  expect gear_entry(tab, :stereo_di_a) == "Goes in the case Now backstage"
+  expect gear_entry(tab, :stereo_di_a, 1) == "Goes in the case Now backstage"
   tab.click("Finish this set")
   expect tab.texts(css(".waiting :is(h3, p, .wait, .time)")) == [
     "Plug in Stereo DI A",

@@ -1,7 +1,7 @@
 import test_tabs { BrowserTab, css, open_tab }
 import ./helpers {
-  add_band, add_players, estimate, full_band, give_input, mark_dead, open_lineup, start_new_day,
-  use_lineup, view_band,
+  add_band, add_players, card_titles, click_all, estimate, finish_anyway, full_band, give_input,
+  lock_drums, mark_dead, open_lineup, start_new_day, tick_kite_hospital, use_lineup, view_band,
 }
 
 with test_tabs
@@ -28,7 +28,7 @@ test "a new vocal is patched, and five are refused with the form kept" {
   tab.click("Back to the form")
   expect tab.texts(css(".chip")).count(chip => chip.starts_with("Vocal")) == 5
   expect tab.stored(:unsent, "show") == saved
-  for button in ["Leave it as it is", "Undo"] { tab.click(button) }
+  click_all(tab, ["Leave it as it is", "Undo"])
   expect tab.is_disabled("Undo")
 }
 
@@ -68,10 +68,10 @@ test "each bad entry gets its sentence" {
 
 test "a player leaves a band that's playing, and the ticked cards still name her" {
   tab = open_tab("/")
-  for _ in 0..11 { tab.click("Done") }
+  tick_kite_hospital(tab)
   said = tab.texts(css(".step .what"))
   open_lineup(tab, "Kite Hospital")
-  for button in ["Remove player 5", "Preview"] { tab.click(button) }
+  click_all(tab, ["Remove player 5", "Preview"])
   expect tab.texts(css(".warning"))
     == ["Kite Hospital are playing, and this would change their patch."]
   expect changes(tab) == [
@@ -83,9 +83,8 @@ test "a player leaves a band that's playing, and the ticked cards still name her
   for _ in 0..2 {
     view_band(tab, "Kite Hospital")
     expect tab.texts(css(".step .what"))[..11] == said and tab.texts(css(".now")) == ["Playing"]
-    expect tab.texts(css(".step h3"))[11..]
-      == ["Unplug e609", "Unplug SM58 A", "Mute the right wedge"]
-    for button in ["Bands", "Cancel Kite Hospital"] { tab.click(button) }
+    expect card_titles(tab)[11..] == ["Unplug e609", "Unplug SM58 A", "Mute the right wedge"]
+    click_all(tab, ["Bands", "Cancel Kite Hospital"])
     expect tab.is_visible("Kite Hospital can’t be cancelled, as they’re playing.")
     tab.reload()
   }
@@ -93,14 +92,12 @@ test "a player leaves a band that's playing, and the ticked cards still name her
 
 test "one form renames, replaces and trims players, and names the locks on what goes" {
   tab = open_tab("/")
-  for button in ["Add fiddler", "Add her", "Patch", "Lock Noor’s bass", "Lock Ansel’s vocal"] {
-    tab.click(button)
-  }
+  click_all(tab, ["Add fiddler", "Add her", "Patch", "Lock Noor’s bass", "Lock Ansel’s vocal"])
 
   saved = tab.stored(:unsent, "show")
   tab.click("Lineup of Kite Hospital")
   tab.type("Name of player 4", "Anselm ")
-  for button in ["Remove: Guitar amp", "Remove player 2"] { tab.click(button) }
+  click_all(tab, ["Remove: Guitar amp", "Remove player 2"])
   add_players(tab, [("Ngozi", "back left", [])])
   tab.click("Preview")
   expect tab.texts(css(".refusal p")) == ["That would change what you’ve locked: Noor’s bass."]
@@ -122,18 +119,10 @@ test "one form renames, replaces and trims players, and names the locks on what 
 test "a left-out vocal stays out, even with room for it, and needs no mic" {
   tab = open_tab("/")
   for socket in [5, 12, 16] { mark_dead(tab, socket) }
-  for button in [
-    css("#socket-check"),
-    css(".tile:nth-child(11)"),
-    css(".preview .tile:last-child"),
-    "Mark it dead",
-  ] {
-    tab.click(button)
-  }
-
+  mark_dead(tab, 11, leaving_out: ["Cass’s vocal"])
   open_lineup(tab, "Velvet Antenna")
   expect tab.texts(css(".chip")).any(chip => chip.starts_with("Vocal (left out)"))
-  for button in ["Remove: Kick", "Remove: Snare"] { tab.click(button) }
+  click_all(tab, ["Remove: Kick", "Remove: Snare"])
   tab.type("Name of player 6", "Cassie")
   use_lineup(tab)
   view_band(tab, "Velvet Antenna")
@@ -149,13 +138,13 @@ test "a left-out vocal stays out, even with room for it, and needs no mic" {
 
 test "a new band's drums are locked with the others" {
   tab = open_tab("/")
-  for button in ["Lock drums", "Lock them"] { tab.click(button) }
+  lock_drums(tab)
   add_band(tab, "Late Shift", "23:30", "00:15")
   open_lineup(tab, "Late Shift")
   add_players(tab, [("Bo", "drum riser", ["Kick", "Snare", "Overhead"])])
   tab.click("Preview")
   expect changes(tab)[1] == "Bo’s kick: nothing → Beta 52 in socket 1, on Mix 4, locked"
-  for button in ["Use this lineup", css("#set-6"), "Patch"] { tab.click(button) }
+  click_all(tab, ["Use this lineup", css("#set-6"), "Patch"])
   expect tab.texts(css(".gear:disabled, .sockets:disabled"))
     == ["Beta 52", "1", "SM57 A", "2", "KM 184 A 48V", "3"]
   expect tab.is_visible("Unlock drums")
@@ -185,7 +174,8 @@ test "a second band with the same full lineup has no cards, and plays when she s
 
   tab.click("Sockets")
   expect tab.count(css(".entry")) == 32 and not tab.texts(css(".entry")).has("Free")
-  for button in ["Cards", "Finish this set", "Finish anyway"] { tab.click(button) }
+  click_all(tab, ["Cards"])
+  finish_anyway(tab)
   expect estimate(tab, "Bats") == "3 min of the 10 min gap" and tab.count(css(".step")) == 0
   expect tab.texts(css(".now")) == ["Now"]
   tab.click("They’re playing")
@@ -202,7 +192,7 @@ test "with one powered socket left, a second input gets the passive box, and a t
   expect tab.texts(css(".refusal"))
     == ["Owls would need 2 sockets with 48V, and the stage box has 1 working."]
 
-  for button in ["Back to the form", "Remove: Banjo"] { tab.click(button) }
+  click_all(tab, ["Back to the form", "Remove: Banjo"])
   use_lineup(tab)
   tab.click("Patch")
   expect tab.texts(css(".source span, .gear, .sockets"))

@@ -1,10 +1,11 @@
 import test_tabs { BrowserTab, css, open_tab }
+import ./helpers { click_all, finish_anyway, pick_band, pick_option, pick_tile, tick_kite_hospital }
 
 with test_tabs
 
 fn open_patch(band: Str) -> BrowserTab {
   tab = open_tab("/")
-  tab.click(css(".set strong", text: band))
+  pick_band(tab, band)
   tab.click("Patch")
   tab
 }
@@ -13,7 +14,7 @@ test "a band's choices are listed, and a finished band's can't be changed" {
   tab = open_patch("Kite Hospital")
   expect tab.texts(css(".sockets")).join(" ") == "1 2 3 4 9+10 6 15 12 13"
   expect tab.texts(css(".mix")) == ["Mix 5", "Mix 4", "Mix 5", "Mix 2", "Mix 3"]
-  tab.click(css(".set strong", text: "Marsh Marigolds"))
+  pick_band(tab, "Marsh Marigolds")
   expect tab.is_disabled("Wren’s vocal: KMS 105") and tab.is_disabled("Lock Wren’s vocal")
 }
 
@@ -22,7 +23,7 @@ test "a free socket says what it saves, and choosing it saves that" {
   tab.click("Ansel’s acoustic guitar: socket 6")
   expect tab.texts(css(".tile:not(.unavailable) strong")) == ["5", "6", "14"]
   expect tab.texts(css(".effect")) == ["Saves 20 s", "Chosen", "Same time"]
-  tab.click(css(".tile strong", text: "5"))
+  pick_tile(tab, "5")
   expect tab.count(css("dialog")) == 0 and tab.texts(css(".estimate strong")) == ["7 min 40 s"]
   tab.click("Cards")
   expect tab.texts(css(".staying .jack")) == ["1", "2", "3", "5"]
@@ -32,7 +33,7 @@ test "an unavailable mic explains itself, and changes nothing until its swap is 
   tab = open_patch("Kite Hospital")
   tab.click("Ansel’s vocal: SM58 B")
   expect tab.texts(css(".reason")) == ["Will be on Mika’s vocal", "No 48V on 15"]
-  tab.click(css(".tile strong", text: "KMS 105"))
+  pick_tile(tab, "KMS 105")
   expect tab.is_visible("KMS 105 needs 48V power, which socket 15 doesn’t supply.")
   expect tab.texts(css(".set-changes li"))
     == ["Ansel’s vocal: SM58 B → KMS 105", "Ansel’s vocal: socket 15 → socket 14"]
@@ -46,7 +47,7 @@ test "an unavailable mic explains itself, and changes nothing until its swap is 
 
   tab.press("escape")
   expect tab.texts(css(".tile[aria-pressed=true] strong")) == ["SM58 B"]
-  tab.click(css(".tile strong", text: "KMS 105"))
+  pick_tile(tab, "KMS 105")
   tab.click("Make the swap")
   expect tab.is_visible("Ansel’s vocal: KMS 105") and tab.is_visible("Ansel’s vocal: socket 14")
   tab.click("Undo")
@@ -57,9 +58,9 @@ test "rigging a mic backstage saves time, and takes it from the band before" {
   tab = open_patch("Tin Roof Parade")
   tab.click("Rig backstage: Otis’s trombone")
   expect tab.texts(css(".estimate strong")) == ["11 min"]
-  tab.click(css(".set strong", text: "Dolores Tide"))
+  pick_band(tab, "Dolores Tide")
   tab.click("Sol’s guitar amp: e609")
-  tab.click(css(".tile strong", text: "MD 421"))
+  pick_tile(tab, "MD 421")
   expect tab.is_visible(
     "MD 421 will be rigged during this set, for Otis’s trombone in Tin Roof Parade."
   )
@@ -80,10 +81,10 @@ test "a swap waits for a lock to be lifted, and some choices can't be freed" {
   tab.click("Lock Booker’s monitor")
   expect tab.is_disabled("Booker’s monitor: Mix 5")
   tab.click("Sol’s monitor: Mix 3")
-  tab.click(css(".tile strong", text: "Mix 1"))
+  pick_tile(tab, "Mix 1")
   expect tab.is_visible("No swap of up to 4 other choices would free it.")
   tab.click("Leave it as it is")
-  tab.click(css(".tile strong", text: "Mix 5"))
+  pick_tile(tab, "Mix 5")
   expect tab.is_visible("That would change what you’ve locked: Booker’s monitor.")
   expect not tab.is_visible("Make the swap")
   tab.click("Unlock and look again")
@@ -104,27 +105,24 @@ test "a dialog closes if another tab changes the plan under it" {
 test "gear that's chosen too late to be rigged is fetched from the case" {
   tab = open_patch("Kite Hospital")
   tab.click("Felix’s keys: Stereo DI A")
-  tab.click(css(".tile strong", text: "Stereo DI B"))
+  pick_tile(tab, "Stereo DI B")
   expect tab.texts(css(".estimate strong")) == ["8 min 40 s"]
   tab.click("Cards")
   expect tab.is_visible("For Felix’s keys, back right. It’s in the case.")
 
   // There's still time to rig something else for the band after.
-  tab.click(css(".set strong", text: "Dolores Tide"))
-  tab.click("Patch")
-  tab.click("Ines’s sax: Clip-on A")
-  tab.click(css(".tile strong", text: "SM57 B"))
+  pick_band(tab, "Dolores Tide")
+  pick_option(tab, "Ines’s sax: Clip-on A", "SM57 B")
   expect tab.attribute("Rig backstage: Ines’s sax", "aria-pressed") == "true"
 }
 
 test "the finished band's gear isn't striped for an input that would lose its rigging" {
   tab = open_tab("/")
-  tab.click("Finish this set")
-  tab.click("Finish anyway")
+  finish_anyway(tab)
   tab.click("Patch")
   tab.click("Rig backstage: Dolores’s vocal")
   tab.click("Sol’s vocal: SM58 A")
-  tab.click(css(".tile strong", text: "SM58 C"))
+  pick_tile(tab, "SM58 C")
   tab.click("Dolores’s vocal: KMS 105")
   expect tab.texts(css(".tile:not(.unavailable) strong")) == ["SM58 A", "KMS 105"]
 }
@@ -138,29 +136,22 @@ test "a swap lists a change of rigging, and spares gear that has been rigged alr
   ]
 }
 
-fn play_kite_hospital() -> BrowserTab {
-  tab = open_tab("/")
-  for _ in 0..11 { tab.click("Done") }
-  tab
-}
-
 fn swap_for_sm57_a(tab: BrowserTab) -> List<Text> {
-  tab.click(css(".set strong", text: "Dolores Tide"))
-  tab.click("Patch")
-  tab.click("Ines’s sax: Clip-on A")
-  tab.click(css(".tile strong", text: "SM57 A"))
+  pick_band(tab, "Dolores Tide")
+  pick_option(tab, "Ines’s sax: Clip-on A", "SM57 A")
   expect tab.count(css(".warning")) == 0
   tab.texts(css(".set-changes li"))
 }
 
 test "a swap for the next band works round the one that's playing" {
-  tab = play_kite_hospital()
+  tab = open_tab("/")
+  tick_kite_hospital(tab)
   expect swap_for_sm57_a(tab) == [
     "Cleve’s snare: SM57 A → SM57 B",
     "Ines’s sax: Clip-on A → SM57 A",
     "Ines’s sax: rigged backstage → set up in the gap",
   ]
-  for button in ["Leave it as it is", "Close", "Cards"] { tab.click(button) }
+  click_all(tab, ["Leave it as it is", "Close", "Cards"])
   tab.click(css(".now"))
   tab.click("Not done")
   expect swap_for_sm57_a(tab) == [
@@ -171,11 +162,12 @@ test "a swap for the next band works round the one that's playing" {
 }
 
 test "her own swap for the playing band warns her, and Save time is refused" {
-  tab = play_kite_hospital()
+  tab = open_tab("/")
+  tick_kite_hospital(tab)
   tab.click("Patch")
   tab.click("Ansel’s vocal: SM58 B")
   expect tab.texts(css(".reason"))[0] == "On Mika’s vocal"
-  tab.click(css(".tile strong", text: "KMS 105"))
+  pick_tile(tab, "KMS 105")
   expect tab.texts(css(".warning"))
     == ["Kite Hospital are playing, and this would change their patch."]
   tab.click("Make the swap")
@@ -190,7 +182,7 @@ test "her own swap for the playing band warns her, and Save time is refused" {
 test "keys can't start on the last socket of a bank, and the reason says so" {
   tab = open_patch("Dolores Tide")
   tab.click("Booker’s keys: socket 9+10")
-  tab.click(css(".tile strong", text: "8"))
+  pick_tile(tab, "8")
   expect tab.texts(css(".explanation"))
     == ["Stereo needs two sockets side by side, and 8 is the last of its bank."]
 }
@@ -206,7 +198,7 @@ test "a mix that's too far away or has a singer says so, briefly and then in ful
     ("Mix 1", "The left wedge can’t be heard from the front right."),
     ("Mix 5", "Booker sings on Mix 5, and two singers can’t share a mix."),
   ] {
-    tab.click(css(".tile strong", text: mix))
+    pick_tile(tab, mix)
     expect tab.texts(css(".explanation")) == [reason]
     tab.click("Leave it as it is")
   }

@@ -1,12 +1,13 @@
 // Cancelling a band. The other previews are tested with the buttons that open them.
 import test_tabs { BrowserTab, css, open_tab }
-import ./helpers { estimate, start_new_day, view_band }
+import ./helpers {
+  click_all, estimate, finish_anyway, lock_drums, start_new_day, tick_kite_hospital, tick_next,
+  view_band,
+}
 
 with test_tabs
 
-fn ask_to_cancel(tab: BrowserTab, band: Str) {
-  for button in ["Bands", "Cancel {band}"] { tab.click(button) }
-}
+fn ask_to_cancel(tab: BrowserTab, band: Str) { click_all(tab, ["Bands", "Cancel {band}"]) }
 
 test "the band after a cancelled one can't rig what its new predecessor uses" {
   tab = open_tab("/")
@@ -29,16 +30,14 @@ test "the band after a cancelled one can't rig what its new predecessor uses" {
 test "locks on what a cancellation changes or removes are named, and lifted only with it" {
   tab = open_tab("/")
   view_band(tab, "Night Bus Cumbia")
-  for button in ["Patch", "Lock Beto’s accordion", "Lock Nico’s bass", "Lock Beto’s monitor"] {
-    tab.click(button)
-  }
+  click_all(tab, ["Patch", "Lock Beto’s accordion", "Lock Nico’s bass", "Lock Beto’s monitor"])
 
-  for button in [css("#set-3"), "Lock Otis’s monitor"] { tab.click(button) }
+  click_all(tab, [css("#set-3"), "Lock Otis’s monitor"])
   saved = tab.stored(:unsent, "show")
   ask_to_cancel(tab, "Tin Roof Parade")
   expect tab.texts(css(".refusal p"))
     == ["That would change what you’ve locked: Beto’s accordion and Otis’s monitor."]
-  for button in ["Unlock and look again", "Cancel the band", "Patch"] { tab.click(button) }
+  click_all(tab, ["Unlock and look again", "Cancel the band", "Patch"])
   expect tab.is_disabled("Nico’s bass: socket 4") and tab.is_disabled("Beto’s monitor: Mix 1")
   expect not tab.is_disabled("Beto’s accordion: socket 5")
   tab.click("Undo")
@@ -68,9 +67,9 @@ test "when the present band is cancelled, gear stays where it is" {
 
 test "when the band after a playing one is cancelled, the next one's gear is rigged instead" {
   tab = open_tab("/")
-  for _ in 0..11 { tab.click("Done") }
+  tick_kite_hospital(tab)
   ask_to_cancel(tab, "Dolores Tide")
-  for button in ["Cancel the band", "Cards"] { tab.click(button) }
+  click_all(tab, ["Cancel the band", "Cards"])
   expect tab.texts(css(".panel p"))[..2] == [
     "Clip-on A is backstage, and isn’t needed now. Put it in the case.",
     "Going backstage now, to be rigged for Tin Roof Parade: SM57 C and Clip-on B",
@@ -81,14 +80,15 @@ fn expect_refusal(tab: BrowserTab, band: Str, reason: Str) {
   ask_to_cancel(tab, band)
   expect tab.texts(css(".refusal")) == ["{band} can’t be cancelled, as {reason}."]
   expect not tab.is_visible("Cancel the band")
-  for button in ["Leave it as it is", "Cards"] { tab.click(button) }
+  click_all(tab, ["Leave it as it is", "Cards"])
 }
 
 test "a band that has a ticked card, is playing or is the only one can't be cancelled" {
   tab = open_tab("/")
-  for button in ["Lock drums", "Lock them", "Done"] { tab.click(button) }
+  lock_drums(tab)
+  tab.click("Done")
   expect_refusal(tab, "Kite Hospital", "one of their cards is ticked")
-  for _ in 0..10 { tab.click("Done") }
+  tick_next(tab, 10)
   expect_refusal(tab, "Kite Hospital", "they’re playing")
   start_new_day(tab, "Owls", "20:00", "21:00")
   expect_refusal(tab, "Owls", "they’re the only band")
@@ -96,13 +96,10 @@ test "a band that has a ticked card, is playing or is the only one can't be canc
 
 test "cancelling the last band that's left ends the day" {
   tab = open_tab("/")
-  for _ in 0..4 {
-    for button in ["Finish this set", "Finish anyway"] { tab.click(button) }
-  }
-
+  for _ in 0..4 { finish_anyway(tab) }
   tab.click(css("#set-5"))
   ask_to_cancel(tab, "Velvet Antenna")
-  for button in ["Cancel the band", "Gear", "Cards"] { tab.click(button) }
+  click_all(tab, ["Cancel the band", "Gear", "Cards"])
   expect tab.is_visible("That’s the day.") and tab.is_visible("Night Bus Cumbia have played")
 }
 
@@ -115,7 +112,7 @@ test "every screen stays on the band that she was looking at, as the running ord
 
   // The last set goes from under each screen.
   for (screen, entries) in [("Cards", 0), ("Patch", 0), ("Sockets", 16 * 5), ("Gear", 20 * 5)] {
-    for button in [screen, "Undo", css("#set-5"), "Redo"] { tab.click(button) }
+    click_all(tab, [screen, "Undo", css("#set-5"), "Redo"])
     expect tab.count(css(".entry")) == entries and tab.count(css(".set")) == 5
     expect entries > 0 or tab.texts(css("h2"))[0] == "Marsh Marigolds → Kite Hospital"
   }

@@ -1,6 +1,7 @@
 // The largest day that she can enter, on a tablet either way up.
 import json
 import test_tabs { BrowserTab, css, open_tab, wait }
+import ./helpers { add_fiddler, click_all, tick_next }
 import ../rules/bands { Band }
 import ../rules/day { Day }
 import ../rules/lineup { Lineup, Member }
@@ -54,7 +55,7 @@ fn open_largest(width: Int, height: Int) -> BrowserTab {
   tab.resize(width, height)
   tab.store(:unsent, "show", json.encode(largest_show()))
   tab.reload()
-  for button in ["Add fiddler", "Add her"] { tab.click(button) }
+  add_fiddler(tab)
   tab
 }
 
@@ -83,7 +84,7 @@ test "eight bands, long names and four inputs a player fit a tablet, with nothin
   for set in 0..8 { expect not tab.overflows_horizontally(css("#set-{set}")) }
   for _ in 0..3 {
     expect overlap_among(tab, "g.name, g.instrument") is none
-    for _ in 0..2 { tab.click("Done") }
+    tick_next(tab, 2)
     wait(1s)
   }
 
@@ -92,7 +93,7 @@ test "eight bands, long names and four inputs a player fit a tablet, with nothin
     expect not tab.overflows_horizontally(css("html"))
   }
 
-  for button in [css("#lineup-2"), "Remove player 1", "Preview"] { tab.click(button) }
+  click_all(tab, [css("#lineup-2"), "Remove player 1", "Preview"])
   for dialog in [".entry-form", ".preview"] { expect not tab.overflows_horizontally(css(dialog)) }
 }
 

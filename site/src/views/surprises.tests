@@ -1,14 +1,11 @@
 import test_tabs { BrowserTab, css, open_tab }
 import ./helpers {
-  add_band, give_input, mark_dead, open_lineup, start_new_day, use_lineup, view_band,
+  add_band, add_fiddler, click_all, finish_anyway, give_input, lock_drums, mark_dead, open_lineup,
+  pick_band, pick_option, pick_tile, reopen_set, sheet_rows, start_new_day, tap_socket,
+  tick_kite_hospital, tick_the_rest, use_lineup, view_band,
 }
 
 with test_tabs
-
-fn tap_socket(tab: BrowserTab, socket: Int) {
-  tab.click(css("#socket-check"))
-  tab.click(css(".tile strong", text: "{socket}"))
-}
 
 test "a dead socket is previewed, repaired, kept clear, and brought back" {
   tab = open_tab("/")
@@ -25,8 +22,7 @@ test "a dead socket is previewed, repaired, kept clear, and brought back" {
   tab.click("Close")
   expect tab.is_disabled("Undo") and tab.count(css(".socket.dead")) == 0
 
-  tap_socket(tab, 6)
-  tab.click("Mark it dead")
+  mark_dead(tab, 6)
   expect tab.is_visible("Dead: 6") and tab.texts(css(".socket.dead .digits")) == ["6"]
   tab.click("Patch")
   tab.click("Ansel’s acoustic guitar: socket 5")
@@ -40,7 +36,7 @@ test "a dead socket is previewed, repaired, kept clear, and brought back" {
 
 test "a socket that dies once it's plugged gets a card to move the cable" {
   tab = open_tab("/")
-  for _ in 0..11 { tab.click("Done") }
+  tick_kite_hospital(tab)
   tap_socket(tab, 6)
   expect tab.texts(css(".warning")) == [playing_warning]
   expect tab.texts(css(".set-changes li"))[0] == "Ansel’s acoustic guitar: socket 6 → socket 5"
@@ -57,7 +53,7 @@ const playing_warning = "Kite Hospital are playing, and this would change their 
 
 test "the playing band's fiddler brings a warning, and a socket that it doesn't use brings none" {
   tab = open_tab("/")
-  for _ in 0..11 { tab.click("Done") }
+  tick_kite_hospital(tab)
   for (ask, accept) in [("Add fiddler", "Add her"), ("Remove fiddler", "Remove her")] {
     tab.click(ask)
     expect tab.texts(css(".warning")) == [playing_warning]
@@ -70,12 +66,13 @@ test "the playing band's fiddler brings a warning, and a socket that it doesn't 
 
 test "a playing band's drums are locked as they are" {
   tab = open_tab("/")
-  for _ in 0..11 { tab.click("Done") }
-  tab.click(css(".set strong", text: "Tin Roof Parade"))
-  for button in ["Lock drums", "Lock them", "Patch"] { tab.click(button) }
+  tick_kite_hospital(tab)
+  pick_band(tab, "Tin Roof Parade")
+  lock_drums(tab)
+  tab.click("Patch")
   kit = css(".gear:disabled, .sockets:disabled")
   for band in ["Dolores Tide", "Tin Roof Parade", "Night Bus Cumbia", "Velvet Antenna"] {
-    tab.click(css(".set strong", text: band))
+    pick_band(tab, band)
     expect tab.texts(kit) == ["D112", "1", "SM57 A", "3", "KM 184 A 48V", "4"]
   }
 
@@ -88,10 +85,8 @@ test "a playing band's drums are locked as they are" {
 
 test "a finished set keeps its dead socket, and so can't be reopened" {
   tab = open_tab("/")
-  tap_socket(tab, 6)
-  tab.click("Mark it dead")
-  tab.click(css(".set strong", text: "Marsh Marigolds"))
-  tab.click("Reopen this set")
+  mark_dead(tab, 6)
+  reopen_set(tab, "Marsh Marigolds")
   expect tab.is_visible("This set used a socket that’s dead now. Mark it as working first.")
   tab.click("Patch")
   expect tab.is_disabled("Josie’s banjo: socket 6")
@@ -116,17 +111,12 @@ test "locking the drums moves whoever is in their way" {
   expect not tab.is_disabled("Pip’s kick: Beta 52")
 }
 
-fn swap_socket(tab: BrowserTab, input: Str, socket: Int) {
-  for button in ["Patch", input, css(".tile strong", text: "{socket}"), "Make the swap"] {
-    tab.click(button)
-  }
-}
-
 test "the drums are locked on a kit that fits, though the repair is a long one" {
   tab = open_tab("/")
   for socket in [14, 2, 15] { mark_dead(tab, socket) }
   view_band(tab, "Dolores Tide")
-  swap_socket(tab, "Cleve’s kick: socket 1", 10)
+  pick_option(tab, "Cleve’s kick: socket 1", "10")
+  tab.click("Make the swap")
   tab.click("Lock drums")
   expect tab.texts(css(".refusal")) == []
   tab.click("Lock them")
@@ -141,10 +131,12 @@ test "a kit that leaves a band no patch is refused, naming the band" {
   tab = open_tab("/")
   for socket in [5, 6, 13] { mark_dead(tab, socket) }
   view_band(tab, "Night Bus Cumbia")
-  for button in ["Add fiddler", "Add her"] { tab.click(button) }
+  add_fiddler(tab)
   view_band(tab, "Dolores Tide")
-  swap_socket(tab, "Cleve’s kick: socket 1", 4)
-  swap_socket(tab, "Cleve’s snare: socket 2", 14)
+  pick_option(tab, "Cleve’s kick: socket 1", "4")
+  tab.click("Make the swap")
+  pick_option(tab, "Cleve’s snare: socket 2", "14")
+  tab.click("Make the swap")
   tab.click("Lock drums")
   expect tab.texts(css(".refusal")) == ["Night Bus Cumbia don’t fit round this kit."]
   expect not tab.is_visible("Lock them")
@@ -152,8 +144,7 @@ test "a kit that leaves a band no patch is refused, naming the band" {
 
 test "a dead socket doesn't move a locked drum until it's unlocked" {
   tab = open_tab("/")
-  tab.click("Lock drums")
-  tab.click("Lock them")
+  lock_drums(tab)
   tap_socket(tab, 1)
   expect tab.is_visible(
     "That would change what you’ve locked: Pip’s kick, Cleve’s kick, Remy’s kick, Chela’s kick and Dag’s kick."
@@ -175,17 +166,18 @@ fn locked_sockets(tab: BrowserTab) -> List<Text> {
 
 test "locks are lifted only when the repair is accepted, and come back with one Undo" {
   tab = open_tab("/")
-  for button in ["Lock drums", "Lock them", "Patch"] { tab.click(button) }
+  lock_drums(tab)
+  tab.click("Patch")
   saved = tab.stored(:unsent, "show")
   tap_socket(tab, 1)
   tab.click("Unlock and look again")
   expect tab.texts(css(".lifted"))
     == ["This would unlock Pip’s kick, Cleve’s kick, Remy’s kick, Chela’s kick and Dag’s kick."]
-  for button in ["Leave it as it is", "Close"] { tab.click(button) }
+  click_all(tab, ["Leave it as it is", "Close"])
   expect locked_sockets(tab) == List.filled(5, "1 2 3") and tab.stored(:unsent, "show") == saved
 
   tap_socket(tab, 1)
-  for button in ["Unlock and look again", "Mark it dead"] { tab.click(button) }
+  click_all(tab, ["Unlock and look again", "Mark it dead"])
   expect locked_sockets(tab) == List.filled(5, "2 3") and tab.is_visible("Dead: 1")
   expect not tab.texts(css(".sockets")).has("1")
   tab.click("Undo")
@@ -194,9 +186,8 @@ test "locks are lifted only when the repair is accepted, and come back with one 
 
 test "a finished set's locks are never said to be in the way" {
   tab = open_tab("/")
-  for button in ["Lock drums", "Lock them", "Finish this set", "Finish anyway"] {
-    tab.click(button)
-  }
+  lock_drums(tab)
+  finish_anyway(tab)
 
   tap_socket(tab, 1)
   expect tab.texts(css(".refusal p")) == [
@@ -206,7 +197,7 @@ test "a finished set's locks are never said to be in the way" {
 
 test "a lock that a repair can work round is neither named nor lifted" {
   tab = open_tab("/")
-  tab.click(css(".set strong", text: "Velvet Antenna"))
+  pick_band(tab, "Velvet Antenna")
   tab.click("Patch")
   tab.click("Lock Emeka’s synth")
   tab.click("Lock Emeka’s vocal")
@@ -239,16 +230,10 @@ test "a fiddler gets a mic, a socket, a mix and cards, and can leave again" {
 // The last band is left with no socket to spare.
 fn open_full_box() -> BrowserTab {
   tab = open_tab("/")
-  for socket in [5, 12, 16] {
-    tap_socket(tab, socket)
-    tab.click("Mark it dead")
-  }
-
-  tab.click(css(".set strong", text: "Velvet Antenna"))
+  for socket in [5, 12, 16] { mark_dead(tab, socket) }
+  pick_band(tab, "Velvet Antenna")
   tab
 }
-
-fn leave_out(tab: BrowserTab, input: Str) { tab.click(css(".tile strong", text: input)) }
 
 test "a fourth dead socket is recorded, once she has said what to leave out" {
   tab = open_full_box()
@@ -256,7 +241,7 @@ test "a fourth dead socket is recorded, once she has said what to leave out" {
   tap_socket(tab, 11)
   expect tab.texts(css(".misfit")) == ["Velvet Antenna don’t fit. Which input will you leave out?"]
   expect tab.count(css(".preview .tile")) == 11 and not tab.is_visible("Mark it dead")
-  leave_out(tab, "Dag’s overhead")
+  pick_tile(tab, "Dag’s overhead")
   expect tab.texts(css(".set-changes li")).filter(change => change.ends_with("left out"))
     == ["Dag’s overhead: KM 184 A in socket 3 → left out"]
   expect tab.stored(:unsent, "show") == saved
@@ -267,14 +252,14 @@ test "a fourth dead socket is recorded, once she has said what to leave out" {
   tab.reload()
 
   expect tab.is_visible("Dead: 5, 11, 12, 16") and tab.count(css(".left-out")) == 0
-  tab.click(css(".set strong", text: "Velvet Antenna"))
+  pick_band(tab, "Velvet Antenna")
   expect tab.texts(css(".left-out")) == ["Left out Dag’s overhead"]
   tab.click("Patch")
   expect tab.texts(css(".left-out .source")) == ["Overhead Left out"]
   expect tab.is_visible("Dag’s monitor: Mix 4")
 
   tab.click("Sockets")
-  rows = tab.texts(css(".entry")).chunks(6).map(row => copy row)
+  rows = sheet_rows(tab)
   for socket in [5, 11, 12, 16] { expect rows[socket - 1][1..] == List.filled(5, "Dead") }
   in_use = List.filled_by(6, set => rows.count(row => row[set] != "Free" and row[set] != "Dead"))
   expect in_use == [8, 10, 11, 9, 9, 12]
@@ -286,7 +271,7 @@ test "nobody is left out of a band that fits, though the repair is a long one" {
   for input in ["Tuba", "Fiddle", "Vocal"] { give_input(tab, 4, input) }
   use_lineup(tab)
   view_band(tab, "Night Bus Cumbia")
-  for button in ["Add fiddler", "Add her"] { tab.click(button) }
+  add_fiddler(tab)
   for socket in [13, 7] { mark_dead(tab, socket) }
   saved = tab.stored(:unsent, "show")
 
@@ -301,7 +286,7 @@ test "nobody is left out of a band that fits, though the repair is a long one" {
     "Emeka’s vocal: socket 5 → socket 8",
     "Emeka’s vocal: rigged backstage → set up in the gap",
   ]
-  for button in ["Mark it dead", "Patch"] { tab.click(button) }
+  click_all(tab, ["Mark it dead", "Patch"])
   expect tab.is_visible("Dead: 5, 7, 13") and tab.count(css(".left-out")) == 0
   expect tab.count(css(".sockets")) == 13
   tab.click("Undo")
@@ -318,15 +303,15 @@ test "a band that needs thirteen sockets and would have twelve doesn't fit" {
 test "an input comes back only when she asks, and there's room" {
   tab = open_full_box()
   tap_socket(tab, 11)
-  leave_out(tab, "Dag’s overhead")
-  for button in ["Mark it dead", "Patch", "Put back Dag’s overhead"] { tab.click(button) }
+  pick_tile(tab, "Dag’s overhead")
+  click_all(tab, ["Mark it dead", "Patch", "Put back Dag’s overhead"])
   expect tab.texts(css(".refusal"))
     == ["There’s no room. Velvet Antenna already need all 12 working sockets."]
   expect not tab.is_visible("Put it back")
   tab.click("Leave it as it is")
 
   tap_socket(tab, 5)
-  for button in ["Mark it working", "Put back Dag’s overhead"] { tab.click(button) }
+  click_all(tab, ["Mark it working", "Put back Dag’s overhead"])
   expect tab.texts(css(".set-changes li")) == ["Dag’s overhead: left out → KM 184 A in socket 5"]
   tab.click("Put it back")
   expect tab.count(css(".left-out")) == 0 and tab.is_focused("Dag’s overhead: KM 184 A")
@@ -334,45 +319,38 @@ test "an input comes back only when she asks, and there's room" {
 
 test "putting an input back warns that its band is playing, and can't be done once it has finished" {
   tab = open_full_box()
-  tap_socket(tab, 11)
-  leave_out(tab, "Lark’s keys")
-  tab.click("Mark it dead")
+  mark_dead(tab, 11, leaving_out: ["Lark’s keys"])
   tab.click(css(".now"))
-  for _ in 0..4 {
-    for button in ["Finish this set", "Finish anyway"] { tab.click(button) }
-  }
-
-  while tab.is_visible("Done") { tab.click("Done") }
-  for button in ["Patch", "Put back Lark’s keys"] { tab.click(button) }
+  for _ in 0..4 { finish_anyway(tab) }
+  tick_the_rest(tab)
+  click_all(tab, ["Patch", "Put back Lark’s keys"])
   expect tab.texts(css(".warning, .refusal")) == [
     "Velvet Antenna are playing, and this would change their patch.",
     "There’s no room. No way was found to free two working sockets side by side.",
   ]
-  for button in ["Leave it as it is", "Cards", "Finish this set", "Patch"] { tab.click(button) }
+  click_all(tab, ["Leave it as it is", "Cards", "Finish this set", "Patch"])
   expect tab.is_disabled("Put back Lark’s keys")
 }
 
 test "she's asked again until every band fits, and has to unlock an input to leave it out" {
   tab = open_full_box()
   for (socket, input) in [(11, "Cass’s guitar amp"), (1, "Dag’s kick")] {
-    tap_socket(tab, socket)
-    leave_out(tab, input)
-    tab.click("Mark it dead")
+    mark_dead(tab, socket, leaving_out: [input])
   }
 
-  tab.click(css(".set strong", text: "Dolores Tide"))
-  for button in ["Patch", "Lock Cleve’s snare"] { tab.click(button) }
+  pick_band(tab, "Dolores Tide")
+  click_all(tab, ["Patch", "Lock Cleve’s snare"])
   saved = tab.stored(:unsent, "show")
   tap_socket(tab, 2)
   expect tab.texts(css(".misfit")) == ["Dolores Tide don’t fit. Which input will you leave out?"]
-  leave_out(tab, "Cleve’s snare")
+  pick_tile(tab, "Cleve’s snare")
   expect tab.texts(css(".refusal p")) == ["That would change what you’ve locked: Cleve’s snare."]
   tab.click("Unlock and look again")
   expect tab.texts(css(".misfit p, .misfit h3")) == [
     "Leaving out Cleve’s snare isn’t enough.",
     "Velvet Antenna don’t fit. Which input will you leave out?",
   ]
-  leave_out(tab, "Dag’s snare")
+  pick_tile(tab, "Dag’s snare")
   expect tab.texts(css(".lifted")) == ["This would unlock Cleve’s snare."]
   expect tab.texts(css(".set-changes li")).count(change => change.ends_with("left out")) == 2
   tab.click("Mark it dead")
@@ -390,31 +368,25 @@ test "an input that she named stays in, if one that she names later makes room f
     (6, ["Cass’s vocal"]),
     (13, ["Emeka’s vocal"]),
   ] {
-    tap_socket(tab, socket)
-    for input in inputs { leave_out(tab, input) }
-    tab.click("Mark it dead")
+    mark_dead(tab, socket, leaving_out: inputs)
   }
 
   // Two bands now fill the box, and every overhead needs the last socket with power.
   tap_socket(tab, 14)
-  for guitarist in ["Sol", "Cass"] { leave_out(tab, "{guitarist}’s guitar amp") }
-  for drummer in ["Pip", "Cleve", "Remy", "Chela", "Dag"] { leave_out(tab, "{drummer}’s overhead") }
+  for guitarist in ["Sol", "Cass"] { pick_tile(tab, "{guitarist}’s guitar amp") }
+  for drummer in ["Pip", "Cleve", "Remy", "Chela", "Dag"] { pick_tile(tab, "{drummer}’s overhead") }
   expect tab.is_visible("There’s room for Sol’s guitar amp and Cass’s guitar amp after all.")
   tab.click("Mark it dead")
-  tab.click(css(".set strong", text: "Velvet Antenna"))
+  pick_band(tab, "Velvet Antenna")
   expect tab.texts(css(".left-out p")) == ["Cass’s vocal, Emeka’s vocal and Dag’s overhead"]
 }
 
 test "a fiddler who has been left out can still leave" {
   tab = open_tab("/")
-  tab.click(css(".set strong", text: "Velvet Antenna"))
-  for button in ["Add fiddler", "Add her"] { tab.click(button) }
-  for socket in [12, 16, 11] {
-    tap_socket(tab, socket)
-    if socket == 11 { leave_out(tab, "Bridie’s fiddle") }
-    tab.click("Mark it dead")
-  }
-
+  pick_band(tab, "Velvet Antenna")
+  add_fiddler(tab)
+  for socket in [12, 16] { mark_dead(tab, socket) }
+  mark_dead(tab, 11, leaving_out: ["Bridie’s fiddle"])
   tab.click("Remove fiddler")
   expect tab.texts(css(".set-changes li")) == ["Bridie’s fiddle: left out → nothing"]
   tab.click("Remove her")
@@ -445,7 +417,7 @@ test "saving time reuses what's plugged in, and says when there's no more to sav
 test "a band with no drums locks the others' as they are, and a day with none has none to lock" {
   tab = open_tab("/")
   add_band(tab, "Owls", "20:00", "21:00")
-  for button in [css("#set-6"), "Lock drums"] { tab.click(button) }
+  click_all(tab, [css("#set-6"), "Lock drums"])
   expect tab.has_text(css(".explanation"), "Owls have no drums")
     and tab.is_visible("Nothing has to move.")
   tab.click("Lock them")
@@ -459,23 +431,23 @@ test "a band with no players can have a fiddler, and has no time to save" {
   start_new_day(tab, "Owls", "20:00", "21:00")
   tab.click("Save time")
   expect tab.is_visible("Nothing quicker was found for this changeover.")
-  for button in ["Leave it as it is", "Add fiddler", "Add her", "Cards"] { tab.click(button) }
+  click_all(tab, ["Leave it as it is", "Add fiddler", "Add her", "Cards"])
   expect tab.texts(css(".estimate")) == ["4 min 15 s of the 20 min gap"]
 }
 
 test "a drum that's put back isn't locked with the rest of the kit" {
   tab = open_tab("/")
-  for button in ["Lock drums", "Lock them"] { tab.click(button) }
+  lock_drums(tab)
   for socket in [12, 16, 11] { mark_dead(tab, socket) }
   tap_socket(tab, 5)
-  leave_out(tab, "Dag’s overhead")
-  for button in ["Unlock and look again", "Mark it dead"] { tab.click(button) }
+  pick_tile(tab, "Dag’s overhead")
+  click_all(tab, ["Unlock and look again", "Mark it dead"])
   expect tab.is_visible("Unlock drums")
 
   tap_socket(tab, 5)
   tab.click("Mark it working")
   view_band(tab, "Velvet Antenna")
-  for button in ["Patch", "Put back Dag’s overhead", "Put it back"] { tab.click(button) }
+  click_all(tab, ["Patch", "Put back Dag’s overhead", "Put it back"])
   expect tab.is_visible("Dag’s overhead: KM 184 A") and tab.is_visible("Dag’s overhead: socket 5")
   expect ["kick", "snare", "overhead"].map(
     drum => tab.attribute("Lock Dag’s {drum}", "aria-pressed")

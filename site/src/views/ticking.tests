@@ -1,6 +1,8 @@
 // Ticking the cards in the order in which she does them.
 import test_tabs { BrowserTab, css, open_tab, wait }
-import ./helpers { view_band }
+import ./helpers {
+  card_titles, finish_anyway, gear_entry, give, reopen_set, tick_card, tick_next, view_band,
+}
 
 with test_tabs
 
@@ -10,12 +12,6 @@ const kite_cards: List<Text> = [
   "Plug in Stereo DI A", "Plug in e609", "Plug in SM58 B",
   "Mute the left wedge", "Unmute and turn the right wedge", "Turn the back right wedge",
 ]
-
-fn tick(tab: BrowserTab, title: Str) {
-  tab.click(if tab.texts(css(".next h3")) == [title] { "Done" } else { "Done: {title}" })
-}
-
-fn titles(tab: BrowserTab) -> List<Text> { tab.texts(css(".step h3")) }
 
 fn headed_by(ticked: List<Text>) -> List<Text> {
   ticked + kite_cards.filter(title => not ticked.has(title))
@@ -39,8 +35,8 @@ test "the last card is ticked first, and only its wedge changes" {
   tab = open_tab("/")
   before = cables(tab)
   expect listeners(tab) == [1, 1, 0, 1, 1]
-  tick(tab, "Turn the back right wedge")
-  expect titles(tab) == headed_by(["Turn the back right wedge"])
+  tick_card(tab, "Turn the back right wedge")
+  expect card_titles(tab) == headed_by(["Turn the back right wedge"])
   expect tab.texts(css(".just_done :is(h3, button)")) == ["Turn the back right wedge", "Not done"]
   expect tab.texts(css(".next h3")) == ["Unplug KM 184 B"]
   expect listeners(tab) == [1, 1, 0, 1, 2] and cables(tab) == before
@@ -48,22 +44,15 @@ test "the last card is ticked first, and only its wedge changes" {
   expect tab.count(css(".bar .spent")) == 1 and tab.count(css(".bar .spent.monitor")) == 1
 }
 
-fn entry_for_sm58_b(tab: BrowserTab) -> Text {
-  tab.click("Gear")
-  entry = copy tab.texts(css(".entry"))[8 * 6 + 1]
-  tab.click("Cards")
-  entry
-}
-
 test "ticked cards head the list in her order, outlast a reload, and are taken back last first" {
   tab = open_tab("/")
   began = tab.texts(css(".step"))
-  expect entry_for_sm58_b(tab) == "Ansel’s vocal socket 15 Now in the case"
-  for title in ["Plug in SM58 B", "Unplug KMS 105"] { tick(tab, title) }
+  expect gear_entry(tab, :sm58_b, 1) == "Ansel’s vocal socket 15 Now in the case"
+  for title in ["Plug in SM58 B", "Unplug KMS 105"] { tick_card(tab, title) }
   for _ in 0..2 {
-    expect titles(tab) == headed_by(["Plug in SM58 B", "Unplug KMS 105"])
+    expect card_titles(tab) == headed_by(["Plug in SM58 B", "Unplug KMS 105"])
     expect tab.texts(css(".just_done h3")) == ["Unplug KMS 105"] and tab.count("Not done") == 1
-    expect entry_for_sm58_b(tab) == "Ansel’s vocal socket 15"
+    expect gear_entry(tab, :sm58_b, 1) == "Ansel’s vocal socket 15"
     tab.reload()
   }
 
@@ -73,16 +62,16 @@ test "ticked cards head the list in her order, outlast a reload, and are taken b
 
 test "a tick from the middle is undone and redone" {
   tab = open_tab("/")
-  tick(tab, "Plug in e609")
+  tick_card(tab, "Plug in e609")
   tab.click("Undo")
-  expect titles(tab) == kite_cards and tab.is_disabled("Undo")
+  expect card_titles(tab) == kite_cards and tab.is_disabled("Undo")
   tab.click("Redo")
-  expect titles(tab) == headed_by(["Plug in e609"])
+  expect card_titles(tab) == headed_by(["Plug in e609"])
 }
 
 test "rigged gear that's plugged in first is still said to come from backstage" {
   tab = open_tab("/")
-  tick(tab, "Plug in Stereo DI A")
+  tick_card(tab, "Plug in Stereo DI A")
   for _ in 0..10 {
     expect tab.texts(css(".step:first-child :is(p, .time)"))
       == ["For Felix’s keys, back right. It’s rigged and waiting backstage.", "20 s"]
@@ -90,52 +79,45 @@ test "rigged gear that's plugged in first is still said to come from backstage" 
     tab.click("Done")
   }
 
-  expect titles(tab) == headed_by(["Plug in Stereo DI A"]) and tab.texts(css(".now")) == ["Playing"]
+  expect card_titles(tab) == headed_by(["Plug in Stereo DI A"])
+    and tab.texts(css(".now")) == ["Playing"]
   expect tab.texts(css(".panel .backstage"))
     == ["Going backstage now, to be rigged for Dolores Tide: Clip-on A"]
 }
 
 test "a card that was ticked early keeps its socket when the plan changes" {
   tab = open_tab("/")
-  tick(tab, "Plug in e609")
-  for button in [
-    "Patch",
-    "Mika’s guitar amp: socket 12",
-    css(".tile strong", text: "16"),
-    "Cards",
-  ] {
-    tab.click(button)
-  }
-
+  tick_card(tab, "Plug in e609")
+  give(tab, "Mika’s guitar amp: socket 12", "16")
   expect tab.texts(css(".just_done :is(.jack, h3)")) == ["12", "Plug in e609"]
   expect tab.texts(css(".estimate strong")) == ["8 min 20 s"]
-  tick(tab, "Repatch e609")
+  tick_card(tab, "Repatch e609")
   expect tab.texts(css(".just_done :is(.jack, h3)")) == ["12", "16", "Repatch e609"]
 }
 
 test "a finished set keeps her order, and only the present set has Done" {
   tab = open_tab("/")
-  tick(tab, "Carry SM58 A")
-  for button in ["Finish this set", "Finish anyway"] { tab.click(button) }
-  expect titles(tab).size == 7 and done_buttons(tab) == 7
+  tick_card(tab, "Carry SM58 A")
+  finish_anyway(tab)
+  expect card_titles(tab).size == 7 and done_buttons(tab) == 7
   expect tab.texts(css(".estimate strong")) == ["6 min 5 s"]
   view_band(tab, "Kite Hospital")
-  expect titles(tab) == headed_by(["Carry SM58 A"]) and tab.count(css(".step button")) == 0
+  expect card_titles(tab) == headed_by(["Carry SM58 A"]) and tab.count(css(".step button")) == 0
   view_band(tab, "Tin Roof Parade")
-  expect not titles(tab).is_empty() and tab.count(css(".step button")) == 0
+  expect not card_titles(tab).is_empty() and tab.count(css(".step button")) == 0
 }
 
 test "a set that's ticked from the bottom plays from the tick of its top card" {
   tab = open_tab("/")
-  for button in ["Finish this set", "Finish anyway"] { tab.click(button) }
-  backwards = titles(tab).reversed()
+  finish_anyway(tab)
+  backwards = card_titles(tab).reversed()
   expect backwards.size == 7 and backwards.last() == "Unplug Active DI B"
   for title in backwards {
     expect tab.texts(css(".now")) == ["Now"]
-    tick(tab, title)
+    tick_card(tab, title)
   }
 
-  expect titles(tab) == backwards and tab.texts(css(".now")) == ["Playing"]
+  expect card_titles(tab) == backwards and tab.texts(css(".now")) == ["Playing"]
   tab.click("Not done")
   expect tab.texts(css(".now")) == ["Now"]
   expect tab.texts(css(":is(.done, .just_done) h3")) == backwards[..6]
@@ -147,7 +129,7 @@ test "every card keeps its words through a day that's ticked from the bottom" {
   for _ in 0..5 {
     while tab.texts(css(".step:is(.next, .ready) h3")).last() is some(title) {
       said = tab.texts(css(".step:is(.next, .ready) :is(.where, .what, .time)"))
-      tick(tab, title)
+      tick_card(tab, title)
       expect tab.texts(css(".just_done :is(.where, .what, .time)")) == said[said.size - 3..]
     }
 
@@ -158,23 +140,20 @@ test "every card keeps its words through a day that's ticked from the bottom" {
 
 test "a wedge that was muted early is unmuted if it's wanted after all" {
   tab = open_tab("/")
-  tick(tab, "Mute the left wedge")
-  for button in ["Patch", "Ansel’s monitor: Mix 2", css(".tile strong", text: "Mix 1"), "Cards"] {
-    tab.click(button)
-  }
-
-  tick(tab, "Unmute and turn the left wedge")
-  expect titles(tab)[..2] == ["Mute the left wedge", "Unmute and turn the left wedge"]
+  tick_card(tab, "Mute the left wedge")
+  give(tab, "Ansel’s monitor: Mix 2", "Mix 1")
+  tick_card(tab, "Unmute and turn the left wedge")
+  expect card_titles(tab)[..2] == ["Mute the left wedge", "Unmute and turn the left wedge"]
 }
 
 test "a card has no Done while its socket is taken, and says what it waits for" {
   tab = open_tab("/")
   expect tab.texts(css(".step:not(:has(button)) h3")) == ["Repatch Active DI B"]
   expect tab.texts(css(".wait")) == ["Wait until KM 184 B is out of 6."]
-  tick(tab, "Unplug KM 184 B")
+  tick_card(tab, "Unplug KM 184 B")
   expect tab.count(css(".wait")) == 0
-  tick(tab, "Repatch Active DI B")
-  expect titles(tab) == headed_by(["Unplug KM 184 B", "Repatch Active DI B"])
+  tick_card(tab, "Repatch Active DI B")
+  expect card_titles(tab) == headed_by(["Unplug KM 184 B", "Repatch Active DI B"])
 
   // The brass band's cables are in each other's way too, but their turn hasn't come.
   view_band(tab, "Tin Roof Parade")
@@ -183,22 +162,17 @@ test "a card has no Done while its socket is taken, and says what it waits for" 
 
 test "when two cables trade sockets, the one that's set aside can't go back in until it's out" {
   tab = open_tab("/")
-  for button in [
-    "Patch", "Noor’s bass: socket 4", css(".tile strong", text: "5"),
-    "Ansel’s acoustic guitar: socket 6", css(".tile strong", text: "4"), "Cards",
-  ] {
-    tab.click(button)
-  }
-
+  give(tab, "Noor’s bass: socket 4", "5")
+  give(tab, "Ansel’s acoustic guitar: socket 6", "4")
   expect tab.texts(css(".waiting :is(h3, .wait)")) == [
     "Repatch Active DI B",
     "Wait until Active DI A is out of 4.",
     "Plug in Active DI A",
     "Wait until Active DI A is out of 4 and Active DI B is out of 5.",
   ]
-  tick(tab, "Unplug Active DI A")
+  tick_card(tab, "Unplug Active DI A")
   expect tab.texts(css(".wait")) == ["Wait until Active DI B is out of 5."]
-  for title in ["Repatch Active DI B", "Plug in Active DI A"] { tick(tab, title) }
+  for title in ["Repatch Active DI B", "Plug in Active DI A"] { tick_card(tab, title) }
   expect tab.texts(css(".just_done :is(p, .time)"))
     == ["For Noor’s bass, back left. You unplugged it earlier.", "40 s"]
 }
@@ -247,17 +221,8 @@ test "the keyboard reaches each Done in view, and goes back to the top after a t
     }
   }
 
-  expect titles(tab) == headed_by(["Unplug KM 184 B", "Turn the back right wedge"])
+  expect card_titles(tab) == headed_by(["Unplug KM 184 B", "Turn the back right wedge"])
   expect tab.texts(css(".now")) == ["Playing"]
-}
-
-fn finish_anyway(tab: BrowserTab) {
-  for button in ["Finish this set", "Finish anyway"] { tab.click(button) }
-}
-
-fn reopen(tab: BrowserTab, band: Str) {
-  view_band(tab, band)
-  tab.click("Reopen this set")
 }
 
 test "reopening a set that was finished by mistake brings every card back, even after a reload" {
@@ -265,40 +230,40 @@ test "reopening a set that was finished by mistake brings every card back, even 
   began = tab.texts(css(".step, .staying, .estimate, .panel"))
   finish_anyway(tab)
   tab.reload()
-  reopen(tab, "Kite Hospital")
-  expect titles(tab) == kite_cards
+  reopen_set(tab, "Kite Hospital")
+  expect card_titles(tab) == kite_cards
   expect tab.texts(css(".step, .staying, .estimate, .panel")) == began
 }
 
 test "the cards that were ticked come back ticked, in her order" {
   tab = open_tab("/")
   ticked: List<Text> = ["Plug in e609", "Unplug KMS 105"]
-  for title in ticked { tick(tab, title) }
+  for title in ticked { tick_card(tab, title) }
   finish_anyway(tab)
   tab.reload()
-  reopen(tab, "Kite Hospital")
-  expect titles(tab) == headed_by(ticked)
+  reopen_set(tab, "Kite Hospital")
+  expect card_titles(tab) == headed_by(ticked)
   expect tab.texts(css(".step.done h3")) == ["Plug in e609"]
   expect tab.texts(css(".just_done :is(h3, button)")) == ["Unplug KMS 105", "Not done"]
   expect tab.texts(css(".next h3")) == ["Unplug KM 184 B"]
   expect tab.texts(css(".staying strong")) == ["Beta 52", "SM57 A", "KM 184 A"]
   expect tab.texts(css(".estimate strong")) == ["8 min"]
-  expect entry_for_sm58_b(tab) == "Ansel’s vocal socket 15 Now in the case"
+  expect gear_entry(tab, :sm58_b, 1) == "Ansel’s vocal socket 15 Now in the case"
 }
 
 test "once a later card has changed the stage, a reopened set starts from there" {
   tab = open_tab("/")
   finish_anyway(tab)
-  tick(tab, "Unplug Active DI B")
-  reopen(tab, "Kite Hospital")
-  expect titles(tab) == ["Plug in Active DI B"] and tab.count(css(".staying li")) == 8
+  tick_card(tab, "Unplug Active DI B")
+  reopen_set(tab, "Kite Hospital")
+  expect card_titles(tab) == ["Plug in Active DI B"] and tab.count(css(".staying li")) == 8
   expect tab.texts(css(".estimate strong")) == ["4 min"]
 }
 
 test "Reopen doesn't ask before it drops the next set's ticks, and their gear stays in the case" {
   tab = open_tab("/")
-  for _ in 0..2 { tab.click("Done") }
-  reopen(tab, "Marsh Marigolds")
+  tick_next(tab, 2)
+  reopen_set(tab, "Marsh Marigolds")
   expect tab.count(css("dialog")) == 0
   expect tab.texts(css(".step .what")) == [
     "Plug in KM 184 B For Josie’s banjo, front left. It’s in the case.",
