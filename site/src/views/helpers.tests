@@ -1,5 +1,5 @@
 // The steps that page tests share, and the ways in which they read the page back.
-import test_tabs { BrowserTab, css, role }
+import test_tabs { BrowserTab, css, open_tab, role }
 import ../rules/bands { SetIndex }
 import ../rules/gear { Gear }
 
@@ -142,3 +142,29 @@ pub const full_band: List<(Text, Text, List<Text>)> = [
   ("Ed", "front center", ["Acoustic guitar", "Vocal"]),
   ("Flo", "front right", ["Accordion", "Vocal"]),
 ]
+
+// What Kite Hospital's first two cards say as the page opens.
+pub const first_two_cards: List<Text> = [
+  "From the banjo, front left. Put it in the case.",
+  "From the vocal, front center. Put it in the case.",
+]
+
+pub const kite_cards: List<Text> = [
+  "Unplug KM 184 B", "Unplug KMS 105", "Hand over Active DI A", "Repatch Active DI B",
+  "Carry SM58 A",
+  "Plug in Stereo DI A", "Plug in e609", "Plug in SM58 B",
+  "Mute the left wedge", "Unmute and turn the right wedge", "Turn the back right wedge",
+]
+
+// Kite Hospital's cards, once these have been ticked.
+pub fn headed_by(ticked: List<Text>) -> List<Text> {
+  ticked + kite_cards.filter(title => not ticked.has(title))
+}
+
+// The last band is left with no socket to spare.
+pub fn open_full_box() -> BrowserTab {
+  tab = open_tab("/")
+  for socket in [5, 12, 16] { mark_dead(tab, socket) }
+  pick_band(tab, "Velvet Antenna")
+  tab
+}

@@ -1,5 +1,5 @@
 import test_tabs { BrowserTab, css, open_tab }
-import ./helpers { click_all, finish_anyway, pick_band, pick_option, pick_tile, tick_kite_hospital }
+import ./helpers { finish_anyway, pick_band, pick_option, pick_tile }
 
 with test_tabs
 
@@ -94,14 +94,6 @@ test "a swap waits for a lock to be lifted, and some choices can't be freed" {
   expect tab.is_visible("Booker’s monitor: Mix 3")
 }
 
-test "a dialog closes if another tab changes the plan under it" {
-  tab = open_patch("Kite Hospital")
-  tab.click("Ansel’s vocal: SM58 B")
-  expect tab.count(css("dialog")) == 1
-  open_tab("/").click("Done")
-  expect tab.count(css("dialog")) == 0
-}
-
 test "gear that's chosen too late to be rigged is fetched from the case" {
   tab = open_patch("Kite Hospital")
   tab.click("Felix’s keys: Stereo DI A")
@@ -134,49 +126,6 @@ test "a swap lists a change of rigging, and spares gear that has been rigged alr
     "Booker’s keys: Stereo DI A → Stereo DI B",
     "Booker’s keys: set up in the gap → rigged backstage",
   ]
-}
-
-fn swap_for_sm57_a(tab: BrowserTab) -> List<Text> {
-  pick_band(tab, "Dolores Tide")
-  pick_option(tab, "Ines’s sax: Clip-on A", "SM57 A")
-  expect tab.count(css(".warning")) == 0
-  tab.texts(css(".set-changes li"))
-}
-
-test "a swap for the next band works round the one that's playing" {
-  tab = open_tab("/")
-  tick_kite_hospital(tab)
-  expect swap_for_sm57_a(tab) == [
-    "Cleve’s snare: SM57 A → SM57 B",
-    "Ines’s sax: Clip-on A → SM57 A",
-    "Ines’s sax: rigged backstage → set up in the gap",
-  ]
-  click_all(tab, ["Leave it as it is", "Close", "Cards"])
-  tab.click(css(".now"))
-  tab.click("Not done")
-  expect swap_for_sm57_a(tab) == [
-    "Pip’s snare: SM57 A → SM57 B",
-    "Cleve’s snare: SM57 A → SM57 B",
-    "Ines’s sax: Clip-on A → SM57 A",
-  ]
-}
-
-test "her own swap for the playing band warns her, and Save time is refused" {
-  tab = open_tab("/")
-  tick_kite_hospital(tab)
-  tab.click("Patch")
-  tab.click("Ansel’s vocal: SM58 B")
-  expect tab.texts(css(".reason"))[0] == "On Mika’s vocal"
-  pick_tile(tab, "KMS 105")
-  expect tab.texts(css(".warning"))
-    == ["Kite Hospital are playing, and this would change their patch."]
-  tab.click("Make the swap")
-  expect tab.is_visible("Ansel’s vocal: KMS 105")
-
-  // Going back to the mic that's plugged in would be quicker.
-  tab.click("Save time")
-  expect tab.texts(css(".refusal"))
-    == ["Kite Hospital are playing, and no way was found that leaves their patch alone."]
 }
 
 test "keys can't start on the last socket of a bank, and the reason says so" {

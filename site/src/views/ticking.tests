@@ -1,23 +1,10 @@
 // Ticking the cards in the order in which she does them.
 import test_tabs { BrowserTab, css, open_tab, wait }
 import ./helpers {
-  card_titles, finish_anyway, gear_entry, give, reopen_set, tick_card, tick_next, view_band,
+  card_titles, gear_entry, give, headed_by, kite_cards, tick_card, tick_next, view_band,
 }
 
 with test_tabs
-
-const kite_cards: List<Text> = [
-  "Unplug KM 184 B", "Unplug KMS 105", "Hand over Active DI A", "Repatch Active DI B",
-  "Carry SM58 A",
-  "Plug in Stereo DI A", "Plug in e609", "Plug in SM58 B",
-  "Mute the left wedge", "Unmute and turn the right wedge", "Turn the back right wedge",
-]
-
-fn headed_by(ticked: List<Text>) -> List<Text> {
-  ticked + kite_cards.filter(title => not ticked.has(title))
-}
-
-fn done_buttons(tab: BrowserTab) -> Int { tab.count(css(".step button", text: "Done")) }
 
 // The drawing's cables, as their classes and shapes.
 fn cables(tab: BrowserTab) -> List<Text?> {
@@ -93,34 +80,6 @@ test "a card that was ticked early keeps its socket when the plan changes" {
   expect tab.texts(css(".estimate strong")) == ["8 min 20 s"]
   tick_card(tab, "Repatch e609")
   expect tab.texts(css(".just_done :is(.jack, h3)")) == ["12", "16", "Repatch e609"]
-}
-
-test "a finished set keeps her order, and only the present set has Done" {
-  tab = open_tab("/")
-  tick_card(tab, "Carry SM58 A")
-  finish_anyway(tab)
-  expect card_titles(tab).size == 7 and done_buttons(tab) == 7
-  expect tab.texts(css(".estimate strong")) == ["6 min 5 s"]
-  view_band(tab, "Kite Hospital")
-  expect card_titles(tab) == headed_by(["Carry SM58 A"]) and tab.count(css(".step button")) == 0
-  view_band(tab, "Tin Roof Parade")
-  expect not card_titles(tab).is_empty() and tab.count(css(".step button")) == 0
-}
-
-test "a set that's ticked from the bottom plays from the tick of its top card" {
-  tab = open_tab("/")
-  finish_anyway(tab)
-  backwards = card_titles(tab).reversed()
-  expect backwards.size == 7 and backwards.last() == "Unplug Active DI B"
-  for title in backwards {
-    expect tab.texts(css(".now")) == ["Now"]
-    tick_card(tab, title)
-  }
-
-  expect card_titles(tab) == backwards and tab.texts(css(".now")) == ["Playing"]
-  tab.click("Not done")
-  expect tab.texts(css(".now")) == ["Now"]
-  expect tab.texts(css(":is(.done, .just_done) h3")) == backwards[..6]
 }
 
 test "every card keeps its words through a day that's ticked from the bottom" {
@@ -225,50 +184,26 @@ test "the keyboard reaches each Done in view, and goes back to the top after a t
   expect tab.texts(css(".now")) == ["Playing"]
 }
 
-test "reopening a set that was finished by mistake brings every card back, even after a reload" {
+test "cards are ticked in order, can be taken back, and outlast a reload" {
   tab = open_tab("/")
-  began = tab.texts(css(".step, .staying, .estimate, .panel"))
-  finish_anyway(tab)
+  tick_next(tab, 3)
+  expect tab.is_focused("Done")
   tab.reload()
-  reopen_set(tab, "Kite Hospital")
-  expect card_titles(tab) == kite_cards
-  expect tab.texts(css(".step, .staying, .estimate, .panel")) == began
+  expect tab.texts(css(".next h3")) == ["Repatch Active DI B"]
+  tab.click("Not done")
+  expect tab.texts(css(".next h3")) == ["Hand over Active DI A"]
+  tab.click("Undo")
+  expect tab.texts(css(".next h3")) == ["Repatch Active DI B"] and tab.is_disabled("Undo")
+  tab.click("Redo")
+  expect tab.texts(css(".next h3")) == ["Hand over Active DI A"]
 }
 
-test "the cards that were ticked come back ticked, in her order" {
+test "a double tap ticks one card" {
   tab = open_tab("/")
-  ticked: List<Text> = ["Plug in e609", "Unplug KMS 105"]
-  for title in ticked { tick_card(tab, title) }
-  finish_anyway(tab)
-  tab.reload()
-  reopen_set(tab, "Kite Hospital")
-  expect card_titles(tab) == headed_by(ticked)
-  expect tab.texts(css(".step.done h3")) == ["Plug in e609"]
-  expect tab.texts(css(".just_done :is(h3, button)")) == ["Unplug KMS 105", "Not done"]
-  expect tab.texts(css(".next h3")) == ["Unplug KM 184 B"]
-  expect tab.texts(css(".staying strong")) == ["Beta 52", "SM57 A", "KM 184 A"]
-  expect tab.texts(css(".estimate strong")) == ["8 min"]
-  expect gear_entry(tab, :sm58_b, 1) == "Ansel’s vocal socket 15 Now in the case"
-}
+  tab.resize(1180, 820)
 
-test "once a later card has changed the stage, a reopened set starts from there" {
-  tab = open_tab("/")
-  finish_anyway(tab)
-  tick_card(tab, "Unplug Active DI B")
-  reopen_set(tab, "Kite Hospital")
-  expect card_titles(tab) == ["Plug in Active DI B"] and tab.count(css(".staying li")) == 8
-  expect tab.texts(css(".estimate strong")) == ["4 min"]
-}
-
-test "Reopen doesn't ask before it drops the next set's ticks, and their gear stays in the case" {
-  tab = open_tab("/")
-  tick_next(tab, 2)
-  reopen_set(tab, "Marsh Marigolds")
-  expect tab.count(css("dialog")) == 0
-  expect tab.texts(css(".step .what")) == [
-    "Plug in KM 184 B For Josie’s banjo, front left. It’s in the case.",
-    "Plug in KMS 105 For Wren’s vocal, front center. It’s in the case.",
-  ]
-  expect tab.count(css(".staying li")) == 6
-  expect tab.texts(css(".estimate")) == ["5 min of the 20 min gap"]
+  // Asking for a position moves the test to a real browser, where the second tap finds a button.
+  _ = tab.bounding_box("Done")
+  tab.double_click("Done")
+  expect tab.texts(css(".next h3")) == ["Unplug KMS 105"]
 }

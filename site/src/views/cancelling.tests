@@ -1,4 +1,4 @@
-// Cancelling a band. The other previews are tested with the buttons that open them.
+// Cancelling a band.
 import test_tabs { BrowserTab, css, open_tab }
 import ./helpers {
   click_all, estimate, finish_anyway, lock_drums, start_new_day, tick_kite_hospital, tick_next,
