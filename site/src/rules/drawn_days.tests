@@ -4,9 +4,9 @@ import ./bands { Band, SetIndex, sample_bands }
 import ./choice { Choice }
 import ./day { Day, is_input_sound, is_sound }
 import ./gear { Source, gear_for }
+import ./helpers { granted, tick_the_rest }
 import ./lineup { Lineup, Member }
 import ./plan { Input, Part, Plan, Player }
-import ./requests/request { answer }
 import ./search/shortage { shortage_for }
 import ./show { Show }
 import ./stage { Mix, Spot, has_power, reaches, sockets }
@@ -54,12 +54,16 @@ pub fn drawn_day(edit rng: random.Rng, tries: Int) -> Show {
   var show = Show(Day.of(Plan { bands, dead }) else panic("nobody is playing"))
   for set in copy show.day.plan.sets() {
     lineup = grown(show.day.plan, set, tries, edit rng)
-    :ready(offer) = answer(show, :line_up(lineup)) else panic("an empty band's lineup was refused")
-    show = offer
+    show = granted(show, :line_up(lineup))
   }
 
-  var plan = copy show.day.plan
-  for at in 0..plan.inputs.size {
+  tangled(show.day.plan, edit rng)
+}
+
+// Shuffles the choices of the sets to come, and rigs all that can be, so that sets get in each
+// other's way.
+pub fn tangled(take plan: Plan, edit rng: random.Rng) -> Show {
+  for at in plan.inputs_where(input => not plan.is_finished(input.set)) {
     gear = gear_for(plan.inputs[at].source)
     for choice in [
       Choice.gear(at, gear[rng.below(gear.size)]),
@@ -106,10 +110,7 @@ pub fn cramped_day(edit rng: random.Rng) -> Show {
   }
 
   var show = Show(Day.of(plan) else panic("each input kept the rules"))
-  if rng.below(3) == 0 {
-    for card in copy show.cards_left(0) { show.tick(card) }
-  }
-
+  if rng.below(3) == 0 { tick_the_rest(edit show) }
   show
 }
 

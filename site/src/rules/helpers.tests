@@ -1,10 +1,12 @@
-// Ways for tests to name the inputs and players of a plan.
+// What the rules' tests share: the sample day at each of its stages, ways to tick cards and have a
+// request granted, to name inputs and players, to make lineups, and to compare two shows.
 import ./bands { SetIndex }
 import ./choice { Choice, Slot }
 import ./gear { Source }
 import ./lineup { Lineup, Member }
 import ./opening { opening_day }
 import ./plan { Plan }
+import ./requests/request { Request, answer }
 import ./show { Show }
 
 // The sets of the sample day.
@@ -24,9 +26,22 @@ pub fn show_before(set: SetIndex) -> Show {
 
 pub fn show_playing(set: SetIndex) -> Show {
   var show = show_before(set)
-  for card in copy show.cards_left(set) { show.tick(card) }
-
+  tick_the_rest(edit show)
   show
+}
+
+pub fn tick_next(edit show: Show, cards: Int) {
+  for card in copy show.cards_left(show.day.plan.finished)[..cards] { show.tick(card) }
+}
+
+pub fn tick_the_rest(edit show: Show) {
+  cards = show.cards_left(show.day.plan.finished).size
+  tick_next(edit show, cards)
+}
+
+pub fn granted(show: Show, request: Request) -> Show {
+  :ready(offer) = answer(show, request) else panic("the request was refused")
+  offer
 }
 
 pub fn input_at(plan: Plan, name: Str, source: Source) -> Size {

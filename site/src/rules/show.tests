@@ -1,8 +1,6 @@
 import json
-import ./helpers { input_at, opening_show, player_at, sets, show_before, show_playing }
-
-fn tick_next(edit show: Show, count: Int) {
-  for _ in 0..count { show.tick(copy show.cards_left(1)[0]) }
+import ./helpers {
+  input_at, opening_show, player_at, sets, show_before, show_playing, tick_next, tick_the_rest,
 }
 
 test "only the brass band runs late, until its set is finished" {
@@ -63,7 +61,7 @@ test "a set is finished once, and reopening it remembers the cables that have be
 
 test "reopening a set remembers where its gear has been put" {
   var show = show_before(4)
-  for card in copy show.cards_left(4) { show.tick(card) }
+  tick_the_rest(edit show)
   expect show.reopen(3)
 
   // The trumpet's mic had been rigged backstage, but the next band's cards put it in the case.
@@ -85,7 +83,7 @@ test "one early finish after another is taken back, and a tick that was taken ba
 test "an early finish stands once a later set's cards have changed the stage, ticked or not" {
   var show = opening_show()
   show.finish(1)
-  for card in copy show.cards_left(2) { show.tick(card) }
+  tick_the_rest(edit show)
   show.finish(2)
   stage = copy show.present.progress.stage
   expect show.reopen(2) and show.present.progress.done == [] and show.reopen(1)
@@ -212,7 +210,7 @@ test "a save isn't loaded if its trail is of other cards than those that are don
 
 test "a save with no past is loaded, and its finished sets stay as they are from then on" {
   var show = show_before(4)
-  show.tick(copy show.cards_left(4)[0])
+  tick_next(edit show, 1)
   saved = json.encode(show).replace(`,"past":` + json.encode(show.stand_in().past), "")
   loaded = json.try_decode<Show>(saved) else panic("the save wasn't read")
   past = show.past.map(finished => FinishedSet { ..finished, day: Frozen.of(show.day) })

@@ -2,22 +2,19 @@ import random
 import ../day { Day, is_sound }
 import ../plan { Input, Player }
 import ./dead_sockets { needed_out }
-import ../drawn_days { cramped_day }
+import ../drawn_days { cramped_day, tangled }
 import ../gear { Gear, Source }
-import ../helpers { changes, input_at, opening_show, player_at, sets, show_before, slots_of }
+import ../helpers {
+  changes, granted, input_at, opening_show, player_at, sets, show_before, slots_of, tick_the_rest,
+}
 import ../room_model { expect_honest_answer }
 import ../stage { sockets }
 import ../swap_model { expect_no_needless_change }
 
-fn granted(show: Show, repair: Repair) -> Show {
-  :ready(repaired) = answer_repair(show, repair) else panic("the request was refused")
-  repaired
-}
-
 test "an available choice changes nothing else" {
   show = opening_show()
   choice = Choice.socket(input_at(show.day.plan, "Ansel", :acoustic), 5)
-  expect changes(show, granted(show, :choose(choice))) == [choice]
+  expect changes(show, granted(show, :repair(:choose(choice)))) == [choice]
 }
 
 test "a mic that needs power brings a change of socket with it, to the quickest one" {
@@ -25,7 +22,7 @@ test "a mic that needs power brings a change of socket with it, to the quickest 
   ansel = input_at(show.day.plan, "Ansel", :vocal)
 
   // Sockets 5 and 14 are both free, but the mic is still in 14 from the band before.
-  swapped = granted(show, :choose(:gear(ansel, :kms105)))
+  swapped = granted(show, :repair(:choose(:gear(ansel, :kms105))))
   expect changes(show, swapped) == [:gear(ansel, :kms105), :socket(ansel, 14)]
 }
 
@@ -33,7 +30,7 @@ test "gear is freed from backstage by rigging something else for the next band" 
   show = opening_show()
   (amp, congas) =
     (input_at(show.day.plan, "Sol", :guitar_amp), input_at(show.day.plan, "Zuri", :congas))
-  swapped = granted(show, :choose(:gear(amp, :sm57_c)))
+  swapped = granted(show, :repair(:choose(:gear(amp, :sm57_c))))
   expect changes(show, swapped).map(choice => choice.slot().subject())
     == [:input(amp), :input(congas)]
 }
@@ -44,7 +41,7 @@ test "unticking the rigging of gear that's chosen late isn't counted as a change
     (input_at(show.day.plan, "Remy", :snare), input_at(show.day.plan, "Zuri", :congas))
 
   // The two just trade mics, though the snare's was on the stage and so can't have been rigged.
-  expect changes(show, granted(show, :choose(:gear(snare, :sm57_c))))
+  expect changes(show, granted(show, :repair(:choose(:gear(snare, :sm57_c)))))
     == [:gear(snare, :sm57_c), :gear(congas, :sm57_a), :rigging(congas, false)]
 }
 
@@ -52,7 +49,8 @@ test "a lock that's in the way is named, and other locks aren't" {
   var show = opening_show()
   (sol, booker) = (player_at(show.day.plan, "Sol"), player_at(show.day.plan, "Booker"))
   repair = Repair.choose(:mix(sol, :back_right))
-  expect changes(show, granted(show, repair)) == [:mix(booker, :right), :mix(sol, :back_right)]
+  expect changes(show, granted(show, :repair(repair)))
+    == [:mix(booker, :right), :mix(sol, :back_right)]
 
   show.set_locks([:player(booker), :input(20)], true)
   expect answer_repair(show, repair) == :locked([:player(booker)])
@@ -68,7 +66,7 @@ test "lifting the locks that are named is enough, and none of them could be kept
   var rng = random.new(seed), show = opening_show()
   set = sets[1 + rng.below(5)]
   has_guest = rng.below(2) == 0
-  if has_guest { show = granted(show, :add_fiddler(set)) }
+  if has_guest { show = granted(show, :repair(:add_fiddler(set))) }
   show.set_locks(show.day.plan.subjects().filter(_ => rng.below(3) > 0), true)
   for played in sets[1..1 + rng.below(set)] { show.finish(played) }
 
@@ -95,38 +93,18 @@ test "locking the drums doesn't take away rigging that could stay" {
   var show = opening_show()
   (kick, tuba) =
     (input_at(show.day.plan, "Cleve", :kick), input_at(show.day.plan, "Big Lou", :tuba))
-  show = granted(show, :choose(:gear(kick, :d112)))
-  show = granted(show, :choose(:rigging(tuba, true)))
-  show = granted(show, :lock_drums(1))
+  show = granted(show, :repair(:choose(:gear(kick, :d112))))
+  show = granted(show, :repair(:choose(:rigging(tuba, true))))
+  show = granted(show, :repair(:lock_drums(1)))
   input = show.day.plan.inputs[tuba]
   expect (input.gear, input.socket, input.is_rigged) == (Gear.d112, 4, true)
   expect show.seconds(3) == 9 * 60 + 20
 }
 
-// A day with much of its gear changed and as much as can be rigged, so that sets get in each
-// other's way.
-fn tangled_show(edit rng: random.Rng) -> Show {
-  var plan = opening_show().day.plan
-  for at in plan.inputs_where(input => input.set > 0) {
-    for slot in [Slot.gear(at), :socket(at), :rigging(at)] {
-      options = slot.options(plan)
-      choice = if slot is :rigging(_) {
-        Choice.rigging(at, not plan.inputs[at].source.is_drum())
-      } else {
-        options[rng.below(options.size)]
-      }
-
-      if is_sound(choice.applied_to(copy plan)) { choice.apply(edit plan) }
-    }
-  }
-
-  Show(Day.of(plan) else panic("each choice kept the rules"))
-}
-
 test "no repair of a tangled day has a change that could be taken back" (seed: u32) {
   set_time_limit(300s)
   var rng = random.new(seed)
-  show = tangled_show(edit rng)
+  show = tangled(opening_show().day.plan, edit rng)
   for repair in [
     Repair.lock_drums(sets[1 + rng.below(5)]),
     :mark_dead(sockets[rng.below(16)], []),
@@ -149,7 +127,7 @@ test "gear can't be taken from a playing band to be rigged, and the refusal name
 
   plan.players = sets[..2].map(set => Player { set, spot: :riser, name: "Bo", mix: :back_left })
   var show = Show(Day.of(plan) else panic("nothing is rigged"))
-  for card in copy show.cards_left(0) { show.tick(card) }
+  tick_the_rest(edit show)
   expect answer_repair(show, :choose(:rigging(2, true))) == :refused(:playing(0))
   expect answer_repair(show, :choose(:socket(2, 8))) == :refused(:no_way)
 }
@@ -190,9 +168,9 @@ test "every socket can die, in any order, and only what she names is left out" {
 
   // Each order takes some sixty repairs, so only a few are drawn.
   var rng = random.new(each(0..6))
-  var show = tangled_show(edit rng), order = copy sockets
+  var show = tangled(opening_show().day.plan, edit rng), order = copy sockets
   rng.shuffle(edit order)
-  for card in copy show.cards_left(1) { show.tick(card) }
+  tick_the_rest(edit show)
   show.set_locks(show.day.plan.subjects().filter(_ => rng.below(4) == 0), true)
   for socket in order { show = insist(show, socket, edit rng) }
   expect show.day.plan.inputs.all(input => input.set == 0)

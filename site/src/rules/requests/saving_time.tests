@@ -1,4 +1,4 @@
-import ../helpers { changes, opening_show }
+import ../helpers { changes, opening_show, tick_the_rest }
 
 test "the late changeover is brought within its gap, by changing that band alone" {
   show = opening_show()
@@ -11,6 +11,6 @@ test "the late changeover is brought within its gap, by changing that band alone
 test "no time can be saved on work that's done" {
   var show = opening_show()
   expect save_time(show, 1) is not none
-  for card in copy show.cards_left(1) { show.tick(card) }
+  tick_the_rest(edit show)
   expect save_time(show, 1) is none
 }

@@ -1,4 +1,4 @@
-import ../helpers { SampleSet, show_before }
+import ../helpers { SampleSet, show_before, tick_next }
 
 fn estimated(show: Show, set: SetIndex) -> Cost {
   estimate = Estimate(show, set)
@@ -16,7 +16,7 @@ test "the estimate is what the cards take, unless a cable is set aside" (
 ) {
   var show = show_before(present)
   plan = copy show.day.plan
-  for card in copy show.cards_left(plan.finished)[..ticks] { show.tick(card) }
+  tick_next(edit show, ticks)
   for set in plan.sets_to_come() {
     nearby = plan.sets()[set..min(set + 2, 6)]
     left = nearby.flat_map(

@@ -2,7 +2,9 @@
 import ../requests/dead_sockets { mark_dead }
 import ../requests/drums { lock_drums }
 import ../requests/fiddler { add_fiddler }
-import ../helpers { input_at, opening_show, player_at, show_before, show_playing, slots_of }
+import ../helpers {
+  input_at, opening_show, player_at, show_before, show_playing, slots_of, tick_next,
+}
 import ../swap_model { expect_smallest_swap, swaps_within }
 
 fn choices_in(plan: Plan, set: SetIndex) -> List<Choice> {
@@ -36,7 +38,7 @@ test "swaps are the smallest halfway through each changeover, when it's too late
   set_time_limit(120s)
   set: SetIndex = each(1, 2, 3, 4, 5)
   var show = show_before(set)
-  for card in copy show.cards_left(set)[..3] { show.tick(card) }
+  tick_next(edit show, 3)
   expect expect_smallest_swaps(show, set).has(2)
   expect set == 5 or expect_smallest_swaps(show, set + 1).has(2)
 }
