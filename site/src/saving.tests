@@ -128,3 +128,24 @@ test "a finish that an older version saved can be taken back, and the set plays 
   tab.click("Not done")
   expect tab.texts(css(".now, .stray")) == ["Now"]
 }
+
+// The same day as today's page writes it, once the finished set's day has been filled in.
+fn written_save() -> Text {
+  (_, from_day) = cut_short_save.cut_text(`"day":`)
+  (day, _) = (from_day else panic("it has a day")).cut_text(`,"progress":`)
+  cut_short_save
+    .replace(`"past":[]`, `"past":[` + day + "]")
+    .replace(`[[0,{`, `[[0,{"stet_version":2,`)
+    .replace(
+      `"backstage":["sm58_b"]`,
+      `"playing":{"ticks":2,"backstage":["sm58_b"],"is_announced":false,"was_carried":[]}`,
+    )
+}
+
+test "a day is written with the third version's fields, and reads back the same" {
+  tab = open_tab("/")
+  tab.store(:unsent, "show", each(cut_short_save, written_save()))
+  tab.reload()
+  click_all(tab, ["Done", "Not done"])
+  expect tab.stored(:unsent, "show") == written_save()
+}
