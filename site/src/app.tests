@@ -1,6 +1,6 @@
 // What holds on every screen: Undo, the keyboard, and fitting the window.
 import test_tabs { BrowserTab, css, open_tab }
-import ./views/helpers { add_fiddler, click_all, tick_kite_hospital }
+import ./views/helpers { add_fiddler, click_all, pick_band, tick_kite_hospital }
 
 with test_tabs
 
@@ -106,4 +106,25 @@ test "the keys can't change the day behind the question about finishing" {
   tab.press("ctrl+z")
   tab.click("Finish anyway")
   expect tab.texts(css(".set.finished strong")) == ["Marsh Marigolds", "Dolores Tide"]
+}
+
+test "the example in README.md runs as it's shown" {
+  tab = open_tab("/")
+  expect tab.texts(css("h2, .estimate"))
+    == ["Marsh Marigolds → Kite Hospital", "8 min of the 10 min gap"]
+  expect tab.texts(css(".staying strong")) == ["Beta 52", "SM57 A", "KM 184 A"]
+  expect tab.texts(css(".next h3")) == ["Unplug KM 184 B"]
+  tick_kite_hospital(tab)
+  expect tab.texts(css("#set-1 .now")) == ["Playing"]
+  tab.click("Finish this set")
+  expect tab.texts(css("h2")) == ["Kite Hospital → Dolores Tide"]
+
+  pick_band(tab, "Tin Roof Parade")
+  expect tab.texts(css(".estimate, .verdict"))
+    == ["11 min 40 s of the 10 min gap", "1 min 40 s over"]
+  tab.click("Save time")
+  expect tab.texts(css(".timing"))[0] == "11 min 40 s → 8 min, within the 10 min gap"
+  tab.click("Use this patch")
+  expect tab.texts(css(".estimate, .verdict")) == ["8 min of the 10 min gap", "2 min to spare"]
+  expect tab.count(css(".late")) == 0
 }
