@@ -1,8 +1,8 @@
 // A band's players and their inputs, as she enters them, with nothing chosen for any.
 import ./bands { Name, SetIndex }
-import ./requests/drums { are_drums_locked }
 import ./gear { Source }
 import ./plan { Input, Part, Plan, Player }
+import ./requests/drums { are_drums_locked }
 import ./stage { Spot }
 
 pub const most_inputs = 4

@@ -6,10 +6,10 @@ import widgets/dialog
 import ./ids
 import ../dialogs
 import ../rules/bands { SetIndex }
-import ../rules/requests/fiddler { has_fiddler }
 import ../rules/gear { Source }
 import ../rules/lineup { Lineup, Member }
 import ../rules/plan { Part }
+import ../rules/requests/fiddler { has_fiddler }
 import ../rules/stage { Spot }
 import ../state
 import ../words/faults { lineup_fault }

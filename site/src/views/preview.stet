@@ -5,8 +5,8 @@ import ./accepting { accept }
 import ./leave_out { LeaveOut }
 import ../dialogs
 import ../rules/bands { SetIndex }
-import ../rules/requests/dead_sockets { needed_out }
 import ../rules/plan { Part, Subject }
+import ../rules/requests/dead_sockets { needed_out }
 import ../rules/requests/request { Request, answer }
 import ../rules/show { Show }
 import ../rules/stage { Socket }

@@ -5,9 +5,9 @@ import ./helpers { add_fiddler, click_all, tick_next }
 import ../rules/bands { Band }
 import ../rules/day { Day }
 import ../rules/lineup { Lineup, Member }
-import ../rules/requests/lining_up { line_up }
 import ../rules/patch { Plug }
 import ../rules/plan { Plan }
+import ../rules/requests/lining_up { line_up }
 import ../rules/show { Show }
 import ../rules/stage { sockets }
 

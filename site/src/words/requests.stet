@@ -3,17 +3,17 @@ import ./faults { what_ran_out }
 import ./names { choice_name, part_name, subject_name }
 import ./reasons { full_reason }
 import ../rules/bands { SetIndex }
+import ../rules/choice { Choice }
 import ../rules/clashes { clashes_with }
-import ../rules/requests/drums { kit_of }
-import ../rules/requests/fiddler { fiddler_name }
 import ../rules/gear { Source }
 import ../rules/plan { Plan }
 import ../rules/requests/answers { Refusal }
+import ../rules/requests/drums { kit_of }
+import ../rules/requests/fiddler { fiddler_name }
 import ../rules/requests/request { Request }
 import ../rules/search/short_swaps { most_changes }
 import ../rules/show { Bar, Show }
 import ../rules/stage { sockets }
-import ../rules/choice { Choice }
 
 pub data Wording {
   title: Text,

@@ -1,5 +1,4 @@
-// Takes a band out of the running order. There's only one way to do that, so nothing is searched
-// for.
+// Takes a band out of the running order. There's only one way to do that, so there's no search.
 import ./answers { Answer, liftable_locks }
 import ../bands { SetIndex }
 import ../show { Show }

@@ -1,7 +1,7 @@
 // Moves every unfinished set off a socket that has died.
 import ../bands { SetIndex }
-import ../search/band_repair { first_misfit, make_room }
 import ../plan { Part, Plan }
+import ../search/band_repair { first_misfit, make_room }
 import ../search/ranking { quickest }
 import ../show { Show }
 import ../stage { Socket }

@@ -1,7 +1,7 @@
 // Every drummer plays the house kit, so its mics can stay where they are all day.
 import ../bands { SetIndex }
-import ../search/band_repair { first_misfit, make_room }
 import ../plan { Input, Plan, Subject }
+import ../search/band_repair { first_misfit, make_room }
 import ../search/ranking { quickest }
 import ../show { Show }
 

@@ -1,7 +1,7 @@
 // A fiddler who turns up and sits in with a band, on the guest spot.
 import ../bands { SetIndex }
-import ../search/band_repair { fit_in }
 import ../plan { Part, Plan, Player }
+import ../search/band_repair { fit_in }
 import ../search/ranking { quickest }
 import ../show { Show }
 

@@ -1,11 +1,11 @@
 import random
-import ../bands { Band, at }
-import ../drawn_days { drawn_day, grown }
 import ./drums { are_drums_locked, kit_of, lock_drums }
+import ../bands { Band, at }
+import ../choice { Choice }
+import ../drawn_days { drawn_day, grown }
 import ../helpers {
   changes, changing, full_lineup, granted, input_at, opening_show, player_at, tick_next,
 }
-import ../choice { Choice }
 import ../lineup { Member }
 import ../swap_model { expect_smallest_lineup }
 

@@ -1,6 +1,6 @@
 // Finds room for an input that was left out.
-import ../search/band_repair { fit_in }
 import ../plan { Part, Plan }
+import ../search/band_repair { fit_in }
 import ../search/ranking { quickest }
 import ../show { Show }
 

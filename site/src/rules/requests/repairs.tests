@@ -1,12 +1,12 @@
 import random
-import ../day { Day, is_sound }
-import ../plan { Input, Player }
 import ./dead_sockets { needed_out }
+import ../day { Day, is_sound }
 import ../drawn_days { cramped_day, tangled }
 import ../gear { Gear, Source }
 import ../helpers {
   changes, granted, input_at, opening_show, player_at, sets, show_before, slots_of, tick_the_rest,
 }
+import ../plan { Input, Player }
 import ../room_model { expect_honest_answer }
 import ../stage { sockets }
 import ../swap_model { expect_no_needless_change }

@@ -1,13 +1,13 @@
-// Repairs one band. Short swaps are tried first, since they can be weighed against the whole
-// day. If they aren't enough, the band is patched as a lineup is, however many changes that takes.
-// So these find no plan only if no patch holds the band, with its locks left alone.
-import ../bands { SetIndex }
+// Repairs one band. Short swaps are tried first, since they can be weighed against the whole day.
+// If they aren't enough, the band is patched as a lineup is, however many changes that takes. So
+// these find no plan only if no patch holds the band, with its locks left alone.
 import ./fewest_changes { Fitting, NewInput }
-import ../gear { gear_for }
 import ./quickest_patch { quickest_patch }
-import ../plan { Input, Part, Plan }
 import ./ranking { shortlist }
 import ./short_swaps { mend }
+import ../bands { SetIndex }
+import ../gear { gear_for }
+import ../plan { Input, Part, Plan }
 import ../show { Show }
 import ../stage { sockets }
 

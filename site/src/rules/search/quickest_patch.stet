@@ -1,14 +1,14 @@
 // Patches a whole band. Of the patches that change the fewest choices, it looks for the one that
 // runs least late, and then for the quickest.
-import ../choice { Choice, Slot }
 import ./estimate { Estimate, Seconds }
 import ./fewest_changes { Fitting }
+import ./ranking { cost_so_far }
+import ./short_swaps { mend }
+import ./shortage { Need, shortage }
+import ../choice { Choice, Slot }
+import ../gear { gear_for }
 import ../patch { Plug }
 import ../plan { Part, Plan }
-import ../gear { gear_for }
-import ./ranking { cost_so_far }
-import ./shortage { Need, shortage }
-import ./short_swaps { mend }
 import ../show { Cost, Show }
 import ../stage { ends_bank, has_power, sockets }
 

@@ -1,10 +1,10 @@
 // Every option that a picker offers is compared with swap_model.tests, on several kinds of day.
-import ../requests/dead_sockets { mark_dead }
-import ../requests/drums { lock_drums }
-import ../requests/fiddler { add_fiddler }
 import ../helpers {
   input_at, opening_show, player_at, show_before, show_playing, slots_of, tick_next,
 }
+import ../requests/dead_sockets { mark_dead }
+import ../requests/drums { lock_drums }
+import ../requests/fiddler { add_fiddler }
 import ../swap_model { expect_smallest_swap, swaps_within }
 
 fn choices_in(plan: Plan, set: SetIndex) -> List<Choice> {
