@@ -2,8 +2,8 @@
 import icons { Icon }
 import ./ids
 import ../rules/bands { SetIndex }
-import ../rules/patch { Card, Plug }
-import ../rules/show { Account }
+import ../rules/patch { Card, Patch, Plug }
+import ../rules/plan { Names }
 import ../rules/timing { seconds_for }
 import ../rules/trail { Step }
 import ../state
@@ -43,12 +43,12 @@ pub view LeftOutCard(set: SetIndex) {
 pub view StepCard(
   set: SetIndex,
   step: Step,
-  account: Account,
+  names: Names,
+  start: Patch,
   earlier: [Card],
   standing: Standing,
 ) {
-  live names = copy account.names.get(earlier.size) else state.plan.names_in(set)
-  live title = card_title(step.card, account.progress.start, earlier)
+  live title = card_title(step.card, start, earlier)
 
   <li
     class="step {tone(step.card)} {standing.name}"
@@ -57,7 +57,7 @@ pub view StepCard(
     <div class="where"><Badges card={step.card}/></div>
     <div class="what">
       <h3>{@title}</h3>
-      <p>{card_detail(step, @names, set > state.plan.finished)}</p>
+      <p>{card_detail(step, names, set > state.plan.finished)}</p>
       if standing == :waiting {
         <b class="wait">
           {waiting_detail(state.show.present.progress.stage.in_the_way_of(step.card))}

@@ -35,7 +35,8 @@ pub view Changeover(set: SetIndex) {
         <StepCard
           set={set}
           step={step}
-          account={@account}
+          names={copy @account.names.get(at) else state.plan.names_in(set)}
+          start={@account.progress.start}
           earlier={@all_cards[..at]}
           standing={standing(at)}
         />

@@ -21,6 +21,10 @@ spec fn Account.is_as_planned(self, day: Day, set: SetCount) -> Bool {
     and @playing is none
 }
 
+fn Account.cards_left(self, day: Day, set: SetIndex) -> List<Card> {
+  cards_between(@progress.stage, Patch.of(day, set))
+}
+
 fn Account.carried_backstage(self) -> Set<Gear> { @playing?.backstage else Set() }
 
 // A trail with no steps, which starts from where gear is lying now.

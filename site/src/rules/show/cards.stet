@@ -6,7 +6,7 @@ pub fn Show.cards_left(self, set: SetIndex) -> List<Card> {
   claim after_cards(@account_toward(set).progress.stage.wiring(), result) is some(end)
     and is_same(end, Patch.of(@day, set).wiring())
 
-  cards_between(@account_toward(set).progress.stage, Patch.of(@day, set))
+  @account_toward(set).cards_left(@day, set)
 }
 
 // A cable that has been pulled out isn't staying, even if a change of plan now wants it back.
@@ -48,8 +48,7 @@ fn Show.trail_left(self, account: Account, set: SetIndex) -> Trail {
   claim result.cards() == @cards_left(set) and identical(result.start, account.lying().start)
   claim goes_on_rightly(result.steps, account.lying(), @day_during(set).plan, set)
 
-  cards = cards_between(account.progress.stage, Patch.of(@day, set))
-  account.lying().after(@day_during(set).plan, set, cards)
+  account.lying().after(@day_during(set).plan, set, account.cards_left(@day, set))
 }
 
 // The gear that a change of plan has left lying about, with no card to pick it up.

@@ -12,7 +12,7 @@ pub fn Show.can_tick(self, card: Card) -> Bool {
   claim if @present_set() is some(set) and @cards_left(set).first() == card { result }
 
   @present_set() is some(set)
-    and @cards_left(set).has(card)
+    and @present.cards_left(@day, set).has(card)
     and @present.progress.stage.allows(card)
 }
 
